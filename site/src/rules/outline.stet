@@ -1,0 +1,41 @@
+// A behavior tree as it's saved and edited: a list of indented rows. A branch is then a run of
+// rows, and no edit or damaged file can wire a box into a loop.
+import ./tree { Kind, Name, Node, NodeId, Tree }
+
+// More boxes than this wouldn't be readable on one screen.
+pub const max_rows = 80
+
+pub data Row { id: NodeId, depth: Int, name: Name = "", kind: Kind }
+
+pub data Outline { rows: List<Row> } where is_well_formed(rows)
+
+pub fn is_well_formed(rows: [Row]) -> Bool {
+  if not 1 <= rows.size <= max_rows { return false }
+  if rows[0].depth != 0 or not rows[0].kind.is_group() { return false }
+  for at in 1..rows.size {
+    if not can_follow(rows[at - 1], rows[at]) { return false }
+  }
+
+  Set.of(rows.map(row => row.id)).size == rows.size
+}
+
+fn can_follow(above: Row, row: Row) -> Bool {
+  if row.depth < 1 { return false }
+  row.depth <= above.depth or (above.kind.is_group() and row.depth - 1 == above.depth)
+}
+
+pub fn Outline.tree(self) -> Tree {
+  var nodes = List<Node>()
+  for at, row in @rows {
+    nodes.push(Node { id: row.id, name: row.name, kind: row.kind, parent: @parent(at) })
+  }
+
+  Tree(nodes)
+}
+
+fn Outline.parent(self, at: Size) -> Size? {
+  require at < @rows.size
+  claim if result is some(parent) { parent < at and @rows[parent].kind.is_group() } else { at == 0 }
+
+  @rows[..at].find_last_where(above => above.depth < @rows[at].depth)
+}

@@ -1,0 +1,84 @@
+// Short ways for tests to write a tree and a timeline.
+import ./conditions { Comparison, Condition, Level, World }
+import ./outline { Outline, Row, max_rows }
+import ./tree { Kind, Tree }
+
+// Reads a tree such as "? .> ..a>=5 ..Eat:2 .Walk:3". Each word is a row, with a dot for each
+// level of depth. "?" is a priority, ">" a sequence and ">!" one that commits, and any of them may
+// have a name after it. "Eat:2" takes two ticks. The facts a, b and c have the ids 0, 1 and 2, and
+// a row's id is its position.
+pub fn outline_of(sketch: Str) -> Outline {
+  var rows = List<Row>()
+  for word in sketch.words() {
+    name = word.replace(".", "")
+    depth = word.size - name.size
+    rows.push(Row { id: rows.size, depth, name: name.cut(':').0, kind: kind_of(name) })
+  }
+
+  Outline { rows }
+}
+
+pub fn tree_of(sketch: Str) -> Tree { outline_of(sketch).tree() }
+
+fn kind_of(word: Str) -> Kind {
+  if word.starts_with("?") { return :priority }
+  if word.starts_with(">") { return :sequence(word.starts_with(">!")) }
+  if word.cut(':').1 is some(ticks) { return :action(number(ticks), :stand) }
+  fact = Int(word[0] - 'a')
+  if word[1] == '<' {
+    return :test(Condition { fact, comparison: :below, threshold: number(word[2..]) })
+  }
+
+  :test(Condition { fact, comparison: :at_least, threshold: number(word[3..]) })
+}
+
+fn number(text: Str) -> Int { text.to_int() else panic("the sketch has a bad number") }
+
+// Reads tracks such as "0055 1100", with a word for each fact and a digit for each tick.
+pub fn worlds_of(tracks: Str) -> List<World> {
+  var worlds = List.filled(tracks.cut(' ').0.size, World {})
+  for fact, track in tracks.words().list() {
+    for tick, digit in track.bytes { worlds[tick].levels[fact] = Int(digit - '0') }
+  }
+
+  worlds
+}
+
+// Generated trees use two facts and three levels, so that their tests often overlap.
+pub type Few = Int where 0 <= it <= 2
+pub type Seed = priority | sequence(Bool) | test(Bool, Comparison, Bool) | action(Few) | wait(Few)
+
+// Each seed's number is how many groups to close before it.
+pub fn grown_outline(seeds: [(Seed, Few)]) -> Outline {
+  var rows: List<Row> = [Row { id: 0, depth: 0, kind: :priority }]
+  for (seed, closes) in seeds[..min(seeds.size, max_rows - 1)] {
+    above = rows[rows.size - 1]
+    depth = if above.kind.is_group() { above.depth + 1 } else { max(1, above.depth - closes) }
+    rows.push(Row { id: rows.size, depth, kind: grown_kind(seed) })
+  }
+
+  Outline { rows }
+}
+
+fn grown_kind(seed: Seed) -> Kind {
+  match seed {
+    :priority => :priority
+    :sequence(commits) => :sequence(commits)
+    :test(is_second, comparison, is_high) => :test(Condition {
+      fact: if is_second { 1 } else { 0 },
+      comparison,
+      threshold: if is_high { 2 } else { 1 },
+    })
+    :action(extra) => :action(1 + extra, :stand)
+    :wait(extra) => :wait(1 + extra)
+  }
+}
+
+pub fn grown_worlds(levels: [(Few, Few)]) -> List<World> {
+  levels.map(((first, second)) => {
+    var world = World {}
+    world.levels[0] = first
+    world.levels[1] = second
+    world
+  })
+}

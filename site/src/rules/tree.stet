@@ -1,0 +1,89 @@
+// A behavior tree, in the form that's run, analyzed and drawn. The page calls a node a box.
+import ./conditions { Condition }
+
+pub const max_ticks = 12
+pub const max_name_length = 24
+
+pub type NodeId = Int
+pub type Ticks = Int where 1 <= it <= max_ticks
+pub type Name = Text where it.char_count() <= max_name_length
+
+// How the creature acts an action out in the village. It has no effect on the run.
+pub table Pose | label: Str {
+  stand        | "Standing"
+  patrol       | "Patrolling"
+  fight        | "Fighting"
+  flee         | "Running away"
+  ring         | "Ringing the bell"
+  snack        | "Snacking"
+  walk         | "Walking to the inn"
+  dine         | "Dining at the inn"
+  talk         | "Talking"
+  sleep        | "Sleeping"
+}
+
+// A sequence that `commits` doesn't check its earlier tests again once it's under way.
+pub type Kind =
+  | priority
+  | sequence(commits: Bool)
+  | test(Condition)
+  | action(ticks: Ticks, pose: Pose)
+  | wait(ticks: Ticks)
+
+pub fn Kind.is_group(self) -> Bool { self is :priority | :sequence(_) }
+
+// A wait occupies the creature just as an action does, so the rules count it as one.
+pub fn Kind.takes_time(self) -> Bool { self is :action(_, _) | :wait(_) }
+
+pub fn Kind.condition(self) -> Condition? {
+  if self is :test(condition) { condition } else { none }
+}
+
+// `parent` is a position in the tree. An id stays the same when the node is moved.
+pub data Node { id: NodeId, name: Name, kind: Kind, parent: Size? }
+
+// The root is first, every other node comes after the group that holds it, and a group's children
+// are tried in the order in which they're listed.
+pub type Tree { pub readonly nodes: List<Node> }
+  claim is_wired(@nodes)
+
+pub spec fn is_wired(nodes: [Node]) -> Bool {
+  nodes.size > 0 and every at, node in nodes {
+    if node.parent is some(parent) {
+      parent < at and nodes[parent].kind.is_group()
+    } else {
+      at == 0
+    }
+  }
+}
+
+pub fn Tree.new(take nodes: List<Node>) -> Tree {
+  proved require is_wired(nodes)
+
+  Tree { nodes }
+}
+
+pub fn Tree.count(self) -> Size { @nodes.size }
+pub fn Tree.kind(self, at: Size) -> Kind { @nodes[at].kind }
+pub fn Tree.parent(self, at: Size) -> Size? { @nodes[at].parent }
+pub fn Tree.find(self, id: NodeId) -> Size? { @nodes.find_where(node => node.id == id) }
+
+pub fn Tree.children(self, group: Size) -> List<Size> {
+  var found = List<Size>()
+  for at, node in @nodes {
+    if node.parent == group { found.push(at) }
+  }
+
+  found
+}
+
+// Whether `at` is `top`, or is anywhere inside it.
+pub fn Tree.is_within(self, at: Size, top: Size) -> Bool {
+  at == top or (@parent(at) is some(parent) and @is_within(parent, top))
+}
+
+// The innermost node that holds both.
+pub fn Tree.common_ancestor(self, first: Size, second: Size) -> Size {
+  if @is_within(second, first) { return first }
+  @common_ancestor(@parent(first) else panic("the root holds every node"), second)
+}
