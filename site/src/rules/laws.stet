@@ -67,3 +67,47 @@ pub spec fn follows_its_children(tree: Tree, now: [Status], group: Size) -> Bool
 
   now[group].is_busy() == is_busy and (now[group] == :failed) == has_failed
 }
+
+// The laws leave no room for two actions to run on one tick.
+pub proof fn only_one_action_runs(
+  tree: Tree,
+  world: World,
+  before: [Status],
+  now: [Status],
+  first: Size,
+  second: Size,
+) {
+  require is_lawful(tree, world, before, now) and first < second < tree.count()
+  require tree.kind(first).takes_time() and now[first].is_busy()
+  claim not now[second].is_busy()
+  decreases second
+
+  if not now[second].is_busy() { return }
+
+  busy_nodes_form_a_chain(tree, world, before, now, first, second)
+  if tree.parent(second) is some(parent) and first < parent {
+    only_one_action_runs(tree, world, before, now, first, parent)
+  }
+}
+
+// No busy node is listed between another and its parent.
+proof fn busy_nodes_form_a_chain(
+  tree: Tree,
+  world: World,
+  before: [Status],
+  now: [Status],
+  first: Size,
+  second: Size,
+) {
+  require is_lawful(tree, world, before, now) and first < second < tree.count()
+  require now[first].is_busy() and now[second].is_busy()
+  claim tree.parent(second) is some(parent) and first <= parent and now[parent].is_busy()
+  decreases first + second
+
+  if tree.parent(second) is some(parent) and parent < first {
+    busy_nodes_form_a_chain(tree, world, before, now, parent, first)
+    if tree.parent(first) is some(other) and parent < other {
+      busy_nodes_form_a_chain(tree, world, before, now, other, second)
+    }
+  }
+}

@@ -1,0 +1,163 @@
+// Runs a creature through a timeline. The brief's rules about a run are claimed on `play`.
+import ./conditions { World }
+import ./decide { decide }
+import ./laws
+import ./status { Status }
+import ./tree { Tree }
+
+// `progress` counts the ticks that `action` has run for, including this one.
+pub data Tick { wishes: List<Status>, statuses: List<Status>, action: Size?, progress: Int }
+
+pub type Change = started | finished | stopped
+pub data Event { tick: Size, action: Size, change: Change }
+pub data Run { ticks: List<Tick>, log: List<Event> }
+
+pub fn play(tree: Tree, worlds: [World]) -> Run {
+  claim follows_the_laws(tree, worlds, result.ticks)
+
+  // At most one action runs on any tick, and it's the one that the tick names.
+  claim every tick in result.ticks { runs_one_action(tree, tick) }
+
+  // A sequence never advances past a failed child.
+  claim every tick in result.ticks { stops_at_failures(tree, tick.statuses) }
+
+  // Every interrupted action is stopped, and nothing starts until the last action has ended.
+  claim every now in 0..worlds.size { is_logged(result.ticks, result.log, now) }
+  claim takes_turns(result.log)
+  claim every at in 1..result.log.size { result.log[at - 1].tick <= result.log[at].tick }
+
+  // No action is reported as interrupted unless it was.
+  claim every event in result.log {
+    event.change != :stopped or is_interruption(result.ticks, event)
+  }
+
+  var ticks = List<Tick>(), log = List<Event>(), last = tick_before_the_first(tree)
+  for now, world in worlds {
+    invariant follows_the_laws(tree, worlds[..now], ticks)
+    invariant last == if now == 0 { tick_before_the_first(tree) } else { ticks[now - 1] }
+    invariant every tick in ticks {
+      runs_one_action(tree, tick) and stops_at_failures(tree, tick.statuses)
+    }
+
+    invariant every done in 0..now { is_logged(ticks, log, done) }
+    invariant takes_turns(log) and open_action(log) == last.unfinished()
+    invariant every at in 1..log.size { log[at - 1].tick <= log[at].tick }
+    invariant every event in log { event.tick < now }
+    invariant every event in log { event.change != :stopped or is_interruption(ticks, event) }
+
+    tick = next_tick(tree, world, last)
+    record(edit log, now, last.unfinished(), tick)
+    ticks.push(tick)
+    last = tick
+  }
+
+  Run { ticks, log }
+}
+
+// The action that will carry on at the next tick, unless it's interrupted.
+pub fn Tick.unfinished(self) -> Size? {
+  action = try @action
+  if @statuses.get(action) == :running { action } else { none }
+}
+
+fn tick_before_the_first(tree: Tree) -> Tick {
+  Tick {
+    wishes: [],
+    statuses: List.filled(tree.count(), Status.skipped),
+    action: none,
+    progress: 0,
+  }
+}
+
+fn next_tick(tree: Tree, world: World, last: Tick) -> Tick {
+  claim laws.is_lawful(tree, world, last.statuses, result.statuses)
+  claim runs_one_action(tree, result) and stops_at_failures(tree, result.statuses)
+
+  decision = decide(tree, world, last.statuses, last.progress)
+  action = busy_action(tree, decision.statuses)
+  prove every at, status in decision.statuses {
+    if action is some(first) and first < at { not status.is_busy() }
+  } by {
+    laws.only_one_action_runs(tree, world, last.statuses, decision.statuses, action else 0, at)
+  }
+
+  progress = if action == last.unfinished() { last.progress + 1 } else { 1 }
+  Tick { wishes: decision.wishes, statuses: decision.statuses, action, progress }
+}
+
+fn busy_action(tree: Tree, statuses: [Status]) -> Size? {
+  for at, status in statuses {
+    if status.is_busy() and tree.kind(at).takes_time() { return at }
+  }
+
+  none
+}
+
+// Logs what happens on the tick `now`. `open` is the action that the tick before left unfinished.
+fn record(edit log: List<Event>, now: Size, open: Size?, tick: Tick) {
+  if open is some(action) and tick.action != open {
+    log.push(Event { tick: now, action, change: :stopped })
+  }
+
+  action = tick.action else return
+  if tick.action != open { log.push(Event { tick: now, action, change: :started }) }
+  if tick.unfinished() is none { log.push(Event { tick: now, action, change: :finished }) }
+}
+
+pub spec fn follows_the_laws(tree: Tree, worlds: [World], ticks: [Tick]) -> Bool {
+  ticks.size == worlds.size and every now, tick in ticks {
+    before = if now == 0 { tick_before_the_first(tree) } else { ticks[now - 1] }
+    laws.is_lawful(tree, worlds[now], before.statuses, tick.statuses)
+  }
+}
+
+spec fn runs_one_action(tree: Tree, tick: Tick) -> Bool {
+  tick.statuses.size == tree.count() and every at, status in tick.statuses {
+    (tree.kind(at).takes_time() and status.is_busy()) == (tick.action == at)
+  }
+}
+
+spec fn stops_at_failures(tree: Tree, statuses: [Status]) -> Bool {
+  statuses.size == tree.count() and every at, status in statuses {
+    if status == :failed and tree.parent(at) is some(group) and tree.kind(group) is :sequence(_) {
+      statuses[group] == :failed and every later in at + 1..tree.count() {
+        tree.parent(later) != group or statuses[later] == :skipped
+      }
+    }
+  }
+}
+
+// Whether the log has the stop and the start that the tick `now` calls for.
+spec fn is_logged(ticks: [Tick], log: [Event], now: Size) -> Bool {
+  require now < ticks.size
+
+  open = if now == 0 { none } else { ticks[now - 1].unfinished() }
+  has_stop = if open is some(action) { log.has(Event { tick: now, action, change: :stopped }) }
+  has_start = if ticks[now].action is some(action) {
+    log.has(Event { tick: now, action, change: :started })
+  }
+
+  open == ticks[now].action or (has_stop and has_start)
+}
+
+spec fn is_interruption(ticks: [Tick], event: Event) -> Bool {
+  0 < event.tick < ticks.size
+    and ticks[event.tick - 1].unfinished() == event.action
+    and ticks[event.tick].action != event.action
+}
+
+// Starts and ends alternate, and each end is of the action that has just started.
+spec fn takes_turns(log: [Event]) -> Bool {
+  every at, event in log {
+    if at % 2 == 0 {
+      event.change == :started
+    } else {
+      event.change != :started and event.action == log[at - 1].action
+    }
+  }
+}
+
+// The action that the log has started and not yet ended.
+spec fn open_action(log: [Event]) -> Size? {
+  if log.size % 2 == 1 { log[log.size - 1].action } else { none }
+}
