@@ -1,0 +1,210 @@
+// Finds the nodes that no timeline could ever reach. It looks at the tree alone, and is proved
+// never to name a node that can be reached. It may miss some that can't.
+import ./conditions { Condition, World }
+import ./laws
+import ./run { Tick }
+import ./status { Status }
+import ./tree { Tree }
+
+pub type Reason =
+  | behind(Size)  // This higher priority can't fail.
+  | covered(Size, Size)  // These two higher priorities can't both fail.
+  | shadowed(Size)  // This outranks the node's sequence, and can't fail if that one's tests pass.
+  | contradicted  // The tests that open the node's sequence can't all pass.
+  | inside  // The node's group is unreachable.
+
+// For each node, why it's unreachable, or none if it isn't known to be.
+pub fn unreachable(tree: Tree) -> List<Reason?> {
+  claim result.size == tree.count()
+  claim every at, reason in result { reason is none or is_never_reached(tree, at) }
+
+  var reasons = List<Reason?>()
+  for at in 0..tree.count() {
+    invariant reasons.size == at
+    invariant every done, reason in reasons { reason is none or is_never_reached(tree, done) }
+
+    reasons.push(match tree.parent(at) {
+      none => none
+      some(group) if reasons[group] is not none => :inside
+      some(group) if tree.kind(group) == :priority => outranked(tree, at)
+      some(group) => shut_out(tree, group, at)
+    })
+  }
+
+  reasons
+}
+
+// The brief's rule: whatever the timeline, no tick reaches a node that's called unreachable.
+pub proof fn unreachable_nodes_never_run(tree: Tree, worlds: List<World>, at: Size) {
+  require at < tree.count() and unreachable(tree)[at] is not none
+  claim if run.play(tree, worlds) returns played {
+    every tick in played.ticks { tick.statuses[at] == :skipped }
+  }
+}
+
+// Why a priority never gets as far as this child.
+fn outranked(tree: Tree, at: Size) -> Reason? {
+  require at < tree.count()
+  claim result is none or is_never_reached(tree, at)
+
+  if blocker(tree, at, []) is some(higher) { return :behind(higher) }
+  for node in tree.nodes {
+    condition = node.kind.condition() else continue
+    when_true = blocker(tree, at, [condition]) else continue
+    when_false = blocker(tree, at, [condition.opposite()]) else continue
+    return :covered(when_true, when_false)
+  }
+
+  none
+}
+
+// Why a sequence never gets as far as this child.
+fn shut_out(tree: Tree, sequence: Size, at: Size) -> Reason? {
+  require at < tree.count() and tree.parent(at) == sequence and tree.kind(sequence) != :priority
+  claim result is none or is_never_reached(tree, at)
+
+  body = try tree.nodes[..at + 1].find_where(
+    node => node.parent == sequence and node.kind is not :test(_)
+  )
+  tests = tests_before(tree, sequence, body)
+  reason = if are_contradictory(tests) {
+    Reason.contradicted
+  } else {
+    :shadowed(try blocker(tree, sequence, tests))
+  }
+
+  proof sequence_never_opens(tree, sequence, body, at)
+  reason
+}
+
+fn tests_before(tree: Tree, sequence: Size, end: Size) -> List<Condition> {
+  require end <= tree.count()
+  claim every world: World {
+    if passes_tests(tree, sequence, end, world) { all_hold(result, world) }
+  }
+
+  tree.nodes[..end].filter_map(node => if node.parent == sequence {
+    node.kind.condition()
+  } else {
+    none
+  })
+}
+
+fn are_contradictory(tests: [Condition]) -> Bool {
+  claim every world: World { not (result and all_hold(tests, world)) }
+
+  tests.any(first => tests.any(second => first.implies(second.opposite())))
+}
+
+// A higher priority than this node that can't fail while the given conditions hold.
+fn blocker(tree: Tree, at: Size, given: [Condition]) -> Size? {
+  require at < tree.count()
+  claim result is none or is_always_skipped(tree, at, given)
+
+  group = try tree.parent(at)
+  if tree.kind(group) != :priority { return none }
+  for higher in 0..at {
+    if tree.parent(higher) == group and cannot_fail(tree, higher, given) { return higher }
+  }
+
+  none
+}
+
+pub fn cannot_fail(tree: Tree, at: Size, given: [Condition]) -> Bool {
+  require at < tree.count()
+  claim if result { never_fails(tree, at, given) }
+
+  match tree.kind(at) {
+    :test(condition) => given.any(known => known.implies(condition))
+    :action(_, _) | :wait(_) => true
+    :priority => {
+      for child in at + 1..tree.count() {
+        if tree.parent(child) == at and cannot_fail(tree, child, given) { return true }
+      }
+
+      false
+    }
+    :sequence(_) => {
+      for child in at + 1..tree.count() {
+        invariant every done in 0..child {
+          tree.parent(done) != at or never_fails(tree, done, given)
+        }
+
+        if tree.parent(child) == at and not cannot_fail(tree, child, given) { return false }
+      }
+
+      true
+    }
+  }
+}
+
+spec fn all_hold(conditions: [Condition], world: World) -> Bool {
+  every condition in conditions { condition.holds(world) }
+}
+
+// Whether each test of the sequence that comes before the position `end` holds.
+spec fn passes_tests(tree: Tree, sequence: Size, end: Size, world: World) -> Bool {
+  require end <= tree.count()
+
+  every at in 0..end {
+    if tree.parent(at) == sequence and tree.kind(at) is :test(condition) { condition.holds(world) }
+  }
+}
+
+spec fn never_fails(tree: Tree, at: Size, given: [Condition]) -> Bool {
+  require at < tree.count()
+
+  every world: World, before: List<Status>, now: List<Status> {
+    if laws.is_lawful(tree, world, before, now) and all_hold(given, world) { now[at] != :failed }
+  }
+}
+
+spec fn is_always_skipped(tree: Tree, at: Size, given: [Condition]) -> Bool {
+  require at < tree.count()
+
+  every world: World, before: List<Status>, now: List<Status> {
+    if laws.is_lawful(tree, world, before, now) and all_hold(given, world) { now[at] == :skipped }
+  }
+}
+
+spec fn is_never_reached(tree: Tree, at: Size) -> Bool {
+  require at < tree.count()
+
+  every worlds: List<World>, ticks: List<Tick> {
+    if run.follows_the_laws(tree, worlds, ticks) {
+      every tick in ticks { tick.statuses[at] == :skipped }
+    }
+  }
+}
+
+// A sequence that commits can skip its tests once it's under way. But if it's never asked while
+// they hold, it never gets under way. `body` is its first child that isn't a test.
+proof fn sequence_never_opens(tree: Tree, sequence: Size, body: Size, at: Size) {
+  require body <= at < tree.count()
+    and tree.parent(at) == sequence
+    and tree.kind(sequence) != :priority
+  require every earlier in 0..body {
+    tree.parent(earlier) != sequence or tree.kind(earlier) is :test(_)
+  }
+
+  require every world: World, before: List<Status>, now: List<Status> {
+    if laws.is_lawful(tree, world, before, now) and passes_tests(tree, sequence, body, world) {
+      now[sequence] == :skipped
+    }
+  }
+
+  claim is_never_reached(tree, at)
+
+  prove every worlds: List<World>, ticks: List<Tick> {
+    if run.follows_the_laws(tree, worlds, ticks) {
+      every now in 0..ticks.size { stays_shut(tree, sequence, body, ticks[now].statuses) }
+    }
+  }
+}
+
+spec fn stays_shut(tree: Tree, sequence: Size, body: Size, now: [Status]) -> Bool {
+  require sequence < tree.count() == now.size
+
+  now[sequence] != :running
+    and every at in body..tree.count() { tree.parent(at) != sequence or now[at] == :skipped }
+}

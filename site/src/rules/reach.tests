@@ -1,0 +1,47 @@
+import ./sketches { Few, Seed, grown_outline, grown_worlds, tree_of }
+
+fn verdicts(sketch: Str) -> List<(Int, Reason)> {
+  var found = List<(Int, Reason)>()
+  for at, reason in unreachable(tree_of(sketch)) { found.push((at, reason else continue)) }
+
+  found
+}
+
+test "everything behind a branch that can't fail is unreachable" {
+  expect verdicts("? .> ..Walk:2 ..Rest:1 .> ..Nap:1 .Eat:1")
+    == [(4, :behind(1)), (5, :inside), (6, :behind(1))]
+  expect verdicts("? .? ..a>=1 ..Walk:1 .Eat:1") == [(4, :behind(1))]
+  expect verdicts("? .> .Eat:1") == [(2, :behind(1))]
+}
+
+test "a branch that can fail hides nothing, wherever its test is" {
+  expect verdicts("? .> ..a>=1 ..Walk:2 .Eat:1") == []
+  expect verdicts("? .> ..Walk:2 ..a>=1 .Eat:1") == []
+  expect verdicts("? .? .Eat:1") == []
+}
+
+test "a stricter test is shadowed by a looser one above it, but not the other way round" {
+  expect verdicts("? .> ..a>=4 ..Snack:1 .> ..a>=8 ..Feast:1") == [(6, :shadowed(1))]
+  expect verdicts("? .> ..a>=4 ..Snack:1 .>! ..b>=1 ..a>=4 ..Feast:1") == [(7, :shadowed(1))]
+  expect verdicts("? .> ..a>=8 ..Feast:1 .> ..a>=4 ..Snack:1") == []
+  expect verdicts("? .> ..a>=4 ..b>=1 ..Snack:1 .> ..a>=8 ..Feast:1") == []
+}
+
+test "two branches can cover every case between them" {
+  expect verdicts("? .> ..a>=5 ..Nap:1 .> ..a<5 ..Walk:1 .Eat:1") == [(7, :covered(1, 4))]
+  expect verdicts("? .> ..a>=5 ..Nap:1 .> ..a<4 ..Walk:1 .Eat:1") == []
+}
+
+test "tests contradict each other only if they're checked on the same tick" {
+  expect verdicts("> .a>=5 .a<5 .Eat:1") == [(3, :contradicted)]
+  expect verdicts("> .a>=5 .a<6 .Eat:1") == []
+  expect verdicts(">! .a>=5 .Walk:1 .a<5 .Eat:1") == []
+}
+
+test "no run reaches an unreachable node" (seeds: List<(Seed, Few)>, levels: List<(Few, Few)>) {
+  tree = grown_outline(seeds).tree()
+  ticks = run.play(tree, grown_worlds(levels)).ticks
+  for at, reason in unreachable(tree) {
+    expect reason is none or ticks.all(tick => tick.statuses[at] == :skipped)
+  }
+}
