@@ -30,6 +30,25 @@ pub type Kind =
   | action(ticks: Ticks, pose: Pose)
   | wait(ticks: Ticks)
 
+// A kind without its settings.
+pub table Sort | label: Str | purpose: Str {
+  priority     | "Priority" | "Tries its children from the top on every tick, and takes the first that doesn't fail."
+  sequence     | "Sequence" | "Runs its children from left to right, and stops at the first that fails."
+  test         | "Test"     | "Checks a fact, and passes or fails at once."
+  action       | "Action"   | "Keeps the creature busy for some ticks. It can be interrupted, but it can't fail."
+  wait         | "Wait"     | "Lets some ticks go by. It can be interrupted, but it can't fail."
+}
+
+pub fn Kind.sort(self) -> Sort {
+  match self {
+    :priority => :priority
+    :sequence(_) => :sequence
+    :test(_) => :test
+    :action(_, _) => :action
+    :wait(_) => :wait
+  }
+}
+
 pub fn Kind.is_group(self) -> Bool { self is :priority | :sequence(_) }
 
 // A wait occupies the creature just as an action does, so the rules count it as one.

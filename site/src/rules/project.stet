@@ -1,0 +1,76 @@
+// All that a member makes: a tree, the facts that it tests, and situations to run it through.
+import ./conditions { FactId, Level, World, max_level }
+import ./outline { Outline }
+import ./tree { Name }
+
+pub const timeline_ticks = 40
+pub const max_facts = 8
+pub const max_situations = 6
+
+// A flag is yes or no, and a gauge goes from 0 to 10.
+pub type Scale = flag | gauge
+
+// What a fact does to the village. It has no effect on the run.
+pub table Scenery | label: Str {
+  nothing         | "Nothing"
+  wolf            | "A wolf coming closer"
+  hunger          | "A rumbling stomach"
+  visitor         | "A visitor"
+  night           | "Nightfall"
+  rain            | "Rain"
+}
+
+pub data Fact { key id: FactId, name: Name, scale: Scale, scenery: Scenery = :nothing }
+
+pub fn Fact.title(self) -> Text {
+  if @name.is_blank() { "Unnamed fact" } else { @name.trim() }
+}
+
+pub fn Fact.highest(self) -> Level {
+  if @scale == :flag { 1 } else { max_level }
+}
+
+// A fact's level on each tick.
+pub type Track = List<Level> where it.size == timeline_ticks
+
+pub data Situation { name: Name, tracks: Map<FactId, Track> = Map() }
+
+pub fn Situation.title(self) -> Text {
+  if @name.is_blank() { "Untitled" } else { @name.trim() }
+}
+
+pub fn Situation.track(self, fact: FactId) -> Track {
+  @tracks.get(fact) else List.filled(timeline_ticks, Level(0))
+}
+
+pub fn Situation.worlds(self) -> List<World> {
+  var worlds = List.filled(timeline_ticks, World {})
+  for fact, track in @tracks {
+    for tick, level in track { worlds[tick].levels[fact] = level }
+  }
+
+  worlds
+}
+
+pub data Project { outline: Outline, facts: List<Fact>, situations: List<Situation> }
+  where is_consistent(outline, facts, situations)
+
+// Every test and every track is about a fact that exists, and stays within that fact's scale.
+fn is_consistent(outline: Outline, facts: [Fact], situations: [Situation]) -> Bool {
+  tests = outline.rows.filter_map(row => row.kind.condition())
+  1 <= facts.size <= max_facts
+    and 1 <= situations.size <= max_situations
+    and Set.of(facts.map(fact => fact.id)).size == facts.size
+    and tests.all(condition => is_in_scale(facts, condition.fact, condition.threshold))
+    and situations.all(
+      it => it.tracks.all((id, track) => is_in_scale(facts, id, track.max() else 0))
+    )
+}
+
+fn is_in_scale(facts: [Fact], id: FactId, level: Level) -> Bool {
+  facts.any(fact => fact.id == id and level <= fact.highest())
+}
+
+pub fn Project.fact(self, id: FactId) -> Fact {
+  @facts.first_where(fact => fact.id == id) else panic("no fact has this id")
+}

@@ -1,0 +1,56 @@
+// Everything that the page works out from a project.
+import ./conditions { Condition }
+import ./neglect { Neglect }
+import ./project { Fact, Project }
+import ./reach { Reason }
+import ./run { Run }
+import ./tree { Node, Tree }
+import ./turns { Dither, Turn }
+
+// How one situation went.
+pub data Trial { run: Run, turns: List<Turn>, dithers: List<Dither> }
+
+// `titles` and `reasons` have an item for each node, and `trials` has one for each situation.
+pub data Study {
+  tree: Tree,
+  titles: List<Text>,
+  reasons: List<Reason?>,
+  trials: List<Trial>,
+  neglect: Neglect,
+}
+
+pub fn of(project: Project) -> Study {
+  tree = project.outline.tree()
+  reasons = reach.unreachable(tree)
+  runs = project.situations.map(situation => run.play(tree, situation.worlds()))
+  Study {
+    titles: tree.nodes.map(node => title(project, node)),
+    trials: runs.map(played => trial(tree, played)),
+    neglect: neglect.find(tree, reasons, runs),
+    tree,
+    reasons,
+  }
+}
+
+fn trial(tree: Tree, played: Run) -> Trial {
+  taken = turns.of(played)
+  Trial { run: played, dithers: turns.dithers(tree, taken), turns: taken }
+}
+
+pub fn Trial.interruptions(self) -> List<Turn> {
+  @turns.filter(turn => turn.ending == :interrupted)
+}
+
+fn title(project: Project, node: Node) -> Text {
+  if node.kind is :test(condition) { return question(project.fact(condition.fact), condition) }
+  if node.name.is_blank() { node.kind.sort().label } else { node.name.trim() }
+}
+
+fn question(fact: Fact, condition: Condition) -> Text {
+  match (fact.scale, condition.comparison) {
+    (:flag, :at_least) => "{fact.title()}?"
+    (:flag, :below) => "Not {fact.title()}?"
+    (:gauge, :at_least) => "{fact.title()} ≥ {condition.threshold}?"
+    (:gauge, :below) => "{fact.title()} < {condition.threshold}?"
+  }
+}
