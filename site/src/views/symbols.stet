@@ -1,0 +1,13 @@
+// The icons that several views share.
+import icons
+import ../rules/tree { Sort }
+
+pub fn of_sort(sort: Sort) -> icons.Drawing {
+  match sort {
+    :priority => icons.list_ordered
+    :sequence => icons.chevrons_right
+    :test => icons.eye
+    :action => icons.zap
+    :wait => icons.hourglass
+  }
+}
