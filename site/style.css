@@ -22,3 +22,6 @@
 .sort-test { --sort: #a04f87; }
 .sort-action { --sort: #c2611f; }
 .sort-wait { --sort: #76705f; }
+
+/* Each lane of the timeline has a column for each tick. */
+.lane { display: grid; grid-template-columns: repeat(40, minmax(0, 1fr)); grid-template-rows: 100%; }

@@ -6,9 +6,5 @@
 .wire path { fill: none; stroke: currentColor; stroke-width: 2; stroke-linecap: round; stroke-linejoin: round; }
 .wire circle { fill: var(--card); stroke: currentColor; stroke-width: 1.5; }
 .wire text { fill: var(--foreground); font-size: 11px; font-weight: 600; text-anchor: middle; }
-
-.face { fill: var(--card); stroke: var(--wire); stroke-width: 1.25; }
-.disc { fill: var(--sort); }
-.glyph { color: white; }
-.title { fill: var(--foreground); font-size: 14px; font-weight: 600; }
-.caption { fill: var(--muted-foreground); font-size: 11.5px; }
+.wire.lit { color: var(--lit); }
+.wire.lit path { stroke-width: 3.5; }

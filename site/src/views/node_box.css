@@ -1,0 +1,19 @@
+.face { fill: var(--card); stroke: var(--wire); stroke-width: 1.25; }
+.disc { fill: var(--sort); }
+.glyph { color: white; }
+.title { fill: var(--foreground); font-size: 14px; font-weight: 600; }
+.caption { fill: var(--muted-foreground); font-size: 12px; }
+
+.skipped .disc { opacity: 0.6; }
+.skipped .title { fill: color-mix(in srgb, var(--foreground) 72%, var(--card)); }
+.passed .face, .remembered .face { stroke: var(--passed); }
+.failed .face { stroke: color-mix(in srgb, var(--failed) 60%, transparent); }
+.lit .face { fill: var(--lit-fill); stroke: var(--lit); stroke-width: 2.5; filter: drop-shadow(0 0 6px #ffb020a0); }
+
+.mark > circle { fill: #23824a; stroke: var(--card); stroke-width: 2; }
+.failed .mark > circle { fill: #c43d32; }
+.mark :global(svg) { stroke-width: 4; }
+
+@media (prefers-reduced-motion: no-preference) {
+  .box { transition: transform 180ms ease-out; }
+}

@@ -1,0 +1,48 @@
+// One box of the tree, showing how it fared on the current tick.
+import icons { Icon }
+import ../rules/status { Status }
+import ../rules/words
+import ../state/playback
+import ../state/workshop
+import ./symbols
+
+pub view NodeBox(at: Size) {
+  frame = workshop.placement.boxes[at]
+  node = workshop.tree.nodes[at]
+  status = playback.tick.statuses[at]
+  progress = if playback.tick.action == at { some(playback.tick.progress) } else { none }
+
+  <g
+    id="box-{node.id}"
+    class="box sort-{node.kind.sort().name} {status.name}"
+    class.lit={status.is_busy()}
+    style.transform="translate({frame.x}px, {frame.y}px)"
+  >
+    <rect
+      class="face"
+      width={frame.width}
+      height={frame.height}
+      rx={if node.kind is :test(_) { 22 } else { 9 }}
+    />
+    <circle class="disc" cx="22" cy="22" r="14"/>
+    <g class="glyph" transform="translate(14 14) scale(0.667)">
+      <Icon name={symbols.of_sort(node.kind.sort())}/>
+    </g>
+    <text class="title" x="43" y="20">{workshop.titles[at]}</text>
+    <text class="caption" x="43" y="35">{words.caption(node.kind, progress)}</text>
+    if mark(status) is some(icon) {
+      <g class="mark" transform="translate({frame.width - 6} 5)">
+        <circle r="9"/>
+        <g class="glyph" transform="translate(-6 -6) scale(0.5)"><Icon name={icon}/></g>
+      </g>
+    }
+  </g>
+}
+
+fn mark(status: Status) -> icons.Drawing? {
+  match status {
+    :skipped | :running => none
+    :failed => icons.x
+    :passed | :finished | :remembered => icons.check
+  }
+}

@@ -1,0 +1,12 @@
+// Ways for page tests to read the page.
+import test_tabs { BrowserTab, css }
+
+pub fn lit_branch(tab: BrowserTab) -> List<Text> { tab.texts(css(".box.lit .title")) }
+pub fn clock(tab: BrowserTab) -> Text { tab.texts(css(".clock")).join("") }
+pub fn go_to_tick(tab: BrowserTab, tick: Int) { tab.type("Current tick", "{tick}") }
+
+// The levels that a fact's lane draws for its first ticks.
+pub fn levels(tab: BrowserTab, fact: Int, count: Size) -> Text {
+  bars = List.filled_by(count, at => css("#levels-{fact} .bar:nth-child({at + 1})"))
+  bars.map(bar => tab.attribute(bar, "data-level") else "?").join(" ")
+}
