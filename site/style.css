@@ -23,5 +23,8 @@
 .sort-action { --sort: #c2611f; }
 .sort-wait { --sort: #76705f; }
 
+.sort-disc { display: inline-grid; flex: none; place-items: center; width: 20px; height: 20px; border-radius: 50%; background: var(--sort); color: white; }
+.sort-disc svg { width: 12px; height: 12px; color: white; }
+
 /* Each lane of the timeline has a column for each tick. */
 .lane { display: grid; grid-template-columns: repeat(40, minmax(0, 1fr)); grid-template-rows: 100%; }

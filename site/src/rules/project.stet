@@ -1,5 +1,5 @@
 // All that a member makes: a tree, the facts that it tests, and situations to run it through.
-import ./conditions { FactId, Level, World, max_level }
+import ./conditions { Condition, FactId, Level, World, max_level }
 import ./outline { Outline }
 import ./tree { Name }
 
@@ -28,6 +28,10 @@ pub fn Fact.title(self) -> Text {
 
 pub fn Fact.highest(self) -> Level {
   if @scale == :flag { 1 } else { max_level }
+}
+
+pub fn Fact.usual_test(self) -> Condition {
+  Condition { fact: @id, comparison: :at_least, threshold: if @scale == :flag { 1 } else { 5 } }
 }
 
 // A fact's level on each tick.

@@ -8,6 +8,16 @@ pub type NodeId = Int
 pub type Ticks = Int where 1 <= it <= max_ticks
 pub type Name = Text where it.char_count() <= max_name_length
 
+// As much of the text as fits in a name.
+pub fn name_from(typed: Str) -> Name {
+  var name = ""
+  for char in typed.chars {
+    if name.char_count() < max_name_length { name.push_char(char) }
+  }
+
+  name
+}
+
 // How the creature acts an action out in the village. It has no effect on the run.
 pub table Pose | label: Str {
   stand        | "Standing"
@@ -31,7 +41,7 @@ pub type Kind =
   | wait(ticks: Ticks)
 
 // A kind without its settings.
-pub table Sort | label: Str | purpose: Str {
+pub table Sort | label: Str | purpose: Literal {
   priority     | "Priority" | "Tries its children from the top on every tick, and takes the first that doesn't fail."
   sequence     | "Sequence" | "Runs its children from left to right, and stops at the first that fails."
   test         | "Test"     | "Checks a fact, and passes or fails at once."

@@ -1,3 +1,9 @@
+.box { cursor: pointer; outline: none; }
+.halo { fill: none; stroke-width: 2.5; }
+.box:hover .halo { stroke: color-mix(in srgb, var(--foreground) 20%, transparent); }
+.box[aria-pressed="true"] .halo { stroke: var(--foreground); }
+.box:focus-visible .halo { stroke: var(--foreground); stroke-dasharray: 5 3; }
+
 .face { fill: var(--card); stroke: var(--wire); stroke-width: 1.25; }
 .disc { fill: var(--sort); }
 .glyph { color: white; }

@@ -2,6 +2,7 @@
 import icons { Icon }
 import ../rules/status { Status }
 import ../rules/words
+import ../state/boxes
 import ../state/playback
 import ../state/workshop
 import ./symbols
@@ -9,6 +10,7 @@ import ./symbols
 pub view NodeBox(at: Size) {
   frame = workshop.placement.boxes[at]
   node = workshop.tree.nodes[at]
+  corner = if node.kind is :test(_) { 22 } else { 9 }
   status = playback.tick.statuses[at]
   progress = if playback.tick.action == at { some(playback.tick.progress) } else { none }
 
@@ -16,14 +18,29 @@ pub view NodeBox(at: Size) {
     id="box-{node.id}"
     class="box sort-{node.kind.sort().name} {status.name}"
     class.lit={status.is_busy()}
+    role="button"
+    tabindex="0"
+    aria-label="{workshop.titles[at]}, {node.kind.sort().name}, {status.name}"
+    aria-pressed={boxes.selected == at}
+    on.pointerdown={
+      // A mouse on a box isn't panning the board, but a finger may be.
+      if not event.touch { event.stop_propagation() }
+      boxes.select(node.id)
+    }
+    on.click={boxes.select(node.id)}
+    on.keydown.enter={boxes.select(node.id)}
+    on.keydown.space.prevent={boxes.select(node.id)}
     style.transform="translate({frame.x}px, {frame.y}px)"
   >
     <rect
-      class="face"
-      width={frame.width}
-      height={frame.height}
-      rx={if node.kind is :test(_) { 22 } else { 9 }}
+      class="halo"
+      x="-4"
+      y="-4"
+      width={frame.width + 8}
+      height={frame.height + 8}
+      rx={corner + 4}
     />
+    <rect class="face" width={frame.width} height={frame.height} rx={corner}/>
     <circle class="disc" cx="22" cy="22" r="14"/>
     <g class="glyph" transform="translate(14 14) scale(0.667)">
       <Icon name={symbols.of_sort(node.kind.sort())}/>

@@ -10,3 +10,7 @@ pub fn levels(tab: BrowserTab, fact: Int, count: Size) -> Text {
   bars = List.filled_by(count, at => css("#levels-{fact} .bar:nth-child({at + 1})"))
   bars.map(bar => tab.attribute(bar, "data-level") else "?").join(" ")
 }
+
+pub fn titles(tab: BrowserTab) -> List<Text> { tab.texts(css(".box .title")) }
+pub fn sequences(tab: BrowserTab) -> List<Text> { tab.texts(css(".box.sort-sequence .title")) }
+pub fn box(title: Str) -> Text { css(".box", showing: title) }

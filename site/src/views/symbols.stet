@@ -11,3 +11,7 @@ pub fn of_sort(sort: Sort) -> icons.Drawing {
     :wait => icons.hourglass
   }
 }
+
+pub view SortDisc(sort: Sort) {
+  <span class="sort-disc sort-{sort.name}"><icons.Icon name={of_sort(sort)}/></span>
+}

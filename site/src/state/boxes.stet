@@ -1,0 +1,76 @@
+// The selected box, and the ways to add, move and change boxes.
+import widgets/toasts
+import ../rules/outline { Outline, Row, max_rows }
+import ../rules/project { Project }
+import ../rules/rewire { Place }
+import ../rules/tree { Kind, NodeId, Sort, name_from }
+import ./workshop
+
+var selected_id: NodeId? = none
+
+// The selected box's position, for as long as the tree has it.
+pub live selected = workshop.tree.nodes.find_where(node => node.id == @selected_id)
+
+pub fn select(id: NodeId?) { @selected_id = id }
+
+// A new box goes inside the selected group, or after any other selected box.
+pub fn add(sort: Sort) {
+  node = workshop.tree.nodes[@selected else 0]
+  after = if node.kind.is_group() { none } else { rewire.beside(workshop.tree, node.id, 1) }
+  add_at(sort, after else Place { group: node.id })
+}
+
+pub fn add_at(sort: Sort, place: Place) {
+  id = rewire.free_ids(workshop.project.outline, 1)[0]
+  grow(rewire.insert(workshop.project.outline, [Row { id, depth: 0, kind: new_kind(sort) }], place))
+}
+
+pub fn duplicate(id: NodeId) { grow(rewire.duplicate(workshop.project.outline, id)) }
+
+pub fn move(id: NodeId, place: Place) {
+  set_outline(rewire.move(workshop.project.outline, id, place) else return)
+}
+
+// Where a box would go if it swapped with its previous sibling, or with its next.
+pub fn earlier_place(id: NodeId) -> Place? { rewire.beside(workshop.tree, id, -1) }
+pub fn later_place(id: NodeId) -> Place? { rewire.beside(workshop.tree, id, 2) }
+
+pub fn move_earlier(id: NodeId) { move(id, earlier_place(id) else return) }
+pub fn move_later(id: NodeId) { move(id, later_place(id) else return) }
+
+pub fn remove(id: NodeId) {
+  set_outline(rewire.remove(workshop.project.outline, id) else return)
+}
+
+pub fn rename(id: NodeId, typed: Str) {
+  var outline = copy workshop.project.outline
+  outline.rows[workshop.tree.find(id) else return].name = name_from(typed)
+  set_outline(outline, gesture: "rename box {id}")
+}
+
+pub fn set_kind(id: NodeId, kind: Kind, gesture: Text? = none) {
+  var outline = copy workshop.project.outline
+  outline.rows[workshop.tree.find(id) else return].kind = kind
+  set_outline(outline, gesture: gesture)
+}
+
+pub fn new_kind(sort: Sort) -> Kind {
+  match sort {
+    :priority => :priority
+    :sequence => :sequence(false)
+    :test => :test(workshop.project.facts[0].usual_test())
+    :action => :action(3, :stand)
+    :wait => :wait(2)
+  }
+}
+
+// Takes an outline that has a new branch, and selects that.
+fn grow(grown: Outline?) {
+  outline = grown else return toasts.show("A tree can hold up to {max_rows} boxes.")
+  select(rewire.free_ids(workshop.project.outline, 1)[0])
+  set_outline(outline)
+}
+
+fn set_outline(outline: Outline, gesture: Text? = none) {
+  workshop.change_to(Project { ..workshop.project, outline }, gesture: gesture)
+}

@@ -1,0 +1,62 @@
+// The selected box's settings, and where it's wired.
+import icons
+import ../rules/rewire { Place }
+import ../rules/tree { Node }
+import ../state/boxes
+import ../state/workshop
+import ./icon_button { IconButton }
+import ./settings { Settings }
+import ./symbols { SortDisc }
+
+pub view Inspector() {
+  <aside class="inspector" aria-label="Selected box" tabindex="-1">
+    if boxes.selected is some(at) {
+      <Details key={workshop.tree.nodes[at].id} at={at} node={workshop.tree.nodes[at]}/>
+    } else {
+      <p>"Select a box to change it."</p>
+    }
+  </aside>
+}
+
+view Details(at: Size, node: Node) {
+  <header>
+    <h2><SortDisc sort={node.kind.sort()}/> {node.kind.sort().label}</h2>
+    <IconButton icon={icons.x} label="Deselect" on.click={boxes.select(none)}/>
+  </header>
+  <Settings node={node}/>
+  if node.parent is some(parent) {
+    <label>
+      "Wired to"
+      <select
+        value={workshop.tree.nodes[parent].id}
+        on.change={boxes.move(node.id, Place { group: value })}
+      >
+        for other, group in workshop.tree.nodes key group.id {
+          if group.kind.is_group() and not workshop.tree.is_within(other, at) {
+            <option value={group.id}>{workshop.titles[other]}</option>
+          }
+        }
+      </select>
+    </label>
+    <Buttons node={node} is_ranked={workshop.tree.kind(parent) == :priority}/>
+  }
+}
+
+view Buttons(node: Node, is_ranked: Bool) {
+  <footer>
+    <IconButton
+      icon={if is_ranked { icons.arrow_up } else { icons.arrow_left }}
+      label="Move earlier"
+      disabled={boxes.earlier_place(node.id) is none}
+      on.click={boxes.move_earlier(node.id)}
+    />
+    <IconButton
+      icon={if is_ranked { icons.arrow_down } else { icons.arrow_right }}
+      label="Move later"
+      disabled={boxes.later_place(node.id) is none}
+      on.click={boxes.move_later(node.id)}
+    />
+    <IconButton icon={icons.copy_plus} label="Duplicate box" on.click={boxes.duplicate(node.id)}/>
+    <IconButton icon={icons.trash} label="Delete box" on.click={boxes.remove(node.id)}/>
+  </footer>
+}

@@ -1,0 +1,84 @@
+import test_tabs { css, open_tab }
+import ./reading { box, go_to_tick, lit_branch, sequences, titles }
+
+with test_tabs
+
+test "a branch is built, set up and raised until it runs" {
+  tab = open_tab("/")
+  tab.click("Add sequence")
+  tab.type("Name", "Relax")
+  tab.click("Add test")
+  tab.type("Fact", "Hunger")
+  tab.type("Passes when it's", "Below")
+  tab.type("Level", "2")
+  tab.click("Add action")
+  tab.type("Name", "Whistle")
+  tab.type("Ticks", "4")
+  expect titles(tab)[21..] == ["Relax", "Hunger < 2?", "Whistle"]
+
+  tab.click(box("Relax"))
+  expect tab.is_disabled("Move later")
+  tab.click("Move earlier")
+  tab.click("Move earlier")
+  expect lit_branch(tab) == ["Village guard", "Relax", "Whistle"] and tab.is_visible("tick 1 of 4")
+}
+
+test "a new box goes straight after a selected action" {
+  tab = open_tab("/")
+  tab.click(box("Fight the wolf"))
+  tab.click("Add wait")
+  expect titles(tab)[3..6] == ["Fight the wolf", "Wait", "Ring the bell"]
+}
+
+test "a sequence that's set to commit sees its fight through" {
+  tab = open_tab("/")
+  go_to_tick(tab, 10)
+  expect lit_branch(tab).last() == "Patrol"
+  tab.click(box("Defend"))
+  tab.click("Commit once started")
+  expect lit_branch(tab).last() == "Fight the wolf"
+}
+
+test "a box can be wired to any group but one of its own" {
+  tab = open_tab("/")
+  tab.click(box("Snack"))
+  expect tab.texts(css(".inspector option")).has("Defend")
+    and not tab.texts(css(".inspector option")).has("Snack")
+  tab.click(box("Sleep"))
+  tab.type("Wired to", "Defend")
+  expect titles(tab)[4..7] == ["Ring the bell", "Sleep", "Snack"]
+}
+
+test "the root can change its kind, but can't be deleted" {
+  tab = open_tab("/")
+  tab.click(box("Snack"))
+  expect tab.is_visible("Delete box")
+  tab.click(box("Village guard"))
+  expect not tab.is_visible("Delete box")
+  tab.type("Its children are", "Run in sequence")
+  expect sequences(tab)[0] == "Village guard" and lit_branch(tab) == []
+}
+
+test "deleting and copying are undone and redone" {
+  tab = open_tab("/")
+  tab.click(box("Snack"))
+  tab.click("Duplicate box")
+  expect sequences(tab)[..4] == ["Defend", "Snack", "Snack", "Supper"]
+  tab.click(box("Defend"))
+  tab.click("Delete box")
+  expect titles(tab).size == 20
+  tab.click("Undo")
+  tab.click("Undo")
+  expect titles(tab).size == 21 and tab.is_disabled("Undo")
+  tab.click("Redo")
+  expect titles(tab).size == 24
+}
+
+test "a burst of typing is one step, and a blank name falls back to the kind" {
+  tab = open_tab("/")
+  tab.click(box("Defend"))
+  for typed in ["Def", "D", " "] { tab.type("Name", typed) }
+  expect titles(tab)[1] == "Sequence"
+  tab.click("Undo")
+  expect titles(tab)[1] == "Defend" and tab.value("Name") == "Defend"
+}
