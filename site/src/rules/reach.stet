@@ -52,7 +52,11 @@ fn outranked(tree: Tree, at: Size) -> Reason? {
     condition = node.kind.condition() else continue
     when_true = blocker(tree, at, [condition]) else continue
     when_false = blocker(tree, at, [condition.opposite()]) else continue
-    return :covered(when_true, when_false)
+    return if when_true == when_false {
+      :behind(when_true)
+    } else {
+      :covered(when_true, when_false)
+    }
   }
 
   none

@@ -16,6 +16,9 @@ pub data Turn { action: Size, start: Size, end: Size, ending: Ending }
 // `start` and `last` are the ticks of the first switch and the last.
 pub data Dither { first: Size, second: Size, start: Size, last: Size, switches: Int }
 
+// The two actions, in the tree's order.
+pub fn Dither.pair(self) -> (Size, Size) { (min(@first, @second), max(@first, @second)) }
+
 pub fn of(run: Run) -> List<Turn> {
   var turns = List<Turn>()
 

@@ -1,4 +1,7 @@
 // The phrases in which the page describes a tree and its run.
+import ./reach { Reason }
+import ./repairs { Repair }
+import ./study { Study }
 import ./tree { Kind }
 import ./turns { Turn }
 
@@ -21,4 +24,41 @@ pub fn ticks(first: Size, last: Size) -> Text {
 
 pub fn turn(title: Str, taken: Turn) -> Text {
   "{title}, {ticks(taken.start, taken.end - 1)}, {taken.ending.name}"
+}
+
+pub fn quoted(title: Str) -> Text { "“{title}”" }
+
+// "A", "A and B", "A, B and C", or "A, B, C and 4 more".
+pub fn listed(items: [Text]) -> Text {
+  match items.size {
+    0 | 1 => items.join("")
+    2..=4 => "{items[..items.size - 1].join(", ")} and {items[items.size - 1]}"
+    else => "{items[..3].join(", ")} and {items.size - 3} more"
+  }
+}
+
+pub fn names(study: Study, nodes: [Size]) -> Text {
+  listed(nodes.map(at => quoted(study.titles[at])))
+}
+
+// `group` holds the unreachable node.
+pub fn why_unreachable(study: Study, group: Size, reason: Reason) -> Text {
+  holder = names(study, [group])
+  match reason {
+    :behind(rival) =>
+      "{names(study, [rival])} comes first and can't fail, so nothing below it is ever tried."
+    :covered(first, second) =>
+      "{names(study, [first, second].sorted())} come first, and can't both fail on the same tick."
+    :shadowed(rival) =>
+      "Whenever the tests that open {holder} would pass, {names(study, [rival])} is chosen first."
+    :contradicted => "The tests that open {holder} can't all pass at once."
+    :inside => "It's inside {holder}, which is unreachable."
+  }
+}
+
+pub fn repair(study: Study, offered: Repair) -> Text {
+  match offered {
+    :raise(branch, above) => "Move {names(study, [branch])} above {names(study, [above])}"
+    :commit(sequence) => "Make {names(study, [sequence])} commit"
+  }
 }

@@ -1,0 +1,65 @@
+import ./examples { Example }
+import ./project { Fact, Situation }
+import ./sketches { outline_of }
+
+fn report(project: Project) -> List<Text> {
+  analysis = study.of(project)
+  of(project, analysis).map(it => {
+    offer = it.repair.map(repair => " [{words.repair(analysis, repair)}]") else ""
+    "{it.topic.label}: {it.subject}. {it.detail}{offer}"
+  })
+}
+
+// The fact a has these levels at first, and is then 0.
+fn project_of(sketch: Str, digits: Str = "") -> Project {
+  var day = Situation { name: "Day" }
+  day.tracks[0] = digits.pad_end(40).bytes.map(digit => Int(digit.to_digit(10) else 0).clamp(0, 10))
+  Project {
+    outline: outline_of(sketch),
+    facts: [Fact { id: 0, name: "a", scale: :gauge }],
+    situations: [day],
+  }
+}
+
+test "taking each repair that's offered leaves the guard with no findings" {
+  var guard = Example.guard.project()
+  for _ in 0..4 {
+    repair = of(guard, study.of(guard))[0].repair else panic("no repair was offered")
+    guard.outline = repair.applied_to(guard.outline)
+  }
+
+  expect report(guard) == []
+}
+
+test "a move that would only hide the other branch isn't offered" {
+  expect report(project_of("? .Walk:1 .Eat:1 .Nap:1")) == [
+    "Unreachable: Eat and Nap. “Walk” comes first and can't fail, so nothing below it is ever tried.",
+  ]
+}
+
+test "branches that cover every case are both named" {
+  expect report(
+    project_of("? .>Low ..a<5 ..Nap:1 .>High ..a>=5 ..Run:1 .>Top ..a>=9 ..Hide:1", digits: "55555")
+  )
+    == [
+      "Unreachable: >Top. “>Low” and “>High” come first, and can't both fail on the same tick. [Move “>Top” above “>Low”]",
+    ]
+}
+
+test "one branch that covers every case by itself can't fail" {
+  expect report(
+    project_of("? .?Any ..> ...a<5 ...Nap:1 ..> ...a>=5 ...Run:1 .Hide:1", digits: "55555")
+  ) == ["Unreachable: Hide. “?Any” comes first and can't fail, so nothing below it is ever tried."]
+}
+
+test "committing isn't offered where it wouldn't stop the dithering" {
+  expect report(project_of("? .> ..a>=1 ..Fight:1 .Walk:9", digits: "0101000000101"))
+    == ["Dithering: Fight ⇄ Walk. They swap 4 times on ticks 2–5 of “Day”. It happens 1 more time."]
+}
+
+test "idle ticks and untried actions are noted" {
+  expect report(project_of("> .a>=1 .Eat:5 .Nap:1", digits: "111")) == [
+    "Idle: Day. No action runs on 37 ticks, so the creature just stands there.",
+    "Untried: Nap. None of your situations gets this far.",
+  ]
+}
