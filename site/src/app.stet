@@ -3,21 +3,35 @@ import widgets/toasts
 import widgets/tooltips
 import ./views/board { Board }
 import ./views/inspector { Inspector }
+import ./views/report { Report }
 import ./views/timeline { Timeline }
 import ./views/toolbox { Toolbox }
+
+const columns = [
+  Pane { label: "Workbench", least: 560 },
+  Pane { label: "Report", size: 360, least: 300, most: 640 },
+]
 
 const rows = [Pane { label: "Tree", least: 220 }, Pane { label: "Timeline", size: 290, least: 130 }]
 
 view Page() {
   <main style.height="100dvh">
-    <Panes panes={rows} is_stacked>
+    <Panes panes={columns}>
       view pane(index) {
-        if index == 0 { <Editor/> } else { <Timeline/> }
+        if index == 0 { <Workbench/> } else { <div class="sidebar"><Report/></div> }
       }
     </Panes>
     <tooltips.Tooltips/>
     <toasts.ToastList/>
   </main>
+}
+
+view Workbench() {
+  <Panes panes={rows} is_stacked>
+    view pane(index) {
+      if index == 0 { <Editor/> } else { <Timeline/> }
+    }
+  </Panes>
 }
 
 view Editor() {

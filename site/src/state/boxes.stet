@@ -2,6 +2,7 @@
 import widgets/toasts
 import ../rules/outline { Outline, Row, max_rows }
 import ../rules/project { Project }
+import ../rules/repairs { Repair }
 import ../rules/rewire { Place }
 import ../rules/tree { Kind, NodeId, Sort, name_from }
 import ./workshop
@@ -41,6 +42,8 @@ pub fn move_later(id: NodeId) { move(id, later_place(id) else return) }
 pub fn remove(id: NodeId) {
   set_outline(rewire.remove(workshop.project.outline, id) else return)
 }
+
+pub fn apply(repair: Repair) { set_outline(repair.applied_to(workshop.project.outline)) }
 
 pub fn rename(id: NodeId, typed: Str) {
   var outline = copy workshop.project.outline

@@ -1,6 +1,7 @@
 // The project that's open, its history, and all that follows from it.
 import extra/undo
 import ../rules/examples { Example }
+import ../rules/findings
 import ../rules/layout
 import ../rules/project { Project }
 import ../rules/study
@@ -16,6 +17,8 @@ pub live analysis = study.of(@project)
 pub live tree = @analysis.tree
 pub live titles = @analysis.titles
 pub live placement = layout.of(@tree, @titles)
+pub live report = findings.of(@project, @analysis)
+pub live problem_count = @report.count(finding => finding.topic.is_problem)
 pub live can_undo = @history.can_undo()
 pub live can_redo = @history.can_redo()
 

@@ -16,6 +16,12 @@
 .failed .face { stroke: color-mix(in srgb, var(--failed) 60%, transparent); }
 .lit .face { fill: var(--lit-fill); stroke: var(--lit); stroke-width: 2.5; filter: drop-shadow(0 0 6px #ffb020a0); }
 
+.unreachable .face { fill: color-mix(in srgb, var(--dead) 9%, var(--card)); stroke: var(--dead); stroke-dasharray: 5 4; }
+.unreachable .disc { fill: var(--dead); }
+.unreachable .caption { fill: var(--dead); }
+.crowded .face { fill: color-mix(in srgb, var(--crowded) 10%, var(--card)); stroke: var(--crowded); }
+.crowded .caption { fill: var(--crowded); }
+
 .mark > circle { fill: #23824a; stroke: var(--card); stroke-width: 2; }
 .failed .mark > circle { fill: #c43d32; }
 .mark :global(svg) { stroke-width: 4; }

@@ -12,12 +12,16 @@ pub view NodeBox(at: Size) {
   node = workshop.tree.nodes[at]
   corner = if node.kind is :test(_) { 22 } else { 9 }
   status = playback.tick.statuses[at]
+  is_unreachable = workshop.analysis.reasons[at] is not none
+  is_crowded = workshop.analysis.neglect.crowded.any(found => found.branch == at)
   progress = if playback.tick.action == at { some(playback.tick.progress) } else { none }
 
   <g
     id="box-{node.id}"
     class="box sort-{node.kind.sort().name} {status.name}"
     class.lit={status.is_busy()}
+    class.unreachable={is_unreachable}
+    class.crowded={is_crowded}
     role="button"
     tabindex="0"
     aria-label="{workshop.titles[at]}, {node.kind.sort().name}, {status.name}"
@@ -46,7 +50,15 @@ pub view NodeBox(at: Size) {
       <Icon name={symbols.of_sort(node.kind.sort())}/>
     </g>
     <text class="title" x="43" y="20">{workshop.titles[at]}</text>
-    <text class="caption" x="43" y="35">{words.caption(node.kind, progress)}</text>
+    <text class="caption" x="43" y="35">
+      if is_unreachable {
+        "unreachable"
+      } else if is_crowded {
+        "crowded out"
+      } else {
+        {words.caption(node.kind, progress)}
+      }
+    </text>
     if mark(status) is some(icon) {
       <g class="mark" transform="translate({frame.width - 6} 5)">
         <circle r="9"/>

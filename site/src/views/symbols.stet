@@ -1,5 +1,6 @@
 // The icons that several views share.
 import icons
+import ../rules/findings { Topic }
 import ../rules/tree { Sort }
 
 pub fn of_sort(sort: Sort) -> icons.Drawing {
@@ -14,4 +15,14 @@ pub fn of_sort(sort: Sort) -> icons.Drawing {
 
 pub view SortDisc(sort: Sort) {
   <span class="sort-disc sort-{sort.name}"><icons.Icon name={of_sort(sort)}/></span>
+}
+
+pub fn of_topic(topic: Topic) -> icons.Drawing {
+  match topic {
+    :dithering => icons.arrow_left_right
+    :unreachable => icons.lock
+    :crowded => icons.layers
+    :idle => icons.circle_pause
+    :untried => icons.circle_dashed
+  }
 }

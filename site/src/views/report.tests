@@ -1,0 +1,60 @@
+import test_tabs { css, open_tab }
+import ./reading { clock, sequences }
+
+with test_tabs
+
+test "the guard's four problems are explained, and marked on the tree" {
+  tab = open_tab("/")
+  expect tab.texts(css(".finding h3")) == [
+    "Dithering: Fight the wolf ⇄ Patrol",
+    "Unreachable: Go to the inn and Eat stew",
+    "Unreachable: Bedtime",
+    "Crowded out: Welcome",
+  ]
+  expect tab.texts(css(".finding p")) == [
+    "They swap 7 times on ticks 10–16 of “Wolf at the fence”.",
+    "Whenever the tests that open “Supper” would pass, “Snack” is chosen first.",
+    "“Rounds” comes first and can't fail, so nothing below it is ever tried.",
+    "It's ready on 6 ticks, and always loses to “Snack”. Another situation might let it run.",
+  ]
+  expect tab.texts(css(".box.unreachable .title"))
+    == ["Go to the inn", "Eat stew", "Bedtime", "Night?", "Sleep"]
+  expect tab.texts(css(".box.crowded .title")) == ["Welcome"]
+}
+
+test "Show goes to the situation, the tick and the box" {
+  tab = open_tab("/")
+  tab.click("Show Welcome")
+  expect clock(tab) == "Tick 13 of 40"
+  expect tab.texts(css(".timeline [aria-selected=true]")) == ["Market day"]
+  expect tab.texts(css(".box[aria-pressed=true] .title")) == ["Welcome"]
+}
+
+test "each repair does what it says, until no problems are left" {
+  tab = open_tab("/")
+  tab.double_click("Make “Defend” commit")
+  expect tab.is_visible("Problems 3") and tab.count(css(".turn.dithering")) == 0
+  tab.click("Move “Bedtime” above “Rounds”")
+  tab.click("Move “Supper” above “Snack”")
+  expect not tab.is_visible("No problems found.")
+  tab.click("Move “Welcome” above “Snack”")
+  expect sequences(tab) == ["Defend", "Supper", "Welcome", "Snack", "Bedtime", "Rounds"]
+  expect tab.is_visible("No problems found.") and tab.count(css(".box.unreachable")) == 0
+}
+
+// In the long night, the danger is 6 or more on ticks 22 to 28, which is just long enough to fight
+// and ring. The rounds take eight ticks, so the third patrol has run for five when it's cut short.
+test "the tables agree with a night that was worked out by hand" {
+  tab = open_tab("/")
+  tab.click("A long night")
+  tab.click("Interrupted 1")
+  expect tab.texts(css("tbody td")).filter(text => text != "") == ["22", "Patrol", "Fight the wolf"]
+  tab.click("Go to tick 22")
+  expect clock(tab) == "Tick 22 of 40"
+  tab.click("Totals")
+  expect tab.texts(css("tbody td"))
+      .filter(text => text != "")[..16]
+      .chunks(4)
+      .map(row => row.join(" "))
+    == ["Patrol 27 3 1", "Wait 6 3 0", "Fight the wolf 5 1 0", "Ring the bell 2 1 0"]
+}

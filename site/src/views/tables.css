@@ -1,0 +1,1 @@
+p { margin: 0 0 8px; font-size: 13px; }
