@@ -1,4 +1,6 @@
 // The phrases in which the page describes a tree and its run.
+import ./conditions { Level }
+import ./project { Fact }
 import ./reach { Reason }
 import ./repairs { Repair }
 import ./study { Study }
@@ -49,8 +51,7 @@ pub fn why_unreachable(study: Study, group: Size, reason: Reason) -> Text {
       "{names(study, [rival])} comes first and can't fail, so nothing below it is ever tried."
     :covered(first, second) =>
       "{names(study, [first, second].sorted())} come first, and can't both fail on the same tick."
-    :shadowed(rival) =>
-      "Whenever the tests that open {holder} would pass, {names(study, [rival])} is chosen first."
+    :shadowed(rival) => "Whenever the tests that open {holder} would pass, {names(study, [rival])} comes first and can't fail."
     :contradicted => "The tests that open {holder} can't all pass at once."
     :inside => "It's inside {holder}, which is unreachable."
   }
@@ -60,5 +61,12 @@ pub fn repair(study: Study, offered: Repair) -> Text {
   match offered {
     :raise(branch, above) => "Move {names(study, [branch])} above {names(study, [above])}"
     :commit(sequence) => "Make {names(study, [sequence])} commit"
+  }
+}
+
+pub fn level(fact: Fact, reading: Level) -> Text {
+  match fact.scale {
+    :flag => if reading == 0 { "no" } else { "yes" }
+    :gauge => "{reading}"
   }
 }

@@ -1,9 +1,12 @@
 // The selected box's settings, and where it's wired.
 import icons
+import ../rules/explain
 import ../rules/rewire { Place }
 import ../rules/tree { Node }
 import ../state/boxes
+import ../state/playback
 import ../state/workshop
+import ./guide { Guide }
 import ./icon_button { IconButton }
 import ./settings { Settings }
 import ./symbols { SortDisc }
@@ -13,7 +16,7 @@ pub view Inspector() {
     if boxes.selected is some(at) {
       <Details key={workshop.tree.nodes[at].id} at={at} node={workshop.tree.nodes[at]}/>
     } else {
-      <p>"Select a box to change it."</p>
+      <Guide/>
     }
   </aside>
 }
@@ -23,6 +26,10 @@ view Details(at: Size, node: Node) {
     <h2><SortDisc sort={node.kind.sort()}/> {node.kind.sort().label}</h2>
     <IconButton icon={icons.x} label="Deselect" on.click={boxes.select(none)}/>
   </header>
+  <p class="why">
+    <b>"Tick {playback.now + 1}: "</b>
+    {explain.why(workshop.project, workshop.analysis, playback.situation_index, playback.now, at)}
+  </p>
   <Settings node={node}/>
   if node.parent is some(parent) {
     <label>

@@ -82,3 +82,13 @@ test "a burst of typing is one step, and a blank name falls back to the kind" {
   tab.click("Undo")
   expect titles(tab)[1] == "Defend" and tab.value("Name") == "Defend"
 }
+
+test "the selected box is explained for the tick and the situation on show" {
+  tab = open_tab("/")
+  tab.click(box("Hunger ≥ 4?"))
+  tab.click("Market day")
+  go_to_tick(tab, 13)
+  expect tab.texts(css(".why")) == ["Tick 13: Passes, because Hunger is 5."]
+  tab.click("Deselect")
+  expect tab.is_visible("How to debug")
+}

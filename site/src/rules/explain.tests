@@ -1,0 +1,37 @@
+import ./examples { Example }
+import ./project { Fact, Situation }
+import ./sketches { Few, Seed, grown_outline }
+
+// What's said of one of the guard's boxes while the wolf is at the fence.
+fn said(title: Str, tick: Size) -> Text {
+  guard = Example.guard.project()
+  analysis = study.of(guard)
+  why(guard, analysis, 0, tick - 1, analysis.titles.find(title) else panic("there's no such box"))
+}
+
+test "a box that's tried says how it answered" {
+  expect said("Danger ≥ 6?", 8) == "Fails, because Danger is 5."
+  expect said("Danger ≥ 6?", 9) == "Passes, because Danger is 6."
+  expect said("Trader here?", 1) == "Fails, because Trader here is no."
+  expect said("Patrol", 5) == "Running, with 1 more tick to go."
+  expect said("Patrol", 6) == "Running, and finishes on this tick."
+  expect said("Defend", 1) == "Fails at “Danger ≥ 6?”, and goes no further."
+  expect said("Rounds", 7) == "Running, and has got to “Wait”."
+  expect said("Village guard", 9) == "Takes “Defend”, its first child that doesn't fail."
+}
+
+test "a box that isn't tried says what was in its way" {
+  expect said("Patrol", 7) == "It's already done, and its sequence has moved on."
+  expect said("Patrol", 9) == "Not tried, because “Defend” has a higher priority."
+  expect said("Patrol", 11) == "Interrupted, because “Defend” has a higher priority."
+  expect said("Fight the wolf", 10) == "Interrupted, because “Danger ≥ 6?” failed before it."
+  expect said("Ring the bell", 9) == "Not tried, because it's still the turn of “Fight the wolf”."
+  expect said("Sleep", 1) == "Unreachable. It's inside “Bedtime”, which is unreachable."
+}
+
+test "every box of any tree has an explanation" (seeds: List<(Seed, Few)>, now: Few) {
+  facts = List.filled_by(2, id => Fact { id, name: "Fact", scale: :gauge })
+  grown = Project { outline: grown_outline(seeds), facts, situations: [Situation { name: "Day" }] }
+  analysis = study.of(grown)
+  for at in 0..analysis.tree.count() { expect why(grown, analysis, 0, now, at).ends_with(".") }
+}
