@@ -1,14 +1,93 @@
-// One fact's level on each tick of the situation that's on show.
-import ../rules/project { Fact }
+// One fact's level on each tick of the situation that's on show, which can be painted.
+import ../rules/conditions { Level }
+import ../rules/project { Fact, timeline_ticks }
+import ../rules/tracks { Dab }
+import ../rules/words
 import ../state/playback
+import ../state/script
+import ../state/workshop
 
 pub view FactLane(fact: Fact) {
   live track = playback.situation.track(fact.id)
 
-  <div class="fact-name">{fact.title()}</div>
-  <div class="lane levels {fact.scale.name}" id="levels-{fact.id}">
+  <div class="fact-name">
+    {fact.title()}
+    <select
+      aria-label="{fact.title()} from this tick"
+      data-tip="Set it from this tick until its next change"
+      value={@track[playback.now]}
+      on.focus={playback.go_to(playback.now)}
+      on.change={script.set_track(fact.id, tracks.held(@track, Dab {
+        tick: playback.now,
+        level: value,
+      }))}
+    >
+      for level in 0..=fact.highest() {
+        <option value={level}>{words.level(fact, level)}</option>
+      }
+    </select>
+  </div>
+  <Levels fact={fact}/>
+}
+
+view Levels(fact: Fact) {
+  var brush: Dab? = none
+  live track = playback.situation.track(fact.id)
+
+  // On a flag, a stroke flips the tick where it starts, and carries that level along.
+  fn dab_under(event: PointerEvent) -> Dab {
+    tick =
+      (event.x / event.width * F64(timeline_ticks)).floor().to_int_clamped(0, playback.last_tick)
+    height = ((1.0 - event.y / event.height) * F64(fact.highest())).round()
+    level = match fact.scale {
+      :flag => @brush?.level else (1 - @track[tick])
+      :gauge => height.to_int_clamped(0, fact.highest())
+    }
+
+    Dab { tick, level }
+  }
+
+  fn paint(event: PointerEvent) {
+    dab = dab_under(event)
+    script.set_track(fact.id, tracks.stroked(@track, @brush else dab, dab), gesture: "stroke")
+    @brush = dab
+  }
+
+  fn lift() {
+    @brush = none
+    workshop.end_gesture()
+  }
+
+  <div
+    class="lane levels {fact.scale.name}"
+    id="levels-{fact.id}"
+    on.pointerdown={if event.button == 0 { paint(event) }}
+    on.pointermove={if @brush is not none { paint(event) }}
+    on.pointerup={lift()}
+    on.pointercancel={lift()}
+  >
     for tick, level in @track key tick {
-      <div class="bar" data-level={level} style.height="{level * 100 / fact.highest()}%"></div>
+      <div class="bar" data-level={level} style.height="{percent(fact, level)}%"></div>
+    }
+    for level in thresholds(fact) {
+      <div class="threshold" data-level={level} style.height="{percent(fact, level)}%"></div>
+    }
+    if @brush is some(dab) {
+      <output>"Tick {dab.tick + 1}: {words.level(fact, dab.level)}"</output>
     }
   </div>
+}
+
+fn percent(fact: Fact, level: Level) -> Int { level * 100 / fact.highest() }
+
+// The levels at which the tree tests a gauge.
+fn thresholds(fact: Fact) -> List<Level> {
+  var found = List<Level>()
+  for node in workshop.tree.nodes {
+    condition = node.kind.condition() else continue
+    is_new = condition.fact == fact.id and not found.has(condition.threshold)
+    if is_new and fact.scale == :gauge { found.push(condition.threshold) }
+  }
+
+  found
 }

@@ -30,4 +30,4 @@ header { display: flex; flex-wrap: wrap; align-items: center; gap: 4px 16px; pad
 .turn.dithering { background-image: repeating-linear-gradient(135deg, transparent 0 4px, #0003 4px 6px); }
 
 .overlay { position: absolute; inset: 24px 0 -2px var(--label-width); pointer-events: none; }
-.playhead { border: 2px solid var(--foreground); border-radius: 6px; }
+.playhead { border: 1px solid color-mix(in srgb, var(--foreground) 40%, transparent); border-radius: 5px; background: color-mix(in srgb, var(--foreground) 11%, transparent); }

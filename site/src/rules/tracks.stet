@@ -1,0 +1,37 @@
+// The ways to change a fact along the timeline.
+import ./conditions { Level }
+import ./project { Track, timeline_ticks }
+
+pub type TickIndex = Int where 0 <= it < timeline_ticks
+
+// A point that the brush has touched.
+pub data Dab { tick: TickIndex, level: Level }
+
+// Paints a straight line, so that a quick stroke leaves no gaps.
+pub fn stroked(track: Track, from: Dab, to: Dab) -> Track {
+  claim result[to.tick] == to.level
+  claim every tick, level in track {
+    min(from.tick, to.tick) <= tick <= max(from.tick, to.tick) or result[tick] == level
+  }
+
+  var painted = copy track
+  length = (to.tick - from.tick).abs()
+  for tick in min(from.tick, to.tick) + 1..max(from.tick, to.tick) {
+    along = (tick - from.tick).abs()
+    painted[tick] = (from.level * (length - along) + to.level * along + length / 2) / length
+  }
+
+  painted[to.tick] = to.level
+  painted
+}
+
+// Sets the level from a tick until the fact next changes.
+pub fn held(track: Track, from: Dab) -> Track {
+  var changed = copy track
+  for tick in from.tick..timeline_ticks {
+    if track[tick] != track[from.tick] { break }
+    changed[tick] = from.level
+  }
+
+  changed
+}
