@@ -1,7 +1,6 @@
 // The selected box, and the ways to add, move and change boxes.
 import widgets/toasts
 import ../rules/outline { Outline, Row, max_rows }
-import ../rules/project { Project }
 import ../rules/repairs { Repair }
 import ../rules/rewire { Place }
 import ../rules/tree { Kind, NodeId, Sort, name_from }
@@ -46,15 +45,13 @@ pub fn remove(id: NodeId) {
 pub fn apply(repair: Repair) { set_outline(repair.applied_to(workshop.project.outline)) }
 
 pub fn rename(id: NodeId, typed: Str) {
-  var outline = copy workshop.project.outline
-  outline.rows[workshop.tree.find(id) else return].name = name_from(typed)
-  set_outline(outline, gesture: "rename box {id}")
+  at = workshop.tree.find(id) else return
+  workshop.change(it => it.outline.rows[at].name = name_from(typed), gesture: "rename box {id}")
 }
 
 pub fn set_kind(id: NodeId, kind: Kind, gesture: Text? = none) {
-  var outline = copy workshop.project.outline
-  outline.rows[workshop.tree.find(id) else return].kind = kind
-  set_outline(outline, gesture: gesture)
+  at = workshop.tree.find(id) else return
+  workshop.change(it => it.outline.rows[at].kind = kind, gesture: gesture)
 }
 
 pub fn new_kind(sort: Sort) -> Kind {
@@ -74,6 +71,4 @@ fn grow(grown: Outline?) {
   set_outline(outline)
 }
 
-fn set_outline(outline: Outline, gesture: Text? = none) {
-  workshop.change_to(Project { ..workshop.project, outline }, gesture: gesture)
-}
+fn set_outline(outline: Outline) { workshop.change(it => it.outline = outline) }

@@ -23,7 +23,9 @@ pub live can_undo = @history.can_undo()
 pub live can_redo = @history.can_redo()
 
 // Changes in a row that name the same gesture are undone together.
-pub fn change_to(changed: Project, gesture: Text? = none) {
+pub fn change(make_change: fn(edit Project), gesture: Text? = none) {
+  var changed = copy @project
+  make_change(edit changed)
   if changed == @project { return }
   if gesture is none or gesture != @open_gesture { @history.record(@project) }
   @open_gesture = gesture

@@ -6,12 +6,13 @@ import ../rules/words
 import ../state/playback
 import ../state/script
 import ../state/workshop
+import ./script_menus { FactMenu }
 
 pub view FactLane(fact: Fact) {
   live track = playback.situation.track(fact.id)
 
   <div class="fact-name">
-    {fact.title()}
+    <FactMenu fact={fact}/>
     <select
       aria-label="{fact.title()} from this tick"
       data-tip="Set it from this tick until its next change"

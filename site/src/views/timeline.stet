@@ -6,6 +6,7 @@ import ../rules/words
 import ../state/playback
 import ../state/workshop
 import ./fact_lane { FactLane }
+import ./script_menus { AddFactMenu, SituationButtons }
 import ./transport { Transport }
 
 pub view Timeline() {
@@ -23,10 +24,11 @@ pub view Timeline() {
       >
         view label(at) { {@situations[at].title()} }
       </tabs.Tabs>
+      <SituationButtons/>
     </header>
     <tabs.Panel id="situations" class="scroller">
       <div class="lanes">
-        <span class="lane-name">"Tick"</span>
+        <div><AddFactMenu/></div>
         <Ruler/>
         <span class="lane-name">"Doing"</span>
         <div class="lane ribbon">

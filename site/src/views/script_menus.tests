@@ -1,0 +1,58 @@
+import test_tabs { BrowserTab, css, open_tab }
+import ./reading { levels, titles }
+
+with test_tabs
+
+fn situations(tab: BrowserTab) -> List<Text> { tab.texts(css(".timeline [role=tab]")) }
+
+test "a situation is copied with its facts, and renamed" {
+  tab = open_tab("/")
+  tab.click("Market day")
+  tab.click("Edit situation")
+  tab.click("Duplicate")
+  expect situations(tab).last() == "Market day copy" and levels(tab, 2, 3) == "1 1 2"
+  tab.click("Edit situation")
+  tab.type("Situation's name", "Famine")
+  expect situations(tab) == ["Wolf at the fence", "Market day", "A long night", "Famine"]
+}
+
+test "there are from one to six situations" {
+  tab = open_tab("/")
+  for _ in 0..3 { tab.click("Add situation") }
+  expect tab.is_disabled("Add situation")
+  for _ in 0..5 {
+    tab.click("Edit situation")
+    tab.click("Delete situation")
+  }
+
+  tab.click("Edit situation")
+  expect situations(tab) == ["Wolf at the fence"] and tab.is_disabled("Delete situation")
+}
+
+test "undoing a new situation shows one that's left" {
+  tab = open_tab("/")
+  tab.click("Add situation")
+  tab.click("Undo")
+  expect tab.texts(css(".timeline [aria-selected=true]")) == ["A long night"]
+}
+
+test "a new fact can be tested, and can't be deleted until it isn't" {
+  tab = open_tab("/")
+  tab.click("Add fact")
+  tab.click("A yes or a no")
+  tab.click("Edit Fact 5")
+  tab.type("Fact's name", "Raining")
+  tab.press("enter")
+  tab.type("Raining from this tick", "yes")
+  tab.click("Add test")
+  tab.type(css(".inspector label:first-of-type select"), "Raining")
+  expect titles(tab).last() == "Raining?"
+
+  tab.click("Edit Raining")
+  expect tab.is_visible("It can't be deleted while a box tests it.")
+  tab.press("escape")
+  tab.click("Delete box")
+  tab.click("Edit Raining")
+  tab.click("Delete fact")
+  expect tab.count(css(".levels")) == 4
+}
