@@ -1,7 +1,8 @@
 import extra/panes { Pane, Panes }
 import widgets/toasts
 import widgets/tooltips
-import ./views/board { Board }
+import ./state/hand
+import ./views/board { Board, HeldBox }
 import ./views/inspector { Inspector }
 import ./views/report { Report }
 import ./views/timeline { Timeline }
@@ -15,12 +16,13 @@ const columns = [
 const rows = [Pane { label: "Tree", least: 220 }, Pane { label: "Timeline", size: 290, least: 130 }]
 
 view Page() {
-  <main style.height="100dvh">
+  <main on.keydown.escape={hand.cancel()} style.height="100dvh">
     <Panes panes={columns}>
       view pane(index) {
         if index == 0 { <Workbench/> } else { <div class="sidebar"><Report/></div> }
       }
     </Panes>
+    <HeldBox/>
     <tooltips.Tooltips/>
     <toasts.ToastList/>
   </main>

@@ -4,9 +4,9 @@ import ./tree { Tree }
 pub const box_height = 44
 const least_box_width = 118
 const tray_padding = 6
-const row_gap = 10
-const step_gap = 22
-const indent = 56
+pub const row_gap = 10
+pub const step_gap = 22
+pub const indent = 56
 const spine_inset = 20
 const margin = 24
 

@@ -1,12 +1,21 @@
 // The drawing of the tree.
 import extra/zoomable { Zoomable }
+import ../rules/sockets
+import ../state/hand
 import ../state/playback
 import ../state/workshop
 import ./node_box { NodeBox }
+import ./symbols { SortDisc }
 
 pub view Board() {
   <Zoomable label="The behavior tree" fills>
     <svg id="board" viewBox="0 0 {workshop.placement.width()} {workshop.placement.height()}">
+      <rect
+        id="sheet"
+        width={workshop.placement.width()}
+        height={workshop.placement.height()}
+        fill="transparent"
+      />
       for at, node in workshop.tree.nodes key node.id {
         if node.kind is :sequence(_) { <Tray at={at}/> }
       }
@@ -17,8 +26,25 @@ pub view Board() {
         }
       }
       for at, node in workshop.tree.nodes key node.id { <NodeBox at={at}/> }
+      if hand.held is not none { <Sockets/> }
     </svg>
   </Zoomable>
+}
+
+view Sockets() {
+  for at, socket in sockets.all(workshop.tree, workshop.placement, hand.held_branch) key at {
+    mark = socket.mark
+    <rect
+      class="socket"
+      class.whole={socket.is_whole_box}
+      class.aimed={hand.target == socket}
+      x={mark.x}
+      y={mark.y}
+      width={mark.width}
+      height={mark.height}
+      rx={if socket.is_whole_box { 9 } else { 3 }}
+    />
+  }
 }
 
 view Tray(at: Size) {
@@ -43,4 +69,17 @@ view WireTo(at: Size) {
 fn is_lit(at: Size) -> Bool {
   group = workshop.tree.parent(at) else return false
   playback.tick.statuses[group].is_busy() and playback.tick.statuses[at] is not :skipped | :failed
+}
+
+// Follows the pointer while a box is being dragged.
+pub view HeldBox() {
+  (sort, title) = match (hand.held, hand.held_branch) {
+    (some(:fresh(fresh)), _) => (fresh, "{fresh.label}")
+    (_, some(at)) => (workshop.tree.kind(at).sort(), copy workshop.titles[at])
+    else => return
+  }
+
+  <div class="held" style.left="{hand.pointer.x}px" style.top="{hand.pointer.y}px">
+    <SortDisc sort={sort}/> {title}
+  </div>
 }

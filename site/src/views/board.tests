@@ -1,4 +1,5 @@
-import test_tabs { css, open_tab }
+import test_tabs { BrowserTab, css, open_blank_tab, open_tab, wait }
+import ./reading { box, sequences, titles }
 
 with test_tabs
 
@@ -8,4 +9,56 @@ test "the guard's tree is drawn in order, with its priorities numbered" {
     == ["Village guard", "Defend", "Danger ≥ 6?", "Fight the wolf", "Ring the bell", "Snack"]
   expect tab.count(css(".box")) == 21 and tab.count(css(".tray")) == 6
   expect tab.texts(css(".wire text")).sorted() == ["1", "2", "3", "4", "5", "6"]
+}
+
+// Picks something up, and holds it at a point that's measured from a box's top left corner.
+fn carry(tab: BrowserTab, piece: Str, near: Str, x: F64, y: F64) {
+  goal = tab.bounding_box(box(near))
+  tab.point_at(piece, 20.0, 14.0)
+  tab.pointer_down()
+  for nudge in [1.0, 0.0] { tab.point_at(css("body"), goal.x + x + nudge, goal.y + y) }
+}
+
+test "a branch that's dropped above another outranks it" {
+  tab = open_tab("/")
+  carry(tab, box("Bedtime"), "Snack", 50.0, -5.0)
+  expect tab.count(css(".socket.aimed")) == 1 and tab.texts(css(".held")) == ["Bedtime"]
+  tab.pointer_up()
+  expect sequences(tab) == ["Defend", "Bedtime", "Snack", "Supper", "Welcome", "Rounds"]
+}
+
+test "a box is dropped where it's aimed when the board is zoomed in" {
+  tab = open_tab("/")
+  tab.click("Zoom in")
+  wait(1s)
+  carry(tab, box("Go to the inn"), "Eat an apple", -12.0, 40.0)
+  tab.pointer_up()
+  expect titles(tab)[5..9] == ["Snack", "Hunger ≥ 4?", "Go to the inn", "Eat an apple"]
+}
+
+test "a new box is dragged from the toolbox into a sequence" {
+  tab = open_tab("/")
+  carry(tab, "Add wait", "Ring the bell", -6.0, 20.0)
+  tab.pointer_up()
+  expect titles(tab)[3..6] == ["Fight the wolf", "Wait", "Ring the bell"] and titles(tab).size == 22
+}
+
+test "a drag that's canceled, misses or ends on its own branch changes nothing" {
+  tab = open_tab("/")
+  carry(tab, box("Bedtime"), "Snack", 50.0, -5.0)
+  tab.press("escape")
+  tab.pointer_up()
+  carry(tab, box("Snack"), "Sleep", 260.0, 0.0)
+  tab.pointer_up()
+  carry(tab, box("Snack"), "Eat an apple", 20.0, 20.0)
+  tab.pointer_up()
+  expect tab.is_disabled("Undo") and tab.count(css(".held")) == 0
+}
+
+test "a finger selects a box" {
+  tab = open_blank_tab()
+  tab.add_touch_screen()
+  tab.visit("/")
+  tab.tap(box("Snack"))
+  expect tab.value("Name") == "Snack"
 }

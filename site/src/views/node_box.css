@@ -1,4 +1,5 @@
 .box { cursor: pointer; outline: none; }
+.lifted { opacity: 0.35; }
 .halo { fill: none; stroke-width: 2.5; }
 .box:hover .halo { stroke: color-mix(in srgb, var(--foreground) 20%, transparent); }
 .box[aria-pressed="true"] .halo { stroke: var(--foreground); }

@@ -3,6 +3,7 @@ import icons { Icon }
 import ../rules/status { Status }
 import ../rules/words
 import ../state/boxes
+import ../state/hand
 import ../state/playback
 import ../state/workshop
 import ./symbols
@@ -22,13 +23,13 @@ pub view NodeBox(at: Size) {
     class.lit={status.is_busy()}
     class.unreachable={is_unreachable}
     class.crowded={is_crowded}
+    class.lifted={hand.held_branch is some(branch) and workshop.tree.is_within(at, branch)}
     role="button"
     tabindex="0"
     aria-label="{workshop.titles[at]}, {node.kind.sort().name}, {status.name}"
     aria-pressed={boxes.selected == at}
     on.pointerdown={
-      // A mouse on a box isn't panning the board, but a finger may be.
-      if not event.touch { event.stop_propagation() }
+      hand.press(:placed(node.id), event)
       boxes.select(node.id)
     }
     on.click={boxes.select(node.id)}

@@ -2,6 +2,7 @@
 import icons
 import ../rules/tree { Sort }
 import ../state/boxes
+import ../state/hand
 import ../state/workshop
 import ./icon_button { IconButton }
 import ./symbols { SortDisc }
@@ -14,6 +15,7 @@ pub view Toolbox() {
         class="small"
         aria-label="Add {sort.name}"
         data-tip={sort.purpose}
+        on.pointerdown={hand.press(:fresh(sort), event)}
         on.click={boxes.add(sort)}
       >
         <SortDisc sort={sort}/>
