@@ -7,6 +7,7 @@ import ./views/inspector { Inspector }
 import ./views/report { Report }
 import ./views/timeline { Timeline }
 import ./views/toolbox { Toolbox }
+import ./village/village { Village }
 
 const columns = [
   Pane { label: "Workbench", least: 560 },
@@ -19,7 +20,7 @@ view Page() {
   <main on.keydown.escape={hand.cancel()} style.height="100dvh">
     <Panes panes={columns}>
       view pane(index) {
-        if index == 0 { <Workbench/> } else { <div class="sidebar"><Report/></div> }
+        if index == 0 { <Workbench/> } else { <div class="sidebar"><Village/><Report/></div> }
       }
     </Panes>
     <HeldBox/>

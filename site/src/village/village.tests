@@ -1,0 +1,35 @@
+import test_tabs { BrowserTab, css, open_blank_tab, open_tab }
+import ../views/reading { go_to_tick }
+
+with test_tabs
+
+fn pose(tab: BrowserTab) -> Text? { tab.attribute(css(".guard"), "data-pose") }
+fn narration(tab: BrowserTab) -> List<Text> { tab.texts(css("figcaption span")) }
+
+test "the guard acts out each tick, and a stop is told before a start" {
+  tab = open_tab("/")
+  expect pose(tab) == "patrol" and narration(tab) == ["Starts Patrol"]
+  go_to_tick(tab, 2)
+  expect narration(tab) == ["Carries on with Patrol"]
+  go_to_tick(tab, 8)
+  expect pose(tab) == "stand" and narration(tab) == ["Finishes Wait"]
+  go_to_tick(tab, 11)
+  expect pose(tab) == "fight" and narration(tab) == ["Stops Patrol", "Starts Fight the wolf"]
+}
+
+test "the scenery follows the facts" {
+  tab = open_blank_tab()
+  tab.set_reduced_motion(true)
+  tab.visit("/")
+  village = tab.bounding_box(css(".village"))
+  expect not tab.bounding_box(css(".wolf")).overlaps(village)
+  go_to_tick(tab, 9)
+  expect tab.bounding_box(css(".wolf")).overlaps(village)
+
+  tab.click("A long night")
+  go_to_tick(tab, 8)
+  expect tab.attribute(css(".night"), "style") == "opacity: 0;"
+  go_to_tick(tab, 9)
+  expect tab.attribute(css(".night"), "style") == "opacity: 1;"
+  expect tab.attribute(css(".visitor"), "style") == "opacity: 0;"
+}
