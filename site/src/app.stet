@@ -1,9 +1,11 @@
 import extra/panes { Pane, Panes }
+import widgets/dialog
 import widgets/toasts
 import widgets/tooltips
 import ./state/hand
 import ./views/board { Board, HeldBox }
 import ./views/inspector { Inspector }
+import ./views/masthead { Masthead }
 import ./views/report { Report }
 import ./views/timeline { Timeline }
 import ./views/toolbox { Toolbox }
@@ -17,16 +19,20 @@ const columns = [
 const rows = [Pane { label: "Tree", least: 220 }, Pane { label: "Timeline", size: 290, least: 130 }]
 
 view Page() {
-  <main on.keydown.escape={hand.cancel()} style.height="100dvh">
-    <Panes panes={columns}>
-      view pane(index) {
-        if index == 0 { <Workbench/> } else { <div class="sidebar"><Village/><Report/></div> }
-      }
-    </Panes>
+  <div class="studio" on.keydown.escape={hand.cancel()}>
+    <Masthead/>
+    <main>
+      <Panes panes={columns}>
+        view pane(index) {
+          if index == 0 { <Workbench/> } else { <div class="sidebar"><Village/><Report/></div> }
+        }
+      </Panes>
+    </main>
     <HeldBox/>
+    <dialog.ConfirmDialog/>
     <tooltips.Tooltips/>
     <toasts.ToastList/>
-  </main>
+  </div>
 }
 
 view Workbench() {

@@ -1,4 +1,5 @@
 // All that a member makes: a tree, the facts that it tests, and situations to run it through.
+import json { Json }
 import ./conditions { Condition, FactId, Level, World, max_level }
 import ./outline { Outline }
 import ./tree { Name }
@@ -58,6 +59,8 @@ pub fn Situation.worlds(self) -> List<World> {
 
 pub data Project { outline: Outline, facts: List<Fact>, situations: List<Situation> }
   where is_consistent(outline, facts, situations)
+
+pub Project is Json
 
 // Every test and every track is about a fact that exists, and stays within that fact's scale.
 fn is_consistent(outline: Outline, facts: [Fact], situations: [Situation]) -> Bool {

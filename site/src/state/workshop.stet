@@ -1,4 +1,5 @@
 // The project that's open, its history, and all that follows from it.
+import storage
 import extra/undo
 import ../rules/examples { Example }
 import ../rules/findings
@@ -6,13 +7,16 @@ import ../rules/layout
 import ../rules/project { Project }
 import ../rules/study
 
-pub var project = Example.guard.project()
+// Undo would erase what another tab has done, so a change from there clears the history.
+live saved = storage.slot("project", Example.guard.project(), on.outside_change: forget_history())
 
 var history = undo.History<Project>.new(max_steps: 200)
 
 // Names the burst of typing or the stroke that the latest change was part of.
 var open_gesture: Text? = none
 
+pub live project = @saved.value
+pub live is_save_unreadable = @saved.is_unreadable
 pub live analysis = study.of(@project)
 pub live tree = @analysis.tree
 pub live titles = @analysis.titles
@@ -29,17 +33,24 @@ pub fn change(make_change: fn(edit Project), gesture: Text? = none) {
   if changed == @project { return }
   if gesture is none or gesture != @open_gesture { @history.record(@project) }
   @open_gesture = gesture
-  @project = changed
+  @saved.set(changed)
 }
 
 pub fn end_gesture() { @open_gesture = none }
 
 pub fn take_back() {
   end_gesture()
-  @history.undo(edit @project)
+  var earlier = copy @project
+  if @history.undo(edit earlier) { @saved.set(earlier) }
 }
 
 pub fn redo() {
   end_gesture()
-  @history.redo(edit @project)
+  var later = copy @project
+  if @history.redo(edit later) { @saved.set(later) }
+}
+
+fn forget_history() {
+  end_gesture()
+  @history.clear()
 }

@@ -1,0 +1,74 @@
+import test_tabs { BrowserTab, css, open_tab }
+import ../views/reading { levels, titles }
+
+with test_tabs
+
+fn choose_file(tab: BrowserTab, text: Str) {
+  tab.add_file("creature.json", "application/json", text.bytes)
+  tab.type(css("input[type=file]"), "creature.json")
+}
+
+test "work outlasts a reload" {
+  tab = open_tab("/")
+  tab.click("Add wait")
+  tab.type("Hunger from this tick", "7")
+  tab.reload()
+  expect titles(tab).size == 22 and levels(tab, 2, 2) == "7 7"
+}
+
+test "two tabs build on each other's changes, and neither can undo the other's" {
+  (first, second) = (open_tab("/"), open_tab("/"))
+  first.click("Add wait")
+  second.click("Add action")
+  expect titles(first)[21..] == ["Wait", "Action"] and titles(second) == titles(first)
+  expect first.is_disabled("Undo")
+}
+
+test "a damaged save is reported" {
+  tab = open_tab("/")
+  tab.store(:local, "project", "\{}")
+  tab.reload()
+  expect tab.is_visible("Your saved creature couldn't be read, so this is the example.")
+}
+
+test "an example replaces changed work only after asking, and that can be undone" {
+  tab = open_tab("/")
+  tab.click("Start from")
+  tab.click("A blank creature")
+  tab.click("Add wait")
+  for (answer, size) in [("Cancel", 2), ("Replace", 21)] {
+    tab.click("Start from")
+    tab.click("The village guard, mended")
+    tab.click(answer)
+    expect titles(tab).size == size
+  }
+
+  tab.click("Undo")
+  expect titles(tab) == ["My creature", "Wait"]
+}
+
+test "a download opens in another browser" {
+  tab = open_tab("/")
+  tab.click("Add wait")
+  tab.click("Download")
+  expect tab.downloads()[0].name == "Village guard.json"
+  friend = open_tab("/", browser: "friend")
+  choose_file(friend, tab.downloads()[0].text())
+  expect titles(friend).size == 22
+}
+
+test "a file that breaks a rule is refused" {
+  good = json.encode(Example.mended.project())
+  (from, to) = each(
+    (`"outline"`, `"x"`),
+    (`"depth":2`, `"depth":3`),
+    (`"fact":4`, `"fact":9`),
+    (`"id":7`, `"id":6`),
+    (`"threshold":1`, `"threshold":2`),
+    ("[0,0,0,1,", "[1,"),
+  )
+  expect good.contains(from)
+  tab = open_tab("/")
+  choose_file(tab, good.replace(from, to))
+  expect tab.is_visible("That file isn't a creature from this studio.") and tab.is_disabled("Undo")
+}
