@@ -4,6 +4,7 @@ import uploads
 import widgets/menus
 import ../rules/examples { Example }
 import ../state/files
+import ../state/links
 import ../state/workshop
 
 pub view Masthead() {
@@ -25,6 +26,9 @@ pub view Masthead() {
     </uploads.FileButton>
     <button class="ghost small" on.click={files.download()}>
       <Icon name={icons.download}/> "Download"
+    </button>
+    <button class="ghost small" on.click={links.copy_link()}>
+      <Icon name={icons.link}/> "Copy link"
     </button>
   </header>
   if workshop.is_save_unreadable {
