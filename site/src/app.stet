@@ -2,8 +2,9 @@ import extra/panes { Pane, Panes }
 import widgets/dialog
 import widgets/toasts
 import widgets/tooltips
-import ./state/hand
+import ./state/commands
 import ./views/board { Board, HeldBox }
+import ./views/help { Help }
 import ./views/inspector { Inspector }
 import ./views/masthead { Masthead }
 import ./views/report { Report }
@@ -19,7 +20,7 @@ const columns = [
 const rows = [Pane { label: "Tree", least: 220 }, Pane { label: "Timeline", size: 290, least: 130 }]
 
 view Page() {
-  <div class="studio" on.keydown.escape={hand.cancel()}>
+  <div class="studio" on.keydown={commands.press(event)}>
     <Masthead/>
     <main>
       <Panes panes={columns}>
@@ -28,6 +29,7 @@ view Page() {
         }
       </Panes>
     </main>
+    if commands.shows_help { <Help/> }
     <HeldBox/>
     <dialog.ConfirmDialog/>
     <tooltips.Tooltips/>

@@ -25,7 +25,10 @@ pub fn add_at(sort: Sort, place: Place) {
   grow(rewire.insert(workshop.project.outline, [Row { id, depth: 0, kind: new_kind(sort) }], place))
 }
 
-pub fn duplicate(id: NodeId) { grow(rewire.duplicate(workshop.project.outline, id)) }
+pub fn duplicate(id: NodeId) {
+  is_root = workshop.tree.find(id) == 0
+  if not is_root { grow(rewire.duplicate(workshop.project.outline, id)) }
+}
 
 pub fn move(id: NodeId, place: Place) {
   set_outline(rewire.move(workshop.project.outline, id, place) else return)

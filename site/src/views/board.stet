@@ -1,6 +1,7 @@
 // The drawing of the tree.
 import extra/zoomable { Zoomable }
 import ../rules/sockets
+import ../state/boxes
 import ../state/hand
 import ../state/playback
 import ../state/workshop
@@ -15,6 +16,7 @@ pub view Board() {
         width={workshop.placement.width()}
         height={workshop.placement.height()}
         fill="transparent"
+        on.click={boxes.select(none)}
       />
       for at, node in workshop.tree.nodes key node.id {
         if node.kind is :sequence(_) { <Tray at={at}/> }

@@ -3,6 +3,7 @@ import icons { Icon }
 import uploads
 import widgets/menus
 import ../rules/examples { Example }
+import ../state/commands
 import ../state/files
 import ../state/links
 import ../state/workshop
@@ -29,6 +30,9 @@ pub view Masthead() {
     </button>
     <button class="ghost small" on.click={links.copy_link()}>
       <Icon name={icons.link}/> "Copy link"
+    </button>
+    <button class="ghost small" on.click={commands.set_help(true)}>
+      <Icon name={icons.book_open}/> "Help"
     </button>
   </header>
   if workshop.is_save_unreadable {
