@@ -2,6 +2,7 @@ import extra/panes { Pane, Panes }
 import widgets/dialog
 import widgets/toasts
 import widgets/tooltips
+import ./state/boxes
 import ./state/commands
 import ./views/board { Board, HeldBox }
 import ./views/help { Help }
@@ -17,17 +18,24 @@ const columns = [
   Pane { label: "Report", size: 360, least: 300, most: 640 },
 ]
 
-const rows = [Pane { label: "Tree", least: 220 }, Pane { label: "Timeline", size: 290, least: 130 }]
+const rows = [Pane { label: "Tree", least: 220 }, Pane { label: "Timeline", size: 278, least: 130 }]
+
+const narrow_window = "(max-width: 1000px)"
+
+var is_narrow = Window.matches_media(narrow_window)
+
+task follow_window {
+  loop {
+    await Window.wait_for(["resize"])
+    @is_narrow = Window.matches_media(narrow_window)
+  }
+}
 
 view Page() {
   <div class="studio" on.keydown={commands.press(event)}>
     <Masthead/>
     <main>
-      <Panes panes={columns}>
-        view pane(index) {
-          if index == 0 { <Workbench/> } else { <div class="sidebar"><Village/><Report/></div> }
-        }
-      </Panes>
+      if @is_narrow { <NarrowLayout/> } else { <WideLayout/> }
     </main>
     if commands.shows_help { <Help/> }
     <HeldBox/>
@@ -37,20 +45,35 @@ view Page() {
   </div>
 }
 
-view Workbench() {
-  <Panes panes={rows} is_stacked>
+view NarrowLayout() {
+  <div class="stacked">
+    <Village/>
+    <Drawing/>
+    if boxes.selected is not none { <Inspector/> }
+    <Timeline/>
+    <Report/>
+  </div>
+}
+
+view WideLayout() {
+  <Panes panes={columns}>
     view pane(index) {
-      if index == 0 { <Editor/> } else { <Timeline/> }
+      if index == 0 { <Workbench/> } else { <div class="sidebar"><Village/><Report/></div> }
     }
   </Panes>
 }
 
-view Editor() {
-  <div class="editor">
-    <div class="drawing">
-      <Toolbox/>
-      <div class="canvas"><Board/></div>
-    </div>
-    <Inspector/>
+view Workbench() {
+  <Panes panes={rows} is_stacked>
+    view pane(index) {
+      if index == 0 { <div class="editor"><Drawing/><Inspector/></div> } else { <Timeline/> }
+    }
+  </Panes>
+}
+
+view Drawing() {
+  <div class="drawing">
+    <Toolbox/>
+    <div id="canvas" class="canvas"><Board/></div>
   </div>
 }

@@ -2,7 +2,7 @@
 import ./tree { Tree }
 
 pub const box_height = 44
-const least_box_width = 118
+const least_box_width = 124
 const tray_padding = 6
 pub const row_gap = 10
 pub const step_gap = 22

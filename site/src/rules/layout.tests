@@ -32,5 +32,5 @@ test "wires go down to a priority's children, and along a sequence's" {
   expect layout.wire_to(tree, 0) is none
   expect layout.wire_to(tree, 2) == Wire { from_x: 44, from_y: 68, to_x: 86, to_y: 160, rank: 2 }
   expect layout.wire_to(tree, 3)
-    == Wire { from_x: 204, from_y: 160, to_x: 226, to_y: 160, rank: none }
+    == Wire { from_x: 210, from_y: 160, to_x: 232, to_y: 160, rank: none }
 }

@@ -16,6 +16,7 @@ pub view Board() {
         width={workshop.placement.width()}
         height={workshop.placement.height()}
         fill="transparent"
+        role="presentation"
         on.click={boxes.select(none)}
       />
       for at, node in workshop.tree.nodes key node.id {

@@ -3,3 +3,9 @@ h1 { display: flex; align-items: center; gap: 8px; margin: 0 auto 0 0; color: #f
 h1 :global(svg) { width: 22px; height: 22px; color: #ffc452; }
 .ghost { color: #e9efe6; }
 .alert { margin: 0; border-radius: 0; }
+
+@media (max-width: 600px) {
+  h1 { width: 100%; }
+  .ghost { padding-inline: 6px; }
+  .ghost :global(svg) { display: none; }
+}

@@ -24,7 +24,8 @@
 .crowded .caption { fill: var(--crowded); }
 
 .mark > circle { fill: #23824a; stroke: var(--card); stroke-width: 2; }
-.failed .mark > circle { fill: #c43d32; }
+.failed .mark > circle { fill: #8c8474; }
+.failed.sort-test .mark > circle { fill: #c43d32; }
 .mark :global(svg) { stroke-width: 4; }
 
 @media (prefers-reduced-motion: no-preference) {

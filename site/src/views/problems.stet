@@ -42,6 +42,7 @@ view Card(finding: Finding) {
 
 fn show(finding: Finding) {
   boxes.select(workshop.tree.nodes[finding.node].id)
+  Window.scroll_into_view("canvas")
   sighting = finding.sighting else return
   playback.show_situation(sighting.situation)
   playback.go_to(sighting.tick)

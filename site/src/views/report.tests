@@ -48,13 +48,10 @@ test "the tables agree with a night that was worked out by hand" {
   tab = open_tab("/")
   tab.click("A long night")
   tab.click("Interrupted 1")
-  expect tab.texts(css("tbody td")).filter(text => text != "") == ["22", "Patrol", "Fight the wolf"]
+  expect tab.texts(css("tbody td")) == ["22", "Patrol", "Fight the wolf"]
   tab.click("Go to tick 22")
   expect clock(tab) == "Tick 22 of 40"
   tab.click("Totals")
-  expect tab.texts(css("tbody td"))
-      .filter(text => text != "")[..16]
-      .chunks(4)
-      .map(row => row.join(" "))
+  expect tab.texts(css("tbody td"))[..16].chunks(4).map(row => row.join(" "))
     == ["Patrol 27 3 1", "Wait 6 3 0", "Fight the wolf 5 1 0", "Ring the bell 2 1 0"]
 }

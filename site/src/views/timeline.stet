@@ -28,7 +28,7 @@ pub view Timeline() {
     </header>
     <tabs.Panel id="situations" class="scroller">
       <div class="lanes">
-        <div><AddFactMenu/></div>
+        <div class="add-fact"><AddFactMenu/></div>
         <Ruler/>
         <span class="lane-name">"Doing"</span>
         <div class="lane ribbon">

@@ -11,3 +11,9 @@ figcaption span + span::before { content: "→"; margin-right: 6px; color: var(-
   .moving { transition: transform 450ms ease-in-out; }
   .fading { transition: opacity 450ms; }
 }
+
+@media (min-width: 601px) and (max-width: 1000px) {
+  .village { display: flex; align-items: center; }
+  svg { flex: none; width: 360px; }
+  figcaption { min-width: 0; }
+}
