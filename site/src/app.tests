@@ -1,8 +1,14 @@
-import test_tabs { css, open_tab }
+import json
+import random
+import test_tabs { becomes_true, css, open_tab }
+import ./rules/project { Fact, Project, Situation, max_facts, max_situations, timeline_ticks }
+import ./rules/sketches { outline_of }
+import ./views/reading { titles }
 
 with test_tabs
 
 test "the page and its tables fit a phone, a tablet and a laptop" {
+  set_time_limit(2m)
   tab = open_tab("/")
   tab.resize(each(360, 800, 1024), 740)
   tab.click("Show Bedtime")
@@ -12,4 +18,41 @@ test "the page and its tables fit a phone, a tablet and a laptop" {
     expect not tab.overflows_horizontally(css("html"))
     expect tab.bounding_box(css("table")).width <= tab.bounding_box(css(".report")).width
   }
+}
+
+test "clicking and typing at random breaks nothing" {
+  set_time_limit(5m)
+  open_tab("/").run_random_steps(200)
+}
+
+// As many boxes, facts and situations as are allowed, with noise on every track.
+fn largest_project() -> Project {
+  var noise = random.new(1), sketch = "?"
+  for branch in 0..26 {
+    sketch.add(" .> ..{Char(u8(97 + branch % 8))}>={5 + noise.below(6)} ..Act{branch}:3")
+  }
+
+  facts = List.filled_by(max_facts, id => Fact { id, name: "Fact {id}", scale: :gauge })
+  var situations =
+    List.filled_by(max_situations, at => Situation { name: "A very long day, no. {at}" })
+  for edit situation in situations {
+    for fact in facts {
+      situation.tracks[fact.id] = List.filled_by(timeline_ticks, _ => noise.below(11))
+    }
+  }
+
+  Project { outline: outline_of("{sketch} .Idle:2"), facts, situations }
+}
+
+test "the largest project can be edited and shared, and says that it's full" {
+  set_time_limit(2m)
+  tab = open_tab("/")
+  tab.store(:local, "project", json.encode(largest_project()))
+  for level in 0..=10 { tab.type("Fact 0 from this tick", "{level}") }
+  tab.click("Add wait")
+  expect tab.is_visible("A tree can hold up to 80 boxes.")
+  tab.click("Copy link")
+  expect becomes_true(10s, () => tab.copied() is not none)
+  friend = open_tab("/#{(tab.copied() else "").cut('#').1 else ""}", browser: "friend")
+  expect becomes_true(10s, () => titles(friend).size == 80)
 }

@@ -43,7 +43,14 @@ pub fn Trial.interruptions(self) -> List<Turn> {
 
 fn title(project: Project, node: Node) -> Text {
   if node.kind is :test(condition) { return question(project.fact(condition.fact), condition) }
-  if node.name.is_blank() { node.kind.sort().label } else { node.name.trim() }
+  if not node.name.is_blank() { return node.name.trim() }
+
+  // Unnamed boxes of one sort are numbered, so that the report can tell them apart.
+  sort = node.kind.sort()
+  older = project.outline.rows.count(
+    row => row.kind.sort() == sort and row.name.is_blank() and row.id < node.id
+  )
+  if older == 0 { sort.label } else { "{sort.label} {older + 1}" }
 }
 
 fn question(fact: Fact, condition: Condition) -> Text {

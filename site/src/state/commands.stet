@@ -21,13 +21,16 @@ pub table Command | keys: Str     | label: Str {
 
 pub const all = Command.all.map(id => shortcuts.Command { id, label: id.label, keys: id.keys })
 
+// The key that a Mac calls Delete is Backspace.
+const with_aliases = all + [shortcuts.Command { id: Command.delete, label: "", keys: "backspace" }]
+
 pub var shows_help = false
 var listener = shortcuts.Listener()
 
 pub fn set_help(is_shown: Bool) { @shows_help = is_shown }
 
 pub fn press(event: KeyEvent) {
-  command = @listener.press(event, all) else return
+  command = @listener.press(event, with_aliases) else return
   selected = boxes.selected.map(at => workshop.tree.nodes[at].id)
   match command {
     :play => playback.play_or_pause()

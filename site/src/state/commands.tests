@@ -14,6 +14,8 @@ test "the keys step, move, copy, delete and undo" {
   expect titles(tab).size == 21
   tab.press("ctrl+z")
   expect titles(tab).size == 25
+  tab.press("backspace")
+  expect titles(tab).size == 21
 }
 
 test "the keys leave the root alone, without complaint" {

@@ -20,7 +20,7 @@ test "two tabs build on each other's changes, and neither can undo the other's" 
   (first, second) = (open_tab("/"), open_tab("/"))
   first.click("Add wait")
   second.click("Add action")
-  expect titles(first)[21..] == ["Wait", "Action"] and titles(second) == titles(first)
+  expect titles(first)[21..] == ["Wait 2", "Action"] and titles(second) == titles(first)
   expect first.is_disabled("Undo")
 }
 

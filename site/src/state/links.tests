@@ -26,7 +26,7 @@ test "a link asks before it replaces the friend's own work" {
   friend.visit(link)
   expect becomes_true(10s, () => friend.is_visible("Replace your creature?"))
   friend.click("Replace")
-  expect titles(friend).last() == "Wait"
+  expect titles(friend).last() == "Wait 2"
 }
 
 test "a link that's cut short is refused" {

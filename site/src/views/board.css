@@ -1,5 +1,6 @@
 #board { display: block; width: 100%; height: 100%; user-select: none; }
 
+.hint { fill: var(--muted-foreground); font-size: 16px; text-anchor: middle; }
 .tray { fill: color-mix(in srgb, var(--foreground) 5%, transparent); stroke: var(--border); }
 
 .wire { color: var(--wire); }

@@ -29,6 +29,10 @@ pub view Board() {
         }
       }
       for at, node in workshop.tree.nodes key node.id { <NodeBox at={at}/> }
+      if workshop.tree.count() == 1 {
+        <text class="hint" x="310" y="180">"This creature has nothing to do yet."</text>
+        <text class="hint" x="310" y="206">"Add a sequence, then a test, and then an action."</text>
+      }
       if hand.held is not none { <Sockets/> }
     </svg>
   </Zoomable>

@@ -40,7 +40,8 @@ test "a new box is dragged from the toolbox into a sequence" {
   tab = open_tab("/")
   carry(tab, "Add wait", "Ring the bell", -6.0, 20.0)
   tab.pointer_up()
-  expect titles(tab)[3..6] == ["Fight the wolf", "Wait", "Ring the bell"] and titles(tab).size == 22
+  expect titles(tab)[3..6] == ["Fight the wolf", "Wait 2", "Ring the bell"]
+    and titles(tab).size == 22
 }
 
 test "a drag that's canceled, misses or ends on its own branch changes nothing" {

@@ -15,7 +15,7 @@ pub view Help() {
       <IconButton icon={icons.x} label="Close" on.click={commands.set_help(false)}/>
     </header>
     <p>
-      "On every tick, the tree is asked from its root what to do. At most one action runs, and one that's interrupted is stopped before the next begins. An interrupted action starts from scratch next time."
+      "On every tick, the tree is asked from its root what to do. At most one action runs, and one that's interrupted is stopped before the next begins. An interrupted action starts from scratch next time. Only the timeline changes facts, so eating doesn't lower hunger unless you paint that."
     </p>
     <div class="topics">
       <section>

@@ -27,7 +27,7 @@ test "a new box goes straight after a selected action" {
   tab = open_tab("/")
   tab.click(box("Fight the wolf"))
   tab.click("Add wait")
-  expect titles(tab)[3..6] == ["Fight the wolf", "Wait", "Ring the bell"]
+  expect titles(tab)[3..6] == ["Fight the wolf", "Wait 2", "Ring the bell"]
 }
 
 test "a sequence that's set to commit sees its fight through" {
@@ -91,4 +91,16 @@ test "the selected box is explained for the tick and the situation on show" {
   expect tab.texts(css(".why")) == ["Tick 13: Passes, because Hunger is 5."]
   tab.click("Deselect")
   expect tab.is_visible("How to debug")
+}
+
+test "following the blank creature's hint makes it act, and its unnamed boxes are numbered" {
+  tab = open_tab("/")
+  tab.click("Start from")
+  tab.click("A blank creature")
+  expect tab.is_visible("This creature has nothing to do yet.")
+    and tab.is_visible("Has nothing to do")
+  for sort in ["sequence", "test", "action", "action"] { tab.click("Add {sort}") }
+  tab.type("Danger from this tick", "5")
+  go_to_tick(tab, 4)
+  expect lit_branch(tab) == ["My creature", "Sequence", "Action 2"]
 }

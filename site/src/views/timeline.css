@@ -19,13 +19,14 @@ header :global([role="tablist"]) { max-width: 100%; }
   min-width: 0;
   min-height: 0;
   margin-right: 1px;
-  padding: 0 0 0 5px;
+  padding: 0 0 0 3px;
   overflow: hidden;
   border-radius: 6px;
   background-color: light-dark(oklch(86% 0.09 var(--hue)), oklch(44% 0.09 var(--hue)));
-  font-size: 12px;
+  font-size: 11px;
+  line-height: 17px;
   text-overflow: ellipsis;
-  white-space: nowrap;
+  white-space: normal;
 }
 .turn.interrupted { border-right: 3px solid var(--failed); border-radius: 6px 0 0 6px; }
 .turn.dithering { background-image: repeating-linear-gradient(135deg, transparent 0 4px, #0003 4px 6px); }

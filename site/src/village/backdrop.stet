@@ -82,7 +82,7 @@ pub view Rain() {
 
 // The dark of night, with all that shines through it.
 pub view Lights() {
-  <rect width="360" height="190" fill="#0d1447" opacity="0.6"/>
+  <rect width="360" height="190" fill="#0d1447" opacity="0.68"/>
   <path fill="#f7f1cf" d="M232 18a15 15 0 1 0 11 22a13 13 0 0 1-11-22z"/>
   for star in 1..22 {
     <circle

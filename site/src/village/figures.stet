@@ -85,7 +85,8 @@ pub view Wolf() {
   <ellipse cx="10" rx="24" ry="3" opacity="0.18"/>
   <path fill="#4c515b" d="M2-14h5l-1 14h-6l2-3zM20-14h6l2 14h-6l1-3z"/>
   <path
-    fill="#6a707c"
+    fill="#8a909b"
+    stroke="#3b3f47"
     d="M-25-25l11-6l1-10l6 7l5-6l1 9q14 0 26 3q10-1 16-11q2 15-11 19l4 20h-7l1-3l-6-10q-10 2-21-1l-4 14h-7l3-3l-2-14l-4-3l-9-1z"
   />
   <path fill="#d5d8de" d="M-23-22l11-1q7 2 7 10l-4-4l-4-3z"/>

@@ -19,10 +19,11 @@ pub view Village() {
   <figure class="village">
     <svg viewBox="0 0 360 190" role="img" aria-label="The creature in its village: {@pose.label}">
       <Landscape darkness={share(:night)}/>
+      <Fence/>
+      <g class="fading night" style.opacity="{share(:night)}"><Lights/></g>
       <g class="moving wolf" style.transform="translate({392.0 - 112.0 * share(:wolf)}px, 172px)">
         <Wolf/>
       </g>
-      <Fence/>
       <g class="fading visitor" style.opacity="{share(:visitor)}" transform="translate(150 174)">
         <Visitor/>
       </g>
@@ -30,7 +31,6 @@ pub view Village() {
         <Guard pose={@pose} hunger={share(:hunger)} is_idle={@action is none}/>
       </g>
       <g class="fading" style.opacity="{share(:rain)}"><Rain/></g>
-      <g class="fading night" style.opacity="{share(:night)}"><Lights/></g>
     </svg>
     <Narration/>
   </figure>
