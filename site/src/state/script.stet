@@ -44,6 +44,7 @@ pub fn add_fact(scale: Scale) {
   while workshop.project.facts.any(fact => fact.id == id) { id += 1 }
 
   workshop.change(it => it.facts.push(Fact { id, name: "Fact {id}", scale }))
+  Window.scroll_into_view("levels-{id}")
 }
 
 pub fn rename_fact(id: FactId, typed: Str) {

@@ -56,3 +56,14 @@ test "a new fact can be tested, and can't be deleted until it isn't" {
   tab.click("Delete fact")
   expect tab.count(css(".levels")) == 4
 }
+
+test "a new fact's lane is scrolled into view, until there are eight" {
+  tab = open_tab("/")
+  for _ in 0..4 {
+    tab.click("Add fact")
+    tab.click("A level from 0 to 10")
+  }
+
+  expect tab.bounding_box(css("#levels-8")).overlaps(tab.bounding_box(css(".timeline")))
+  expect tab.is_disabled("Add fact")
+}

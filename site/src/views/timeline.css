@@ -1,6 +1,7 @@
 .timeline { --label-width: 190px; display: flex; flex-direction: column; height: 100%; background: var(--card); }
 header { display: flex; flex-wrap: wrap; align-items: center; gap: 4px 16px; padding: 8px 12px 4px; }
-header :global([role="tablist"]) { max-width: 100%; }
+.situations { display: flex; flex: 1 1 300px; align-items: center; gap: 10px; min-width: 0; }
+.situations :global([role="tablist"]) { flex-wrap: wrap; row-gap: 0; min-width: 0; }
 .scroller { flex: 1; overflow: auto; margin: 0; padding: 0 12px 8px; }
 
 .lanes { position: relative; display: grid; grid-template-columns: var(--label-width) minmax(0, 1fr); row-gap: 4px; }

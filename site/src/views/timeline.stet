@@ -15,16 +15,18 @@ pub view Timeline() {
   <section class="timeline" aria-label="Timeline">
     <header>
       <Transport/>
-      <tabs.Tabs
-        id="situations"
-        aria-label="Situations"
-        items={List.filled_by(@situations.size, at => at)}
-        selected={playback.situation_index}
-        on.select={playback.show_situation(value)}
-      >
-        view label(at) { {@situations[at].title()} }
-      </tabs.Tabs>
-      <SituationButtons/>
+      <div class="situations">
+        <tabs.Tabs
+          id="situations"
+          aria-label="Situations"
+          items={List.filled_by(@situations.size, at => at)}
+          selected={playback.situation_index}
+          on.select={playback.show_situation(value)}
+        >
+          view label(at) { {@situations[at].title()} }
+        </tabs.Tabs>
+        <SituationButtons/>
+      </div>
     </header>
     <tabs.Panel id="situations" class="scroller">
       <div class="lanes">
