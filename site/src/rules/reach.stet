@@ -114,7 +114,7 @@ fn blocker(tree: Tree, at: Size, given: [Condition]) -> Size? {
   none
 }
 
-pub fn cannot_fail(tree: Tree, at: Size, given: [Condition]) -> Bool {
+fn cannot_fail(tree: Tree, at: Size, given: [Condition]) -> Bool {
   require at < tree.count()
   claim if result { never_fails(tree, at, given) }
 

@@ -99,6 +99,7 @@ test "following the blank creature's hint makes it act, and its unnamed boxes ar
   tab.click("A blank creature")
   expect tab.is_visible("This creature has nothing to do yet.")
     and tab.is_visible("Has nothing to do")
+  expect tab.is_visible("Problems 0") and tab.texts(css(".finding h3")) == ["Idle: A quiet day"]
   for sort in ["sequence", "test", "action", "action"] { tab.click("Add {sort}") }
   tab.type("Danger from this tick", "5")
   go_to_tick(tab, 4)

@@ -9,10 +9,11 @@ test "the running branch is lit on each tick" {
   go_to_tick(tab, 8)
   expect lit_branch(tab) == ["Village guard", "Rounds", "Wait"]
   expect tab.texts(css(".box.remembered .title")) == ["Patrol"]
+  expect tab.texts(css(".failed.sort-sequence .title")) == ["Defend", "Snack", "Supper", "Welcome"]
   tab.click("Next tick")
   expect lit_branch(tab) == ["Village guard", "Defend", "Fight the wolf"]
   expect tab.texts(css(".box.passed .title")) == ["Danger ≥ 6?"]
-  expect tab.count(css(".wire.lit")) == 3
+  expect tab.count(css(".wire.lit")) == 3 and tab.count(css(".box.failed")) == 0
   go_to_tick(tab, 31)
   expect tab.texts(css(".box.lit .caption")) == ["priority", "sequence", "tick 3 of 5"]
 }
@@ -43,7 +44,7 @@ test "the lanes show the chosen situation's facts and turns" {
   expect levels(tab, 1, 10) == "0 0 0 1 2 3 4 5 6 5"
 
   // The switches between fighting and patrolling are on ticks 10 to 16, with six turns among them.
-  expect tab.count(css(".turn.dithering")) == 6
+  expect tab.count(css(".turn.dithering")) == 6 and tab.count(css(".turn.interrupted")) == 9
   tab.click("Fight the wolf, tick 11, interrupted")
   expect clock(tab) == "Tick 11 of 40"
   tab.click("Market day")

@@ -33,3 +33,11 @@ test "the scenery follows the facts" {
   expect tab.attribute(css(".night"), "style") == "opacity: 1;"
   expect tab.attribute(css(".visitor"), "style") == "opacity: 0;"
 }
+
+test "a fact can be shown as other scenery" {
+  tab = open_tab("/")
+  go_to_tick(tab, 9)
+  tab.click("Edit Danger")
+  tab.type("Shown in the village as", "A visitor")
+  expect tab.attribute(css(".visitor"), "style") == "opacity: 0.6;"
+}
