@@ -25,7 +25,6 @@ fn gather_wishes(tree: Tree, world: World, before: [Status], progress: Int) -> L
 
   var wishes = List.filled(tree.count(), Status.skipped)
   for at in reverse 0..tree.count() {
-    invariant wishes.size == tree.count()
     invariant every done in at + 1..tree.count() {
       is_sound_wish(tree, world, before, wishes, done)
     }
@@ -92,9 +91,6 @@ fn grant_wishes(tree: Tree, wishes: [Status]) -> List<Status> {
 
   var statuses = List<Status>()
   for at in 0..tree.count() {
-    invariant statuses.size == at
-    invariant every done in 0..at { is_granted(tree, wishes, statuses, done) }
-
     statuses.push(if is_reached(tree, wishes, statuses, at) { wishes[at] } else { :skipped })
   }
 

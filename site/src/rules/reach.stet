@@ -21,6 +21,8 @@ pub fn unreachable(tree: Tree) -> List<Reason?> {
   var reasons = List<Reason?>()
   for at in 0..tree.count() {
     invariant reasons.size == at
+
+    // A group comes before its children, so its verdict is there for them to rest on.
     invariant every done, reason in reasons { reason is none or is_never_reached(tree, done) }
 
     reasons.push(match tree.parent(at) {

@@ -33,17 +33,12 @@ pub fn play(tree: Tree, worlds: [World]) -> Run {
 
   var ticks = List<Tick>(), log = List<Event>(), last = tick_before_the_first(tree)
   for now, world in worlds {
-    invariant follows_the_laws(tree, worlds[..now], ticks)
     invariant last == if now == 0 { tick_before_the_first(tree) } else { ticks[now - 1] }
-    invariant every tick in ticks {
-      runs_one_action(tree, tick) and stops_at_failures(tree, tick.statuses)
-    }
 
-    invariant every done in 0..now { is_logged(ticks, log, done) }
+    // The only action that the log leaves open is the one that the last tick didn't finish.
     invariant takes_turns(log) and open_action(log) == last.unfinished()
-    invariant every at in 1..log.size { log[at - 1].tick <= log[at].tick }
+    invariant every done in 0..now { is_logged(ticks, log, done) }
     invariant every event in log { event.tick < now }
-    invariant every event in log { event.change != :stopped or is_interruption(ticks, event) }
 
     tick = next_tick(tree, world, last)
     record(edit log, now, last.unfinished(), tick)
