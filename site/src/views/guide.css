@@ -1,7 +1,7 @@
 h2 { margin: 4px 0 0; font-size: 17px; }
 ol, ul { display: grid; margin: 0; font-size: 13px; line-height: 1.35; }
 ol { gap: 8px; padding-left: 18px; }
-ul { gap: 5px; margin-top: auto; padding: 10px 0 4px; border-top: 1px solid var(--border); color: var(--muted-foreground); }
+ul { gap: 5px; margin-top: auto; padding: 10px 0 12px; border-top: 1px solid var(--border); color: var(--muted-foreground); }
 li { margin: 0; }
 ul li { display: flex; align-items: center; gap: 8px; }
 

@@ -25,7 +25,7 @@ header { display: flex; flex-wrap: wrap; align-items: center; gap: 4px 16px; pad
   border-radius: 6px;
   background-color: light-dark(oklch(86% 0.09 var(--hue)), oklch(44% 0.09 var(--hue)));
   font-size: 11px;
-  line-height: 17px;
+  line-height: 1;
   text-overflow: ellipsis;
   white-space: normal;
 }
