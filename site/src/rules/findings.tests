@@ -1,4 +1,5 @@
 import ./examples { Example }
+import ./guards { danger, defend, guard_of, night, peace, raid, trader }
 import ./project { Fact, Situation }
 import ./sketches { outline_of }
 
@@ -62,4 +63,24 @@ test "idle ticks and untried actions are noted" {
     "Idle: Day. No action runs on 37 ticks, so the creature just stands there.",
     "Untried: Nap. None of your situations gets this far.",
   ]
+}
+
+fn welcome_loses(ticks: Int, rivals: Str) -> Text {
+  "Crowded out: >Welcome. It's ready on {ticks} ticks, and always loses to {rivals}. Another situation might let it run."
+}
+
+test "a rival outside a branch's group crowds it out, and no move is offered" {
+  expect report(guard_of("? {defend} {peace}", raid)) == [welcome_loses(6, "“>Defend”")]
+}
+
+test "rivals at every level are counted, and the move stays inside the group" {
+  expect report(guard_of("? {defend} {peace}", raid + [trader(31, 32)]))
+    == [welcome_loses(8, "“>Defend” and “>Snack”") + " [Move “>Welcome” above “>Snack”]"]
+}
+
+test "a branch is only crowded out while the sequence around it would get that far" {
+  sketch = "? {defend} .>Daytime ..d<1 .{peace.replace(" ", " .")}"
+  expect report(guard_of(sketch, raid)) == [welcome_loses(6, "“>Defend”")]
+  expect report(guard_of(sketch, raid + [night(11, 20)]))
+    == ["Untried: Greet. None of your situations gets this far."]
 }

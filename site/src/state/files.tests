@@ -1,12 +1,7 @@
-import test_tabs { BrowserTab, css, open_tab }
-import ../views/reading { levels, titles }
+import test_tabs { css, open_tab }
+import ../views/reading { choose_file, levels, titles }
 
 with test_tabs
-
-fn choose_file(tab: BrowserTab, text: Str) {
-  tab.add_file("creature.json", "application/json", text.bytes)
-  tab.type(css("input[type=file]"), "creature.json")
-}
 
 test "work outlasts a reload" {
   tab = open_tab("/")

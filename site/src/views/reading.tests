@@ -1,4 +1,4 @@
-// Ways for page tests to read the page.
+// Ways for page tests to read the page, and to give it a file.
 import test_tabs { BrowserTab, css }
 
 pub fn lit_branch(tab: BrowserTab) -> List<Text> { tab.texts(css(".box.lit .title")) }
@@ -14,3 +14,8 @@ pub fn levels(tab: BrowserTab, fact: Int, count: Size) -> Text {
 pub fn titles(tab: BrowserTab) -> List<Text> { tab.texts(css(".box .title")) }
 pub fn sequences(tab: BrowserTab) -> List<Text> { tab.texts(css(".box.sort-sequence .title")) }
 pub fn box(title: Str) -> Text { css(".box", showing: title) }
+
+pub fn choose_file(tab: BrowserTab, text: Str) {
+  tab.add_file("creature.json", "application/json", text.bytes)
+  tab.type(css("input[type=file]"), "creature.json")
+}

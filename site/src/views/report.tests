@@ -1,5 +1,7 @@
+import json
 import test_tabs { css, open_tab }
-import ./reading { clock, sequences }
+import ../rules/guards { defend, guard_of, peace, raid, trader }
+import ./reading { choose_file, clock, sequences }
 
 with test_tabs
 
@@ -40,6 +42,26 @@ test "each repair does what it says, until no problems are left" {
   tab.click("Move “Welcome” above “Snack”")
   expect sequences(tab) == ["Defend", "Supper", "Welcome", "Snack", "Bedtime", "Rounds"]
   expect tab.is_visible("No problems found.") and tab.count(css(".box.unreachable")) == 0
+}
+
+test "a crowded branch inside a group is marked and shown" {
+  tab = open_tab("/")
+  choose_file(tab, json.encode(guard_of("? {defend} {peace}", raid)))
+  expect tab.texts(css(".finding h3")) == ["Crowded out: >Welcome"]
+  expect tab.is_visible("Problems 1") and tab.count(css(".repair")) == 0
+  expect tab.texts(css(".box.crowded text")) == [">Welcome", "crowded out"]
+  tab.click("Show >Welcome")
+  expect clock(tab) == "Tick 13 of 40"
+}
+
+test "a crowded branch inside a group is repaired there" {
+  tab = open_tab("/")
+  choose_file(tab, json.encode(guard_of("? {defend} {peace}", raid + [trader(31, 32)])))
+  tab.click("Show >Welcome")
+  expect clock(tab) == "Tick 13 of 40"
+  tab.click("Move “>Welcome” above “>Snack”")
+  expect sequences(tab) == [">Defend", ">Welcome", ">Snack"]
+  expect tab.is_visible("No problems found.")
 }
 
 // In the long night, the danger is 6 or more on ticks 22 to 28, which is just long enough to fight
