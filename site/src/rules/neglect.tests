@@ -1,4 +1,9 @@
-import ./sketches { tree_of, worlds_of }
+import random
+import ./conditions { Condition, World }
+import ./outline { Outline, Row }
+import ./rewire { Place }
+import ./sketches { drawn_outline, drawn_worlds, tree_of, worlds_of }
+import ./tree { Kind, NodeId }
 
 const villager = "? .> ..a>=1 ..Eat:1 .> ..b>=1 ..Greet:1 .Walk:1"
 
@@ -29,4 +34,131 @@ test "what's inside a crowded branch isn't reported again" {
 
 test "what's proved unreachable isn't reported here" {
   expect neglect_in("? .Walk:1 .Eat:1", ["00"]) == Neglect { crowded: [], untried: [] }
+}
+
+// Puts neighboring branches into a new group, in the same order.
+fn grouped(outline: Outline, members: [NodeId], group: NodeId, kind: Kind) -> Outline? {
+  place = try rewire.beside(outline.tree(), members[0], 0)
+  var changed = try rewire.insert(outline, [Row { id: group, depth: 0, kind }], place)
+  for member in members { changed = try rewire.move(changed, member, Place { group }) }
+
+  changed
+}
+
+// A fact that no drawn tree tests.
+const veto = 9
+
+// Makes a branch fail on any tick that has a veto, and act as it did on the others.
+fn with_veto(outline: Outline, branch: NodeId) -> Outline? {
+  ids = rewire.free_ids(outline, 2)
+  gate = Kind.test(Condition { fact: veto, comparison: :below, threshold: 1 })
+  rewire.insert(
+    try grouped(outline, [branch], ids[0], :sequence(false)),
+    [Row { id: ids[1], depth: 0, kind: gate }],
+    Place { group: ids[0], before: branch },
+  )
+}
+
+fn higher_priorities(tree: Tree, at: Size) -> List<Size> {
+  group = tree.parent(at) else return []
+  higher_priorities(tree, group)
+    + tree.children(group).filter(child => tree.kind(group) == :priority and child < at)
+}
+
+// The ticks on which a branch runs an action when its higher priorities are really made to fail.
+fn ready_ticks(outline: Outline, worlds: [World], branch: Size) -> List<Size> {
+  var rigged = copy outline
+  for higher in higher_priorities(outline.tree(), branch) {
+    rigged = with_veto(rigged, outline.rows[higher].id) else panic("a drawn tree leaves room")
+  }
+
+  tree = rigged.tree()
+  moved = tree.find(outline.rows[branch].id) else panic("no box was removed")
+  var ready = List<Size>()
+  for now in 0..worlds.size {
+    var script: List<World> = worlds[..now + 1]
+    script[now].levels[veto] = 1
+    action = run.play(tree, script).ticks[now].action else continue
+    if tree.is_within(action, moved) { ready.push(now) }
+  }
+
+  ready
+}
+
+fn crowding_by_experiment(outline: Outline, days: [List<World>]) -> List<Crowded> {
+  tree = outline.tree()
+  reasons = reach.unreachable(tree)
+  runs = days.map(worlds => run.play(tree, worlds))
+  var found = List<Crowded>()
+  for branch in 0..tree.count() {
+    group = tree.parent(branch) else continue
+    if tree.kind(group) != :priority or not has_reachable_action(tree, reasons, branch) { continue }
+    if runs.any(played => played.log.any(event => tree.is_within(event.action, branch))) {
+      continue
+    }
+
+    if found.any(outer => tree.is_within(branch, outer.branch)) { continue }
+    var ready = List<(Size, Size)>()
+    for day, worlds in days {
+      ready += ready_ticks(outline, worlds, branch).map(now => (day, now))
+    }
+
+    (situation, tick) = ready.first() else continue
+    rivals = higher_priorities(tree, branch).filter(
+      higher => ready.any(
+        ((day, now)) => runs[day].ticks[now].statuses[higher] is :passed | :running | :finished
+      )
+    )
+    found.push(Crowded { branch, rivals, ticks_ready: ready.size, situation, tick })
+  }
+
+  found
+}
+
+test "a branch is crowded out on just the ticks when it runs if its higher priorities fail" (
+  seed: u32,
+) {
+  var dice = random.new(seed)
+  for _ in 0..5 {
+    outline = drawn_outline(edit dice)
+    days = [drawn_worlds(edit dice, 6), drawn_worlds(edit dice, 6)]
+    expect crowded_in(outline.tree(), days) == crowding_by_experiment(outline, days)
+  }
+}
+
+test "grouping a priority's neighbors never hides a crowded branch" (seed: u32) {
+  var dice = random.new(seed)
+  for _ in 0..5 {
+    outline = drawn_outline(edit dice)
+    days = [drawn_worlds(edit dice, 6), drawn_worlds(edit dice, 6)]
+    tree = outline.tree()
+    crowded_ids = crowded_in(tree, days).map(found => tree.nodes[found.branch].id)
+    for members in neighbors(tree) {
+      regrouped = grouped(outline, members, rewire.free_ids(outline, 1)[0], :priority)
+      after = (regrouped else panic("a drawn tree leaves room")).tree()
+      reported = crowded_in(after, days)
+      for id in crowded_ids {
+        branch = after.find(id) else panic("no box was removed")
+        expect reported.any(found => after.is_within(branch, found.branch))
+      }
+    }
+  }
+}
+
+// Every run of neighboring children, in every priority.
+fn neighbors(tree: Tree) -> List<List<NodeId>> {
+  var found = List<List<NodeId>>()
+  for group, node in tree.nodes {
+    if node.kind != :priority { continue }
+    ids = tree.children(group).map(child => tree.nodes[child].id)
+    for from in 0..ids.size {
+      for to in from + 1..=ids.size { found.push(ids[from..to]) }
+    }
+  }
+
+  found
+}
+
+fn crowded_in(tree: Tree, days: [List<World>]) -> List<Crowded> {
+  find(tree, reach.unreachable(tree), days.map(worlds => run.play(tree, worlds))).crowded
 }

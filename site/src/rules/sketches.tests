@@ -1,4 +1,5 @@
 // Short ways for tests to write a tree and a timeline.
+import random { Rng }
 import ./conditions { Comparison, Condition, Level, World }
 import ./outline { Outline, Row, max_rows }
 import ./tree { Kind, Tree }
@@ -81,4 +82,43 @@ pub fn grown_worlds(levels: [(Few, Few)]) -> List<World> {
     world.levels[1] = second
     world
   })
+}
+
+// A tree of up to 40 boxes whose branches compete at several depths, which a grown one's seldom do.
+pub fn drawn_outline(edit dice: Rng) -> Outline {
+  rows = drawn_group(edit dice, 0, is_priority: true)
+  outline_of(rows[..min(rows.size, 40)].join(" "))
+}
+
+// Priorities mostly hold sequences, which mostly open with a test and may hold priorities again.
+fn drawn_group(edit dice: Rng, depth: Size, is_priority: Bool) -> List<Text> {
+  var inside = List<Text>()
+  for place in 0..dice.between(2, if is_priority { 4 } else { 3 }) {
+    if dice.chance(if place == 0 and not is_priority { 0.85 } else { 0.1 }) {
+      fact = ["a", "b", "c"][dice.below(3)]
+      inside.push("{fact}{["<1", "<2", ">=1", ">=2"][dice.below(4)]}")
+    } else if depth < 4 and dice.chance(if is_priority { 0.85 } else { 0.3 }) {
+      is_inner_priority = dice.chance(if is_priority { 0.2 } else { 0.8 })
+      inside += drawn_group(edit dice, depth + 1, is_inner_priority)
+    } else {
+      inside.push("Act:{1 + dice.below(3)}")
+    }
+  }
+
+  sign: Text = if is_priority { "?" } else if dice.chance(0.3) { ">!" } else { ">" }
+  [sign] + inside.map(row => ".{row}")
+}
+
+// The facts a, b and c, each of which tends to stay at a level for a few ticks.
+pub fn drawn_worlds(edit dice: Rng, length: Size) -> List<World> {
+  var worlds = List<World>(), world = World {}
+  for now in 0..length {
+    for fact in 0..3 {
+      if now == 0 or dice.chance(0.4) { world.levels[fact] = dice.below(3) }
+    }
+
+    worlds.push(world)
+  }
+
+  worlds
 }
