@@ -38,7 +38,15 @@ The brief leaves these open, so they're this page's choices.
   tests that open its sequence contradict each other or ensure that a higher priority won't fail, or
   if it's inside such a box. Some boxes that can't be reached are missed.
 - A branch is *crowded out* if it was ready at some point in your situations, and a higher priority
-  always won. That's an observation, and the page never calls it unreachable.
+  always won. That's an observation, and the page never calls it unreachable. What's inside a crowded
+  branch isn't reported again.
+  - A branch is a child of a priority. It's *ready* on a tick if it would have run an action had every
+    higher priority failed, at its own level and at each level above. So any sequence around it must
+    be able to get as far as it, and grouping a priority's neighbors never hides a crowded branch.
+  - Its card counts all those ticks and names each higher priority that won on one, in the tree's
+    order. Show goes to the first.
+  - Its repair moves it above the highest rival in its own priority. There's none if no rival is
+    there, or if the move would make another box unreachable.
 - A project has up to 80 boxes, 8 facts and 6 situations of 40 ticks. The browser keeps one project,
   which its tabs share, and a change in one tab clears Undo in the others.
 

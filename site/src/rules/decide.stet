@@ -80,7 +80,7 @@ fn deciding_child(tree: Tree, wishes: [Status], group: Size) -> Size? {
   none
 }
 
-fn goes_past(group: Kind, child: Status) -> Bool {
+pub fn goes_past(group: Kind, child: Status) -> Bool {
   if group == :priority { child == :failed } else { child is :passed | :remembered }
 }
 

@@ -93,13 +93,21 @@ fn unreachable(project: Project, study: Study) -> List<Finding> {
 
 fn crowded(project: Project, study: Study, found: Crowded) -> Finding {
   ready = found.ticks_ready.with_noun("tick", "ticks")
+
+  // A repair never takes a branch out of its group, so it can only pass a rival that's in there.
+  group = study.tree.parent(found.branch)
+  sibling = found.rivals.first_where(rival => study.tree.parent(rival) == group)
   Finding {
     topic: :crowded,
     subject: study.titles[found.branch],
     detail: "It's ready on {ready}, and always loses to {names(study, found.rivals)}. Another situation might let it run.",
     node: found.branch,
     sighting: Sighting { situation: found.situation, tick: found.tick },
-    repair: repairs.raise(project, study, found.branch, found.rivals[0]),
+    repair: if sibling is some(above) {
+      repairs.raise(project, study, found.branch, above)
+    } else {
+      none
+    },
   }
 }
 

@@ -32,6 +32,15 @@ test "what's inside a crowded branch isn't reported again" {
   expect found.crowded.map(it => it.branch) == [4] and found.untried == []
 }
 
+test "a branch isn't ready before its sequence gets to it, or after it has moved on" {
+  before = "? .> ..a>=1 ..Fight:1 .> ..Walk:2 ..? ...Greet:1"
+  expect neglect_in(before, ["011"]) == Neglect { crowded: [], untried: [7] }
+  expect neglect_in(before, ["0011"]).crowded
+    == [Crowded { branch: 7, rivals: [1], ticks_ready: 1, situation: 0, tick: 2 }]
+  after = "? .> ..a>=1 ..Fight:1 .> ..? ...> ....b>=1 ....Greet:1 ...Nod:1 ..Walk:2"
+  expect neglect_in(after, ["01 01"]) == Neglect { crowded: [], untried: [8, 10] }
+}
+
 test "what's proved unreachable isn't reported here" {
   expect neglect_in("? .Walk:1 .Eat:1", ["00"]) == Neglect { crowded: [], untried: [] }
 }
