@@ -1,5 +1,5 @@
 import ./examples { Example }
-import ./guards { danger, defend, guard_of, night, peace, raid, trader }
+import ./guards { Span, danger, defend, guard_of, hunger, night, peace, raid, trader }
 import ./project { Fact, Situation }
 import ./sketches { outline_of }
 
@@ -83,4 +83,17 @@ test "a branch is only crowded out while the sequence around it would get that f
   expect report(guard_of(sketch, raid)) == [welcome_loses(6, "“>Defend”")]
   expect report(guard_of(sketch, raid + [night(11, 20)]))
     == ["Untried: Greet. None of your situations gets this far."]
+}
+
+test "a crowded branch's card names every rival, however many there are" {
+  count = each(2..=9)
+  var sketch = "?", spans = List<Span>(), rivals = List<Text>()
+  for rank in 1..=count {
+    sketch.add(" .>{rank} ..a>={10 - rank} ..Fight:9")
+    spans.push(danger(10 - rank, count + 1 - rank, count + 1 - rank))
+    rivals.push("“>{rank}”")
+  }
+
+  expect report(guard_of("{sketch} {peace}", spans + [trader(1, count), hunger(5, 31, 34)]))
+    == [welcome_loses(count, "{rivals[..count - 1].join(", ")} and {rivals[count - 1]}")]
 }
