@@ -32,15 +32,17 @@ pub fn quoted(title: Str) -> Text { "“{title}”" }
 
 // "A", "A and B", "A, B and C", or "A, B, C and 4 more".
 pub fn listed(items: [Text]) -> Text {
-  match items.size {
-    0 | 1 => items.join("")
-    2..=4 => "{items[..items.size - 1].join(", ")} and {items[items.size - 1]}"
-    else => "{items[..3].join(", ")} and {items.size - 3} more"
-  }
+  if items.size <= 4 { return listed_in_full(items) }
+  "{items[..3].join(", ")} and {items.size - 3} more"
+}
+
+fn listed_in_full(items: [Text]) -> Text {
+  if items.size <= 1 { return items.join("") }
+  "{items[..items.size - 1].join(", ")} and {items[items.size - 1]}"
 }
 
 pub fn names(study: Study, nodes: [Size]) -> Text {
-  listed(nodes.map(at => quoted(study.titles[at])))
+  listed_in_full(nodes.map(at => quoted(study.titles[at])))
 }
 
 // `group` holds the unreachable node.
