@@ -97,3 +97,31 @@ test "a crowded branch's card names every rival, however many there are" {
   expect report(guard_of("{sketch} {peace}", spans + [trader(1, count), hunger(5, 31, 34)]))
     == [welcome_loses(count, "{rivals[..count - 1].join(", ")} and {rivals[count - 1]}")]
 }
+
+test "a short patrol doesn't hide dithering" {
+  expect report(guard_of("? {defend} .Patrol:{each(1, 6)}", [danger(6, 3, 4), danger(6, 7, 8)]))
+    == [
+      "Dithering: Fight ⇄ Patrol. They swap 4 times on ticks 3–9 of “Day”. [Make “>Defend” commit]",
+    ]
+  expect report(guard_of("? {defend} .Patrol:2", [danger(6, 4, 6), danger(6, 10, 12)])) == [
+    "Dithering: Fight ⇄ Patrol. They swap 4 times on ticks 4–13 of “Day”. [Make “>Defend” commit]",
+  ]
+}
+
+test "a patrol that starts again doesn't end a spell" {
+  expect report(guard_of("? {defend} .Patrol:1", [2, 4, 7, 9].map(tick => danger(6, tick, tick))))
+    == [
+      "Dithering: Fight ⇄ Patrol. They swap 8 times on ticks 2–10 of “Day”. [Make “>Defend” commit]",
+    ]
+}
+
+test "short actions that switch four ticks apart aren't dithering" {
+  sketch = "? .>Defend ..a>=6 ..Fight:1 .Patrol:1"
+  expect report(guard_of(sketch, [danger(6, 5, 8), danger(6, 13, 16)])) == []
+}
+
+test "committing isn't offered if a short action would go on dithering" {
+  sketch = "? .>Defend ..a>=6 ..Fight:2 .Patrol:1"
+  expect report(guard_of(sketch, [danger(6, 3, 3), danger(6, 7, 7)]))
+    == ["Dithering: Fight ⇄ Patrol. They swap 4 times on ticks 3–8 of “Day”."]
+}

@@ -1,6 +1,6 @@
 import json
 import test_tabs { css, open_tab }
-import ../rules/guards { defend, guard_of, peace, raid, trader }
+import ../rules/guards { danger, defend, guard_of, peace, raid, trader }
 import ./reading { choose_file, clock, sequences }
 
 with test_tabs
@@ -62,6 +62,25 @@ test "a crowded branch inside a group is repaired there" {
   tab.click("Move “>Welcome” above “>Snack”")
   expect sequences(tab) == [">Defend", ">Welcome", ">Snack"]
   expect tab.is_visible("No problems found.")
+}
+
+test "dithering with a short action is hatched, and can be repaired" {
+  tab = open_tab("/")
+  guard = guard_of("? {defend} .Patrol:1", [danger(6, 3, 4), danger(6, 7, 8)])
+  choose_file(tab, json.encode(guard))
+  expect tab.texts(css(".finding p")) == ["They swap 4 times on ticks 3–9 of “Day”."]
+  expect tab.count(css(".turn.dithering")) == 4
+  expect [3, 4, 5, 6].filter_map(
+    at => tab.attribute(css(".turn.dithering:nth-child({at})"), "title")
+  )
+    == [
+      "Fight, ticks 3–4, interrupted",
+      "Patrol, tick 5, finished",
+      "Patrol, tick 6, finished",
+      "Fight, ticks 7–8, interrupted",
+    ]
+  tab.click("Make “>Defend” commit")
+  expect tab.is_visible("No problems found.") and tab.count(css(".turn.dithering")) == 0
 }
 
 // In the long night, the danger is 6 or more on ticks 22 to 28, which is just long enough to fight
