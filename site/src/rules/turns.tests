@@ -1,4 +1,7 @@
-import ./sketches { Few, Seed, grown_outline, grown_worlds, tree_of, worlds_of }
+import random
+import ./sketches {
+  Few, Seed, drawn_outline, drawn_worlds, grown_outline, grown_worlds, tree_of, worlds_of,
+}
 
 const guard = "? .> ..a>=1 ..Fight:9 .Walk:9"
 
@@ -53,4 +56,67 @@ test "a sequence's own rhythm isn't dithering, unless it keeps being broken" {
   expect dithers_in("> .Left:1 .Right:1", "00000000") == []
   expect dithers_in("> .Step:1", "00000000") == []
   expect dithers_in("> .a>=1 .Draw:1 .Aim:5", "11011011").size == 1
+}
+
+test "two rivals dither just the same, however short they are" (danger: List<Bool>) {
+  tracks = danger.map(is_high => if is_high { "1" } else { "0" }).join("")
+  for fight in 1..=4 {
+    for walk in 1..=4 {
+      expect dithers_in("? .> ..a>=1 ..Fight:{fight} .Walk:{walk}", tracks)
+        == dithers_in(guard, tracks)
+    }
+  }
+}
+
+// `from` last ran on the tick `left`, and `to` took over on `tick`.
+data Switch { from: Size, to: Size, left: Size, tick: Size }
+
+// Every longest chain of quick switches between two actions, read from the ticks and not the turns.
+fn chains(played: Run) -> List<List<Switch>> {
+  var found = List<List<Switch>>()
+  for now, tick in played.ticks {
+    left = played.ticks[..now].find_last_where(earlier => earlier.action is not none) else continue
+    (some(from), some(to)) = (played.ticks[left].action, tick.action) else continue
+    if from == to or now - left > 3 { continue }
+    switch = Switch { from, to, left, tick: now }
+    if found.last()?.last() is some(before)
+        and (before.from, before.to) == (to, from)
+        and now - before.tick <= 3 {
+      found[found.size - 1].push(switch)
+    } else {
+      found.push([switch])
+    }
+  }
+
+  found
+}
+
+fn dithers_by_tick(tree: Tree, played: Run) -> List<Dither> {
+  var found = List<Dither>()
+  for chain in chains(played) {
+    (first, last) = (chain[0], chain[chain.size - 1])
+    are_steps = tree.kind(tree.common_ancestor(first.from, first.to)) is :sequence(_)
+    is_broken = of(played).any(
+      turn => turn.ending == :interrupted and first.left < turn.end and turn.start <= last.tick
+    )
+    if chain.size < 3 or (are_steps and not is_broken) { continue }
+    found.push(Dither {
+      first: first.from,
+      second: first.to,
+      start: first.tick,
+      last: last.tick,
+      switches: chain.size,
+    })
+  }
+
+  found
+}
+
+test "just the chains of three or more quick switches between rivals are dithering" (seed: u32) {
+  var dice = random.new(seed)
+  for _ in 0..5 {
+    tree = drawn_outline(edit dice).tree()
+    played = run.play(tree, drawn_worlds(edit dice, 40))
+    expect dithers(tree, of(played)) == dithers_by_tick(tree, played)
+  }
 }
