@@ -34,6 +34,10 @@ The brief leaves these open, so they're this page's choices.
   action is reported as interrupted.
 - *Dithering* is three or more switches in a row between the same two actions, at most three ticks
   apart. Two steps of a sequence that always finish don't count, and nor does a cycle of three.
+  - An action that ends and starts again, with no other action in between, hasn't switched. That
+    neither counts nor ends a spell, and the three ticks run from one switch to the next. Nor is it a
+    switch when an action starts after three or more idle ticks.
+  - The timeline's hatching, and the check that committing stops a spell, follow the same rule.
 - A box is *unreachable* if a higher priority can't fail, if two higher ones can't both fail, if the
   tests that open its sequence contradict each other or ensure that a higher priority won't fail, or
   if it's inside such a box. Some boxes that can't be reached are missed.
@@ -70,7 +74,10 @@ also say when a box has to be tried, so an engine that did nothing wouldn't pass
 - How long an action runs, and which children a sequence remembers. Runs are compared with a separate
   recursive interpreter on generated trees.
 - How a test compares a level, and how a project becomes the tree and the timeline that are run.
-- Dithering, crowding, the totals, the repairs, and which box an explanation blames.
+- Crowding. On generated trees, it's compared with runs in which the higher priorities are made to
+  fail, and grouping any of a priority's neighbors has to leave each crowded branch reported.
+- Dithering. On generated trees, it's compared with the switches that are read from each tick.
+- The totals, the repairs, and which box an explanation blames.
 - Editing, Undo, layout, saving, links, and that the page shows what the rules worked out.
 - That nothing panics.
 

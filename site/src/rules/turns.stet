@@ -38,39 +38,49 @@ pub fn of(run: Run) -> List<Turn> {
 }
 
 pub fn dithers(tree: Tree, turns: [Turn]) -> List<Dither> {
+  switches = switches_in(turns)
   var found = List<Dither>(), from = 0
-  while from + least_switches < turns.size {
-    spell = turns[from..from + back_and_forth_size(turns[from..])]
-    switches = spell.size - 1
-    if switches < least_switches or is_routine(tree, spell) {
-      from += 1
-      continue
-    }
+  while from < switches.size {
+    count = back_and_forth_count(turns, switches[from..])
 
+    // From the turn that the first switch leaves, to the one that the last switch starts.
+    spell = turns[switches[from] - 1..switches[from + count - 1] + 1]
+    from += count
+    if count < least_switches or is_routine(tree, spell) { continue }
     found.push(Dither {
       first: spell[0].action,
       second: spell[1].action,
       start: spell[1].start,
-      last: spell[switches].start,
-      switches,
+      last: spell[spell.size - 1].start,
+      switches: count,
     })
-
-    from += switches
   }
 
   found
 }
 
-// How many turns at the front of the list go quickly back and forth between two actions. The first
-// and the last of them may be of any length.
-fn back_and_forth_size(turns: [Turn]) -> Size {
-  if turns[1].action == turns[0].action or turns[1].start - turns[0].end >= quick_ticks { return 1 }
-  for at in 2..turns.size {
-    is_quick = turns[at].start - turns[at - 1].start <= quick_ticks
-    if not is_quick or turns[at].action != turns[at - 2].action { return at }
+// The positions of the turns that take over from another action. An action that starts again hasn't
+// switched, and nor has one that follows a long idle stretch.
+fn switches_in(turns: [Turn]) -> List<Size> {
+  var switches = List<Size>()
+  for at in 1..turns.size {
+    idle_ticks = turns[at].start - turns[at - 1].end
+    if turns[at].action != turns[at - 1].action and idle_ticks < quick_ticks { switches.push(at) }
   }
 
-  turns.size
+  switches
+}
+
+// How many switches at the front of the list go quickly back and forth between two actions.
+fn back_and_forth_count(turns: [Turn], switches: [Size]) -> Size {
+  for at in 1..switches.size {
+    (before, next) = (switches[at - 1], switches[at])
+    is_quick = turns[next].start - turns[before].start <= quick_ticks
+    goes_back = turns[next].action == turns[before - 1].action
+    if not is_quick or not goes_back { return at }
+  }
+
+  switches.size
 }
 
 // Two steps of a sequence are meant to alternate, so long as each gets to finish.

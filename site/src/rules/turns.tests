@@ -58,6 +58,22 @@ test "a sequence's own rhythm isn't dithering, unless it keeps being broken" {
   expect dithers_in("> .a>=1 .Draw:1 .Aim:5", "11011011").size == 1
 }
 
+test "an action that starts again after an idle tick hasn't switched" {
+  fickle = "? .> ..a>=2 ..Fight:9 .> ..a>=1 ..Walk:9"
+  expect dithers_in(fickle, "1010101") == []
+  expect dithers_in(fickle, "210121").map(it => (it.start, it.last, it.switches)) == [(1, 5, 3)]
+  expect dithers_in(fickle, "2100121") == []
+}
+
+test "a false start before or after a sequence's rhythm doesn't make it dithering" {
+  expect dithers_in("> .a>=1 .Left:2 .Right:1", "10111111111") == []
+  expect dithers_in("> .a>=1 .Left:2 .b>=1 .Right:1", "11111111110 11111100000") == []
+}
+
+test "a cycle of three isn't dithering, though its actions start again" {
+  expect dithers_in("? .> ..a>=2 ..Fight:1 .> ..a>=1 ..Eat:1 .Walk:1", "001122001122") == []
+}
+
 test "two rivals dither just the same, however short they are" (danger: List<Bool>) {
   tracks = danger.map(is_high => if is_high { "1" } else { "0" }).join("")
   for fight in 1..=4 {

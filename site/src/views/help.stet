@@ -46,11 +46,11 @@ view Meanings() {
     </p>
     <p>
       <b>"Crowded out. "</b>
-      "In your situations, a higher priority won whenever the branch was ready. That isn't a proof."
+      "In your situations, a higher priority won whenever the branch was ready, either in its own group or in one around it. That isn't a proof."
     </p>
     <p>
       <b>"Dithering. "</b>
-      "Two actions swap at least {least_switches} times in a row, with at most {quick_ticks} ticks between swaps. It's striped on the timeline."
+      "Two actions swap at least {least_switches} times in a row, with at most {quick_ticks} ticks between swaps. An action that just starts again hasn't swapped. Dithering is striped on the timeline."
     </p>
     <p>
       <b>"Interrupted. "</b>
