@@ -14,8 +14,14 @@ const facts: List<Fact> = [
 // A fact's level from one tick to another, both included, and counted from 1 as on the page.
 pub data Span { fact: FactId, level: Level, first: Size, last: Size }
 
-pub fn danger(level: Level, first: Size, last: Size) -> Span { Span { fact: 0, level, first, last } }
-pub fn hunger(level: Level, first: Size, last: Size) -> Span { Span { fact: 1, level, first, last } }
+pub fn danger(level: Level, first: Size, last: Size) -> Span {
+  Span { fact: 0, level, first, last }
+}
+
+pub fn hunger(level: Level, first: Size, last: Size) -> Span {
+  Span { fact: 1, level, first, last }
+}
+
 pub fn trader(first: Size, last: Size) -> Span { Span { fact: 2, level: 1, first, last } }
 pub fn night(first: Size, last: Size) -> Span { Span { fact: 3, level: 1, first, last } }
 

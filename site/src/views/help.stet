@@ -46,7 +46,7 @@ view Meanings() {
     </p>
     <p>
       <b>"Crowded out. "</b>
-      "In your situations, a higher priority won whenever the branch was ready, either in its own group or in one around it. That isn't a proof."
+      "In your situations, a higher priority won whenever the branch was ready. That isn't a proof. The winner may be outside the branch's own group."
     </p>
     <p>
       <b>"Dithering. "</b>
