@@ -1,4 +1,7 @@
-import ./sketches { Few, Seed, grown_outline, grown_worlds, tree_of, worlds_of }
+import random
+import ./sketches {
+  Few, Seed, drawn_outline, drawn_worlds, grown_outline, grown_worlds, tree_of, worlds_of,
+}
 
 // The first letter of each tick's action, or a dash where there's none.
 fn actions(sketch: Str, tracks: Str) -> Text {
@@ -43,10 +46,28 @@ test "an action is stopped even if nothing takes its place" {
 
 // The usual recursive interpreter, which shares no code with the real one. An action's memory is
 // its ticks so far, and a sequence remembers the children that it needn't ask again.
-type Memory { progress: Map<Size, Int> = Map(), done: Set<Size> = Set() }
+// `lights` has how each node that the tick came to fared.
+type Memory {
+  progress: Map<Size, Int> = Map(),
+  done: Set<Size> = Set(),
+  lights: Map<Size, Status> = Map(),
+}
+
 type Answer = no | yes | more(Size) | last(Size)
 
 fn ask(tree: Tree, at: Size, world: World, before: Memory, edit after: Memory) -> Answer {
+  answer = answer_of(tree, at, world, before, edit after)
+  after.lights[at] = match answer {
+    :no => :failed
+    :yes => :passed
+    :more(_) => :running
+    :last(_) => :finished
+  }
+
+  answer
+}
+
+fn answer_of(tree: Tree, at: Size, world: World, before: Memory, edit after: Memory) -> Answer {
   match tree.kind(at) {
     :test(condition) => if condition.holds(world) { :yes } else { :no }
     :action(ticks, _) | :wait(ticks) => {
@@ -67,6 +88,7 @@ fn ask(tree: Tree, at: Size, world: World, before: Memory, edit after: Memory) -
       var done = List<Size>()
       for child in tree.children(at) {
         was_done = before.done.has(child)
+        if was_done { after.lights[child] = :remembered }
         match if was_done { Answer.yes } else { ask(tree, child, world, before, edit after) } {
           :no => return :no
           :yes => if was_done or commits { done.push(child) }
@@ -86,22 +108,38 @@ fn carry_on(action: Size, done: [Size], edit after: Memory) -> Answer {
   :more(action)
 }
 
+fn expect_the_interpreter_agrees(tree: Tree, worlds: [World]) {
+  var memory = Memory {}
+  for now, tick in play(tree, worlds).ticks {
+    before = replace(edit memory, Memory {})
+    action: Size? = match ask(tree, 0, worlds[now], before, edit memory) {
+      :no | :yes => none
+      :more(at) | :last(at) => at
+    }
+
+    expect tick.action == action
+    expect tick.statuses == List.filled_by(tree.count(), at => memory.lights.get(at) else :skipped)
+    if action is some(at) { expect tick.progress == (before.progress.get(at) else 0) + 1 }
+  }
+}
+
 test "a run matches the recursive interpreter" (
   seeds: List<(Seed, Few)>,
   levels: List<(Few, Few)>,
 ) {
-  tree = grown_outline(seeds).tree()
-  worlds = grown_worlds(levels)
-  var memory = Memory {}
-  for now, tick in play(tree, worlds).ticks {
-    before = replace(edit memory, Memory {})
-    expected: (Status, Size?) = match ask(tree, 0, worlds[now], before, edit memory) {
-      :no => (:failed, none)
-      :yes => (:passed, none)
-      :more(action) => (:running, action)
-      :last(action) => (:finished, action)
-    }
+  expect_the_interpreter_agrees(grown_outline(seeds).tree(), grown_worlds(levels))
+}
 
-    expect (tick.statuses[0], tick.action) == expected
+test "a whole day of a deep tree matches the recursive interpreter" (seed: u32) {
+  var dice = random.new(seed)
+  expect_the_interpreter_agrees(drawn_outline(edit dice).tree(), drawn_worlds(edit dice, 40))
+}
+
+test "an action of any length starts over, wherever it's interrupted" {
+  length = each(2..=12)
+  for done in 1..length {
+    tracks = "0".repeat(done) + "1" + "0".repeat(length + 1)
+    expect actions("? .> ..a>=1 ..Fight:1 .> ..Walk:{length} ..Eat:1", tracks)
+      == "W".repeat(done) + "F" + "W".repeat(length) + "E"
   }
 }
