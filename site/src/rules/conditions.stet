@@ -19,6 +19,10 @@ pub type Comparison = at_least | below
 pub data Condition { fact: FactId, comparison: Comparison, threshold: Threshold }
 
 pub fn Condition.holds(self, world: World) -> Bool {
+  // A level that's exactly the threshold is at least it, and isn't below it.
+  spec is_below = (world.levels.get(@fact) else 0) < @threshold
+  claim result == (is_below == (@comparison == :below))
+
   match @comparison {
     :at_least => world.level(@fact) >= @threshold
     :below => world.level(@fact) < @threshold

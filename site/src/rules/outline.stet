@@ -25,6 +25,8 @@ fn can_follow(above: Row, row: Row) -> Bool {
 }
 
 pub fn Outline.tree(self) -> Tree {
+  claim is_tree_of(@rows, result)
+
   var nodes = List<Node>()
   for at, row in @rows {
     nodes.push(Node { id: row.id, name: row.name, kind: row.kind, parent: @parent(at) })
@@ -36,6 +38,27 @@ pub fn Outline.tree(self) -> Tree {
 fn Outline.parent(self, at: Size) -> Size? {
   require at < @rows.size
   claim if result is some(parent) { parent < at and @rows[parent].kind.is_group() } else { at == 0 }
+  claim is_wired_to(@rows, at, result)
 
   @rows[..at].find_last_where(above => above.depth < @rows[at].depth)
+}
+
+// The tree has just the member's boxes, in their order, with their settings and their wires.
+pub spec fn is_tree_of(rows: [Row], tree: Tree) -> Bool {
+  tree.count() == rows.size and every at, node in tree.nodes {
+    node.id == rows[at].id
+      and node.name == rows[at].name
+      and node.kind == rows[at].kind
+      and is_wired_to(rows, at, node.parent)
+  }
+}
+
+// A row is indented one step under its parent, and nothing in between has left that group.
+spec fn is_wired_to(rows: [Row], at: Size, parent: Size?) -> Bool {
+  require at < rows.size
+
+  group = parent else return rows[at].depth == 0
+  group < at
+    and rows[at].depth == rows[group].depth + 1
+    and every between in group + 1..at { rows[between].depth > rows[group].depth }
 }

@@ -45,16 +45,49 @@ pub fn Situation.title(self) -> Text {
 }
 
 pub fn Situation.track(self, fact: FactId) -> Track {
+  claim every tick, level in result { level == painted(self, fact, tick) }
+
   @tracks.get(fact) else List.filled(timeline_ticks, Level(0))
 }
 
 pub fn Situation.worlds(self) -> List<World> {
+  claim is_as_painted(self, result)
+
   var worlds = List.filled(timeline_ticks, World {})
   for fact, track in @tracks {
-    for tick, level in track { worlds[tick].levels[fact] = level }
+    invariant every now, world in worlds {
+      every id: FactId {
+        world.level(id) == if _rest.has(id) { 0 } else { painted(self, id, now) }
+      }
+    }
+
+    spec earlier = worlds
+    for tick, level in track {
+      invariant every now, world in worlds {
+        every id: FactId {
+          world.level(id)
+            == if id == fact and now < tick { track[now] } else { earlier[now].level(id) }
+        }
+      }
+
+      worlds[tick].levels[fact] = level
+    }
   }
 
   worlds
+}
+
+// On every tick, every fact has the level that was painted there.
+pub spec fn is_as_painted(situation: Situation, worlds: [World]) -> Bool {
+  worlds.size == timeline_ticks and every tick, world in worlds {
+    every fact: FactId { world.level(fact) == painted(situation, fact, tick) }
+  }
+}
+
+spec fn painted(situation: Situation, fact: FactId, tick: Size) -> Int {
+  require tick < timeline_ticks
+
+  if situation.tracks.get(fact) is some(track) { track[tick] } else { 0 }
 }
 
 pub data Project { outline: Outline, facts: List<Fact>, situations: List<Situation> }

@@ -1,6 +1,7 @@
 // Everything that the page works out from a project.
 import ./conditions { Condition }
 import ./neglect { Neglect }
+import ./outline
 import ./project { Fact, Project }
 import ./reach { Reason }
 import ./run { Run }
@@ -20,6 +21,13 @@ pub data Study {
 }
 
 pub fn of(project: Project) -> Study {
+  // The tree that's run is the one that was wired, and its facts are the ones that were painted.
+  claim outline.is_tree_of(project.outline.rows, result.tree)
+  claim result.trials.size == project.situations.size
+  claim every at, situation in project.situations {
+    result.trials[at].run == run.play(result.tree, situation.worlds())
+  }
+
   tree = project.outline.tree()
   reasons = reach.unreachable(tree)
   runs = project.situations.map(situation => run.play(tree, situation.worlds()))

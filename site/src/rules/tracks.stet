@@ -27,6 +27,11 @@ pub fn stroked(track: Track, from: Dab, to: Dab) -> Track {
 
 // Sets the level from a tick until the fact next changes.
 pub fn held(track: Track, from: Dab) -> Track {
+  claim every tick, level in track {
+    is_held = from.tick <= tick and every earlier in from.tick..tick { track[earlier] == level }
+    result[tick] == if is_held { from.level } else { level }
+  }
+
   var changed = copy track
   for tick in from.tick..timeline_ticks {
     if track[tick] != track[from.tick] { break }

@@ -98,6 +98,11 @@ pub fn Tree.parent(self, at: Size) -> Size? { @nodes[at].parent }
 pub fn Tree.find(self, id: NodeId) -> Size? { @nodes.find_where(node => node.id == id) }
 
 pub fn Tree.children(self, group: Size) -> List<Size> {
+  // The board draws these, so they're just the ones that are run, in the order that they're tried.
+  claim every child in result { child < @count() and @parent(child) == group }
+  claim every at in 0..@count() { @parent(at) != group or result.has(at) }
+  claim every place in 1..result.size { result[place - 1] < result[place] }
+
   var found = List<Size>()
   for at, node in @nodes {
     if node.parent == group { found.push(at) }
