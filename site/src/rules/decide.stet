@@ -2,7 +2,7 @@
 // answer if it were asked. The second goes down, and finds which nodes are asked. A branch that
 // would have run but wasn't asked has been crowded out, and this way that's there to be seen.
 import ./conditions { World }
-import ./laws
+import ./laws { Start }
 import ./status { Status }
 import ./tree { Kind, Tree }
 
@@ -12,7 +12,7 @@ pub data Decision { wishes: List<Status>, statuses: List<Status> }
 // `before` has the last tick's statuses, and `progress` is how long its action had been running.
 pub fn decide(tree: Tree, world: World, before: [Status], progress: Int) -> Decision {
   require before.size == tree.count()
-  claim laws.is_lawful(tree, world, before, result.statuses)
+  claim laws.is_lawful(tree, Start { world, before, progress }, result.statuses)
 
   wishes = gather_wishes(tree, world, before, progress)
   Decision { wishes, statuses: grant_wishes(tree, wishes) }
@@ -20,14 +20,13 @@ pub fn decide(tree: Tree, world: World, before: [Status], progress: Int) -> Deci
 
 fn gather_wishes(tree: Tree, world: World, before: [Status], progress: Int) -> List<Status> {
   require before.size == tree.count()
+  spec start = Start { world, before, progress }
   claim result.size == tree.count()
-  claim every at in 0..tree.count() { is_sound_wish(tree, world, before, result, at) }
+  claim every at in 0..tree.count() { is_sound_wish(tree, start, result, at) }
 
   var wishes = List.filled(tree.count(), Status.skipped)
   for at in reverse 0..tree.count() {
-    invariant every done in at + 1..tree.count() {
-      is_sound_wish(tree, world, before, wishes, done)
-    }
+    invariant every done in at + 1..tree.count() { is_sound_wish(tree, start, wishes, done) }
 
     ticks_done = if before[at] == :running { progress } else { 0 }
     wishes[at] = match tree.kind(at) {
@@ -103,18 +102,12 @@ fn is_reached(tree: Tree, wishes: [Status], statuses: [Status], at: Size) -> Boo
 }
 
 // What the first pass promises about a node.
-spec fn is_sound_wish(
-  tree: Tree,
-  world: World,
-  before: [Status],
-  wishes: [Status],
-  at: Size,
-) -> Bool {
-  require at < tree.count() == wishes.size and wishes.size == before.size
+spec fn is_sound_wish(tree: Tree, start: Start, wishes: [Status], at: Size) -> Bool {
+  require at < tree.count() == wishes.size and wishes.size == start.before.size
 
-  if is_remembered(tree, before, at) { return wishes[at] == :remembered }
+  if laws.is_done(tree, start, at) { return wishes[at] == :remembered }
   if not wishes[at].was_asked() { return false }
-  if not tree.kind(at).is_group() { return laws.answers_lawfully(tree, world, wishes, at) }
+  if not tree.kind(at).is_group() { return laws.answers_lawfully(tree, start, wishes, at) }
   sums_up(tree, wishes, at, wishes[at])
 }
 
@@ -130,6 +123,8 @@ spec fn sums_up(tree: Tree, wishes: [Status], group: Size, wish: Status) -> Bool
     stops_at(tree, wishes, group, child)
       and wish.is_busy() == wishes[child].is_busy()
       and (wish == :failed) == (wishes[child] == :failed)
+      and (wish == :finished)
+        == (wishes[child] == :finished and laws.ends_its_group(tree, group, child))
   }
 }
 

@@ -4,12 +4,16 @@ import ./conditions { World }
 import ./status { Status }
 import ./tree { Tree }
 
-// `before` and `now` have each node's status on the last tick and on this one.
-pub spec fn is_lawful(tree: Tree, world: World, before: [Status], now: [Status]) -> Bool {
-  before.size == tree.count() and now.size == tree.count() and every at in 0..tree.count() {
+// All that a tick depends on. `before` has each node's status on the last tick, and `progress` is
+// how long that tick's action had been running.
+pub spec data Start { world: World, before: List<Status>, progress: Int }
+
+// `now` has each node's status on this tick.
+pub spec fn is_lawful(tree: Tree, start: Start, now: [Status]) -> Bool {
+  start.before.size == tree.count() and now.size == tree.count() and every at in 0..tree.count() {
     is_reached_lawfully(tree, now, at)
-      and is_remembered_lawfully(tree, before, now, at)
-      and answers_lawfully(tree, world, now, at)
+      and is_remembered_lawfully(tree, start, now, at)
+      and answers_lawfully(tree, start, now, at)
   }
 }
 
@@ -32,29 +36,46 @@ pub spec fn is_reached_lawfully(tree: Tree, now: [Status], at: Size) -> Bool {
   (now[at] != :skipped) == (now[group].was_asked() and is_its_turn)
 }
 
-// Only a sequence that's under way remembers a child, and only one that had succeeded.
-pub spec fn is_remembered_lawfully(tree: Tree, before: [Status], now: [Status], at: Size) -> Bool {
-  require at < tree.count() == now.size and now.size == before.size
+pub spec fn is_remembered_lawfully(tree: Tree, start: Start, now: [Status], at: Size) -> Bool {
+  require at < tree.count() == now.size and now.size == start.before.size
 
-  if now[at] != :remembered { return true }
-  group = tree.parent(at) else return false
-  tree.kind(group) is :sequence(_) and before[group] == :running and before[at].is_success()
+  now[at] == :skipped or (now[at] == :remembered) == is_done(tree, start, at)
 }
 
-// A test says whether its condition holds, and an action takes the tick.
-pub spec fn answers_lawfully(tree: Tree, world: World, now: [Status], at: Size) -> Bool {
-  require at < tree.count() == now.size
+// Only a sequence that's under way remembers its children. It has to remember one that took time,
+// and it remembers one that passed in no time just if it commits. The rest are asked again.
+pub spec fn is_done(tree: Tree, start: Start, at: Size) -> Bool {
+  require at < tree.count() == start.before.size
+
+  group = tree.parent(at) else return false
+  tree.kind(group) is :sequence(_) and start.before[group] == :running and match start.before[at] {
+    :finished | :remembered => true
+    :passed => tree.kind(group) == :sequence(true)
+    :skipped | :failed | :running => false
+  }
+}
+
+// A test says whether its condition holds. An action takes the tick, and finishes on its last one.
+pub spec fn answers_lawfully(tree: Tree, start: Start, now: [Status], at: Size) -> Bool {
+  require at < tree.count() == now.size and now.size == start.before.size
 
   if not now[at].was_asked() { return true }
   match tree.kind(at) {
-    :test(condition) => now[at] == if condition.holds(world) { :passed } else { :failed }
-    :action(_, _) | :wait(_) => now[at].is_busy()
+    :test(condition) => now[at] == if condition.holds(start.world) { :passed } else { :failed }
+    :action(length, _) | :wait(length) => now[at]
+      == if ticks_used(start, at) >= length { :finished } else { :running }
     :priority | :sequence(_) => follows_its_children(tree, now, at)
   }
 }
 
+// How long an action has run for, if it runs on this tick. It starts over unless the last tick left
+// it running.
+pub spec fn ticks_used(start: Start, action: Size) -> Int {
+  if start.before.get(action) == :running { start.progress + 1 } else { 1 }
+}
+
 // A group is busy just when a child is. A priority fails just when all of its children do, and a
-// sequence when any of them does.
+// sequence when any of them does. A priority finishes with any child, and a sequence with its last.
 pub spec fn follows_its_children(tree: Tree, now: [Status], group: Size) -> Bool {
   require group < tree.count() == now.size
 
@@ -65,49 +86,60 @@ pub spec fn follows_its_children(tree: Tree, now: [Status], group: Size) -> Bool
     any at in 0..tree.count() { tree.parent(at) == group and now[at] == :failed }
   }
 
-  now[group].is_busy() == is_busy and (now[group] == :failed) == has_failed
+  has_finished = any at in 0..tree.count() {
+    tree.parent(at) == group and now[at] == :finished and ends_its_group(tree, group, at)
+  }
+
+  now[group].is_busy() == is_busy
+    and (now[group] == :failed) == has_failed
+    and (now[group] == :finished) == has_finished
+}
+
+pub spec fn ends_its_group(tree: Tree, group: Size, child: Size) -> Bool {
+  require group < tree.count()
+
+  tree.kind(group) == :priority
+    or every later in child + 1..tree.count() { tree.parent(later) != group }
 }
 
 // The laws leave no room for two actions to run on one tick.
 pub proof fn only_one_action_runs(
   tree: Tree,
-  world: World,
-  before: [Status],
+  start: Start,
   now: [Status],
   first: Size,
   second: Size,
 ) {
-  require is_lawful(tree, world, before, now) and first < second < tree.count()
+  require is_lawful(tree, start, now) and first < second < tree.count()
   require tree.kind(first).takes_time() and now[first].is_busy()
   claim not now[second].is_busy()
   decreases second
 
   if not now[second].is_busy() { return }
 
-  busy_nodes_form_a_chain(tree, world, before, now, first, second)
+  busy_nodes_form_a_chain(tree, start, now, first, second)
   if tree.parent(second) is some(parent) and first < parent {
-    only_one_action_runs(tree, world, before, now, first, parent)
+    only_one_action_runs(tree, start, now, first, parent)
   }
 }
 
 // No busy node is listed between another and its parent.
 proof fn busy_nodes_form_a_chain(
   tree: Tree,
-  world: World,
-  before: [Status],
+  start: Start,
   now: [Status],
   first: Size,
   second: Size,
 ) {
-  require is_lawful(tree, world, before, now) and first < second < tree.count()
+  require is_lawful(tree, start, now) and first < second < tree.count()
   require now[first].is_busy() and now[second].is_busy()
   claim tree.parent(second) is some(parent) and first <= parent and now[parent].is_busy()
   decreases first + second
 
   if tree.parent(second) is some(parent) and parent < first {
-    busy_nodes_form_a_chain(tree, world, before, now, parent, first)
+    busy_nodes_form_a_chain(tree, start, now, parent, first)
     if tree.parent(first) is some(other) and parent < other {
-      busy_nodes_form_a_chain(tree, world, before, now, other, second)
+      busy_nodes_form_a_chain(tree, start, now, other, second)
     }
   }
 }

@@ -1,7 +1,7 @@
 // Finds the nodes that no timeline could ever reach. It looks at the tree alone, and is proved
 // never to name a node that can be reached. It may miss some that can't.
 import ./conditions { Condition, World }
-import ./laws
+import ./laws { Start }
 import ./run { Tick }
 import ./status { Status }
 import ./tree { Tree }
@@ -160,16 +160,16 @@ spec fn passes_tests(tree: Tree, sequence: Size, end: Size, world: World) -> Boo
 spec fn never_fails(tree: Tree, at: Size, given: [Condition]) -> Bool {
   require at < tree.count()
 
-  every world: World, before: List<Status>, now: List<Status> {
-    if laws.is_lawful(tree, world, before, now) and all_hold(given, world) { now[at] != :failed }
+  every start: Start, now: List<Status> {
+    if laws.is_lawful(tree, start, now) and all_hold(given, start.world) { now[at] != :failed }
   }
 }
 
 spec fn is_always_skipped(tree: Tree, at: Size, given: [Condition]) -> Bool {
   require at < tree.count()
 
-  every world: World, before: List<Status>, now: List<Status> {
-    if laws.is_lawful(tree, world, before, now) and all_hold(given, world) { now[at] == :skipped }
+  every start: Start, now: List<Status> {
+    if laws.is_lawful(tree, start, now) and all_hold(given, start.world) { now[at] == :skipped }
   }
 }
 
@@ -193,8 +193,8 @@ proof fn sequence_never_opens(tree: Tree, sequence: Size, body: Size, at: Size) 
     tree.parent(earlier) != sequence or tree.kind(earlier) is :test(_)
   }
 
-  require every world: World, before: List<Status>, now: List<Status> {
-    if laws.is_lawful(tree, world, before, now) and passes_tests(tree, sequence, body, world) {
+  require every start: Start, now: List<Status> {
+    if laws.is_lawful(tree, start, now) and passes_tests(tree, sequence, body, start.world) {
       now[sequence] == :skipped
     }
   }

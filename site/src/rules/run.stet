@@ -1,7 +1,7 @@
 // Runs a creature through a timeline. The brief's rules about a run are claimed on `play`.
 import ./conditions { World }
 import ./decide { decide }
-import ./laws
+import ./laws { Start }
 import ./status { Status }
 import ./tree { Tree }
 
@@ -20,6 +20,13 @@ pub fn play(tree: Tree, worlds: [World]) -> Run {
 
   // A sequence never advances past a failed child.
   claim every tick in result.ticks { stops_at_failures(tree, tick.statuses) }
+
+  // Unless a sequence commits, it's only past a test on the ticks when that test holds.
+  claim every now, tick in result.ticks { heeds_its_tests(tree, worlds[now], tick.statuses) }
+
+  // An action finishes after just its number of ticks in a row, and starts over if it's
+  // interrupted.
+  claim every now in 0..worlds.size { keeps_time(tree, result.ticks, now) }
 
   // Every interrupted action is stopped, and nothing starts until the last action has ended.
   claim every now in 0..worlds.size { is_logged(result.ticks, result.log, now) }
@@ -65,15 +72,16 @@ fn tick_before_the_first(tree: Tree) -> Tick {
 }
 
 fn next_tick(tree: Tree, world: World, last: Tick) -> Tick {
-  claim laws.is_lawful(tree, world, last.statuses, result.statuses)
+  claim laws.is_lawful(tree, start_after(last, world), result.statuses)
   claim runs_one_action(tree, result) and stops_at_failures(tree, result.statuses)
+  claim if ends_on_time(tree, last) and runs_one_action(tree, last) { ends_on_time(tree, result) }
 
   decision = decide(tree, world, last.statuses, last.progress)
   action = busy_action(tree, decision.statuses)
   prove every at, status in decision.statuses {
     if action is some(first) and first < at { not status.is_busy() }
   } by {
-    laws.only_one_action_runs(tree, world, last.statuses, decision.statuses, action else 0, at)
+    laws.only_one_action_runs(tree, start_after(last, world), decision.statuses, action else 0, at)
   }
 
   progress = if action == last.unfinished() { last.progress + 1 } else { 1 }
@@ -101,8 +109,43 @@ fn record(edit log: List<Event>, now: Size, open: Size?, tick: Tick) {
 
 pub spec fn follows_the_laws(tree: Tree, worlds: [World], ticks: [Tick]) -> Bool {
   ticks.size == worlds.size and every now, tick in ticks {
-    before = if now == 0 { tick_before_the_first(tree) } else { ticks[now - 1] }
-    laws.is_lawful(tree, worlds[now], before.statuses, tick.statuses)
+    last = if now == 0 { tick_before_the_first(tree) } else { ticks[now - 1] }
+    laws.is_lawful(tree, start_after(last, worlds[now]), tick.statuses)
+  }
+}
+
+spec fn start_after(last: Tick, world: World) -> Start {
+  Start { world, before: last.statuses, progress: last.progress }
+}
+
+spec fn keeps_time(tree: Tree, ticks: [Tick], now: Size) -> Bool {
+  require now < ticks.size
+
+  tick = ticks[now]
+  if tick.action is none { return true }
+  carries_on = now > 0 and ticks[now - 1].unfinished() == tick.action
+  ends_on_time(tree, tick)
+    and tick.progress == if carries_on { ticks[now - 1].progress + 1 } else { 1 }
+}
+
+spec fn ends_on_time(tree: Tree, tick: Tick) -> Bool {
+  action = tick.action else return true
+  action < tree.count() and match tree.kind(action) {
+    :action(length, _) | :wait(length) =>
+      1 <= tick.progress <= length and (tick.unfinished() is none) == (tick.progress == length)
+    else => false
+  }
+}
+
+spec fn heeds_its_tests(tree: Tree, world: World, statuses: [Status]) -> Bool {
+  statuses.size == tree.count() and every at, status in statuses {
+    if tree.kind(at) is :test(condition)
+        and tree.parent(at) is some(group)
+        and tree.kind(group) == :sequence(false) {
+      status != :remembered and every later in at + 1..tree.count() {
+        tree.parent(later) != group or statuses[later] == :skipped or condition.holds(world)
+      }
+    }
   }
 }
 
