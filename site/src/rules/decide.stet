@@ -4,7 +4,8 @@
 import ./conditions { World }
 import ./laws { Start }
 import ./status { Status }
-import ./tree { Kind, Tree }
+import ./tree { Tree }
+import ./wishing { are_sound, gets_to, goes_past, is_sound_wish, stops_at, sums_up }
 
 // `wishes` has what each node would have answered, and `statuses` has what happened.
 pub data Decision { wishes: List<Status>, statuses: List<Status> }
@@ -13,16 +14,39 @@ pub data Decision { wishes: List<Status>, statuses: List<Status> }
 pub fn decide(tree: Tree, world: World, before: [Status], progress: Int) -> Decision {
   require before.size == tree.count()
   claim laws.is_lawful(tree, Start { world, before, progress }, result.statuses)
+  claim are_sound(tree, Start { world, before, progress }, result.wishes)
 
   wishes = gather_wishes(tree, world, before, progress)
   Decision { wishes, statuses: grant_wishes(tree, wishes) }
 }
 
+// The laws leave nothing open: no other statuses obey them, so they settle every box's light.
+pub proof fn the_laws_leave_no_choice(
+  tree: Tree,
+  world: World,
+  before: List<Status>,
+  progress: Int,
+  other: List<Status>,
+) {
+  require laws.is_lawful(tree, Start { world, before, progress }, other)
+  claim if decide(tree, world, before, progress) returns decision { decision.statuses == other }
+
+  if decide(tree, world, before, progress) returns decision {
+    wishing.lawful_ticks_agree(
+      tree,
+      Start { world, before, progress },
+      decision.wishes,
+      decision.statuses,
+      other,
+      tree.count(),
+    )
+  }
+}
+
 fn gather_wishes(tree: Tree, world: World, before: [Status], progress: Int) -> List<Status> {
   require before.size == tree.count()
   spec start = Start { world, before, progress }
-  claim result.size == tree.count()
-  claim every at in 0..tree.count() { is_sound_wish(tree, start, result, at) }
+  claim are_sound(tree, start, result)
 
   var wishes = List.filled(tree.count(), Status.skipped)
   for at in reverse 0..tree.count() {
@@ -79,10 +103,6 @@ fn deciding_child(tree: Tree, wishes: [Status], group: Size) -> Size? {
   none
 }
 
-pub fn goes_past(group: Kind, child: Status) -> Bool {
-  if group == :priority { child == :failed } else { child is :passed | :remembered }
-}
-
 fn grant_wishes(tree: Tree, wishes: [Status]) -> List<Status> {
   require wishes.size == tree.count()
   claim result.size == tree.count()
@@ -101,41 +121,6 @@ fn is_reached(tree: Tree, wishes: [Status], statuses: [Status], at: Size) -> Boo
   statuses[group].was_asked() and at <= (deciding_child(tree, wishes, group) else at)
 }
 
-// What the first pass promises about a node.
-spec fn is_sound_wish(tree: Tree, start: Start, wishes: [Status], at: Size) -> Bool {
-  require at < tree.count() == wishes.size and wishes.size == start.before.size
-
-  if laws.is_done(tree, start, at) { return wishes[at] == :remembered }
-  if not wishes[at].was_asked() { return false }
-  if not tree.kind(at).is_group() { return laws.answers_lawfully(tree, start, wishes, at) }
-  sums_up(tree, wishes, at, wishes[at])
-}
-
-// Whether a group's wish agrees with that of the child where it stops.
-spec fn sums_up(tree: Tree, wishes: [Status], group: Size, wish: Status) -> Bool {
-  require group < tree.count() == wishes.size
-
-  if gets_to(tree, wishes, group, tree.count()) {
-    return wish == if tree.kind(group) == :priority { :failed } else { :passed }
-  }
-
-  any child in 0..tree.count() {
-    stops_at(tree, wishes, group, child)
-      and wish.is_busy() == wishes[child].is_busy()
-      and (wish == :failed) == (wishes[child] == :failed)
-      and (wish == :finished)
-        == (wishes[child] == :finished and laws.ends_its_group(tree, group, child))
-  }
-}
-
-spec fn stops_at(tree: Tree, wishes: [Status], group: Size, child: Size) -> Bool {
-  require group < tree.count() and child < tree.count() == wishes.size
-
-  tree.parent(child) == group
-    and gets_to(tree, wishes, group, child)
-    and not goes_past(tree.kind(group), wishes[child])
-}
-
 // What the second pass promises about a node.
 spec fn is_granted(tree: Tree, wishes: [Status], statuses: [Status], at: Size) -> Bool {
   require at < statuses.size and at < tree.count() == wishes.size
@@ -143,13 +128,4 @@ spec fn is_granted(tree: Tree, wishes: [Status], statuses: [Status], at: Size) -
   group = tree.parent(at) else return statuses[at] == wishes[at]
   is_its_turn = statuses[group].was_asked() and gets_to(tree, wishes, group, at)
   statuses[at] == if is_its_turn { wishes[at] } else { :skipped }
-}
-
-// Whether the group goes past every child that comes before the position `end`.
-spec fn gets_to(tree: Tree, wishes: [Status], group: Size, end: Size) -> Bool {
-  require group < tree.count() and end <= tree.count() == wishes.size
-
-  every at in 0..end {
-    tree.parent(at) != group or goes_past(tree.kind(group), wishes[at])
-  }
 }

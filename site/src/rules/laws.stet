@@ -17,6 +17,15 @@ pub spec fn is_lawful(tree: Tree, start: Start, now: [Status]) -> Bool {
   }
 }
 
+// The same, but only the nodes in one branch have to answer lawfully.
+pub spec fn is_lawful_within(tree: Tree, start: Start, now: [Status], branch: Size) -> Bool {
+  start.before.size == tree.count() and now.size == tree.count() and every at in 0..tree.count() {
+    is_reached_lawfully(tree, now, at)
+      and is_remembered_lawfully(tree, start, now, at)
+      and (not tree.encloses(branch, at) or answers_lawfully(tree, start, now, at))
+  }
+}
+
 // A node is reached just when its group was asked, and every earlier child let the group go on. A
 // priority goes on after a failure, and a sequence only after a success that left the tick free.
 pub spec fn is_reached_lawfully(tree: Tree, now: [Status], at: Size) -> Bool {

@@ -1,9 +1,9 @@
 // Finds what never ran in any of the situations, though the tree isn't known to rule it out. These
 // are observations and not proofs, since another situation might go differently.
-import ./decide { goes_past }
 import ./reach { Reason }
 import ./run { Tick }
 import ./tree { Tree }
+import ./wishing { goes_past }
 
 // A child of a priority that never ran, though it would have on `ticks_ready` ticks but for its
 // `rivals`. The first of those ticks is `tick` in the run `situation`. The rivals are in the tree's

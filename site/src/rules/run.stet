@@ -4,6 +4,7 @@ import ./decide { decide }
 import ./laws { Start }
 import ./status { Status }
 import ./tree { Tree }
+import ./wishing
 
 // `progress` counts the ticks that `action` has run for, including this one.
 pub data Tick { wishes: List<Status>, statuses: List<Status>, action: Size?, progress: Int }
@@ -72,7 +73,7 @@ fn tick_before_the_first(tree: Tree) -> Tick {
 }
 
 fn next_tick(tree: Tree, world: World, last: Tick) -> Tick {
-  claim laws.is_lawful(tree, start_after(last, world), result.statuses)
+  claim is_lawful_tick(tree, start_after(last, world), result)
   claim runs_one_action(tree, result) and stops_at_failures(tree, result.statuses)
   claim if ends_on_time(tree, last) and runs_one_action(tree, last) { ends_on_time(tree, result) }
 
@@ -110,8 +111,12 @@ fn record(edit log: List<Event>, now: Size, open: Size?, tick: Tick) {
 pub spec fn follows_the_laws(tree: Tree, worlds: [World], ticks: [Tick]) -> Bool {
   ticks.size == worlds.size and every now, tick in ticks {
     last = if now == 0 { tick_before_the_first(tree) } else { ticks[now - 1] }
-    laws.is_lawful(tree, start_after(last, worlds[now]), tick.statuses)
+    is_lawful_tick(tree, start_after(last, worlds[now]), tick)
   }
+}
+
+pub spec fn is_lawful_tick(tree: Tree, start: Start, tick: Tick) -> Bool {
+  laws.is_lawful(tree, start, tick.statuses) and wishing.are_sound(tree, start, tick.wishes)
 }
 
 spec fn start_after(last: Tick, world: World) -> Start {

@@ -113,6 +113,8 @@ pub fn Tree.children(self, group: Size) -> List<Size> {
 
 // Whether `at` is `top`, or is anywhere inside it.
 pub fn Tree.is_within(self, at: Size, top: Size) -> Bool {
+  claim result == @encloses(top, at)
+
   at == top or (@parent(at) is some(parent) and @is_within(parent, top))
 }
 
@@ -120,4 +122,20 @@ pub fn Tree.is_within(self, at: Size, top: Size) -> Bool {
 pub fn Tree.common_ancestor(self, first: Size, second: Size) -> Size {
   if @is_within(second, first) { return first }
   @common_ancestor(@parent(first) else panic("the root holds every node"), second)
+}
+
+// Whether the wires lead up from `at` to `top`.
+pub spec fn Tree.encloses(self, top: Size, at: Size) -> Bool {
+  claim not result or top <= at
+  decreases at
+
+  at == top or (at < @count() and @parent(at) is some(parent) and @encloses(top, parent))
+}
+
+pub proof fn nests(tree: Tree, outer: Size, middle: Size, inner: Size) {
+  require tree.encloses(outer, middle) and tree.encloses(middle, inner)
+  claim tree.encloses(outer, inner)
+  decreases inner
+
+  if inner != middle and tree.parent(inner) is some(parent) { nests(tree, outer, middle, parent) }
 }
