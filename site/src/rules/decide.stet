@@ -15,6 +15,7 @@ pub fn decide(tree: Tree, world: World, before: [Status], progress: Int) -> Deci
   require before.size == tree.count()
   claim laws.is_lawful(tree, Start { world, before, progress }, result.statuses)
   claim are_sound(tree, Start { world, before, progress }, result.wishes)
+  claim every at, status in result.statuses { status == :skipped or status == result.wishes[at] }
 
   wishes = gather_wishes(tree, world, before, progress)
   Decision { wishes, statuses: grant_wishes(tree, wishes) }

@@ -2,7 +2,7 @@
 // never to name a node that can be reached. It may miss some that can't.
 import ./conditions { Condition, World }
 import ./laws { Start }
-import ./run { Tick }
+import ./run { Tick, is_lawful_tick }
 import ./status { Status }
 import ./tree { Tree }
 
@@ -17,6 +17,15 @@ pub type Reason =
 pub fn unreachable(tree: Tree) -> List<Reason?> {
   claim result.size == tree.count()
   claim every at, reason in result { reason is none or is_never_reached(tree, at) }
+
+  // The reason that a card gives is true, and so is what it says of the rivals that it names.
+  claim every at, reason in result { is_true_of(tree, at, reason) }
+
+  // It always finds what's behind a branch that no test can make fail, and all that's inside that.
+  claim every at, reason in result { reason is not none or not is_plainly_hidden(tree, at) }
+  claim every at, reason in result {
+    (reason == :inside) == (tree.parent(at) is some(group) and result[group] is not none)
+  }
 
   var reasons = List<Reason?>()
   for at in 0..tree.count() {
@@ -48,6 +57,8 @@ pub proof fn unreachable_nodes_never_run(tree: Tree, worlds: List<World>, at: Si
 fn outranked(tree: Tree, at: Size) -> Reason? {
   require at < tree.count()
   claim result is none or is_never_reached(tree, at)
+  claim result != :inside and is_true_of(tree, at, result)
+  claim result is not none or not is_plainly_hidden(tree, at)
 
   if blocker(tree, at, []) is some(higher) { return :behind(higher) }
   for node in tree.nodes {
@@ -68,6 +79,7 @@ fn outranked(tree: Tree, at: Size) -> Reason? {
 fn shut_out(tree: Tree, sequence: Size, at: Size) -> Reason? {
   require at < tree.count() and tree.parent(at) == sequence and tree.kind(sequence) != :priority
   claim result is none or is_never_reached(tree, at)
+  claim result != :inside and is_true_of(tree, at, result)
 
   body = try tree.nodes[..at + 1].find_where(
     node => node.parent == sequence and node.kind is not :test(_)
@@ -106,6 +118,11 @@ fn are_contradictory(tests: [Condition]) -> Bool {
 fn blocker(tree: Tree, at: Size, given: [Condition]) -> Size? {
   require at < tree.count()
   claim result is none or is_always_skipped(tree, at, given)
+  claim if result is some(rival) {
+    is_above(tree, rival, at) and never_fails(tree, rival, given)
+  }
+
+  claim result is not none or not is_plainly_hidden(tree, at)
 
   group = try tree.parent(at)
   if tree.kind(group) != :priority { return none }
@@ -119,6 +136,7 @@ fn blocker(tree: Tree, at: Size, given: [Condition]) -> Size? {
 fn cannot_fail(tree: Tree, at: Size, given: [Condition]) -> Bool {
   require at < tree.count()
   claim if result { never_fails(tree, at, given) }
+  claim result or not needs_no_test(tree, at)
 
   match tree.kind(at) {
     :test(condition) => given.any(known => known.implies(condition))
@@ -144,6 +162,84 @@ fn cannot_fail(tree: Tree, at: Size, given: [Condition]) -> Bool {
   }
 }
 
+// What each reason tells the member. It's said of wishes, or else a rival that's never asked would
+// count as one that can't fail.
+pub spec fn is_true_of(tree: Tree, at: Size, reason: Reason?) -> Bool {
+  require at < tree.count()
+
+  group = tree.parent(at) else return reason is none
+  match reason {
+    none => true
+    some(:behind(rival)) => is_above(tree, rival, at) and never_fails(tree, rival, [])
+    some(:covered(first, second)) => first != second
+      and is_above(tree, first, at)
+      and is_above(tree, second, at)
+      and never_both_fail(tree, first, second)
+    some(:shadowed(rival)) => tree.kind(group) is :sequence(_)
+      and is_above(tree, rival, group)
+      and every start: Start, tick: Tick {
+        if is_lawful_tick(tree, start, tick) and opens(tree, group, start.world) {
+          tick.wishes[rival] != :failed
+        }
+      }
+    some(:contradicted) => tree.kind(group) is :sequence(_)
+      and every world: World { not opens(tree, group, world) }
+    some(:inside) => is_never_reached(tree, group)
+  }
+}
+
+// Whether `rival` comes before `at` in the same priority.
+spec fn is_above(tree: Tree, rival: Size, at: Size) -> Bool {
+  rival < at < tree.count()
+    and tree.parent(at) is some(group)
+    and tree.parent(rival) == group
+    and tree.kind(group) == :priority
+}
+
+spec fn never_both_fail(tree: Tree, first: Size, second: Size) -> Bool {
+  require first < tree.count() and second < tree.count()
+
+  every start: Start, tick: Tick {
+    if is_lawful_tick(tree, start, tick) {
+      tick.wishes[first] != :failed or tick.wishes[second] != :failed
+    }
+  }
+}
+
+// Whether all the tests hold that the sequence has before any other kind of child.
+spec fn opens(tree: Tree, sequence: Size, world: World) -> Bool {
+  every end in 0..=tree.count() {
+    if has_only_tests(tree, sequence, end) { passes_tests(tree, sequence, end, world) }
+  }
+}
+
+spec fn has_only_tests(tree: Tree, sequence: Size, end: Size) -> Bool {
+  require end <= tree.count()
+
+  every at in 0..end { tree.parent(at) != sequence or tree.kind(at) is :test(_) }
+}
+
+spec fn is_plainly_hidden(tree: Tree, at: Size) -> Bool {
+  any rival in 0..at { is_above(tree, rival, at) and needs_no_test(tree, rival) }
+}
+
+// Whether a branch would get by even if every test failed.
+spec fn needs_no_test(tree: Tree, at: Size) -> Bool {
+  require at < tree.count()
+  decreases tree.count() - at
+
+  match tree.kind(at) {
+    :test(_) => false
+    :action(_, _) | :wait(_) => true
+    :priority => any child in at + 1..tree.count() {
+      tree.parent(child) == at and needs_no_test(tree, child)
+    }
+    :sequence(_) => every child in at + 1..tree.count() {
+      tree.parent(child) != at or needs_no_test(tree, child)
+    }
+  }
+}
+
 spec fn all_hold(conditions: [Condition], world: World) -> Bool {
   every condition in conditions { condition.holds(world) }
 }
@@ -160,16 +256,20 @@ spec fn passes_tests(tree: Tree, sequence: Size, end: Size, world: World) -> Boo
 spec fn never_fails(tree: Tree, at: Size, given: [Condition]) -> Bool {
   require at < tree.count()
 
-  every start: Start, now: List<Status> {
-    if laws.is_lawful(tree, start, now) and all_hold(given, start.world) { now[at] != :failed }
+  every start: Start, tick: Tick {
+    if is_lawful_tick(tree, start, tick) and all_hold(given, start.world) {
+      tick.wishes[at] != :failed
+    }
   }
 }
 
 spec fn is_always_skipped(tree: Tree, at: Size, given: [Condition]) -> Bool {
   require at < tree.count()
 
-  every start: Start, now: List<Status> {
-    if laws.is_lawful(tree, start, now) and all_hold(given, start.world) { now[at] == :skipped }
+  every start: Start, tick: Tick {
+    if is_lawful_tick(tree, start, tick) and all_hold(given, start.world) {
+      tick.statuses[at] == :skipped
+    }
   }
 }
 
@@ -189,21 +289,44 @@ proof fn sequence_never_opens(tree: Tree, sequence: Size, body: Size, at: Size) 
   require body <= at < tree.count()
     and tree.parent(at) == sequence
     and tree.kind(sequence) != :priority
-  require every earlier in 0..body {
-    tree.parent(earlier) != sequence or tree.kind(earlier) is :test(_)
-  }
-
-  require every start: Start, now: List<Status> {
-    if laws.is_lawful(tree, start, now) and passes_tests(tree, sequence, body, start.world) {
-      now[sequence] == :skipped
-    }
-  }
-
+  require has_only_tests(tree, sequence, body) and is_skipped_when_open(tree, sequence, body)
   claim is_never_reached(tree, at)
 
   prove every worlds: List<World>, ticks: List<Tick> {
     if run.follows_the_laws(tree, worlds, ticks) {
       every now in 0..ticks.size { stays_shut(tree, sequence, body, ticks[now].statuses) }
+    }
+  } by {
+    stays_shut_until(tree, sequence, body, worlds, ticks, ticks.size)
+  }
+}
+
+proof fn stays_shut_until(
+  tree: Tree,
+  sequence: Size,
+  body: Size,
+  worlds: [World],
+  ticks: [Tick],
+  end: Size,
+) {
+  require sequence < tree.count() and body <= tree.count() and tree.kind(sequence) is :sequence(_)
+  require has_only_tests(tree, sequence, body) and is_skipped_when_open(tree, sequence, body)
+  require run.follows_the_laws(tree, worlds, ticks) and end <= ticks.size
+  claim every now in 0..end { stays_shut(tree, sequence, body, ticks[now].statuses) }
+  decreases end
+
+  if end == 0 { return }
+  stays_shut_until(tree, sequence, body, worlds, ticks, end - 1)
+  prove is_lawful_tick(tree, run.start_of(tree, worlds, ticks, end - 1), ticks[end - 1])
+  prove stays_shut(tree, sequence, body, ticks[end - 1].statuses)
+}
+
+spec fn is_skipped_when_open(tree: Tree, sequence: Size, body: Size) -> Bool {
+  require sequence < tree.count() and body <= tree.count()
+
+  every start: Start, tick: Tick {
+    if is_lawful_tick(tree, start, tick) and passes_tests(tree, sequence, body, start.world) {
+      tick.statuses[sequence] == :skipped
     }
   }
 }

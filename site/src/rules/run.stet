@@ -110,13 +110,20 @@ fn record(edit log: List<Event>, now: Size, open: Size?, tick: Tick) {
 
 pub spec fn follows_the_laws(tree: Tree, worlds: [World], ticks: [Tick]) -> Bool {
   ticks.size == worlds.size and every now, tick in ticks {
-    last = if now == 0 { tick_before_the_first(tree) } else { ticks[now - 1] }
-    is_lawful_tick(tree, start_after(last, worlds[now]), tick)
+    is_lawful_tick(tree, start_of(tree, worlds, ticks, now), tick)
   }
 }
 
 pub spec fn is_lawful_tick(tree: Tree, start: Start, tick: Tick) -> Bool {
-  laws.is_lawful(tree, start, tick.statuses) and wishing.are_sound(tree, start, tick.wishes)
+  laws.is_lawful(tree, start, tick.statuses)
+    and wishing.are_sound(tree, start, tick.wishes)
+    and every at, status in tick.statuses { status == :skipped or status == tick.wishes[at] }
+}
+
+pub spec fn start_of(tree: Tree, worlds: [World], ticks: [Tick], now: Size) -> Start {
+  require now < ticks.size == worlds.size
+
+  start_after(if now == 0 { tick_before_the_first(tree) } else { ticks[now - 1] }, worlds[now])
 }
 
 spec fn start_after(last: Tick, world: World) -> Start {
