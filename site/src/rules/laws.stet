@@ -152,3 +152,20 @@ proof fn busy_nodes_form_a_chain(
     }
   }
 }
+
+pub proof fn groups_share_in_being_busy(
+  tree: Tree,
+  start: Start,
+  now: [Status],
+  top: Size,
+  at: Size,
+) {
+  require is_lawful(tree, start, now) and at < tree.count()
+  require tree.encloses(top, at) and now[at].is_busy()
+  claim now[top].is_busy()
+  decreases at
+
+  if at != top and tree.parent(at) is some(parent) {
+    groups_share_in_being_busy(tree, start, now, top, parent)
+  }
+}

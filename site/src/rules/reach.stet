@@ -118,9 +118,7 @@ fn are_contradictory(tests: [Condition]) -> Bool {
 fn blocker(tree: Tree, at: Size, given: [Condition]) -> Size? {
   require at < tree.count()
   claim result is none or is_always_skipped(tree, at, given)
-  claim if result is some(rival) {
-    is_above(tree, rival, at) and never_fails(tree, rival, given)
-  }
+  claim if result is some(rival) { tree.is_above(rival, at) and never_fails(tree, rival, given) }
 
   claim result is not none or not is_plainly_hidden(tree, at)
 
@@ -170,13 +168,13 @@ pub spec fn is_true_of(tree: Tree, at: Size, reason: Reason?) -> Bool {
   group = tree.parent(at) else return reason is none
   match reason {
     none => true
-    some(:behind(rival)) => is_above(tree, rival, at) and never_fails(tree, rival, [])
+    some(:behind(rival)) => tree.is_above(rival, at) and never_fails(tree, rival, [])
     some(:covered(first, second)) => first != second
-      and is_above(tree, first, at)
-      and is_above(tree, second, at)
+      and tree.is_above(first, at)
+      and tree.is_above(second, at)
       and never_both_fail(tree, first, second)
     some(:shadowed(rival)) => tree.kind(group) is :sequence(_)
-      and is_above(tree, rival, group)
+      and tree.is_above(rival, group)
       and every start: Start, tick: Tick {
         if is_lawful_tick(tree, start, tick) and opens(tree, group, start.world) {
           tick.wishes[rival] != :failed
@@ -186,14 +184,6 @@ pub spec fn is_true_of(tree: Tree, at: Size, reason: Reason?) -> Bool {
       and every world: World { not opens(tree, group, world) }
     some(:inside) => is_never_reached(tree, group)
   }
-}
-
-// Whether `rival` comes before `at` in the same priority.
-spec fn is_above(tree: Tree, rival: Size, at: Size) -> Bool {
-  rival < at < tree.count()
-    and tree.parent(at) is some(group)
-    and tree.parent(rival) == group
-    and tree.kind(group) == :priority
 }
 
 spec fn never_both_fail(tree: Tree, first: Size, second: Size) -> Bool {
@@ -220,7 +210,7 @@ spec fn has_only_tests(tree: Tree, sequence: Size, end: Size) -> Bool {
 }
 
 spec fn is_plainly_hidden(tree: Tree, at: Size) -> Bool {
-  any rival in 0..at { is_above(tree, rival, at) and needs_no_test(tree, rival) }
+  any rival in 0..at { tree.is_above(rival, at) and needs_no_test(tree, rival) }
 }
 
 // Whether a branch would get by even if every test failed.

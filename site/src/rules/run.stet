@@ -3,7 +3,7 @@ import ./conditions { World }
 import ./decide { decide }
 import ./laws { Start }
 import ./status { Status }
-import ./tree { Tree }
+import ./tree { Tree, nests }
 import ./wishing
 
 // `progress` counts the ticks that `action` has run for, including this one.
@@ -55,6 +55,33 @@ pub fn play(tree: Tree, worlds: [World]) -> Run {
   }
 
   Run { ticks, log }
+}
+
+// The boxes that are lit are just the tick's action and the groups around it.
+pub proof fn the_running_branch_is_lit(tree: Tree, worlds: List<World>, at: Size) {
+  require at < tree.count()
+  claim if play(tree, worlds) returns played {
+    every tick in played.ticks {
+      tick.statuses[at].is_busy() == (tick.action is some(action) and tree.encloses(at, action))
+    }
+  }
+
+  if play(tree, worlds) returns played {
+    prove every now, tick in played.ticks {
+      tick.statuses[at].is_busy() == (tick.action is some(action) and tree.encloses(at, action))
+    } by {
+      busy_nodes_hold_the_action(tree, start_of(tree, worlds, played.ticks, now), tick, at)
+      if tick.action is some(action) and tree.encloses(at, action) {
+        laws.groups_share_in_being_busy(
+          tree,
+          start_of(tree, worlds, played.ticks, now),
+          tick.statuses,
+          at,
+          action,
+        )
+      }
+    }
+  }
 }
 
 // The action that will carry on at the next tick, unless it's interrupted.
@@ -162,9 +189,11 @@ spec fn heeds_its_tests(tree: Tree, world: World, statuses: [Status]) -> Bool {
 }
 
 spec fn runs_one_action(tree: Tree, tick: Tick) -> Bool {
-  tick.statuses.size == tree.count() and every at, status in tick.statuses {
-    (tree.kind(at).takes_time() and status.is_busy()) == (tick.action == at)
-  }
+  tick.statuses.size == tree.count()
+    and (tick.action else 0) < tree.count()
+    and every at, status in tick.statuses {
+      (tree.kind(at).takes_time() and status.is_busy()) == (tick.action == at)
+    }
 }
 
 spec fn stops_at_failures(tree: Tree, statuses: [Status]) -> Bool {
@@ -210,4 +239,20 @@ spec fn takes_turns(log: [Event]) -> Bool {
 // The action that the log has started and not yet ended.
 spec fn open_action(log: [Event]) -> Size? {
   if log.size % 2 == 1 { log[log.size - 1].action } else { none }
+}
+
+proof fn busy_nodes_hold_the_action(tree: Tree, start: Start, tick: Tick, at: Size) {
+  require at < tree.count() and laws.is_lawful(tree, start, tick.statuses)
+  require runs_one_action(tree, tick)
+  claim if tick.statuses[at].is_busy() { tick.action is some(action) and tree.encloses(at, action) }
+  decreases tree.count() - at
+
+  prove every child in 0..tree.count() {
+    if tree.parent(child) == at and tick.statuses[child].is_busy() {
+      tick.action is some(action) and tree.encloses(at, action)
+    }
+  } by {
+    busy_nodes_hold_the_action(tree, start, tick, child)
+    nests(tree, at, child, tick.action else 0)
+  }
 }

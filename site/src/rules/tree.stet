@@ -132,10 +132,28 @@ pub spec fn Tree.encloses(self, top: Size, at: Size) -> Bool {
   at == top or (at < @count() and @parent(at) is some(parent) and @encloses(top, parent))
 }
 
+// Whether `rival` comes before `at` in the same priority.
+pub spec fn Tree.is_above(self, rival: Size, at: Size) -> Bool {
+  rival < at < @count()
+    and @parent(at) is some(group)
+    and @parent(rival) == group
+    and @kind(group) == :priority
+}
+
 pub proof fn nests(tree: Tree, outer: Size, middle: Size, inner: Size) {
   require tree.encloses(outer, middle) and tree.encloses(middle, inner)
   claim tree.encloses(outer, inner)
   decreases inner
 
   if inner != middle and tree.parent(inner) is some(parent) { nests(tree, outer, middle, parent) }
+}
+
+pub proof fn siblings_share_nothing(tree: Tree, first: Size, second: Size, at: Size) {
+  require first < second < tree.count() and tree.parent(first) == tree.parent(second)
+  claim not (tree.encloses(first, at) and tree.encloses(second, at))
+  decreases at
+
+  if at < tree.count() and tree.parent(at) is some(parent) {
+    siblings_share_nothing(tree, first, second, parent)
+  }
 }
