@@ -3,7 +3,7 @@ import ./laws { Start }
 import ./run { Tick, is_lawful_tick }
 import ./status { Status }
 import ./tree { Tree, nests, siblings_share_nothing }
-import ./wishing { gets_to, wishes_come_true }
+import ./wishing { gets_to, stops_at, wishes_come_true }
 
 // Whether `rival` is a higher priority than the branch, at its own level or at any above.
 pub spec fn outranks(tree: Tree, rival: Size, branch: Size) -> Bool {
@@ -59,6 +59,35 @@ pub proof fn a_ready_branch_would_have_run(
 
   an_open_way_is_taken(tree, start, tick.wishes, imagined, branch, branch)
   wishes_come_true(tree, start, tick.wishes, imagined, branch)
+}
+
+// `stop` is the child before `at` where the group would stop, if there's one.
+pub proof fn a_group_gets_as_far_as_its_stop(
+  tree: Tree,
+  tick: Tick,
+  group: Size,
+  at: Size,
+  stop: Size?,
+) {
+  require run.is_possible(tree, tick) and at < tree.count() and tree.parent(at) == group
+  require if stop is some(child) {
+    child < at and stops_at(tree, tick.wishes, group, child)
+  } else {
+    gets_to(tree, tick.wishes, group, at)
+  }
+
+  spec is_asked = tick.statuses[group].was_asked()
+  claim tick.statuses[at] == if is_asked and stop is none { tick.wishes[at] } else { :skipped }
+  claim tick.wishes[at] != :skipped
+  claim if is_asked and tree.kind(group) == :priority and stop is some(rival) {
+    wins_over(tree, tick, rival, at)
+  }
+
+  prove every child in 0..=at {
+    if tree.parent(child) == group and is_asked {
+      (tick.statuses[child] != :skipped) == gets_to(tree, tick.wishes, group, child)
+    }
+  }
 }
 
 // The branch's higher priorities fail whenever they're asked, and all else obeys the laws.

@@ -141,6 +141,16 @@ pub spec fn follows_the_laws(tree: Tree, worlds: [World], ticks: [Tick]) -> Bool
   }
 }
 
+pub spec fn are_lawful(tree: Tree, runs: [Run]) -> Bool {
+  every played in runs {
+    every tick in played.ticks { is_possible(tree, tick) }
+  }
+}
+
+pub spec fn is_possible(tree: Tree, tick: Tick) -> Bool {
+  any start: Start { is_lawful_tick(tree, start, tick) }
+}
+
 pub spec fn is_lawful_tick(tree: Tree, start: Start, tick: Tick) -> Bool {
   laws.is_lawful(tree, start, tick.statuses)
     and wishing.are_sound(tree, start, tick.wishes)

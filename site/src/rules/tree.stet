@@ -126,7 +126,7 @@ pub fn Tree.common_ancestor(self, first: Size, second: Size) -> Size {
 
 // Whether the wires lead up from `at` to `top`.
 pub spec fn Tree.encloses(self, top: Size, at: Size) -> Bool {
-  claim not result or top <= at
+  claim not result or top == at or (top < at < @count() and @kind(top).is_group())
   decreases at
 
   at == top or (at < @count() and @parent(at) is some(parent) and @encloses(top, parent))
