@@ -39,6 +39,9 @@ pub fn play(tree: Tree, worlds: [World]) -> Run {
     event.change != :stopped or is_interruption(result.ticks, event)
   }
 
+  // The log has every start, finish and stop once, in order, and has nothing else.
+  claim has_a_true_log(result)
+
   var ticks = List<Tick>(), log = List<Event>(), last = tick_before_the_first(tree)
   for now, world in worlds {
     invariant last == if now == 0 { tick_before_the_first(tree) } else { ticks[now - 1] }
@@ -47,6 +50,8 @@ pub fn play(tree: Tree, worlds: [World]) -> Run {
     invariant takes_turns(log) and open_action(log) == last.unfinished()
     invariant every done in 0..now { is_logged(ticks, log, done) }
     invariant every event in log { event.tick < now }
+    invariant every event in log { has_happened(ticks, event) }
+    invariant is_in_order(log)
 
     tick = next_tick(tree, world, last)
     record(edit log, now, last.unfinished(), tick)
@@ -172,9 +177,8 @@ spec fn keeps_time(tree: Tree, ticks: [Tick], now: Size) -> Bool {
 
   tick = ticks[now]
   if tick.action is none { return true }
-  carries_on = now > 0 and ticks[now - 1].unfinished() == tick.action
   ends_on_time(tree, tick)
-    and tick.progress == if carries_on { ticks[now - 1].progress + 1 } else { 1 }
+    and tick.progress == if carries_on(ticks, now) { ticks[now - 1].progress + 1 } else { 1 }
 }
 
 spec fn ends_on_time(tree: Tree, tick: Tick) -> Bool {
@@ -216,7 +220,44 @@ spec fn stops_at_failures(tree: Tree, statuses: [Status]) -> Bool {
   }
 }
 
-// Whether the log has the stop and the start that the tick `now` calls for.
+pub spec fn has_a_true_log(run: Run) -> Bool {
+  takes_turns(run.log)
+    and is_in_order(run.log)
+    and (every event in run.log { has_happened(run.ticks, event) })
+    and every now in 0..run.ticks.size { is_logged(run.ticks, run.log, now) }
+}
+
+spec fn has_happened(ticks: [Tick], event: Event) -> Bool {
+  event.tick < ticks.size and match event.change {
+    :stopped => is_interruption(ticks, event)
+    :started => ticks[event.tick].action == event.action and not carries_on(ticks, event.tick)
+    :finished => ticks[event.tick].action == event.action and ticks[event.tick].unfinished() is none
+  }
+}
+
+// Whether this tick's action is the one that the last tick left unfinished.
+pub spec fn carries_on(ticks: [Tick], now: Size) -> Bool {
+  0 < now < ticks.size
+    and ticks[now].action is not none
+    and ticks[now - 1].unfinished() == ticks[now].action
+}
+
+spec fn is_in_order(log: [Event]) -> Bool {
+  every later in 0..log.size {
+    every earlier in 0..later { moment(log[earlier]) < moment(log[later]) }
+  }
+}
+
+// Within a tick, a stop comes before a start, and a start before a finish.
+spec fn moment(event: Event) -> Int {
+  3 * event.tick + match event.change {
+    :stopped => 0
+    :started => 1
+    :finished => 2
+  }
+}
+
+// Whether the log has the stop, the start and the finish that the tick `now` calls for.
 spec fn is_logged(ticks: [Tick], log: [Event], now: Size) -> Bool {
   require now < ticks.size
 
@@ -226,7 +267,11 @@ spec fn is_logged(ticks: [Tick], log: [Event], now: Size) -> Bool {
     log.has(Event { tick: now, action, change: :started })
   }
 
-  open == ticks[now].action or (has_stop and has_start)
+  has_finish = if ticks[now].action is some(action) and ticks[now].unfinished() is none {
+    log.has(Event { tick: now, action, change: :finished })
+  }
+
+  has_finish and (open == ticks[now].action or (has_stop and has_start))
 }
 
 spec fn is_interruption(ticks: [Tick], event: Event) -> Bool {

@@ -41,6 +41,8 @@ pub fn of(project: Project) -> Study {
 }
 
 fn trial(tree: Tree, played: Run) -> Trial {
+  proved require run.has_a_true_log(played)
+
   taken = turns.of(played)
   Trial { run: played, dithers: turns.dithers(tree, taken), turns: taken }
 }

@@ -1,6 +1,8 @@
 // Reads a run as the turns that its actions took, and finds where the creature dithers.
-import ./run { Run }
+import ./run { Event, Run, Tick, carries_on, has_a_true_log }
 import ./tree { Tree }
+
+part proofs/turns
 
 // Dithering is at least this many switches in a row between the same two actions, each within
 // `quick_ticks` of the one before.
@@ -20,10 +22,16 @@ pub data Dither { first: Size, second: Size, start: Size, last: Size, switches: 
 pub fn Dither.pair(self) -> (Size, Size) { (min(@first, @second), max(@first, @second)) }
 
 pub fn of(run: Run) -> List<Turn> {
+  proved require has_a_true_log(run)
+  claim are_the_turns(run.ticks, result)
+
   var turns = List<Turn>()
 
   // Starts and ends are proved to alternate in the log.
   for at in 0..run.log.size by 2 {
+    invariant at == 2 * turns.size
+    invariant every place, turn in turns { is_read_from(run, 2 * place, turn) }
+
     start = run.log[at]
     (end, ending): (Size, Ending) = match run.log.get(at + 1) {
       none => (run.ticks.size, :ongoing)
@@ -34,6 +42,7 @@ pub fn of(run: Run) -> List<Turn> {
     turns.push(Turn { action: start.action, start: start.tick, end, ending })
   }
 
+  proof the_log_gives_the_turns(run, turns)
   turns
 }
 
@@ -87,4 +96,41 @@ fn back_and_forth_count(turns: [Turn], switches: [Size]) -> Size {
 fn is_routine(tree: Tree, spell: [Turn]) -> Bool {
   tree.kind(tree.common_ancestor(spell[0].action, spell[1].action)) is :sequence(_)
     and spell.all(turn => turn.ending != :interrupted)
+}
+
+// Every tick that has an action is in just one turn, and the turns are in order.
+pub spec fn are_the_turns(ticks: [Tick], turns: [Turn]) -> Bool {
+  are_in_order(turns)
+    and (every turn in turns { is_turn(ticks, turn) })
+    and every now, tick in ticks { tick.action is none or is_covered(turns, now) }
+}
+
+spec fn are_in_order(turns: [Turn]) -> Bool {
+  every later, turn in turns {
+    turn.start < turn.end and every earlier in 0..later { turns[earlier].end <= turn.start }
+  }
+}
+
+// A turn is one whole stretch of an action, and says truly how that ended.
+spec fn is_turn(ticks: [Tick], turn: Turn) -> Bool {
+  if not turn.start < turn.end <= ticks.size { return false }
+  ending: Ending = if ticks[turn.end - 1].unfinished() is none {
+    :finished
+  } else if turn.end == ticks.size {
+    :ongoing
+  } else {
+    :interrupted
+  }
+
+  turn.ending == ending and not carries_on(ticks, turn.end) and runs_until(ticks, turn, turn.end)
+}
+
+spec fn runs_until(ticks: [Tick], turn: Turn, end: Size) -> Bool {
+  end <= ticks.size and every now in turn.start..end {
+    ticks[now].action == turn.action and carries_on(ticks, now) == (now > turn.start)
+  }
+}
+
+spec fn is_covered(turns: [Turn], now: Size) -> Bool {
+  any turn in turns { turn.start <= now < turn.end }
 }
