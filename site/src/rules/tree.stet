@@ -120,6 +120,8 @@ pub fn Tree.is_within(self, at: Size, top: Size) -> Bool {
 
 // The innermost node that holds both.
 pub fn Tree.common_ancestor(self, first: Size, second: Size) -> Size {
+  claim @is_innermost_around(result, first, second)
+
   if @is_within(second, first) { return first }
   @common_ancestor(@parent(first) else panic("the root holds every node"), second)
 }
@@ -130,6 +132,12 @@ pub spec fn Tree.encloses(self, top: Size, at: Size) -> Bool {
   decreases at
 
   at == top or (at < @count() and @parent(at) is some(parent) and @encloses(top, parent))
+}
+
+pub spec fn Tree.is_innermost_around(self, group: Size, first: Size, second: Size) -> Bool {
+  @encloses(group, first) and @encloses(group, second) and every later in group + 1..@count() {
+    not (@encloses(later, first) and @encloses(later, second))
+  }
 }
 
 // Whether `rival` comes before `at` in the same priority.

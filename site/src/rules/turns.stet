@@ -47,10 +47,25 @@ pub fn of(run: Run) -> List<Turn> {
 }
 
 pub fn dithers(tree: Tree, turns: [Turn]) -> List<Dither> {
+  proved require are_in_order(turns)
+  claim are_the_spells(tree, turns, result)
+
+  // No third action takes a turn during a spell.
+  claim every dither in result { has_only_its_pair(turns, dither) }
+
   switches = switches_in(turns)
   var found = List<Dither>(), from = 0
   while from < switches.size {
+    invariant 0 <= from <= switches.size and not swaps_back(turns, switches, from)
+    invariant are_the_spells_before(tree, turns, switches, found, from)
+    invariant every dither in found { has_only_its_pair(turns, dither) }
+    invariant every dither in found {
+      from == switches.size or dither.last < turns[switches[from]].start
+    }
+
     count = back_and_forth_count(turns, switches[from..])
+    proof quick_switches_make_a_chain(turns, switches, from, count)
+    proof a_chain_has_two_actions(turns, switches, from, from + count)
 
     // From the turn that the first switch leaves, to the one that the last switch starts.
     spell = turns[switches[from] - 1..switches[from + count - 1] + 1]
@@ -71,6 +86,8 @@ pub fn dithers(tree: Tree, turns: [Turn]) -> List<Dither> {
 // The positions of the turns that take over from another action. An action that starts again hasn't
 // switched, and nor has one that follows a long idle stretch.
 fn switches_in(turns: [Turn]) -> List<Size> {
+  claim are_the_switches(turns, result)
+
   var switches = List<Size>()
   for at in 1..turns.size {
     idle_ticks = turns[at].start - turns[at - 1].end
@@ -82,6 +99,9 @@ fn switches_in(turns: [Turn]) -> List<Size> {
 
 // How many switches at the front of the list go quickly back and forth between two actions.
 fn back_and_forth_count(turns: [Turn], switches: [Size]) -> Size {
+  proved require switches.size > 0 and every at in switches { 0 < at < turns.size }
+  claim is_quick_count(turns, switches, result)
+
   for at in 1..switches.size {
     (before, next) = (switches[at - 1], switches[at])
     is_quick = turns[next].start - turns[before].start <= quick_ticks
@@ -133,4 +153,115 @@ spec fn runs_until(ticks: [Tick], turn: Turn, end: Size) -> Bool {
 
 spec fn is_covered(turns: [Turn], now: Size) -> Bool {
   any turn in turns { turn.start <= now < turn.end }
+}
+
+// There's one Dither, in order, for each chain of three or more quick switches that isn't a
+// sequence's own rhythm. The threes here are README.md's, and not the constants that the code uses.
+pub spec fn are_the_spells(tree: Tree, turns: [Turn], dithers: [Dither]) -> Bool {
+  any switches: List<Size> {
+    are_the_switches(turns, switches)
+      and are_the_spells_before(tree, turns, switches, dithers, switches.size)
+  }
+}
+
+spec fn are_the_spells_before(
+  tree: Tree,
+  turns: [Turn],
+  switches: [Size],
+  dithers: [Dither],
+  end: Int,
+) -> Bool {
+  require are_the_switches(turns, switches) and end <= switches.size
+
+  are_true = every dither in dithers {
+    any from in 0..end {
+      any to in from + 1..=end {
+        is_spell(tree, turns, switches, from, to) and describes(dither, turns, switches, from, to)
+      }
+    }
+  }
+
+  none_is_missed = every from in 0..end {
+    every to in from + 1..=switches.size {
+      if is_spell(tree, turns, switches, from, to) {
+        any dither in dithers { describes(dither, turns, switches, from, to) }
+      }
+    }
+  }
+
+  are_true
+    and none_is_missed
+    and every at in 1..dithers.size { dithers[at - 1].last < dithers[at].start }
+}
+
+spec fn are_the_switches(turns: [Turn], switches: [Size]) -> Bool {
+  (every at in switches { is_switch(turns, at) })
+    and (every at in 0..turns.size { not is_switch(turns, at) or switches.has(at) })
+    and every later in 0..switches.size {
+      every earlier in 0..later { switches[earlier] < switches[later] }
+    }
+}
+
+spec fn is_switch(turns: [Turn], at: Size) -> Bool {
+  0 < at < turns.size
+    and turns[at].action != turns[at - 1].action
+    and turns[at].start - turns[at - 1].end < 3
+}
+
+// `from` and `to` are positions among the switches, and `to` isn't included.
+spec fn is_spell(tree: Tree, turns: [Turn], switches: [Size], from: Int, to: Int) -> Bool {
+  require are_the_switches(turns, switches)
+
+  to - from >= 3
+    and is_chain(turns, switches, from, to)
+    and not swaps_back(turns, switches, from)
+    and not swaps_back(turns, switches, to)
+    and not is_rhythm(tree, turns, switches[from], switches[to - 1])
+}
+
+spec fn is_chain(turns: [Turn], switches: [Size], from: Int, to: Int) -> Bool {
+  require are_the_switches(turns, switches)
+
+  0 <= from < to <= switches.size and every at in from + 1..to { swaps_back(turns, switches, at) }
+}
+
+// Whether a switch undoes the one before it, within three ticks.
+spec fn swaps_back(turns: [Turn], switches: [Size], at: Int) -> Bool {
+  require are_the_switches(turns, switches)
+
+  if not 0 < at < switches.size { return false }
+  (before, next) = (switches[at - 1], switches[at])
+  turns[next].start - turns[before].start <= 3
+    and turns[next].action == turns[before - 1].action
+    and turns[next - 1].action == turns[before].action
+}
+
+// `first` and `last` are the turns that a chain's first and last switches start.
+spec fn is_rhythm(tree: Tree, turns: [Turn], first: Size, last: Size) -> Bool {
+  require 0 < first < turns.size and last < turns.size
+
+  are_steps = any group in 0..tree.count() {
+    tree.is_innermost_around(group, turns[first - 1].action, turns[first].action)
+      and tree.kind(group) is :sequence(_)
+  }
+
+  are_steps and every at in first - 1..=last { turns[at].ending != :interrupted }
+}
+
+spec fn describes(dither: Dither, turns: [Turn], switches: [Size], from: Int, to: Int) -> Bool {
+  require are_the_switches(turns, switches) and 0 <= from < to <= switches.size
+
+  dither.first == turns[switches[from] - 1].action
+    and dither.second == turns[switches[from]].action
+    and dither.start == turns[switches[from]].start
+    and dither.last == turns[switches[to - 1]].start
+    and dither.switches == to - from
+}
+
+spec fn has_only_its_pair(turns: [Turn], dither: Dither) -> Bool {
+  dither.first != dither.second and every turn in turns {
+    if dither.start <= turn.start <= dither.last {
+      turn.action == dither.first or turn.action == dither.second
+    }
+  }
 }
