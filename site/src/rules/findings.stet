@@ -80,9 +80,9 @@ fn unreachable(project: Project, study: Study) -> List<Finding> {
       detail: words.why_unreachable(study, group, reason),
       node: at,
       repair: match reason {
-        :behind(rival) => repairs.raise(project, study, at, rival)
-        :covered(first, second) => repairs.raise(project, study, at, min(first, second))
-        :shadowed(rival) => repairs.raise(project, study, group, rival)
+        :behind(rival) => repairs.free(project, study, at, at, rival)
+        :covered(first, second) => repairs.free(project, study, at, at, min(first, second))
+        :shadowed(rival) => repairs.free(project, study, at, group, rival)
         :contradicted | :inside => none
       },
     })
@@ -104,7 +104,7 @@ fn crowded(project: Project, study: Study, found: Crowded) -> Finding {
     node: found.branch,
     sighting: Sighting { situation: found.situation, tick: found.tick },
     repair: if sibling is some(above) {
-      repairs.raise(project, study, found.branch, above)
+      repairs.make_room(project, study, found.branch, above)
     } else {
       none
     },

@@ -1,7 +1,8 @@
 // Guards and days that the tests of the report and of the page share.
+import random { Rng }
 import ./conditions { FactId, Level }
 import ./project { Fact, Project, Situation }
-import ./sketches { outline_of }
+import ./sketches { drawn_outline, outline_of }
 
 // A sketch calls these a, b, c and d.
 const facts: List<Fact> = [
@@ -30,6 +31,10 @@ pub const peace = ".?Peace ..>Snack ...b>=4 ...Eat:2 ..>Welcome ...c>=1 ...Greet
 pub const raid: List<Span> = [danger(8, 11, 20), trader(13, 18), hunger(5, 31, 34)]
 
 pub fn guard_of(sketch: Str, spans: [Span]) -> Project {
+  Project { outline: outline_of(sketch), facts, situations: [day_of(spans)] }
+}
+
+pub fn day_of(spans: [Span]) -> Situation {
   var day = Situation { name: "Day" }
   for span in spans {
     var track = day.track(span.fact)
@@ -37,5 +42,27 @@ pub fn guard_of(sketch: Str, spans: [Span]) -> Project {
     day.tracks[span.fact] = track
   }
 
-  Project { outline: outline_of(sketch), facts, situations: [day] }
+  day
+}
+
+// A drawn tree, and two days on which so little happens that some of its branches never get a turn.
+pub fn drawn_guard(edit dice: Rng) -> Project {
+  var situations = List<Situation>()
+  for _ in 0..2 {
+    var spans = List<Span>()
+    for _ in 0..dice.between(1, 6) {
+      first = dice.between(1, 12)
+      spans.push(Span {
+        fact: dice.below(3),
+        level: dice.between(1, 2),
+        first,
+        last: first + dice.below(4),
+      })
+    }
+
+    situations.push(day_of(spans))
+  }
+
+  gauges = List.filled_by(3, id => Fact { id, name: "Fact {id}", scale: :gauge })
+  Project { outline: drawn_outline(edit dice), facts: gauges, situations }
 }

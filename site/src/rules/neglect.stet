@@ -49,7 +49,7 @@ pub fn find(tree: Tree, reasons: [Reason?], runs: [Run]) -> Neglect {
       untried.has(node) == (node < at and is_untried(tree, reasons, runs, crowded, node))
     }
 
-    has_run = runs.any(played => played.ticks.any(tick => tick.statuses[at].is_busy()))
+    has_run = runs.any(played => played.lights(at))
     prove has_run != never_ran(runs, at)
     is_reported = crowded.any(outer => tree.is_within(at, outer.branch))
     if has_run or is_reported or not has_reachable_action(tree, reasons, at) { continue }

@@ -89,6 +89,9 @@ pub proof fn the_running_branch_is_lit(tree: Tree, worlds: List<World>, at: Size
   }
 }
 
+// Whether an action in this node ran on any tick.
+pub fn Run.lights(self, at: Size) -> Bool { @ticks.any(tick => tick.statuses[at].is_busy()) }
+
 // The action that will carry on at the next tick, unless it's interrupted.
 pub fn Tick.unfinished(self) -> Size? {
   action = try @action

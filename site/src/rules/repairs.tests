@@ -1,0 +1,75 @@
+import random
+import ./findings { Topic }
+import ./guards { danger, day_of, drawn_guard, guard_of, hunger, night, trader }
+import ./tree { NodeId }
+
+fn offers(project: Project) -> List<(Topic, Text, Repair?)> {
+  problems = findings.of(project, study.of(project)).filter(it => it.topic.is_problem)
+  problems.map(it => (it.topic, it.subject, it.repair))
+}
+
+test "a move isn't offered if the box would still be unreachable" {
+  sketch = "? .>Low ..a<5 ..Nap:1 .>High ..a>=5 ..Run:1 .Walk:1 .>Top ..a>=9 ..Hide:1"
+  expect offers(guard_of(sketch, [danger(9, 1, 5)]))
+    == [(:unreachable, "Walk", none), (:unreachable, ">Top", none)]
+}
+
+test "a move isn't offered if it would only crowd out the rival instead" {
+  sketch = "? .>Snack ..b>=4 ..Eat:2 .>Welcome ..c>=1 ..Greet:3 .Patrol:6"
+  var guard = guard_of(sketch, [hunger(5, 11, 20), trader(11, 20)])
+  expect offers(guard) == [(:crowded, ">Welcome", none)]
+
+  // One turn in any situation is enough for the rival.
+  guard.situations.insert(each(0, 1), day_of([hunger(5, 40, 40)]))
+  expect offers(guard) == [(:crowded, ">Welcome", :raise(4, 1))]
+}
+
+// Once it's moved, Welcome passes on the first tick, and the guard is walking when the trader
+// comes.
+test "a move isn't offered if the branch still wouldn't run" {
+  choice = "..? ...>Snack ....b>=4 ....Eat:4 ...?Welcome ....> .....c>=1 .....Greet:1 ....d>=1"
+  guard =
+    guard_of("? .>! {choice} ..Walk:5 .Patrol:6", [hunger(5, 1, 18), night(1, 1), trader(2, 2)])
+  expect offers(guard) == [(:crowded, "?Welcome", none)]
+}
+
+test "a box is freed even if the situations then leave its rival no turn" {
+  sketch = "? .>Snack ..b>=4 ..Eat:2 .>Supper ..b>=8 ..Dine:4 .Patrol:6"
+  expect offers(guard_of(sketch, [hunger(9, 11, 20)])) == [(:unreachable, "Dine", :raise(4, 1))]
+}
+
+fn unreachable_ids(analysis: Study) -> List<NodeId> {
+  var ids = List<NodeId>()
+  for at, reason in analysis.reasons {
+    if reason is not none { ids.push(analysis.tree.nodes[at].id) }
+  }
+
+  ids
+}
+
+fn has_a_turn(analysis: Study, id: NodeId) -> Bool {
+  at = analysis.tree.find(id) else panic("a repair removes no box")
+  analysis.trials.any(trial => trial.turns.any(turn => analysis.tree.is_within(turn.action, at)))
+}
+
+test "taking any repair that's offered ends its problem" (seed: u32) {
+  var dice = random.new(seed)
+  guard = drawn_guard(edit dice)
+  before = study.of(guard)
+  for finding in findings.of(guard, before) {
+    repair = finding.repair else continue
+    after = study.of(Project { ..guard, outline: repair.applied_to(guard.outline) })
+    id = before.tree.nodes[finding.node].id
+    expect unreachable_ids(after).all(other => other != id and unreachable_ids(before).has(other))
+    if finding.topic == :crowded {
+      expect has_a_turn(after, id)
+      expect before.tree.nodes.all(
+        node => has_a_turn(after, node.id) or not has_a_turn(before, node.id)
+      )
+    } else if finding.sighting is some(seen) {
+      spell = before.trials[seen.situation].dithers.first_where(it => it.start == seen.tick)
+        else panic("Show goes to a spell")
+      expect after.trials[seen.situation].dithers.all(it => it.pair() != spell.pair())
+    }
+  }
+}
