@@ -84,8 +84,9 @@ fn group_wish(tree: Tree, wishes: [Status], group: Size) -> Status {
   is_priority = tree.kind(group) == :priority
   child = deciding_child(tree, wishes, group)
     else return if is_priority { :failed } else { :passed }
-  has_more_to_do = not is_priority and tree.nodes[child + 1..].any(node => node.parent == group)
-  if wishes[child] == :finished and has_more_to_do { :running } else { wishes[child] }
+  if is_priority or wishes[child] != :finished { return wishes[child] }
+  has_more_to_do = tree.nodes[child + 1..].any(node => node.parent == group)
+  if has_more_to_do { :running } else { :finished }
 }
 
 // The first child that the group doesn't go past.
@@ -97,7 +98,7 @@ fn deciding_child(tree: Tree, wishes: [Status], group: Size) -> Size? {
 
   claim if result is none { gets_to(tree, wishes, group, tree.count()) }
 
-  for at in 0..tree.count() {
+  for at in group + 1..tree.count() {
     if tree.parent(at) == group and not goes_past(tree.kind(group), wishes[at]) { return at }
   }
 
@@ -110,16 +111,29 @@ fn grant_wishes(tree: Tree, wishes: [Status]) -> List<Status> {
   claim every at in 0..tree.count() { is_granted(tree, wishes, result, at) }
 
   var statuses = List<Status>()
-  for at in 0..tree.count() {
-    statuses.push(if is_reached(tree, wishes, statuses, at) { wishes[at] } else { :skipped })
+
+  // Whether each group was asked, and has gone past all of its children so far.
+  var goes_on = List<Bool>()
+  for at, wish in wishes {
+    invariant statuses.size == at and goes_on.size == at
+    invariant every group, is_going in goes_on {
+      is_going == (statuses[group].was_asked() and gets_to(tree, wishes, group, at))
+    }
+
+    var status = wish
+    if tree.parent(at) is some(group) {
+      if goes_on[group] {
+        goes_on[group] = goes_past(tree.kind(group), wish)
+      } else {
+        status = :skipped
+      }
+    }
+
+    statuses.push(status)
+    goes_on.push(status.was_asked())
   }
 
   statuses
-}
-
-fn is_reached(tree: Tree, wishes: [Status], statuses: [Status], at: Size) -> Bool {
-  group = tree.parent(at) else return true
-  statuses[group].was_asked() and at <= (deciding_child(tree, wishes, group) else at)
 }
 
 // What the second pass promises about a node.
