@@ -3,9 +3,9 @@ import ./outline { Outline }
 import ./project { Project }
 import ./reach { Reason }
 import ./rewire
-import ./run
+import ./run { Run }
 import ./study { Study }
-import ./tree { Tree }
+import ./tree { NodeId, Tree }
 import ./turns { Dither }
 
 pub type Repair = raise(branch: Size, above: Size) | commit(sequence: Size)
@@ -27,6 +27,11 @@ pub fn Repair.applied_to(self, outline: Outline) -> Outline {
 // The move for the unreachable box `hidden`. That problem lies in the tree alone, and no situation
 // need call for the box, so the move is judged by the tree alone.
 pub fn free(project: Project, study: Study, hidden: Size, branch: Size, above: Size) -> Repair? {
+  claim result is none or result == Repair.raise(branch, above)
+  claim if outcome(project, :raise(branch, above)) returns next {
+    (result is not none) == frees(study, next, hidden)
+  }
+
   repair = Repair.raise(branch, above)
   after = repair.applied_to(project.outline).tree()
   reasons = reach.unreachable(after)
@@ -37,22 +42,41 @@ pub fn free(project: Project, study: Study, hidden: Size, branch: Size, above: S
 // The move for a crowded branch. The situations are run again, and the branch has to get a turn
 // without taking all of another box's.
 pub fn make_room(project: Project, study: Study, branch: Size, above: Size) -> Repair? {
+  require branch < study.tree.count()
+  claim result is none or result == Repair.raise(branch, above)
+  claim if outcome(project, :raise(branch, above)) returns next {
+    (result is not none) == gives_a_turn(study, next, branch)
+  }
+
   repair = Repair.raise(branch, above)
   after = repair.applied_to(project.outline).tree()
   if not hides_nothing(study, after, reach.unreachable(after)) { return none }
   replays = project.situations.map(situation => run.play(after, situation.worlds()))
+  if starves_nothing(study, after, replays, branch) { repair } else { none }
+}
+
+fn starves_nothing(study: Study, after: Tree, replays: [Run], branch: Size) -> Bool {
+  claim result == all_get_a_turn(study, after, replays, branch)
+
   for at in 0..study.tree.count() {
+    invariant every done in 0..at { gets_its_turn(study, after, replays, branch, done) }
+
     moved = same_box(study.tree, at, after)
-    needs_a_turn = at == branch or study.trials.any(trial => trial.run.lights(at))
-    if needs_a_turn and not replays.any(replay => replay.lights(moved)) { return none }
+    if (at == branch or study.has_run(at)) and not replays.any(replay => replay.lights(moved)) {
+      prove not gets_its_turn(study, after, replays, branch, at)
+      return false
+    }
   }
 
-  repair
+  true
 }
 
 // Raising a branch that can't fail would only hide its rival instead. So a move mustn't make any
 // box unreachable that isn't already.
 fn hides_nothing(study: Study, after: Tree, reasons: [Reason?]) -> Bool {
+  require reasons.size == after.count()
+  claim result == hides_no_more(study, after, reasons)
+
   for at, reason in reasons {
     if reason is not none and study.reasons[same_box(after, at, study.tree)] is none {
       return false
@@ -69,6 +93,18 @@ fn same_box(from: Tree, at: Size, to: Tree) -> Size {
 
 // Looks for a sequence that stops these two actions from dithering if it commits.
 pub fn steady(project: Project, tree: Tree, situation: Size, dither: Dither) -> Repair? {
+  claim if result is some(repair) {
+    repair is :commit(at)
+      and might_steady(tree, dither, at)
+      and if outcome(project, repair) returns next { is_calm(next, situation, dither) }
+  }
+
+  claim every at in 0..tree.count() {
+    if result is none and might_steady(tree, dither, at) {
+      if outcome(project, :commit(at)) returns next { not is_calm(next, situation, dither) }
+    }
+  }
+
   for at, node in tree.nodes {
     is_involved = tree.is_within(dither.first, at) or tree.is_within(dither.second, at)
     if node.kind != :sequence(false) or not is_involved { continue }
@@ -80,4 +116,64 @@ pub fn steady(project: Project, tree: Tree, situation: Size, dither: Dither) -> 
   }
 
   none
+}
+
+// What the page works out once the member has taken a repair. The claims are about this.
+pub fn outcome(project: Project, repair: Repair) -> Study {
+  study.of(Project { ..project, outline: repair.applied_to(project.outline) })
+}
+
+// The box is no longer called unreachable, and no other has come to be.
+pub spec fn frees(before: Study, after: Study, hidden: Size) -> Bool {
+  hidden < before.tree.count()
+    and is_clear(after, before.tree.nodes[hidden].id)
+    and hides_no_more(before, after.tree, after.reasons)
+}
+
+// The branch runs, so does every box that ran before, and none has come to be called unreachable.
+pub spec fn gives_a_turn(before: Study, after: Study, branch: Size) -> Bool {
+  branch < before.tree.count()
+    and hides_no_more(before, after.tree, after.reasons)
+    and all_get_a_turn(before, after.tree, after.trials.map(trial => trial.run), branch)
+}
+
+spec fn all_get_a_turn(before: Study, after: Tree, runs: [Run], branch: Size) -> Bool {
+  every at in 0..before.tree.count() { gets_its_turn(before, after, runs, branch, at) }
+}
+
+spec fn gets_its_turn(before: Study, after: Tree, runs: [Run], branch: Size, at: Size) -> Bool {
+  require at < before.tree.count()
+
+  has_run = any trial in before.trials { run.is_ever_lit(trial.run, at) }
+  if at == branch or has_run {
+    after.find(before.tree.nodes[at].id) is some(moved)
+      and any played in runs { run.is_ever_lit(played, moved) }
+  }
+}
+
+// The two actions have no spell left in this situation. Committing moves no box.
+pub spec fn is_calm(after: Study, situation: Size, dither: Dither) -> Bool {
+  situation < after.trials.size and every other in after.trials[situation].dithers {
+    (other.first, other.second) != (dither.first, dither.second)
+      and (other.second, other.first) != (dither.first, dither.second)
+  }
+}
+
+spec fn might_steady(tree: Tree, dither: Dither, at: Size) -> Bool {
+  at < tree.count()
+    and tree.kind(at) == :sequence(false)
+    and (tree.encloses(at, dither.first) or tree.encloses(at, dither.second))
+}
+
+spec fn hides_no_more(before: Study, after: Tree, reasons: [Reason?]) -> Bool {
+  reasons.size == after.count()
+    and every at, reason in reasons { reason is none or is_flagged(before, after.nodes[at].id) }
+}
+
+spec fn is_clear(study: Study, id: NodeId) -> Bool {
+  study.tree.find(id) is some(at) and at < study.reasons.size and study.reasons[at] is none
+}
+
+spec fn is_flagged(study: Study, id: NodeId) -> Bool {
+  study.tree.find(id) is some(at) and at < study.reasons.size and study.reasons[at] is not none
 }

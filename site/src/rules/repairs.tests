@@ -1,7 +1,7 @@
 import random
 import ./findings { Topic }
 import ./guards { danger, day_of, drawn_guard, guard_of, hunger, night, trader }
-import ./tree { NodeId }
+import ./sketches { drawn_outline }
 
 fn offers(project: Project) -> List<(Topic, Text, Repair?)> {
   problems = findings.of(project, study.of(project)).filter(it => it.topic.is_problem)
@@ -58,7 +58,7 @@ test "taking any repair that's offered ends its problem" (seed: u32) {
   before = study.of(guard)
   for finding in findings.of(guard, before) {
     repair = finding.repair else continue
-    after = study.of(Project { ..guard, outline: repair.applied_to(guard.outline) })
+    after = outcome(guard, repair)
     id = before.tree.nodes[finding.node].id
     expect unreachable_ids(after).all(other => other != id and unreachable_ids(before).has(other))
     if finding.topic == :crowded {
@@ -71,5 +71,29 @@ test "taking any repair that's offered ends its problem" (seed: u32) {
         else panic("Show goes to a spell")
       expect after.trials[seen.situation].dithers.all(it => it.pair() != spell.pair())
     }
+  }
+}
+
+fn child_ids(tree: Tree, group: Size) -> List<NodeId> {
+  tree.children(group).map(child => tree.nodes[child].id)
+}
+
+test "a move puts the branch just above its rival, and changes nothing else" (seed: u32) {
+  var dice = random.new(seed)
+  outline = drawn_outline(edit dice)
+  before = outline.tree()
+
+  // A drawn box's id is its position.
+  branch = dice.between(1, before.count() - 1)
+  siblings = before.children(before.parent(branch) else panic("only the root has no group"))
+  above = siblings[dice.below(siblings.size)]
+  if above >= branch { return }
+  after = Repair.raise(branch, above).applied_to(outline).tree()
+  expect after.count() == before.count()
+  for at, node in after.nodes {
+    var expected = child_ids(before, node.id).filter(id => id != branch)
+    if expected.find(above) is some(place) { expected.insert(place, branch) }
+    expect child_ids(after, at) == expected
+    expect (node.name, node.kind) == (before.nodes[node.id].name, before.kind(node.id))
   }
 }

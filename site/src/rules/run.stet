@@ -90,7 +90,11 @@ pub proof fn the_running_branch_is_lit(tree: Tree, worlds: List<World>, at: Size
 }
 
 // Whether an action in this node ran on any tick.
-pub fn Run.lights(self, at: Size) -> Bool { @ticks.any(tick => tick.statuses[at].is_busy()) }
+pub fn Run.lights(self, at: Size) -> Bool {
+  claim result == is_ever_lit(self, at)
+
+  @ticks.any(tick => tick.statuses[at].is_busy())
+}
 
 // The action that will carry on at the next tick, unless it's interrupted.
 pub fn Tick.unfinished(self) -> Size? {
@@ -147,6 +151,10 @@ pub spec fn follows_the_laws(tree: Tree, worlds: [World], ticks: [Tick]) -> Bool
   ticks.size == worlds.size and every now, tick in ticks {
     is_lawful_tick(tree, start_of(tree, worlds, ticks, now), tick)
   }
+}
+
+pub spec fn is_ever_lit(run: Run, at: Size) -> Bool {
+  any tick in run.ticks { at < tick.statuses.size and tick.statuses[at].is_busy() }
 }
 
 pub spec fn are_lawful(tree: Tree, runs: [Run]) -> Bool {

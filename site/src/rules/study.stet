@@ -28,6 +28,16 @@ pub fn of(project: Project) -> Study {
     result.trials[at].run == run.play(result.tree, situation.worlds())
   }
 
+  // All the rest is worked out from those, so what's proved of each part holds of the project.
+  claim result.tree == project.outline.tree() and result.reasons == reach.unreachable(result.tree)
+  claim every it in result.trials {
+    run.has_a_true_log(it.run)
+      and it.turns == turns.of(it.run)
+      and it.dithers == turns.dithers(result.tree, it.turns)
+  }
+
+  claim result.neglect == neglect.find(result.tree, result.reasons, result.trials.map(it => it.run))
+
   tree = project.outline.tree()
   reasons = reach.unreachable(tree)
   runs = project.situations.map(situation => run.play(tree, situation.worlds()))
@@ -46,6 +56,9 @@ fn trial(tree: Tree, played: Run) -> Trial {
   taken = turns.of(played)
   Trial { run: played, dithers: turns.dithers(tree, taken), turns: taken }
 }
+
+// Whether an action in this node ran in any situation.
+pub fn Study.has_run(self, at: Size) -> Bool { @trials.any(it => it.run.lights(at)) }
 
 pub fn Trial.interruptions(self) -> List<Turn> {
   @turns.filter(turn => turn.ending == :interrupted)

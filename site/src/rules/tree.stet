@@ -95,7 +95,15 @@ pub fn Tree.new(take nodes: List<Node>) -> Tree {
 pub fn Tree.count(self) -> Size { @nodes.size }
 pub fn Tree.kind(self, at: Size) -> Kind { @nodes[at].kind }
 pub fn Tree.parent(self, at: Size) -> Size? { @nodes[at].parent }
-pub fn Tree.find(self, id: NodeId) -> Size? { @nodes.find_where(node => node.id == id) }
+
+pub fn Tree.find(self, id: NodeId) -> Size? {
+  claim if result is some(at) { at < @count() and @nodes[at].id == id }
+  claim if result is none {
+    every node in @nodes { node.id != id }
+  }
+
+  @nodes.find_where(node => node.id == id)
+}
 
 pub fn Tree.children(self, group: Size) -> List<Size> {
   // The board draws these, so they're just the ones that are run, in the order that they're tried.
