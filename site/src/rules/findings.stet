@@ -2,7 +2,7 @@
 import ./neglect { Crowded }
 import ./project { Project }
 import ./reach { Reason }
-import ./repairs { Repair }
+import ./repairs { Repair, outcome }
 import ./study { Study }
 import ./turns { Dither }
 import ./words { names, quoted }
@@ -14,6 +14,10 @@ pub table Topic | label: Str    | is_problem: Bool {
   crowded       | "Crowded out" | true
   idle          | "Idle"        | false
   untried       | "Untried"     | false
+}
+
+claim every topic: Topic {
+  topic.is_problem == (topic is :dithering | :unreachable | :crowded)
 }
 
 pub data Sighting { situation: Size, tick: Size }
@@ -29,6 +33,16 @@ pub data Finding {
 }
 
 pub fn of(project: Project, study: Study) -> List<Finding> {
+  // Every problem's card is about one that the study found, and any repair on it ends that one.
+  claim every card in result { is_backed(project, study, card) }
+
+  // Every problem that the study found has a card, so "No problems found" hides none.
+  claim has_every_spell(study, result)
+  claim every at in 0..study.reasons.size { has_unreachable(study, result, at) }
+  claim every found in study.neglect.crowded {
+    any card in result { card.topic == :crowded and card.node == found.branch }
+  }
+
   dithering(project, study)
     + unreachable(project, study)
     + study.neglect.crowded.map(found => crowded(project, study, found))
@@ -38,6 +52,19 @@ pub fn of(project: Project, study: Study) -> List<Finding> {
 
 // One finding for each pair of actions, about its first spell.
 fn dithering(project: Project, study: Study) -> List<Finding> {
+  claim every card in result { is_backed(project, study, card) }
+  claim has_every_spell(study, result)
+
+  spells_by_pair(study).values().map(spells => dithering_pair(project, study, spells))
+}
+
+// Each spell comes with its situation.
+fn spells_by_pair(study: Study) -> Map<(Size, Size), List<(Size, Dither)>> {
+  claim every pair, all in result { opens_with_a_spell(study, all) and all[0].1.pair() == pair }
+  claim every trial in study.trials {
+    every dither in trial.dithers { result.has(dither.pair()) }
+  }
+
   var spells = Map<(Size, Size), List<(Size, Dither)>>()
   for situation, trial in study.trials {
     for dither in trial.dithers {
@@ -45,32 +72,42 @@ fn dithering(project: Project, study: Study) -> List<Finding> {
     }
   }
 
-  spells.values().map(all => {
-    (situation, dither) = all[0]
-    (higher, lower) = dither.pair()
-    when =
-      "{words.ticks(dither.start, dither.last)} of {quoted(project.situations[situation].title())}"
-    again = if all.size > 1 {
-      " It happens {(all.size - 1).with_noun("more time", "more times")}."
-    } else {
-      ""
-    }
+  spells
+}
 
-    Finding {
-      topic: :dithering,
-      subject: "{study.titles[higher]} ⇄ {study.titles[lower]}",
-      detail: "They swap {dither.switches} times on {when}.{again}",
-      node: higher,
-      sighting: Sighting { situation, tick: dither.start },
-      repair: repairs.steady(project, study.tree, situation, dither),
-    }
-  })
+fn dithering_pair(project: Project, study: Study, all: [(Size, Dither)]) -> Finding {
+  proved require opens_with_a_spell(study, all)
+  claim is_backed(project, study, result) and shows_pair(study, result, all[0].1.pair())
+
+  (situation, dither) = all[0]
+  (higher, lower) = dither.pair()
+  when =
+    "{words.ticks(dither.start, dither.last)} of {quoted(project.situations[situation].title())}"
+  again = if all.size > 1 {
+    " It happens {(all.size - 1).with_noun("more time", "more times")}."
+  } else {
+    ""
+  }
+
+  Finding {
+    topic: :dithering,
+    subject: "{study.titles[higher]} ⇄ {study.titles[lower]}",
+    detail: "They swap {dither.switches} times on {when}.{again}",
+    node: higher,
+    sighting: Sighting { situation, tick: dither.start },
+    repair: repairs.steady(project, study.tree, situation, dither),
+  }
 }
 
 // One finding for the children of a group that are unreachable for the same reason.
 fn unreachable(project: Project, study: Study) -> List<Finding> {
+  claim every card in result { is_backed(project, study, card) }
+  claim every at in 0..study.reasons.size { has_unreachable(study, result, at) }
+
   var found = List<Finding>()
   for at, verdict in study.reasons {
+    invariant every done in 0..at { has_unreachable(study, found, done) }
+
     (some(reason), some(group)) = (verdict, study.tree.parent(at)) else continue
     hidden = study.tree.children(group).filter(sibling => study.reasons[sibling] == reason)
     if reason == :inside or hidden[0] != at { continue }
@@ -92,6 +129,17 @@ fn unreachable(project: Project, study: Study) -> List<Finding> {
 }
 
 fn crowded(project: Project, study: Study, found: Crowded) -> Finding {
+  claim result.topic == :crowded and reports_crowding(project, study, result, found)
+
+  // The move past the highest rival in the branch's own priority is offered whenever it helps.
+  claim every place, rival in found.rivals {
+    if is_first_sibling(study, found, place)
+        and outcome(project, :raise(found.branch, rival)) returns next {
+      (result.repair == Repair.raise(found.branch, rival))
+        == repairs.gives_a_turn(study, next, found.branch)
+    }
+  }
+
   ready = found.ticks_ready.with_noun("tick", "ticks")
 
   // A repair never takes a branch out of its group, so it can only pass a rival that's in there.
@@ -112,6 +160,8 @@ fn crowded(project: Project, study: Study, found: Crowded) -> Finding {
 }
 
 fn idle(project: Project, study: Study) -> List<Finding> {
+  claim every card in result { card.topic == :idle and card.repair is none }
+
   var found = List<Finding>()
   for situation, trial in study.trials {
     first = trial.run.ticks.find_where(tick => tick.action is none) else continue
@@ -129,7 +179,91 @@ fn idle(project: Project, study: Study) -> List<Finding> {
 }
 
 fn untried(study: Study) -> List<Finding> {
+  claim every card in result { card.topic == :untried and card.repair is none }
+
   node = study.neglect.untried.first() else return []
   subject = words.listed(study.neglect.untried.map(at => study.titles[at]))
   [Finding { topic: :untried, subject, detail: "None of your situations gets this far.", node }]
+}
+
+spec fn is_backed(project: Project, study: Study, card: Finding) -> Bool {
+  match card.topic {
+    :dithering => any situation, trial in study.trials {
+      any dither in trial.dithers {
+        shows_spell(card, situation, dither)
+          and if card.repair is some(repair) {
+            if outcome(project, repair) returns next { repairs.is_calm(next, situation, dither) }
+          }
+      }
+    }
+    :unreachable => card.node < study.reasons.size
+      and study.reasons[card.node] is not none
+      and if card.repair is some(repair) {
+        if outcome(project, repair) returns next { repairs.frees(study, next, card.node) }
+      }
+    :crowded => any found in study.neglect.crowded { reports_crowding(project, study, card, found) }
+    :idle | :untried => card.repair is none
+  }
+}
+
+spec fn reports_crowding(project: Project, study: Study, card: Finding, found: Crowded) -> Bool {
+  card.node == found.branch
+    and card.sighting == Sighting { situation: found.situation, tick: found.tick }
+    and if card.repair is some(repair) {
+      if outcome(project, repair) returns next { repairs.gives_a_turn(study, next, card.node) }
+    }
+}
+
+spec fn is_first_sibling(study: Study, found: Crowded, place: Size) -> Bool {
+  require place < found.rivals.size
+
+  group = study.tree.nodes.get(found.branch)?.parent
+  every at in 0..=place {
+    (study.tree.nodes.get(found.rivals[at])?.parent == group) == (at == place)
+  }
+}
+
+spec fn shows_spell(card: Finding, situation: Size, dither: Dither) -> Bool {
+  card.topic == :dithering
+    and card.node == dither.pair().0
+    and card.sighting == Sighting { situation, tick: dither.start }
+}
+
+spec fn shows_pair(study: Study, card: Finding, pair: (Size, Size)) -> Bool {
+  any situation, trial in study.trials {
+    any dither in trial.dithers {
+      dither.pair() == pair and shows_spell(card, situation, dither)
+    }
+  }
+}
+
+spec fn has_every_spell(study: Study, cards: [Finding]) -> Bool {
+  every trial in study.trials {
+    every dither in trial.dithers {
+      any card in cards { shows_pair(study, card, dither.pair()) }
+    }
+  }
+}
+
+spec fn opens_with_a_spell(study: Study, spells: [(Size, Dither)]) -> Bool {
+  (situation, dither) = spells.first() else return false
+  situation < study.trials.size and study.trials[situation].dithers.has(dither)
+}
+
+// A box that's unreachable for a reason of its own has a card, which it may share with its
+// siblings.
+spec fn has_unreachable(study: Study, cards: [Finding], at: Size) -> Bool {
+  require at < study.reasons.size
+
+  if at < study.tree.count()
+      and study.tree.parent(at) is not none
+      and study.reasons[at] is some(reason)
+      and reason != :inside {
+    any card in cards {
+      card.topic == :unreachable
+        and card.node <= at
+        and study.tree.parent(card.node) == study.tree.parent(at)
+        and study.reasons[card.node] == reason
+    }
+  }
 }
