@@ -1,4 +1,6 @@
+import random
 import ./examples { Example }
+import ./guards { drawn_guard, names_in }
 import ./project { Fact, Situation }
 import ./sketches { Few, Seed, grown_outline }
 
@@ -34,4 +36,25 @@ test "every box of any tree has an explanation" (seeds: List<(Seed, Few)>, now: 
   grown = Project { outline: grown_outline(seeds), facts, situations: [Situation { name: "Day" }] }
   analysis = study.of(grown)
   for at in 0..analysis.tree.count() { expect why(grown, analysis, 0, now, at).ends_with(".") }
+}
+
+test "a skipped box blames the one where the tick turned away from it" (seed: u32) {
+  var dice = random.new(seed)
+  guard = drawn_guard(edit dice)
+  analysis = study.of(guard)
+  (tree, situation, now) = (analysis.tree, dice.below(2), dice.below(15))
+  statuses = analysis.trials[situation].run.ticks[now].statuses
+  for at, status in statuses {
+    if status != :skipped or analysis.reasons[at] is not none { continue }
+
+    // The tick stopped at the innermost group that it came to, or at an earlier child of that.
+    var blamed = 0
+    for other in 1..at {
+      if statuses[other] != :skipped and tree.is_within(at, group_of(analysis, other)) {
+        blamed = other
+      }
+    }
+
+    expect names_in(why(guard, analysis, situation, now, at)) == [analysis.titles[blamed]]
+  }
 }

@@ -1,5 +1,8 @@
+import random
 import ./examples { Example }
-import ./guards { Span, danger, defend, guard_of, hunger, night, peace, raid, trader }
+import ./guards {
+  Span, danger, defend, drawn_guard, guard_of, hunger, names_in, night, peace, raid, trader,
+}
 import ./project { Fact, Situation }
 import ./sketches { outline_of }
 
@@ -124,4 +127,35 @@ test "committing isn't offered if a short action would go on dithering" {
   sketch = "? .>Defend ..a>=6 ..Fight:2 .Patrol:1"
   expect report(guard_of(sketch, [danger(6, 3, 3), danger(6, 7, 7)]))
     == ["Dithering: Fight ⇄ Patrol. They swap 4 times on ticks 3–8 of “Day”."]
+}
+
+test "tests that contradict each other are blamed, and no move is offered" {
+  expect report(project_of("? .>Odd ..a>=5 ..a<5 ..Eat:1 .Walk:1"))
+    == ["Unreachable: Eat. The tests that open “>Odd” can't all pass at once."]
+}
+
+test "a card's words name the boxes that the proofs are about" (seed: u32) {
+  var dice = random.new(seed)
+  guard = drawn_guard(edit dice)
+  analysis = study.of(guard)
+  for card in of(guard, analysis) {
+    if card.topic is not :unreachable | :crowded { continue }
+    expect card.subject.starts_with(analysis.titles[card.node])
+    group = analysis.tree.parent(card.node) else panic("the root is never hidden")
+    named: List<Size> = match analysis.reasons[card.node] {
+      some(:behind(rival)) => [rival]
+      some(:covered(first, second)) => [min(first, second), max(first, second)]
+      some(:shadowed(rival)) => [group, rival]
+      some(:contradicted) => [group]
+      some(:inside) => panic("what's inside an unreachable box has no card")
+      none => {
+        found = analysis.neglect.crowded.first_where(it => it.branch == card.node)
+          else panic("it's crowded out")
+        expect card.detail.starts_with("It's ready on {found.ticks_ready} tick")
+        found.rivals
+      }
+    }
+
+    expect names_in(card.detail) == named.map(at => analysis.titles[at])
+  }
 }

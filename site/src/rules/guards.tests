@@ -64,5 +64,13 @@ pub fn drawn_guard(edit dice: Rng) -> Project {
   }
 
   gauges = List.filled_by(3, id => Fact { id, name: "Fact {id}", scale: :gauge })
-  Project { outline: drawn_outline(edit dice), facts: gauges, situations }
+  var outline = drawn_outline(edit dice)
+  for at in 0..outline.rows.size { outline.rows[at].name = "Box {at}" }
+
+  Project { outline, facts: gauges, situations }
+}
+
+// The names that a sentence has in quotes.
+pub fn names_in(sentence: Str) -> List<Text> {
+  sentence.split_text("“").list()[1..].map(rest => "{rest.cut_text("”").0}")
 }
