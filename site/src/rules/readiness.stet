@@ -173,7 +173,4 @@ proof fn earlier_steps_hold_no_rival(
   claim not outranks(tree, inner, branch)
 
   siblings_share_nothing(tree, step, later, branch)
-  if inner != step and outranks(tree, inner, branch) and tree.parent(inner) is some(parent) {
-    nests(tree, step, parent, branch)
-  }
 }

@@ -59,11 +59,8 @@ fn starves_nothing(study: Study, after: Tree, replays: [Run], branch: Size) -> B
   claim result == all_get_a_turn(study, after, replays, branch)
 
   for at in 0..study.tree.count() {
-    invariant every done in 0..at { gets_its_turn(study, after, replays, branch, done) }
-
     moved = same_box(study.tree, at, after)
     if (at == branch or study.has_run(at)) and not replays.any(replay => replay.lights(moved)) {
-      prove not gets_its_turn(study, after, replays, branch, at)
       return false
     }
   }

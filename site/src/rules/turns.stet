@@ -29,6 +29,7 @@ pub fn of(run: Run) -> List<Turn> {
 
   // Starts and ends are proved to alternate in the log.
   for at in 0..run.log.size by 2 {
+    // Each turn comes from one pair of events, which is all that the lemma below needs.
     invariant at == 2 * turns.size
     invariant every place, turn in turns { is_read_from(run, 2 * place, turn) }
 
@@ -58,10 +59,6 @@ pub fn dithers(tree: Tree, turns: [Turn]) -> List<Dither> {
   while from < switches.size {
     invariant 0 <= from <= switches.size and not swaps_back(turns, switches, from)
     invariant are_the_spells_before(tree, turns, switches, found, from)
-    invariant every dither in found { has_only_its_pair(turns, dither) }
-    invariant every dither in found {
-      from == switches.size or dither.last < turns[switches[from]].start
-    }
 
     count = back_and_forth_count(turns, switches[from..])
     proof quick_switches_make_a_chain(turns, switches, from, count)

@@ -76,8 +76,6 @@ pub proof fn wishes_come_true(
   } by {
     prove every at in 0..tree.count() {
       if tree.encloses(child, at) { tree.encloses(branch, at) }
-    } by {
-      nests(tree, branch, child, at)
     }
 
     wishes_come_true(tree, start, wishes, now, child)

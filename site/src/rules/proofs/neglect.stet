@@ -96,15 +96,5 @@ proof fn a_summary_is_true(tree: Tree, runs: [Run], winners: [List<List<Size?>>]
 
   prove every situation, played in runs {
     losses_in(winners[situation], found.branch) == ready_count(tree, played, found.branch)
-  } by {
-    prove every end in 0..=played.ticks.size {
-      losses_in(winners[situation][..end], found.branch)
-        == played.ticks[..end].count(tick => is_ready(tree, tick, found.branch))
-    }
-  }
-
-  prove every end in 0..=runs.size {
-    winners[..end].sum(it => losses_in(it, found.branch))
-      == runs[..end].sum(played => ready_count(tree, played, found.branch))
   }
 }

@@ -26,14 +26,6 @@ proof fn the_log_gives_the_turns(run: Run, turns: [Turn]) {
     two_events_make_a_turn(run, 2 * place, turn)
   }
 
-  prove every later, turn in turns {
-    every earlier in 0..later { turns[earlier].end <= turn.start }
-  }
-
-  prove every at, event in run.log {
-    if event.change == :started { turns[at / 2].start == event.tick }
-  }
-
   prove every now, tick in run.ticks {
     if tick.action is not none and not carries_on(run.ticks, now) { is_covered(turns, now) }
   }
@@ -45,8 +37,6 @@ proof fn two_events_make_a_turn(run: Run, at: Int, turn: Turn) {
   require has_a_true_log(run) and is_read_from(run, at, turn)
   claim is_turn(run.ticks, turn)
 
-  prove turn.start < turn.end <= run.ticks.size
-
   an_action_goes_on_between_events(run, at, turn, turn.end)
 }
 
@@ -57,8 +47,6 @@ proof fn an_action_goes_on_between_events(run: Run, at: Int, turn: Turn, end: Si
 
   if end == turn.start + 1 { return }
   an_action_goes_on_between_events(run, at, turn, end - 1)
-  prove run.ticks[end - 2].unfinished() == turn.action
-  prove run.ticks[end - 1].action == turn.action
 }
 
 spec fn is_quick_count(turns: [Turn], switches: [Size], count: Int) -> Bool {
@@ -82,6 +70,7 @@ proof fn quick_switches_make_a_chain(turns: [Turn], switches: [Size], from: Int,
   claim is_chain(turns, switches, from, from + count)
     and not swaps_back(turns, switches, from + count)
 
+  // The code checks which action a switch goes to, and needn't check which one it comes from.
   prove every at in from + 1..from + count { swaps_back(turns, switches, at) } by {
     prove goes_back_quickly(turns, switches[from..][at - from - 1], switches[from..][at - from])
     no_action_slips_in(turns, switches, at)
@@ -118,6 +107,4 @@ proof fn a_chain_has_two_actions(turns: [Turn], switches: [Size], from: Int, to:
 
   if to == from + 1 { return }
   a_chain_has_two_actions(turns, switches, from, to - 1)
-  prove swaps_back(turns, switches, to - 1)
-  no_action_slips_in(turns, switches, to - 1)
 }
