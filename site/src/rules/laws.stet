@@ -1,5 +1,5 @@
 // What one tick of a behavior tree means, stated with no regard to how it's worked out.
-// decide.stet is proved to obey these laws, and the other proofs rest on them alone.
+// decide.stet is proved to obey these laws, and only one tick can. The other proofs rest on them.
 import ./conditions { World }
 import ./status { Status }
 import ./tree { Tree }

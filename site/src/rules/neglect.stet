@@ -19,7 +19,7 @@ pub data Neglect { crowded: List<Crowded>, untried: List<Size> }
 pub fn find(tree: Tree, reasons: [Reason?], runs: [Run]) -> Neglect {
   proved require reasons.size == tree.count() and run.are_lawful(tree, runs)
 
-  // A branch that's called crowded out never ran, and all that its card says is true.
+  // A branch that's called crowded out never ran, and its count and its rivals are true.
   claim every found in result.crowded {
     is_crowded(tree, runs, found.branch) and tells_its_losses(tree, runs, found)
   }

@@ -19,7 +19,11 @@ pub data Turn { action: Size, start: Size, end: Size, ending: Ending }
 pub data Dither { first: Size, second: Size, start: Size, last: Size, switches: Int }
 
 // The two actions, in the tree's order.
-pub fn Dither.pair(self) -> (Size, Size) { (min(@first, @second), max(@first, @second)) }
+pub fn Dither.pair(self) -> (Size, Size) {
+  claim result.0 <= result.1 and (result == (@first, @second) or result == (@second, @first))
+
+  (min(@first, @second), max(@first, @second))
+}
 
 pub fn of(run: Run) -> List<Turn> {
   proved require has_a_true_log(run)
