@@ -43,49 +43,104 @@ The brief leaves these open, so they're this page's choices.
   if it's inside such a box. Some boxes that can't be reached are missed.
 - A branch is *crowded out* if it was ready at some point in your situations, and a higher priority
   always won. That's an observation, and the page never calls it unreachable. What's inside a crowded
-  branch isn't reported again.
+  branch isn't reported again, and nor is a branch whose actions are all unreachable.
   - A branch is a child of a priority. It's *ready* on a tick if it would have run an action had every
     higher priority failed, at its own level and at each level above. So any sequence around it must
     be able to get as far as it, and grouping a priority's neighbors never hides a crowded branch.
   - Its card counts all those ticks and names each higher priority that won on one, in the tree's
     order. Show goes to the first.
-  - Its repair moves it above the highest rival in its own priority. There's none if no rival is
-    there, or if the move would make another box unreachable.
+  - Its repair moves it above the highest rival in its own priority. There's none if no rival is there.
+- A repair is only offered if it helps, and no move may make another box unreachable.
+  - A crowded branch's move is tried on every situation. The branch has to run, and so does every box
+    that ran before. So two branches that are only ever ready together get no move.
+  - An unreachable box's move has to leave it no longer called unreachable. The tree alone decides
+    that, since the situations may never call for the box. It or its rival may then be crowded out.
+  - Committing has to end all dithering between the two actions, in the situation that the card names.
+  - A repair may still bring a different problem, such as new dithering, which gets its own card.
 - A project has up to 80 boxes, 8 facts and 6 situations of 40 ticks. The browser keeps one project,
   which its tabs share, and a change in one tab clears Undo in the others.
 
 ## What's proved
 
-These hold for every tree and every timeline, whenever the code returns an answer. The claims are in
-site/src/rules, on `play` in run.stet and on `unreachable_nodes_never_run` in reach.stet.
+These hold for every tree and every timeline, whenever the code returns an answer. The files are in
+site/src/rules, and `stet prove --list-claims` prints their claims.
 
-- **At most one action runs on any tick.**
-- **An interrupted action is stopped before another begins.** A run's log has a stop for every
-  interruption and for nothing else. Its starts and ends alternate, in the order of time.
+**What's run** (outline.stet, project.stet, conditions.stet and study.stet)
+
+- The tree has just the project's boxes, in their order, with their settings and their wires.
+- On every tick, each fact has the level that was painted there, or else 0. A level that's exactly a
+  test's threshold is at least it, and isn't below it.
+- Every situation is run, and the report is worked out from that tree and those runs.
+
+**A run** (run.stet and turns.stet)
+
+- **At most one action runs on any tick.** The lit boxes are that action and the groups around it.
+- **An interrupted action is stopped before another begins.** A run's log has every start, finish and
+  stop, and nothing else. Its starts and ends alternate, in the order of time, and the turns that the
+  timeline is given are just those that the actions took.
 - **A sequence never advances past a failed child.** It fails too, and its later children are skipped.
-- **A box that the analysis calls unreachable is skipped on every tick of every timeline.** The
-  analysis is given only the tree. That it finds any such boxes is only tested.
+  Unless it commits, it's only past one of its tests on the ticks when that test holds.
+- An action finishes after exactly its number of ticks in a row, and starts over if it's interrupted.
 
-They rest on laws.stet, which says what a tick means, and which each tick is proved to obey. The laws
-also say when a box has to be tried, so an engine that did nothing wouldn't pass.
+These rest on laws.stet, which each tick is proved to obey. The laws say when a box is tried, what a
+sequence remembers, and when a group is running or finished. They're proved to allow only one status
+for each box (decide.stet).
+
+**Unreachable boxes** (reach.stet)
+
+- **A box that the analysis calls unreachable is skipped on every tick of every timeline.** The
+  analysis is given only the tree.
+- Its reason is true. A rival that's named does come first in the priority, and can't fail in the case
+  that the reason gives. Tests that are said to contradict each other can't all pass.
+- It always finds a box behind a branch that wouldn't fail even if every test did, and all that's
+  inside an unreachable box. That it finds the kinds that depend on tests is only tested.
+
+**Crowding** (neglect.stet and readiness.stet)
+
+- A branch that's called crowded out never ran. It was ready on exactly the ticks that are counted,
+  lost each to a rival that's named, and lost at least one to each of those.
+- Ready means that, by the laws, it runs on that tick if all its higher priorities fail.
+- Every branch that was ready and never ran is reported, unless one around it is, or all its actions
+  are called unreachable. The untried actions are just the others that never ran, and that aren't
+  called unreachable.
+
+**Dithering** (turns.stet)
+
+- The spells that are found are exactly those that the rule above describes, each with its two actions,
+  its first and last ticks and its number of switches. No third action starts during one.
+
+**The report** (findings.stet)
+
+- Each crowded branch and each dithering pair has a card. So does each unreachable box, which may share
+  it with its siblings or its group. There are no other problems, and Show is given a tick when the
+  problem began.
+
+## What's checked as it runs
+
+- **That a repair helps is checked before each offer,** by trying it on a copy. That check is proved to
+  pass just if the repair helps, in the analysis that the page makes once it's taken, and no card
+  offers a repair without it (repairs.stet and findings.stet). Some other edit might help where none
+  is offered.
+- A project's shape and limits are checked on every edit, and when a save, a file or a link is read.
 
 ## What's only tested
 
-- How long an action runs, and which children a sequence remembers. Runs are compared with a separate
-  recursive interpreter on generated trees.
-- How a test compares a level, and how a project becomes the tree and the timeline that are run.
-- Crowding. On generated trees, it's compared with runs in which the higher priorities are made to
-  fail, and grouping any of a priority's neighbors has to leave each crowded branch reported.
-- Dithering. On generated trees, it's compared with the switches that are read from each tick.
-- The totals, the repairs, and which box an explanation blames.
-- Editing, Undo, layout, saving, links, and that the page shows what the rules worked out.
+- The words on a card, the Idle and Untried cards, the two tables, and which box an explanation blames.
+- That a repair changes only what its button says, and that a card about dithering or an unreachable
+  box offers one whenever it could.
+- That grouping a priority's neighbors leaves each crowded branch reported.
+- Editing, how the pointer paints, Undo, layout, saving and links.
+- That the page shows what the rules worked out, including the hatching and the count of problems.
 - That nothing panics.
 
-A project's shape and limits are checked on every edit, and when a save, a file or a link is read.
+A claim can be wrong too, so generated trees are also compared with separate models: every box's light
+with a recursive interpreter, crowding with runs in which the higher priorities are made to fail, and
+dithering with the switches that are read from each tick. Their repairs are taken, to see that they help.
 
 ## The code
 
 In site/src, rules/ has plain functions, state/ has the vars, and views/ and village/ draw them.
+rules/proofs/ has lemmas that would be in the way of the code.
 
 The page uses Stet's look, icons, panes, zoomable, data_table, undo, uploads, sortable's dragging,
 dialog, toasts, tabs, menus, tooltips and shortcuts. It leaves these parts:
