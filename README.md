@@ -92,8 +92,8 @@ for each box (decide.stet).
   analysis is given only the tree.
 - Its reason is true. A rival that's named does come first in the priority, and can't fail in the case
   that the reason gives. Tests that are said to contradict each other can't all pass.
-- It always finds a box behind a branch that wouldn't fail even if every test did, and all that's
-  inside an unreachable box. That it finds the kinds that depend on tests is only tested.
+- It always finds a box behind a higher priority that wouldn't fail even if every test did, and all
+  that's inside an unreachable box. That it finds the kinds that depend on tests is only tested.
 
 **Crowding** (neglect.stet and readiness.stet)
 
@@ -112,8 +112,8 @@ for each box (decide.stet).
 **The report** (findings.stet)
 
 - Each crowded branch and each dithering pair has a card. So does each unreachable box, which may share
-  it with its siblings or its group. There are no other problems, and Show is given a tick when the
-  problem began.
+  it with its siblings or its group. There are no other problems.
+- Show is given a crowded branch's first ready tick, and for dithering, the start of a spell.
 
 ## What's checked as it runs
 
