@@ -33,6 +33,11 @@ test "a test in the middle of a sequence stops it" {
   expect actions("> .Walk:1 .a>=1 .Eat:1", "00011") == "W-WEW"
 }
 
+test "a step that ends with a test isn't repeated" {
+  expect actions("> .> ..Walk:2 ..a<1 .Eat:3", "0000000") == "WWEEEWW"
+  expect actions("> .? ..> ...Knock:1 ...a>=1 ..a<1 .Eat:3", "00000") == "KEEEK"
+}
+
 test "an interrupted action is stopped before the next one starts" {
   log = play(tree_of("? .> ..a>=1 ..Fight:1 .Walk:3"), worlds_of("01")).log
   expect log.map(event => (event.tick, event.action, event.change))
