@@ -25,6 +25,9 @@ pub fn play(tree: Tree, worlds: [World]) -> Run {
   // Unless a sequence commits, it's only past a test on the ticks when that test holds.
   claim every now, tick in result.ticks { heeds_its_tests(tree, worlds[now], tick.statuses) }
 
+  // A sequence that's under way doesn't go back to a child that took time, however that ended.
+  claim every now in 0..worlds.size { repeats_no_step(tree, result.ticks, now) }
+
   // An action finishes after just its number of ticks in a row, and starts over if it's
   // interrupted.
   claim every now in 0..worlds.size { keeps_time(tree, result.ticks, now) }
@@ -198,6 +201,29 @@ spec fn ends_on_time(tree: Tree, tick: Tick) -> Bool {
     :action(length, _) | :wait(length) =>
       1 <= tick.progress <= length and (tick.unfinished() is none) == (tick.progress == length)
     else => false
+  }
+}
+
+spec fn repeats_no_step(tree: Tree, ticks: [Tick], now: Size) -> Bool {
+  every at in 0..tree.count() {
+    if tree.parent(at) is some(group) and status_on(ticks, now - 1, group) == :running {
+      not (has_had_its_time(ticks, now - 1, at) and status_on(ticks, now, at).was_asked())
+    }
+  }
+}
+
+// Whether a node has succeeded by this tick, and didn't do so just by being asked on it.
+spec fn has_had_its_time(ticks: [Tick], now: Int, at: Size) -> Bool {
+  status = status_on(ticks, now, at)
+  status.is_success()
+    and (status.is_busy() or not status.was_asked() or status_on(ticks, now - 1, at) == :running)
+}
+
+spec fn status_on(ticks: [Tick], now: Int, at: Size) -> Status {
+  if 0 <= now < ticks.size and at < ticks[now].statuses.size {
+    ticks[now].statuses[at]
+  } else {
+    :skipped
   }
 }
 

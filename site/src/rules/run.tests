@@ -148,3 +148,25 @@ test "an action of any length starts over, wherever it's interrupted" {
       == "W".repeat(done) + "F" + "W".repeat(length) + "E"
   }
 }
+
+test "a sequence that's under way only goes back to a step that took no time" (seed: u32) {
+  var dice = random.new(seed)
+  for _ in 0..20 {
+    tree = drawn_outline(edit dice).tree()
+    ticks = play(tree, drawn_worlds(edit dice, 40)).ticks
+    for sequence, node in tree.nodes {
+      if node.kind is not :sequence(_) { continue }
+
+      // The steps that have used a tick, up to the one that the sequence has got to.
+      var taken = List<Size>()
+      for tick in ticks {
+        if tree.children(sequence).first_where(it => tick.statuses[it].is_busy()) is some(step) {
+          expect step == taken.last() or not taken.has(step)
+          taken = taken.filter(earlier => earlier < step) + [step]
+        }
+
+        if tick.statuses[sequence] != :running { taken.clear() }
+      }
+    }
+  }
+}
