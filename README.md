@@ -32,6 +32,9 @@ The brief leaves these open, so they're this page's choices.
 - A sequence doesn't repeat a child that took time. It checks its earlier tests again on every tick,
   unless it's set to *commit*. If it loses its turn between two actions, it starts over, but no
   action is reported as interrupted.
+  - A group took time if any action in it ran, even if it then ended with a test.
+  - A group that passed in no time is asked again, as a test is. If it now runs an action, the sequence
+    has gone back to it, and takes the later steps afresh.
 - *Dithering* is three or more switches in a row between the same two actions, at most three ticks
   apart. Two steps of a sequence that always finish don't count, and nor does a cycle of three.
   - An action that ends and starts again, with no other action in between, hasn't switched. That
@@ -80,6 +83,7 @@ site/src/rules, and `stet prove --list-claims` prints their claims.
   timeline is given are just those that the actions took.
 - **A sequence never advances past a failed child.** It fails too, and its later children are skipped.
   Unless it commits, it's only past one of its tests on the ticks when that test holds.
+- A sequence that's under way never goes back to a child that took time.
 - An action finishes after exactly its number of ticks in a row, and starts over if it's interrupted.
 
 These rest on laws.stet, which each tick is proved to obey. The laws say when a box is tried, what a

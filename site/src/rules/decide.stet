@@ -58,7 +58,10 @@ fn gather_wishes(tree: Tree, world: World, before: [Status], progress: Int) -> L
       _ if is_remembered(tree, before, at) => :remembered
       :test(condition) => if condition.holds(world) { :passed } else { :failed }
       :action(ticks, _) | :wait(ticks) => if ticks_done < ticks - 1 { :running } else { :finished }
-      :priority | :sequence(_) => group_wish(tree, wishes, at)
+      :priority | :sequence(_) => match group_wish(tree, wishes, at) {
+        :passed | :concluded => if before[at] == :running { :concluded } else { :passed }
+        wish => wish
+      }
     }
   }
 

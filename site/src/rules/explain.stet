@@ -55,7 +55,7 @@ fn why_group(study: Study, tick: Tick, group: Size) -> Text {
     (:priority, :failed, _) => "Fails, because all of its children failed."
     (:priority, _, some(name)) => "Takes {name}, its first child that doesn't fail."
     (_, :failed, some(name)) => "Fails at {name}, and goes no further."
-    (_, :passed, _) => "Passes, with no action left to run."
+    (_, :passed | :concluded, _) => "Passes, with no action left to run."
     (_, _, some(name)) => "Running, and has got to {name}."
   }
 }

@@ -58,7 +58,7 @@ pub spec fn is_done(tree: Tree, start: Start, at: Size) -> Bool {
 
   group = tree.parent(at) else return false
   tree.kind(group) is :sequence(_) and start.before[group] == :running and match start.before[at] {
-    :finished | :remembered => true
+    :finished | :concluded | :remembered => true
     :passed => tree.kind(group) == :sequence(true)
     :skipped | :failed | :running => false
   }
@@ -73,8 +73,14 @@ pub spec fn answers_lawfully(tree: Tree, start: Start, now: [Status], at: Size) 
     :test(condition) => now[at] == if condition.holds(start.world) { :passed } else { :failed }
     :action(length, _) | :wait(length) => now[at]
       == if ticks_used(start, at) >= length { :finished } else { :running }
-    :priority | :sequence(_) => follows_its_children(tree, now, at)
+    :priority | :sequence(_) =>
+      follows_its_children(tree, now, at) and owns_up_to_its_time(start.before[at], now[at])
   }
+}
+
+// A group that succeeds and leaves the tick free has only passed in no time if it wasn't under way.
+pub spec fn owns_up_to_its_time(before: Status, now: Status) -> Bool {
+  now != if before == :running { :passed } else { :concluded }
 }
 
 // How long an action has run for, if it runs on this tick. It starts over unless the last tick left

@@ -116,6 +116,7 @@ fn crowding_by_experiment(outline: Outline, days: [List<World>]) -> List<Crowded
     rivals = higher_priorities(tree, branch).filter(
       higher => ready.any(
         ((day, now)) => runs[day].ticks[now].statuses[higher] is :passed | :running | :finished
+          | :concluded
       )
     )
     found.push(Crowded { branch, rivals, ticks_ready: ready.size, situation, tick })

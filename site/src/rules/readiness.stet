@@ -42,7 +42,7 @@ pub spec fn is_way_open(tree: Tree, wishes: [Status], at: Size) -> Bool {
 pub spec fn wins_over(tree: Tree, tick: Tick, rival: Size, branch: Size) -> Bool {
   branch < tree.count() == tick.statuses.size
     and outranks(tree, rival, branch)
-    and tick.statuses[rival] is :passed | :running | :finished
+    and tick.statuses[rival] is :passed | :running | :finished | :concluded
 }
 
 // A branch is ready just if it would have run had every higher priority failed.

@@ -25,9 +25,6 @@ pub fn play(tree: Tree, worlds: [World]) -> Run {
   // Unless a sequence commits, it's only past a test on the ticks when that test holds.
   claim every now, tick in result.ticks { heeds_its_tests(tree, worlds[now], tick.statuses) }
 
-  // A sequence that's under way doesn't go back to a child that took time, however that ended.
-  claim every now in 0..worlds.size { repeats_no_step(tree, result.ticks, now) }
-
   // An action finishes after just its number of ticks in a row, and starts over if it's
   // interrupted.
   claim every now in 0..worlds.size { keeps_time(tree, result.ticks, now) }
@@ -89,6 +86,17 @@ pub proof fn the_running_branch_is_lit(tree: Tree, worlds: List<World>, at: Size
         )
       }
     }
+  }
+}
+
+// A sequence that's under way doesn't go back to a child that took time, however that ended.
+pub proof fn no_step_is_repeated(tree: Tree, worlds: List<World>, now: Size) {
+  require 0 < now < worlds.size
+  claim if play(tree, worlds) returns played { repeats_no_step(tree, played.ticks, now) }
+
+  if play(tree, worlds) returns played {
+    prove is_lawful_tick(tree, start_of(tree, worlds, played.ticks, now - 1), played.ticks[now - 1])
+    prove is_lawful_tick(tree, start_of(tree, worlds, played.ticks, now), played.ticks[now])
   }
 }
 

@@ -64,7 +64,7 @@ fn ask(tree: Tree, at: Size, world: World, before: Memory, edit after: Memory) -
   answer = answer_of(tree, at, world, before, edit after)
   after.lights[at] = match answer {
     :no => :failed
-    :yes => :passed
+    :yes => if before.lights.get(at) == :running { :concluded } else { :passed }
     :more(_) => :running
     :last(_) => :finished
   }
@@ -93,10 +93,11 @@ fn answer_of(tree: Tree, at: Size, world: World, before: Memory, edit after: Mem
       var done = List<Size>()
       for child in tree.children(at) {
         was_done = before.done.has(child)
+        was_running = before.lights.get(child) == :running
         if was_done { after.lights[child] = :remembered }
         match if was_done { Answer.yes } else { ask(tree, child, world, before, edit after) } {
           :no => return :no
-          :yes => if was_done or commits { done.push(child) }
+          :yes => if was_done or was_running or commits { done.push(child) }
           :last(action) if tree.children(at).last() == child => return :last(action)
           :last(action) => return carry_on(action, done + [child], edit after)
           :more(action) => return carry_on(action, done, edit after)

@@ -5,7 +5,7 @@ import ./status { Status }
 import ./tree { Kind, Tree, nests }
 
 pub fn goes_past(group: Kind, child: Status) -> Bool {
-  if group == :priority { child == :failed } else { child is :passed | :remembered }
+  if group == :priority { child == :failed } else { child is :passed | :concluded | :remembered }
 }
 
 pub spec fn are_sound(tree: Tree, start: Start, wishes: [Status]) -> Bool {
@@ -20,7 +20,7 @@ pub spec fn is_sound_wish(tree: Tree, start: Start, wishes: [Status], at: Size) 
   if laws.is_done(tree, start, at) { return wishes[at] == :remembered }
   if not wishes[at].was_asked() { return false }
   if not tree.kind(at).is_group() { return laws.answers_lawfully(tree, start, wishes, at) }
-  sums_up(tree, wishes, at, wishes[at])
+  sums_up(tree, wishes, at, wishes[at]) and laws.owns_up_to_its_time(start.before[at], wishes[at])
 }
 
 // Whether a group's wish agrees with that of the child where it stops.
@@ -28,7 +28,11 @@ pub spec fn sums_up(tree: Tree, wishes: [Status], group: Size, wish: Status) -> 
   require group < tree.count() == wishes.size
 
   if gets_to(tree, wishes, group, tree.count()) {
-    return wish == if tree.kind(group) == :priority { :failed } else { :passed }
+    return if tree.kind(group) == :priority {
+      wish == :failed
+    } else {
+      wish is :passed | :concluded
+    }
   }
 
   any child in 0..tree.count() {

@@ -13,7 +13,7 @@
 
 .skipped .disc { opacity: 0.6; }
 .skipped .title { fill: color-mix(in srgb, var(--foreground) 72%, var(--card)); }
-.passed .face, .remembered .face { stroke: var(--passed); }
+.passed .face, .concluded .face, .remembered .face { stroke: var(--passed); }
 .failed .face { stroke: color-mix(in srgb, var(--failed) 60%, transparent); }
 .lit .face { fill: var(--lit-fill); stroke: var(--lit); stroke-width: 2.5; filter: drop-shadow(0 0 6px #ffb020a0); }
 

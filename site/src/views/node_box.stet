@@ -73,6 +73,6 @@ fn mark(status: Status) -> icons.Drawing? {
   match status {
     :skipped | :running => none
     :failed => icons.x
-    :passed | :finished | :remembered => icons.check
+    :passed | :finished | :concluded | :remembered => icons.check
   }
 }
