@@ -70,6 +70,11 @@ test "a false start before or after a sequence's rhythm doesn't make it ditherin
   expect dithers_in("> .a>=1 .Left:2 .b>=1 .Right:1", "11111111110 11111100000") == []
 }
 
+test "a wolf that ends a sequence's rhythm doesn't make it dithering" {
+  rounds = "? .> ..a>=1 ..Fight:5 .> ..Patrol:3 ..Wait:2"
+  expect dithers_in(rounds, "0".repeat(each(20..25)) + "11111") == []
+}
+
 test "a cycle of three isn't dithering, though its actions start again" {
   expect dithers_in("? .> ..a>=2 ..Fight:1 .> ..a>=1 ..Eat:1 .Walk:1", "001122001122") == []
 }
