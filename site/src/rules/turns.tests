@@ -141,3 +141,14 @@ test "just the chains of three or more quick switches between rivals are ditheri
     expect dithers(tree, of(played)) == dithers_by_tick(tree, played)
   }
 }
+
+test "nothing that happens after a spell's last switch is what makes it dithering" (seed: u32) {
+  var dice = random.new(seed)
+  for _ in 0..5 {
+    tree = drawn_outline(edit dice).tree()
+    worlds = drawn_worlds(edit dice, 40)
+    for spell in dithers(tree, of(run.play(tree, worlds))) {
+      expect dithers(tree, of(run.play(tree, worlds[..spell.last + 1]))).last() == spell
+    }
+  }
+}
