@@ -37,6 +37,7 @@ The brief leaves these open, so they're this page's choices.
     has gone back to it, and takes the later steps afresh.
 - *Dithering* is three or more switches in a row between the same two actions, at most three ticks
   apart. Two steps of a sequence that always finish don't count, and nor does a cycle of three.
+  - The steps only have to finish up to the last switch. An interruption after that ends their rhythm.
   - An action that ends and starts again, with no other action in between, hasn't switched. That
     neither counts nor ends a spell, and the three ticks run from one switch to the next. Nor is it a
     switch when an action starts after three or more idle ticks.

@@ -113,10 +113,11 @@ fn back_and_forth_count(turns: [Turn], switches: [Size]) -> Size {
   switches.size
 }
 
-// Two steps of a sequence are meant to alternate, so long as each gets to finish.
+// Two steps of a sequence are meant to alternate, so long as each gets to finish. The last turn
+// ends after the spell does, so it may end in any way.
 fn is_routine(tree: Tree, spell: [Turn]) -> Bool {
   tree.kind(tree.common_ancestor(spell[0].action, spell[1].action)) is :sequence(_)
-    and spell.all(turn => turn.ending != :interrupted)
+    and spell[..spell.size - 1].all(turn => turn.ending != :interrupted)
 }
 
 // Every tick that has an action is in just one turn, and the turns are in order.
@@ -246,7 +247,7 @@ spec fn is_rhythm(tree: Tree, turns: [Turn], first: Size, last: Size) -> Bool {
       and tree.kind(group) is :sequence(_)
   }
 
-  are_steps and every at in first - 1..=last { turns[at].ending != :interrupted }
+  are_steps and every at in first - 1..last { turns[at].ending != :interrupted }
 }
 
 spec fn describes(dither: Dither, turns: [Turn], switches: [Size], from: Int, to: Int) -> Bool {

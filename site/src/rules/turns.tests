@@ -117,9 +117,8 @@ fn dithers_by_tick(tree: Tree, played: Run) -> List<Dither> {
   for chain in chains(played) {
     (first, last) = (chain[0], chain[chain.size - 1])
     are_steps = tree.kind(tree.common_ancestor(first.from, first.to)) is :sequence(_)
-    is_broken = of(played).any(
-      turn => turn.ending == :interrupted and first.left < turn.end and turn.start <= last.tick
-    )
+    is_broken = of(played)
+      .any(turn => turn.ending == :interrupted and first.left < turn.end and turn.start < last.tick)
     if chain.size < 3 or (are_steps and not is_broken) { continue }
     found.push(Dither {
       first: first.from,
