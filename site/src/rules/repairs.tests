@@ -38,6 +38,23 @@ test "a box is freed even if the situations then leave its rival no turn" {
   expect offers(guard_of(sketch, [hunger(9, 11, 20)])) == [(:unreachable, "Dine", :raise(4, 1))]
 }
 
+test "committing isn't offered if the other action would then never run" {
+  sketch = "? .>Calm ..a<6 ..Patrol:12 .Fight:3"
+  var guard = guard_of(sketch, [danger(8, 3, 4), danger(8, 7, 8)])
+  expect offers(guard) == [(:dithering, "Patrol ⇄ Fight", none)]
+
+  guard.situations.insert(each(0, 1), day_of([danger(8, 1, 1)]))
+  expect offers(guard) == [(:dithering, "Patrol ⇄ Fight", :commit(1))]
+}
+
+test "committing isn't offered if the pair would still dither in another situation" {
+  var guard = guard_of("? .>Defend ..a>=6 ..Fight:3 .Patrol:6", [danger(6, 2, 2), danger(6, 4, 4)])
+  expect offers(guard) == [(:dithering, "Fight ⇄ Patrol", :commit(1))]
+
+  guard.situations.insert(each(0, 1), day_of([danger(6, 2, 4), danger(6, 6, 8)]))
+  expect offers(guard) == [(:dithering, "Fight ⇄ Patrol", none)]
+}
+
 fn unreachable_ids(analysis: Study) -> List<NodeId> {
   var ids = List<NodeId>()
   for at, reason in analysis.reasons {
