@@ -192,7 +192,7 @@ spec fn is_backed(project: Project, study: Study, card: Finding) -> Bool {
       any dither in trial.dithers {
         shows_spell(card, situation, dither)
           and if card.repair is some(repair) {
-            if outcome(project, repair) returns next { repairs.is_calm(next, situation, dither) }
+            if outcome(project, repair) returns next { repairs.calms(study, next, dither) }
           }
       }
     }

@@ -148,6 +148,20 @@ spec fn gets_its_turn(before: Study, after: Tree, runs: [Run], branch: Size, at:
   }
 }
 
+// The two actions have no spell left in any situation, and every box that ran before still does.
+// Committing moves no box.
+pub spec fn calms(before: Study, after: Study, dither: Dither) -> Bool {
+  all_get_a_turn(before, after.tree, after.trials.map(trial => trial.run), dither.first)
+    and every trial in after.trials { spares(trial.dithers, dither) }
+}
+
+spec fn spares(spells: [Dither], dither: Dither) -> Bool {
+  every other in spells {
+    (other.first, other.second) != (dither.first, dither.second)
+      and (other.second, other.first) != (dither.first, dither.second)
+  }
+}
+
 // The two actions have no spell left in this situation. Committing moves no box.
 pub spec fn is_calm(after: Study, situation: Size, dither: Dither) -> Bool {
   situation < after.trials.size and every other in after.trials[situation].dithers {

@@ -78,16 +78,13 @@ test "taking any repair that's offered ends its problem" (seed: u32) {
     after = outcome(guard, repair)
     id = before.tree.nodes[finding.node].id
     expect unreachable_ids(after).all(other => other != id and unreachable_ids(before).has(other))
-    if finding.topic == :crowded {
-      expect has_a_turn(after, id)
-      expect before.tree.nodes.all(
-        node => has_a_turn(after, node.id) or not has_a_turn(before, node.id)
-      )
-    } else if finding.sighting is some(seen) {
-      spell = before.trials[seen.situation].dithers.first_where(it => it.start == seen.tick)
-        else panic("Show goes to a spell")
-      expect after.trials[seen.situation].dithers.all(it => it.pair() != spell.pair())
-    }
+    if finding.topic == :unreachable { continue }
+    expect has_a_turn(after, id)
+    expect before.tree.nodes.all(
+      node => has_a_turn(after, node.id) or not has_a_turn(before, node.id)
+    )
+    left = offers(Project { ..guard, outline: repair.applied_to(guard.outline) })
+    expect left.all(((topic, subject, _)) => (topic, subject) != (finding.topic, finding.subject))
   }
 }
 
