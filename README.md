@@ -59,7 +59,8 @@ The brief leaves these open, so they're this page's choices.
     that ran before. So two branches that are only ever ready together get no move.
   - An unreachable box's move has to leave it no longer called unreachable. The tree alone decides
     that, since the situations may never call for the box. It or its rival may then be crowded out.
-  - Committing has to end all dithering between the two actions, in the situation that the card names.
+  - Committing has to end all dithering between the two actions, in every situation, and every box that
+    ran before still has to run.
   - A repair may still bring a different problem, such as new dithering, which gets its own card.
 - A project has up to 80 boxes, 8 facts and 6 situations of 40 ticks. The browser keeps one project,
   which its tabs share, and a change in one tab clears Undo in the others.

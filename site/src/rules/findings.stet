@@ -95,7 +95,7 @@ fn dithering_pair(project: Project, study: Study, all: [(Size, Dither)]) -> Find
     detail: "They swap {dither.switches} times on {when}.{again}",
     node: higher,
     sighting: Sighting { situation, tick: dither.start },
-    repair: repairs.steady(project, study.tree, situation, dither),
+    repair: repairs.steady(project, study, situation, dither),
   }
 }
 

@@ -89,30 +89,57 @@ fn same_box(from: Tree, at: Size, to: Tree) -> Size {
 }
 
 // Looks for a sequence that stops these two actions from dithering if it commits.
-pub fn steady(project: Project, tree: Tree, situation: Size, dither: Dither) -> Repair? {
+pub fn steady(project: Project, study: Study, situation: Size, dither: Dither) -> Repair? {
   claim if result is some(repair) {
     repair is :commit(at)
-      and might_steady(tree, dither, at)
-      and if outcome(project, repair) returns next { is_calm(next, situation, dither) }
+      and might_steady(study.tree, dither, at)
+      and if outcome(project, repair) returns next { calms(study, next, dither) }
   }
 
-  claim every at in 0..tree.count() {
-    if result is none and might_steady(tree, dither, at) {
-      if outcome(project, :commit(at)) returns next { not is_calm(next, situation, dither) }
+  claim every at in 0..study.tree.count() {
+    if result is none and might_steady(study.tree, dither, at) {
+      if outcome(project, :commit(at)) returns next { not calms(study, next, dither) }
     }
   }
 
-  for at, node in tree.nodes {
-    is_involved = tree.is_within(dither.first, at) or tree.is_within(dither.second, at)
+  for at, node in study.tree.nodes {
+    is_involved = study.tree.is_within(dither.first, at) or study.tree.is_within(dither.second, at)
     if node.kind != :sequence(false) or not is_involved { continue }
-    after = Repair.commit(at).applied_to(project.outline).tree()
-    replay = turns.of(run.play(after, project.situations[situation].worlds()))
-    if not turns.dithers(after, replay).any(other => other.pair() == dither.pair()) {
-      return :commit(at)
-    }
+    if committing_helps(project, study, situation, dither, at) { return :commit(at) }
   }
 
   none
+}
+
+fn committing_helps(
+  project: Project,
+  study: Study,
+  situation: Size,
+  dither: Dither,
+  sequence: Size,
+) -> Bool {
+  claim if outcome(project, :commit(sequence)) returns next { result == calms(study, next, dither) }
+
+  // Most sequences fail in the spell's own situation, which saves running the others.
+  after = Repair.commit(sequence).applied_to(project.outline).tree()
+  if still_dithers(after, run.play(after, project.situations[situation].worlds()), dither) {
+    return false
+  }
+
+  replays = project.situations.map(it => run.play(after, it.worlds()))
+  prove if outcome(project, :commit(sequence)) returns next {
+    next.tree == after and next.trials.map(trial => trial.run) == replays
+  }
+
+  not replays.any(replay => still_dithers(after, replay, dither))
+    and starves_nothing(study, after, replays, dither.first)
+}
+
+fn still_dithers(after: Tree, replay: Run, dither: Dither) -> Bool {
+  proved require run.has_a_true_log(replay)
+  claim result != spares(turns.dithers(after, turns.of(replay)), dither)
+
+  turns.dithers(after, turns.of(replay)).any(other => other.pair() == dither.pair())
 }
 
 // What the page works out once the member has taken a repair. The claims are about this.
@@ -157,14 +184,6 @@ pub spec fn calms(before: Study, after: Study, dither: Dither) -> Bool {
 
 spec fn spares(spells: [Dither], dither: Dither) -> Bool {
   every other in spells {
-    (other.first, other.second) != (dither.first, dither.second)
-      and (other.second, other.first) != (dither.first, dither.second)
-  }
-}
-
-// The two actions have no spell left in this situation. Committing moves no box.
-pub spec fn is_calm(after: Study, situation: Size, dither: Dither) -> Bool {
-  situation < after.trials.size and every other in after.trials[situation].dithers {
     (other.first, other.second) != (dither.first, dither.second)
       and (other.second, other.first) != (dither.first, dither.second)
   }
