@@ -32,6 +32,11 @@ test "two branches can cover every case between them" {
   expect verdicts("? .> ..a>=5 ..Nap:1 .> ..a<4 ..Walk:1 .Eat:1") == []
 }
 
+test "a higher priority outside a branch's group can hide it" {
+  expect verdicts("? .> ..a>=4 ..Snack:1 .? ..> ...a>=8 ...Feast:1 ..Walk:1") == [(7, :shadowed(1))]
+  expect verdicts("? .> ..a>=5 ..Nap:1 .? ..> ...a<5 ...Walk:1 ..Eat:1") == [(8, :covered(1, 5))]
+}
+
 test "tests contradict each other only if they're checked on the same tick" {
   expect verdicts("> .a>=5 .a<5 .Eat:1") == [(3, :contradicted)]
   expect verdicts("> .a>=5 .a<6 .Eat:1") == []

@@ -14,6 +14,11 @@ test "a move isn't offered if the box would still be unreachable" {
     == [(:unreachable, "Walk", none), (:unreachable, ">Top", none)]
 }
 
+test "a move isn't offered if it would hide a box inside the rival's group" {
+  sketch = "? .?Meals ..>Snack ...b>=4 ...Eat:2 .>Supper ..b>=4 ..Dine:4 .Patrol:6"
+  expect offers(guard_of(sketch, [hunger(5, 3, 9)])) == [(:unreachable, "Dine", none)]
+}
+
 test "a move isn't offered if it would only crowd out the rival instead" {
   sketch = "? .>Snack ..b>=4 ..Eat:2 .>Welcome ..c>=1 ..Greet:3 .Patrol:6"
   var guard = guard_of(sketch, [hunger(5, 11, 20), trader(11, 20)])
