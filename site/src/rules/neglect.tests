@@ -2,7 +2,7 @@ import random
 import ./conditions { Condition, World }
 import ./outline { Outline, Row }
 import ./rewire { Place }
-import ./sketches { drawn_outline, drawn_worlds, tree_of, worlds_of }
+import ./sketches { drawn_outline, drawn_worlds, grouped, neighbors, tree_of, worlds_of }
 import ./tree { Kind, NodeId }
 
 const villager = "? .> ..a>=1 ..Eat:1 .> ..b>=1 ..Greet:1 .Walk:1"
@@ -43,15 +43,6 @@ test "a branch isn't ready before its sequence gets to it, or after it has moved
 
 test "what's proved unreachable isn't reported here" {
   expect neglect_in("? .Walk:1 .Eat:1", ["00"]) == Neglect { crowded: [], untried: [] }
-}
-
-// Puts neighboring branches into a new group, in the same order.
-fn grouped(outline: Outline, members: [NodeId], group: NodeId, kind: Kind) -> Outline? {
-  place = try rewire.beside(outline.tree(), members[0], 0)
-  var changed = try rewire.insert(outline, [Row { id: group, depth: 0, kind }], place)
-  for member in members { changed = try rewire.move(changed, member, Place { group }) }
-
-  changed
 }
 
 // A fact that no drawn tree tests.
@@ -153,20 +144,6 @@ test "grouping a priority's neighbors never hides a crowded branch" (seed: u32) 
       }
     }
   }
-}
-
-// Every run of neighboring children, in every priority.
-fn neighbors(tree: Tree) -> List<List<NodeId>> {
-  var found = List<List<NodeId>>()
-  for group, node in tree.nodes {
-    if node.kind != :priority { continue }
-    ids = tree.children(group).map(child => tree.nodes[child].id)
-    for from in 0..ids.size {
-      for to in from + 1..=ids.size { found.push(ids[from..to]) }
-    }
-  }
-
-  found
 }
 
 fn crowded_in(tree: Tree, days: [List<World>]) -> List<Crowded> {

@@ -1,4 +1,7 @@
-import ./sketches { Few, Seed, grown_outline, grown_worlds, tree_of }
+import random
+import ./sketches {
+  Few, Seed, drawn_outline, grouped, grown_outline, grown_worlds, neighbors, tree_of,
+}
 
 fn verdicts(sketch: Str) -> List<(Int, Reason)> {
   var found = List<(Int, Reason)>()
@@ -48,5 +51,20 @@ test "no run reaches an unreachable node" (seeds: List<(Seed, Few)>, levels: Lis
   ticks = run.play(tree, grown_worlds(levels)).ticks
   for at, reason in unreachable(tree) {
     expect reason is none or ticks.all(tick => tick.statuses[at] == :skipped)
+  }
+}
+
+test "grouping a priority's neighbors doesn't change which boxes are unreachable" (seed: u32) {
+  var dice = random.new(seed)
+  outline = drawn_outline(edit dice)
+  before = unreachable(outline.tree())
+  for members in neighbors(outline.tree()) {
+    // A drawn box's id is its position, so the next one is free.
+    regrouped = grouped(outline, members, before.size, :priority)
+    after = (regrouped else panic("a drawn tree leaves room")).tree()
+    for at, reason in unreachable(after) {
+      id = after.nodes[at].id
+      expect id == before.size or (reason is none) == (before[id] is none)
+    }
   }
 }

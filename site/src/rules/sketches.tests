@@ -2,7 +2,8 @@
 import random { Rng }
 import ./conditions { Comparison, Condition, Level, World }
 import ./outline { Outline, Row, max_rows }
-import ./tree { Kind, Tree }
+import ./rewire { Place }
+import ./tree { Kind, NodeId, Tree }
 
 // Reads a tree such as "? .> ..a>=5 ..Eat:2 .Walk:3". Each word is a row, with a dot for each
 // level of depth. "?" is a priority, ">" a sequence and ">!" one that commits, and any of them may
@@ -121,4 +122,27 @@ pub fn drawn_worlds(edit dice: Rng, length: Size) -> List<World> {
   }
 
   worlds
+}
+
+// Puts neighboring branches into a new group, in the same order.
+pub fn grouped(outline: Outline, members: [NodeId], group: NodeId, kind: Kind) -> Outline? {
+  place = try rewire.beside(outline.tree(), members[0], 0)
+  var changed = try rewire.insert(outline, [Row { id: group, depth: 0, kind }], place)
+  for member in members { changed = try rewire.move(changed, member, Place { group }) }
+
+  changed
+}
+
+// Every run of neighboring children, in every priority.
+pub fn neighbors(tree: Tree) -> List<List<NodeId>> {
+  var found = List<List<NodeId>>()
+  for group, node in tree.nodes {
+    if node.kind != :priority { continue }
+    ids = tree.children(group).map(child => tree.nodes[child].id)
+    for from in 0..ids.size {
+      for to in from + 1..=ids.size { found.push(ids[from..to]) }
+    }
+  }
+
+  found
 }
