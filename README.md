@@ -44,7 +44,8 @@ The brief leaves these open, so they're this page's choices.
   - The timeline's hatching, and the check that committing stops a spell, follow the same rule.
 - A box is *unreachable* if a higher priority can't fail, if two higher ones can't both fail, if the
   tests that open its sequence contradict each other or ensure that a higher priority won't fail, or
-  if it's inside such a box. Some boxes that can't be reached are missed.
+  if it's inside such a box. The higher priorities may be at any level above it. Some boxes that can't
+  be reached are missed, such as one that it takes three rivals to hide.
 - A branch is *crowded out* if it was ready at some point in your situations, and a higher priority
   always won. That's an observation, and the page never calls it unreachable. What's inside a crowded
   branch isn't reported again, and nor is a branch whose actions are all unreachable.
@@ -54,7 +55,8 @@ The brief leaves these open, so they're this page's choices.
   - Its card counts all those ticks and names each higher priority that won on one, in the tree's
     order. Show goes to the first.
   - Its repair moves it above the highest rival in its own priority. There's none if no rival is there.
-- A repair is only offered if it helps, and no move may make another box unreachable.
+- A repair is only offered if it helps. No move takes a branch out of its group, or leaves another box
+  newly called unreachable.
   - A crowded branch's move is tried on every situation. The branch has to run, and so does every box
     that ran before. So two branches that are only ever ready together get no move.
   - An unreachable box's move has to leave it no longer called unreachable. The tree alone decides

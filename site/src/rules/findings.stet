@@ -117,15 +117,24 @@ fn unreachable(project: Project, study: Study) -> List<Finding> {
       detail: words.why_unreachable(study, group, reason),
       node: at,
       repair: match reason {
-        :behind(rival) => repairs.free(project, study, at, at, rival)
-        :covered(first, second) => repairs.free(project, study, at, at, min(first, second))
-        :shadowed(rival) => repairs.free(project, study, at, group, rival)
+        :behind(rival) => way_out(project, study, at, at, [rival])
+        :covered(first, second) => way_out(project, study, at, at, [first, second].sorted())
+        :shadowed(rival) => way_out(project, study, at, group, [rival])
         :contradicted | :inside => none
       },
     })
   }
 
   found
+}
+
+fn way_out(project: Project, study: Study, hidden: Size, branch: Size, rivals: [Size]) -> Repair? {
+  repairs.free(project, study, hidden, branch, try rival_to_pass(study, branch, rivals))
+}
+
+// A repair never takes a branch out of its group, so it can only pass a rival that's in there.
+fn rival_to_pass(study: Study, branch: Size, rivals: [Size]) -> Size? {
+  rivals.first_where(rival => study.tree.parent(rival) == study.tree.parent(branch))
 }
 
 fn crowded(project: Project, study: Study, found: Crowded) -> Finding {
@@ -141,17 +150,13 @@ fn crowded(project: Project, study: Study, found: Crowded) -> Finding {
   }
 
   ready = found.ticks_ready.with_noun("tick", "ticks")
-
-  // A repair never takes a branch out of its group, so it can only pass a rival that's in there.
-  group = study.tree.parent(found.branch)
-  sibling = found.rivals.first_where(rival => study.tree.parent(rival) == group)
   Finding {
     topic: :crowded,
     subject: study.titles[found.branch],
     detail: "It's ready on {ready}, and always loses to {names(study, found.rivals)}. Another situation might let it run.",
     node: found.branch,
     sighting: Sighting { situation: found.situation, tick: found.tick },
-    repair: if sibling is some(above) {
+    repair: if rival_to_pass(study, found.branch, found.rivals) is some(above) {
       repairs.make_room(project, study, found.branch, above)
     } else {
       none

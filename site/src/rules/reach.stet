@@ -2,6 +2,7 @@
 // never to name a node that can be reached. It may miss some that can't.
 import ./conditions { Condition, World }
 import ./laws { Start }
+import ./readiness { outranks }
 import ./run { Tick, is_lawful_tick }
 import ./status { Status }
 import ./tree { Tree }
@@ -114,15 +115,18 @@ fn are_contradictory(tests: [Condition]) -> Bool {
   tests.any(first => tests.any(second => first.implies(second.opposite())))
 }
 
-// A higher priority than this node that can't fail while the given conditions hold.
+// The highest priority above this node, at any level, that can't fail while the conditions hold.
 fn blocker(tree: Tree, at: Size, given: [Condition]) -> Size? {
   require at < tree.count()
   claim result is none or is_always_skipped(tree, at, given)
-  claim if result is some(rival) { tree.is_above(rival, at) and never_fails(tree, rival, given) }
+  claim if result is some(rival) {
+    outranks(tree, rival, at) and never_fails(tree, rival, given)
+  }
 
   claim result is not none or not is_plainly_hidden(tree, at)
 
   group = try tree.parent(at)
+  if blocker(tree, group, given) is some(outer) { return outer }
   if tree.kind(group) != :priority { return none }
   for higher in 0..at {
     if tree.parent(higher) == group and cannot_fail(tree, higher, given) { return higher }
@@ -168,13 +172,13 @@ pub spec fn is_true_of(tree: Tree, at: Size, reason: Reason?) -> Bool {
   group = tree.parent(at) else return reason is none
   match reason {
     none => true
-    some(:behind(rival)) => tree.is_above(rival, at) and never_fails(tree, rival, [])
+    some(:behind(rival)) => outranks(tree, rival, at) and never_fails(tree, rival, [])
     some(:covered(first, second)) => first != second
-      and tree.is_above(first, at)
-      and tree.is_above(second, at)
+      and outranks(tree, first, at)
+      and outranks(tree, second, at)
       and never_both_fail(tree, first, second)
     some(:shadowed(rival)) => tree.kind(group) is :sequence(_)
-      and tree.is_above(rival, group)
+      and outranks(tree, rival, group)
       and every start: Start, tick: Tick {
         if is_lawful_tick(tree, start, tick) and opens(tree, group, start.world) {
           tick.wishes[rival] != :failed

@@ -80,6 +80,10 @@ test "taking any repair that's offered ends its problem" (seed: u32) {
   before = study.of(guard)
   for finding in findings.of(guard, before) {
     repair = finding.repair else continue
+    if repair is :raise(branch, above) {
+      expect before.tree.parent(branch) == before.tree.parent(above)
+    }
+
     after = outcome(guard, repair)
     id = before.tree.nodes[finding.node].id
     expect unreachable_ids(after).all(other => other != id and unreachable_ids(before).has(other))
