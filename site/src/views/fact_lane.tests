@@ -58,6 +58,13 @@ test "a lane's field sets the fact until its next change, in this situation only
   expect levels(tab, 2, 7) == "0 0 0 0 0 0 0"
 }
 
+test "the arrow keys in a lane's field leave the later levels alone" {
+  tab = open_tab("/")
+  tab.click("Market day")
+  for _ in 0..3 { tab.press_in("Hunger from this tick", "down") }
+  expect levels(tab, 2, 9) == "4 4 2 2 2 3 3 3 4"
+}
+
 test "a gauge has a line at each level that the tree tests" {
   tab = open_tab("/")
   expect tab.attribute(css("#levels-1 .threshold"), "data-level") == "6"
