@@ -1,3 +1,4 @@
+import random
 import test_tabs { BrowserTab, css, open_blank_tab, open_tab }
 import ./reading { go_to_tick, levels, lit_branch }
 
@@ -63,6 +64,27 @@ test "the arrow keys in a lane's field leave the later levels alone" {
   tab.click("Market day")
   for _ in 0..3 { tab.press_in("Hunger from this tick", "down") }
   expect levels(tab, 2, 9) == "4 4 2 2 2 3 3 3 4"
+}
+
+test "any way to a level by the arrow keys paints what choosing it would" {
+  var dice = random.new(each(0..4))
+  (keys, mouse) = (open_tab("/"), open_tab("/", browser: "mouse"))
+  for _ in 0..4 {
+    (fact, name) = [(1, "Danger"), (2, "Hunger"), (4, "Night")][dice.below(3)]
+    (field, tick) = ("{name} from this tick", dice.between(1, 40))
+    day = ["Wolf at the fence", "A long night"][dice.below(2)]
+    for tab in [keys, mouse] {
+      tab.click(day)
+      go_to_tick(tab, tick)
+    }
+
+    for _ in 0..6 {
+      keys.press_in(field, if dice.chance(0.6) { "down" } else { "up" })
+    }
+
+    mouse.type(field, keys.value(field))
+    expect levels(keys, fact, 40) == levels(mouse, fact, 40)
+  }
 }
 
 test "a gauge has a line at each level that the tree tests" {
