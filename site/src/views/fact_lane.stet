@@ -1,6 +1,6 @@
 // One fact's level on each tick of the situation that's on show, which can be painted.
 import ../rules/conditions { Level }
-import ../rules/project { Fact, timeline_ticks }
+import ../rules/project { Fact, Track, timeline_ticks }
 import ../rules/tracks { Dab }
 import ../rules/words
 import ../state/playback
@@ -11,6 +11,23 @@ import ./script_menus { FactMenu }
 pub view FactLane(fact: Fact) {
   live track = playback.situation.track(fact.id)
 
+  // The track as the field found it, and as the field last left it.
+  var edited: (Track, Track)? = none
+
+  // The arrow keys choose each level on their way, and one of those may join the next stretch. So
+  // every choice starts from the track that the field found, unless something else has changed it.
+  fn choose(level: Level) {
+    found = if @edited is some((before, after)) and after == @track {
+      copy before
+    } else {
+      copy @track
+    }
+
+    changed = tracks.held(found, Dab { tick: playback.now, level })
+    script.set_track(fact.id, changed)
+    @edited = (found, changed)
+  }
+
   <div class="fact-name">
     <FactMenu fact={fact}/>
     <select
@@ -18,10 +35,8 @@ pub view FactLane(fact: Fact) {
       data-tip="Set it from this tick until its next change"
       value={@track[playback.now]}
       on.focus={playback.go_to(playback.now)}
-      on.change={script.set_track(fact.id, tracks.held(@track, Dab {
-        tick: playback.now,
-        level: value,
-      }))}
+      on.change={choose(value)}
+      on.blur={@edited = none}
     >
       for level in 0..=fact.highest() {
         <option value={level}>{words.level(fact, level)}</option>

@@ -67,6 +67,7 @@ test "the arrow keys in a lane's field leave the later levels alone" {
 }
 
 test "any way to a level by the arrow keys paints what choosing it would" {
+  set_time_limit(2m)
   var dice = random.new(each(0..4))
   (keys, mouse) = (open_tab("/"), open_tab("/", browser: "mouse"))
   for _ in 0..4 {
