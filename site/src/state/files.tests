@@ -19,6 +19,14 @@ test "two tabs build on each other's changes, and neither can undo the other's" 
   expect first.is_disabled("Undo")
 }
 
+test "a tab that was asleep doesn't erase what another has made since" {
+  tab = open_tab("/")
+  tab.store(:local, "project", json.encode(Example.blank.project()), is_heard: false)
+  tab.click("Add wait")
+  tab.reload()
+  expect titles(tab)[0] == "My creature"
+}
+
 test "a damaged save is reported" {
   tab = open_tab("/")
   tab.store(:local, "project", "\{}")
