@@ -27,6 +27,38 @@ test "a tab that was asleep doesn't erase what another has made since" {
   expect titles(tab)[0] == "My creature"
 }
 
+test "whatever a tab that's behind tries to change, it catches up instead, and says so" {
+  tab = open_tab("/")
+  for control in ["Add wait", "Add wait", "Undo"] { tab.click(control) }
+  newer = json.encode(Example.blank.project())
+  tab.store(:local, "project", newer, is_heard: false)
+  controls = each(
+    "Undo",
+    "Redo",
+    "Add test",
+    "Add situation",
+    "Add fact/A yes or a no",
+    "Move “Bedtime” above “Rounds”",
+    "A long night/Edit situation/Delete situation",
+    "Start from/The village guard, mended/Replace",
+  )
+  for control in controls.split('/') { tab.click(control) }
+  expect tab.stored(:local, "project") == newer and titles(tab) == ["My creature"]
+  expect tab.is_visible("Another tab had changed this creature. This is the latest, so try again.")
+  expect tab.is_disabled("Undo") and tab.is_disabled("Redo")
+  tab.click("Add wait")
+  expect titles(tab) == ["My creature", "Wait"]
+}
+
+test "work that can't be saved stays on the page" {
+  tab = open_tab("/")
+  tab.click("Add wait")
+  tab.set_storage_full(true)
+  for _ in 0..3 { tab.click("Add wait") }
+  tab.click("Undo")
+  expect titles(tab).size == 24 and tab.has_text(css("[role=alert]"), "couldn't be saved")
+}
+
 test "a damaged save is reported" {
   tab = open_tab("/")
   tab.store(:local, "project", "\{}")
