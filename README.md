@@ -65,7 +65,8 @@ The brief leaves these open, so they're this page's choices.
     ran before still has to run.
   - A repair may still bring a different problem, such as new dithering, which gets its own card.
 - A project has up to 80 boxes, 8 facts and 6 situations of 40 ticks. The browser keeps one project,
-  which its tabs share, and a change in one tab clears Undo in the others.
+  which its tabs share, and a change in one tab clears Undo in the others. A tab that has slept through
+  a change refuses its next edit, and catches up.
 
 ## What's proved
 

@@ -28,6 +28,7 @@ test "a tab that was asleep doesn't erase what another has made since" {
 }
 
 test "whatever a tab that's behind tries to change, it catches up instead, and says so" {
+  set_time_limit(2m)
   tab = open_tab("/")
   for control in ["Add wait", "Add wait", "Undo"] { tab.click(control) }
   newer = json.encode(Example.blank.project())

@@ -1,6 +1,7 @@
 // The project that's open, its history, and all that follows from it.
 import storage
 import extra/undo
+import widgets/toasts
 import ../rules/examples { Example }
 import ../rules/findings
 import ../rules/layout
@@ -28,6 +29,7 @@ pub live can_redo = @history.can_redo()
 
 // Changes in a row that name the same gesture are undone together.
 pub fn change(make_change: fn(edit Project), gesture: Text? = none) {
+  if had_to_catch_up() { return }
   var changed = copy @project
   make_change(edit changed)
   if changed == @project { return }
@@ -39,15 +41,26 @@ pub fn change(make_change: fn(edit Project), gesture: Text? = none) {
 pub fn end_gesture() { @open_gesture = none }
 
 pub fn take_back() {
+  if had_to_catch_up() { return }
   end_gesture()
   var earlier = copy @project
   if @history.undo(edit earlier) { @saved.set(earlier) }
 }
 
 pub fn redo() {
+  if had_to_catch_up() { return }
   end_gesture()
   var later = copy @project
   if @history.redo(edit later) { @saved.set(later) }
+}
+
+// A tab that the browser had frozen hasn't heard what the others saved, and would save over it.
+fn had_to_catch_up() -> Bool {
+  shown = copy @project
+  @saved.read_again()
+  if @project == shown { return false }
+  toasts.show("Another tab had changed this creature. This is the latest, so try again.")
+  true
 }
 
 fn forget_history() {
