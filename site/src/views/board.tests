@@ -63,3 +63,18 @@ test "a finger selects a box" {
   tab.tap(box("Snack"))
   expect tab.value("Name") == "Snack"
 }
+
+test "Show finds its box on a board that's zoomed in" {
+  tab = open_tab("/")
+  for _ in 0..2 { tab.click("Zoom in") }
+  wait(1s)
+  tab.click("Show Bedtime")
+  expect comes_into_view(tab, box("Bedtime"))
+}
+
+fn comes_into_view(tab: BrowserTab, target: Str) -> Bool {
+  wait(500ms)
+  (inner, outer) = (tab.bounding_box(target), tab.bounding_box(css("#canvas")))
+  outer.x < inner.x + inner.width / 2.0 < outer.x + outer.width
+    and outer.y < inner.y + inner.height / 2.0 < outer.y + outer.height
+}
