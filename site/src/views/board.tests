@@ -72,6 +72,23 @@ test "Show finds its box on a board that's zoomed in" {
   expect comes_into_view(tab, box("Bedtime"))
 }
 
+test "every box that Show or Tab goes to comes into view, at any zoom" {
+  set_time_limit(2m)
+  tab = open_tab("/")
+  for _ in 0..each(1, 2, 3) { tab.click("Zoom in") }
+  wait(1s)
+  for card in 1..=4 {
+    tab.click(css(".finding:nth-child({card}) button:first-child"))
+    expect comes_into_view(tab, css(".box[aria-pressed=true]"))
+  }
+
+  tab.focus(box("Village guard"))
+  for _ in 1..titles(tab).size {
+    tab.press("tab")
+    expect comes_into_view(tab, css(".box:focus"))
+  }
+}
+
 fn comes_into_view(tab: BrowserTab, target: Str) -> Bool {
   wait(500ms)
   (inner, outer) = (tab.bounding_box(target), tab.bounding_box(css("#canvas")))
