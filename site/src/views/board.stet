@@ -1,5 +1,6 @@
 // The drawing of the tree.
-import extra/zoomable { Zoomable }
+import page
+import extra/zoomable { Zoom, Zoomable }
 import ../rules/sockets
 import ../state/boxes
 import ../state/hand
@@ -8,8 +9,24 @@ import ../state/workshop
 import ./node_box { NodeBox }
 import ./symbols { SortDisc }
 
+var zoom = Zoom.new()
+
+// Pans a board that's zoomed in to the box with this selector, unless all of that is in view.
+pub fn pan_to(selector: Str) {
+  (some(box), some(frame), some(whole)) =
+    (page.rect(selector), page.rect(".zoomable-frame"), page.rect("#board")) else return
+  is_in_view = frame.x <= box.x <= frame.x + frame.width - box.width
+    and frame.y <= box.y <= frame.y + frame.height - box.height
+  if is_in_view { return }
+  @zoom = Zoom.new(
+    scale: @zoom.scale,
+    x: (box.x + box.width / 2.0 - whole.x) / whole.width,
+    y: (box.y + box.height / 2.0 - whole.y) / whole.height,
+  )
+}
+
 pub view Board() {
-  <Zoomable label="The behavior tree" fills>
+  <Zoomable label="The behavior tree" zoom={edit @zoom} fills>
     <svg id="board" viewBox="0 0 {workshop.placement.width()} {workshop.placement.height()}">
       <rect
         id="sheet"

@@ -6,6 +6,7 @@ import ../state/boxes
 import ../state/hand
 import ../state/playback
 import ../state/workshop
+import ./board
 import ./symbols
 
 pub view NodeBox(at: Size) {
@@ -33,6 +34,8 @@ pub view NodeBox(at: Size) {
       boxes.select(node.id)
     }
     on.click={boxes.select(node.id)}
+    // Only the keyboard's focus is visible, so the board never moves under a pointer.
+    on.focus={board.pan_to(".box:focus-visible")}
     on.keydown.enter={boxes.select(node.id)}
     on.keydown.space.prevent={boxes.select(node.id)}
     style.transform="translate({frame.x}px, {frame.y}px)"

@@ -5,6 +5,7 @@ import ../rules/words
 import ../state/boxes
 import ../state/playback
 import ../state/workshop
+import ./board
 import ./symbols
 
 pub view Problems() {
@@ -41,7 +42,9 @@ view Card(finding: Finding) {
 }
 
 fn show(finding: Finding) {
-  boxes.select(workshop.tree.nodes[finding.node].id)
+  id = workshop.tree.nodes[finding.node].id
+  boxes.select(id)
+  board.pan_to("#box-{id}")
   Window.scroll_into_view("canvas")
   sighting = finding.sighting else return
   playback.show_situation(sighting.situation)
