@@ -38,6 +38,10 @@ test "a step that ends with a test isn't repeated" {
   expect actions("> .? ..> ...Knock:1 ...a>=1 ..a<1 .Eat:3", "00000") == "KEEEK"
 }
 
+test "a sequence that goes back to a group that took no time takes the later steps afresh" {
+  expect actions("> .? ..a<1 ..Hide:1 .Walk:1 .Eat:3", "0010000") == "WEHWEEE"
+}
+
 test "an interrupted action is stopped before the next one starts" {
   log = play(tree_of("? .> ..a>=1 ..Fight:1 .Walk:3"), worlds_of("01")).log
   expect log.map(event => (event.tick, event.action, event.change))

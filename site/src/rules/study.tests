@@ -1,4 +1,5 @@
 import ./examples { Example }
+import ./guards { guard_of }
 
 fn unreachable_titles(study: Study) -> List<Text> {
   var titles = List<Text>()
@@ -26,4 +27,9 @@ test "the mended guard has none of them" {
 
 test "a blank creature does nothing" {
   expect of(Example.blank.project()).trials.map(it => it.turns.size) == [0]
+}
+
+test "a test's title asks what the test checks" {
+  expect of(guard_of("> .a>=3 .b<7 .c>=1 .d<1", [])).titles[1..]
+    == ["Danger ≥ 3?", "Hunger < 7?", "Trader here?", "Not Night?"]
 }
