@@ -11,6 +11,24 @@ been tried in Chromium.
     stet prove --thorough
     stet test --thorough --scripts  # needs Chromium
 
+## Open questions for the owner
+
+1. **Should an unreachable box's move be offered if it takes every turn from another box?** It is today.
+   With Hunger only ever 0 or 9, Supper moves above Snack, which is then crowded out. Where the analysis
+   misses that the loser is unreachable, no situation could run it again. Refusing all such moves would
+   stop that, and would also refuse Supper's, which is right.
+2. **Should a cycle of three count as dithering?** Draw, Fight, Patrol, over and over as the danger
+   flickers, gets "No problems found", and shows only under Interrupted. Counting switches between
+   branches would find it.
+3. **Should one stumble make a sequence's rhythm dithering?** If a test fails for one idle tick in the
+   middle of two quick steps, the whole stretch is reported. It could take two interruptions instead.
+4. **Should a branch that starts, but never gets to its end, be a problem?** If the wolf always comes
+   once the guard has reached the inn, his meal is only Untried. If it comes between two actions,
+   nothing is listed as interrupted either.
+5. **Is the browser's ordinary storage enough?** A browser that's killed can lose a minute of work, which
+   Stet's `:unsent` area would keep, but saves would have to be moved there. A save that can't be read
+   is kept as `project.unread` at the next edit, and the page has no way to get it back.
+
 ## Using it
 
 - **Press Play,** or drag along the ruler. The guard acts out each tick in the village.
@@ -99,8 +117,9 @@ for each box (decide.stet).
 
 - **A box that the analysis calls unreachable is skipped on every tick of every timeline.** The
   analysis is given only the tree.
-- Its reason is true. A rival that's named does come first in the priority, and can't fail in the case
-  that the reason gives. Tests that are said to contradict each other can't all pass.
+- Its reason is true. A rival that's named does come first, in the box's priority or in one around it,
+  and can't fail in the case that the reason gives. Tests that are said to contradict each other can't
+  all pass.
 - It always finds a box behind a higher priority that wouldn't fail even if every test did, and all
   that's inside an unreachable box. That it finds the kinds that depend on tests is only tested.
 
@@ -137,8 +156,10 @@ for each box (decide.stet).
 - The words on a card, the Idle and Untried cards, the two tables, and which box an explanation blames.
 - That a repair changes only what its button says, and that a card about dithering or an unreachable
   box offers one whenever it could.
-- That grouping a priority's neighbors leaves each crowded branch reported.
-- Editing, how the pointer paints, Undo, layout, saving and links.
+- That grouping a priority's neighbors leaves each crowded branch reported, and the same boxes
+  unreachable.
+- That a move stays inside its group, and that a test's title says what it checks.
+- Editing, how the pointer and the keys paint, Undo, layout, saving and links.
 - That the page shows what the rules worked out, including the hatching and the count of problems.
 - That nothing panics.
 
