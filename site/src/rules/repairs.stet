@@ -127,8 +127,16 @@ fn committing_helps(
   }
 
   replays = project.situations.map(it => run.play(after, it.worlds()))
+
+  // These are the runs and the spells that the page will find once the repair is taken.
   prove if outcome(project, :commit(sequence)) returns next {
     next.tree == after and next.trials.map(trial => trial.run) == replays
+  }
+
+  prove if outcome(project, :commit(sequence)) returns next {
+    every at, replay in replays {
+      next.trials[at].dithers == turns.dithers(after, turns.of(replay))
+    }
   }
 
   not replays.any(replay => still_dithers(after, replay, dither))
