@@ -127,16 +127,14 @@ fn committing_helps(
   }
 
   replays = project.situations.map(it => run.play(after, it.worlds()))
+  prove if outcome(project, :commit(sequence)) returns next { is_study_of(next, after, replays) }
+  calms_all(study, after, replays, dither)
+}
 
-  // These are the runs and the spells that the page will find once the repair is taken.
-  prove if outcome(project, :commit(sequence)) returns next {
-    next.tree == after and next.trials.map(trial => trial.run) == replays
-  }
-
-  prove if outcome(project, :commit(sequence)) returns next {
-    every at, replay in replays {
-      next.trials[at].dithers == turns.dithers(after, turns.of(replay))
-    }
+fn calms_all(study: Study, after: Tree, replays: [Run], dither: Dither) -> Bool {
+  proved require every replay in replays { run.has_a_true_log(replay) }
+  claim every next: Study {
+    if is_study_of(next, after, replays) { result == calms(study, next, dither) }
   }
 
   not replays.any(replay => still_dithers(after, replay, dither))
@@ -188,6 +186,12 @@ spec fn gets_its_turn(before: Study, after: Tree, runs: [Run], branch: Size, at:
 pub spec fn calms(before: Study, after: Study, dither: Dither) -> Bool {
   all_get_a_turn(before, after.tree, after.trials.map(trial => trial.run), dither.first)
     and every trial in after.trials { spares(trial.dithers, dither) }
+}
+
+spec fn is_study_of(study: Study, tree: Tree, runs: [Run]) -> Bool {
+  study.tree == tree and study.trials.map(trial => trial.run) == runs and every it in study.trials {
+    run.has_a_true_log(it.run) and it.dithers == turns.dithers(tree, turns.of(it.run))
+  }
 }
 
 spec fn spares(spells: [Dither], dither: Dither) -> Bool {
