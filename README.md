@@ -13,21 +13,11 @@ been tried in Chromium.
 
 ## Open questions for the owner
 
-1. **Should an unreachable box's move be offered if it takes every turn from another box?** It is today.
-   With Hunger only ever 0 or 9, Supper moves above Snack, which is then crowded out. Where the analysis
-   misses that the loser is unreachable, no situation could run it again. Refusing all such moves would
-   stop that, and would also refuse Supper's, which is right.
-2. **Should a cycle of three count as dithering?** Draw, Fight, Patrol, over and over as the danger
+1. **Should a cycle of three count as dithering?** Draw, Fight, Patrol, over and over as the danger
    flickers, gets "No problems found", and shows only under Interrupted. Counting switches between
    branches would find it.
-3. **Should one stumble make a sequence's rhythm dithering?** If a test fails for one idle tick in the
+2. **Should one stumble make a sequence's rhythm dithering?** If a test fails for one idle tick in the
    middle of two quick steps, the whole stretch is reported. It could take two interruptions instead.
-4. **Should a branch that starts, but never gets to its end, be a problem?** If the wolf always comes
-   once the guard has reached the inn, his meal is only Untried. If it comes between two actions,
-   nothing is listed as interrupted either.
-5. **Is the browser's ordinary storage enough?** A browser that's killed can lose a minute of work, which
-   Stet's `:unsent` area would keep, but saves would have to be moved there. A save that can't be read
-   is kept as `project.unread` at the next edit, and the page has no way to get it back.
 
 ## Using it
 
@@ -73,18 +63,27 @@ The brief leaves these open, so they're this page's choices.
   - Its card counts all those ticks and names each higher priority that won on one, in the tree's
     order. Show goes to the first.
   - Its repair moves it above the highest rival in its own priority. There's none if no rival is there.
+- The last steps of a branch that starts, but never gets that far, are only *untried*, which isn't a
+  problem. If the wolf always comes once the guard has reached the inn, his meal is untried.
 - A repair is only offered if it helps. No move takes a branch out of its group, or leaves another box
   newly called unreachable.
   - A crowded branch's move is tried on every situation. The branch has to run, and so does every box
     that ran before. So two branches that are only ever ready together get no move.
   - An unreachable box's move has to leave it no longer called unreachable. The tree alone decides
-    that, since the situations may never call for the box. It or its rival may then be crowded out.
+    that, since the situations may never call for the box. So it's offered even if another box then
+    loses every turn: with Hunger only ever 0 or 9, Supper moves above Snack, and crowds it out.
   - Committing has to end all dithering between the two actions, in every situation, and every box that
     ran before still has to run.
   - A repair may still bring a different problem, such as new dithering, which gets its own card.
-- A project has up to 80 boxes, 8 facts and 6 situations of 40 ticks. The browser keeps one project,
-  which its tabs share, and a change in one tab clears Undo in the others. A tab that has slept through
-  a change refuses its next edit, and catches up.
+
+## Limits
+
+- A project has up to 80 boxes, 8 facts and 6 situations of 40 ticks.
+- A sequence of dozens of steps is drawn small, even at full zoom.
+- The browser keeps one project, which its tabs share, and a change in one tab clears Undo in the
+  others. A tab that has slept through a change refuses its next edit, and catches up.
+- That project is in the browser's ordinary storage, so a browser that's killed can lose a minute of
+  work. A save that can't be read is kept as `project.unread` at the next edit, and isn't recovered.
 
 ## What's proved
 
