@@ -129,6 +129,35 @@ test "committing isn't offered if a short action would go on dithering" {
     == ["Dithering: Fight ⇄ Patrol. They swap 4 times on ticks 3–8 of “Day”."]
 }
 
+// The danger is 6 for `length` ticks from each of these.
+fn flickers(starts: [Size], length: Size) -> List<Span> {
+  starts.map(first => danger(6, first, first + length - 1))
+}
+
+test "a branch of two steps dithers, and its card names the branches" {
+  sketch = "? .>Defend ..a>=6 ..Draw:1 ..Fight:5 .Patrol:6"
+  var guard = guard_of(sketch, flickers([3, 7, 11, 15], 2))
+  expect report(guard) == [
+    "Dithering: >Defend ⇄ Patrol. They swap 8 times on ticks 3–17 of “Day”. [Make “>Defend” commit]",
+  ]
+  guard.outline = Repair.commit(1).applied_to(guard.outline)
+  expect report(guard) == []
+  expect report(guard_of(sketch, flickers([5, 13], 4))) == []
+}
+
+test "the lower branch may be the one with two steps" {
+  flickering = flickers(List.filled_by(10, at => 3 + 4 * at), 2)
+  expect report(guard_of("? {defend} .>Rounds ..Sheathe:1 ..Patrol:6", flickering)) == [
+    "Dithering: >Defend ⇄ >Rounds. They swap 19 times on ticks 3–39 of “Day”. [Make “>Defend” commit]",
+  ]
+}
+
+test "a cycle of three branches isn't dithering" {
+  pangs = [2, 5, 8, 11].map(tick => hunger(5, tick, tick))
+  sketch = "? {defend} .>Snack ..b>=4 ..Eat:2 .Patrol:6"
+  expect report(guard_of(sketch, pangs + flickers([3, 6, 9, 12], 1))) == []
+}
+
 test "tests that contradict each other are blamed, and no move is offered" {
   expect report(project_of("? .>Odd ..a>=5 ..a<5 ..Eat:1 .Walk:1"))
     == ["Unreachable: Eat. The tests that open “>Odd” can't all pass at once."]

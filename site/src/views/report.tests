@@ -14,7 +14,7 @@ test "the guard's four problems are explained, and marked on the tree" {
     "Crowded out: Welcome",
   ]
   expect tab.texts(css(".finding p")) == [
-    "They swap 7 times on ticks 10–16 of “Wolf at the fence”.",
+    "They swap 8 times on ticks 9–16 of “Wolf at the fence”.",
     "Whenever the tests that open “Supper” would pass, “Snack” comes first and can't fail.",
     "“Rounds” comes first and can't fail, so nothing below it is ever tried.",
     "It's ready on 6 ticks, and always loses to “Snack”. Another situation might let it run.",

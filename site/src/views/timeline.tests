@@ -43,8 +43,8 @@ test "the lanes show the chosen situation's facts and turns" {
   tab = open_tab("/")
   expect levels(tab, 1, 10) == "0 0 0 1 2 3 4 5 6 5"
 
-  // The switches between fighting and patrolling are on ticks 10 to 16, with six turns among them.
-  expect tab.count(css(".turn.dithering")) == 6 and tab.count(css(".turn.interrupted")) == 9
+  // The switches between Defend and Rounds are on ticks 9 to 16, with seven turns among them.
+  expect tab.count(css(".turn.dithering")) == 7 and tab.count(css(".turn.interrupted")) == 9
   tab.click("Fight the wolf, tick 11, interrupted")
   expect clock(tab) == "Tick 11 of 40"
   tab.click("Market day")
