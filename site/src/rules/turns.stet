@@ -55,6 +55,9 @@ pub fn dithers(tree: Tree, turns: [Turn]) -> List<Dither> {
   proved require are_in_order(turns)
   claim are_the_spells(tree, turns, result)
 
+  // A creature that flips quickly between two branches is reported, however many steps they have.
+  claim misses_no_flips(tree, turns, result)
+
   // No third action takes a turn during a spell.
   claim every dither in result { has_only_its_pair(turns, dither) }
 
@@ -266,4 +269,37 @@ spec fn has_only_its_pair(turns: [Turn], dither: Dither) -> Bool {
       turn.action == dither.first or turn.action == dither.second
     }
   }
+}
+
+// Whenever a creature goes from one branch to another, back, and there again, a spell covers that.
+spec fn misses_no_flips(tree: Tree, turns: [Turn], dithers: [Dither]) -> Bool {
+  every one: Size, other: Size, there: Size, back: Size, again: Size {
+    if flips(tree, turns, one, other, there, back, again) {
+      any dither in dithers {
+        dither.pair() == (min(one, other), max(one, other))
+          and dither.start <= turns[there].start
+          and turns[again].start <= dither.last
+      }
+    }
+  }
+}
+
+// `there`, `back` and `again` are the turns with which the creature changes branch.
+spec fn flips(
+  tree: Tree,
+  turns: [Turn],
+  one: Size,
+  other: Size,
+  there: Size,
+  back: Size,
+  again: Size,
+) -> Bool {
+  (tree.is_above(one, other) or tree.is_above(other, one))
+    and 0 < there < back < again < turns.size
+    and turns[there].start - turns[there - 1].end < 3
+    and turns[back].start - turns[there].start <= 3
+    and turns[again].start - turns[back].start <= 3
+    and every at in there - 1..=again {
+      tree.encloses(if at < there or back <= at < again { one } else { other }, turns[at].action)
+    }
 }

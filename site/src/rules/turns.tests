@@ -1,4 +1,4 @@
-import random
+import random { Rng }
 import ./sketches {
   Few, Seed, drawn_outline, drawn_worlds, grown_outline, grown_worlds, tree_of, worlds_of,
 }
@@ -150,4 +150,22 @@ test "nothing that happens after a spell's last switch is what makes it ditherin
       expect dithers(tree, of(run.play(tree, worlds[..spell.last + 1]))).last() == spell
     }
   }
+}
+
+// The steps of a branch, any of which may be in a group of its own.
+fn drawn_steps(edit dice: Rng) -> Text {
+  var steps = ""
+  for _ in 0..dice.between(1, 4) {
+    steps.add("{[" ..", " ..> ...", " ..? ..."][dice.below(3)]}Act:{dice.between(1, 3)}")
+  }
+
+  steps
+}
+
+test "two branches dither just the same, however many steps they have" (seed: u32) {
+  var dice = random.new(seed)
+  tracks = List.filled_by(40, _ => "{dice.below(2)}").join("")
+  sketch = "? .> ..a>=1{drawn_steps(edit dice)} .>{drawn_steps(edit dice)}"
+  expect dithers_in(sketch, tracks).map(it => (it.start, it.last, it.switches))
+    == dithers_in(guard, tracks).map(it => (it.start, it.last, it.switches))
 }
