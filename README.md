@@ -13,10 +13,7 @@ been tried in Chromium.
 
 ## Open questions for the owner
 
-1. **Should a cycle of three count as dithering?** Draw, Fight, Patrol, over and over as the danger
-   flickers, gets "No problems found", and shows only under Interrupted. Counting switches between
-   branches would find it.
-2. **Should one stumble make a sequence's rhythm dithering?** If a test fails for one idle tick in the
+1. **Should one stumble make a sequence's rhythm dithering?** If a test fails for one idle tick in the
    middle of two quick steps, the whole stretch is reported. It could take two interruptions instead.
 
 ## Using it
@@ -43,12 +40,17 @@ The brief leaves these open, so they're this page's choices.
   - A group took time if any action in it ran, even if it then ended with a test.
   - A group that passed in no time is asked again, as a test is. If it now runs an action, the sequence
     has gone back to it, and takes the later steps afresh.
-- *Dithering* is three or more switches in a row between the same two actions, at most three ticks
-  apart. Two steps of a sequence that always finish don't count, and nor does a cycle of three.
+- *Dithering* is three or more switches in a row between the same two branches of a priority, at most
+  three ticks apart, whichever of their actions run.
+  - Passing from one action to another inside either branch neither counts nor ends the spell. An
+    action outside both ends it, so a cycle of three branches isn't dithering.
+  - Two actions that are steps of a sequence can dither too, unless they always finish.
   - The steps only have to finish up to the last switch. An interruption after that ends their rhythm.
   - An action that ends and starts again, with no other action in between, hasn't switched. That
     neither counts nor ends a spell, and the three ticks run from one switch to the next. Nor is it a
     switch when an action starts after three or more idle ticks.
+  - Each pair has one card, about its first spell. It names the actions if just two start from the
+    first switch to the last, and otherwise the branches. Show selects the first that it names.
   - The timeline's hatching, and the check that committing stops a spell, follow the same rule.
 - A box is *unreachable* if a higher priority can't fail, if two higher ones can't both fail, if the
   tests that open its sequence contradict each other or ensure that a higher priority won't fail, or
@@ -72,8 +74,8 @@ The brief leaves these open, so they're this page's choices.
   - An unreachable box's move has to leave it no longer called unreachable. The tree alone decides
     that, since the situations may never call for the box. So it's offered even if another box then
     loses every turn: with Hunger only ever 0 or 9, Supper moves above Snack, and crowds it out.
-  - Committing has to end all dithering between the two actions, in every situation, and every box that
-    ran before still has to run.
+  - Committing is tried on the sequences around the actions that start in the card's spell. It has to
+    end all dithering between the pair, in every situation, and every box that ran before still has to.
   - A repair may still bring a different problem, such as new dithering, which gets its own card.
 
 ## Limits
@@ -133,14 +135,17 @@ for each box (decide.stet).
 
 **Dithering** (turns.stet)
 
-- The spells that are found are exactly those that the rule above describes, each with its two actions,
-  its first and last ticks and its number of switches. No third action starts during one.
+- The spells that are found are exactly those that the rule above describes, each with its pair, its
+  first and last ticks, its number of switches and the actions that start in it. No action outside
+  the pair starts during one.
+- **A creature that flips quickly between two branches is reported,** however many steps they have.
 
 **The report** (findings.stet)
 
 - Each crowded branch and each dithering pair has a card. So does each unreachable box, which may share
   it with its siblings or its group. There are no other problems.
-- Show is given a crowded branch's first ready tick, and for dithering, the start of a spell.
+- Show is given a crowded branch's first ready tick. For dithering, it's given the start of a spell, and
+  the higher of its two actions, or of its two branches if it has more.
 
 ## What's checked as it runs
 
@@ -164,7 +169,7 @@ for each box (decide.stet).
 
 A claim can be wrong too, so generated trees are also compared with separate models: every box's light
 with a recursive interpreter, crowding with runs in which the higher priorities are made to fail, and
-dithering with the switches that are read from each tick. Their repairs are taken, to see that they help.
+dithering with each pair's switches, as read from their lights. Their repairs are taken, to see that they help.
 
 ## The code
 

@@ -50,7 +50,7 @@ pub fn of(project: Project, study: Study) -> List<Finding> {
     + untried(study)
 }
 
-// One finding for each pair of actions, about its first spell.
+// One finding for each pair of rivals, about its first spell.
 fn dithering(project: Project, study: Study) -> List<Finding> {
   claim every card in result { is_backed(project, study, card) }
   claim has_every_spell(study, result)
@@ -80,7 +80,7 @@ fn dithering_pair(project: Project, study: Study, all: [(Size, Dither)]) -> Find
   claim is_backed(project, study, result) and shows_pair(study, result, all[0].1.pair())
 
   (situation, dither) = all[0]
-  (higher, lower) = dither.pair()
+  (higher, lower) = named_in(dither)
   when =
     "{words.ticks(dither.start, dither.last)} of {quoted(project.situations[situation].title())}"
   again = if all.size > 1 {
@@ -97,6 +97,11 @@ fn dithering_pair(project: Project, study: Study, all: [(Size, Dither)]) -> Find
     sighting: Sighting { situation, tick: dither.start },
     repair: repairs.steady(project, study, situation, dither),
   }
+}
+
+// A spell goes by its actions if it has just two, and otherwise by its branches.
+fn named_in(dither: Dither) -> (Size, Size) {
+  if dither.actions is [higher, lower] { (higher, lower) } else { dither.pair() }
 }
 
 // One finding for the children of a group that are unreachable for the same reason.
@@ -230,7 +235,7 @@ spec fn is_first_sibling(study: Study, found: Crowded, place: Size) -> Bool {
 
 spec fn shows_spell(card: Finding, situation: Size, dither: Dither) -> Bool {
   card.topic == :dithering
-    and card.node == dither.pair().0
+    and card.node == (if dither.actions.size == 2 { dither.actions[0] } else { dither.pair().0 })
     and card.sighting == Sighting { situation, tick: dither.start }
 }
 

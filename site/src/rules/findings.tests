@@ -152,6 +152,17 @@ test "the lower branch may be the one with two steps" {
   ]
 }
 
+// The fight only starts in the longer alarms, so one spell has two actions and the other has three.
+test "two branches have one card, which goes by their first spell" {
+  sketch = "? .>Defend ..a>=6 ..Draw:1 ..Fight:5 .Patrol:6"
+  expect report(guard_of(sketch, flickers([3, 5], 1) + flickers([23, 27], 2))) == [
+    "Dithering: Draw ⇄ Patrol. They swap 4 times on ticks 3–6 of “Day”. It happens 1 more time. [Make “>Defend” commit]",
+  ]
+  expect report(guard_of(sketch, flickers([3, 7], 2) + flickers([23, 25], 1))) == [
+    "Dithering: >Defend ⇄ Patrol. They swap 4 times on ticks 3–9 of “Day”. It happens 1 more time. [Make “>Defend” commit]",
+  ]
+}
+
 test "a cycle of three branches isn't dithering" {
   pangs = [2, 5, 8, 11].map(tick => hunger(5, tick, tick))
   sketch = "? {defend} .>Snack ..b>=4 ..Eat:2 .Patrol:6"

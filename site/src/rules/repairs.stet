@@ -88,7 +88,7 @@ fn same_box(from: Tree, at: Size, to: Tree) -> Size {
   to.find(from.nodes[at].id) else panic("a repair keeps every box")
 }
 
-// Looks for a sequence that stops these two actions from dithering if it commits.
+// Looks for a sequence that stops a spell's two rivals from dithering if it commits.
 pub fn steady(project: Project, study: Study, situation: Size, dither: Dither) -> Repair? {
   claim if result is some(repair) {
     repair is :commit(at)
@@ -103,7 +103,7 @@ pub fn steady(project: Project, study: Study, situation: Size, dither: Dither) -
   }
 
   for at, node in study.tree.nodes {
-    is_involved = study.tree.is_within(dither.first, at) or study.tree.is_within(dither.second, at)
+    is_involved = dither.actions.any(action => study.tree.is_within(action, at))
     if node.kind != :sequence(false) or not is_involved { continue }
     if committing_helps(project, study, situation, dither, at) { return :commit(at) }
   }
@@ -181,7 +181,7 @@ spec fn gets_its_turn(before: Study, after: Tree, runs: [Run], branch: Size, at:
   }
 }
 
-// The two actions have no spell left in any situation, and every box that ran before still does.
+// The two rivals have no spell left in any situation, and every box that ran before still does.
 // Committing moves no box.
 pub spec fn calms(before: Study, after: Study, dither: Dither) -> Bool {
   all_get_a_turn(before, after.tree, after.trials.map(trial => trial.run), dither.first)
@@ -204,7 +204,7 @@ spec fn spares(spells: [Dither], dither: Dither) -> Bool {
 spec fn might_steady(tree: Tree, dither: Dither, at: Size) -> Bool {
   at < tree.count()
     and tree.kind(at) == :sequence(false)
-    and (tree.encloses(at, dither.first) or tree.encloses(at, dither.second))
+    and any action in dither.actions { tree.encloses(at, action) }
 }
 
 spec fn hides_no_more(before: Study, after: Tree, reasons: [Reason?]) -> Bool {

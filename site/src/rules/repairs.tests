@@ -1,6 +1,6 @@
 import random
 import ./findings { Topic }
-import ./guards { danger, day_of, drawn_guard, guard_of, hunger, night, trader }
+import ./guards { Span, danger, day_of, drawn_guard, guard_of, hunger, night, trader }
 import ./sketches { drawn_outline }
 
 fn offers(project: Project) -> List<(Topic, Text, Repair?)> {
@@ -58,6 +58,20 @@ test "committing isn't offered if the pair would still dither in another situati
 
   guard.situations.insert(each(0, 1), day_of([danger(6, 2, 4), danger(6, 6, 8)]))
   expect offers(guard) == [(:dithering, "Fight ⇄ Patrol", none)]
+}
+
+test "committing is tried on a sequence that's deep inside a branch" {
+  sketch = "? .?Alarm ..>Defend ...a>=6 ...Draw:1 ...Fight:5 .Patrol:6"
+  expect offers(guard_of(sketch, [danger(6, 3, 4), danger(6, 7, 8)]))
+    == [(:dithering, "?Alarm ⇄ Patrol", :commit(2))]
+}
+
+test "committing isn't offered if the branches would still dither, by other actions" {
+  sketch = "? .?Alarm ..>Defend ...a>=6 ...Fight:5 ..>Hail ...c>=1 ...Shout:1 .Patrol:6"
+  wolf: List<Span> = [danger(6, 3, 4), danger(6, 7, 8)]
+  expect offers(guard_of(sketch, wolf)) == [(:dithering, "Fight ⇄ Patrol", :commit(2))]
+  expect offers(guard_of(sketch, wolf + [trader(23, 23), trader(25, 25)]))
+    == [(:dithering, "Fight ⇄ Patrol", none)]
 }
 
 fn unreachable_ids(analysis: Study) -> List<NodeId> {

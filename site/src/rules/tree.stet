@@ -134,6 +134,14 @@ pub fn Tree.common_ancestor(self, first: Size, second: Size) -> Size {
   @common_ancestor(@parent(first) else panic("the root holds every node"), second)
 }
 
+// The child of `group` that `at` is in.
+pub fn Tree.child_around(self, group: Size, at: Size) -> Size {
+  claim result < @count() and @parent(result) == group and @encloses(result, at)
+
+  parent = @parent(at) else panic("the node is inside the group")
+  if parent == group { at } else { @child_around(group, parent) }
+}
+
 // Whether the wires lead up from `at` to `top`.
 pub spec fn Tree.encloses(self, top: Size, at: Size) -> Bool {
   claim not result or top == at or (top < at < @count() and @kind(top).is_group())

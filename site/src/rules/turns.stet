@@ -4,7 +4,7 @@ import ./tree { Tree }
 
 part proofs/turns
 
-// Dithering is at least this many switches in a row between the same two actions, each within
+// Dithering is at least this many switches in a row between the same two rivals, each within
 // `quick_ticks` of the one before.
 pub const least_switches = 3
 pub const quick_ticks = 3
@@ -15,10 +15,22 @@ pub type Ending = finished | interrupted | ongoing
 // The action ran on the ticks from `start` up to, but not including, `end`.
 pub data Turn { action: Size, start: Size, end: Size, ending: Ending }
 
-// `start` and `last` are the ticks of the first switch and the last.
-pub data Dither { first: Size, second: Size, start: Size, last: Size, switches: Int }
+// The turn at this position takes over from one rival, for another. Rivals are two branches of a
+// priority, or else two actions that are steps of a sequence.
+data Switch { turn: Size, from: Size, to: Size }
 
-// The two actions, in the tree's order.
+// A spell between two rivals. `start` and `last` are the ticks of the first switch and the last,
+// and `actions` are those that start on them or in between, in the tree's order.
+pub data Dither {
+  first: Size,
+  second: Size,
+  start: Size,
+  last: Size,
+  switches: Int,
+  actions: List<Size>,
+}
+
+// The two rivals, in the tree's order.
 pub fn Dither.pair(self) -> (Size, Size) {
   claim result.0 <= result.1 and (result == (@first, @second) or result == (@second, @first))
 
@@ -53,74 +65,84 @@ pub fn of(run: Run) -> List<Turn> {
 
 pub fn dithers(tree: Tree, turns: [Turn]) -> List<Dither> {
   proved require are_in_order(turns)
+  require turns.all(turn => turn.action < tree.count() and tree.kind(turn.action).takes_time())
   claim are_the_spells(tree, turns, result)
 
   // A creature that flips quickly between two branches is reported, however many steps they have.
   claim misses_no_flips(tree, turns, result)
 
-  // No third action takes a turn during a spell.
-  claim every dither in result { has_only_its_pair(turns, dither) }
+  // No action outside both rivals takes a turn during a spell.
+  claim every dither in result { has_only_its_pair(tree, turns, dither) }
 
-  switches = switches_in(turns)
-  var found = List<Dither>(), from = 0
-  while from < switches.size {
-    invariant 0 <= from <= switches.size and not swaps_back(turns, switches, from)
-    invariant are_the_spells_before(tree, turns, switches, found, from)
+  var found = List<Dither>(), at = 1
+  while at < turns.size {
+    first = switch_at(tree, turns, at) else {
+      at += 1
+      continue
+    }
 
-    count = back_and_forth_count(turns, switches[from..])
-    proof quick_switches_make_a_chain(turns, switches, from, count)
-    proof a_chain_has_two_actions(turns, switches, from, from + count)
+    chain = back_and_forth(tree, turns, first)
+    last = chain[chain.size - 1]
 
-    // From the turn that the first switch leaves, to the one that the last switch starts.
-    spell = turns[switches[from] - 1..switches[from + count - 1] + 1]
-    from += count
-    if count < least_switches or is_routine(tree, spell) { continue }
+    // Quick switches are too close together for another spell to fit between them.
+    at = last.turn + 1
+    if chain.size < least_switches or is_routine(tree, turns, first, last) { continue }
     found.push(Dither {
-      first: spell[0].action,
-      second: spell[1].action,
-      start: spell[1].start,
-      last: spell[spell.size - 1].start,
-      switches: count,
+      first: first.from,
+      second: first.to,
+      start: turns[first.turn].start,
+      last: turns[last.turn].start,
+      switches: chain.size,
+      actions: actions_in(tree, turns[first.turn..last.turn + 1]),
     })
   }
 
   found
 }
 
-// The positions of the turns that take over from another action. An action that starts again hasn't
-// switched, and nor has one that follows a long idle stretch.
-fn switches_in(turns: [Turn]) -> List<Size> {
-  claim are_the_switches(turns, result)
-
-  var switches = List<Size>()
-  for at in 1..turns.size {
-    idle_ticks = turns[at].start - turns[at - 1].end
-    if turns[at].action != turns[at - 1].action and idle_ticks < quick_ticks { switches.push(at) }
-  }
-
-  switches
+// An action that starts again hasn't switched, and nor has one that follows a long idle stretch.
+fn switch_at(tree: Tree, turns: [Turn], at: Size) -> Switch? {
+  (from, to) = (turns[at - 1].action, turns[at].action)
+  if from == to or turns[at].start - turns[at - 1].end >= quick_ticks { return none }
+  group = tree.common_ancestor(from, to)
+  if tree.kind(group) is :sequence(_) { return Switch { turn: at, from, to } }
+  Switch { turn: at, from: tree.child_around(group, from), to: tree.child_around(group, to) }
 }
 
-// How many switches at the front of the list go quickly back and forth between two actions.
-fn back_and_forth_count(turns: [Turn], switches: [Size]) -> Size {
-  proved require switches.size > 0 and every at in switches { 0 < at < turns.size }
-  claim is_quick_count(turns, switches, result)
+// This switch, and those that go quickly back and forth after it.
+fn back_and_forth(tree: Tree, turns: [Turn], first: Switch) -> List<Switch> {
+  var chain: List<Switch> = [first]
+  while switch_back(tree, turns, chain[chain.size - 1]) is some(next) { chain.push(next) }
 
-  for at in 1..switches.size {
-    (before, next) = (switches[at - 1], switches[at])
-    is_quick = turns[next].start - turns[before].start <= quick_ticks
-    goes_back = turns[next].action == turns[before - 1].action
-    if not is_quick or not goes_back { return at }
+  chain
+}
+
+// The switch that quickly undoes this one. A turn that stays inside the rival is passed over.
+fn switch_back(tree: Tree, turns: [Turn], before: Switch) -> Switch? {
+  for at in before.turn + 1..turns.size {
+    if turns[at].start - turns[before.turn].start > quick_ticks { return none }
+    if tree.is_within(turns[at].action, before.to) { continue }
+    if not tree.is_within(turns[at].action, before.from) { return none }
+    return Switch { turn: at, from: before.to, to: before.from }
   }
 
-  switches.size
+  none
 }
 
 // Two steps of a sequence are meant to alternate, so long as each gets to finish. The last turn
 // ends after the spell does, so it may end in any way.
-fn is_routine(tree: Tree, spell: [Turn]) -> Bool {
-  tree.kind(tree.common_ancestor(spell[0].action, spell[1].action)) is :sequence(_)
-    and spell[..spell.size - 1].all(turn => turn.ending != :interrupted)
+fn is_routine(tree: Tree, turns: [Turn], first: Switch, last: Switch) -> Bool {
+  tree.kind(tree.common_ancestor(first.from, first.to)) is :sequence(_)
+    and turns[first.turn - 1..last.turn].all(turn => turn.ending != :interrupted)
+}
+
+fn actions_in(tree: Tree, turns: [Turn]) -> List<Size> {
+  var actions = List<Size>()
+  for at in 0..tree.count() {
+    if turns.any(turn => turn.action == at) { actions.push(at) }
+  }
+
+  actions
 }
 
 // Every tick that has an action is in just one turn, and the turns are in order.
@@ -163,110 +185,115 @@ spec fn is_covered(turns: [Turn], now: Size) -> Bool {
 // There's one Dither, in order, for each chain of three or more quick switches that isn't a
 // sequence's own rhythm. The threes here are README.md's, and not the constants that the code uses.
 pub spec fn are_the_spells(tree: Tree, turns: [Turn], dithers: [Dither]) -> Bool {
-  any switches: List<Size> {
-    are_the_switches(turns, switches)
-      and are_the_spells_before(tree, turns, switches, dithers, switches.size)
-  }
-}
-
-spec fn are_the_spells_before(
-  tree: Tree,
-  turns: [Turn],
-  switches: [Size],
-  dithers: [Dither],
-  end: Int,
-) -> Bool {
-  require are_the_switches(turns, switches) and end <= switches.size
-
-  are_true = every dither in dithers {
-    any from in 0..end {
-      any to in from + 1..=end {
-        is_spell(tree, turns, switches, from, to) and describes(dither, turns, switches, from, to)
-      }
-    }
-  }
-
-  none_is_missed = every from in 0..end {
-    every to in from + 1..=switches.size {
-      if is_spell(tree, turns, switches, from, to) {
-        any dither in dithers { describes(dither, turns, switches, from, to) }
-      }
-    }
-  }
-
-  are_true
-    and none_is_missed
+  (every dither in dithers { is_true(tree, turns, dither) })
+    and has_the_spells_before(tree, turns, dithers, turns.size)
     and every at in 1..dithers.size { dithers[at - 1].last < dithers[at].start }
 }
 
-spec fn are_the_switches(turns: [Turn], switches: [Size]) -> Bool {
-  (every at in switches { is_switch(turns, at) })
-    and (every at in 0..turns.size { not is_switch(turns, at) or switches.has(at) })
-    and every later in 0..switches.size {
-      every earlier in 0..later { switches[earlier] < switches[later] }
+spec fn is_true(tree: Tree, turns: [Turn], dither: Dither) -> Bool {
+  any chain: List<Switch> {
+    is_spell(tree, turns, chain) and describes(dither, turns, chain)
+  }
+}
+
+spec fn has_the_spells_before(tree: Tree, turns: [Turn], dithers: [Dither], end: Int) -> Bool {
+  every chain: List<Switch> {
+    if is_spell(tree, turns, chain) and chain[0].turn < end {
+      any dither in dithers { describes(dither, turns, chain) }
+    }
+  }
+}
+
+spec fn is_spell(tree: Tree, turns: [Turn], chain: [Switch]) -> Bool {
+  chain.size >= 3
+    and is_chain(tree, turns, chain)
+    and opens_a_chain(tree, turns, chain[0])
+    and ends_a_chain(tree, turns, chain[chain.size - 1])
+    and not is_rhythm(tree, turns, chain[0], chain[chain.size - 1])
+}
+
+spec fn is_chain(tree: Tree, turns: [Turn], chain: [Switch]) -> Bool {
+  chain.size > 0
+    and (every switch in chain { is_switch(tree, turns, switch) })
+    and every at in 1..chain.size { swaps_back(tree, turns, chain[at - 1], chain[at]) }
+}
+
+spec fn opens_a_chain(tree: Tree, turns: [Turn], first: Switch) -> Bool {
+  every before: Switch { not swaps_back(tree, turns, before, first) }
+}
+
+spec fn ends_a_chain(tree: Tree, turns: [Turn], last: Switch) -> Bool {
+  every next: Switch { not swaps_back(tree, turns, last, next) }
+}
+
+// Whether a switch undoes an earlier one within three ticks, with no action from elsewhere between.
+spec fn swaps_back(tree: Tree, turns: [Turn], before: Switch, next: Switch) -> Bool {
+  is_switch(tree, turns, before)
+    and is_switch(tree, turns, next)
+    and next.from == before.to
+    and next.to == before.from
+    and before.turn < next.turn
+    and turns[next.turn].start - turns[before.turn].start <= 3
+    and every at in before.turn..next.turn { tree.encloses(before.to, turns[at].action) }
+}
+
+spec fn is_switch(tree: Tree, turns: [Turn], switch: Switch) -> Bool {
+  0 < switch.turn < turns.size
+    and are_rivals(tree, switch.from, switch.to)
+    and tree.encloses(switch.from, turns[switch.turn - 1].action)
+    and tree.encloses(switch.to, turns[switch.turn].action)
+    and turns[switch.turn].start - turns[switch.turn - 1].end < 3
+}
+
+spec fn are_rivals(tree: Tree, one: Size, other: Size) -> Bool {
+  tree.is_above(one, other) or tree.is_above(other, one) or are_steps(tree, one, other)
+}
+
+spec fn are_steps(tree: Tree, one: Size, other: Size) -> Bool {
+  one != other
+    and is_action(tree, one)
+    and is_action(tree, other)
+    and any group in 0..tree.count() {
+      tree.is_innermost_around(group, one, other) and tree.kind(group) is :sequence(_)
     }
 }
 
-spec fn is_switch(turns: [Turn], at: Size) -> Bool {
-  0 < at < turns.size
-    and turns[at].action != turns[at - 1].action
-    and turns[at].start - turns[at - 1].end < 3
+spec fn is_action(tree: Tree, at: Size) -> Bool { at < tree.count() and tree.kind(at).takes_time() }
+
+spec fn is_rhythm(tree: Tree, turns: [Turn], first: Switch, last: Switch) -> Bool {
+  require 0 < first.turn and last.turn < turns.size
+
+  are_steps(tree, first.from, first.to)
+    and every at in first.turn - 1..last.turn { turns[at].ending != :interrupted }
 }
 
-// `from` and `to` are positions among the switches, and `to` isn't included.
-spec fn is_spell(tree: Tree, turns: [Turn], switches: [Size], from: Int, to: Int) -> Bool {
-  require are_the_switches(turns, switches)
+spec fn describes(dither: Dither, turns: [Turn], chain: [Switch]) -> Bool {
+  require chain.size > 0 and every switch in chain { switch.turn < turns.size }
 
-  to - from >= 3
-    and is_chain(turns, switches, from, to)
-    and not swaps_back(turns, switches, from)
-    and not swaps_back(turns, switches, to)
-    and not is_rhythm(tree, turns, switches[from], switches[to - 1])
+  (first, last) = (chain[0], chain[chain.size - 1])
+  dither.first == first.from
+    and dither.second == first.to
+    and dither.start == turns[first.turn].start
+    and dither.last == turns[last.turn].start
+    and dither.switches == chain.size
+    and are_the_actions(turns, first.turn, last.turn, dither.actions)
 }
 
-spec fn is_chain(turns: [Turn], switches: [Size], from: Int, to: Int) -> Bool {
-  require are_the_switches(turns, switches)
+// Just the actions that take the turns from `first` to `last`, once each and in the tree's order.
+spec fn are_the_actions(turns: [Turn], first: Size, last: Size, actions: [Size]) -> Bool {
+  require last < turns.size
 
-  0 <= from < to <= switches.size and every at in from + 1..to { swaps_back(turns, switches, at) }
+  (every at in first..=last { actions.has(turns[at].action) })
+    and (every action in actions {
+      any at in first..=last { turns[at].action == action }
+    })
+    and every at in 1..actions.size { actions[at - 1] < actions[at] }
 }
 
-// Whether a switch undoes the one before it, within three ticks.
-spec fn swaps_back(turns: [Turn], switches: [Size], at: Int) -> Bool {
-  require are_the_switches(turns, switches)
-
-  if not 0 < at < switches.size { return false }
-  (before, next) = (switches[at - 1], switches[at])
-  turns[next].start - turns[before].start <= 3
-    and turns[next].action == turns[before - 1].action
-    and turns[next - 1].action == turns[before].action
-}
-
-// `first` and `last` are the turns that a chain's first and last switches start.
-spec fn is_rhythm(tree: Tree, turns: [Turn], first: Size, last: Size) -> Bool {
-  require 0 < first < turns.size and last < turns.size
-
-  are_steps = any group in 0..tree.count() {
-    tree.is_innermost_around(group, turns[first - 1].action, turns[first].action)
-      and tree.kind(group) is :sequence(_)
-  }
-
-  are_steps and every at in first - 1..last { turns[at].ending != :interrupted }
-}
-
-spec fn describes(dither: Dither, turns: [Turn], switches: [Size], from: Int, to: Int) -> Bool {
-  require are_the_switches(turns, switches) and 0 <= from < to <= switches.size
-
-  dither.first == turns[switches[from] - 1].action
-    and dither.second == turns[switches[from]].action
-    and dither.start == turns[switches[from]].start
-    and dither.last == turns[switches[to - 1]].start
-    and dither.switches == to - from
-}
-
-spec fn has_only_its_pair(turns: [Turn], dither: Dither) -> Bool {
+spec fn has_only_its_pair(tree: Tree, turns: [Turn], dither: Dither) -> Bool {
   dither.first != dither.second and every turn in turns {
     if dither.start <= turn.start <= dither.last {
-      turn.action == dither.first or turn.action == dither.second
+      tree.encloses(dither.first, turn.action) or tree.encloses(dither.second, turn.action)
     }
   }
 }

@@ -29,7 +29,7 @@ test "the turns cover just the ticks that had an action" (
 
 test "three quick switches are dithering, and two aren't" {
   expect dithers_in(guard, "000001011111")
-    == [Dither { first: 4, second: 3, start: 5, last: 7, switches: 3 }]
+    == [Dither { first: 4, second: 1, start: 5, last: 7, switches: 3, actions: [3, 4] }]
   expect dithers_in(guard, "000001000000") == []
 }
 
@@ -79,6 +79,19 @@ test "a cycle of three isn't dithering, though its actions start again" {
   expect dithers_in("? .> ..a>=2 ..Fight:1 .> ..a>=1 ..Eat:1 .Walk:1", "001122001122") == []
 }
 
+test "passing from one action to another inside a branch neither counts nor ends a spell" {
+  sketch = "? .> ..a>=1 ..Draw:1 ..Fight:9 .Walk:9"
+  expect dithers_in(sketch, "01110111")
+    == [Dither { first: 5, second: 1, start: 1, last: 5, switches: 3, actions: [3, 4, 5] }]
+  expect dithers_in(sketch, "0110") == [] and dithers_in(sketch, "01111011") == []
+}
+
+test "a spell inside a branch may follow straight on from that branch's own" {
+  sketch = "? .> ..a>=2 ..Fight:9 .? ..> ...a>=1 ...Eat:9 ..Walk:9"
+  expect dithers_in(sketch, "20201011").map(it => (it.pair(), it.start, it.last))
+    == [((1, 4), 1, 3), ((5, 8), 4, 6)]
+}
+
 test "two rivals dither just the same, however short they are" (danger: List<Bool>) {
   tracks = danger.map(is_high => if is_high { "1" } else { "0" }).join("")
   for fight in 1..=4 {
@@ -89,24 +102,48 @@ test "two rivals dither just the same, however short they are" (danger: List<Boo
   }
 }
 
-// `from` last ran on the tick `left`, and `to` took over on `tick`.
-data Switch { from: Size, to: Size, left: Size, tick: Size }
+// Each two branches of a priority, and each two actions whose innermost group is a sequence.
+fn pairs(tree: Tree) -> List<(Size, Size)> {
+  var found = List<(Size, Size)>()
+  for lower in 0..tree.count() {
+    for higher in 0..lower {
+      is_pair = match tree.kind(tree.common_ancestor(higher, lower)) {
+        :priority => tree.parent(higher) == tree.parent(lower)
+        else => tree.kind(higher).takes_time() and tree.kind(lower).takes_time()
+      }
 
-// Every longest chain of quick switches between two actions, read from the ticks and not the turns.
-fn chains(played: Run) -> List<List<Switch>> {
-  var found = List<List<Switch>>()
-  for now, tick in played.ticks {
-    left = played.ticks[..now].find_last_where(earlier => earlier.action is not none) else continue
-    (some(from), some(to)) = (played.ticks[left].action, tick.action) else continue
-    if from == to or now - left > 3 { continue }
-    switch = Switch { from, to, left, tick: now }
-    if found.last()?.last() is some(before)
-        and (before.from, before.to) == (to, from)
-        and now - before.tick <= 3 {
-      found[found.size - 1].push(switch)
-    } else {
-      found.push([switch])
+      if is_pair { found.push((higher, lower)) }
     }
+  }
+
+  found
+}
+
+// `from` was last lit on the tick `left`, and `to` took over on `tick`.
+data Swap { from: Size, to: Size, left: Size, tick: Size }
+
+// Every longest chain of quick swaps between two boxes, read from their lights and not the turns.
+fn chains(played: Run, pair: (Size, Size)) -> List<List<Swap>> {
+  var found = List<List<Swap>>(), latest: (Size, Size)? = none, outsider_ran = false
+  for now, tick in played.ticks {
+    if tick.action is none { continue }
+    to = [pair.0, pair.1].first_where(box => tick.statuses[box].is_busy()) else {
+      (latest, outsider_ran) = (none, true)
+      continue
+    }
+
+    if latest is some((from, left)) and from != to and now - left <= 3 {
+      swap = Swap { from, to, left, tick: now }
+      if not outsider_ran and found.last()?.last() is some(before) and now - before.tick <= 3 {
+        found[found.size - 1].push(swap)
+      } else {
+        found.push([swap])
+      }
+
+      outsider_ran = false
+    }
+
+    latest = (to, now)
   }
 
   found
@@ -114,22 +151,25 @@ fn chains(played: Run) -> List<List<Switch>> {
 
 fn dithers_by_tick(tree: Tree, played: Run) -> List<Dither> {
   var found = List<Dither>()
-  for chain in chains(played) {
+  for chain in pairs(tree).flat_map(pair => chains(played, pair)) {
+    if chain.size < 3 { continue }
     (first, last) = (chain[0], chain[chain.size - 1])
     are_steps = tree.kind(tree.common_ancestor(first.from, first.to)) is :sequence(_)
     is_broken = of(played)
       .any(turn => turn.ending == :interrupted and first.left < turn.end and turn.start < last.tick)
-    if chain.size < 3 or (are_steps and not is_broken) { continue }
+    if are_steps and not is_broken { continue }
+    lit = played.ticks[first.tick..last.tick + 1].filter_map(tick => tick.action)
     found.push(Dither {
       first: first.from,
       second: first.to,
       start: first.tick,
       last: last.tick,
       switches: chain.size,
+      actions: Set.of(lit).keys().sorted(),
     })
   }
 
-  found
+  found.sorted_by(dither => dither.start)
 }
 
 test "just the chains of three or more quick switches between rivals are dithering" (seed: u32) {

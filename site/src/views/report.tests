@@ -30,6 +30,9 @@ test "Show goes to the situation, the tick and the box" {
   expect clock(tab) == "Tick 13 of 40"
   expect tab.texts(css(".timeline [aria-selected=true]")) == ["Market day"]
   expect tab.texts(css(".box[aria-pressed=true] .title")) == ["Welcome"]
+  tab.click("Show Fight the wolf ⇄ Patrol")
+  expect clock(tab) == "Tick 9 of 40"
+  expect tab.texts(css(".box[aria-pressed=true] .title")) == ["Fight the wolf"]
 }
 
 test "each repair does what it says, until no problems are left" {
@@ -79,6 +82,21 @@ test "dithering with a short action is hatched, and can be repaired" {
       "Patrol, tick 6, finished",
       "Fight, ticks 7–8, interrupted",
     ]
+  tab.click("Make “>Defend” commit")
+  expect tab.is_visible("No problems found.") and tab.count(css(".turn.dithering")) == 0
+}
+
+test "a branch of two steps is named, shown, hatched and repaired" {
+  tab = open_tab("/")
+  alarms = [3, 7, 11, 15].map(first => danger(6, first, first + 1))
+  choose_file(tab, json.encode(guard_of("? .>Defend ..a>=6 ..Draw:1 ..Fight:5 .Patrol:6", alarms)))
+  expect tab.texts(css(".finding h3")) == ["Dithering: >Defend ⇄ Patrol"]
+
+  // Each alarm has a turn of Draw and one of Fight, and there's a patrol between each two.
+  expect tab.count(css(".turn.dithering")) == 11
+  tab.click("Show >Defend ⇄ Patrol")
+  expect clock(tab) == "Tick 3 of 40"
+  expect tab.texts(css(".box[aria-pressed=true] .title")) == [">Defend"]
   tab.click("Make “>Defend” commit")
   expect tab.is_visible("No problems found.") and tab.count(css(".turn.dithering")) == 0
 }

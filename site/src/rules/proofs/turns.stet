@@ -48,63 +48,3 @@ proof fn an_action_goes_on_between_events(run: Run, at: Int, turn: Turn, end: Si
   if end == turn.start + 1 { return }
   an_action_goes_on_between_events(run, at, turn, end - 1)
 }
-
-spec fn is_quick_count(turns: [Turn], switches: [Size], count: Int) -> Bool {
-  require every at in switches { 0 < at < turns.size }
-
-  1 <= count <= switches.size
-    and (every at in 1..count { goes_back_quickly(turns, switches[at - 1], switches[at]) })
-    and (count == switches.size
-      or not goes_back_quickly(turns, switches[count - 1], switches[count]))
-}
-
-spec fn goes_back_quickly(turns: [Turn], before: Size, next: Size) -> Bool {
-  require 0 < before < turns.size and next < turns.size
-
-  turns[next].start - turns[before].start <= 3 and turns[next].action == turns[before - 1].action
-}
-
-proof fn quick_switches_make_a_chain(turns: [Turn], switches: [Size], from: Int, count: Int) {
-  require are_in_order(turns) and are_the_switches(turns, switches) and 0 <= from < switches.size
-  require is_quick_count(turns, switches[from..], count)
-  claim is_chain(turns, switches, from, from + count)
-    and not swaps_back(turns, switches, from + count)
-
-  // The code checks which action a switch goes to, and needn't check which one it comes from.
-  prove every at in from + 1..from + count { swaps_back(turns, switches, at) } by {
-    prove goes_back_quickly(turns, switches[from..][at - from - 1], switches[from..][at - from])
-    no_action_slips_in(turns, switches, at)
-  }
-}
-
-// Another action could only start without a switch after three idle ticks, and there's no room.
-proof fn no_action_slips_in(turns: [Turn], switches: [Size], at: Int) {
-  require are_in_order(turns) and are_the_switches(turns, switches) and 0 < at < switches.size
-
-  spec before = switches[at - 1]
-
-  require turns[switches[at]].start - turns[before].start <= 3
-
-  claim every between in before..switches[at] { turns[between].action == turns[before].action }
-
-  prove every between in before + 1..switches[at] { not is_switch(turns, between) }
-  prove every between in before + 1..switches[at] {
-    turns[between].action == turns[between - 1].action
-  }
-}
-
-proof fn a_chain_has_two_actions(turns: [Turn], switches: [Size], from: Int, to: Int) {
-  require are_in_order(turns)
-    and are_the_switches(turns, switches)
-    and is_chain(turns, switches, from, to)
-
-  spec first = switches[from]
-  claim every at in first - 1..=switches[to - 1] {
-    turns[at].action == turns[first - 1].action or turns[at].action == turns[first].action
-  }
-
-  decreases to
-
-  if to == from + 1 { return }
-  a_chain_has_two_actions(turns, switches, from, to - 1)
-}
