@@ -169,6 +169,22 @@ test "a cycle of three branches isn't dithering" {
   expect report(guard_of(sketch, pangs + flickers([3, 6, 9, 12], 1))) == []
 }
 
+const chores = "? .>Chores ..a<6 ..Chop:2 ..Stack:2"
+
+test "a stumble or two don't make a day of chores dithering" {
+  expect report(guard_of(chores, flickers([20], 1)))
+    == ["Idle: Day. No action runs on 1 tick, so the creature just stands there."]
+  expect report(guard_of(chores, flickers([20, 32], 1)))
+    == ["Idle: Day. No action runs on 2 ticks, so the creature just stands there."]
+}
+
+test "a step that's cut short twice running dithers" {
+  expect report(guard_of(chores, flickers([4, 8], 1))) == [
+    "Dithering: Chop ⇄ Stack. They swap 19 times on ticks 3–39 of “Day”. [Make “>Chores” commit]",
+    "Idle: Day. No action runs on 2 ticks, so the creature just stands there.",
+  ]
+}
+
 test "tests that contradict each other are blamed, and no move is offered" {
   expect report(project_of("? .>Odd ..a>=5 ..a<5 ..Eat:1 .Walk:1"))
     == ["Unreachable: Eat. The tests that open “>Odd” can't all pass at once."]

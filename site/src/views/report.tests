@@ -101,6 +101,14 @@ test "a branch of two steps is named, shown, hatched and repaired" {
   expect tab.is_visible("No problems found.") and tab.count(css(".turn.dithering")) == 0
 }
 
+test "a stumble in a day of chores isn't hatched" {
+  tab = open_tab("/")
+  guard = guard_of("? .>Chores ..a<6 ..Chop:2 ..Stack:2", [danger(6, 20, 20), danger(6, 32, 32)])
+  choose_file(tab, json.encode(guard))
+  expect tab.texts(css(".finding h3")) == ["Idle: Day"]
+  expect tab.count(css(".turn.interrupted")) == 2 and tab.count(css(".turn.dithering")) == 0
+}
+
 // In the long night, the danger is 6 or more on ticks 22 to 28, which is just long enough to fight
 // and ring. The rounds take eight ticks, so the third patrol has run for five when it's cut short.
 test "the tables agree with a night that was worked out by hand" {
