@@ -260,11 +260,24 @@ spec fn are_steps(tree: Tree, one: Size, other: Size) -> Bool {
 
 spec fn is_action(tree: Tree, at: Size) -> Bool { at < tree.count() and tree.kind(at).takes_time() }
 
+// The turns that count go from the one that the first switch leaves to the one that the last
+// leaves.
 spec fn is_rhythm(tree: Tree, turns: [Turn], first: Switch, last: Switch) -> Bool {
-  require 0 < first.turn and last.turn < turns.size
+  require 0 < first.turn <= last.turn < turns.size
 
-  are_steps(tree, first.from, first.to)
-    and every at in first.turn - 1..last.turn { turns[at].ending != :interrupted }
+  are_steps(tree, first.from, first.to) and not stumbles_twice(turns[first.turn - 1..last.turn])
+}
+
+// Whether an action is cut short on two of its own turns running.
+spec fn stumbles_twice(turns: [Turn]) -> Bool {
+  any later in 0..turns.size {
+    any earlier in 0..later {
+      turns[earlier].action == turns[later].action
+        and turns[earlier].ending == :interrupted
+        and turns[later].ending == :interrupted
+        and every at in earlier + 1..later { turns[at].action != turns[later].action }
+    }
+  }
 }
 
 spec fn describes(dither: Dither, turns: [Turn], chain: [Switch]) -> Bool {

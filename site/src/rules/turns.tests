@@ -155,8 +155,12 @@ fn dithers_by_tick(tree: Tree, played: Run) -> List<Dither> {
     if chain.size < 3 { continue }
     (first, last) = (chain[0], chain[chain.size - 1])
     are_steps = tree.kind(tree.common_ancestor(first.from, first.to)) is :sequence(_)
-    is_broken = of(played)
-      .any(turn => turn.ending == :interrupted and first.left < turn.end and turn.start < last.tick)
+    taken = of(played).filter(turn => first.left < turn.end and turn.start < last.tick)
+    is_broken = [first.from, first.to].any(step => {
+      endings = taken.filter(turn => turn.action == step).map(turn => "{turn.ending.name}")
+      endings.join(" ").contains("interrupted interrupted")
+    })
+
     if are_steps and not is_broken { continue }
     lit = played.ticks[first.tick..last.tick + 1].filter_map(tick => tick.action)
     found.push(Dither {
@@ -208,4 +212,21 @@ test "two branches dither just the same, however many steps they have" (seed: u3
   sketch = "? .> ..a>=1{drawn_steps(edit dice)} .>{drawn_steps(edit dice)}"
   expect dithers_in(sketch, tracks).map(it => (it.start, it.last, it.switches))
     == dithers_in(guard, tracks).map(it => (it.start, it.last, it.switches))
+}
+
+test "no single stumble makes a routine dithering, wherever it falls and however long it lasts" {
+  sketch = "> .a<1 .Chop:{each(1..=4)} .Stack:{each(1..=4)}"
+  for start in 0..20 {
+    for length in 1..=4 {
+      expect dithers_in(sketch, ("0".repeat(start) + "1".repeat(length)).pad_end(30, fill: '0'))
+        == []
+    }
+  }
+}
+
+test "a routine dithers just as the model says, however often it stumbles" (seed: u32) {
+  var dice = random.new(seed)
+  tree = tree_of("> .a<1 .Chop:{dice.between(1, 3)} .Stack:{dice.between(1, 3)}")
+  played = run.play(tree, worlds_of(List.filled_by(40, _ => "{dice.below(5) / 4}").join("")))
+  expect dithers(tree, of(played)) == dithers_by_tick(tree, played)
 }
