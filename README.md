@@ -11,11 +11,6 @@ been tried in Chromium.
     stet prove --thorough
     stet test --thorough --scripts  # needs Chromium
 
-## Open questions for the owner
-
-1. **Should one stumble make a sequence's rhythm dithering?** If a test fails for one idle tick in the
-   middle of two quick steps, the whole stretch is reported. It could take two interruptions instead.
-
 ## Using it
 
 - **Press Play,** or drag along the ruler. The guard acts out each tick in the village.
@@ -44,8 +39,9 @@ The brief leaves these open, so they're this page's choices.
   three ticks apart, whichever of their actions run.
   - Passing from one action to another inside either branch neither counts nor ends the spell. An
     action outside both ends it, so a cycle of three branches isn't dithering.
-  - Two actions that are steps of a sequence can dither too, unless they always finish.
-  - The steps only have to finish up to the last switch. An interruption after that ends their rhythm.
+  - Two actions that are steps of a sequence can dither too, but only if one of them is cut short on
+    two of its own turns running. The turns that count go from the one that the first switch leaves to
+    the one that the last switch leaves.
   - An action that ends and starts again, with no other action in between, hasn't switched. That
     neither counts nor ends a spell, and the three ticks run from one switch to the next. Nor is it a
     switch when an action starts after three or more idle ticks.

@@ -129,11 +129,22 @@ fn switch_back(tree: Tree, turns: [Turn], before: Switch) -> Switch? {
   none
 }
 
-// Two steps of a sequence are meant to alternate, so long as each gets to finish. The last turn
-// ends after the spell does, so it may end in any way.
+// Two steps of a sequence are meant to alternate, and one of them may stumble now and then. The
+// last turn ends after the spell does, so it may end in any way.
 fn is_routine(tree: Tree, turns: [Turn], first: Switch, last: Switch) -> Bool {
   tree.kind(tree.common_ancestor(first.from, first.to)) is :sequence(_)
-    and turns[first.turn - 1..last.turn].all(turn => turn.ending != :interrupted)
+    and not is_cut_short_twice(turns[first.turn - 1..last.turn])
+}
+
+fn is_cut_short_twice(turns: [Turn]) -> Bool {
+  claim result == stumbles_twice(turns)
+
+  for at, turn in turns {
+    previous = turns[..at].find_last_where(earlier => earlier.action == turn.action) else continue
+    if turns[previous].ending == :interrupted and turn.ending == :interrupted { return true }
+  }
+
+  false
 }
 
 fn actions_in(tree: Tree, turns: [Turn]) -> List<Size> {

@@ -58,6 +58,12 @@ test "a sequence's own rhythm isn't dithering, unless it keeps being broken" {
   expect dithers_in("> .a>=1 .Draw:1 .Aim:5", "11011011").size == 1
 }
 
+test "stumbles count from the turn that the first switch leaves to the one that the last leaves" {
+  archer = "> .a>=1 .Draw:1 .Aim:5"
+  expect dithers_in(archer, "1111101101").map(it => (it.start, it.last, it.switches)) == [(6, 9, 3)]
+  expect dithers_in(archer, "110110000") == []
+}
+
 test "an action that starts again after an idle tick hasn't switched" {
   fickle = "? .> ..a>=2 ..Fight:9 .> ..a>=1 ..Walk:9"
   expect dithers_in(fickle, "1010101") == []

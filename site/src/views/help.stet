@@ -50,7 +50,7 @@ view Meanings() {
     </p>
     <p>
       <b>"Dithering. "</b>
-      "Two branches of a priority swap at least {least_switches} times in a row, with at most {quick_ticks} ticks between swaps, whichever of their actions run. Going on to another action in the same branch isn't a swap, and nor is starting one again. Dithering is striped on the timeline."
+      "Two branches of a priority swap at least {least_switches} times in a row, with at most {quick_ticks} ticks between swaps, whichever of their actions run. Going on to another action in the same branch isn't a swap, and nor is starting one again. Two steps of a sequence only dither if one of them is cut short on two of its turns running. Dithering is striped on the timeline."
     </p>
     <p>
       <b>"Interrupted. "</b>
