@@ -172,6 +172,17 @@ pub proof fn nests(tree: Tree, outer: Size, middle: Size, inner: Size) {
   if inner != middle and tree.parent(inner) is some(parent) { nests(tree, outer, middle, parent) }
 }
 
+// Of two nodes that hold a third, the earlier holds the later.
+pub proof fn holders_nest(tree: Tree, outer: Size, middle: Size, inner: Size) {
+  require outer <= middle and tree.encloses(outer, inner) and tree.encloses(middle, inner)
+  claim tree.encloses(outer, middle)
+  decreases inner
+
+  if inner != middle and tree.parent(inner) is some(parent) {
+    holders_nest(tree, outer, middle, parent)
+  }
+}
+
 pub proof fn siblings_share_nothing(tree: Tree, first: Size, second: Size, at: Size) {
   require first < second < tree.count() and tree.parent(first) == tree.parent(second)
   claim not (tree.encloses(first, at) and tree.encloses(second, at))

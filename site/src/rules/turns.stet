@@ -1,8 +1,9 @@
 // Reads a run as the turns that its actions took, and finds where the creature dithers.
 import ./run { Event, Run, Tick, carries_on, has_a_true_log }
-import ./tree { Tree }
+import ./tree { Tree, holders_nest, nests, siblings_share_nothing }
 
 part proofs/turns
+part proofs/spells
 
 // Dithering is at least this many switches in a row between the same two rivals, each within
 // `quick_ticks` of the one before.
@@ -65,7 +66,6 @@ pub fn of(run: Run) -> List<Turn> {
 
 pub fn dithers(tree: Tree, turns: [Turn]) -> List<Dither> {
   proved require are_in_order(turns)
-  require turns.all(turn => turn.action < tree.count() and tree.kind(turn.action).takes_time())
   claim are_the_spells(tree, turns, result)
 
   // A creature that flips quickly between two branches is reported, however many steps they have.
@@ -76,6 +76,15 @@ pub fn dithers(tree: Tree, turns: [Turn]) -> List<Dither> {
 
   var found = List<Dither>(), at = 1
   while at < turns.size {
+    invariant at > 0 and is_between_chains(tree, turns, at)
+    invariant every dither in found { is_true(tree, turns, dither) }
+    invariant has_the_spells_before(tree, turns, found, at)
+    invariant every dither in found {
+      every later in at..turns.size { dither.last < turns[later].start }
+    }
+
+    invariant every place in 1..found.size { found[place - 1].last < found[place].start }
+
     first = switch_at(tree, turns, at) else {
       at += 1
       continue
@@ -85,16 +94,16 @@ pub fn dithers(tree: Tree, turns: [Turn]) -> List<Dither> {
     last = chain[chain.size - 1]
 
     // Quick switches are too close together for another spell to fit between them.
+    proof a_chain_hides_no_spell(tree, turns, chain)
     at = last.turn + 1
     if chain.size < least_switches or is_routine(tree, turns, first, last) { continue }
-    found.push(Dither {
-      first: first.from,
-      second: first.to,
-      start: turns[first.turn].start,
-      last: turns[last.turn].start,
-      switches: chain.size,
-      actions: actions_in(tree, turns[first.turn..last.turn + 1]),
-    })
+    prove is_spell(tree, turns, chain)
+    found.push(spell_of(tree, turns, chain))
+  }
+
+  proof spells_cover_every_flip(tree, turns, found)
+  prove every dither in found { has_only_its_pair(tree, turns, dither) } by {
+    a_spell_has_only_its_pair(tree, turns, dither)
   }
 
   found
@@ -102,7 +111,19 @@ pub fn dithers(tree: Tree, turns: [Turn]) -> List<Dither> {
 
 // An action that starts again hasn't switched, and nor has one that follows a long idle stretch.
 fn switch_at(tree: Tree, turns: [Turn], at: Size) -> Switch? {
+  require tree.kind(turns[at - 1].action).takes_time() and tree.kind(turns[at].action).takes_time()
+  claim if result is some(switch) { switch.turn == at and is_switch(tree, turns, switch) }
+  claim every switch: Switch {
+    result is not none or switch.turn != at or not is_switch(tree, turns, switch)
+  }
+
   (from, to) = (turns[at - 1].action, turns[at].action)
+  prove every switch: Switch {
+    from != to or switch.turn != at or not is_switch(tree, turns, switch)
+  } by {
+    rivals_share_nothing(tree, switch.from, switch.to, from)
+  }
+
   if from == to or turns[at].start - turns[at - 1].end >= quick_ticks { return none }
   group = tree.common_ancestor(from, to)
   if tree.kind(group) is :sequence(_) { return Switch { turn: at, from, to } }
@@ -111,6 +132,10 @@ fn switch_at(tree: Tree, turns: [Turn], at: Size) -> Switch? {
 
 // This switch, and those that go quickly back and forth after it.
 fn back_and_forth(tree: Tree, turns: [Turn], first: Switch) -> List<Switch> {
+  proved require are_in_order(turns) and is_switch(tree, turns, first)
+  claim is_chain(tree, turns, result) and result[0] == first
+  claim ends_a_chain(tree, turns, result[result.size - 1])
+
   var chain: List<Switch> = [first]
   while switch_back(tree, turns, chain[chain.size - 1]) is some(next) { chain.push(next) }
 
@@ -119,7 +144,18 @@ fn back_and_forth(tree: Tree, turns: [Turn], first: Switch) -> List<Switch> {
 
 // The switch that quickly undoes this one. A turn that stays inside the rival is passed over.
 fn switch_back(tree: Tree, turns: [Turn], before: Switch) -> Switch? {
+  proved require are_in_order(turns) and is_switch(tree, turns, before)
+  claim if result is some(next) {
+    swaps_back(tree, turns, before, next)
+  } else {
+    ends_a_chain(tree, turns, before)
+  }
+
   for at in before.turn + 1..turns.size {
+    invariant every done in before.turn..at { tree.encloses(before.to, turns[done].action) }
+    invariant every next: Switch { not swaps_back(tree, turns, before, next) or at <= next.turn }
+
+    proof rivals_share_nothing(tree, before.from, before.to, turns[at].action)
     if turns[at].start - turns[before.turn].start > quick_ticks { return none }
     if tree.is_within(turns[at].action, before.to) { continue }
     if not tree.is_within(turns[at].action, before.from) { return none }
@@ -132,6 +168,9 @@ fn switch_back(tree: Tree, turns: [Turn], before: Switch) -> Switch? {
 // Two steps of a sequence are meant to alternate, and one of them may stumble now and then. The
 // last turn ends after the spell does, so it may end in any way.
 fn is_routine(tree: Tree, turns: [Turn], first: Switch, last: Switch) -> Bool {
+  proved require is_switch(tree, turns, first) and first.turn <= last.turn < turns.size
+  claim result == is_rhythm(tree, turns, first, last)
+
   tree.kind(tree.common_ancestor(first.from, first.to)) is :sequence(_)
     and not is_cut_short_twice(turns[first.turn - 1..last.turn])
 }
@@ -147,7 +186,30 @@ fn is_cut_short_twice(turns: [Turn]) -> Bool {
   false
 }
 
+fn spell_of(tree: Tree, turns: [Turn], chain: [Switch]) -> Dither {
+  proved require is_chain(tree, turns, chain)
+  claim describes(result, turns, chain)
+
+  (first, last) = (chain[0], chain[chain.size - 1])
+  proof a_chain_keeps_its_pair(tree, turns, chain, chain.size - 1)
+  Dither {
+    first: first.from,
+    second: first.to,
+    start: turns[first.turn].start,
+    last: turns[last.turn].start,
+    switches: chain.size,
+    actions: actions_in(tree, turns[first.turn..last.turn + 1]),
+  }
+}
+
 fn actions_in(tree: Tree, turns: [Turn]) -> List<Size> {
+  claim every turn in turns { turn.action >= tree.count() or result.has(turn.action) }
+  claim every action in result {
+    any turn in turns { turn.action == action }
+  }
+
+  claim every at in 1..result.size { result[at - 1] < result[at] }
+
   var actions = List<Size>()
   for at in 0..tree.count() {
     if turns.any(turn => turn.action == at) { actions.push(at) }
