@@ -18,6 +18,28 @@ test "the keys step, move, copy, delete and undo" {
   expect titles(tab).size == 21
 }
 
+const box_keys = ["delete", "backspace", "d", "alt+up", "alt+down"]
+
+test "a box's keys do nothing from another box, a situation's tab or a popover" {
+  tab = open_tab("/")
+  began = titles(tab)
+  tab.click(box("Defend"))
+  for place in [box("Patrol"), "Market day", "Delete situation"] {
+    if place == "Delete situation" { tab.click("Edit situation") }
+    tab.focus(place)
+    for key in box_keys {
+      tab.press(key)
+      expect titles(tab) == began and tab.is_disabled("Undo")
+    }
+  }
+
+  tab.click(box("Defend"))
+  tab.press("d")
+  expect titles(tab).size == 25 and tab.is_focused(css(".box[aria-pressed=true]"))
+  tab.press("delete")
+  expect titles(tab) == began
+}
+
 test "the keys leave the root alone, without complaint" {
   tab = open_tab("/")
   tab.click(box("Village guard"))
