@@ -1,4 +1,4 @@
-import test_tabs { css, open_tab }
+import test_tabs { BrowserTab, css, open_tab, wait }
 import ../views/reading { box, clock, sequences, titles }
 
 with test_tabs
@@ -38,6 +38,65 @@ test "a box's keys do nothing from another box, a situation's tab or a popover" 
   expect titles(tab).size == 25 and tab.is_focused(css(".box[aria-pressed=true]"))
   tab.press("delete")
   expect titles(tab) == began
+}
+
+// Whether the keys leave the saved project just as it is. Delete would hide a copy, so each is
+// checked.
+fn keys_change_nothing(tab: BrowserTab) -> Bool {
+  saved = tab.stored(:local, "project")
+  box_keys.all(key => {
+    tab.press(key)
+    tab.stored(:local, "project") == saved
+  })
+}
+
+test "no key changes a box from any other box, or from anywhere in the timeline" {
+  set_time_limit(3m)
+  tab = open_tab("/")
+  tab.click(box("Snack"))
+  tab.focus(box("Village guard"))
+  var tried = 0
+  while tab.count(css(".report:focus-within")) == 0 {
+    if tab.count(css(".box[aria-pressed=false]:focus, .timeline :focus:not(select)")) == 1 {
+      expect keys_change_nothing(tab)
+      tried += 1
+    }
+
+    tab.press("tab")
+  }
+
+  expect tried > 30
+}
+
+test "no key changes a box after a click in the timeline or a menu, even on what can't keep the focus" {
+  set_time_limit(2m)
+  tab = open_tab("/")
+  tab.click(box("Snack"))
+  for target in each(
+    css(".clock"),
+    css("#levels-2"),
+    "Wait, ticks 7–8, finished",
+    "Next tick/Previous tick",
+    "Add situation/Add situation/Add situation",
+    "Edit situation/Delete situation",
+    "Add fact",
+    "Start from",
+  ).split('/') {
+    tab.click(target)
+  }
+
+  wait(100ms)
+  expect keys_change_nothing(tab)
+}
+
+test "the keys act on the selected box from the toolbox, the inspector and the report" {
+  tab = open_tab("/")
+  tab.click(box("Snack"))
+  tab.focus(each("Add wait", "Move later", "Show Bedtime"))
+  tab.press("alt+down")
+  expect sequences(tab)[..3] == ["Defend", "Supper", "Snack"]
+  tab.press("d")
+  expect titles(tab).size == 24 and tab.is_focused(css(".box[aria-pressed=true]"))
 }
 
 test "the keys leave the root alone, without complaint" {
