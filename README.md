@@ -22,6 +22,10 @@ been tried in Chromium.
 
 Work is saved in the browser, and can be downloaded or shared as a link. Help lists the keys.
 
+The keys that delete, duplicate or move a box act on the selected one. They do nothing while the focus is
+on another box, in the timeline, or in a popover or a menu. A key that duplicates a box puts the focus
+on the copy. Undo and Redo work from any box.
+
 ## How a tree runs
 
 The brief leaves these open, so they're this page's choices.
@@ -159,7 +163,8 @@ for each box (decide.stet).
 - That grouping a priority's neighbors leaves each crowded branch reported, and the same boxes
   unreachable.
 - That a move stays inside its group, and that a test's title says what it checks.
-- Editing, how the pointer and the keys paint, Undo, layout, saving and links.
+- Editing, where the keys act and the focus goes, how the pointer and the keys paint, Undo, layout,
+  saving and links.
 - That the page shows what the rules worked out, including the hatching and the count of problems.
 - That nothing panics.
 

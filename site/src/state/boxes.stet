@@ -25,9 +25,10 @@ pub fn add_at(sort: Sort, place: Place) {
   grow(rewire.insert(workshop.project.outline, [Row { id, depth: 0, kind: new_kind(sort) }], place))
 }
 
-pub fn duplicate(id: NodeId) {
+// Returns the copy, if one was made.
+pub fn duplicate(id: NodeId) -> ignorable NodeId? {
   is_root = workshop.tree.find(id) == 0
-  if not is_root { grow(rewire.duplicate(workshop.project.outline, id)) }
+  if is_root { none } else { grow(rewire.duplicate(workshop.project.outline, id)) }
 }
 
 pub fn move(id: NodeId, place: Place) {
@@ -67,11 +68,18 @@ pub fn new_kind(sort: Sort) -> Kind {
   }
 }
 
-// Takes an outline that has a new branch, and selects that.
-fn grow(grown: Outline?) {
-  outline = grown else return toasts.show("A tree can hold up to {max_rows} boxes.")
-  select(rewire.free_ids(workshop.project.outline, 1)[0])
+// Takes an outline that has a new branch, and selects and returns that, unless the edit is refused.
+fn grow(grown: Outline?) -> ignorable NodeId? {
+  outline = grown else {
+    toasts.show("A tree can hold up to {max_rows} boxes.")
+    return none
+  }
+
+  id = rewire.free_ids(workshop.project.outline, 1)[0]
   set_outline(outline)
+  if workshop.project.outline != outline { return none }
+  select(id)
+  id
 }
 
 fn set_outline(outline: Outline) { workshop.change(it => it.outline = outline) }

@@ -1,4 +1,7 @@
+import json
 import test_tabs { BrowserTab, css, open_tab, wait }
+import ../rules/examples { Example }
+import ../rules/rewire
 import ../views/reading { box, clock, sequences, titles }
 
 with test_tabs
@@ -97,6 +100,23 @@ test "the keys act on the selected box from the toolbox, the inspector and the r
   expect sequences(tab)[..3] == ["Defend", "Supper", "Snack"]
   tab.press("d")
   expect titles(tab).size == 24 and tab.is_focused(css(".box[aria-pressed=true]"))
+}
+
+test "the keys work again once a click has left the timeline" {
+  tab = open_tab("/")
+  for target in [box("Snack"), "Market day", css(".village figcaption")] { tab.click(target) }
+  tab.press("delete")
+  expect titles(tab).size == 18
+}
+
+test "a copy that isn't made takes neither the selection nor the focus" {
+  tab = open_tab("/")
+  tab.click(box("Snack"))
+  var newer = Example.guard.project()
+  newer.outline = rewire.duplicate(newer.outline, 1) else panic("there's room")
+  tab.store(:local, "project", json.encode(newer), is_heard: false)
+  tab.press("d")
+  expect titles(tab).size == 25 and tab.is_focused(box("Snack")) and tab.value("Name") == "Snack"
 }
 
 test "the keys leave the root alone, without complaint" {

@@ -89,6 +89,17 @@ test "every box that Show or Tab goes to comes into view, at any zoom" {
   }
 }
 
+test "a copy that takes the focus comes into view on a board that's zoomed in" {
+  tab = open_tab("/")
+  for _ in 0..3 { tab.click("Zoom in") }
+  wait(1s)
+  tab.click("Show Bedtime")
+  for _ in 0..3 {
+    tab.press("d")
+    expect comes_into_view(tab, css(".box:focus"))
+  }
+}
+
 fn comes_into_view(tab: BrowserTab, target: Str) -> Bool {
   wait(500ms)
   (inner, outer) = (tab.bounding_box(target), tab.bounding_box(css("#canvas")))

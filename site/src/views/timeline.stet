@@ -12,7 +12,7 @@ import ./transport { Transport }
 pub view Timeline() {
   live situations = workshop.project.situations
 
-  <section class="timeline" aria-label="Timeline">
+  <section class="timeline" aria-label="Timeline" tabindex="-1">
     <header>
       <Transport/>
       <div class="situations">
