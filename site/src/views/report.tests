@@ -1,7 +1,7 @@
 import json
 import test_tabs { css, open_tab }
 import ../rules/guards { danger, defend, guard_of, peace, raid, trader }
-import ./reading { choose_file, clock, sequences }
+import ./reading { choose_file, clock, sequences, titles }
 
 with test_tabs
 
@@ -45,6 +45,17 @@ test "each repair does what it says, until no problems are left" {
   tab.click("Move “Welcome” above “Snack”")
   expect sequences(tab) == ["Defend", "Supper", "Welcome", "Snack", "Bedtime", "Rounds"]
   expect tab.is_visible("No problems found.") and tab.count(css(".box.unreachable")) == 0
+}
+
+test "Enter takes one repair, however often it's pressed" {
+  tab = open_tab("/")
+  began = titles(tab)
+  tab.focus("Move “Supper” above “Snack”")
+  for _ in 0..3 { tab.press("enter") }
+  expect sequences(tab) == ["Defend", "Supper", "Snack", "Welcome", "Rounds", "Bedtime"]
+  expect tab.is_visible("Problems 3")
+  tab.click("Undo")
+  expect titles(tab) == began and tab.is_disabled("Undo")
 }
 
 test "a crowded branch inside a group is marked and shown" {
