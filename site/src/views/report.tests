@@ -1,5 +1,5 @@
 import json
-import test_tabs { css, open_tab }
+import test_tabs { BrowserTab, css, open_tab }
 import ../rules/guards { danger, defend, guard_of, peace, raid, trader }
 import ./reading { choose_file, clock, sequences, titles }
 
@@ -56,6 +56,33 @@ test "Enter takes one repair, however often it's pressed" {
   expect tab.is_visible("Problems 3")
   tab.click("Undo")
   expect titles(tab) == began and tab.is_disabled("Undo")
+}
+
+fn is_in_report_on_no_repair(tab: BrowserTab) -> Bool {
+  tab.count(css(".report:focus-within")) == 1 and tab.count(css(".repair:focus")) == 0
+}
+
+test "however a repair is taken, the focus stays in the report, and on no repair" {
+  set_time_limit(2m)
+  tab = open_tab("/")
+  way = each("enter", "space", "click", "double click")
+  for (card, left) in [(2, 3), (1, 2), (2, 1), (1, 0)] {
+    repair = css(".finding:nth-child({card}) .repair")
+    match way {
+      "click" => tab.click(repair)
+      "double click" => tab.double_click(repair)
+      else => tab.press_in(repair, way)
+    }
+
+    expect tab.is_visible("Problems {left}") and is_in_report_on_no_repair(tab)
+  }
+}
+
+test "an undo doesn't slide another repair under the focus" {
+  tab = open_tab("/")
+  tab.click("Make “Defend” commit")
+  tab.press_in("Move “Supper” above “Snack”", "ctrl+z")
+  expect tab.is_visible("Problems 4") and is_in_report_on_no_repair(tab)
 }
 
 test "a crowded branch inside a group is marked and shown" {
