@@ -18,7 +18,8 @@ been tried in Chromium.
 - **Drag boxes** to rewire them. Priorities go down, and sequences go across. With a finger or the
   keyboard, use the selected box's arrows and its "Wired to" field.
 - **Paint the facts** on the timeline. A dashed line is a level that the tree tests.
-- **Read the report.** Show takes you to a problem, and many come with a repair.
+- **Read the report.** Show takes you to a problem, and many come with a repair. Once you've taken
+  one, the focus stays in the report, but on no repair.
 
 Work is saved in the browser, and can be downloaded or shared as a link. Help lists the keys.
 

@@ -1,6 +1,7 @@
 // The findings, each of which can be shown on the board and perhaps repaired.
 import icons { Icon }
 import ../rules/findings { Finding }
+import ../rules/repairs { Repair }
 import ../rules/words
 import ../state/boxes
 import ../state/playback
@@ -15,7 +16,7 @@ pub view Problems() {
       <p><b>"No problems found."</b> " Paint a harder situation, and see if that lasts."</p>
     </div>
   }
-  <ul tabindex="-1">
+  <ul id="findings" aria-label="Findings" tabindex="-1">
     for at, finding in workshop.report key at { <Card finding={finding}/> }
   </ul>
 }
@@ -32,13 +33,27 @@ view Card(finding: Finding) {
         "Show"
       </button>
       if finding.repair is some(repair) {
-        // The next card slides under the pointer, so the second half of a double click is ignored.
-        <button class="small repair" on.click={if event.click_count < 2 { boxes.apply(repair) }}>
-          {words.repair(workshop.analysis, repair)}
+        label = words.repair(workshop.analysis, repair)
+
+        // With this key, a button that has the focus never turns into a different repair.
+        <button
+          key={label}
+          class="small repair"
+          data-allow-double-press=""
+          on.click={mend(repair, event.click_count)}
+        >
+          {label}
         </button>
       }
     </footer>
   </li>
+}
+
+// The next card slides under the pointer, so the second half of a double click is ignored. The
+// button still has to hear it, or that press would leave the focus on the next card's repair.
+fn mend(repair: Repair, click_count: Int) {
+  if click_count < 2 { boxes.apply(repair) }
+  Window.focus("findings")
 }
 
 fn show(finding: Finding) {
