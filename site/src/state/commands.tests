@@ -12,7 +12,7 @@ test "the keys step, move, copy, delete and undo" {
   expect clock(tab) == "Tick 2 of 40"
   tab.press_in(box("Supper"), "enter")
   for key in ["alt+up", "alt+up", "alt+up", "alt+down", "d"] { tab.press(key) }
-  expect sequences(tab)[..4] == ["Defend", "Supper", "Supper", "Snack"]
+  expect sequences(tab)[..4] == ["Defend", "Supper", "Supper 2", "Snack"]
   tab.press("delete")
   expect titles(tab).size == 21
   tab.press("ctrl+z")

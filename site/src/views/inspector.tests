@@ -63,7 +63,7 @@ test "deleting and copying are undone and redone" {
   tab = open_tab("/")
   tab.click(box("Snack"))
   tab.click("Duplicate box")
-  expect sequences(tab)[..4] == ["Defend", "Snack", "Snack", "Supper"]
+  expect sequences(tab)[..4] == ["Defend", "Snack", "Snack 2", "Supper"]
   tab.click(box("Defend"))
   tab.click("Delete box")
   expect titles(tab).size == 20
@@ -72,6 +72,36 @@ test "deleting and copying are undone and redone" {
   expect titles(tab).size == 21 and tab.is_disabled("Undo")
   tab.click("Redo")
   expect titles(tab).size == 24
+}
+
+test "a copy is numbered, on the board and in the report, wherever it's moved" {
+  tab = open_tab("/")
+  tab.click(box("Snack"))
+  tab.click("Duplicate box")
+  expect titles(tab)[5..11]
+    == ["Snack", "Hunger ≥ 4?", "Eat an apple", "Snack 2", "Hunger ≥ 4?", "Eat an apple 2"]
+  expect tab.texts(css(".finding:nth-child(2) :is(h3, p)")) == [
+    "Unreachable: Eat an apple 2",
+    "Whenever the tests that open “Snack 2” would pass, “Snack” comes first and can't fail.",
+  ]
+  tab.click("Move earlier")
+  expect sequences(tab)[..3] == ["Defend", "Snack 2", "Snack"] and tab.value("Name") == "Snack"
+}
+
+test "the original keeps its title, though an older box has been deleted" {
+  tab = open_tab("/")
+  for target in [box("Defend"), "Delete box", box("Snack"), "Duplicate box"] { tab.click(target) }
+  expect sequences(tab)[..2] == ["Snack", "Snack 2"]
+  expect tab.texts(css(".box[aria-pressed=true] .title")) == ["Snack 2"]
+}
+
+test "a copy's number skips a title that's taken" {
+  tab = open_tab("/")
+  tab.click(box("Welcome"))
+  tab.type("Name", "Snack 2")
+  tab.click(css("#box-5"))
+  tab.click("Duplicate box")
+  expect sequences(tab)[1..5] == ["Snack", "Snack 3", "Supper", "Snack 2"]
 }
 
 test "a burst of typing is one step, and a blank name falls back to the kind" {
