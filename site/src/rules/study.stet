@@ -37,6 +37,7 @@ pub fn of(project: Project) -> Study {
   }
 
   claim result.neglect == neglect.find(result.tree, result.reasons, result.trials.map(it => it.run))
+  claim tell_apart(result.tree, result.titles)
 
   tree = project.outline.tree()
   reasons = reach.unreachable(tree)
@@ -82,5 +83,14 @@ fn question(fact: Fact, condition: Condition) -> Text {
     (:flag, :below) => "Not {fact.title()}?"
     (:gauge, :at_least) => "{fact.title()} ≥ {condition.threshold}?"
     (:gauge, :below) => "{fact.title()} < {condition.threshold}?"
+  }
+}
+
+// No two groups, actions or waits show the same title.
+spec fn tell_apart(tree: Tree, titles: [Text]) -> Bool {
+  titles.size == tree.count() and every one in 0..titles.size {
+    every other in 0..one {
+      tree.kind(one) is :test(_) or tree.kind(other) is :test(_) or titles[one] != titles[other]
+    }
   }
 }

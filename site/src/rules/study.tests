@@ -1,5 +1,8 @@
+import random
 import ./examples { Example }
 import ./guards { guard_of }
+import ./outline { Row }
+import ./rewire { Place }
 
 fn unreachable_titles(study: Study) -> List<Text> {
   var titles = List<Text>()
@@ -32,4 +35,44 @@ test "a blank creature does nothing" {
 test "a test's title asks what the test checks" {
   expect of(guard_of("> .a>=3 .b<7 .c>=1 .d<1", [])).titles[1..]
     == ["Danger ≥ 3?", "Hunger < 7?", "Trader here?", "Not Night?"]
+}
+
+fn titles_by_id(project: Project) -> Map<Int, Text> {
+  analysis = of(project)
+  var titles = Map<Int, Text>()
+  for at, node in analysis.tree.nodes {
+    if node.kind is not :test(_) { titles[node.id] = analysis.titles[at] }
+  }
+
+  titles
+}
+
+const clashing_names = ["", " ", "Nap", "Nap ", "Nap 2", "Nap  2", "Nap 2 2", "Wait", "Wait 2"]
+
+test "no edits make two titles look the same, and no copy, new box or move changes one" (
+  seed: u32,
+) {
+  var dice = random.new(seed), guard = guard_of("? .> ..a>=1 ..Nap:1 .Nap:2 .? ..Eat:1", [])
+  for _ in 0..20 {
+    (outline, before) = (copy guard.outline, titles_by_id(guard))
+    at = dice.below(outline.rows.size)
+    id = outline.rows[at].id
+    place = Place { group: outline.rows[dice.below(outline.rows.size)].id }
+    wait = Row { id: rewire.free_ids(outline, 1)[0], depth: 0, kind: :wait(1) }
+    choice = dice.below(5)
+    match choice {
+      0 => guard.outline = rewire.duplicate(outline, id) else continue
+      1 => guard.outline = rewire.insert(outline, [wait], place) else continue
+      2 => guard.outline = rewire.move(outline, id, place) else continue
+      3 => guard.outline = rewire.remove(outline, id) else continue
+      else => guard.outline.rows[at].name = clashing_names[dice.below(clashing_names.size)]
+    }
+
+    // A browser shows a run of spaces as one.
+    after = titles_by_id(guard)
+    expect Set.of(after.values().map(title => title.words().list().join(" "))).size == after.size
+    if choice <= 2 {
+      expect before.all((older, title) => after.get(older) == title)
+    }
+  }
 }
