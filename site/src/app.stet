@@ -32,7 +32,13 @@ task follow_window {
 }
 
 view Page() {
-  <div class="studio" on.keydown={commands.press(event)} on.focusin={commands.note_focus()} on.click={commands.note_focus()}>
+  <div
+    class="studio"
+    role="presentation"
+    on.keydown={commands.press(event)}
+    on.focusin={commands.note_focus()}
+    on.click={commands.note_focus()}
+  >
     <Masthead/>
     <main>
       if @is_narrow { <NarrowLayout/> } else { <WideLayout/> }
