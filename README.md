@@ -27,6 +27,10 @@ The keys that delete, duplicate or move a box act on the selected one. They do n
 on another box, in the timeline, or in a popover or a menu. A key that duplicates a box puts the focus
 on the copy. Undo and Redo work from any box.
 
+Groups, actions and waits that share a name, or have none, are numbered: Snack, Snack 2, Snack 3. The
+oldest keeps the plain title, a number is skipped if that title is taken, and moving a box changes none.
+The saved name stays as it was typed. Capitals tell two names apart, and extra spaces don't.
+
 ## How a tree runs
 
 The brief leaves these open, so they're this page's choices.
@@ -99,6 +103,7 @@ site/src/rules, and `stet prove --list-claims` prints their claims.
 - On every tick, each fact has the level that was painted there, or else 0. A level that's exactly a
   test's threshold is at least it, and isn't below it.
 - Every situation is run, and the report is worked out from that tree and those runs.
+- **No two groups, actions or waits have the same title.** Which box gets which is only tested.
 
 **A run** (run.stet and turns.stet)
 

@@ -5,9 +5,11 @@ import ./tree { NodeId, Tree }
 // A place among a group's children, which is just before one of them, or else last.
 pub data Place { group: NodeId, before: NodeId? = none }
 
-// The ids from the first one that's free, as many as are asked for.
+// As many new ids as are asked for. They're higher than any in use, since titles go by which box is
+// older. Only a file that was made by hand can leave no room up there, and then gaps are filled.
 pub fn free_ids(outline: Outline, count: Size) -> List<NodeId> {
-  var ids = List<NodeId>(), id = 0
+  newest = outline.rows.map(row => row.id).max() else panic("an outline has a root")
+  var ids = List<NodeId>(), id = if newest < Int.max_value() - max_rows { newest + 1 } else { 0 }
   while ids.size < count {
     if position(outline.rows, id) is none { ids.push(id) }
     id += 1

@@ -37,6 +37,13 @@ test "a full tree takes no more boxes" {
   expect duplicate(outline_of("?" + " .Nap:1".repeat(79)), 1) is none
 }
 
+test "a new id is higher than the rest, unless a file has used up the highest" {
+  expect free_ids(remove(sample, 1) else panic("it isn't the root"), 2) == [5, 6]
+  var edited = copy sample
+  edited.rows[2].id = Int.max_value()
+  expect free_ids(edited, 2) == [2, 5]
+}
+
 // Each node's id with its parent's, in order, leaving out one branch.
 fn links_outside(tree: Tree, id: NodeId) -> List<(NodeId, NodeId?)> {
   branch = tree.find(id) else panic("the node is in the tree")

@@ -43,7 +43,7 @@ pub fn of(project: Project) -> Study {
   reasons = reach.unreachable(tree)
   runs = project.situations.map(situation => run.play(tree, situation.worlds()))
   Study {
-    titles: tree.nodes.map(node => title(project, node)),
+    titles: titles(project, tree),
     trials: runs.map(played => trial(tree, played)),
     neglect: neglect.find(tree, reasons, runs),
     tree,
@@ -65,16 +65,45 @@ pub fn Trial.interruptions(self) -> List<Turn> {
   @turns.filter(turn => turn.ending == :interrupted)
 }
 
-fn title(project: Project, node: Node) -> Text {
-  if node.kind is :test(condition) { return question(project.fact(condition.fact), condition) }
-  if not node.name.is_blank() { return node.name.trim() }
+// Of the boxes that share a name, the oldest keeps it and the rest are numbered, so that the report
+// can tell them apart. A lower id is an older box, and a move changes no id.
+fn titles(project: Project, tree: Tree) -> List<Text> {
+  claim tell_apart(tree, result)
 
-  // Unnamed boxes of one sort are numbered, so that the report can tell them apart.
-  sort = node.kind.sort()
-  older = project.outline.rows.count(
-    row => row.kind.sort() == sort and row.name.is_blank() and row.id < node.id
-  )
-  if older == 0 { sort.label } else { "{sort.label} {older + 1}" }
+  var shown = tree.nodes.map(node => plain_title(project, node)), given = Set<Text>()
+  plain_titles = Set.of(shown)
+  oldest_first = List.filled_by(tree.count(), at => at).sorted_by(at => tree.nodes[at].id)
+  prove every at in 0..tree.count() { oldest_first.has(at) }
+  for place, at in oldest_first {
+    spec done = oldest_first[..place].filter(it => tree.kind(it) is not :test(_))
+
+    invariant shown.size == tree.count() and every one in done {
+      given.has(shown[one]) and every other in done { one == other or shown[one] != shown[other] }
+    }
+
+    if tree.kind(at) is :test(_) { continue }
+    if given.has(shown[at]) { shown[at] = numbered(shown[at], given, plain_titles) }
+    given.add(shown[at])
+  }
+
+  shown
+}
+
+fn numbered(plain: Str, given: Set<Text>, plain_titles: Set<Text>) -> Text {
+  claim not given.has(result)
+
+  var number = 2
+  loop {
+    title = "{plain} {number}"
+    if not given.has(title) and not plain_titles.has(title) { return title }
+    number += 1
+  }
+}
+
+// A browser shows a run of spaces as one, so names that differ only in those are the same.
+fn plain_title(project: Project, node: Node) -> Text {
+  if node.kind is :test(condition) { return question(project.fact(condition.fact), condition) }
+  if node.name.is_blank() { node.kind.sort().label } else { node.name.words().list().join(" ") }
 }
 
 fn question(fact: Fact, condition: Condition) -> Text {

@@ -76,3 +76,11 @@ test "no edits make two titles look the same, and no copy, new box or move chang
     }
   }
 }
+
+test "namesakes are numbered from the oldest, as unnamed boxes are, and tests aren't" {
+  var guard = guard_of("? .Nap:1 .a>=1 .Nap:1 .a>=1 .Nap:1 .Eat:1 .Action:1 .Eat:1", [])
+  guard.outline.rows[6].name = "Nap 2"
+  guard.outline.rows[8].name = ""
+  expect of(guard).titles[1..]
+    == ["Nap", "Danger ≥ 1?", "Nap 3", "Danger ≥ 1?", "Nap 4", "Nap 2", "Action", "Action 2"]
+}
