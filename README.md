@@ -153,6 +153,10 @@ for each box (decide.stet).
 - Show is given a crowded branch's first ready tick. For dithering, it's given the start of a spell, and
   the higher of its two actions, or of its two branches if it has more.
 
+**Repairs** (repairs.stet)
+
+- "Make it commit" sets that one sequence to commit, and leaves every other box and wire as it was.
+
 ## What's checked as it runs
 
 - **That a repair helps is checked before each offer,** by trying it on a copy. That check is proved to
@@ -164,8 +168,8 @@ for each box (decide.stet).
 ## What's only tested
 
 - The words on a card, the Idle and Untried cards, the two tables, and which box an explanation blames.
-- That a repair changes only what its button says, and that a card about dithering or an unreachable
-  box offers one whenever it could.
+- That a move changes only what its button says, that a button names its repair's boxes, and that a
+  card about dithering or an unreachable box offers a repair whenever it could.
 - That grouping a priority's neighbors leaves each crowded branch reported, and the same boxes
   unreachable.
 - That a move stays inside its group, and that a test's title says what it checks.

@@ -1,5 +1,5 @@
 // Edits that mend a problem. Each is tried on a copy first, and is only offered if it helps.
-import ./outline { Outline }
+import ./outline { Outline, Row }
 import ./project { Project }
 import ./reach { Reason }
 import ./rewire
@@ -11,6 +11,9 @@ import ./turns { Dither }
 pub type Repair = raise(branch: Size, above: Size) | commit(sequence: Size)
 
 pub fn Repair.applied_to(self, outline: Outline) -> Outline {
+  // Committing changes only what its button says. A test asks the same of a move.
+  claim if self is :commit(sequence) { commits_only(outline.rows, result.rows, sequence) }
+
   var repaired = copy outline
   match self {
     :commit(sequence) => repaired.rows[sequence].kind = :sequence(true)
@@ -151,6 +154,12 @@ fn still_dithers(after: Tree, replay: Run, dither: Dither) -> Bool {
 // What the page works out once the member has taken a repair. The claims are about this.
 pub fn outcome(project: Project, repair: Repair) -> Study {
   study.of(Project { ..project, outline: repair.applied_to(project.outline) })
+}
+
+spec fn commits_only(before: [Row], after: [Row], sequence: Size) -> Bool {
+  sequence < before.size and after.size == before.size and every at, row in before {
+    after[at] == if at == sequence { Row { ..row, kind: :sequence(true) } } else { row }
+  }
 }
 
 // The box is no longer called unreachable, and no other has come to be.

@@ -147,6 +147,16 @@ test "a stumble in a day of chores isn't hatched" {
   expect tab.count(css(".turn.interrupted")) == 2 and tab.count(css(".turn.dithering")) == 0
 }
 
+test "committing a sequence changes nothing else in the project, not even one inside it" {
+  tab = open_tab("/")
+  sketch = "? .>Defend ..a>=6 ..>Melee ...b<9 ...Fight:5 .Patrol:6"
+  var guard = guard_of(sketch, [danger(6, 3, 4), danger(6, 7, 8)])
+  choose_file(tab, json.encode(guard))
+  tab.click("Make “>Defend” commit")
+  guard.outline.rows[1].kind = :sequence(true)
+  expect tab.stored(:local, "project") == json.encode(guard)
+}
+
 // In the long night, the danger is 6 or more on ticks 22 to 28, which is just long enough to fight
 // and ring. The rounds take eight ticks, so the third patrol has run for five when it's cut short.
 test "the tables agree with a night that was worked out by hand" {
