@@ -76,6 +76,7 @@ pub fn dithers(tree: Tree, turns: [Turn]) -> List<Dither> {
 
   var found = List<Dither>(), at = 1
   while at < turns.size {
+    // The next switch undoes no earlier one, so the chain that it opens is a whole one.
     invariant at > 0 and is_between_chains(tree, turns, at)
     invariant every dither in found { is_true(tree, turns, dither) }
     invariant has_the_spells_before(tree, turns, found, at)
@@ -97,7 +98,6 @@ pub fn dithers(tree: Tree, turns: [Turn]) -> List<Dither> {
     proof a_chain_hides_no_spell(tree, turns, chain)
     at = last.turn + 1
     if chain.size < least_switches or is_routine(tree, turns, first, last) { continue }
-    prove is_spell(tree, turns, chain)
     found.push(spell_of(tree, turns, chain))
   }
 
@@ -152,9 +152,6 @@ fn switch_back(tree: Tree, turns: [Turn], before: Switch) -> Switch? {
   }
 
   for at in before.turn + 1..turns.size {
-    invariant every done in before.turn..at { tree.encloses(before.to, turns[done].action) }
-    invariant every next: Switch { not swaps_back(tree, turns, before, next) or at <= next.turn }
-
     proof rivals_share_nothing(tree, before.from, before.to, turns[at].action)
     if turns[at].start - turns[before.turn].start > quick_ticks { return none }
     if tree.is_within(turns[at].action, before.to) { continue }

@@ -12,6 +12,7 @@ proof fn rivals_share_nothing(tree: Tree, one: Size, other: Size, at: Size) {
   require are_rivals(tree, one, other)
   claim not (tree.encloses(one, at) and tree.encloses(other, at))
 
+  // An action holds only itself, which leaves the branches.
   if not are_steps(tree, one, other) {
     siblings_share_nothing(tree, min(one, other), max(one, other), at)
   }
@@ -25,7 +26,6 @@ proof fn rivals_are_inside(tree: Tree, top: Size, one: Size, other: Size, own: S
 
   rivals_share_nothing(tree, one, other, others)
   holders_nest(tree, min(top, one), max(top, one), own)
-  if one <= top { nests(tree, one, top, others) }
 }
 
 proof fn branches_meet_at_their_priority(
@@ -56,14 +56,8 @@ proof fn a_turn_has_one_switch(tree: Tree, turns: [Turn], one: Switch, other: Sw
   (from, to) = (turns[one.turn - 1].action, turns[one.turn].action)
   rivals_match(tree, one.from, one.to, other.from, other.to, from, to)
   rivals_match(tree, other.from, other.to, one.from, one.to, from, to)
-  steps_either_way(tree, one.from, one.to)
-  steps_either_way(tree, other.from, other.to)
   rivals_match(tree, one.to, one.from, other.to, other.from, to, from)
   rivals_match(tree, other.to, other.from, one.to, one.from, to, from)
-}
-
-proof fn steps_either_way(tree: Tree, one: Size, other: Size) {
-  claim are_steps(tree, one, other) == are_steps(tree, other, one)
 }
 
 // If two pairs of rivals are around the same two actions, neither is further out.
@@ -94,7 +88,6 @@ proof fn rivals_match(
   } else if tree.parent(inner) is some(parent) {
     holders_nest(tree, outer, inner, own)
     nests(tree, parent, inners, others)
-    nests(tree, outer, parent, others)
     rivals_share_nothing(tree, outer, outers, others)
   }
 }
@@ -129,7 +122,6 @@ proof fn stays_inside(
   (from, to, leaving) =
     (turns[inner.turn - 1].action, turns[inner.turn].action, turns[next.turn].action)
   rivals_are_inside(tree, before.to, inner.from, inner.to, from, to)
-  rivals_are_inside(tree, before.to, later.from, later.to, to, from)
   nests(tree, before.to, if later.turn == next.turn { inner.from } else { inner.to }, leaving)
   rivals_share_nothing(tree, before.from, before.to, leaving)
 }
@@ -145,10 +137,7 @@ proof fn a_chain_keeps_its_pair(tree: Tree, turns: [Turn], chain: [Switch], end:
 
   decreases end
 
-  if end > 0 {
-    a_chain_keeps_its_pair(tree, turns, chain, end - 1)
-    prove swaps_back(tree, turns, chain[end - 1], chain[end])
-  }
+  if end > 0 { a_chain_keeps_its_pair(tree, turns, chain, end - 1) }
 }
 
 proof fn chains_agree(tree: Tree, turns: [Turn], one: [Switch], other: [Switch], at: Size) {
@@ -158,6 +147,7 @@ proof fn chains_agree(tree: Tree, turns: [Turn], one: [Switch], other: [Switch],
   claim one.size == other.size and one[one.size - 1] == other[other.size - 1]
   decreases one.size - at
 
+  // If either chain goes on, the other can't have ended.
   if at + 1 < one.size { prove swaps_back(tree, turns, one[at], one[at + 1]) }
   if at + 1 < other.size { prove swaps_back(tree, turns, other[at], other[at + 1]) }
   if at + 1 < one.size and at + 1 < other.size {
@@ -181,7 +171,6 @@ proof fn nothing_outlasts_a_chain(
   decreases end
 
   (before, next) = (chain[end - 1], chain[end])
-  prove swaps_back(tree, turns, before, next)
   if inner.turn < before.turn {
     nothing_outlasts_a_chain(tree, turns, chain, end - 1, inner, later)
   } else if inner.turn == before.turn {
@@ -208,14 +197,11 @@ proof fn no_spell_starts_in_a_chain(
   if end == 0 { return }
   no_spell_starts_in_a_chain(tree, turns, chain, end - 1, inner)
   (before, next) = (chain[end - 1], chain[end])
-  prove swaps_back(tree, turns, before, next)
   if inner[0].turn == next.turn {
     a_turn_has_one_switch(tree, turns, inner[0], next)
   } else if before.turn < inner[0].turn < next.turn {
     stays_inside(tree, turns, before, next, inner[0], inner[1])
     stays_inside(tree, turns, before, next, inner[1], inner[2])
-    prove turns[before.turn].start < turns[inner[0].turn].start < turns[inner[1].turn].start
-    prove turns[inner[1].turn].start < turns[inner[2].turn].start < turns[next.turn].start
   }
 }
 
@@ -236,7 +222,6 @@ proof fn a_chain_hides_no_spell(tree: Tree, turns: [Turn], chain: [Switch]) {
     }
   }
 
-  a_chain_keeps_its_pair(tree, turns, chain, chain.size - 1)
   prove every inner: Switch, later: Switch {
     if swaps_back(tree, turns, inner, later) and first.turn <= inner.turn <= last.turn {
       later.turn <= last.turn
@@ -309,12 +294,14 @@ proof fn a_chain_is_in_a_spell(tree: Tree, turns: [Turn], dithers: [Dither], cha
     a_chain_is_in_a_spell(tree, turns, dithers, chain + [next])
   }
 
+  // Branches meet at a priority, so their chain is never a sequence's rhythm.
   prove every group in 0..tree.count() {
     if tree.is_innermost_around(group, first.from, first.to) { tree.parent(first.from) == group }
   } by {
     branches_meet_at_their_priority(tree, group, first.from, first.to, first.from, first.to)
   }
 
+  // A chain that can't grow is a spell itself.
   a_chain_keeps_its_pair(tree, turns, chain, chain.size - 1)
   if opens_a_chain(tree, turns, first) and ends_a_chain(tree, turns, last) {
     prove is_spell(tree, turns, chain)
@@ -338,6 +325,8 @@ proof fn spells_cover_every_flip(tree: Tree, turns: [Turn], dithers: [Dither]) {
     first = Switch { turn: there, from: one, to: other }
     second = Switch { turn: back, from: other, to: one }
     third = Switch { turn: again, from: one, to: other }
+
+    // The three flips make a chain.
     prove swaps_back(tree, turns, first, second)
     prove swaps_back(tree, turns, second, third)
     a_chain_is_in_a_spell(tree, turns, dithers, [first, second, third])
