@@ -268,9 +268,36 @@ spec fn is_reported(turns: [Turn], dithers: [Dither], first: Switch, last: Switc
   }
 }
 
-// A chain between two branches grows, at either end, into one of the spells.
-proof fn a_chain_is_in_a_spell(tree: Tree, turns: [Turn], dithers: [Dither], chain: [Switch]) {
-  require are_in_order(turns) and has_the_spells_before(tree, turns, dithers, turns.size)
+proof fn chains_join(tree: Tree, turns: [Turn], front: [Switch], back: [Switch]) {
+  require is_chain(tree, turns, front) and is_chain(tree, turns, back)
+  require swaps_back(tree, turns, front[front.size - 1], back[0])
+  claim is_chain(tree, turns, front + back)
+}
+
+// Branches meet at a priority, so their chain is never a sequence's rhythm.
+proof fn branches_are_no_steps(tree: Tree, one: Size, other: Size) {
+  require tree.is_above(one, other) or tree.is_above(other, one)
+  claim not are_steps(tree, one, other)
+
+  prove every group in 0..tree.count() {
+    if tree.is_innermost_around(group, one, other) { tree.parent(one) == group }
+  } by {
+    branches_meet_at_their_priority(tree, group, one, other, one, other)
+  }
+}
+
+spec fn is_in_a_spell(tree: Tree, turns: [Turn], first: Switch, last: Switch) -> Bool {
+  any spell: List<Switch> {
+    is_spell(tree, turns, spell)
+      and min(spell[0].from, spell[0].to) == min(first.from, first.to)
+      and max(spell[0].from, spell[0].to) == max(first.from, first.to)
+      and spell[0].turn <= first.turn
+      and last.turn <= spell[spell.size - 1].turn
+  }
+}
+
+// A chain between two branches grows, at either end, into a spell.
+proof fn a_chain_is_in_a_spell(tree: Tree, turns: [Turn], chain: List<Switch>) {
   require is_chain(tree, turns, chain) and chain.size >= 3
 
   spec first = chain[0]
@@ -278,34 +305,44 @@ proof fn a_chain_is_in_a_spell(tree: Tree, turns: [Turn], dithers: [Dither], cha
 
   require tree.is_above(first.from, first.to) or tree.is_above(first.to, first.from)
 
-  claim is_reported(turns, dithers, first, last)
+  claim is_in_a_spell(tree, turns, first, last)
 
   decreases first.turn + turns.size - last.turn
 
   prove every before: Switch {
-    if swaps_back(tree, turns, before, first) { is_reported(turns, dithers, first, last) }
+    if swaps_back(tree, turns, before, first) { is_in_a_spell(tree, turns, first, last) }
   } by {
-    a_chain_is_in_a_spell(tree, turns, dithers, [before] + chain)
+    chains_join(tree, turns, [before], chain)
+    a_chain_is_in_a_spell(tree, turns, [before] + chain)
   }
 
   prove every next: Switch {
-    if swaps_back(tree, turns, last, next) { is_reported(turns, dithers, first, last) }
+    if swaps_back(tree, turns, last, next) { is_in_a_spell(tree, turns, first, last) }
   } by {
-    a_chain_is_in_a_spell(tree, turns, dithers, chain + [next])
-  }
-
-  // Branches meet at a priority, so their chain is never a sequence's rhythm.
-  prove every group in 0..tree.count() {
-    if tree.is_innermost_around(group, first.from, first.to) { tree.parent(first.from) == group }
-  } by {
-    branches_meet_at_their_priority(tree, group, first.from, first.to, first.from, first.to)
+    chains_join(tree, turns, chain, [next])
+    a_chain_is_in_a_spell(tree, turns, chain + [next])
   }
 
   // A chain that can't grow is a spell itself.
-  a_chain_keeps_its_pair(tree, turns, chain, chain.size - 1)
   if opens_a_chain(tree, turns, first) and ends_a_chain(tree, turns, last) {
+    branches_are_no_steps(tree, first.from, first.to)
+    a_chain_keeps_its_pair(tree, turns, chain, chain.size - 1)
     prove is_spell(tree, turns, chain)
   }
+}
+
+proof fn a_spell_is_reported(
+  tree: Tree,
+  turns: [Turn],
+  dithers: [Dither],
+  first: Switch,
+  last: Switch,
+) {
+  require are_in_order(turns) and has_the_spells_before(tree, turns, dithers, turns.size)
+  require first.turn < turns.size
+    and last.turn < turns.size
+    and is_in_a_spell(tree, turns, first, last)
+  claim is_reported(turns, dithers, first, last)
 }
 
 proof fn spells_cover_every_flip(tree: Tree, turns: [Turn], dithers: [Dither]) {
@@ -329,6 +366,7 @@ proof fn spells_cover_every_flip(tree: Tree, turns: [Turn], dithers: [Dither]) {
     // The three flips make a chain.
     prove swaps_back(tree, turns, first, second)
     prove swaps_back(tree, turns, second, third)
-    a_chain_is_in_a_spell(tree, turns, dithers, [first, second, third])
+    a_chain_is_in_a_spell(tree, turns, [first, second, third])
+    a_spell_is_reported(tree, turns, dithers, first, third)
   }
 }
