@@ -93,6 +93,17 @@ test "a download opens in another browser" {
   expect titles(friend).size == 22
 }
 
+test "a box can be copied in a file whose ids go as high as they can" {
+  var guard = Example.guard.project()
+  guard.outline.rows[20].id = each(9_007_199_254_740_991, Int.max_value())
+  tab = open_tab("/")
+  choose_file(tab, json.encode(guard))
+  tab.click(css("#box-5"))
+  tab.press("d")
+  tab.reload()
+  expect titles(tab)[5..11].filter(title => title.starts_with("Snack")) == ["Snack", "Snack 2"]
+}
+
 test "a file that breaks a rule is refused" {
   good = json.encode(Example.mended.project())
   (from, to) = each(
