@@ -80,7 +80,8 @@ The brief leaves these open, so they're this page's choices.
     that, since the situations may never call for the box. So it's offered even if another box then
     loses every turn: with Hunger only ever 0 or 9, Supper moves above Snack, and crowds it out.
   - Committing is tried on the sequences around the actions that start in the card's spell. It has to
-    end all dithering between the pair, in every situation, and every box that ran before still has to.
+    end all dithering between the pair, in every situation, and every box that ran before still has to
+    run.
   - A repair may still bring a different problem, such as new dithering, which gets its own card.
 
 ## Limits
@@ -155,7 +156,7 @@ for each box (decide.stet).
 
 **Repairs** (repairs.stet)
 
-- "Make it commit" sets that one sequence to commit, and leaves every other box and wire as it was.
+- Committing sets one sequence to commit, and leaves every other box and wire as it was.
 
 ## What's checked as it runs
 
@@ -167,6 +168,7 @@ for each box (decide.stet).
 
 ## What's only tested
 
+- That a dithering pair has only one card, and that it's about the first spell.
 - The words on a card, the Idle and Untried cards, the two tables, and which box an explanation blames.
 - That a move changes only what its button says, that a button names its repair's boxes, and that a
   card about dithering or an unreachable box offers a repair whenever it could.
@@ -180,7 +182,8 @@ for each box (decide.stet).
 
 A claim can be wrong too, so generated trees are also compared with separate models: every box's light
 with a recursive interpreter, crowding with runs in which the higher priorities are made to fail, and
-dithering with each pair's switches, as read from their lights. Their repairs are taken, to see that they help.
+dithering with each pair's switches, as read from their lights. Their repairs are taken, to see that
+they help.
 
 ## The code
 
