@@ -71,6 +71,7 @@ fn titles(project: Project, tree: Tree) -> List<Text> {
   claim tell_apart(tree, result)
 
   var shown = tree.nodes.map(node => plain_title(project, node)), given = Set<Text>()
+  var namesakes = Map<Text, Int>()
   plain_titles = Set.of(shown)
   oldest_first = List.filled_by(tree.count(), at => at).sorted_by(at => tree.nodes[at].id)
   prove every at in 0..tree.count() { oldest_first.has(at) }
@@ -82,17 +83,19 @@ fn titles(project: Project, tree: Tree) -> List<Text> {
     }
 
     if tree.kind(at) is :test(_) { continue }
-    if given.has(shown[at]) { shown[at] = numbered(shown[at], given, plain_titles) }
+    edit count = namesakes.get_or_insert(shown[at], 0)
+    count += 1
+    if given.has(shown[at]) { shown[at] = numbered(shown[at], count, given, plain_titles) }
     given.add(shown[at])
   }
 
   shown
 }
 
-fn numbered(plain: Str, given: Set<Text>, plain_titles: Set<Text>) -> Text {
+fn numbered(plain: Str, least: Int, given: Set<Text>, plain_titles: Set<Text>) -> Text {
   claim not given.has(result)
 
-  var number = 2
+  var number = least
   loop {
     title = "{plain} {number}"
     if not given.has(title) and not plain_titles.has(title) { return title }
