@@ -18,6 +18,7 @@ been tried in Chromium.
 - **Drag boxes** to rewire them. Priorities go down, and sequences go across. With a finger or the
   keyboard, use the selected box's arrows and its "Wired to" field.
 - **Paint the facts** on the timeline. A dashed line is a level that the tree tests.
+- **Give an action effects** in the inspector, so that it changes facts when it finishes.
 - **Read the report.** Show takes you to a problem, and many come with a repair. Once you've taken
   one, the focus stays in the report, but on no repair.
 
@@ -37,7 +38,7 @@ The brief leaves these open, so they're this page's choices.
 
 - Every tick starts from the root, so a higher priority can always interrupt.
 - An action takes 1 to 12 ticks, can't fail, and starts over if it's interrupted. A wait counts as an
-  action. Only the timeline changes facts.
+  action.
 - A sequence doesn't repeat a child that took time. It checks its earlier tests again on every tick,
   unless it's set to *commit*. If it loses its turn between two actions, it starts over, but no
   action is reported as interrupted.
@@ -72,8 +73,16 @@ The brief leaves these open, so they're this page's choices.
   - Its repair moves it above the highest rival in its own priority. There's none if no rival is there.
 - The last steps of a branch that starts, but never gets that far, are only *untried*, which isn't a
   problem. If the wolf always comes once the guard has reached the inn, his meal is untried.
-- A repair is only offered if it helps. No move takes a branch out of its group, or leaves another box
-  newly called unreachable.
+- An action is *cut off* on a tick if it would have run without the effects of the action that has just
+  finished, but those make a sequence around both, which is under way, fail at a test that it had
+  already passed.
+  - Only a test that's wired straight to that sequence counts, and only if it would still hold without
+    those effects. A sequence that has gone back to an earlier step hasn't passed the later tests.
+  - An action that would be untried, and is ever cut off, is a problem instead. Later steps stay untried.
+  - Its one card is about the earliest such tick of the first situation that has one. Show selects the
+    test.
+- A repair is only offered if it helps, with the effects that the repaired tree would cause. No move
+  takes a branch out of its group, or leaves another box newly called unreachable.
   - A crowded branch's move is tried on every situation. The branch has to run, and so does every box
     that ran before. So two branches that are only ever ready together get no move.
   - An unreachable box's move has to leave it no longer called unreachable. The tree alone decides
@@ -82,7 +91,30 @@ The brief leaves these open, so they're this page's choices.
   - Committing is tried on the sequences around the actions that start in the card's spell. It has to
     end all dithering between the pair, in every situation, and every box that ran before still has to
     run.
+  - For a cut-off action, committing is tried on the sequence that its card names. The action has to
+    run, and so does every box that ran before.
   - A repair may still bring a different problem, such as new dithering, which gets its own card.
+
+## Effects
+
+An action or a wait has up to three effects, each on a different fact. An effect raises or lowers a
+0–10 fact by 1 to 10, or sets any fact to a level on its scale. A file or a link that breaks these rules
+is refused, and a fact can't be deleted while an effect changes it.
+
+Every situation starts from the levels that are painted on tick 1. On each later tick, a fact goes on
+from its last level in two steps, each of which stops at the ends of its scale:
+
+1. If an action finished on the last tick, its effects apply. An interrupted action changes nothing.
+2. The fact moves by as much as its painting does. So a yes-or-no fact takes its painted value when
+   that changes.
+
+- Tests, the village, the lanes and the report use these levels. Effects neither make a box unreachable
+  nor free one.
+- A lane's bars are the levels, and an outline is the painting wherever that differs. A diamond marks
+  each tick on which step 1 changed the level, even if step 2 then made up for it.
+- The brush and a lane's field edit only the painting, so the field holds the painted level. Where the
+  fact's level differs, it's shown beside the field.
+- Changing an effect's fact keeps the rest of it if that suits the new fact's scale.
 
 ## Limits
 
