@@ -30,6 +30,14 @@ pub const defend = ".>Defend ..a>=6 ..Fight:5"
 pub const peace = ".?Peace ..>Snack ...b>=4 ...Eat:2 ..>Welcome ...c>=1 ...Greet:3 ..Patrol:6"
 pub const raid: List<Span> = [danger(8, 11, 20), trader(13, 18), hunger(5, 31, 34)]
 
+// A greeting sends the trader away, and is hungry work.
+pub fn greeter() -> Project {
+  var guard =
+    guard_of("? .>Welcome ..c>=1 ..Greet:3,c=0,b+2 .Patrol:6", [trader(3, 12), trader(20, 40)])
+  guard.facts[2].scenery = :visitor
+  guard
+}
+
 pub fn guard_of(sketch: Str, spans: [Span]) -> Project {
   Project { outline: outline_of(sketch), facts, situations: [day_of(spans)] }
 }

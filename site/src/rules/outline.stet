@@ -1,11 +1,13 @@
 // A behavior tree as it's saved and edited: a list of indented rows. A branch is then a run of
 // rows, and no edit or damaged file can wire a box into a loop.
+import ./effects { Effects }
 import ./tree { Kind, Name, Node, NodeId, Tree }
 
 // More boxes than this wouldn't be readable on one screen.
 pub const max_rows = 80
 
-pub data Row { id: NodeId, depth: Int, name: Name = "", kind: Kind }
+pub data Row { id: NodeId, depth: Int, name: Name = "", kind: Kind, effects: Effects = [] }
+  where effects.is_empty() or kind.takes_time()
 
 pub data Outline { rows: List<Row> } where is_well_formed(rows)
 
@@ -29,7 +31,13 @@ pub fn Outline.tree(self) -> Tree {
 
   var nodes = List<Node>()
   for at, row in @rows {
-    nodes.push(Node { id: row.id, name: row.name, kind: row.kind, parent: @parent(at) })
+    nodes.push(Node {
+      id: row.id,
+      name: row.name,
+      kind: row.kind,
+      effects: row.effects,
+      parent: @parent(at),
+    })
   }
 
   Tree(nodes)
@@ -49,6 +57,7 @@ pub spec fn is_tree_of(rows: [Row], tree: Tree) -> Bool {
     node.id == rows[at].id
       and node.name == rows[at].name
       and node.kind == rows[at].kind
+      and node.effects == rows[at].effects
       and is_wired_to(rows, at, node.parent)
   }
 }

@@ -1,6 +1,7 @@
 // All that a member makes: a tree, the facts that it tests, and situations to run it through.
 import json { Json }
 import ./conditions { Condition, FactId, Level, World, max_level }
+import ./effects { Effect }
 import ./outline { Outline }
 import ./tree { Name }
 
@@ -11,7 +12,7 @@ pub const max_situations = 6
 // A flag is yes or no, and a gauge goes from 0 to 10.
 pub type Scale = flag | gauge
 
-// What a fact does to the village. It has no effect on the run.
+// What a fact does to the village. It makes no difference to the run.
 pub table Scenery | label: Str {
   nothing         | "Nothing"
   wolf            | "A wolf coming closer"
@@ -33,6 +34,12 @@ pub fn Fact.highest(self) -> Level {
 
 pub fn Fact.usual_test(self) -> Condition {
   Condition { fact: @id, comparison: :at_least, threshold: if @scale == :flag { 1 } else { 5 } }
+}
+
+// Only a gauge can be raised or lowered.
+pub fn Fact.allows(self, effect: Effect) -> Bool {
+  effect.fact == @id
+    and if effect.verb == :set { effect.amount <= @highest() } else { @scale == :gauge }
 }
 
 // A fact's level on each tick.
@@ -91,7 +98,7 @@ spec fn painted(situation: Situation, fact: FactId, tick: Size) -> Int {
 }
 
 pub data Project { outline: Outline, facts: List<Fact>, situations: List<Situation> }
-  where is_consistent(outline, facts, situations)
+  where is_consistent(outline, facts, situations) and are_allowed(outline, facts)
 
 pub Project is Json
 
@@ -109,6 +116,11 @@ fn is_consistent(outline: Outline, facts: [Fact], situations: [Situation]) -> Bo
 
 fn is_in_scale(facts: [Fact], id: FactId, level: Level) -> Bool {
   facts.any(fact => fact.id == id and level <= fact.highest())
+}
+
+// Every effect is on a fact that exists, and suits that fact's scale.
+fn are_allowed(outline: Outline, facts: [Fact]) -> Bool {
+  outline.rows.all(row => row.effects.all(effect => facts.any(fact => fact.allows(effect))))
 }
 
 pub fn Project.fact(self, id: FactId) -> Fact {

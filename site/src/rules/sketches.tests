@@ -1,20 +1,27 @@
 // Short ways for tests to write a tree and a timeline.
 import random { Rng }
 import ./conditions { Comparison, Condition, Level, World }
+import ./effects { Effect, Verb }
 import ./outline { Outline, Row, max_rows }
 import ./rewire { Place }
 import ./tree { Kind, NodeId, Tree }
 
 // Reads a tree such as "? .> ..a>=5 ..Eat:2 .Walk:3". Each word is a row, with a dot for each
 // level of depth. "?" is a priority, ">" a sequence and ">!" one that commits, and any of them may
-// have a name after it. "Eat:2" takes two ticks. The facts a, b and c have the ids 0, 1 and 2, and
-// a row's id is its position.
+// have a name after it. "Eat:2" takes two ticks, and "Eat:2,b-3,a+1,c=0" has three effects too. The
+// facts a, b and c have the ids 0, 1 and 2, and a row's id is its position.
 pub fn outline_of(sketch: Str) -> Outline {
   var rows = List<Row>()
   for word in sketch.words() {
-    name = word.replace(".", "")
-    depth = word.size - name.size
-    rows.push(Row { id: rows.size, depth, name: name.cut(':').0, kind: kind_of(name) })
+    undotted = word.replace(".", "")
+    parts = undotted.split(',').list()
+    rows.push(Row {
+      id: rows.size,
+      depth: word.size - undotted.size,
+      name: parts[0].cut(':').0,
+      kind: kind_of(parts[0]),
+      effects: parts[1..].map(effect_of),
+    })
   }
 
   Outline { rows }
@@ -32,6 +39,16 @@ fn kind_of(word: Str) -> Kind {
   }
 
   :test(Condition { fact, comparison: :at_least, threshold: number(word[3..]) })
+}
+
+fn effect_of(word: Str) -> Effect {
+  verb: Verb = match word[1] {
+    '+' => :raise
+    '-' => :lower
+    else => :set
+  }
+
+  Effect { fact: Int(word[0] - 'a'), verb, amount: number(word[2..]) }
 }
 
 fn number(text: Str) -> Int { text.to_int() else panic("the sketch has a bad number") }

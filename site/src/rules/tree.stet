@@ -1,5 +1,6 @@
 // A behavior tree, in the form that's run, analyzed and drawn. The page calls a node a box.
 import ./conditions { Condition }
+import ./effects { Effects }
 
 pub const max_ticks = 12
 pub const max_name_length = 24
@@ -18,7 +19,7 @@ pub fn name_from(typed: Str) -> Name {
   name
 }
 
-// How the creature acts an action out in the village. It has no effect on the run.
+// How the creature acts an action out in the village. It makes no difference to the run.
 pub table Pose | label: Str {
   stand        | "Standing"
   patrol       | "Patrolling"
@@ -69,7 +70,7 @@ pub fn Kind.condition(self) -> Condition? {
 }
 
 // `parent` is a position in the tree. An id stays the same when the node is moved.
-pub data Node { id: NodeId, name: Name, kind: Kind, parent: Size? }
+pub data Node { id: NodeId, name: Name, kind: Kind, effects: Effects, parent: Size? }
 
 // The root is first, every other node comes after the group that holds it, and a group's children
 // are tried in the order in which they're listed.

@@ -1,4 +1,5 @@
 import test_tabs { css, open_tab }
+import ../rules/guards { greeter }
 import ../views/reading { choose_file, levels, titles }
 
 with test_tabs
@@ -118,4 +119,25 @@ test "a file that breaks a rule is refused" {
   tab = open_tab("/")
   choose_file(tab, good.replace(from, to))
   expect tab.is_visible("That file isn't a creature from this studio.") and tab.is_disabled("Undo")
+}
+
+test "a file is refused if an effect is on no fact, or is off its fact's scale" {
+  good = json.encode(greeter())
+  (from, to) =
+    each((`"fact":1,"verb"`, `"fact":9,"verb"`), (`"set","amount":0`, `"set","amount":2`))
+  tab = open_tab("/")
+  choose_file(tab, good.replace(from, to))
+  expect tab.is_visible("That file isn't a creature from this studio.") and tab.is_disabled("Undo")
+}
+
+test "a save or a file from before there were effects still opens" {
+  older = `{"outline":{"rows":[{"id":0,"depth":0,"name":"Cat","kind":"priority"},`
+    + `{"id":1,"depth":1,"name":"Nap","kind":{"action":[3,"sleep"]}}]},`
+    + `"facts":[{"id":1,"name":"Danger","scale":"gauge","scenery":"wolf"}],`
+    + `"situations":[{"name":"A quiet day","tracks":[]}]}`
+  (saver, opener) = (open_tab("/"), open_tab("/", browser: "friend"))
+  saver.store(:local, "project", older)
+  saver.reload()
+  choose_file(opener, older)
+  expect titles(saver) == ["Cat", "Nap"] and titles(opener) == ["Cat", "Nap"]
 }

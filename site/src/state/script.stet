@@ -57,11 +57,15 @@ pub fn set_scenery(id: FactId, scenery: Scenery) {
 
 // Why a fact has to stay, or none if it can be removed.
 pub fn reason_to_keep(id: FactId) -> Str? {
-  if workshop.tree.nodes.any(node => node.kind.condition()?.fact == id) {
-    return "It can't be deleted while a box tests it."
+  is_tested = workshop.tree.nodes.any(node => node.kind.condition()?.fact == id)
+  is_changed = workshop.tree.nodes.any(node => node.effects.any(effect => effect.fact == id))
+  match (is_tested, is_changed) {
+    (true, true) => "It can't be deleted while a box tests it, or while an effect changes it."
+    (true, false) => "It can't be deleted while a box tests it."
+    (false, true) => "It can't be deleted while an effect changes it."
+    _ if workshop.project.facts.size == 1 => "A project needs at least one fact."
+    else => none
   }
-
-  if workshop.project.facts.size == 1 { "A project needs at least one fact." } else { none }
 }
 
 pub fn remove_fact(id: FactId) {

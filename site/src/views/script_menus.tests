@@ -1,5 +1,7 @@
+import json
 import test_tabs { BrowserTab, css, open_tab }
-import ./reading { levels, titles }
+import ../rules/guards { greeter }
+import ./reading { box, choose_file, levels, titles }
 
 with test_tabs
 
@@ -66,4 +68,18 @@ test "a new fact's lane is scrolled into view, until there are eight" {
 
   expect tab.bounding_box(css("#levels-8")).overlaps(tab.bounding_box(css(".timeline")))
   expect tab.is_disabled("Add fact")
+}
+
+test "a fact can't be deleted while an effect changes it, though no box tests it" {
+  tab = open_tab("/")
+  choose_file(tab, json.encode(greeter()))
+  tab.click("Edit Trader here")
+  expect tab.is_visible("It can't be deleted while a box tests it, or while an effect changes it.")
+  tab.press("escape")
+  tab.click("Edit Hunger")
+  expect tab.is_visible("It can't be deleted while an effect changes it.")
+  expect not tab.is_visible("Delete fact")
+  tab.press("escape")
+  for target in [box("Greet"), "Delete box", "Edit Hunger", "Delete fact"] { tab.click(target) }
+  expect tab.count(css(".levels")) == 3
 }

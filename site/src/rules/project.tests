@@ -1,0 +1,31 @@
+import ./guards { greeter, guard_of }
+
+test "a project whose effects break a rule can't be read" {
+  good = json.encode(greeter())
+  meal = `{"fact":1,"verb":"raise","amount":2}`
+  (from, to) = each(
+    (meal, `{"fact":9,"verb":"raise","amount":2}`),
+    (meal, `{"fact":2,"verb":"set","amount":1}`),
+    (meal, `{"fact":1,"verb":"raise","amount":0}`),
+    (meal, `{"fact":1,"verb":"lower","amount":11}`),
+    (meal, `{"fact":1,"verb":"set","amount":-1}`),
+    (meal, `{"fact":1,"verb":"double","amount":2}`),
+    (meal, `{"fact":3,"verb":"raise","amount":1}`),
+    (meal, `{"fact":3,"verb":"lower","amount":1}`),
+    (`"verb":"set","amount":0}`, `"verb":"set","amount":2}`),
+    (
+      `"amount":2}`,
+      `"amount":2},{"fact":0,"verb":"set","amount":0},{"fact":3,"verb":"set","amount":0}`,
+    ),
+    (`{"action":[3,"stand"]}`, `"priority"`),
+    (`{"action":[3,"stand"]}`, `{"test":{"fact":0,"comparison":"below","threshold":1}}`),
+  )
+  expect good.contains(from)
+  expect json.try_decode<Project>(good.replace(from, to)) is none
+}
+
+test "three effects that go as far as they may are read back, on an action or a wait" {
+  var guard = guard_of("? .Rest:3,a+10,b=10,c=1 .Fight:1,a-10,b=0,d=0", [])
+  guard.outline.rows[1].kind = :wait(3)
+  expect json.try_decode<Project>(json.encode(guard)) == guard
+}
