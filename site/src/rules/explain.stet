@@ -21,7 +21,7 @@ pub fn why(project: Project, study: Study, situation: Size, now: Size, at: Size)
   match study.tree.kind(at) {
     :test(condition) => {
       verdict = if tick.statuses[at] == :failed { "Fails" } else { "Passes" }
-      "{verdict}, because {reading(project, situation, now, condition)}."
+      "{verdict}, because {reading(project, situation, now, tick, condition)}."
     }
     :action(length, _) | :wait(length) => match length - tick.progress {
       0 => "Running, and finishes on this tick."
@@ -31,9 +31,10 @@ pub fn why(project: Project, study: Study, situation: Size, now: Size, at: Size)
   }
 }
 
-fn reading(project: Project, situation: Size, now: Size, condition: Condition) -> Text {
+fn reading(project: Project, situation: Size, now: Size, tick: Tick, condition: Condition) -> Text {
   fact = project.fact(condition.fact)
-  "{fact.title()} is {words.level(fact, project.situations[situation].track(fact.id)[now])}"
+  painted = project.situations[situation].track(fact.id)[now]
+  "{fact.title()} is {words.level_and_painting(fact, tick.world.level(fact.id), painted)}"
 }
 
 fn why_skipped(study: Study, tick: Tick, at: Size) -> Text {

@@ -1,6 +1,6 @@
 import random
 import ./examples { Example }
-import ./guards { drawn_guard, names_in }
+import ./guards { drawn_guard, greeter, guard_of, hunger, names_in }
 import ./project { Fact, Situation }
 import ./sketches { Few, Seed, grown_outline }
 
@@ -29,6 +29,17 @@ test "a box that isn't tried says what was in its way" {
   expect said("Fight the wolf", 10) == "Interrupted, because “Danger ≥ 6?” failed before it."
   expect said("Ring the bell", 9) == "Not tried, because it's still the turn of “Fight the wolf”."
   expect said("Sleep", 1) == "Unreachable. It's inside “Bedtime”, which is unreachable."
+}
+
+test "a test gives the painted level too, where that differs" {
+  eater = guard_of("? .>Snack ..b>=4 ..Eat:2,b-3 .Patrol:6", [hunger(8, 1, 40)])
+  expect [2, 3, 5].map(tick => why(eater, study.of(eater), 0, tick - 1, 2)) == [
+    "Passes, because Hunger is 8.",
+    "Passes, because Hunger is 5 (painted as 8).",
+    "Fails, because Hunger is 2 (painted as 8).",
+  ]
+  expect why(greeter(), study.of(greeter()), 0, 5, 2)
+    == "Fails, because Trader here is no (painted as yes)."
 }
 
 test "every box of any tree has an explanation" (seeds: List<(Seed, Few)>, now: Few) {

@@ -190,6 +190,28 @@ test "tests that contradict each other are blamed, and no move is offered" {
     == ["Unreachable: Eat. The tests that open “>Odd” can't all pass at once."]
 }
 
+test "an effect can give a crowded branch its turn" {
+  expect report(guard_of("? .>Snack ..b>=4 ..Eat:2 .Patrol:6", [hunger(8, 1, 40)])) == [
+    "Crowded out: Patrol. It's ready on 40 ticks, and always loses to “>Snack”. Another situation might let it run.",
+  ]
+  expect report(guard_of("? .>Snack ..b>=4 ..Eat:2,b-3 .Patrol:6", [hunger(8, 1, 40)])) == []
+}
+
+test "a move is judged with the effects that the moved branch would cause" {
+  spans = [hunger(5, 5, 10), trader(5, 10)]
+  before = guard_of("? .>Snack ..b>=4 ..Eat:2 .>Welcome ..c>=1 ..Greet:3 .Patrol:6", spans)
+  var guard = guard_of("? .>Snack ..b>=4 ..Eat:2 .>Welcome ..c>=1 ..Greet:3,c=0 .Patrol:6", spans)
+  expect report(before) == [welcome_loses(6, "“>Snack”")]
+  expect study.of(guard).trials == study.of(before).trials
+  expect report(guard) == [welcome_loses(6, "“>Snack”") + " [Move “>Welcome” above “>Snack”]"]
+
+  guard.outline = Repair.raise(4, 1).applied_to(guard.outline)
+  analysis = study.of(guard)
+  expect analysis.trials[0].turns[1..3].map(turn => words.turn(analysis.titles[turn.action], turn))
+    == ["Greet, ticks 5–7, finished", "Eat, ticks 8–9, finished"]
+  expect report(guard) == []
+}
+
 test "a card's words name the boxes that the proofs are about" (seed: u32) {
   var dice = random.new(seed)
   guard = drawn_guard(edit dice)

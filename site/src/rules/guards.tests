@@ -1,6 +1,7 @@
 // Guards and days that the tests of the report and of the page share.
 import random { Rng }
 import ./conditions { FactId, Level }
+import ./effects { Effect, Verb }
 import ./project { Fact, Project, Situation }
 import ./sketches { drawn_outline, outline_of }
 
@@ -76,6 +77,39 @@ pub fn drawn_guard(edit dice: Rng) -> Project {
   for at in 0..outline.rows.size { outline.rows[at].name = "Box {at}" }
 
   Project { outline, facts: gauges, situations }
+}
+
+// The same with effects, which are mostly small, as the levels that it tests are. It has a flag
+// too, and longer days.
+pub fn drawn_guard_with_effects(edit dice: Rng) -> Project {
+  var guard = drawn_guard(edit dice)
+  guard.facts.push(Fact { id: 3, name: "Flag", scale: :flag })
+  for day in 0..guard.situations.size {
+    for fact in copy guard.facts {
+      var track = guard.situations[day].track(fact.id)
+      for now in 15..track.size {
+        track[now] = if dice.chance(0.2) { dice.between(0, fact.highest()) } else { track[now - 1] }
+      }
+
+      guard.situations[day].tracks[fact.id] = track
+    }
+  }
+
+  for at, row in copy guard.outline.rows {
+    if not row.kind.takes_time() { continue }
+    var ids: List<FactId> = [0, 1, 2, 3]
+    dice.shuffle(edit ids)
+    guard.outline.rows[at].effects = ids[..dice.below(4)].map(id => drawn_effect(edit dice, id))
+  }
+
+  guard
+}
+
+fn drawn_effect(edit dice: Rng, fact: FactId) -> Effect {
+  if fact == 3 { return Effect { fact, verb: :set, amount: dice.below(2) } }
+  verb = Verb.all[dice.below(3)]
+  most = if dice.chance(0.2) { 10 } else { 2 }
+  Effect { fact, verb, amount: dice.between(if verb == :set { 0 } else { 1 }, most) }
 }
 
 // The names that a sentence has in quotes.

@@ -2,14 +2,18 @@ import random
 import ./conditions { Condition, World }
 import ./outline { Outline, Row }
 import ./rewire { Place }
-import ./sketches { drawn_outline, drawn_worlds, grouped, neighbors, tree_of, worlds_of }
+import ./sketches { drawn_outline, drawn_worlds, gauges, grouped, neighbors, tree_of, worlds_of }
 import ./tree { Kind, NodeId }
 
 const villager = "? .> ..a>=1 ..Eat:1 .> ..b>=1 ..Greet:1 .Walk:1"
 
 fn neglect_in(sketch: Str, situations: [Str]) -> Neglect {
   tree = tree_of(sketch)
-  find(tree, reach.unreachable(tree), situations.map(tracks => run.play(tree, worlds_of(tracks))))
+  find(
+    tree,
+    reach.unreachable(tree),
+    situations.map(tracks => run.play(tree, gauges, worlds_of(tracks))),
+  )
 }
 
 test "a branch that's ready but always outranked is crowded out" {
@@ -78,7 +82,7 @@ fn ready_ticks(outline: Outline, worlds: [World], branch: Size) -> List<Size> {
   for now in 0..worlds.size {
     var script: List<World> = worlds[..now + 1]
     script[now].levels[veto] = 1
-    action = run.play(tree, script).ticks[now].action else continue
+    action = run.play(tree, gauges, script).ticks[now].action else continue
     if tree.is_within(action, moved) { ready.push(now) }
   }
 
@@ -88,7 +92,7 @@ fn ready_ticks(outline: Outline, worlds: [World], branch: Size) -> List<Size> {
 fn crowding_by_experiment(outline: Outline, days: [List<World>]) -> List<Crowded> {
   tree = outline.tree()
   reasons = reach.unreachable(tree)
-  runs = days.map(worlds => run.play(tree, worlds))
+  runs = days.map(worlds => run.play(tree, gauges, worlds))
   var found = List<Crowded>()
   for branch in 0..tree.count() {
     group = tree.parent(branch) else continue
@@ -147,5 +151,5 @@ test "grouping a priority's neighbors never hides a crowded branch" (seed: u32) 
 }
 
 fn crowded_in(tree: Tree, days: [List<World>]) -> List<Crowded> {
-  find(tree, reach.unreachable(tree), days.map(worlds => run.play(tree, worlds))).crowded
+  find(tree, reach.unreachable(tree), days.map(worlds => run.play(tree, gauges, worlds))).crowded
 }

@@ -2,6 +2,7 @@
 // never to name a node that can be reached. It may miss some that can't.
 import ./conditions { Condition, World }
 import ./laws { Start }
+import ./project { Fact }
 import ./readiness { outranks }
 import ./run { Tick, is_lawful_tick }
 import ./status { Status }
@@ -46,10 +47,16 @@ pub fn unreachable(tree: Tree) -> List<Reason?> {
   reasons
 }
 
-// The brief's rule: whatever the timeline, no tick reaches a node that's called unreachable.
-pub proof fn unreachable_nodes_never_run(tree: Tree, worlds: List<World>, at: Size) {
+// The brief's rule: whatever the timeline and the effects, no tick reaches a node that's called
+// unreachable.
+pub proof fn unreachable_nodes_never_run(
+  tree: Tree,
+  facts: List<Fact>,
+  painting: List<World>,
+  at: Size,
+) {
   require at < tree.count() and unreachable(tree)[at] is not none
-  claim if run.play(tree, worlds) returns played {
+  claim if run.play(tree, facts, painting) returns played {
     every tick in played.ticks { tick.statuses[at] == :skipped }
   }
 }
@@ -270,8 +277,8 @@ spec fn is_always_skipped(tree: Tree, at: Size, given: [Condition]) -> Bool {
 spec fn is_never_reached(tree: Tree, at: Size) -> Bool {
   require at < tree.count()
 
-  every worlds: List<World>, ticks: List<Tick> {
-    if run.follows_the_laws(tree, worlds, ticks) {
+  every ticks: List<Tick> {
+    if run.follows_the_laws(tree, ticks) {
       every tick in ticks { tick.statuses[at] == :skipped }
     }
   }
@@ -286,32 +293,25 @@ proof fn sequence_never_opens(tree: Tree, sequence: Size, body: Size, at: Size) 
   require has_only_tests(tree, sequence, body) and is_skipped_when_open(tree, sequence, body)
   claim is_never_reached(tree, at)
 
-  prove every worlds: List<World>, ticks: List<Tick> {
-    if run.follows_the_laws(tree, worlds, ticks) {
+  prove every ticks: List<Tick> {
+    if run.follows_the_laws(tree, ticks) {
       every now in 0..ticks.size { stays_shut(tree, sequence, body, ticks[now].statuses) }
     }
   } by {
-    stays_shut_until(tree, sequence, body, worlds, ticks, ticks.size)
+    stays_shut_until(tree, sequence, body, ticks, ticks.size)
   }
 }
 
-proof fn stays_shut_until(
-  tree: Tree,
-  sequence: Size,
-  body: Size,
-  worlds: [World],
-  ticks: [Tick],
-  end: Size,
-) {
+proof fn stays_shut_until(tree: Tree, sequence: Size, body: Size, ticks: [Tick], end: Size) {
   require sequence < tree.count() and body <= tree.count() and tree.kind(sequence) is :sequence(_)
   require has_only_tests(tree, sequence, body) and is_skipped_when_open(tree, sequence, body)
-  require run.follows_the_laws(tree, worlds, ticks) and end <= ticks.size
+  require run.follows_the_laws(tree, ticks) and end <= ticks.size
   claim every now in 0..end { stays_shut(tree, sequence, body, ticks[now].statuses) }
   decreases end
 
   if end == 0 { return }
-  stays_shut_until(tree, sequence, body, worlds, ticks, end - 1)
-  prove is_lawful_tick(tree, run.start_of(tree, worlds, ticks, end - 1), ticks[end - 1])
+  stays_shut_until(tree, sequence, body, ticks, end - 1)
+  prove is_lawful_tick(tree, run.start_of(tree, ticks, end - 1), ticks[end - 1])
   prove stays_shut(tree, sequence, body, ticks[end - 1].statuses)
 }
 

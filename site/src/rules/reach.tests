@@ -1,6 +1,6 @@
 import random
 import ./sketches {
-  Few, Seed, drawn_outline, grouped, grown_outline, grown_worlds, neighbors, tree_of,
+  Few, Seed, drawn_outline, gauges, grouped, grown_outline, grown_worlds, neighbors, tree_of,
 }
 
 fn verdicts(sketch: Str) -> List<(Int, Reason)> {
@@ -48,7 +48,7 @@ test "tests contradict each other only if they're checked on the same tick" {
 
 test "no run reaches an unreachable node" (seeds: List<(Seed, Few)>, levels: List<(Few, Few)>) {
   tree = grown_outline(seeds).tree()
-  ticks = run.play(tree, grown_worlds(levels)).ticks
+  ticks = run.play(tree, gauges, grown_worlds(levels)).ticks
   for at, reason in unreachable(tree) {
     expect reason is none or ticks.all(tick => tick.statuses[at] == :skipped)
   }

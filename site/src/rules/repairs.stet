@@ -54,7 +54,7 @@ pub fn make_room(project: Project, study: Study, branch: Size, above: Size) -> R
   repair = Repair.raise(branch, above)
   after = repair.applied_to(project.outline).tree()
   if not hides_nothing(study, after, reach.unreachable(after)) { return none }
-  replays = project.situations.map(situation => run.play(after, situation.worlds()))
+  replays = project.situations.map(situation => run.play(after, project.facts, situation.worlds()))
   if starves_nothing(study, after, replays, branch) { repair } else { none }
 }
 
@@ -125,11 +125,15 @@ fn committing_helps(
 
   // Most sequences fail in the spell's own situation, which saves running the others.
   after = Repair.commit(sequence).applied_to(project.outline).tree()
-  if still_dithers(after, run.play(after, project.situations[situation].worlds()), dither) {
+  if still_dithers(
+    after,
+    run.play(after, project.facts, project.situations[situation].worlds()),
+    dither,
+  ) {
     return false
   }
 
-  replays = project.situations.map(it => run.play(after, it.worlds()))
+  replays = project.situations.map(it => run.play(after, project.facts, it.worlds()))
   prove if outcome(project, :commit(sequence)) returns next { is_study_of(next, after, replays) }
   calms_all(study, after, replays, dither)
 }

@@ -1,6 +1,8 @@
 import random
 import ./findings { Topic }
-import ./guards { Span, danger, day_of, drawn_guard, guard_of, hunger, night, trader }
+import ./guards {
+  Span, danger, day_of, drawn_guard, drawn_guard_with_effects, guard_of, hunger, night, trader,
+}
 import ./sketches { drawn_outline }
 
 fn offers(project: Project) -> List<(Topic, Text, Repair?)> {
@@ -90,7 +92,11 @@ fn has_a_turn(analysis: Study, id: NodeId) -> Bool {
 
 test "taking any repair that's offered ends its problem" (seed: u32) {
   var dice = random.new(seed)
-  guard = drawn_guard(edit dice)
+  expect_its_repairs_help(drawn_guard(edit dice))
+  expect_its_repairs_help(drawn_guard_with_effects(edit dice))
+}
+
+fn expect_its_repairs_help(guard: Project) {
   before = study.of(guard)
   for finding in findings.of(guard, before) {
     repair = finding.repair else continue

@@ -1,20 +1,31 @@
 // Runs a creature through a timeline. The brief's rules about a run are claimed on `play`.
 import ./conditions { World }
 import ./decide { decide }
+import ./effects { Effect }
 import ./laws { Start }
+import ./levels
+import ./project { Fact }
 import ./status { Status }
 import ./tree { Tree, nests }
 import ./wishing
 
-// `progress` counts the ticks that `action` has run for, including this one.
-pub data Tick { wishes: List<Status>, statuses: List<Status>, action: Size?, progress: Int }
+// `world` has the levels that the tree was given. `progress` counts the ticks that `action` has run
+// for, including this one.
+pub data Tick {
+  world: World,
+  wishes: List<Status>,
+  statuses: List<Status>,
+  action: Size?,
+  progress: Int,
+}
 
 pub type Change = started | finished | stopped
 pub data Event { tick: Size, action: Size, change: Change }
 pub data Run { ticks: List<Tick>, log: List<Event> }
 
-pub fn play(tree: Tree, worlds: [World]) -> Run {
-  claim follows_the_laws(tree, worlds, result.ticks)
+// `painting` has the levels that were painted on each tick.
+pub fn play(tree: Tree, facts: [Fact], painting: [World]) -> Run {
+  claim result.ticks.size == painting.size and follows_the_laws(tree, result.ticks)
 
   // At most one action runs on any tick, and it's the one that the tick names.
   claim every tick in result.ticks { runs_one_action(tree, tick) }
@@ -23,14 +34,14 @@ pub fn play(tree: Tree, worlds: [World]) -> Run {
   claim every tick in result.ticks { stops_at_failures(tree, tick.statuses) }
 
   // Unless a sequence commits, it's only past a test on the ticks when that test holds.
-  claim every now, tick in result.ticks { heeds_its_tests(tree, worlds[now], tick.statuses) }
+  claim every tick in result.ticks { heeds_its_tests(tree, tick.world, tick.statuses) }
 
   // An action finishes after just its number of ticks in a row, and starts over if it's
   // interrupted.
-  claim every now in 0..worlds.size { keeps_time(tree, result.ticks, now) }
+  claim every now in 0..painting.size { keeps_time(tree, result.ticks, now) }
 
   // Every interrupted action is stopped, and nothing starts until the last action has ended.
-  claim every now in 0..worlds.size { is_logged(result.ticks, result.log, now) }
+  claim every now in 0..painting.size { is_logged(result.ticks, result.log, now) }
   claim takes_turns(result.log)
   claim every at in 1..result.log.size { result.log[at - 1].tick <= result.log[at].tick }
 
@@ -43,7 +54,7 @@ pub fn play(tree: Tree, worlds: [World]) -> Run {
   claim has_a_true_log(result)
 
   var ticks = List<Tick>(), log = List<Event>(), last = tick_before_the_first(tree)
-  for now, world in worlds {
+  for now, painted in painting {
     invariant last == if now == 0 { tick_before_the_first(tree) } else { ticks[now - 1] }
 
     // The only action that the log leaves open is the one that the last tick didn't finish.
@@ -52,6 +63,12 @@ pub fn play(tree: Tree, worlds: [World]) -> Run {
     invariant every event in log { event.tick < now }
     invariant every event in log { has_happened(ticks, event) }
     invariant is_in_order(log)
+
+    world = if now == 0 {
+      painted
+    } else {
+      levels.next(facts, painting, now, last.world, last.effects(tree))
+    }
 
     tick = next_tick(tree, world, last)
     record(edit log, now, last.unfinished(), tick)
@@ -63,23 +80,28 @@ pub fn play(tree: Tree, worlds: [World]) -> Run {
 }
 
 // The boxes that are lit are just the tick's action and the groups around it.
-pub proof fn the_running_branch_is_lit(tree: Tree, worlds: List<World>, at: Size) {
+pub proof fn the_running_branch_is_lit(
+  tree: Tree,
+  facts: List<Fact>,
+  painting: List<World>,
+  at: Size,
+) {
   require at < tree.count()
-  claim if play(tree, worlds) returns played {
+  claim if play(tree, facts, painting) returns played {
     every tick in played.ticks {
       tick.statuses[at].is_busy() == (tick.action is some(action) and tree.encloses(at, action))
     }
   }
 
-  if play(tree, worlds) returns played {
+  if play(tree, facts, painting) returns played {
     prove every now, tick in played.ticks {
       tick.statuses[at].is_busy() == (tick.action is some(action) and tree.encloses(at, action))
     } by {
-      busy_nodes_hold_the_action(tree, start_of(tree, worlds, played.ticks, now), tick, at)
+      busy_nodes_hold_the_action(tree, start_of(tree, played.ticks, now), tick, at)
       if tick.action is some(action) and tree.encloses(at, action) {
         laws.groups_share_in_being_busy(
           tree,
-          start_of(tree, worlds, played.ticks, now),
+          start_of(tree, played.ticks, now),
           tick.statuses,
           at,
           action,
@@ -90,13 +112,13 @@ pub proof fn the_running_branch_is_lit(tree: Tree, worlds: List<World>, at: Size
 }
 
 // A sequence that's under way doesn't go back to a child that took time, however that ended.
-pub proof fn no_step_is_repeated(tree: Tree, worlds: List<World>, now: Size) {
-  require 0 < now < worlds.size
-  claim if play(tree, worlds) returns played { repeats_no_step(tree, played.ticks, now) }
+pub proof fn no_step_is_repeated(tree: Tree, facts: List<Fact>, painting: List<World>, now: Size) {
+  require 0 < now < painting.size
+  claim if play(tree, facts, painting) returns played { repeats_no_step(tree, played.ticks, now) }
 
-  if play(tree, worlds) returns played {
-    prove is_lawful_tick(tree, start_of(tree, worlds, played.ticks, now - 1), played.ticks[now - 1])
-    prove is_lawful_tick(tree, start_of(tree, worlds, played.ticks, now), played.ticks[now])
+  if play(tree, facts, painting) returns played {
+    prove is_lawful_tick(tree, start_of(tree, played.ticks, now - 1), played.ticks[now - 1])
+    prove is_lawful_tick(tree, start_of(tree, played.ticks, now), played.ticks[now])
   }
 }
 
@@ -113,8 +135,21 @@ pub fn Tick.unfinished(self) -> Size? {
   if @statuses.get(action) == :running { action } else { none }
 }
 
+// The action that ran for the last of its ticks on this one.
+pub fn Tick.finished(self) -> Size? {
+  action = try @action
+  if @statuses.get(action) == :finished { action } else { none }
+}
+
+// The effects that apply between this tick and the next.
+pub fn Tick.effects(self, tree: Tree) -> [Effect] {
+  action = @finished() else return []
+  tree.nodes[action].effects
+}
+
 fn tick_before_the_first(tree: Tree) -> Tick {
   Tick {
+    world: World {},
     wishes: [],
     statuses: List.filled(tree.count(), Status.skipped),
     action: none,
@@ -136,7 +171,7 @@ fn next_tick(tree: Tree, world: World, last: Tick) -> Tick {
   }
 
   progress = if action == last.unfinished() { last.progress + 1 } else { 1 }
-  Tick { wishes: decision.wishes, statuses: decision.statuses, action, progress }
+  Tick { world, wishes: decision.wishes, statuses: decision.statuses, action, progress }
 }
 
 fn busy_action(tree: Tree, statuses: [Status]) -> Size? {
@@ -158,10 +193,8 @@ fn record(edit log: List<Event>, now: Size, open: Size?, tick: Tick) {
   if tick.unfinished() is none { log.push(Event { tick: now, action, change: :finished }) }
 }
 
-pub spec fn follows_the_laws(tree: Tree, worlds: [World], ticks: [Tick]) -> Bool {
-  ticks.size == worlds.size and every now, tick in ticks {
-    is_lawful_tick(tree, start_of(tree, worlds, ticks, now), tick)
-  }
+pub spec fn follows_the_laws(tree: Tree, ticks: [Tick]) -> Bool {
+  every now, tick in ticks { is_lawful_tick(tree, start_of(tree, ticks, now), tick) }
 }
 
 pub spec fn is_ever_lit(run: Run, at: Size) -> Bool {
@@ -184,10 +217,10 @@ pub spec fn is_lawful_tick(tree: Tree, start: Start, tick: Tick) -> Bool {
     and every at, status in tick.statuses { status == :skipped or status == tick.wishes[at] }
 }
 
-pub spec fn start_of(tree: Tree, worlds: [World], ticks: [Tick], now: Size) -> Start {
-  require now < ticks.size == worlds.size
+pub spec fn start_of(tree: Tree, ticks: [Tick], now: Size) -> Start {
+  require now < ticks.size
 
-  start_after(if now == 0 { tick_before_the_first(tree) } else { ticks[now - 1] }, worlds[now])
+  start_after(if now == 0 { tick_before_the_first(tree) } else { ticks[now - 1] }, ticks[now].world)
 }
 
 spec fn start_after(last: Tick, world: World) -> Start {

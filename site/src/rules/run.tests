@@ -1,12 +1,12 @@
 import random
 import ./sketches {
-  Few, Seed, drawn_outline, drawn_worlds, grown_outline, grown_worlds, tree_of, worlds_of,
+  Few, Seed, drawn_outline, drawn_worlds, gauges, grown_outline, grown_worlds, tree_of, worlds_of,
 }
 
 // The first letter of each tick's action, or a dash where there's none.
 fn actions(sketch: Str, tracks: Str) -> Text {
   tree = tree_of(sketch)
-  ticks = play(tree, worlds_of(tracks)).ticks
+  ticks = play(tree, gauges, worlds_of(tracks)).ticks
   ticks
     .map(tick => if tick.action is some(at) { "{tree.nodes[at].name[..1]}" } else { "-" })
     .join("")
@@ -43,13 +43,13 @@ test "a sequence that goes back to a group that took no time takes the later ste
 }
 
 test "an interrupted action is stopped before the next one starts" {
-  log = play(tree_of("? .> ..a>=1 ..Fight:1 .Walk:3"), worlds_of("01")).log
+  log = play(tree_of("? .> ..a>=1 ..Fight:1 .Walk:3"), gauges, worlds_of("01")).log
   expect log.map(event => (event.tick, event.action, event.change))
     == [(0, 4, :started), (1, 4, :stopped), (1, 3, :started), (1, 3, :finished)]
 }
 
 test "an action is stopped even if nothing takes its place" {
-  log = play(tree_of("> .a>=1 .Eat:3"), worlds_of("10")).log
+  log = play(tree_of("> .a>=1 .Eat:3"), gauges, worlds_of("10")).log
   expect log.map(event => (event.tick, event.change)) == [(0, :started), (1, :stopped)]
 }
 
@@ -120,7 +120,7 @@ fn carry_on(action: Size, done: [Size], edit after: Memory) -> Answer {
 
 fn expect_the_interpreter_agrees(tree: Tree, worlds: [World]) {
   var memory = Memory {}
-  for now, tick in play(tree, worlds).ticks {
+  for now, tick in play(tree, gauges, worlds).ticks {
     before = replace(edit memory, Memory {})
     action: Size? = match ask(tree, 0, worlds[now], before, edit memory) {
       :no | :yes => none
@@ -158,7 +158,7 @@ test "a sequence that's under way only goes back to a step that took no time" (s
   var dice = random.new(seed)
   for _ in 0..20 {
     tree = drawn_outline(edit dice).tree()
-    ticks = play(tree, drawn_worlds(edit dice, 40)).ticks
+    ticks = play(tree, gauges, drawn_worlds(edit dice, 40)).ticks
     for sequence, node in tree.nodes {
       if node.kind is not :sequence(_) { continue }
 

@@ -3,6 +3,7 @@ import random { Rng }
 import ./conditions { Comparison, Condition, Level, World }
 import ./effects { Effect, Verb }
 import ./outline { Outline, Row, max_rows }
+import ./project { Fact }
 import ./rewire { Place }
 import ./tree { Kind, NodeId, Tree }
 
@@ -52,6 +53,9 @@ fn effect_of(word: Str) -> Effect {
 }
 
 fn number(text: Str) -> Int { text.to_int() else panic("the sketch has a bad number") }
+
+// Facts enough for any sketch.
+pub const gauges = List.filled_by(10, id => Fact { id, name: "", scale: :gauge })
 
 // Reads tracks such as "0055 1100", with a word for each fact and a digit for each tick.
 pub fn worlds_of(tracks: Str) -> List<World> {

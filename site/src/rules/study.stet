@@ -21,11 +21,11 @@ pub data Study {
 }
 
 pub fn of(project: Project) -> Study {
-  // The tree that's run is the one that was wired, and its facts are the ones that were painted.
+  // The tree that's run is the one that was wired, and it's given the painting of each situation.
   claim outline.is_tree_of(project.outline.rows, result.tree)
   claim result.trials.size == project.situations.size
   claim every at, situation in project.situations {
-    result.trials[at].run == run.play(result.tree, situation.worlds())
+    result.trials[at].run == run.play(result.tree, project.facts, situation.worlds())
   }
 
   // All the rest is worked out from those, so what's proved of each part holds of the project.
@@ -41,7 +41,7 @@ pub fn of(project: Project) -> Study {
 
   tree = project.outline.tree()
   reasons = reach.unreachable(tree)
-  runs = project.situations.map(situation => run.play(tree, situation.worlds()))
+  runs = project.situations.map(situation => run.play(tree, project.facts, situation.worlds()))
   Study {
     titles: titles(project, tree),
     trials: runs.map(played => trial(tree, played)),

@@ -1,17 +1,17 @@
 import random { Rng }
 import ./sketches {
-  Few, Seed, drawn_outline, drawn_worlds, grown_outline, grown_worlds, tree_of, worlds_of,
+  Few, Seed, drawn_outline, drawn_worlds, gauges, grown_outline, grown_worlds, tree_of, worlds_of,
 }
 
 const guard = "? .> ..a>=1 ..Fight:9 .Walk:9"
 
 fn dithers_in(sketch: Str, tracks: Str) -> List<Dither> {
   tree = tree_of(sketch)
-  dithers(tree, of(run.play(tree, worlds_of(tracks))))
+  dithers(tree, of(run.play(tree, gauges, worlds_of(tracks))))
 }
 
 test "a turn finishes, is interrupted or outlasts the timeline" {
-  turns = of(run.play(tree_of("? .> ..a>=1 ..Fight:2 .Walk:9"), worlds_of("001100")))
+  turns = of(run.play(tree_of("? .> ..a>=1 ..Fight:2 .Walk:9"), gauges, worlds_of("001100")))
   expect turns.map(turn => (turn.action, turn.start, turn.end, turn.ending))
     == [(4, 0, 2, :interrupted), (3, 2, 4, :finished), (4, 4, 6, :ongoing)]
 }
@@ -20,7 +20,7 @@ test "the turns cover just the ticks that had an action" (
   seeds: List<(Seed, Few)>,
   levels: List<(Few, Few)>,
 ) {
-  played = run.play(grown_outline(seeds).tree(), grown_worlds(levels))
+  played = run.play(grown_outline(seeds).tree(), gauges, grown_worlds(levels))
   for now, tick in played.ticks {
     covering = of(played).filter(turn => turn.start <= now < turn.end)
     expect covering.size <= 1 and covering.first()?.action == tick.action
@@ -186,7 +186,7 @@ test "just the chains of three or more quick switches between rivals are ditheri
   var dice = random.new(seed)
   for _ in 0..5 {
     tree = drawn_outline(edit dice).tree()
-    played = run.play(tree, drawn_worlds(edit dice, 40))
+    played = run.play(tree, gauges, drawn_worlds(edit dice, 40))
     expect dithers(tree, of(played)) == dithers_by_tick(tree, played)
   }
 }
@@ -196,8 +196,8 @@ test "nothing that happens after a spell's last switch is what makes it ditherin
   for _ in 0..5 {
     tree = drawn_outline(edit dice).tree()
     worlds = drawn_worlds(edit dice, 40)
-    for spell in dithers(tree, of(run.play(tree, worlds))) {
-      expect dithers(tree, of(run.play(tree, worlds[..spell.last + 1]))).last() == spell
+    for spell in dithers(tree, of(run.play(tree, gauges, worlds))) {
+      expect dithers(tree, of(run.play(tree, gauges, worlds[..spell.last + 1]))).last() == spell
     }
   }
 }
@@ -233,6 +233,7 @@ test "no single stumble makes a routine dithering, wherever it falls and however
 test "a routine dithers just as the model says, however often it stumbles" (seed: u32) {
   var dice = random.new(seed)
   tree = tree_of("> .a<1 .Chop:{dice.between(1, 3)} .Stack:{dice.between(1, 3)}")
-  played = run.play(tree, worlds_of(List.filled_by(40, _ => "{dice.below(5) / 4}").join("")))
+  played =
+    run.play(tree, gauges, worlds_of(List.filled_by(40, _ => "{dice.below(5) / 4}").join("")))
   expect dithers(tree, of(played)) == dithers_by_tick(tree, played)
 }

@@ -72,3 +72,9 @@ pub fn level(fact: Fact, reading: Level) -> Text {
     :gauge => "{reading}"
   }
 }
+
+// "2", or "2 (painted as 8)".
+pub fn level_and_painting(fact: Fact, reading: Level, painted: Level) -> Text {
+  if reading == painted { return level(fact, reading) }
+  "{level(fact, reading)} (painted as {level(fact, painted)})"
+}

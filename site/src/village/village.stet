@@ -64,8 +64,7 @@ table verb(change: Change) -> Str {
 // How strongly some scenery shows, from 0 to 1. If several facts show it, the highest counts.
 fn share(scenery: Scenery) -> F64 {
   shown = workshop.project.facts.filter(fact => fact.scenery == scenery)
-  levels =
-    shown.map(fact => playback.situation.track(fact.id)[playback.now] * max_level / fact.highest())
+  levels = shown.map(fact => playback.tick.world.level(fact.id) * max_level / fact.highest())
   F64(levels.max() else 0) / F64(max_level)
 }
 

@@ -1,5 +1,7 @@
+import json
 import test_tabs { BrowserTab, css, open_blank_tab, open_tab }
-import ../views/reading { go_to_tick }
+import ../rules/guards { greeter }
+import ../views/reading { choose_file, go_to_tick }
 
 with test_tabs
 
@@ -40,4 +42,16 @@ test "a fact can be shown as other scenery" {
   tab.click("Edit Danger")
   tab.type("Shown in the village as", "A visitor")
   expect tab.attribute(css(".visitor"), "style") == "opacity: 0.6;"
+}
+
+test "the trader is only in the village until he has been greeted" {
+  tab = open_tab("/")
+  choose_file(tab, json.encode(greeter()))
+  var visits = List<Int>()
+  for tick in 1..=40 {
+    go_to_tick(tab, tick)
+    if tab.attribute(css(".visitor"), "style") != "opacity: 0;" { visits.push(tick) }
+  }
+
+  expect visits == [3, 4, 5, 20, 21, 22]
 }
