@@ -2,13 +2,14 @@ import random
 import ./conditions { FactId }
 import ./examples { Example }
 import ./guards { danger, drawn_guard_with_effects, greeter, guard_of, hunger }
+import ./lanes
 import ./project { Project, Situation }
 import ./run { Run }
 import ./study { Study }
 
 // A fact's level on each stretch of a situation, as in "8 on 1–2, 5 on 3–40".
 fn stretches(analysis: Study, fact: FactId, situation: Size = 0) -> Text {
-  track = levels_in(analysis.trials[situation].run, fact)
+  track = lanes.given(analysis.trials[situation].run, fact)
   var found = List<Text>(), first = 1
   for now, level in track {
     if track.get(now + 1) == level { continue }
@@ -17,10 +18,6 @@ fn stretches(analysis: Study, fact: FactId, situation: Size = 0) -> Text {
   }
 
   found.join(", ")
-}
-
-fn levels_in(played: Run, fact: FactId) -> List<Level> {
-  played.ticks.map(tick => tick.world.level(fact))
 }
 
 // The first and last ticks of each of an action's turns.
@@ -42,10 +39,10 @@ test "on Market day, two apples leave time to greet the trader, and the other da
   analysis = study.of(guard)
   expect turns_of(analysis, "Eat an apple", situation: 1) == [(9, 10), (21, 22)]
   expect turns_of(analysis, "Greet trader", situation: 1) == [(13, 15), (16, 18)]
-  market = levels_in(analysis.trials[1].run, 2)
+  market = lanes.given(analysis.trials[1].run, 2)
   expect [10, 11, 30, 31, 40].map(tick => market[tick - 1]) == [4, 1, 3, 0, 1]
   for day in [0, 2] {
-    expect levels_in(analysis.trials[day].run, 2) == guard.situations[day].track(2)
+    expect lanes.given(analysis.trials[day].run, 2) == guard.situations[day].track(2)
   }
 }
 
@@ -116,7 +113,7 @@ test "every level matches the model" (seed: u32) {
   guard = drawn_guard_with_effects(edit dice)
   for day, trial in study.of(guard).trials {
     for fact in guard.facts {
-      expect levels_in(trial.run, fact.id).map(level => Int(level))
+      expect lanes.given(trial.run, fact.id).map(level => Int(level))
         == modeled(guard, guard.situations[day], trial.run, fact)
     }
   }
@@ -130,7 +127,7 @@ test "painting the levels by hand, with no effects, gives the same run" (seed: u
   for at in 0..by_hand.outline.rows.size { by_hand.outline.rows[at].effects = [] }
   for day, trial in analysis.trials {
     for fact in guard.facts {
-      by_hand.situations[day].tracks[fact.id] = levels_in(trial.run, fact.id)
+      by_hand.situations[day].tracks[fact.id] = lanes.given(trial.run, fact.id)
     }
   }
 

@@ -1,5 +1,6 @@
 // The phrases in which the page describes a tree and its run.
 import ./conditions { Level }
+import ./lanes { Shift }
 import ./project { Fact }
 import ./reach { Reason }
 import ./repairs { Repair }
@@ -77,4 +78,9 @@ pub fn level(fact: Fact, reading: Level) -> Text {
 pub fn level_and_painting(fact: Fact, reading: Level, painted: Level) -> Text {
   if reading == painted { return level(fact, reading) }
   "{level(fact, reading)} (painted as {level(fact, painted)})"
+}
+
+pub fn shift(study: Study, fact: Fact, made: Shift) -> Text {
+  (from, to) = (level(fact, made.from), level(fact, made.to))
+  "Tick {made.tick + 1}: {names(study, [made.action])} changed {fact.title()} from {from} to {to}"
 }

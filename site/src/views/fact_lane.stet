@@ -1,5 +1,7 @@
-// One fact's level on each tick of the situation that's on show, which can be painted.
+// One fact's level on each tick of the situation that's on show, and its painting, which can be
+// changed.
 import ../rules/conditions { Level }
+import ../rules/lanes
 import ../rules/project { Fact, Track, timeline_ticks }
 import ../rules/tracks { Dab }
 import ../rules/words
@@ -10,6 +12,8 @@ import ./script_menus { FactMenu }
 
 pub view FactLane(fact: Fact) {
   live track = playback.situation.track(fact.id)
+  live current = playback.tick.world.level(fact.id)
+  live has_left_painting = @current != @track[playback.now]
 
   // The track as the field found it, and as the field last left it.
   var edited: (Track, Track)? = none
@@ -30,9 +34,15 @@ pub view FactLane(fact: Fact) {
 
   <div class="fact-name">
     <FactMenu fact={fact}/>
+    if @has_left_painting {
+      <b id="current-{fact.id}" data-tip="Its level on this tick. The field has what's painted.">
+        {words.level(fact, @current)}
+      </b>
+    }
     <select
+      class.departed={@has_left_painting}
       aria-label="{fact.title()} from this tick"
-      data-tip="Set it from this tick until its next change"
+      data-tip="Paint it from this tick until its next change"
       value={@track[playback.now]}
       on.focus={playback.go_to(playback.now)}
       on.change={choose(value)}
@@ -49,6 +59,7 @@ pub view FactLane(fact: Fact) {
 view Levels(fact: Fact) {
   var brush: Dab? = none
   live track = playback.situation.track(fact.id)
+  live given = lanes.given(playback.trial.run, fact.id)
 
   // On a flag, a stroke flips the tick where it starts, and carries that level along.
   fn dab_under(event: PointerEvent) -> Dab {
@@ -82,14 +93,38 @@ view Levels(fact: Fact) {
     on.pointerup={lift()}
     on.pointercancel={lift()}
   >
-    for tick, level in @track key tick {
+    for tick, level in @given key tick {
       <div class="bar" data-level={level} style.height="{percent(fact, level)}%"></div>
+    }
+    for tick, level in @track key tick {
+      if level != @given[tick] {
+        <div
+          class="painted"
+          data-tick={tick + 1}
+          data-level={level}
+          style.grid-column="{tick + 1} / span 1"
+          style.height="{percent(fact, level)}%"
+        ></div>
+      }
     }
     for level in thresholds(fact) {
       <div class="threshold" data-level={level} style.height="{percent(fact, level)}%"></div>
     }
+    for shift in lanes.shifts(workshop.tree, playback.trial.run, fact) key shift.tick {
+      label = words.shift(workshop.analysis, fact, shift)
+
+      <div
+        class="shift"
+        role="img"
+        aria-label={label}
+        title={label}
+        style.grid-column="{shift.tick + 1} / span 1"
+      ></div>
+    }
     if @brush is some(dab) {
-      <output>"Tick {dab.tick + 1}: {words.level(fact, dab.level)}"</output>
+      <output>
+        "Tick {dab.tick + 1}: {words.level_and_painting(fact, @given[dab.tick], dab.level)}"
+      </output>
     }
   </div>
 }

@@ -1,6 +1,8 @@
+import json
 import random
 import test_tabs { BrowserTab, css, open_blank_tab, open_tab }
-import ./reading { go_to_tick, levels, lit_branch }
+import ../rules/guards { greeter, guard_of, hunger }
+import ./reading { choose_file, go_to_tick, levels, lit_branch }
 
 with test_tabs
 
@@ -92,4 +94,53 @@ test "a gauge has a line at each level that the tree tests" {
   tab = open_tab("/")
   expect tab.attribute(css("#levels-1 .threshold"), "data-level") == "6"
   expect tab.count(css("#levels-2 .threshold")) == 2 and tab.count(css("#levels-3 .threshold")) == 0
+}
+
+// The level at which a fact's painting is outlined on each of its first ticks, or else a dash.
+fn outlines(tab: BrowserTab, fact: Int, count: Size) -> Text {
+  found = List.filled_by(count, at => css("#levels-{fact} .painted[data-tick='{at + 1}']"))
+  found
+    .map(it => if tab.count(it) == 0 { "-" } else { tab.attribute(it, "data-level") else "?" })
+    .join(" ")
+}
+
+fn open_eater() -> BrowserTab {
+  tab = open_tab("/")
+  eater = guard_of("? .>Snack ..b>=4 ..Eat:2,b-3 .Patrol:6", [hunger(8, 1, 40)])
+  choose_file(tab, json.encode(eater))
+  tab
+}
+
+test "a lane draws the levels, outlines the painting where it differs, and marks each effect" {
+  tab = open_eater()
+  expect levels(tab, 1, 7) == "8 8 5 5 2 2 2" and outlines(tab, 1, 7) == "- - 8 8 8 8 8"
+  expect tab.count(css(".painted")) == 38 and tab.count(css(".shift")) == 2
+  expect tab.is_visible(css("#levels-1 .shift[title='Tick 3: “Eat” changed Hunger from 8 to 5']"))
+  mark = tab.bounding_box(css(".shift[title='Tick 5: “Eat” changed Hunger from 5 to 2']"))
+  bar = tab.bounding_box(css("#levels-1 .bar:nth-child(5)"))
+  expect bar.x < mark.x + mark.width / 2.0 < bar.x + bar.width
+  expect (tab.bounding_box(css(".painted[data-tick='5']")).x - bar.x).abs() < 1.0
+}
+
+test "a lane's field edits the painting, and has the level beside it where that differs" {
+  tab = open_eater()
+  expect tab.texts(css("#current-1")) == []
+  go_to_tick(tab, 6)
+  expect tab.value("Hunger from this tick") == "8" and tab.texts(css("#current-1")) == ["2"]
+  tab.type("Hunger from this tick", "9")
+  expect levels(tab, 1, 7) == "8 8 5 5 2 3 3" and outlines(tab, 1, 7) == "- - 8 8 8 9 9"
+  expect tab.texts(css("#current-1")) == ["3"]
+}
+
+test "the brush flips a flag's painting, whatever an effect has made its level" {
+  tab = open_tab("/")
+  choose_file(tab, json.encode(greeter()))
+  expect levels(tab, 2, 9) == "0 0 1 1 1 0 0 0 0" and outlines(tab, 2, 9) == "- - - - - 1 1 1 1"
+  point(tab, 2, 8, 0.5)
+  tab.pointer_down()
+  tab.pointer_up()
+  expect levels(tab, 2, 9) == "0 0 1 1 1 0 0 0 1" and outlines(tab, 2, 9) == "- - - - - 1 1 - -"
+  point(tab, 1, 7, 0.1)
+  tab.pointer_down()
+  expect tab.is_visible("Tick 7: 3 (painted as 1)")
 }

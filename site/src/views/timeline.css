@@ -1,4 +1,4 @@
-.timeline { --label-width: 190px; display: flex; flex-direction: column; height: 100%; outline: none; background: var(--card); }
+.timeline { --label-width: 224px; display: flex; flex-direction: column; height: 100%; outline: none; background: var(--card); }
 header { display: flex; flex-wrap: wrap; align-items: center; gap: 4px 16px; padding: 8px 12px 4px; }
 .situations { display: flex; flex: 1 1 300px; align-items: center; gap: 10px; min-width: 0; }
 .situations :global([role="tablist"]) { flex-wrap: wrap; row-gap: 0; min-width: 0; }

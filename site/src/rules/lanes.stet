@@ -1,0 +1,27 @@
+// What a fact's lane draws, besides its painting.
+import ./conditions { FactId, Level }
+import ./levels
+import ./project { Fact }
+import ./run { Run }
+import ./tree { Tree }
+
+// An effect of `action` took a fact from one level to another, on the way to this tick.
+pub data Shift { tick: Size, action: Size, from: Level, to: Level }
+
+// The level that the tree was given on each tick.
+pub fn given(played: Run, fact: FactId) -> List<Level> {
+  played.ticks.map(tick => tick.world.level(fact))
+}
+
+pub fn shifts(tree: Tree, played: Run, fact: Fact) -> List<Shift> {
+  var found = List<Shift>()
+  for tick in 1..played.ticks.size {
+    last = played.ticks[tick - 1]
+    action = last.finished() else continue
+    from = last.world.level(fact.id)
+    to = levels.affected(fact, from, tree.nodes[action].effects)
+    if to != from { found.push(Shift { tick, action, from, to }) }
+  }
+
+  found
+}
