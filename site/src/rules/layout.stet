@@ -2,6 +2,7 @@
 import ./tree { Tree }
 
 pub const box_height = 44
+pub const note_height = 15
 const least_box_width = 124
 const tray_padding = 6
 pub const row_gap = 10
@@ -18,7 +19,6 @@ pub data Frame { x: Int = 0, y: Int = 0, width: Int = 0, height: Int = 0 }
 
 pub fn Frame.right(self) -> Int { @x + @width }
 pub fn Frame.bottom(self) -> Int { @y + @height }
-pub fn Frame.middle(self) -> Int { @y + @height / 2 }
 
 // Each node has a box, and an area that holds its whole branch. A sequence's area is drawn as a
 // tray.
@@ -27,9 +27,10 @@ pub data Layout { boxes: List<Frame>, areas: List<Frame> }
 pub fn Layout.width(self) -> Int { max(least_width, @areas[0].right() + margin) }
 pub fn Layout.height(self) -> Int { max(least_height, @areas[0].bottom() + margin) }
 
-pub fn of(tree: Tree, titles: [Text]) -> Layout {
+// `notes` has the extra lines of small print in each box.
+pub fn of(tree: Tree, titles: [Text], notes: [List<Text>]) -> Layout {
   var layout = Layout {
-    boxes: titles.map(title => Frame { width: box_width(title), height: box_height }),
+    boxes: List.filled_by(tree.count(), at => box_around(titles[at], notes[at])),
     areas: List.filled(tree.count(), Frame {}),
   }
 
@@ -37,10 +38,15 @@ pub fn of(tree: Tree, titles: [Text]) -> Layout {
   layout
 }
 
-// Text can't be measured before it's drawn, so this is a generous guess.
-fn box_width(title: Str) -> Int {
-  var width = 58
-  for char in title.chars {
+fn box_around(title: Str, notes: [Text]) -> Frame {
+  widest = max(text_width(title), notes.map(note => text_width(note) * 6 / 7).max() else 0)
+  Frame { width: max(least_box_width, 58 + widest), height: box_height + notes.size * note_height }
+}
+
+// Text can't be measured before it's drawn, so this is a generous guess at the size of a title.
+fn text_width(text: Str) -> Int {
+  var width = 0
+  for char in text.chars {
     width += match char {
       ' ' | 'i' | 'l' | 't' | 'f' | 'r' | 'j' => 5
       'm' | 'w' | 'M' | 'W' | '@' | '%' => 14
@@ -50,7 +56,7 @@ fn box_width(title: Str) -> Int {
     }
   }
 
-  max(least_box_width, width)
+  width
 }
 
 // `y` is the top of the node's own box. A tray reaches above that.
@@ -104,7 +110,7 @@ pub fn Layout.wire_to(self, tree: Tree, at: Size) -> Wire? {
   group = try tree.parent(at)
   siblings = tree.children(group)
   index = try siblings.find(at)
-  (head, to_x, to_y) = (@boxes[group], @boxes[at].x, @boxes[at].middle())
+  (head, to_x, to_y) = (@boxes[group], @boxes[at].x, @boxes[at].y + box_height / 2)
   if tree.kind(group) == :priority {
     return Wire { from_x: head.x + spine_inset, from_y: head.bottom(), to_x, to_y, rank: index + 1 }
   }

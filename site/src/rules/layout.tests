@@ -1,6 +1,13 @@
 import ./sketches { Few, Seed, grown_outline, tree_of }
 
-fn layout_of(tree: Tree) -> Layout { of(tree, List.filled(tree.count(), "box")) }
+// The actions take it in turns to have from none to three notes.
+fn layout_of(tree: Tree) -> Layout {
+  notes = List.filled_by(tree.count(), at => {
+    List.filled(if tree.kind(at).takes_time() { (at + 3) % 4 } else { 0 }, Text("a longer note"))
+  })
+
+  of(tree, List.filled(tree.count(), "box"), notes)
+}
 
 fn are_apart(a: Frame, b: Frame) -> Bool {
   a.right() <= b.x or b.right() <= a.x or a.bottom() <= b.y or b.bottom() <= a.y

@@ -1,5 +1,6 @@
 // The phrases in which the page describes a tree and its run.
 import ./conditions { Level }
+import ./effects { Effect }
 import ./lanes { Shift }
 import ./project { Fact }
 import ./reach { Reason }
@@ -17,6 +18,15 @@ pub fn caption(kind: Kind, progress: Int?) -> Text {
       none => length.with_noun("tick", "ticks")
     }
     else => kind.sort().name
+  }
+}
+
+// An effect, as its box shows it.
+pub fn effect(fact: Fact, shown: Effect) -> Text {
+  match shown.verb {
+    :raise => "{fact.title()} +{shown.amount}"
+    :lower => "{fact.title()} −{shown.amount}"
+    :set => "{fact.title()} → {level(fact, shown.amount)}"
   }
 }
 

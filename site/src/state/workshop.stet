@@ -7,6 +7,7 @@ import ../rules/findings
 import ../rules/layout
 import ../rules/project { Project }
 import ../rules/study
+import ../rules/words
 
 // Undo would erase what another tab has done, so a change from there clears the history.
 live saved = storage.slot("project", Example.guard.project(), on.outside_change: forget_history())
@@ -21,7 +22,8 @@ pub live is_save_unreadable = @saved.is_unreadable
 pub live analysis = study.of(@project)
 pub live tree = @analysis.tree
 pub live titles = @analysis.titles
-pub live placement = layout.of(@tree, @titles)
+pub live notes = @tree.nodes.map(node => node.effects.map(it => words.effect(@project.fact(it.fact), it)))
+pub live placement = layout.of(@tree, @titles, @notes)
 pub live report = findings.of(@project, @analysis)
 pub live problem_count = @report.count(finding => finding.topic.is_problem)
 pub live can_undo = @history.can_undo()

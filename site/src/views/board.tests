@@ -1,5 +1,7 @@
+import json
 import test_tabs { BrowserTab, css, open_blank_tab, open_tab, wait }
-import ./reading { box, sequences, titles }
+import ../rules/guards { guard_of }
+import ./reading { box, choose_file, sequences, titles }
 
 with test_tabs
 
@@ -9,6 +11,20 @@ test "the guard's tree is drawn in order, with its priorities numbered" {
     == ["Village guard", "Defend", "Danger ≥ 6?", "Fight the wolf", "Ring the bell", "Snack"]
   expect tab.count(css(".box")) == 21 and tab.count(css(".tray")) == 6
   expect tab.texts(css(".wire text")).sorted() == ["1", "2", "3", "4", "5", "6"]
+}
+
+test "a box shows its effects, and has room for them" {
+  var guard = guard_of("? .Work:3,b+2,a-10,c=0 .Nap:1,b=7", [])
+  guard.facts[2].name = "Wandering woolmongers"
+  tab = open_tab("/")
+  choose_file(tab, json.encode(guard))
+  expect tab.texts(css(".note"))
+    == ["Hunger +2", "Danger −10", "Wandering woolmongers → no", "Hunger → 7"]
+  expect tab.attribute(css("#box-2"), "aria-label") == "Nap, action, skipped, Hunger → 7"
+  wait(1s)
+  (note, face) =
+    (tab.bounding_box(css(".note", showing: "woolmongers")), tab.bounding_box(css("#box-1 .face")))
+  expect note.x + note.width < face.x + face.width and note.y + note.height < face.y + face.height
 }
 
 // Picks something up, and holds it at a point that's measured from a box's top left corner.

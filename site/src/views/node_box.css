@@ -10,6 +10,7 @@
 .glyph { color: white; }
 .title { fill: var(--foreground); font-size: 14px; font-weight: 600; }
 .caption { fill: var(--muted-foreground); font-size: 12px; }
+.note { fill: light-dark(#8a3b74, #e3a3cf); font-size: 12px; }
 
 .skipped .disc { opacity: 0.6; }
 .skipped .title { fill: color-mix(in srgb, var(--foreground) 72%, var(--card)); }

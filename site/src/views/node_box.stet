@@ -1,5 +1,6 @@
 // One box of the tree, showing how it fared on the current tick.
 import icons { Icon }
+import ../rules/layout { note_height }
 import ../rules/status { Status }
 import ../rules/words
 import ../state/boxes
@@ -12,6 +13,7 @@ import ./symbols
 pub view NodeBox(at: Size) {
   frame = workshop.placement.boxes[at]
   node = workshop.tree.nodes[at]
+  notes = workshop.notes[at]
   corner = if node.kind is :test(_) { 22 } else { 9 }
   status = playback.tick.statuses[at]
   is_unreachable = workshop.analysis.reasons[at] is not none
@@ -27,7 +29,7 @@ pub view NodeBox(at: Size) {
     class.lifted={hand.held_branch is some(branch) and workshop.tree.is_within(at, branch)}
     role="button"
     tabindex="0"
-    aria-label="{workshop.titles[at]}, {node.kind.sort().name}, {status.name}"
+    aria-label="{workshop.titles[at]}, {node.kind.sort().name}, {status.name}{notes.map(note => ", {note}").join("")}"
     aria-pressed={boxes.selected == at}
     on.pointerdown={
       hand.press(:placed(node.id), event)
@@ -63,6 +65,9 @@ pub view NodeBox(at: Size) {
         {words.caption(node.kind, progress)}
       }
     </text>
+    for line, note in notes key line {
+      <text class="note" x="43" y={35 + (line + 1) * note_height}>{note}</text>
+    }
     if mark(status) is some(icon) {
       <g class="mark" transform="translate({frame.width - 6} 5)">
         <circle r="9"/>
