@@ -42,6 +42,21 @@ pub fn Fact.allows(self, effect: Effect) -> Bool {
     and if effect.verb == :set { effect.amount <= @highest() } else { @scale == :gauge }
 }
 
+pub fn Fact.usual_effect(self) -> Effect {
+  match @scale {
+    :flag => Effect { fact: @id, verb: :set, amount: 0 }
+    :gauge => Effect { fact: @id, verb: :lower, amount: 1 }
+  }
+}
+
+// The same effect on this fact instead, or the usual one if that wouldn't suit its scale.
+pub fn Fact.adopted(self, effect: Effect) -> Effect {
+  claim @allows(result)
+
+  moved = Effect { ..effect, fact: @id }
+  if @allows(moved) { moved } else { @usual_effect() }
+}
+
 // A fact's level on each tick.
 pub type Track = List<Level> where it.size == timeline_ticks
 

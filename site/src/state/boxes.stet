@@ -1,5 +1,6 @@
 // The selected box, and the ways to add, move and change boxes.
 import widgets/toasts
+import ../rules/effects { Effects }
 import ../rules/outline { Outline, Row, max_rows }
 import ../rules/repairs { Repair }
 import ../rules/rewire { Place }
@@ -56,6 +57,11 @@ pub fn rename(id: NodeId, typed: Str) {
 pub fn set_kind(id: NodeId, kind: Kind, gesture: Text? = none) {
   at = workshop.tree.find(id) else return
   workshop.change(it => it.outline.rows[at].kind = kind, gesture: gesture)
+}
+
+pub fn set_effects(id: NodeId, changed: Effects) {
+  at = workshop.tree.find(id) else return
+  workshop.change(it => it.outline.rows[at].effects = changed)
 }
 
 pub fn new_kind(sort: Sort) -> Kind {

@@ -1,4 +1,4 @@
-.inspector { display: flex; flex-direction: column; gap: 10px; padding: 8px 14px 0; overflow: auto; outline: none; background: var(--card); }
+.inspector { display: flex; flex-direction: column; gap: 10px; padding: 8px 14px 0; overflow: auto; scroll-padding-bottom: 80px; outline: none; background: var(--card); }
 header, footer, h2 { display: flex; align-items: center; justify-content: space-between; gap: 8px; }
 h2 { margin: 0; font-size: 17px; }
 

@@ -4,6 +4,7 @@ import ../rules/project { Scale }
 import ../rules/tree { Node, NodeId, Pose, Sort, Ticks, max_name_length, max_ticks }
 import ../state/boxes
 import ../state/workshop
+import ./effect_fields { EffectFields }
 
 pub view Settings(node: Node) {
   id = node.id
@@ -56,6 +57,7 @@ pub view Settings(node: Node) {
       on.slide={boxes.set_kind(id, :wait(Ticks(value)), gesture: "ticks {id}")}
     />
   }
+  if node.kind.takes_time() { <EffectFields node={node}/> }
 }
 
 view GroupChoice(id: NodeId, sort: Sort) {
