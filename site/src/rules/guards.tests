@@ -3,6 +3,7 @@ import random { Rng }
 import ./conditions { FactId, Level }
 import ./effects { Effect, Verb }
 import ./project { Fact, Project, Situation }
+import ./rewire
 import ./sketches { drawn_outline, outline_of }
 
 // A sketch calls these a, b, c and d.
@@ -92,6 +93,13 @@ pub fn drawn_guard_with_effects(edit dice: Rng) -> Project {
       }
 
       guard.situations[day].tracks[fact.id] = track
+    }
+  }
+
+  // A drawn sequence seldom has two actions, and it takes two for one to cut the other off.
+  for row in copy guard.outline.rows {
+    if row.kind.takes_time() and dice.chance(0.4) {
+      guard.outline = rewire.duplicate(guard.outline, row.id) else panic("a drawn tree leaves room")
     }
   }
 

@@ -79,6 +79,11 @@ pub fn play(tree: Tree, facts: [Fact], painting: [World]) -> Run {
   Run { ticks, log }
 }
 
+// How the tick `now` would have gone without the effects of the action that finished on `last`.
+pub fn without_effects(tree: Tree, facts: [Fact], painting: [World], now: Size, last: Tick) -> Tick {
+  next_tick(tree, levels.next(facts, painting, now, last.world, []), last)
+}
+
 // The boxes that are lit are just the tick's action and the groups around it.
 pub proof fn the_running_branch_is_lit(
   tree: Tree,

@@ -1,5 +1,6 @@
 // Everything that the page works out from a project.
 import ./conditions { Condition }
+import ./cutoffs { CutOff }
 import ./neglect { Neglect }
 import ./outline
 import ./project { Fact, Project }
@@ -18,6 +19,7 @@ pub data Study {
   reasons: List<Reason?>,
   trials: List<Trial>,
   neglect: Neglect,
+  cut_off: List<CutOff>,
 }
 
 pub fn of(project: Project) -> Study {
@@ -41,11 +43,14 @@ pub fn of(project: Project) -> Study {
 
   tree = project.outline.tree()
   reasons = reach.unreachable(tree)
-  runs = project.situations.map(situation => run.play(tree, project.facts, situation.worlds()))
+  paintings = project.situations.map(situation => situation.worlds())
+  runs = paintings.map(painting => run.play(tree, project.facts, painting))
+  neglected = neglect.find(tree, reasons, runs)
   Study {
     titles: titles(project, tree),
     trials: runs.map(played => trial(tree, played)),
-    neglect: neglect.find(tree, reasons, runs),
+    cut_off: cutoffs.find(tree, project.facts, paintings, runs, neglected.untried),
+    neglect: neglected,
     tree,
     reasons,
   }
