@@ -15,6 +15,7 @@
   --failed: light-dark(#c43d32, #ff8478);
   --dead: light-dark(#7149b8, #bb9df5);
   --crowded: light-dark(#1c6fb0, #74bdf5);
+  --cut-off: light-dark(#b8267d, #f78fcb);
 }
 
 .sort-priority { --sort: #3e5c9a; }

@@ -1,4 +1,5 @@
 // The report on a project, in words that a newcomer can act on.
+import ./cutoffs { CutOff }
 import ./neglect { Crowded }
 import ./project { Project }
 import ./reach { Reason }
@@ -12,12 +13,13 @@ pub table Topic | label: Str    | is_problem: Bool {
   dithering     | "Dithering"   | true
   unreachable   | "Unreachable" | true
   crowded       | "Crowded out" | true
+  cut_off       | "Cut off"     | true
   idle          | "Idle"        | false
   untried       | "Untried"     | false
 }
 
 claim every topic: Topic {
-  topic.is_problem == (topic is :dithering | :unreachable | :crowded)
+  topic.is_problem == (topic is :dithering | :unreachable | :crowded | :cut_off)
 }
 
 pub data Sighting { situation: Size, tick: Size }
@@ -43,9 +45,16 @@ pub fn of(project: Project, study: Study) -> List<Finding> {
     any card in result { card.topic == :crowded and card.node == found.branch }
   }
 
+  claim every cut in study.cut_off {
+    any card in result {
+      card.topic == :cut_off and reports_cut(project, study, card, cut)
+    }
+  }
+
   dithering(project, study)
     + unreachable(project, study)
     + study.neglect.crowded.map(found => crowded(project, study, found))
+    + study.cut_off.map(cut => cut_off(project, study, cut))
     + idle(project, study)
     + untried(study)
 }
@@ -169,6 +178,21 @@ fn crowded(project: Project, study: Study, found: Crowded) -> Finding {
   }
 }
 
+fn cut_off(project: Project, study: Study, cut: CutOff) -> Finding {
+  claim result.topic == :cut_off and reports_cut(project, study, result, cut)
+
+  when = "{words.ticks(cut.tick, cut.tick)} of {quoted(project.situations[cut.situation].title())}"
+  cause = "{names(study, [cut.culprit])} makes {names(study, [cut.test])} fail on {when}"
+  Finding {
+    topic: :cut_off,
+    subject: study.titles[cut.action],
+    detail: "{cause}, so {names(study, [cut.sequence])} never gets this far.",
+    node: cut.test,
+    sighting: Sighting { situation: cut.situation, tick: cut.tick },
+    repair: repairs.see_through(project, study, cut.sequence, cut.action),
+  }
+}
+
 fn idle(project: Project, study: Study) -> List<Finding> {
   claim every card in result { card.topic == :idle and card.repair is none }
 
@@ -191,8 +215,9 @@ fn idle(project: Project, study: Study) -> List<Finding> {
 fn untried(study: Study) -> List<Finding> {
   claim every card in result { card.topic == :untried and card.repair is none }
 
-  node = study.neglect.untried.first() else return []
-  subject = words.listed(study.neglect.untried.map(at => study.titles[at]))
+  actions = study.neglect.untried.filter(at => not study.is_cut_off(at))
+  node = actions.first() else return []
+  subject = words.listed(actions.map(at => study.titles[at]))
   [Finding { topic: :untried, subject, detail: "None of your situations gets this far.", node }]
 }
 
@@ -212,6 +237,7 @@ spec fn is_backed(project: Project, study: Study, card: Finding) -> Bool {
         if outcome(project, repair) returns next { repairs.frees(study, next, card.node) }
       }
     :crowded => any found in study.neglect.crowded { reports_crowding(project, study, card, found) }
+    :cut_off => any cut in study.cut_off { reports_cut(project, study, card, cut) }
     :idle | :untried => card.repair is none
   }
 }
@@ -221,6 +247,16 @@ spec fn reports_crowding(project: Project, study: Study, card: Finding, found: C
     and card.sighting == Sighting { situation: found.situation, tick: found.tick }
     and if card.repair is some(repair) {
       if outcome(project, repair) returns next { repairs.gives_a_turn(study, next, card.node) }
+    }
+}
+
+// Show goes to the test, and committing is offered just if it helps.
+spec fn reports_cut(project: Project, study: Study, card: Finding, cut: CutOff) -> Bool {
+  card.node == cut.test
+    and card.sighting == Sighting { situation: cut.situation, tick: cut.tick }
+    and (card.repair is none or card.repair == Repair.commit(cut.sequence))
+    and if outcome(project, :commit(cut.sequence)) returns next {
+      (card.repair is not none) == repairs.lets_it_run(study, next, cut.action)
     }
 }
 

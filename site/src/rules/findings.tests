@@ -212,6 +212,21 @@ test "a move is judged with the effects that the moved branch would cause" {
   expect report(guard) == []
 }
 
+const alarm = "? .>Defend ..a>=6 ..Fight:5,a=0 ..Ring:2"
+
+test "a cut-off action is a problem, and the steps after it stay untried" {
+  expect report(guard_of("{alarm} ..Cheer:1 .Patrol:6", [danger(8, 3, 20)])) == [
+    "Cut off: Ring. “Fight” makes “Danger ≥ 6?” fail on tick 8 of “Day”, so “>Defend” never gets this far. [Make “>Defend” commit]",
+    "Untried: Cheer. None of your situations gets this far.",
+  ]
+}
+
+test "an action is only untried if its test would have failed anyway, and has no card once it has run" {
+  expect report(guard_of("{alarm} .Patrol:6", [danger(8, 3, 7)]))
+    == ["Untried: Ring. None of your situations gets this far."]
+  expect report(guard_of("{alarm.replace("a=0", "a-2")} .Patrol:6", [danger(8, 3, 20)])) == []
+}
+
 test "a card's words name the boxes that the proofs are about" (seed: u32) {
   var dice = random.new(seed)
   guard = drawn_guard(edit dice)

@@ -58,6 +58,21 @@ pub fn make_room(project: Project, study: Study, branch: Size, above: Size) -> R
   if starves_nothing(study, after, replays, branch) { repair } else { none }
 }
 
+// Committing, for an action that's cut off. It has to get a turn without taking all of another
+// box's.
+pub fn see_through(project: Project, study: Study, sequence: Size, action: Size) -> Repair? {
+  require action < study.tree.count()
+  claim result is none or result == Repair.commit(sequence)
+  claim if outcome(project, :commit(sequence)) returns next {
+    (result is not none) == lets_it_run(study, next, action)
+  }
+
+  repair = Repair.commit(sequence)
+  after = repair.applied_to(project.outline).tree()
+  replays = project.situations.map(situation => run.play(after, project.facts, situation.worlds()))
+  if starves_nothing(study, after, replays, action) { repair } else { none }
+}
+
 fn starves_nothing(study: Study, after: Tree, replays: [Run], branch: Size) -> Bool {
   claim result == all_get_a_turn(study, after, replays, branch)
 
@@ -178,6 +193,12 @@ pub spec fn gives_a_turn(before: Study, after: Study, branch: Size) -> Bool {
   branch < before.tree.count()
     and hides_no_more(before, after.tree, after.reasons)
     and all_get_a_turn(before, after.tree, after.trials.map(trial => trial.run), branch)
+}
+
+// The action runs, and so does every box that ran before.
+pub spec fn lets_it_run(before: Study, after: Study, action: Size) -> Bool {
+  action < before.tree.count()
+    and all_get_a_turn(before, after.tree, after.trials.map(trial => trial.run), action)
 }
 
 spec fn all_get_a_turn(before: Study, after: Tree, runs: [Run], branch: Size) -> Bool {

@@ -76,6 +76,21 @@ test "committing isn't offered if the branches would still dither, by other acti
     == [(:dithering, "Fight ⇄ Patrol", none)]
 }
 
+test "committing isn't offered if the cut-off action still wouldn't run" {
+  sketch = "? .>Outer ..a>=1 ..>Inner ...a>=6 ...Fight:5,a=0 ...Ring:2 .Patrol:6"
+  expect offers(guard_of(sketch, [danger(8, 3, 20)])) == [(:cut_off, "Ring", none)]
+}
+
+// Ringing the bell would send the trader away.
+test "committing isn't offered if the cut-off action's own effects would leave a box no turn" {
+  sketch = "? .>Defend ..a>=6 ..Fight:5,a=0 ..Ring:2,c=0 .>Welcome ..c>=1 ..Greet:3 .Patrol:6"
+  var guard = guard_of(sketch, [danger(8, 3, 20), trader(5, 15)])
+  expect offers(guard) == [(:cut_off, "Ring", none)]
+
+  guard.situations.insert(each(0, 1), day_of([trader(40, 40)]))
+  expect offers(guard) == [(:cut_off, "Ring", :commit(1))]
+}
+
 fn unreachable_ids(analysis: Study) -> List<NodeId> {
   var ids = List<NodeId>()
   for at, reason in analysis.reasons {
@@ -105,7 +120,10 @@ fn expect_its_repairs_help(guard: Project) {
     }
 
     after = outcome(guard, repair)
-    id = before.tree.nodes[finding.node].id
+
+    // A cut-off action's card points at its test.
+    cut = before.cut_off.first_where(it => before.titles[it.action] == finding.subject)
+    id = before.tree.nodes[cut?.action else finding.node].id
     expect unreachable_ids(after).all(other => other != id and unreachable_ids(before).has(other))
     if finding.topic == :unreachable { continue }
     expect has_a_turn(after, id)

@@ -66,6 +66,8 @@ fn trial(tree: Tree, played: Run) -> Trial {
 // Whether an action in this node ran in any situation.
 pub fn Study.has_run(self, at: Size) -> Bool { @trials.any(it => it.run.lights(at)) }
 
+pub fn Study.is_cut_off(self, at: Size) -> Bool { @cut_off.any(cut => cut.action == at) }
+
 pub fn Trial.interruptions(self) -> List<Turn> {
   @turns.filter(turn => turn.ending == :interrupted)
 }

@@ -10,4 +10,5 @@ i { width: 24px; height: 13px; border: 1.5px solid; border-radius: 4px; }
 .passed { color: var(--passed); }
 .failed { color: var(--failed); }
 .crowded { color: var(--crowded); }
+.cut-off { color: var(--cut-off); }
 .unreachable { border-style: dashed; color: var(--dead); }

@@ -12,6 +12,7 @@ pub view Guide() {
     <li><i class="passed"></i> "Passed, or done"</li>
     <li><i class="failed"></i> "Failed on this tick"</li>
     <li><i class="crowded"></i> "Crowded out so far"</li>
+    <li><i class="cut-off"></i> "Cut off by an effect"</li>
     <li><i class="unreachable"></i> "Proved unreachable"</li>
   </ul>
 }

@@ -23,6 +23,8 @@
 .unreachable .caption { fill: var(--dead); }
 .crowded .face { fill: color-mix(in srgb, var(--crowded) 10%, var(--card)); stroke: var(--crowded); }
 .crowded .caption { fill: var(--crowded); }
+.cut-off .face { fill: color-mix(in srgb, var(--cut-off) 9%, var(--card)); stroke: var(--cut-off); }
+.cut-off .caption { fill: var(--cut-off); }
 
 .mark > circle { fill: #23824a; stroke: var(--card); stroke-width: 2; }
 .failed .mark > circle { fill: #8c8474; }

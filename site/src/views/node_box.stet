@@ -18,6 +18,7 @@ pub view NodeBox(at: Size) {
   status = playback.tick.statuses[at]
   is_unreachable = workshop.analysis.reasons[at] is not none
   is_crowded = workshop.analysis.neglect.crowded.any(found => found.branch == at)
+  is_cut_off = workshop.analysis.is_cut_off(at)
   progress = if playback.tick.action == at { some(playback.tick.progress) } else { none }
 
   <g
@@ -26,6 +27,7 @@ pub view NodeBox(at: Size) {
     class.lit={status.is_busy()}
     class.unreachable={is_unreachable}
     class.crowded={is_crowded}
+    class.cut-off={is_cut_off}
     class.lifted={hand.held_branch is some(branch) and workshop.tree.is_within(at, branch)}
     role="button"
     tabindex="0"
@@ -61,6 +63,8 @@ pub view NodeBox(at: Size) {
         "unreachable"
       } else if is_crowded {
         "crowded out"
+      } else if is_cut_off {
+        "cut off"
       } else {
         {words.caption(node.kind, progress)}
       }

@@ -4,6 +4,7 @@ ul { display: grid; gap: 8px; margin: 0; padding: 0; outline: none; list-style: 
 .dithering { --tone: var(--failed); }
 .unreachable { --tone: var(--dead); }
 .crowded { --tone: var(--crowded); }
+.cut_off { --tone: var(--cut-off); }
 
 header { display: flex; gap: 6px; }
 header :global(svg) { flex: none; width: 16px; height: 16px; margin-top: 1px; color: var(--tone); }

@@ -1,6 +1,6 @@
 import json
 import test_tabs { BrowserTab, css, open_tab }
-import ../rules/guards { danger, defend, guard_of, peace, raid, trader }
+import ../rules/guards { danger, day_of, defend, guard_of, peace, raid, trader }
 import ./reading { choose_file, clock, sequences, titles }
 
 with test_tabs
@@ -169,4 +169,28 @@ test "the tables agree with a night that was worked out by hand" {
   tab.click("Totals")
   expect tab.texts(css("tbody td"))[..16].chunks(4).map(row => row.join(" "))
     == ["Patrol 27 3 1", "Wait 6 3 0", "Fight the wolf 5 1 0", "Ring the bell 2 1 0"]
+}
+
+test "a cut-off action is marked, its card shows the test, and committing lets it run" {
+  var guard = guard_of("? .> ..a>=6 ..Fight:5,a=0 ..Ring:2 .Patrol:6", [danger(8, 3, 20)])
+  guard.outline.rows[1].name = "Defend"
+  guard.situations[0].name = "Day 1"
+  guard.situations.insert(0, day_of([]))
+  tab = open_tab("/")
+  choose_file(tab, json.encode(guard))
+  expect tab.is_visible("Problems 1")
+    and tab.texts(css(".finding :is(h3, p)")) == [
+      "Cut off: Ring",
+      "“Fight” makes “Danger ≥ 6?” fail on tick 8 of “Day 1”, so “Defend” never gets this far.",
+    ]
+  expect tab.texts(css(".box.cut-off text")) == ["Ring", "cut off"]
+
+  tab.click("Show Ring")
+  expect tab.texts(css(".timeline [aria-selected=true]")) == ["Day 1"]
+  expect tab.texts(css(".box[aria-pressed=true] .title")) == ["Danger ≥ 6?"]
+  expect tab.texts(css(".why")) == ["Tick 8: Fails, because Danger is 0 (painted as 8)."]
+
+  tab.click("Make “Defend” commit")
+  expect tab.is_visible("Ring, ticks 8–9, finished") and tab.is_visible("No problems found.")
+  expect tab.count(css(".finding, .box.cut-off")) == 0
 }

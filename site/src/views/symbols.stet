@@ -22,6 +22,7 @@ pub fn of_topic(topic: Topic) -> icons.Drawing {
     :dithering => icons.arrow_left_right
     :unreachable => icons.lock
     :crowded => icons.layers
+    :cut_off => icons.scissors
     :idle => icons.circle_pause
     :untried => icons.circle_dashed
   }
