@@ -1,7 +1,7 @@
 import json
 import test_tabs { BrowserTab, css, open_blank_tab, open_tab, wait }
 import ../rules/guards { guard_of }
-import ./reading { box, choose_file, sequences, titles }
+import ./reading { box, choose_file, go_to_tick, sequences, titles }
 
 with test_tabs
 
@@ -11,6 +11,15 @@ test "the guard's tree is drawn in order, with its priorities numbered" {
     == ["Village guard", "Defend", "Danger ≥ 6?", "Fight the wolf", "Ring the bell", "Snack"]
   expect tab.count(css(".box")) == 21 and tab.count(css(".tray")) == 6
   expect tab.texts(css(".wire text")).sorted() == ["1", "2", "3", "4", "5", "6"]
+}
+
+test "a failed box says so in a word, and only one that succeeded has a round mark" {
+  tab = open_tab("/")
+  go_to_tick(tab, 7)
+  expect tab.texts(css(".box:has(.failure) .title"))[..3] == ["Defend", "Danger ≥ 6?", "Snack"]
+  expect tab.texts(css(".failure")) == List.filled(8, Text("failed"))
+  expect tab.count(css(".box.failed")) == 8
+    and tab.texts(css(".box:has(.mark) .title")) == ["Patrol"]
 }
 
 test "a box shows its effects, and has room for them" {

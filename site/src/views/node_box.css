@@ -27,9 +27,9 @@
 .cut-off .caption { fill: var(--cut-off); }
 
 .mark > circle { fill: #23824a; stroke: var(--card); stroke-width: 2; }
-.failed .mark > circle { fill: #8c8474; }
-.failed.sort-test .mark > circle { fill: #c43d32; }
 .mark :global(svg) { stroke-width: 4; }
+.failure { fill: var(--muted-foreground); stroke: var(--card); stroke-width: 5; stroke-linejoin: round; paint-order: stroke; font-size: 11px; font-weight: 700; text-anchor: end; }
+.sort-test .failure { fill: var(--failed); }
 
 @media (prefers-reduced-motion: no-preference) {
   .box { transition: transform 180ms ease-out; }

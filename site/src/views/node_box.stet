@@ -1,7 +1,6 @@
 // One box of the tree, showing how it fared on the current tick.
 import icons { Icon }
 import ../rules/layout { note_height }
-import ../rules/status { Status }
 import ../rules/words
 import ../state/boxes
 import ../state/hand
@@ -72,19 +71,14 @@ pub view NodeBox(at: Size) {
     for line, note in notes key line {
       <text class="note" x="43" y={35 + (line + 1) * note_height}>{note}</text>
     }
-    if mark(status) is some(icon) {
+    // Failure is a word, since a cross in the corner looks like a button that deletes the box.
+    if status == :failed {
+      <text class="failure" x={frame.width - 20} y="4">"failed"</text>
+    } else if status.is_success() {
       <g class="mark" transform="translate({frame.width - 6} 5)">
         <circle r="9"/>
-        <g class="glyph" transform="translate(-6 -6) scale(0.5)"><Icon name={icon}/></g>
+        <g class="glyph" transform="translate(-6 -6) scale(0.5)"><Icon name={icons.check}/></g>
       </g>
     }
   </g>
-}
-
-fn mark(status: Status) -> icons.Drawing? {
-  match status {
-    :skipped | :running => none
-    :failed => icons.x
-    :passed | :finished | :concluded | :remembered => icons.check
-  }
 }
