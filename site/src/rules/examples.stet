@@ -1,5 +1,6 @@
 // The projects that a member can start from.
 import ./conditions { Condition, FactId, Level, Threshold }
+import ./effects { Effect }
 import ./outline { Outline, Row }
 import ./project { Fact, Project, Situation }
 import ./tree { Kind }
@@ -7,6 +8,7 @@ import ./tree { Kind }
 pub table Example | label: Str {
   guard           | "The village guard, with four bugs"
   mended          | "The village guard, mended"
+  effects         | "The village guard, with effects"
   blank           | "A blank creature"
 }
 
@@ -14,6 +16,7 @@ pub fn Example.project(self) -> Project {
   match self {
     :guard => guard_with([defend(commits: false), snack(), supper(), greet(), rounds(), bedtime()])
     :mended => guard_with([defend(commits: true), greet(), supper(), snack(), bedtime(), rounds()])
+    :effects => guard_with_effects()
     :blank => Project {
       outline: priority_of("My creature", []),
       facts,
@@ -52,6 +55,37 @@ fn guard_with(branches: [Branch]) -> Project {
 
   Project { outline: priority_of("Village guard", branches), facts, situations }
 }
+
+// The painting brings the wolf and the trader, and it's his own actions that send them away.
+fn guard_with_effects() -> Project {
+  var outline =
+    priority_of("Village guard", [defend(commits: true), greet(), snack(), bedtime(), rounds()])
+  for (name, effect) in results {
+    at = outline.rows.find_where(row => row.name == name) else panic("the guard has this action")
+    outline.rows[at].effects = [effect]
+  }
+
+  situations: List<Situation> = [
+    situation("A busy day", [
+      (wolf, "0000000000000000135888888888888888888888"),
+      (hunger, "7777777777777777777777777777777777777777"),
+      (trader, "0000000000001111111111111111111111111111"),
+    ]),
+    situation("A hungry night", [
+      (hunger, "2222222222333333333344444444445555555555"),
+      (night, "0000000000001111111111111111111111110000"),
+    ]),
+  ]
+
+  Project { outline, facts, situations }
+}
+
+const results: List<(Text, Effect)> = [
+  ("Fight the wolf", Effect { fact: wolf, verb: :set, amount: 0 }),
+  ("Greet trader", Effect { fact: trader, verb: :set, amount: 0 }),
+  ("Eat an apple", Effect { fact: hunger, verb: :lower, amount: 3 }),
+  ("Patrol", Effect { fact: hunger, verb: :raise, amount: 2 }),
+]
 
 // A sequence, with the name and the kind of each of its children.
 data Branch { name: Text, commits: Bool = false, steps: List<(Text, Kind)> }

@@ -3,6 +3,7 @@ import ./examples { Example }
 import ./guards {
   Span, danger, defend, drawn_guard, guard_of, hunger, names_in, night, peace, raid, trader,
 }
+import ./lanes
 import ./project { Fact, Situation }
 import ./sketches { outline_of }
 
@@ -33,6 +34,18 @@ test "taking each repair that's offered leaves the guard with no findings" {
   }
 
   expect report(guard) == []
+}
+
+test "the guard with effects has no findings, and every effect changes something on his first day" {
+  var guard = Example.effects.project()
+  expect report(guard) == []
+  analysis = study.of(guard)
+  shifts = guard.facts.flat_map(fact => lanes.shifts(analysis.tree, analysis.trials[0].run, fact))
+  expect Set.of(shifts.map(shift => analysis.titles[shift.action])).size == 4
+
+  guard.outline.rows[1].kind = :sequence(false)
+  expect of(guard, study.of(guard)).map(it => (it.topic, it.subject))
+    == [(:cut_off, "Ring the bell")]
 }
 
 test "a move that would only hide the other branch isn't offered" {

@@ -150,6 +150,7 @@ test "help opens and closes" {
   tab = open_tab("/")
   tab.click("Help")
   expect tab.is_visible("Duplicate the box")
+  expect tab.is_visible("To see them at work, start from “The village guard, with effects”.")
   tab.press("escape")
   expect not tab.is_visible("Duplicate the box")
 }

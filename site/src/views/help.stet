@@ -2,6 +2,8 @@
 import icons
 import widgets/dialog
 import widgets/shortcuts
+import ../rules/effects { max_effects }
+import ../rules/examples { Example }
 import ../rules/tree { Sort }
 import ../rules/turns { least_switches, quick_ticks }
 import ../state/commands
@@ -15,7 +17,7 @@ pub view Help() {
       <IconButton icon={icons.x} label="Close" on.click={commands.set_help(false)}/>
     </header>
     <p>
-      "On every tick, the tree is asked from its root what to do. At most one action runs, and one that's interrupted is stopped before the next begins. An interrupted action starts from scratch next time. Only the timeline changes facts, so eating doesn't lower hunger unless you paint that."
+      "On every tick, the tree is asked from its root what to do. At most one action runs, and one that's interrupted is stopped before the next begins. An interrupted action starts from scratch next time. Facts follow what you paint on the timeline, and the effects of the actions that finish."
     </p>
     <div class="topics">
       <section>
@@ -29,6 +31,7 @@ pub view Help() {
           ". A higher priority can interrupt it either way."
         </p>
       </section>
+      <Effects/>
       <Meanings/>
       <section>
         <h3>"Keys"</h3>
@@ -36,6 +39,22 @@ pub view Help() {
       </section>
     </div>
   </dialog.Dialog>
+}
+
+view Effects() {
+  <section>
+    <h3>"Effects"</h3>
+    <p>
+      "Select an action or a wait to give it up to {max_effects} effects, each on a different fact. An effect raises or lowers a level, or sets any fact. It applies on the tick after the action finishes, so an interrupted action changes nothing."
+    </p>
+    <p>
+      "Every situation starts from what's painted on tick 1. On each later tick, effects apply first, and then a fact moves by as much as its painting does. Each step stops at the ends of the scale. So a yes-or-no fact takes its painted value when that changes."
+    </p>
+    <p>
+      "A lane's bars are the levels that the tree is given. Your painting is outlined wherever it differs, and a diamond marks each change that an effect made. The brush and the level field edit only the painting."
+    </p>
+    <p>"To see them at work, start from “{Example.effects.label}”."</p>
+  </section>
 }
 
 view Meanings() {
@@ -47,6 +66,10 @@ view Meanings() {
     <p>
       <b>"Crowded out. "</b>
       "In your situations, a higher priority won whenever the branch was ready. That isn't a proof. The winner may be outside the branch's own group."
+    </p>
+    <p>
+      <b>"Cut off. "</b>
+      "An action never ran, because an earlier step's effects made their sequence fail at a test that it had passed. Winning the fight ends the danger, so the bell is never rung. Making the sequence commit usually mends it."
     </p>
     <p>
       <b>"Dithering. "</b>
