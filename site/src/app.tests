@@ -1,6 +1,7 @@
 import json
 import random
 import test_tabs { becomes_true, css, open_tab }
+import ./rules/effects { Effect, Verb, max_effects }
 import ./rules/project { Fact, Project, Situation, max_facts, max_situations, timeline_ticks }
 import ./rules/sketches { outline_of }
 import ./views/reading { titles }
@@ -55,4 +56,28 @@ test "the largest project can be edited and shared, and says that it's full" {
   expect becomes_true(10s, () => tab.copied() is not none)
   friend = open_tab("/#{(tab.copied() else "").cut('#').1 else ""}", browser: "friend")
   expect becomes_true(10s, () => titles(friend).size == 80)
+}
+
+test "the largest project, with every effect that it can have, can be edited and shared" {
+  set_time_limit(2m)
+  var largest = largest_project(), noise = random.new(2)
+  largest.outline = outline_of("? .>" + " ..Act:1".repeat(78))
+  for at in 2..largest.outline.rows.size {
+    first = noise.below(max_facts)
+    largest.outline.rows[at].name =
+      List.filled_by(24, _ => "{Char.of(0x1F300 + noise.below(700)) else 'x'}").join("")
+    largest.outline.rows[at].effects = List.filled_by(max_effects, place => Effect {
+      fact: (first + place) % max_facts,
+      verb: Verb.all[noise.below(3)],
+      amount: noise.between(1, 10),
+    })
+  }
+
+  tab = open_tab("/")
+  tab.store(:local, "project", json.encode(largest))
+  for level in 0..=10 { tab.type("Fact 0 from this tick", "{level}") }
+  tab.click("Copy link")
+  expect becomes_true(10s, () => tab.copied() is not none)
+  friend = open_tab("/#{(tab.copied() else "").cut('#').1 else ""}", browser: "friend")
+  expect becomes_true(10s, () => friend.count(css(".box .note")) == 78 * 3)
 }
