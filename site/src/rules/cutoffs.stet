@@ -1,6 +1,6 @@
 // Finds the actions that never ran because an earlier step's effects made their sequence fail.
 import ./conditions { World }
-import ./project { Fact }
+import ./project { Fact, Project }
 import ./run { Run, Tick }
 import ./tree { Tree }
 
@@ -15,19 +15,13 @@ pub data CutOff {
   tick: Size,
 }
 
-// The first time that each of the untried actions is cut off, if it ever is. `paintings` has what
-// each run was given.
-pub fn find(
-  tree: Tree,
-  facts: [Fact],
-  paintings: [List<World>],
-  runs: [Run],
-  untried: [Size],
-) -> List<CutOff> {
+// The first time that each of the untried actions is cut off, if it ever is.
+pub fn find(project: Project, tree: Tree, runs: [Run], untried: [Size]) -> List<CutOff> {
   var found = List<CutOff>()
   for situation, played in runs {
+    painting = project.situations[situation].worlds()
     for now in 1..played.ticks.size {
-      cut = cut_on(tree, facts, paintings[situation], played.ticks, situation, now) else continue
+      cut = cut_on(tree, project.facts, painting, played.ticks, situation, now) else continue
       is_first = found.all(earlier => earlier.action != cut.action)
       if is_first and untried.has(cut.action) { found.push(cut) }
     }

@@ -140,10 +140,9 @@ test "the cut-off actions are those that run once the last effects are really le
     expect analysis.cut_off == expected.filter(cut => analysis.neglect.untried.has(cut.action))
 
     // Few of them are untried, so the rest are compared too.
-    paintings = guard.situations.map(day => day.worlds())
     runs = analysis.trials.map(trial => trial.run)
     all: List<Size> = List.filled_by(analysis.tree.count(), at => at)
-    expect find(analysis.tree, guard.facts, paintings, runs, all) == expected
+    expect find(guard, analysis.tree, runs, all) == expected
     seen += expected.size
   }
 

@@ -4,7 +4,7 @@ import ./project { Project }
 import ./reach { Reason }
 import ./rewire
 import ./run { Run }
-import ./study { Study }
+import ./study { Study, play_all }
 import ./tree { NodeId, Tree }
 import ./turns { Dither }
 
@@ -54,7 +54,7 @@ pub fn make_room(project: Project, study: Study, branch: Size, above: Size) -> R
   repair = Repair.raise(branch, above)
   after = repair.applied_to(project.outline).tree()
   if not hides_nothing(study, after, reach.unreachable(after)) { return none }
-  replays = project.situations.map(situation => run.play(after, project.facts, situation.worlds()))
+  replays = play_all(project, after)
   if starves_nothing(study, after, replays, branch) { repair } else { none }
 }
 
@@ -69,7 +69,7 @@ pub fn see_through(project: Project, study: Study, sequence: Size, action: Size)
 
   repair = Repair.commit(sequence)
   after = repair.applied_to(project.outline).tree()
-  replays = project.situations.map(situation => run.play(after, project.facts, situation.worlds()))
+  replays = play_all(project, after)
   if starves_nothing(study, after, replays, action) { repair } else { none }
 }
 
@@ -148,7 +148,7 @@ fn committing_helps(
     return false
   }
 
-  replays = project.situations.map(it => run.play(after, project.facts, it.worlds()))
+  replays = play_all(project, after)
   prove if outcome(project, :commit(sequence)) returns next { is_study_of(next, after, replays) }
   calms_all(study, after, replays, dither)
 }
@@ -223,9 +223,11 @@ pub spec fn calms(before: Study, after: Study, dither: Dither) -> Bool {
 }
 
 spec fn is_study_of(study: Study, tree: Tree, runs: [Run]) -> Bool {
-  study.tree == tree and study.trials.map(trial => trial.run) == runs and every it in study.trials {
-    run.has_a_true_log(it.run) and it.dithers == turns.dithers(tree, turns.of(it.run))
-  }
+  study.tree == tree
+    and identical(study.trials.map(trial => trial.run), runs)
+    and every it in study.trials {
+      run.has_a_true_log(it.run) and it.dithers == turns.dithers(tree, turns.of(it.run))
+    }
 }
 
 spec fn spares(spells: [Dither], dither: Dither) -> Bool {

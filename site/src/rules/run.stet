@@ -80,7 +80,13 @@ pub fn play(tree: Tree, facts: [Fact], painting: [World]) -> Run {
 }
 
 // How the tick `now` would have gone without the effects of the action that finished on `last`.
-pub fn without_effects(tree: Tree, facts: [Fact], painting: [World], now: Size, last: Tick) -> Tick {
+pub fn without_effects(
+  tree: Tree,
+  facts: [Fact],
+  painting: [World],
+  now: Size,
+  last: Tick,
+) -> Tick {
   next_tick(tree, levels.next(facts, painting, now, last.world, []), last)
 }
 

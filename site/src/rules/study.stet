@@ -26,8 +26,9 @@ pub fn of(project: Project) -> Study {
   // The tree that's run is the one that was wired, and it's given the painting of each situation.
   claim outline.is_tree_of(project.outline.rows, result.tree)
   claim result.trials.size == project.situations.size
+  claim identical(result.trials.map(it => it.run), play_all(project, result.tree))
   claim every at, situation in project.situations {
-    result.trials[at].run == run.play(result.tree, project.facts, situation.worlds())
+    identical(result.trials[at].run, run.play(result.tree, project.facts, situation.worlds()))
   }
 
   // All the rest is worked out from those, so what's proved of each part holds of the project.
@@ -43,17 +44,21 @@ pub fn of(project: Project) -> Study {
 
   tree = project.outline.tree()
   reasons = reach.unreachable(tree)
-  paintings = project.situations.map(situation => situation.worlds())
-  runs = paintings.map(painting => run.play(tree, project.facts, painting))
+  runs = play_all(project, tree)
   neglected = neglect.find(tree, reasons, runs)
   Study {
     titles: titles(project, tree),
     trials: runs.map(played => trial(tree, played)),
-    cut_off: cutoffs.find(tree, project.facts, paintings, runs, neglected.untried),
+    cut_off: cutoffs.find(project, tree, runs, neglected.untried),
     neglect: neglected,
     tree,
     reasons,
   }
+}
+
+// Runs a tree through each of the project's situations.
+pub fn play_all(project: Project, tree: Tree) -> List<Run> {
+  project.situations.map(situation => run.play(tree, project.facts, situation.worlds()))
 }
 
 fn trial(tree: Tree, played: Run) -> Trial {
