@@ -10,6 +10,9 @@ pub data Shift { tick: Size, action: Size, from: Level, to: Level }
 
 // The level that the tree was given on each tick.
 pub fn given(played: Run, fact: FactId) -> List<Level> {
+  claim result.size == played.ticks.size
+  claim every now, level in result { level == played.ticks[now].world.level(fact) }
+
   played.ticks.map(tick => tick.world.level(fact))
 }
 

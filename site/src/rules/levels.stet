@@ -1,12 +1,17 @@
 // How the facts go on from one tick to the next, by the effects of an action and by their painting.
-import ./conditions { Level, World }
+import ./conditions { FactId, Level, World }
 import ./effects { Effect }
-import ./project { Fact }
+import ./project { Fact, Project, Situation, have_their_own_ids, timeline_ticks }
+import ./run { Run }
+import ./tree { Tree }
+
+part proofs/levels
 
 // The levels on the tick `now`. `last` has those of the tick before, and `effects` are those of the
 // action that finished on it.
 pub fn next(facts: [Fact], painting: [World], now: Size, last: World, effects: [Effect]) -> World {
   require 0 < now < painting.size
+  claim if have_their_own_ids(facts) { take_two_steps(facts, painting, now, last, effects, result) }
 
   var world = World {}
   for fact in facts {
@@ -20,10 +25,43 @@ pub fn next(facts: [Fact], painting: [World], now: Size, last: World, effects: [
 
 // Where an action's effects leave a fact, before its painting moves it.
 pub fn affected(fact: Fact, level: Level, effects: [Effect]) -> Level {
+  claim result == after_effects(fact, level, effects)
+
   effect = effects.first_where(it => it.fact == fact.id) else return level
   match effect.verb {
-    :raise => min(level + effect.amount, fact.highest())
-    :lower => max(level - effect.amount, 0)
+    :raise => (level + effect.amount).clamp(0, fact.highest())
+    :lower => (level - effect.amount).clamp(0, fact.highest())
     :set => effect.amount
   }
+}
+
+// Each fact takes the effects first, and then moves by as much as its painting does.
+pub spec fn take_two_steps(
+  facts: [Fact],
+  painting: [World],
+  now: Size,
+  last: World,
+  effects: [Effect],
+  world: World,
+) -> Bool {
+  0 < now < painting.size and every fact in facts {
+    world.level(fact.id) == stopped_at_the_ends(
+      fact,
+      after_effects(fact, last.level(fact.id), effects)
+        + painting[now].level(fact.id)
+        - painting[now - 1].level(fact.id),
+    )
+  }
+}
+
+// A box has at most one effect on a fact, and only sets a level that's on the fact's scale.
+pub spec fn after_effects(fact: Fact, level: Int, effects: [Effect]) -> Int {
+  effect = effects.first_where(it => it.fact == fact.id) else return level
+  if effect.verb == :set { return effect.amount }
+  stopped_at_the_ends(fact, level + effect.amount * if effect.verb == :raise { 1 } else { -1 })
+}
+
+spec fn stopped_at_the_ends(fact: Fact, level: Int) -> Int {
+  top = if fact.scale == :gauge { 10 } else { 1 }
+  if level < 0 { 0 } else if level > top { top } else { level }
 }

@@ -106,7 +106,7 @@ pub spec fn is_as_painted(situation: Situation, worlds: [World]) -> Bool {
   }
 }
 
-spec fn painted(situation: Situation, fact: FactId, tick: Size) -> Int {
+pub spec fn painted(situation: Situation, fact: FactId, tick: Size) -> Int {
   require tick < timeline_ticks
 
   if situation.tracks.get(fact) is some(track) { track[tick] } else { 0 }
@@ -136,6 +136,17 @@ fn is_in_scale(facts: [Fact], id: FactId, level: Level) -> Bool {
 // Every effect is on a fact that exists, and suits that fact's scale.
 fn are_allowed(outline: Outline, facts: [Fact]) -> Bool {
   outline.rows.all(row => row.effects.all(effect => facts.any(fact => fact.allows(effect))))
+}
+
+pub spec fn have_their_own_ids(facts: [Fact]) -> Bool { facts.all_distinct(fact => fact.id) }
+
+pub proof fn facts_have_their_own_ids(project: Project) { claim have_their_own_ids(project.facts) }
+
+pub proof fn painting_is_on_the_scale(project: Project, situation: Situation, fact: Fact) {
+  require project.situations.has(situation) and project.facts.has(fact)
+  claim every tick in 0..timeline_ticks { painted(situation, fact.id, tick) <= fact.highest() }
+
+  facts_have_their_own_ids(project)
 }
 
 pub fn Project.fact(self, id: FactId) -> Fact {

@@ -4,7 +4,7 @@ import ./decide { decide }
 import ./effects { Effect }
 import ./laws { Start }
 import ./levels
-import ./project { Fact }
+import ./project { Fact, have_their_own_ids }
 import ./status { Status }
 import ./tree { Tree, nests }
 import ./wishing
@@ -26,6 +26,11 @@ pub data Run { ticks: List<Tick>, log: List<Event> }
 // `painting` has the levels that were painted on each tick.
 pub fn play(tree: Tree, facts: [Fact], painting: [World]) -> Run {
   claim result.ticks.size == painting.size and follows_the_laws(tree, result.ticks)
+
+  // The levels start as they're painted, and go on by the effects of the actions that finish.
+  claim if have_their_own_ids(facts) {
+    every now in 0..painting.size { has_its_levels(tree, facts, painting, result.ticks, now) }
+  }
 
   // At most one action runs on any tick, and it's the one that the tick names.
   claim every tick in result.ticks { runs_one_action(tree, tick) }
@@ -63,6 +68,9 @@ pub fn play(tree: Tree, facts: [Fact], painting: [World]) -> Run {
     invariant every event in log { event.tick < now }
     invariant every event in log { has_happened(ticks, event) }
     invariant is_in_order(log)
+    invariant if have_their_own_ids(facts) {
+      every done in 0..now { has_its_levels(tree, facts, painting, ticks, done) }
+    }
 
     world = if now == 0 {
       painted
@@ -87,6 +95,12 @@ pub fn without_effects(
   now: Size,
   last: Tick,
 ) -> Tick {
+  claim is_lawful_tick(tree, start_after(last, result.world), result)
+  claim runs_one_action(tree, result)
+  claim if have_their_own_ids(facts) {
+    levels.take_two_steps(facts, painting, now, last.world, [], result.world)
+  }
+
   next_tick(tree, levels.next(facts, painting, now, last.world, []), last)
 }
 
@@ -169,7 +183,7 @@ fn tick_before_the_first(tree: Tree) -> Tick {
 }
 
 fn next_tick(tree: Tree, world: World, last: Tick) -> Tick {
-  claim is_lawful_tick(tree, start_after(last, world), result)
+  claim identical(result.world, world) and is_lawful_tick(tree, start_after(last, world), result)
   claim runs_one_action(tree, result) and stops_at_failures(tree, result.statuses)
   claim if ends_on_time(tree, last) and runs_one_action(tree, last) { ends_on_time(tree, result) }
 
@@ -206,6 +220,27 @@ fn record(edit log: List<Event>, now: Size, open: Size?, tick: Tick) {
 
 pub spec fn follows_the_laws(tree: Tree, ticks: [Tick]) -> Bool {
   every now, tick in ticks { is_lawful_tick(tree, start_of(tree, ticks, now), tick) }
+}
+
+pub spec fn has_its_levels(
+  tree: Tree,
+  facts: [Fact],
+  painting: [World],
+  ticks: [Tick],
+  now: Size,
+) -> Bool {
+  require now < ticks.size and now < painting.size
+
+  if now == 0 { return identical(ticks[0].world, painting[0]) }
+  last = ticks[now - 1]
+  levels.take_two_steps(facts, painting, now, last.world, effects_due(tree, last), ticks[now].world)
+}
+
+// Only an action that has finished has any effects.
+pub spec fn effects_due(tree: Tree, last: Tick) -> [Effect] {
+  action = last.action else return []
+  has_finished = action < tree.count() == last.statuses.size and last.statuses[action] == :finished
+  if has_finished { tree.nodes[action].effects } else { [] }
 }
 
 pub spec fn is_ever_lit(run: Run, at: Size) -> Bool {
