@@ -1,6 +1,7 @@
 // Finds the actions that never ran because an earlier step's effects made their sequence fail.
 import ./conditions { World }
-import ./project { Fact, Project }
+import ./levels
+import ./project { Fact, Project, facts_have_their_own_ids }
 import ./run { Run, Tick }
 import ./tree { Tree }
 
@@ -17,11 +18,48 @@ pub data CutOff {
 
 // The first time that each of the untried actions is cut off, if it ever is.
 pub fn find(project: Project, tree: Tree, runs: [Run], untried: [Size]) -> List<CutOff> {
+  proved require runs.size == project.situations.size and run.are_lawful(tree, runs)
+
+  // What's reported is true, and is about an action that would be untried.
+  claim every cut in result {
+    untried.has(cut.action) and has_happened(project, tree, runs, cut)
+  }
+
+  // None is missed, and each is reported once, on the earliest tick of its first situation.
+  claim every cut: CutOff {
+    if untried.has(cut.action) and has_happened(project, tree, runs, cut) {
+      is_covered(result, cut)
+    }
+  }
+
+  claim result.all_distinct(cut => cut.action)
+
   var found = List<CutOff>()
   for situation, played in runs {
+    invariant every cut in found { cut.situation < situation }
+    invariant every cut: CutOff {
+      if cut.situation < situation
+          and untried.has(cut.action)
+          and has_happened(project, tree, runs, cut) {
+        is_covered(found, cut)
+      }
+    }
+
     painting = project.situations[situation].worlds()
     for now in 1..played.ticks.size {
-      cut = cut_on(tree, project.facts, painting, played.ticks, situation, now) else continue
+      invariant every cut in found { is_before(cut, situation, now) }
+      invariant every cut: CutOff {
+        if is_before(cut, situation, now)
+            and untried.has(cut.action)
+            and has_happened(project, tree, runs, cut) {
+          is_covered(found, cut)
+        }
+      }
+
+      (last, tick) = (played.ticks[now - 1], played.ticks[now])
+      if last.finished() is none or not has_a_test_turned(tree, last, tick) { continue }
+      spared = run.without_effects(tree, project.facts, painting, now, last)
+      cut = cut_on(tree, last, tick, spared, situation, now) else continue
       is_first = found.all(earlier => earlier.action != cut.action)
       if is_first and untried.has(cut.action) { found.push(cut) }
     }
@@ -30,26 +68,120 @@ pub fn find(project: Project, tree: Tree, runs: [Run], untried: [Size]) -> List<
   found
 }
 
-fn cut_on(
-  tree: Tree,
-  facts: [Fact],
-  painting: [World],
-  ticks: [Tick],
-  situation: Size,
-  now: Size,
-) -> CutOff? {
-  last = ticks[now - 1]
-  culprit = try last.finished()
+// Few ticks have a test that passed on the last one and fails now, so few are worked out twice.
+fn has_a_test_turned(tree: Tree, last: Tick, tick: Tick) -> Bool {
+  claim result == any at in 0..tree.count() { has_turned(last, tick, at) }
+
+  for at in 0..tree.count() {
+    if has_turned(last, tick, at) { return true }
+  }
+
+  false
+}
+
+fn has_turned(last: Tick, tick: Tick, at: Size) -> Bool {
+  last.statuses.get(at) == :passed and tick.statuses.get(at) == :failed
+}
+
+// `spared` is how `tick` would have gone without the effects of the action that finished on `last`.
+fn cut_on(tree: Tree, last: Tick, tick: Tick, spared: Tick, situation: Size, now: Size) -> CutOff? {
+  proved require run.is_possible(tree, tick)
+  claim if result is some(cut) {
+    cut.situation == situation and cut.tick == now and is_cut_off(tree, last, tick, spared, cut)
+  }
+
+  claim every cut: CutOff {
+    if is_cut_off(tree, last, tick, spared, cut) { result?.action == cut.action }
+  }
+
+  (culprit, action) = (try last.finished(), try spared.action)
   for test, node in tree.nodes {
-    if last.statuses[test] != :passed or ticks[now].statuses[test] != :failed { continue }
     (:test(condition), some(sequence)) = (node.kind, node.parent) else continue
-    if tree.kind(sequence) == :priority or last.statuses[sequence] != :running { continue }
-    spared = run.without_effects(tree, facts, painting, now, last)
-    action = spared.action else continue
-    if condition.holds(spared.world) and tree.is_within(action, sequence) {
+    if not has_turned(last, tick, test) or not condition.holds(spared.world) { continue }
+    is_under_way = tree.kind(sequence) is :sequence(_) and last.statuses[sequence] == :running
+    if is_under_way and tree.is_within(culprit, sequence) and tree.is_within(action, sequence) {
       return CutOff { action, culprit, sequence, test, situation, tick: now }
     }
   }
 
   none
+}
+
+spec fn has_happened(project: Project, tree: Tree, runs: [Run], cut: CutOff) -> Bool {
+  if not cut.situation < runs.size == project.situations.size { return false }
+  ticks = runs[cut.situation].ticks
+  if not 0 < cut.tick < ticks.size { return false }
+  (last, tick) = (ticks[cut.tick - 1], ticks[cut.tick])
+  painting = project.situations[cut.situation].worlds()
+  fails_under_way(tree, last, tick, cut)
+    and is_cut_off(
+      tree,
+      last,
+      tick,
+      run.without_effects(tree, project.facts, painting, cut.tick, last),
+      cut,
+    )
+}
+
+// The action would have run without the effects, and the test would have held.
+spec fn is_cut_off(tree: Tree, last: Tick, tick: Tick, spared: Tick, cut: CutOff) -> Bool {
+  fails_under_way(tree, last, tick, cut)
+    and spared.action == cut.action
+    and tree.kind(cut.test) is :test(condition)
+    and condition.holds(spared.world)
+}
+
+// The culprit has just finished, and a sequence around it and the action, which is under way, fails
+// at a test of its own that it had passed.
+spec fn fails_under_way(tree: Tree, last: Tick, tick: Tick, cut: CutOff) -> Bool {
+  last.action == cut.culprit
+    and last.statuses.get(cut.culprit) == :finished
+    and cut.test < tree.count()
+    and tree.parent(cut.test) == cut.sequence
+    and tree.kind(cut.sequence) is :sequence(_)
+    and tree.encloses(cut.sequence, cut.culprit)
+    and tree.encloses(cut.sequence, cut.action)
+    and last.statuses.get(cut.sequence) == :running
+    and tick.statuses.get(cut.sequence) == :failed
+    and last.statuses.get(cut.test) == :passed
+    and tick.statuses.get(cut.test) == :failed
+}
+
+spec fn is_covered(found: [CutOff], cut: CutOff) -> Bool {
+  any first in found {
+    first.action == cut.action and not is_before(cut, first.situation, first.tick)
+  }
+}
+
+spec fn is_before(cut: CutOff, situation: Int, tick: Int) -> Bool {
+  cut.situation < situation or (cut.situation == situation and cut.tick < tick)
+}
+
+// No action is blamed unless it has an effect on the very fact that the test checks. So a project
+// with no effects has nothing that's cut off.
+pub proof fn the_culprit_changes_what_is_tested(
+  made: Project,
+  tree: Tree,
+  painting: List<World>,
+  cut: CutOff,
+  fact: Fact,
+) {
+  require 0 < cut.tick < painting.size and cut.test < tree.count()
+  require made.facts.has(fact) and tree.kind(cut.test).condition()?.fact == fact.id
+  claim if run.play(tree, made.facts, painting) returns played {
+    (last, tick) = (played.ticks[cut.tick - 1], played.ticks[cut.tick])
+    if run.without_effects(tree, made.facts, painting, cut.tick, last) returns spared {
+      if is_cut_off(tree, last, tick, spared, cut) { levels.changes(tree, cut.culprit, fact.id) }
+    }
+  }
+
+  facts_have_their_own_ids(made)
+  if run.play(tree, made.facts, painting) returns played {
+    prove run.has_its_levels(tree, made.facts, painting, played.ticks, cut.tick)
+    prove run.is_lawful_tick(
+      tree,
+      run.start_of(tree, played.ticks, cut.tick),
+      played.ticks[cut.tick],
+    )
+  }
 }

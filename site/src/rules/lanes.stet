@@ -17,6 +17,17 @@ pub fn given(played: Run, fact: FactId) -> List<Level> {
 }
 
 pub fn shifts(tree: Tree, played: Run, fact: Fact) -> List<Shift> {
+  // There's a mark on just the ticks when the effects that are due change the level.
+  claim every shift in result {
+    0 < shift.tick < played.ticks.size and is_shifted(tree, played, fact, shift.tick)
+  }
+
+  claim every tick in 1..played.ticks.size {
+    if is_shifted(tree, played, fact, tick) {
+      any shift in result { shift.tick == tick }
+    }
+  }
+
   var found = List<Shift>()
   for tick in 1..played.ticks.size {
     last = played.ticks[tick - 1]
@@ -27,4 +38,12 @@ pub fn shifts(tree: Tree, played: Run, fact: Fact) -> List<Shift> {
   }
 
   found
+}
+
+spec fn is_shifted(tree: Tree, played: Run, fact: Fact, tick: Size) -> Bool {
+  require 0 < tick < played.ticks.size
+
+  last = played.ticks[tick - 1]
+  level = last.world.level(fact.id)
+  levels.after_effects(fact, level, run.effects_due(tree, last)) != level
 }

@@ -239,7 +239,7 @@ pub spec fn has_its_levels(
 // Only an action that has finished has any effects.
 pub spec fn effects_due(tree: Tree, last: Tick) -> [Effect] {
   action = last.action else return []
-  has_finished = action < tree.count() == last.statuses.size and last.statuses[action] == :finished
+  has_finished = action < tree.count() and last.statuses.get(action) == :finished
   if has_finished { tree.nodes[action].effects } else { [] }
 }
 

@@ -40,6 +40,8 @@ pub fn of(project: Project) -> Study {
   }
 
   claim result.neglect == neglect.find(result.tree, result.reasons, result.trials.map(it => it.run))
+  claim result.cut_off
+    == cutoffs.find(project, result.tree, result.trials.map(it => it.run), result.neglect.untried)
   claim tell_apart(result.tree, result.titles)
 
   tree = project.outline.tree()
