@@ -68,6 +68,8 @@ pub fn play(tree: Tree, facts: [Fact], painting: [World]) -> Run {
     invariant every event in log { event.tick < now }
     invariant every event in log { has_happened(ticks, event) }
     invariant is_in_order(log)
+    invariant ends_on_time(tree, last) and runs_one_action(tree, last)
+    invariant every done in 0..now { keeps_time(tree, ticks, done) }
     invariant if have_their_own_ids(facts) {
       every done in 0..now { has_its_levels(tree, facts, painting, ticks, done) }
     }
