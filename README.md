@@ -18,7 +18,8 @@ been tried in Chromium.
 - **Drag boxes** to rewire them. Priorities go down, and sequences go across. With a finger or the
   keyboard, use the selected box's arrows and its "Wired to" field.
 - **Paint the facts** on the timeline. A dashed line is a level that the tree tests.
-- **Give an action effects** in the inspector, so that it changes facts when it finishes.
+- **Give an action effects** in the inspector, so that it changes facts when it finishes. "The village
+  guard, with effects" shows them at work.
 - **Read the report.** Show takes you to a problem, and many come with a repair. Once you've taken
   one, the focus stays in the report, but on no repair.
 
@@ -132,9 +133,9 @@ site/src/rules, and `stet prove --list-claims` prints their claims.
 
 **What's run** (outline.stet, project.stet, conditions.stet and study.stet)
 
-- The tree has just the project's boxes, in their order, with their settings and their wires.
-- On every tick, each fact has the level that was painted there, or else 0. A level that's exactly a
-  test's threshold is at least it, and isn't below it.
+- The tree has just the project's boxes, in their order, with their settings, effects and wires.
+- A run is given the levels that were painted on each tick, or else 0. A level that's exactly a test's
+  threshold is at least it, and isn't below it.
 - Every situation is run, and the report is worked out from that tree and those runs.
 - **No two groups, actions or waits have the same title.** Which box gets which is only tested.
 
@@ -153,10 +154,19 @@ These rest on laws.stet, which each tick is proved to obey. The laws say when a 
 sequence remembers, and when a group is running or finished. They're proved to allow only one status
 for each box (decide.stet).
 
+**Levels** (levels.stet, run.stet and lanes.stet)
+
+- Each fact starts as it's painted, and goes on by the two steps above. The levels that a tick keeps are
+  the ones that its tests were asked about.
+- **A fact only gets further from its painting on the tick after an action with an effect on it has
+  finished.** So an interrupted action changes nothing, and a fact that has no effect on it is always
+  as it was painted.
+- A lane is given those same levels, and a mark on just the ticks when step 1 changed one.
+
 **Unreachable boxes** (reach.stet)
 
-- **A box that the analysis calls unreachable is skipped on every tick of every timeline.** The
-  analysis is given only the tree.
+- **A box that the analysis calls unreachable is skipped on every tick of every timeline,**
+  whatever the effects. The analysis is given only the tree.
 - Its reason is true. A rival that's named does come first, in the box's priority or in one around it,
   and can't fail in the case that the reason gives. Tests that are said to contradict each other can't
   all pass.
@@ -169,8 +179,16 @@ for each box (decide.stet).
   lost each to a rival that's named, and lost at least one to each of those.
 - Ready means that, by the laws, it runs on that tick if all its higher priorities fail.
 - Every branch that was ready and never ran is reported, unless one around it is, or all its actions
-  are called unreachable. The untried actions are just the others that never ran, and that aren't
-  called unreachable.
+  are called unreachable. The actions that would be untried are just the others that never ran, and that
+  aren't called unreachable.
+
+**Cut-off actions** (cutoffs.stet)
+
+- Those that are found are exactly the ones that would be untried, and that the rule above describes.
+  Each is found once, on the earliest such tick of its first situation, with a test and a sequence that
+  fit the rule. What would have run is a tick that obeys the laws, with step 1 left out.
+- The action that's blamed has an effect on the fact that the test checks. So a project with no effects
+  has nothing that's cut off.
 
 **Dithering** (turns.stet)
 
@@ -181,10 +199,11 @@ for each box (decide.stet).
 
 **The report** (findings.stet)
 
-- Each crowded branch and each dithering pair has a card. So does each unreachable box, which may share
-  it with its siblings or its group. There are no other problems.
+- Each crowded branch, cut-off action and dithering pair has a card. So does each unreachable box, which
+  may share it with its siblings or its group. There are no other problems.
 - Show is given a crowded branch's first ready tick. For dithering, it's given the start of a spell, and
-  the higher of its two actions, or of its two branches if it has more.
+  the higher of its two actions, or of its two branches if it has more. For a cut-off action, it's
+  given the test and the tick, and committing is offered just if it helps.
 
 **Repairs** (repairs.stet)
 
@@ -196,11 +215,14 @@ for each box (decide.stet).
   pass just if the repair helps, in the analysis that the page makes once it's taken, and no card
   offers a repair without it (repairs.stet and findings.stet). Some other edit might help where none
   is offered.
-- A project's shape and limits are checked on every edit, and when a save, a file or a link is read.
+- A project's shape, its limits and the rules for its effects are checked on every edit, and when a
+  save, a file or a link is read.
 
 ## What's only tested
 
-- That a dithering pair has only one card, and that it's about the first spell.
+- That a dithering pair has only one card, and that it's about the first spell. That a cut-off action
+  has only one, and is left off the Untried card.
+- That effects don't change which boxes are called unreachable.
 - The words on a card, the Idle and Untried cards, the two tables, and which box an explanation blames.
 - That a move changes only what its button says, that a button names its repair's boxes, and that a
   card about dithering or an unreachable box offers a repair whenever it could.
@@ -209,13 +231,15 @@ for each box (decide.stet).
 - That a move stays inside its group, and that a test's title says what it checks.
 - Editing, where the keys act and the focus goes, how the pointer and the keys paint, Undo, layout,
   saving and links.
-- That the page shows what the rules worked out, including the hatching and the count of problems.
+- That the page shows what the rules worked out, including the levels in the lanes, the village and the
+  explanations, the hatching and the count of problems.
 - That nothing panics.
 
 A claim can be wrong too, so generated trees are also compared with separate models: every box's light
-with a recursive interpreter, crowding with runs in which the higher priorities are made to fail, and
-dithering with each pair's switches, as read from their lights. Their repairs are taken, to see that
-they help.
+with a recursive interpreter, every level with one that's worked out from the log, crowding with runs in
+which the higher priorities are made to fail, cut-off actions with runs that are painted by hand without
+the last effects, and dithering with each pair's switches, as read from their lights. Their repairs are
+taken, to see that they help.
 
 ## The code
 
