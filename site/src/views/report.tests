@@ -90,7 +90,7 @@ test "a crowded branch inside a group is marked and shown" {
   choose_file(tab, json.encode(guard_of("? {defend} {peace}", raid)))
   expect tab.texts(css(".finding h3")) == ["Crowded out: >Welcome"]
   expect tab.is_visible("Problems 1") and tab.count(css(".repair")) == 0
-  expect tab.texts(css(".box.crowded text")) == [">Welcome", "crowded out"]
+  expect tab.texts(css(".box.crowded text")) == [">Welcome", "crowded out", "failed"]
   tab.click("Show >Welcome")
   expect clock(tab) == "Tick 13 of 40"
 }
