@@ -20,6 +20,7 @@ been tried in Chromium.
 - **Paint the facts** on the timeline. A dashed line is a level that the tree tests.
 - **Give an action effects** in the inspector, so that it changes facts when it finishes. "The village
   guard, with effects" shows them at work.
+- **Give a sequence a cooldown** in the inspector, so that it doesn't start again as soon as it's done.
 - **Read the report.** Show takes you to a problem, and many come with a repair. Once you've taken
   one, the focus stays in the report, but on no repair.
 
@@ -116,6 +117,24 @@ from its last level in two steps, each of which stops at the ends of its scale:
 - The brush and a lane's field edit only the painting, so the field holds the painted level. Where the
   fact's level differs, it's shown beside the field.
 - Changing an effect's fact keeps the rest of it if that suits the new fact's scale.
+
+## Cooldowns
+
+A sequence may have a cooldown of 1 to 40 ticks, which it loses if it's turned into a priority. A file
+or a link with any other length, or with a cooldown on another kind of box, is refused.
+
+- The cooldown starts when the sequence succeeds, having run an action or a wait since it last began,
+  even one that was cut short. A sequence that's interrupted, fails, or passes on tests alone doesn't
+  start one. Every situation starts with nothing cooling down.
+- It lasts for that many ticks, from the tick after the success, whether or not the sequence is tried.
+- If the sequence is tried on one of those ticks, it fails at once, and none of its children is tried.
+  Only then does an explanation blame the cooldown.
+- A step that's already done isn't tried, so its cooldown doesn't fail the sequence that has moved on
+  from it.
+- A sequence that has a cooldown and holds an action or a wait counts as one that can fail, so it makes
+  nothing below it unreachable. With neither in it, it never cools down, and hides what it did before.
+- Nothing inside a sequence that's cooling down is *ready*, so those ticks don't count as crowding.
+- A short cooldown can make a sequence dither with the branch below it, which is reported as usual.
 
 ## Limits
 
