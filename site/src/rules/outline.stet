@@ -1,13 +1,19 @@
 // A behavior tree as it's saved and edited: a list of indented rows. A branch is then a run of
 // rows, and no edit or damaged file can wire a box into a loop.
 import ./effects { Effects }
-import ./tree { Kind, Name, Node, NodeId, Tree }
+import ./tree { Cooldown, Kind, Name, Node, NodeId, Tree }
 
 // More boxes than this wouldn't be readable on one screen.
 pub const max_rows = 80
 
-pub data Row { id: NodeId, depth: Int, name: Name = "", kind: Kind, effects: Effects = [] }
-  where effects.is_empty() or kind.takes_time()
+pub data Row {
+  id: NodeId,
+  depth: Int,
+  name: Name = "",
+  kind: Kind,
+  effects: Effects = [],
+  cooldown: Cooldown? = none,
+} where (effects.is_empty() or kind.takes_time()) and (cooldown is none or kind is :sequence(_))
 
 pub data Outline { rows: List<Row> } where is_well_formed(rows)
 
@@ -36,6 +42,7 @@ pub fn Outline.tree(self) -> Tree {
       name: row.name,
       kind: row.kind,
       effects: row.effects,
+      cooldown: row.cooldown,
       parent: @parent(at),
     })
   }
@@ -58,6 +65,7 @@ pub spec fn is_tree_of(rows: [Row], tree: Tree) -> Bool {
       and node.name == rows[at].name
       and node.kind == rows[at].kind
       and node.effects == rows[at].effects
+      and node.cooldown == rows[at].cooldown
       and is_wired_to(rows, at, node.parent)
   }
 }

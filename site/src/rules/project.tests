@@ -29,3 +29,24 @@ test "three effects that go as far as they may are read back, on an action or a 
   guard.outline.rows[1].kind = :wait(3)
   expect json.try_decode<Project>(json.encode(guard)) == guard
 }
+
+test "a cooldown of 1 to 40 ticks is read back" {
+  length = each(1, 40)
+  guard = guard_of("? .>!Welcome:{length} ..Greet:3", [])
+  expect guard.outline.tree().nodes.map(node => node.cooldown else 0) == [0, length, 0]
+  expect json.try_decode<Project>(json.encode(guard)) == guard
+}
+
+test "a project can't be read if a cooldown is out of range, or isn't a sequence's" {
+  good = json.encode(guard_of("? .>Welcome:40", []))
+  (from, to) = each(
+    (`"cooldown":40`, `"cooldown":41`),
+    (`"cooldown":40`, `"cooldown":0`),
+    (`"cooldown":40`, `"cooldown":-1`),
+    (`"cooldown":40`, `"cooldown":2.5`),
+    (`{"sequence":false}`, `"priority"`),
+    (`{"sequence":false}`, `{"wait":3}`),
+  )
+  expect good.contains(from)
+  expect json.try_decode<Project>(good.replace(from, to)) is none
+}

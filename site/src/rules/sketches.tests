@@ -5,12 +5,13 @@ import ./effects { Effect, Verb }
 import ./outline { Outline, Row, max_rows }
 import ./project { Fact }
 import ./rewire { Place }
-import ./tree { Kind, NodeId, Tree }
+import ./tree { Cooldown, Kind, NodeId, Tree }
 
 // Reads a tree such as "? .> ..a>=5 ..Eat:2 .Walk:3". Each word is a row, with a dot for each
 // level of depth. "?" is a priority, ">" a sequence and ">!" one that commits, and any of them may
-// have a name after it. "Eat:2" takes two ticks, and "Eat:2,b-3,a+1,c=0" has three effects too. The
-// facts a, b and c have the ids 0, 1 and 2, and a row's id is its position.
+// have a name after it. "Eat:2" takes two ticks, and "Eat:2,b-3,a+1,c=0" has three effects too.
+// ">Snack:6" has a cooldown of six ticks. The facts a, b and c have the ids 0, 1 and 2, and a row's
+// id is its position.
 pub fn outline_of(sketch: Str) -> Outline {
   var rows = List<Row>()
   for word in sketch.words() {
@@ -22,6 +23,7 @@ pub fn outline_of(sketch: Str) -> Outline {
       name: parts[0].cut(':').0,
       kind: kind_of(parts[0]),
       effects: parts[1..].map(effect_of),
+      cooldown: cooldown_of(parts[0]),
     })
   }
 
@@ -40,6 +42,10 @@ fn kind_of(word: Str) -> Kind {
   }
 
   :test(Condition { fact, comparison: :at_least, threshold: number(word[3..]) })
+}
+
+fn cooldown_of(word: Str) -> Cooldown? {
+  if word.starts_with(">") { Cooldown(number(try word.cut(':').1)) } else { none }
 }
 
 fn effect_of(word: Str) -> Effect {

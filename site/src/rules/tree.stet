@@ -3,10 +3,12 @@ import ./conditions { Condition }
 import ./effects { Effects }
 
 pub const max_ticks = 12
+pub const max_cooldown = 40
 pub const max_name_length = 24
 
 pub type NodeId = Int
 pub type Ticks = Int where 1 <= it <= max_ticks
+pub type Cooldown = Int where 1 <= it <= max_cooldown
 pub type Name = Text where it.char_count() <= max_name_length
 
 // As much of the text as fits in a name.
@@ -70,7 +72,14 @@ pub fn Kind.condition(self) -> Condition? {
 }
 
 // `parent` is a position in the tree. An id stays the same when the node is moved.
-pub data Node { id: NodeId, name: Name, kind: Kind, effects: Effects, parent: Size? }
+pub data Node {
+  id: NodeId,
+  name: Name,
+  kind: Kind,
+  effects: Effects,
+  cooldown: Cooldown?,
+  parent: Size?,
+} where cooldown is none or kind is :sequence(_)
 
 // The root is first, every other node comes after the group that holds it, and a group's children
 // are tried in the order in which they're listed.

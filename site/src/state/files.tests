@@ -141,3 +141,18 @@ test "a save or a file from before there were effects still opens" {
   choose_file(opener, older)
   expect titles(saver) == ["Cat", "Nap"] and titles(opener) == ["Cat", "Nap"]
 }
+
+test "a save or a file from before there were cooldowns still opens, and is written as it was" {
+  older = `{"outline":{"rows":[{"id":0,"depth":0,"name":"Cat","kind":{"sequence":true},`
+    + `"effects":[]},{"id":1,"depth":1,"name":"Nap","kind":{"wait":3},"effects":[]}]},`
+    + `"facts":[{"id":1,"name":"Danger","scale":"gauge","scenery":"wolf"}],`
+    + `"situations":[{"name":"A quiet day","tracks":[]}]}`
+  (saver, opener) = (open_tab("/"), open_tab("/", browser: "friend"))
+  saver.store(:local, "project", older)
+  saver.reload()
+  choose_file(opener, older)
+  for tab in [saver, opener] {
+    tab.click("Download")
+    expect tab.downloads()[0].text() == older
+  }
+}
