@@ -2,23 +2,34 @@
 // answer if it were asked. The second goes down, and finds which nodes are asked. A branch that
 // would have run but wasn't asked has been crowded out, and this way that's there to be seen.
 import ./conditions { World }
+import ./cooldowns { are_counted }
 import ./laws { Start }
 import ./status { Status }
 import ./tree { Tree }
 import ./wishing { are_sound, gets_to, goes_past, is_sound_wish, stops_at, sums_up }
 
-// `wishes` has what each node would have answered, and `statuses` has what happened.
-pub data Decision { wishes: List<Status>, statuses: List<Status> }
+// `wishes` has what each node would have answered, and `statuses` has what happened. `cooling` has
+// which tick of its cooldown each is on, or else 0.
+pub data Decision { wishes: List<Status>, statuses: List<Status>, cooling: List<Int> }
 
-// `before` has the last tick's statuses, and `progress` is how long its action had been running.
-pub fn decide(tree: Tree, world: World, before: [Status], progress: Int) -> Decision {
+// `before` has the last tick's statuses, `progress` is how long its action had been running, and
+// `cooled` is how long each node had been cooling down.
+pub fn decide(
+  tree: Tree,
+  world: World,
+  before: [Status],
+  progress: Int,
+  cooled: [Int],
+) -> Decision {
   require before.size == tree.count()
-  claim laws.is_lawful(tree, Start { world, before, progress }, result.statuses)
-  claim are_sound(tree, Start { world, before, progress }, result.wishes)
+  spec start = Start { world, before, progress, cooled }
+  claim laws.is_lawful(tree, start, result.statuses)
+  claim are_sound(tree, start, result.wishes) and are_counted(tree, start, result.cooling)
   claim every at, status in result.statuses { status == :skipped or status == result.wishes[at] }
 
-  wishes = gather_wishes(tree, world, before, progress)
-  Decision { wishes, statuses: grant_wishes(tree, wishes) }
+  cooling = cooldowns.next(tree, before, cooled)
+  wishes = gather_wishes(tree, world, before, progress, cooled, cooling)
+  Decision { wishes, statuses: grant_wishes(tree, wishes, cooling), cooling }
 }
 
 // The laws leave nothing open: no other statuses obey them, so they settle every box's light.
@@ -27,15 +38,18 @@ pub proof fn the_laws_leave_no_choice(
   world: World,
   before: List<Status>,
   progress: Int,
+  cooled: List<Int>,
   other: List<Status>,
 ) {
-  require laws.is_lawful(tree, Start { world, before, progress }, other)
-  claim if decide(tree, world, before, progress) returns decision { decision.statuses == other }
+  require laws.is_lawful(tree, Start { world, before, progress, cooled }, other)
+  claim if decide(tree, world, before, progress, cooled) returns decision {
+    decision.statuses == other
+  }
 
-  if decide(tree, world, before, progress) returns decision {
+  if decide(tree, world, before, progress, cooled) returns decision {
     wishing.lawful_ticks_agree(
       tree,
-      Start { world, before, progress },
+      Start { world, before, progress, cooled },
       decision.wishes,
       decision.statuses,
       other,
@@ -44,9 +58,17 @@ pub proof fn the_laws_leave_no_choice(
   }
 }
 
-fn gather_wishes(tree: Tree, world: World, before: [Status], progress: Int) -> List<Status> {
+fn gather_wishes(
+  tree: Tree,
+  world: World,
+  before: [Status],
+  progress: Int,
+  cooled: [Int],
+  cooling: [Int],
+) -> List<Status> {
   require before.size == tree.count()
-  spec start = Start { world, before, progress }
+  spec start = Start { world, before, progress, cooled }
+  proved require are_counted(tree, start, cooling)
   claim are_sound(tree, start, result)
 
   var wishes = List.filled(tree.count(), Status.skipped)
@@ -56,6 +78,7 @@ fn gather_wishes(tree: Tree, world: World, before: [Status], progress: Int) -> L
     ticks_done = if before[at] == :running { progress } else { 0 }
     wishes[at] = match tree.kind(at) {
       _ if is_remembered(tree, before, at) => :remembered
+      _ if cooling[at] > 0 => :failed
       :test(condition) => if condition.holds(world) { :passed } else { :failed }
       :action(ticks, _) | :wait(ticks) => if ticks_done < ticks - 1 { :running } else { :finished }
       :priority | :sequence(_) => match group_wish(tree, wishes, at) {
@@ -108,19 +131,23 @@ fn deciding_child(tree: Tree, wishes: [Status], group: Size) -> Size? {
   none
 }
 
-fn grant_wishes(tree: Tree, wishes: [Status]) -> List<Status> {
-  require wishes.size == tree.count()
+fn grant_wishes(tree: Tree, wishes: [Status], cooling: [Int]) -> List<Status> {
+  require wishes.size == tree.count() and cooling.size == tree.count()
   claim result.size == tree.count()
-  claim every at in 0..tree.count() { is_granted(tree, wishes, result, at) }
+  claim every at in 0..tree.count() { is_granted(tree, wishes, cooling, result, at) }
 
   var statuses = List<Status>()
 
-  // Whether each group was asked, and has gone past all of its children so far.
+  // Whether each group was asked and isn't cooling down, and has gone past all of its children so
+  // far.
   var goes_on = List<Bool>()
   for at, wish in wishes {
     invariant statuses.size == at and goes_on.size == at
     invariant every group, is_going in goes_on {
-      is_going == (statuses[group].was_asked() and gets_to(tree, wishes, group, at))
+      is_going
+        == (statuses[group].was_asked()
+          and cooling[group] == 0
+          and gets_to(tree, wishes, group, at))
     }
 
     var status = wish
@@ -133,17 +160,24 @@ fn grant_wishes(tree: Tree, wishes: [Status]) -> List<Status> {
     }
 
     statuses.push(status)
-    goes_on.push(status.was_asked())
+    goes_on.push(status.was_asked() and cooling[at] == 0)
   }
 
   statuses
 }
 
 // What the second pass promises about a node.
-spec fn is_granted(tree: Tree, wishes: [Status], statuses: [Status], at: Size) -> Bool {
-  require at < statuses.size and at < tree.count() == wishes.size
+spec fn is_granted(
+  tree: Tree,
+  wishes: [Status],
+  cooling: [Int],
+  statuses: [Status],
+  at: Size,
+) -> Bool {
+  require at < statuses.size and at < tree.count() == wishes.size and cooling.size == wishes.size
 
   group = tree.parent(at) else return statuses[at] == wishes[at]
-  is_its_turn = statuses[group].was_asked() and gets_to(tree, wishes, group, at)
+  is_its_turn =
+    statuses[group].was_asked() and cooling[group] == 0 and gets_to(tree, wishes, group, at)
   statuses[at] == if is_its_turn { wishes[at] } else { :skipped }
 }

@@ -2,7 +2,13 @@ import ./sketches { tree_of, worlds_of }
 
 fn first_decision(sketch: Str, levels: Str) -> Decision {
   tree = tree_of(sketch)
-  decide(tree, worlds_of(levels)[0], List.filled(tree.count(), Status.skipped), 0)
+  decide(
+    tree,
+    worlds_of(levels)[0],
+    List.filled(tree.count(), Status.skipped),
+    0,
+    List.filled(tree.count(), 0),
+  )
 }
 
 test "a priority takes the first child that doesn't fail" {

@@ -5,6 +5,7 @@ import ./effects { Effect, Verb }
 import ./project { Fact, Project, Situation }
 import ./rewire
 import ./sketches { drawn_outline, outline_of }
+import ./study { Study }
 
 // A sketch calls these a, b, c and d.
 const facts: List<Fact> = [
@@ -118,6 +119,12 @@ fn drawn_effect(edit dice: Rng, fact: FactId) -> Effect {
   verb = Verb.all[dice.below(3)]
   most = if dice.chance(0.2) { 10 } else { 2 }
   Effect { fact, verb, amount: dice.between(if verb == :set { 0 } else { 1 }, most) }
+}
+
+// The first and last ticks of each of an action's turns.
+pub fn turns_of(analysis: Study, title: Str, situation: Size = 0) -> List<(Size, Size)> {
+  taken = analysis.trials[situation].turns.filter(turn => analysis.titles[turn.action] == title)
+  taken.map(turn => (turn.start + 1, turn.end))
 }
 
 // The names that a sentence has in quotes.

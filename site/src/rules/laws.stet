@@ -4,14 +4,14 @@ import ./conditions { World }
 import ./status { Status }
 import ./tree { Tree }
 
-// All that a tick depends on. `before` has each node's status on the last tick, and `progress` is
-// how long that tick's action had been running.
-pub spec data Start { world: World, before: List<Status>, progress: Int }
+// All that a tick depends on. `before` has each node's status on the last tick, `progress` is how
+// long that tick's action had been running, and `cooled` is how long each node had been cooling down.
+pub spec data Start { world: World, before: List<Status>, progress: Int, cooled: List<Int> }
 
 // `now` has each node's status on this tick.
 pub spec fn is_lawful(tree: Tree, start: Start, now: [Status]) -> Bool {
   start.before.size == tree.count() and now.size == tree.count() and every at in 0..tree.count() {
-    is_reached_lawfully(tree, now, at)
+    is_reached_lawfully(tree, start, now, at)
       and is_remembered_lawfully(tree, start, now, at)
       and answers_lawfully(tree, start, now, at)
   }
@@ -20,15 +20,16 @@ pub spec fn is_lawful(tree: Tree, start: Start, now: [Status]) -> Bool {
 // The same, but only the nodes in one branch have to answer lawfully.
 pub spec fn is_lawful_within(tree: Tree, start: Start, now: [Status], branch: Size) -> Bool {
   start.before.size == tree.count() and now.size == tree.count() and every at in 0..tree.count() {
-    is_reached_lawfully(tree, now, at)
+    is_reached_lawfully(tree, start, now, at)
       and is_remembered_lawfully(tree, start, now, at)
       and (not tree.encloses(branch, at) or answers_lawfully(tree, start, now, at))
   }
 }
 
-// A node is reached just when its group was asked, and every earlier child let the group go on. A
-// priority goes on after a failure, and a sequence only after a success that left the tick free.
-pub spec fn is_reached_lawfully(tree: Tree, now: [Status], at: Size) -> Bool {
+// A node is reached just when its group was asked and isn't cooling down, and every earlier child let
+// the group go on. A priority goes on after a failure, and a sequence only after a success that left
+// the tick free.
+pub spec fn is_reached_lawfully(tree: Tree, start: Start, now: [Status], at: Size) -> Bool {
   require at < tree.count() == now.size
 
   group = tree.parent(at) else return now[at].was_asked()
@@ -42,7 +43,7 @@ pub spec fn is_reached_lawfully(tree: Tree, now: [Status], at: Size) -> Bool {
     }
   }
 
-  (now[at] != :skipped) == (now[group].was_asked() and is_its_turn)
+  (now[at] != :skipped) == (now[group].was_asked() and not is_cooling(tree, start, group) and is_its_turn)
 }
 
 pub spec fn is_remembered_lawfully(tree: Tree, start: Start, now: [Status], at: Size) -> Bool {
@@ -64,11 +65,29 @@ pub spec fn is_done(tree: Tree, start: Start, at: Size) -> Bool {
   }
 }
 
-// A test says whether its condition holds. An action takes the tick, and finishes on its last one.
+pub spec fn is_cooling(tree: Tree, start: Start, at: Size) -> Bool {
+  require at < tree.count()
+
+  cooldown_tick(tree, start, at) > 0
+}
+
+// Which tick of its cooldown a node is on, or else 0. A cooldown starts after a success that took
+// time, and goes on whether or not the node is asked.
+pub spec fn cooldown_tick(tree: Tree, start: Start, at: Size) -> Int {
+  require at < tree.count()
+
+  length = tree.nodes[at].cooldown else return 0
+  if start.before.get(at) is some(:finished | :concluded) { return 1 }
+  if start.cooled.get(at) is some(done) and 0 < done < length { done + 1 } else { 0 }
+}
+
+// A test says whether its condition holds. An action takes the tick, and finishes on its last one. A
+// sequence that's cooling down fails.
 pub spec fn answers_lawfully(tree: Tree, start: Start, now: [Status], at: Size) -> Bool {
   require at < tree.count() == now.size and now.size == start.before.size
 
   if not now[at].was_asked() { return true }
+  if is_cooling(tree, start, at) { return now[at] == :failed }
   match tree.kind(at) {
     :test(condition) => now[at] == if condition.holds(start.world) { :passed } else { :failed }
     :action(length, _) | :wait(length) => now[at]

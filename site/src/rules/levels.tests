@@ -1,7 +1,7 @@
 import random
 import ./conditions { FactId }
 import ./examples { Example }
-import ./guards { danger, drawn_guard_with_effects, greeter, guard_of, hunger }
+import ./guards { danger, drawn_guard_with_effects, greeter, guard_of, hunger, turns_of }
 import ./lanes
 import ./project { Project, Situation }
 import ./run { Run }
@@ -18,12 +18,6 @@ fn stretches(analysis: Study, fact: FactId, situation: Size = 0) -> Text {
   }
 
   found.join(", ")
-}
-
-// The first and last ticks of each of an action's turns.
-fn turns_of(analysis: Study, title: Str, situation: Size = 0) -> List<(Size, Size)> {
-  taken = analysis.trials[situation].turns.filter(turn => analysis.titles[turn.action] == title)
-  taken.map(turn => (turn.start + 1, turn.end))
 }
 
 test "he eats until he's no longer hungry, and then patrols" {

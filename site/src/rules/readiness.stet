@@ -95,7 +95,7 @@ spec fn is_rigged_for(tree: Tree, start: Start, now: [Status], branch: Size) -> 
   require branch < tree.count()
 
   start.before.size == tree.count() and now.size == tree.count() and every at in 0..tree.count() {
-    laws.is_reached_lawfully(tree, now, at)
+    laws.is_reached_lawfully(tree, start, now, at)
       and laws.is_remembered_lawfully(tree, start, now, at)
       and if outranks(tree, at, branch) {
         now[at] is :skipped | :failed

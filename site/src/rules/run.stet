@@ -1,5 +1,6 @@
 // Runs a creature through a timeline. The brief's rules about a run are claimed on `play`.
 import ./conditions { World }
+import ./cooldowns
 import ./decide { decide }
 import ./effects { Effect }
 import ./laws { Start }
@@ -10,13 +11,14 @@ import ./tree { Tree, nests }
 import ./wishing
 
 // `world` has the levels that the tree was given. `progress` counts the ticks that `action` has run
-// for, including this one.
+// for, including this one. `cooling` has which tick of its cooldown each node is on, or else 0.
 pub data Tick {
   world: World,
   wishes: List<Status>,
   statuses: List<Status>,
   action: Size?,
   progress: Int,
+  cooling: List<Int>,
 }
 
 pub type Change = started | finished | stopped
@@ -181,6 +183,7 @@ fn tick_before_the_first(tree: Tree) -> Tick {
     statuses: List.filled(tree.count(), Status.skipped),
     action: none,
     progress: 0,
+    cooling: List.filled(tree.count(), 0),
   }
 }
 
@@ -189,7 +192,7 @@ fn next_tick(tree: Tree, world: World, last: Tick) -> Tick {
   claim runs_one_action(tree, result) and stops_at_failures(tree, result.statuses)
   claim if ends_on_time(tree, last) and runs_one_action(tree, last) { ends_on_time(tree, result) }
 
-  decision = decide(tree, world, last.statuses, last.progress)
+  decision = decide(tree, world, last.statuses, last.progress, last.cooling)
   action = busy_action(tree, decision.statuses)
   prove every at, status in decision.statuses {
     if action is some(first) and first < at { not status.is_busy() }
@@ -198,7 +201,14 @@ fn next_tick(tree: Tree, world: World, last: Tick) -> Tick {
   }
 
   progress = if action == last.unfinished() { last.progress + 1 } else { 1 }
-  Tick { world, wishes: decision.wishes, statuses: decision.statuses, action, progress }
+  Tick {
+    world,
+    wishes: decision.wishes,
+    statuses: decision.statuses,
+    action,
+    progress,
+    cooling: decision.cooling,
+  }
 }
 
 fn busy_action(tree: Tree, statuses: [Status]) -> Size? {
@@ -262,6 +272,7 @@ pub spec fn is_possible(tree: Tree, tick: Tick) -> Bool {
 pub spec fn is_lawful_tick(tree: Tree, start: Start, tick: Tick) -> Bool {
   laws.is_lawful(tree, start, tick.statuses)
     and wishing.are_sound(tree, start, tick.wishes)
+    and cooldowns.are_counted(tree, start, tick.cooling)
     and every at, status in tick.statuses { status == :skipped or status == tick.wishes[at] }
 }
 
@@ -272,7 +283,7 @@ pub spec fn start_of(tree: Tree, ticks: [Tick], now: Size) -> Start {
 }
 
 spec fn start_after(last: Tick, world: World) -> Start {
-  Start { world, before: last.statuses, progress: last.progress }
+  Start { world, before: last.statuses, progress: last.progress, cooled: last.cooling }
 }
 
 spec fn keeps_time(tree: Tree, ticks: [Tick], now: Size) -> Bool {

@@ -1,6 +1,7 @@
 import random
 import ./sketches {
-  Few, Seed, drawn_outline, drawn_worlds, gauges, grown_outline, grown_worlds, tree_of, worlds_of,
+  Few, Seed, drawn_outline, drawn_worlds, gauges, grown_outline, grown_worlds, tree_of,
+  with_cooldowns, worlds_of,
 }
 
 // The first letter of each tick's action, or a dash where there's none.
@@ -55,17 +56,28 @@ test "an action is stopped even if nothing takes its place" {
 
 // The usual recursive interpreter, which shares no code with the real one. An action's memory is
 // its ticks so far, and a sequence remembers the children that it needn't ask again.
-// `lights` has how each node that the tick came to fared.
+// `lights` has how each node that the tick came to fared. `has_acted` has the nodes that are under
+// way and have run an action since they began, and `rest` has the ticks left of each cooldown.
 type Memory {
   progress: Map<Size, Int> = Map(),
   done: Set<Size> = Set(),
   lights: Map<Size, Status> = Map(),
+  has_acted: Set<Size> = Set(),
+  rest: Map<Size, Int> = Map(),
 }
 
 type Answer = no | yes | more(Size) | last(Size)
 
 fn ask(tree: Tree, at: Size, world: World, before: Memory, edit after: Memory) -> Answer {
-  answer = answer_of(tree, at, world, before, edit after)
+  answer = if before.rest.has(at) {
+    Answer.no
+  } else {
+    answer_of(tree, at, world, before, edit after)
+  }
+
+  if answer is :more(_) { after.has_acted.add(at) }
+  has_earned_a_rest = answer is :last(_) or (answer == :yes and before.has_acted.has(at))
+  if has_earned_a_rest and tree.nodes[at].cooldown is some(length) { after.rest[at] = length }
   after.lights[at] = match answer {
     :no => :failed
     :yes => if before.lights.get(at) == :running { :concluded } else { :passed }
@@ -122,6 +134,10 @@ fn expect_the_interpreter_agrees(tree: Tree, worlds: [World]) {
   var memory = Memory {}
   for now, tick in play(tree, gauges, worlds).ticks {
     before = replace(edit memory, Memory {})
+    for at, left in before.rest {
+      if left > 1 { memory.rest[at] = left - 1 }
+    }
+
     action: Size? = match ask(tree, 0, worlds[now], before, edit memory) {
       :no | :yes => none
       :more(at) | :last(at) => at
@@ -130,6 +146,12 @@ fn expect_the_interpreter_agrees(tree: Tree, worlds: [World]) {
     expect tick.action == action
     expect tick.statuses == List.filled_by(tree.count(), at => memory.lights.get(at) else :skipped)
     if action is some(at) { expect tick.progress == (before.progress.get(at) else 0) + 1 }
+    for at, node in tree.nodes {
+      expect tick.cooling[at] == match (node.cooldown, before.rest.get(at)) {
+        (some(length), some(left)) => length - left + 1
+        else => 0
+      }
+    }
   }
 }
 
@@ -143,6 +165,35 @@ test "a run matches the recursive interpreter" (
 test "a whole day of a deep tree matches the recursive interpreter" (seed: u32) {
   var dice = random.new(seed)
   expect_the_interpreter_agrees(drawn_outline(edit dice).tree(), drawn_worlds(edit dice, 40))
+}
+
+test "a tree with cooldowns matches the recursive interpreter" (
+  seeds: List<(Seed, Few)>,
+  seed: u32,
+) {
+  var dice = random.new(seed)
+  for outline in [grown_outline(seeds), drawn_outline(edit dice)] {
+    tree = with_cooldowns(edit dice, outline).tree()
+    expect_the_interpreter_agrees(tree, drawn_worlds(edit dice, 40))
+  }
+}
+
+test "a cooldown of any length lasts just that many ticks" {
+  length = each(1..=40)
+  expect actions(">Meal:{length} .Eat:2", "0".repeat(length + 5)) == "EE{"-".repeat(length)}EE-"
+}
+
+test "a sequence that fails, or passes on tests alone, starts no cooldown" {
+  expect actions("? .>Meal:3 ..Eat:1 ..a>=1 .Walk:1", "0001000000") == "EWE-WWWEWE"
+  expect actions("? .>Meal:3 ..? ...a<1 ...Eat:1 .Walk:1", "0011111") == "--EWWWE"
+}
+
+test "an action that's cut short counts, if its sequence still succeeds" {
+  expect actions("? .>Meal:3 ..? ...a>=1 ...Eat:5 .Walk:1", "0010000") == "EE-WWWE"
+}
+
+test "a step that's done cools down without failing its sequence, until it's tried again" {
+  expect actions("? .> ..>Meal:4 ...Eat:1 ..Nap:2 .Walk:1", "00000000") == "ENNWWENN"
 }
 
 test "an action of any length starts over, wherever it's interrupted" {

@@ -5,7 +5,7 @@ import ./effects { Effect, Verb }
 import ./outline { Outline, Row, max_rows }
 import ./project { Fact }
 import ./rewire { Place }
-import ./tree { Cooldown, Kind, NodeId, Tree }
+import ./tree { Cooldown, Kind, NodeId, Tree, max_cooldown }
 
 // Reads a tree such as "? .> ..a>=5 ..Eat:2 .Walk:3". Each word is a row, with a dot for each
 // level of depth. "?" is a priority, ">" a sequence and ">!" one that commits, and any of them may
@@ -135,6 +135,19 @@ fn drawn_group(edit dice: Rng, depth: Size, is_priority: Bool) -> List<Text> {
 
   sign: Text = if is_priority { "?" } else if dice.chance(0.3) { ">!" } else { ">" }
   [sign] + inside.map(row => ".{row}")
+}
+
+// Gives about half of the sequences a cooldown, which is mostly short enough to end.
+pub fn with_cooldowns(edit dice: Rng, outline: Outline) -> Outline {
+  var rows = copy outline.rows
+  for edit row in rows {
+    if row.kind is :sequence(_) and dice.chance(0.5) {
+      most = if dice.chance(0.2) { max_cooldown } else { 4 }
+      row.cooldown = Cooldown(dice.between(1, most))
+    }
+  }
+
+  Outline { rows }
 }
 
 // The facts a, b and c, each of which tends to stay at a level for a few ticks.

@@ -19,6 +19,7 @@ pub spec fn is_sound_wish(tree: Tree, start: Start, wishes: [Status], at: Size) 
 
   if laws.is_done(tree, start, at) { return wishes[at] == :remembered }
   if not wishes[at].was_asked() { return false }
+  if laws.is_cooling(tree, start, at) { return wishes[at] == :failed }
   if not tree.kind(at).is_group() { return laws.answers_lawfully(tree, start, wishes, at) }
   sums_up(tree, wishes, at, wishes[at]) and laws.owns_up_to_its_time(start.before[at], wishes[at])
 }
@@ -87,7 +88,7 @@ pub proof fn wishes_come_true(
 
   prove tree.encloses(branch, branch)
 
-  if now[branch].was_asked() and tree.kind(branch).is_group() {
+  if now[branch].was_asked() and tree.kind(branch).is_group() and not laws.is_cooling(tree, start, branch) {
     prove every child in 0..tree.count() {
       if tree.parent(child) == branch {
         (now[child] != :skipped) == gets_to(tree, wishes, branch, child)
