@@ -23,7 +23,8 @@ pub fn unreachable(tree: Tree) -> List<Reason?> {
   // The reason that a card gives is true, and so is what it says of the rivals that it names.
   claim every at, reason in result { is_true_of(tree, at, reason) }
 
-  // It always finds what's behind a branch that no test can make fail, and all that's inside that.
+  // It always finds what's behind a branch that no test or cooldown can make fail, and all that's
+  // inside that.
   claim every at, reason in result { reason is not none or not is_plainly_hidden(tree, at) }
   claim every at, reason in result {
     (reason == :inside) == (tree.parent(at) is some(group) and result[group] is not none)
@@ -166,7 +167,7 @@ fn cannot_fail(tree: Tree, at: Size, given: [Condition]) -> Bool {
         if tree.parent(child) == at and not cannot_fail(tree, child, given) { return false }
       }
 
-      true
+      not tree.can_cool_down(at)
     }
   }
 }
@@ -224,7 +225,8 @@ spec fn is_plainly_hidden(tree: Tree, at: Size) -> Bool {
   any rival in 0..at { tree.is_above(rival, at) and needs_no_test(tree, rival) }
 }
 
-// Whether a branch would get by even if every test failed.
+// Whether a branch would get by even if every test failed, and all that can cool down were doing
+// so.
 spec fn needs_no_test(tree: Tree, at: Size) -> Bool {
   require at < tree.count()
   decreases tree.count() - at
@@ -235,7 +237,7 @@ spec fn needs_no_test(tree: Tree, at: Size) -> Bool {
     :priority => any child in at + 1..tree.count() {
       tree.parent(child) == at and needs_no_test(tree, child)
     }
-    :sequence(_) => every child in at + 1..tree.count() {
+    :sequence(_) => not tree.can_cool_down(at) and every child in at + 1..tree.count() {
       tree.parent(child) != at or needs_no_test(tree, child)
     }
   }

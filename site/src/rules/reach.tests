@@ -1,6 +1,7 @@
 import random
 import ./sketches {
   Few, Seed, drawn_outline, gauges, grouped, grown_outline, grown_worlds, neighbors, tree_of,
+  drawn_worlds, with_cooldowns,
 }
 
 fn verdicts(sketch: Str) -> List<(Int, Reason)> {
@@ -47,10 +48,38 @@ test "tests contradict each other only if they're checked on the same tick" {
 }
 
 test "no run reaches an unreachable node" (seeds: List<(Seed, Few)>, levels: List<(Few, Few)>) {
-  tree = grown_outline(seeds).tree()
-  ticks = run.play(tree, gauges, grown_worlds(levels)).ticks
+  expect_none_is_reached(grown_outline(seeds).tree(), grown_worlds(levels))
+}
+
+fn expect_none_is_reached(tree: Tree, worlds: [World]) {
+  ticks = run.play(tree, gauges, worlds).ticks
   for at, reason in unreachable(tree) {
     expect reason is none or ticks.all(tick => tick.statuses[at] == :skipped)
+  }
+}
+
+test "a sequence that can cool down can fail, so it hides nothing" {
+  sketch = each(
+    "? .>:5 ..Walk:2 .Eat:1",
+    "? .>!:1 ..? ...a>=1 ...Walk:2 .Eat:1",
+    "? .> ..>:5 ...Walk:2 .Eat:1",
+    "? .>:5 ..a>=4 ..Snack:1 .> ..a>=8 ..Feast:1",
+    "? .> ..a>=5 ..Nap:1 .>:5 ..a<5 ..Walk:1 .Eat:1",
+  )
+  expect verdicts(sketch) == []
+}
+
+test "a cooldown frees nothing if it can never start, or isn't the rival's" {
+  expect verdicts("? .>:5 .Eat:1") == [(2, :behind(1))]
+  expect verdicts("? .>:5 ..a>=4 .> ..a>=8 ..Feast:1") == [(5, :shadowed(1))]
+  expect verdicts("? .> ..a>=4 ..Snack:1 .>:5 ..a>=8 ..Feast:1") == [(6, :shadowed(1))]
+  expect verdicts("? .? ..>:5 ...Nap:1 ..Walk:1 .Eat:1") == [(5, :behind(1))]
+}
+
+test "no run with cooldowns reaches an unreachable node" (seeds: List<(Seed, Few)>, seed: u32) {
+  var dice = random.new(seed)
+  for outline in [grown_outline(seeds), drawn_outline(edit dice)] {
+    expect_none_is_reached(with_cooldowns(edit dice, outline).tree(), drawn_worlds(edit dice, 40))
   }
 }
 
