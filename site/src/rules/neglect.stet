@@ -138,7 +138,7 @@ fn winners_over(tree: Tree, tick: Tick) -> List<Size?> {
     group = tree.parent(at) else continue
     proof readiness.a_group_gets_as_far_as_its_stop(tree, tick, group, at, stops[group])
     winners[at] = match stops[group] {
-      _ if wish == :remembered => none
+      _ if wish == :remembered or tick.is_cooling(group) => none
       some(_) if tree.kind(group) != :priority => none
       some(higher) if tick.statuses[group].was_asked() => higher
       else => winners[group]

@@ -2,7 +2,9 @@ import random
 import ./conditions { Condition, World }
 import ./outline { Outline, Row }
 import ./rewire { Place }
-import ./sketches { drawn_outline, drawn_worlds, gauges, grouped, neighbors, tree_of, worlds_of }
+import ./sketches {
+  drawn_outline, drawn_worlds, gauges, grouped, neighbors, tree_of, with_cooldowns, worlds_of,
+}
 import ./tree { Kind, NodeId }
 
 const villager = "? .> ..a>=1 ..Eat:1 .> ..b>=1 ..Greet:1 .Walk:1"
@@ -43,6 +45,13 @@ test "a branch isn't ready before its sequence gets to it, or after it has moved
     == [Crowded { branch: 7, rivals: [1], ticks_ready: 1, situation: 0, tick: 2 }]
   after = "? .> ..a>=1 ..Fight:1 .> ..? ...> ....b>=1 ....Greet:1 ...Nod:1 ..Walk:2"
   expect neglect_in(after, ["01 01"]) == Neglect { crowded: [], untried: [8, 10] }
+}
+
+test "nothing inside a sequence is ready while that's cooling down" {
+  sketch = "? .> ..a>=1 ..Fight:1 .>:2 ..? ...> ....b>=1 ....Greet:1 ...Nod:1 .Walk:1"
+  expect neglect_in(sketch, ["0010 0110"]) == Neglect { crowded: [], untried: [8] }
+  expect neglect_in(sketch, ["0011 0111"]).crowded
+    == [Crowded { branch: 6, rivals: [1], ticks_ready: 1, situation: 0, tick: 3 }]
 }
 
 test "what's proved unreachable isn't reported here" {
@@ -127,6 +136,16 @@ test "a branch is crowded out on just the ticks when it runs if its higher prior
   for _ in 0..5 {
     outline = drawn_outline(edit dice)
     days = [drawn_worlds(edit dice, 6), drawn_worlds(edit dice, 6)]
+    expect crowded_in(outline.tree(), days) == crowding_by_experiment(outline, days)
+  }
+}
+
+test "crowding matches that experiment in a tree with cooldowns too" (seed: u32) {
+  var dice = random.new(seed)
+  for _ in 0..5 {
+    plain = drawn_outline(edit dice)
+    outline = with_cooldowns(edit dice, plain)
+    days = [drawn_worlds(edit dice, 8), drawn_worlds(edit dice, 8)]
     expect crowded_in(outline.tree(), days) == crowding_by_experiment(outline, days)
   }
 }

@@ -24,18 +24,20 @@ pub spec fn outranks(tree: Tree, rival: Size, branch: Size) -> Bool {
 pub spec fn is_ready(tree: Tree, tick: Tick, branch: Size) -> Bool {
   branch < tree.count() == tick.wishes.size
     and tick.wishes[branch].is_busy()
-    and is_way_open(tree, tick.wishes, branch)
+    and is_way_open(tree, tick, branch)
 }
 
-// Whether every sequence around a node would get as far as it, and hasn't already moved on.
-pub spec fn is_way_open(tree: Tree, wishes: [Status], at: Size) -> Bool {
-  require at < tree.count() == wishes.size
+// Whether every sequence around a node would get as far as it, and is neither cooling down nor has
+// already moved on.
+pub spec fn is_way_open(tree: Tree, tick: Tick, at: Size) -> Bool {
+  require at < tree.count() == tick.wishes.size
   decreases at
 
   group = tree.parent(at) else return true
-  wishes[at] != :remembered
-    and (tree.kind(group) == :priority or gets_to(tree, wishes, group, at))
-    and is_way_open(tree, wishes, group)
+  tick.wishes[at] != :remembered
+    and tick.cooling.get(group) == 0
+    and (tree.kind(group) == :priority or gets_to(tree, tick.wishes, group, at))
+    and is_way_open(tree, tick, group)
 }
 
 // Whether `rival` is a higher priority that was tried on this tick, and didn't fail.
@@ -57,7 +59,7 @@ pub proof fn a_ready_branch_would_have_run(
   require is_rigged_for(tree, start, imagined, branch)
   claim is_ready(tree, tick, branch) == imagined[branch].is_busy()
 
-  an_open_way_is_taken(tree, start, tick.wishes, imagined, branch, branch)
+  an_open_way_is_taken(tree, start, tick, imagined, branch, branch)
   wishes_come_true(tree, start, tick.wishes, imagined, branch)
 }
 
@@ -76,15 +78,15 @@ pub proof fn a_group_gets_as_far_as_its_stop(
     gets_to(tree, tick.wishes, group, at)
   }
 
-  spec is_asked = tick.statuses[group].was_asked()
-  claim tick.statuses[at] == if is_asked and stop is none { tick.wishes[at] } else { :skipped }
+  spec goes_in = tick.statuses[group].was_asked() and not tick.is_cooling(group)
+  claim tick.statuses[at] == if goes_in and stop is none { tick.wishes[at] } else { :skipped }
   claim tick.wishes[at] != :skipped
-  claim if is_asked and tree.kind(group) == :priority and stop is some(rival) {
+  claim if goes_in and tree.kind(group) == :priority and stop is some(rival) {
     wins_over(tree, tick, rival, at)
   }
 
   prove every child in 0..=at {
-    if tree.parent(child) == group and is_asked {
+    if tree.parent(child) == group and goes_in {
       (tick.statuses[child] != :skipped) == gets_to(tree, tick.wishes, group, child)
     }
   }
@@ -108,19 +110,19 @@ spec fn is_rigged_for(tree: Tree, start: Start, now: [Status], branch: Size) -> 
 proof fn an_open_way_is_taken(
   tree: Tree,
   start: Start,
-  wishes: [Status],
+  tick: Tick,
   imagined: [Status],
   branch: Size,
   at: Size,
 ) {
   require branch < tree.count() and tree.encloses(at, branch)
-  require wishing.are_sound(tree, start, wishes) and is_rigged_for(tree, start, imagined, branch)
-  claim imagined[at].was_asked() == is_way_open(tree, wishes, at)
+  require is_lawful_tick(tree, start, tick) and is_rigged_for(tree, start, imagined, branch)
+  claim imagined[at].was_asked() == is_way_open(tree, tick, at)
   decreases at
 
   group = tree.parent(at) else return
   nests(tree, group, at, branch)
-  an_open_way_is_taken(tree, start, wishes, imagined, branch, group)
+  an_open_way_is_taken(tree, start, tick, imagined, branch, group)
   if tree.kind(group) == :priority {
     prove every rival in 0..at {
       if tree.parent(rival) == group { outranks(tree, rival, branch) }
@@ -133,7 +135,7 @@ proof fn an_open_way_is_taken(
     }
   } else {
     prove every step in 0..at {
-      if tree.parent(step) == group { imagined[step] == :skipped or imagined[step] == wishes[step] }
+      if tree.parent(step) == group { imagined[step] == :skipped or imagined[step] == tick.wishes[step] }
     } by {
       prove every inner in 0..tree.count() {
         if tree.encloses(step, inner) { not outranks(tree, inner, branch) }
@@ -141,12 +143,12 @@ proof fn an_open_way_is_taken(
         earlier_steps_hold_no_rival(tree, step, at, inner, branch)
       }
 
-      wishes_come_true(tree, start, wishes, imagined, step)
+      wishes_come_true(tree, start, tick.wishes, imagined, step)
     }
 
     prove every step in 0..=at {
-      if tree.parent(step) == group and imagined[group].was_asked() {
-        (imagined[step] != :skipped) == gets_to(tree, wishes, group, step)
+      if tree.parent(step) == group and imagined[group].was_asked() and not tick.is_cooling(group) {
+        (imagined[step] != :skipped) == gets_to(tree, tick.wishes, group, step)
       }
     }
   }

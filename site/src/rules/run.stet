@@ -170,6 +170,8 @@ pub fn Tick.finished(self) -> Size? {
   if @statuses.get(action) == :finished { action } else { none }
 }
 
+pub fn Tick.is_cooling(self, at: Size) -> Bool { @cooling[at] > 0 }
+
 // The effects that apply between this tick and the next.
 pub fn Tick.effects(self, tree: Tree) -> [Effect] {
   action = @finished() else return []

@@ -20,7 +20,7 @@ spec fn are_the_winners(tree: Tree, tick: Tick, winners: [Size?]) -> Bool {
 spec fn is_kept_out_by(tree: Tree, tick: Tick, at: Size, winner: Size?) -> Bool {
   require at < tree.count() == tick.wishes.size and tick.statuses.size == tree.count()
 
-  is_open = is_way_open(tree, tick.wishes, at)
+  is_open = is_way_open(tree, tick, at)
   rival = winner else return tick.statuses[at].was_asked() == is_open
   is_open and tick.statuses[at] == :skipped and wins_over(tree, tick, rival, at)
 }
