@@ -18,6 +18,10 @@ pub fn why(project: Project, study: Study, situation: Size, now: Size, at: Size)
     return "{if was_stopped { "Interrupted" } else { "Not tried" }}, because {why_skipped(study, tick, at)}."
   }
 
+  if tick.is_cooling(at) and study.tree.nodes[at].cooldown is some(length) {
+    return "Fails, because it's cooling down (tick {tick.cooling[at]} of {length})."
+  }
+
   match study.tree.kind(at) {
     :test(condition) => {
       verdict = if tick.statuses[at] == :failed { "Fails" } else { "Passes" }
@@ -40,6 +44,10 @@ fn reading(project: Project, situation: Size, now: Size, tick: Tick, condition: 
 fn why_skipped(study: Study, tick: Tick, at: Size) -> Text {
   group = group_of(study, at)
   if tick.statuses[group] == :remembered { return "{names(study, [group])} is already done" }
+  if tick.statuses[group] == :failed and tick.is_cooling(group) {
+    return "{names(study, [group])} is cooling down"
+  }
+
   last = last_tried(study, tick, group) else return why_skipped(study, tick, group)
   match (study.tree.kind(group), tick.statuses[last]) {
     (:priority, _) => "{names(study, [last])} has a higher priority"

@@ -1,6 +1,8 @@
 import random
 import ./examples { Example }
-import ./guards { drawn_guard, greeter, guard_of, hunger, names_in }
+import ./guards {
+  danger, drawn_guard, drawn_guard_with_cooldowns, greeter, guard_of, hunger, names_in, trader,
+}
 import ./project { Fact, Situation }
 import ./sketches { Few, Seed, grown_outline }
 
@@ -42,6 +44,36 @@ test "a test gives the painted level too, where that differs" {
     == "Fails, because Trader here is no (painted as yes)."
 }
 
+// What's said of every box on a tick when the trader is there, and the wolf is on ticks 4 to 8.
+fn all_said(sketch: Str, tick: Size) -> List<Text> {
+  var guard = guard_of(sketch, [trader(1, 40), danger(6, 4, 8)])
+  for at, row in copy guard.outline.rows { guard.outline.rows[at].name = row.name.replace(">", "") }
+  analysis = study.of(guard)
+  List.filled_by(analysis.tree.count(), at => why(guard, analysis, 0, tick - 1, at))
+}
+
+const is_cooling = "Not tried, because “Welcome” is cooling down."
+
+test "a sequence that's cooling down says how far it has got, and the boxes inside it blame it" {
+  expect all_said("? .>Welcome:10 ..c>=1 ..Greet:3 .Patrol:6", 5)[1..4]
+    == ["Fails, because it's cooling down (tick 2 of 10).", is_cooling, is_cooling]
+  expect all_said(">Welcome:1 .>Inner:5 ..? ...Greet:3", 4)
+    == ["Fails, because it's cooling down (tick 1 of 1).", is_cooling, is_cooling, is_cooling]
+}
+
+test "a cooldown is only blamed if its sequence is tried" {
+  sketch = "? .>Defend ..a>=6 ..Fight:5 .>Welcome:6 ..c>=1 ..Greet:3 .Patrol:6"
+  expect all_said(sketch, 5)[4..7]
+    .all(it => it == "Not tried, because “Defend” has a higher priority.")
+  expect all_said(sketch, 9)[4..7]
+    == ["Fails, because it's cooling down (tick 6 of 6).", is_cooling, is_cooling]
+  expect all_said(sketch, 10)[4] == "Running, and has got to “Greet”."
+  expect all_said("> .>Welcome:6 ..Greet:3 .Patrol:6", 5)[1..3] == [
+    "It's already done, and its sequence has moved on.",
+    "Not tried, because “Welcome” is already done.",
+  ]
+}
+
 test "every box of any tree has an explanation" (seeds: List<(Seed, Few)>, now: Few) {
   facts = List.filled_by(2, id => Fact { id, name: "Fact", scale: :gauge })
   grown = Project { outline: grown_outline(seeds), facts, situations: [Situation { name: "Day" }] }
@@ -51,9 +83,14 @@ test "every box of any tree has an explanation" (seeds: List<(Seed, Few)>, now: 
 
 test "a skipped box blames the one where the tick turned away from it" (seed: u32) {
   var dice = random.new(seed)
-  guard = drawn_guard(edit dice)
+  for guard in [drawn_guard(edit dice), drawn_guard_with_cooldowns(edit dice)] {
+    expect_the_right_blame(guard, dice.below(2), dice.below(15))
+  }
+}
+
+fn expect_the_right_blame(guard: Project, situation: Size, now: Size) {
   analysis = study.of(guard)
-  (tree, situation, now) = (analysis.tree, dice.below(2), dice.below(15))
+  tree = analysis.tree
   statuses = analysis.trials[situation].run.ticks[now].statuses
   for at, status in statuses {
     if status != :skipped or analysis.reasons[at] is not none { continue }

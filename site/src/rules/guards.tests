@@ -4,7 +4,7 @@ import ./conditions { FactId, Level }
 import ./effects { Effect, Verb }
 import ./project { Fact, Project, Situation }
 import ./rewire
-import ./sketches { drawn_outline, outline_of }
+import ./sketches { drawn_outline, outline_of, with_cooldowns }
 import ./study { Study }
 
 // A sketch calls these a, b, c and d.
@@ -112,6 +112,11 @@ pub fn drawn_guard_with_effects(edit dice: Rng) -> Project {
   }
 
   guard
+}
+
+pub fn drawn_guard_with_cooldowns(edit dice: Rng) -> Project {
+  guard = drawn_guard_with_effects(edit dice)
+  Project { ..guard, outline: with_cooldowns(edit dice, guard.outline) }
 }
 
 fn drawn_effect(edit dice: Rng, fact: FactId) -> Effect {
