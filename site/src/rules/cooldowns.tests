@@ -68,6 +68,12 @@ test "a sequence that ends with a test cools down from the tick after that passe
   expect fourth.action is none and fourth.statuses[1] == :concluded
 }
 
+test "a short cooldown dithers with the branch below it, by the usual rule" {
+  expect problems(guard_of("? .>Welcome:3 ..c>=1 ..Greet:3 .Patrol:6", all_day))
+    == ["Dithering: Greet ⇄ Patrol"]
+  expect problems(guard_of("? .>Welcome:4 ..c>=1 ..Greet:3 .Patrol:6", all_day)) == []
+}
+
 test "effects apply as the cooldown starts" {
   analysis = study.of(guard_of("? .>Snack:6 ..b>=4 ..Eat:2,b-3 .Patrol:6", [hunger(8, 1, 40)]))
   expect turns_of(analysis, "Eat") == [(1, 2), (9, 10)]

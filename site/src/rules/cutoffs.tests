@@ -1,5 +1,8 @@
 import random
-import ./guards { Span, danger, day_of, drawn_guard_with_effects, guard_of, hunger, night }
+import ./guards {
+  Span, danger, day_of, drawn_guard_with_cooldowns, drawn_guard_with_effects, guard_of, hunger,
+  night,
+}
 import ./lanes
 import ./project { Project }
 import ./study { Study }
@@ -132,9 +135,15 @@ fn cuts_by_experiment(guard: Project, analysis: Study) -> List<CutOff> {
 }
 
 test "the cut-off actions are those that run once the last effects are really left out" {
+  has_cooldowns = each(false, true)
   var dice = random.new(1), seen = 0
   for _ in 0..800 {
-    guard = drawn_guard_with_effects(edit dice)
+    guard = if has_cooldowns {
+      drawn_guard_with_cooldowns(edit dice)
+    } else {
+      drawn_guard_with_effects(edit dice)
+    }
+
     analysis = study.of(guard)
     expected = cuts_by_experiment(guard, analysis)
     expect analysis.cut_off == expected.filter(cut => analysis.neglect.untried.has(cut.action))

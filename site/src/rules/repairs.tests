@@ -1,7 +1,8 @@
 import random
 import ./findings { Topic }
 import ./guards {
-  Span, danger, day_of, drawn_guard, drawn_guard_with_effects, guard_of, hunger, night, trader,
+  Span, danger, day_of, drawn_guard, drawn_guard_with_cooldowns, drawn_guard_with_effects, guard_of,
+  hunger, night, trader,
 }
 import ./sketches { drawn_outline }
 
@@ -91,6 +92,14 @@ test "committing isn't offered if the cut-off action's own effects would leave a
   expect offers(guard) == [(:cut_off, "Ring", :commit(1))]
 }
 
+test "a cooldown lets a branch move up without hiding its rival, and outlasts any repair" {
+  guard = guard_of("? .Patrol:6 .>Rest:5 ..Nap:2", [])
+  expect offers(guard) == [(:unreachable, ">Rest", :raise(2, 1))]
+  expect offers(guard_of("? .Patrol:6 .>Rest ..Nap:2", [])) == [(:unreachable, ">Rest", none)]
+  expect Repair.raise(2, 1).applied_to(guard.outline).rows[1].cooldown == 5
+  expect Repair.commit(2).applied_to(guard.outline).rows[2].cooldown == 5
+}
+
 fn unreachable_ids(analysis: Study) -> List<NodeId> {
   var ids = List<NodeId>()
   for at, reason in analysis.reasons {
@@ -109,6 +118,7 @@ test "taking any repair that's offered ends its problem" (seed: u32) {
   var dice = random.new(seed)
   expect_its_repairs_help(drawn_guard(edit dice))
   expect_its_repairs_help(drawn_guard_with_effects(edit dice))
+  expect_its_repairs_help(drawn_guard_with_cooldowns(edit dice))
 }
 
 fn expect_its_repairs_help(guard: Project) {
