@@ -5,7 +5,8 @@ import ./status { Status }
 import ./tree { Tree }
 
 // All that a tick depends on. `before` has each node's status on the last tick, `progress` is how
-// long that tick's action had been running, and `cooled` is how long each node had been cooling down.
+// long that tick's action had been running, and `cooled` is how long each node had been cooling
+// down.
 pub spec data Start { world: World, before: List<Status>, progress: Int, cooled: List<Int> }
 
 // `now` has each node's status on this tick.
@@ -26,9 +27,9 @@ pub spec fn is_lawful_within(tree: Tree, start: Start, now: [Status], branch: Si
   }
 }
 
-// A node is reached just when its group was asked and isn't cooling down, and every earlier child let
-// the group go on. A priority goes on after a failure, and a sequence only after a success that left
-// the tick free.
+// A node is reached just when its group was asked and isn't cooling down, and every earlier child
+// let the group go on. A priority goes on after a failure, and a sequence only after a success that
+// left the tick free.
 pub spec fn is_reached_lawfully(tree: Tree, start: Start, now: [Status], at: Size) -> Bool {
   require at < tree.count() == now.size
 
@@ -43,7 +44,8 @@ pub spec fn is_reached_lawfully(tree: Tree, start: Start, now: [Status], at: Siz
     }
   }
 
-  (now[at] != :skipped) == (now[group].was_asked() and not is_cooling(tree, start, group) and is_its_turn)
+  (now[at] != :skipped)
+    == (now[group].was_asked() and not is_cooling(tree, start, group) and is_its_turn)
 }
 
 pub spec fn is_remembered_lawfully(tree: Tree, start: Start, now: [Status], at: Size) -> Bool {
@@ -81,8 +83,8 @@ pub spec fn cooldown_tick(tree: Tree, start: Start, at: Size) -> Int {
   if start.cooled.get(at) is some(done) and 0 < done < length { done + 1 } else { 0 }
 }
 
-// A test says whether its condition holds. An action takes the tick, and finishes on its last one. A
-// sequence that's cooling down fails.
+// A test says whether its condition holds. An action takes the tick, and finishes on its last one.
+// A sequence that's cooling down fails.
 pub spec fn answers_lawfully(tree: Tree, start: Start, now: [Status], at: Size) -> Bool {
   require at < tree.count() == now.size and now.size == start.before.size
 

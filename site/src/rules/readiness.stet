@@ -135,7 +135,9 @@ proof fn an_open_way_is_taken(
     }
   } else {
     prove every step in 0..at {
-      if tree.parent(step) == group { imagined[step] == :skipped or imagined[step] == tick.wishes[step] }
+      if tree.parent(step) == group {
+        imagined[step] == :skipped or imagined[step] == tick.wishes[step]
+      }
     } by {
       prove every inner in 0..tree.count() {
         if tree.encloses(step, inner) { not outranks(tree, inner, branch) }

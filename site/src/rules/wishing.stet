@@ -88,7 +88,9 @@ pub proof fn wishes_come_true(
 
   prove tree.encloses(branch, branch)
 
-  if now[branch].was_asked() and tree.kind(branch).is_group() and not laws.is_cooling(tree, start, branch) {
+  if now[branch].was_asked()
+      and tree.kind(branch).is_group()
+      and not laws.is_cooling(tree, start, branch) {
     prove every child in 0..tree.count() {
       if tree.parent(child) == branch {
         (now[child] != :skipped) == gets_to(tree, wishes, branch, child)

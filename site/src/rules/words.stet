@@ -2,27 +2,37 @@
 import ./conditions { Level }
 import ./effects { Effect }
 import ./lanes { Shift }
-import ./project { Fact }
+import ./project { Fact, Project }
 import ./reach { Reason }
 import ./repairs { Repair }
 import ./study { Study }
-import ./tree { Kind }
+import ./tree { Node }
 import ./turns { Turn }
 
 // The small print on a box. `progress` is how long it has run for, if it's the running action.
-pub fn caption(kind: Kind, progress: Int?) -> Text {
-  match kind {
-    :sequence(true) => "commits"
+pub fn caption(node: Node, progress: Int?) -> Text {
+  match node.kind {
+    :sequence(true) if node.cooldown is none => "commits"
     :action(length, _) | :wait(length) => match progress {
       some(done) => "tick {done} of {length}"
       none => length.with_noun("tick", "ticks")
     }
-    else => kind.sort().name
+    else => node.kind.sort().name
+  }
+}
+
+// The lines under a box's caption. A finding may take the caption's place, so a sequence with a
+// cooldown says here whether it commits.
+pub fn notes(project: Project, node: Node) -> List<Text> {
+  match (node.kind, node.cooldown) {
+    (:sequence(true), some(length)) => ["commits, cooldown {length}"]
+    (_, some(length)) => ["cooldown {length}"]
+    (_, none) => node.effects.map(it => effect(project.fact(it.fact), it))
   }
 }
 
 // An effect, as its box shows it.
-pub fn effect(fact: Fact, shown: Effect) -> Text {
+fn effect(fact: Fact, shown: Effect) -> Text {
   match shown.verb {
     :raise => "{fact.title()} +{shown.amount}"
     :lower => "{fact.title()} −{shown.amount}"

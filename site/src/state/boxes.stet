@@ -4,7 +4,7 @@ import ../rules/effects { Effects }
 import ../rules/outline { Outline, Row, max_rows }
 import ../rules/repairs { Repair }
 import ../rules/rewire { Place }
-import ../rules/tree { Kind, NodeId, Sort, name_from }
+import ../rules/tree { Cooldown, Kind, NodeId, Sort, name_from }
 import ./workshop
 
 var selected_id: NodeId? = none
@@ -54,9 +54,17 @@ pub fn rename(id: NodeId, typed: Str) {
   workshop.change(it => it.outline.rows[at].name = name_from(typed), gesture: "rename box {id}")
 }
 
+// Only a sequence keeps its cooldown.
 pub fn set_kind(id: NodeId, kind: Kind, gesture: Text? = none) {
   at = workshop.tree.find(id) else return
-  workshop.change(it => it.outline.rows[at].kind = kind, gesture: gesture)
+  row = workshop.project.outline.rows[at]
+  changed = Row { ..row, kind, cooldown: if kind is :sequence(_) { row.cooldown } else { none } }
+  workshop.change(it => it.outline.rows[at] = changed, gesture: gesture)
+}
+
+pub fn set_cooldown(id: NodeId, cooldown: Cooldown?) {
+  at = workshop.tree.find(id) else return
+  workshop.change(it => it.outline.rows[at].cooldown = cooldown)
 }
 
 pub fn set_effects(id: NodeId, changed: Effects) {

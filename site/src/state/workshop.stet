@@ -22,10 +22,7 @@ pub live is_save_unreadable = @saved.is_unreadable
 pub live analysis = study.of(@project)
 pub live tree = @analysis.tree
 pub live titles = @analysis.titles
-
-pub live notes =
-  @tree.nodes.map(node => node.effects.map(it => words.effect(@project.fact(it.fact), it)))
-
+pub live notes = @tree.nodes.map(node => words.notes(@project, node))
 pub live placement = layout.of(@tree, @titles, @notes)
 pub live report = findings.of(@project, @analysis)
 pub live problem_count = @report.count(finding => finding.topic.is_problem)

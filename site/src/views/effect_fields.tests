@@ -1,11 +1,9 @@
 import json
 import test_tabs { BrowserTab, becomes_true, css, open_tab }
 import ../rules/guards { greeter, guard_of }
-import ./reading { box, choose_file, levels }
+import ./reading { box, choose_file, levels, notes }
 
 with test_tabs
-
-fn notes(tab: BrowserTab) -> List<Text> { tab.texts(css(".box .note")) }
 
 fn options(tab: BrowserTab, field: Str) -> List<Text> {
   tab.texts(css("select[aria-label='{field}'] option"))

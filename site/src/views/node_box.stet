@@ -65,7 +65,7 @@ pub view NodeBox(at: Size) {
       } else if is_cut_off {
         "cut off"
       } else {
-        {words.caption(node.kind, progress)}
+        {words.caption(node, progress)}
       }
     </text>
     for line, note in notes key line {

@@ -13,6 +13,7 @@ pub fn levels(tab: BrowserTab, fact: Int, count: Size) -> Text {
 
 pub fn titles(tab: BrowserTab) -> List<Text> { tab.texts(css(".box .title")) }
 pub fn sequences(tab: BrowserTab) -> List<Text> { tab.texts(css(".box.sort-sequence .title")) }
+pub fn notes(tab: BrowserTab) -> List<Text> { tab.texts(css(".box .note")) }
 pub fn box(title: Str) -> Text { css(".box", showing: title) }
 
 pub fn choose_file(tab: BrowserTab, text: Str) {

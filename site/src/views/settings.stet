@@ -1,7 +1,9 @@
 // The fields for each kind of box.
 import ../rules/conditions { Comparison, Condition, Threshold, max_level }
 import ../rules/project { Scale }
-import ../rules/tree { Node, NodeId, Pose, Sort, Ticks, max_name_length, max_ticks }
+import ../rules/tree {
+  Cooldown, Node, NodeId, Pose, Sort, Ticks, max_cooldown, max_name_length, max_ticks,
+}
 import ../state/boxes
 import ../state/workshop
 import ./effect_fields { EffectFields }
@@ -34,6 +36,7 @@ pub view Settings(node: Node) {
         />
         "Commit once started"
       </label>
+      <CooldownChoice id={id} cooldown={node.cooldown}/>
     }
     :test(condition) => <TestFields id={id} condition={condition}/>
     :action(ticks, pose) => {
@@ -66,6 +69,18 @@ view GroupChoice(id: NodeId, sort: Sort) {
     <select value={sort} on.change={boxes.set_kind(id, boxes.new_kind(value))}>
       <option value="priority">"Tried by priority"</option>
       <option value="sequence">"Run in sequence"</option>
+    </select>
+  </label>
+}
+
+view CooldownChoice(id: NodeId, cooldown: Cooldown?) {
+  <label>
+    "Cooldown"
+    <select value={Int(cooldown else 0)} on.change={boxes.set_cooldown(id, Cooldown.of(value))}>
+      <option value="0">"None"</option>
+      for length in 1..=max_cooldown {
+        <option value={length}>{length.with_noun("tick", "ticks")}</option>
+      }
     </select>
   </label>
 }
