@@ -4,7 +4,7 @@ import widgets/dialog
 import widgets/shortcuts
 import ../rules/effects { max_effects }
 import ../rules/examples { Example }
-import ../rules/tree { Sort }
+import ../rules/tree { Sort, max_cooldown }
 import ../rules/turns { least_switches, quick_ticks }
 import ../state/commands
 import ./icon_button { IconButton }
@@ -29,6 +29,11 @@ pub view Help() {
           "A sequence doesn't repeat a finished action, but it keeps checking the tests that it has passed, unless it "
           <b>"commits"</b>
           ". A higher priority can interrupt it either way."
+        </p>
+        <p>
+          "A sequence may have a "
+          <b>"cooldown"</b>
+          " of 1 to {max_cooldown} ticks, which starts on the tick after it succeeds, if it ran an action or a wait. Until that many ticks have gone by, it fails whenever it's tried, and nothing inside it runs."
         </p>
       </section>
       <Effects/>

@@ -84,3 +84,9 @@ test "a sequence that's turned into a priority and back has no cooldown, unless 
   for _ in 0..2 { tab.click("Undo") }
   expect notes(tab) == ["cooldown 40"] and tab.value("Cooldown") == "40"
 }
+
+test "Help explains cooldowns" {
+  tab = open_tab("/")
+  tab.click("Help")
+  expect tab.has_text(css("dialog"), "A sequence may have a cooldown of 1 to 40 ticks")
+}
