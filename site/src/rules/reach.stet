@@ -1,6 +1,7 @@
 // Finds the nodes that no timeline could ever reach. It looks at the tree alone, and is proved
 // never to name a node that can be reached. It may miss some that can't.
 import ./conditions { Condition, World }
+import ./cooldowns { cools_only_what_can, only_what_can_act_cools_down }
 import ./laws { Start }
 import ./project { Fact }
 import ./readiness { outranks }
@@ -69,6 +70,7 @@ fn outranked(tree: Tree, at: Size) -> Reason? {
   claim result != :inside and is_true_of(tree, at, result)
   claim result is not none or not is_plainly_hidden(tree, at)
 
+  proof only_what_can_act_cools_down(tree)
   if blocker(tree, at, []) is some(higher) { return :behind(higher) }
   for node in tree.nodes {
     condition = node.kind.condition() else continue
@@ -167,7 +169,7 @@ fn cannot_fail(tree: Tree, at: Size, given: [Condition]) -> Bool {
         if tree.parent(child) == at and not cannot_fail(tree, child, given) { return false }
       }
 
-      not tree.can_cool_down(at)
+      not cooldowns.can_start(tree, at)
     }
   }
 }
@@ -188,7 +190,7 @@ pub spec fn is_true_of(tree: Tree, at: Size, reason: Reason?) -> Bool {
     some(:shadowed(rival)) => tree.kind(group) is :sequence(_)
       and outranks(tree, rival, group)
       and every start: Start, tick: Tick {
-        if is_lawful_tick(tree, start, tick) and opens(tree, group, start.world) {
+        if could_happen(tree, start, tick) and opens(tree, group, start.world) {
           tick.wishes[rival] != :failed
         }
       }
@@ -198,11 +200,16 @@ pub spec fn is_true_of(tree: Tree, at: Size, reason: Reason?) -> Bool {
   }
 }
 
+// Every tick of every run is one of these.
+spec fn could_happen(tree: Tree, start: Start, tick: Tick) -> Bool {
+  is_lawful_tick(tree, start, tick) and cools_only_what_can(tree, tick)
+}
+
 spec fn never_both_fail(tree: Tree, first: Size, second: Size) -> Bool {
   require first < tree.count() and second < tree.count()
 
   every start: Start, tick: Tick {
-    if is_lawful_tick(tree, start, tick) {
+    if could_happen(tree, start, tick) {
       tick.wishes[first] != :failed or tick.wishes[second] != :failed
     }
   }
@@ -237,7 +244,7 @@ spec fn needs_no_test(tree: Tree, at: Size) -> Bool {
     :priority => any child in at + 1..tree.count() {
       tree.parent(child) == at and needs_no_test(tree, child)
     }
-    :sequence(_) => not tree.can_cool_down(at) and every child in at + 1..tree.count() {
+    :sequence(_) => not cooldowns.can_cool_down(tree, at) and every child in at + 1..tree.count() {
       tree.parent(child) != at or needs_no_test(tree, child)
     }
   }
@@ -260,7 +267,7 @@ spec fn never_fails(tree: Tree, at: Size, given: [Condition]) -> Bool {
   require at < tree.count()
 
   every start: Start, tick: Tick {
-    if is_lawful_tick(tree, start, tick) and all_hold(given, start.world) {
+    if could_happen(tree, start, tick) and all_hold(given, start.world) {
       tick.wishes[at] != :failed
     }
   }
@@ -270,7 +277,7 @@ spec fn is_always_skipped(tree: Tree, at: Size, given: [Condition]) -> Bool {
   require at < tree.count()
 
   every start: Start, tick: Tick {
-    if is_lawful_tick(tree, start, tick) and all_hold(given, start.world) {
+    if could_happen(tree, start, tick) and all_hold(given, start.world) {
       tick.statuses[at] == :skipped
     }
   }
@@ -313,7 +320,8 @@ proof fn stays_shut_until(tree: Tree, sequence: Size, body: Size, ticks: [Tick],
 
   if end == 0 { return }
   stays_shut_until(tree, sequence, body, ticks, end - 1)
-  prove is_lawful_tick(tree, run.start_of(tree, ticks, end - 1), ticks[end - 1])
+  only_what_can_act_cools_down(tree)
+  prove could_happen(tree, run.start_of(tree, ticks, end - 1), ticks[end - 1])
   prove stays_shut(tree, sequence, body, ticks[end - 1].statuses)
 }
 
@@ -321,7 +329,7 @@ spec fn is_skipped_when_open(tree: Tree, sequence: Size, body: Size) -> Bool {
   require sequence < tree.count() and body <= tree.count()
 
   every start: Start, tick: Tick {
-    if is_lawful_tick(tree, start, tick) and passes_tests(tree, sequence, body, start.world) {
+    if could_happen(tree, start, tick) and passes_tests(tree, sequence, body, start.world) {
       tick.statuses[sequence] == :skipped
     }
   }

@@ -136,22 +136,6 @@ pub fn Tree.is_within(self, at: Size, top: Size) -> Bool {
   at == top or (@parent(at) is some(parent) and @is_within(parent, top))
 }
 
-// Whether an action or a wait is this node, or is anywhere inside it.
-pub fn Tree.holds_an_action(self, top: Size) -> Bool {
-  claim result == any at in 0..@count() { @kind(at).takes_time() and @encloses(top, at) }
-
-  for at in top..@count() {
-    if @kind(at).takes_time() and @is_within(at, top) { return true }
-  }
-
-  false
-}
-
-// A sequence with no action in it can only pass on tests alone, so its cooldown never starts.
-pub fn Tree.can_cool_down(self, at: Size) -> Bool {
-  @nodes[at].cooldown is not none and @holds_an_action(at)
-}
-
 // The innermost node that holds both.
 pub fn Tree.common_ancestor(self, first: Size, second: Size) -> Size {
   claim @is_innermost_around(result, first, second)
