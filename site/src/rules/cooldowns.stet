@@ -1,6 +1,7 @@
 // How a sequence's cooldown starts and counts, from one tick to the next.
 import ./conditions { World }
 import ./laws { Start }
+import ./project { Fact }
 import ./run { Tick, follows_the_laws, is_lawful_tick, start_of }
 import ./status { Status }
 import ./tree { Tree, nests }

@@ -321,7 +321,7 @@ spec fn has_had_its_time(ticks: [Tick], now: Int, at: Size) -> Bool {
     and (status.is_busy() or not status.was_asked() or status_on(ticks, now - 1, at) == :running)
 }
 
-spec fn status_on(ticks: [Tick], now: Int, at: Size) -> Status {
+pub spec fn status_on(ticks: [Tick], now: Int, at: Size) -> Status {
   if 0 <= now < ticks.size and at < ticks[now].statuses.size {
     ticks[now].statuses[at]
   } else {
