@@ -119,20 +119,13 @@ proof fn the_count_is_true(tree: Tree, ticks: [Tick], now: Size, at: Size) {
   claim counts_from_its_success(tree, ticks, now, at)
   decreases now
 
-  prove is_lawful_tick(tree, start_of(tree, ticks, now), ticks[now])
-
   if now == 0 or tree.nodes[at].cooldown is none { return }
   the_count_is_true(tree, ticks, now - 1, at)
   prove is_lawful_tick(tree, start_of(tree, ticks, now - 1), ticks[now - 1])
-  a_status_tells_of_acting(tree, ticks, now - 1, at)
-}
 
-proof fn a_status_tells_of_acting(tree: Tree, ticks: [Tick], now: Size, at: Size) {
-  require follows_the_laws(tree, ticks) and now < ticks.size and at < tree.count()
-  require tree.kind(at) is :sequence(_)
-  claim succeeds_by_acting(ticks, now, at) == (ticks[now].statuses[at] is :finished | :concluded)
-
-  prove is_lawful_tick(tree, start_of(tree, ticks, now), ticks[now])
+  // The laws go by a status, where the claim goes by what ran.
+  prove succeeds_by_acting(ticks, now - 1, at)
+    == (ticks[now - 1].statuses[at] is :finished | :concluded)
 }
 
 proof fn all_inside_is_skipped(tree: Tree, start: Start, now: [Status], top: Size, at: Size) {
@@ -173,7 +166,6 @@ proof fn only_what_can_act_cools_until(tree: Tree, ticks: [Tick], end: Size) {
 
   if end == 0 { return }
   only_what_can_act_cools_until(tree, ticks, end - 1)
-  prove is_lawful_tick(tree, start_of(tree, ticks, end - 1), ticks[end - 1])
   if end == 1 { return }
   prove every at in 0..tree.count() {
     if ticks[end - 2].statuses[at] is :finished | :concluded { holds_an_action(tree, at) }
@@ -186,9 +178,9 @@ proof fn what_took_time_holds_an_action(tree: Tree, ticks: [Tick], now: Size, at
   require follows_the_laws(tree, ticks) and now < ticks.size and at < tree.count()
   claim if ticks[now].statuses[at] is :finished | :concluded { holds_an_action(tree, at) }
 
-  prove is_lawful_tick(tree, start_of(tree, ticks, now), ticks[now])
-
   busy_nodes_hold_an_action(tree, start_of(tree, ticks, now), ticks[now].statuses, at)
+
+  // A group that has concluded was busy on the tick before.
   if now > 0 {
     busy_nodes_hold_an_action(tree, start_of(tree, ticks, now - 1), ticks[now - 1].statuses, at)
   }
