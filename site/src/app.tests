@@ -4,7 +4,8 @@ import test_tabs { becomes_true, css, open_tab }
 import ./rules/effects { Effect, Verb, max_effects }
 import ./rules/project { Fact, Project, Situation, max_facts, max_situations, timeline_ticks }
 import ./rules/sketches { outline_of }
-import ./views/reading { titles }
+import ./rules/tree { Cooldown, max_cooldown }
+import ./views/reading { notes, titles }
 
 with test_tabs
 
@@ -80,4 +81,20 @@ test "the largest project, with every effect that it can have, can be edited and
   expect becomes_true(10s, () => tab.copied() is not none)
   friend = open_tab("/#{(tab.copied() else "").cut('#').1 else ""}", browser: "friend")
   expect becomes_true(10s, () => friend.count(css(".box .note")) == 78 * 3)
+}
+
+test "the largest project, with a cooldown on every sequence, can be edited and shared" {
+  set_time_limit(2m)
+  var largest = largest_project()
+  for branch in 0..26 {
+    largest.outline.rows[1 + 3 * branch].cooldown = Cooldown(max_cooldown - branch)
+  }
+
+  tab = open_tab("/")
+  tab.store(:local, "project", json.encode(largest))
+  for level in 0..=10 { tab.type("Fact 0 from this tick", "{level}") }
+  tab.click("Copy link")
+  expect becomes_true(10s, () => tab.copied() is not none)
+  friend = open_tab("/#{(tab.copied() else "").cut('#').1 else ""}", browser: "friend")
+  expect becomes_true(10s, () => notes(friend) == List.filled_by(26, at => "cooldown {40 - at}"))
 }
