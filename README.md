@@ -132,9 +132,10 @@ or a link with any other length, or with a cooldown on another kind of box, is r
 - A step that's already done isn't tried, so its cooldown doesn't fail the sequence that has moved on
   from it.
 - A sequence that has a cooldown and holds an action or a wait counts as one that can fail, so it makes
-  nothing below it unreachable. With neither in it, it never cools down, and hides what it did before.
+  nothing below it unreachable. If it holds neither, it never cools down, and the setting changes nothing.
 - Nothing inside a sequence that's cooling down is *ready*, so those ticks don't count as crowding.
 - A short cooldown can make a sequence dither with the branch below it, which is reported as usual.
+- The box says "cooldown 10" or "commits, cooldown 10" on a line of its own, which no finding replaces.
 
 ## Limits
 
@@ -152,7 +153,8 @@ site/src/rules, and `stet prove --list-claims` prints their claims.
 
 **What's run** (outline.stet, project.stet, conditions.stet and study.stet)
 
-- The tree has just the project's boxes, in their order, with their settings, effects and wires.
+- The tree has just the project's boxes, in their order, with their settings, effects, cooldowns
+  and wires.
 - A run is given the levels that were painted on each tick, or else 0. A level that's exactly a test's
   threshold is at least it, and isn't below it.
 - Every situation is run, and the report is worked out from that tree and those runs.
@@ -170,8 +172,16 @@ site/src/rules, and `stet prove --list-claims` prints their claims.
 - An action finishes after exactly its number of ticks in a row, and starts over if it's interrupted.
 
 These rest on laws.stet, which each tick is proved to obey. The laws say when a box is tried, what a
-sequence remembers, and when a group is running or finished. They're proved to allow only one status
-for each box (decide.stet).
+sequence remembers, when it's cooling down, and when a group is running or finished. They're proved to
+allow only one status for each box (decide.stet).
+
+**Cooldowns** (cooldowns.stet)
+
+- **Nothing inside a sequence is tried, or runs, while it's cooling down.**
+- **A cooldown lasts exactly its number of ticks, and only a success starts one,** after an action or a
+  wait has run. So a run starts with none, and a box that has no cooldown never cools down. The count
+  that an explanation is given is the number of ticks since that success.
+- A sequence that's tried fails without trying a child on just those ticks.
 
 **Levels** (levels.stet, run.stet and lanes.stet)
 
@@ -189,8 +199,9 @@ for each box (decide.stet).
 - Its reason is true. A rival that's named does come first, in the box's priority or in one around it,
   and can't fail in the case that the reason gives. Tests that are said to contradict each other can't
   all pass.
-- It always finds a box behind a higher priority that wouldn't fail even if every test did, and all
-  that's inside an unreachable box. That it finds the kinds that depend on tests is only tested.
+- It always finds a box behind a higher priority that wouldn't fail even if every test did, and so did
+  every sequence that has both a cooldown and an action or a wait. It finds all that's inside an
+  unreachable box. That it finds the kinds that depend on tests is only tested.
 
 **Crowding** (neglect.stet and readiness.stet)
 
@@ -234,14 +245,15 @@ for each box (decide.stet).
   pass just if the repair helps, in the analysis that the page makes once it's taken, and no card
   offers a repair without it (repairs.stet and findings.stet). Some other edit might help where none
   is offered.
-- A project's shape, its limits and the rules for its effects are checked on every edit, and when a
-  save, a file or a link is read.
+- A project's shape, its limits and the rules for its effects and cooldowns are checked on every edit,
+  and when a save, a file or a link is read.
 
 ## What's only tested
 
 - That a dithering pair has only one card, and that it's about the first spell. That a cut-off action
   has only one, and is left off the Untried card.
 - That effects don't change which boxes are called unreachable.
+- That a project with no cooldowns is reported as it was before there were any.
 - The words on a card, the Idle and Untried cards, the two tables, and which box an explanation blames.
 - That a move changes only what its button says, that a button names its repair's boxes, and that a
   card about dithering or an unreachable box offers a repair whenever it could.
@@ -255,10 +267,10 @@ for each box (decide.stet).
 - That nothing panics.
 
 A claim can be wrong too, so generated trees are also compared with separate models: every box's light
-with a recursive interpreter, every level with one that's worked out from the log, crowding with runs in
-which the higher priorities are made to fail, cut-off actions with runs that are painted by hand without
-the last effects, and dithering with each pair's switches, as read from their lights. Their repairs are
-taken, to see that they help.
+and cooldown with a recursive interpreter, every level with one that's worked out from the log, crowding
+with runs in which the higher priorities are made to fail, cut-off actions with runs that are painted by
+hand without the last effects, and dithering with each pair's switches, as read from their lights. Their
+repairs are taken, to see that they help.
 
 ## The code
 
