@@ -155,8 +155,8 @@ site/src/rules, and `stet prove --list-claims` prints their claims.
 
 - The tree has just the project's boxes, in their order, with their settings, effects, cooldowns
   and wires.
-- A run is given the levels that were painted on each tick, or else 0. A level that's exactly a test's
-  threshold is at least it, and isn't below it.
+- A run is given just what was painted, and a fact that isn't painted counts as painted 0.
+- A level that's exactly a test's threshold passes "at least", and fails "below".
 - Every situation is run, and the report is worked out from that tree and those runs.
 - **No two groups, actions or waits have the same title.** Which box gets which is only tested.
 
@@ -164,16 +164,17 @@ site/src/rules, and `stet prove --list-claims` prints their claims.
 
 - **At most one action runs on any tick.** The lit boxes are that action and the groups around it.
 - **An interrupted action is stopped before another begins.** A run's log has every start, finish and
-  stop, and nothing else. Its starts and ends alternate, in the order of time, and the turns that the
-  timeline is given are just those that the actions took.
+  stop, in order, and nothing else. The timeline is given just the turns that the actions took.
 - **A sequence never advances past a failed child.** It fails too, and its later children are skipped.
-  Unless it commits, it's only past one of its tests on the ticks when that test holds.
-- A sequence that's under way never goes back to a child that took time.
+- Unless a sequence commits, it only gets past a test that's wired straight to it on the ticks when that
+  test holds. A test inside a step that's already done isn't checked again.
+- A sequence that's under way never goes straight back to a step that took time. It can still repeat
+  that step, if it first goes back to an earlier group that had passed in no time.
 - An action finishes after exactly its number of ticks in a row, and starts over if it's interrupted.
 
-These rest on laws.stet, which each tick is proved to obey. The laws say when a box is tried, what a
-sequence remembers, when it's cooling down, and when a group is running or finished. They're proved to
-allow only one status for each box (decide.stet).
+These rest on the *laws* in laws.stet, which say when a box is tried, what a sequence remembers, when
+it's cooling down, and when a group is running or finished. Each tick is proved to obey them, and they
+leave only one way for it to go (decide.stet).
 
 **Cooldowns** (cooldowns.stet)
 
@@ -181,16 +182,16 @@ allow only one status for each box (decide.stet).
 - **A cooldown lasts exactly its number of ticks, and only a success starts one,** after an action or a
   wait has run. So a run starts with none, and a box that has no cooldown never cools down. The count
   that an explanation is given is the number of ticks since that success.
-- A sequence that's tried fails without trying a child on just those ticks.
+- A sequence that's tried while it's cooling down fails at once. At any other time, it only fails after
+  trying a child.
 
 **Levels** (levels.stet, run.stet and lanes.stet)
 
-- Each fact starts as it's painted, and goes on by the two steps above. The levels that a tick keeps are
-  the ones that its tests were asked about.
+- Each fact starts as it's painted, and goes on by the two steps under Effects. Tests check those levels.
 - **A fact only gets further from its painting on the tick after an action with an effect on it has
   finished.** So an interrupted action changes nothing, and a fact that has no effect on it is always
   as it was painted.
-- A lane is given those same levels, and a mark on just the ticks when step 1 changed one.
+- A lane is given those same levels, and a mark on just the ticks when an effect changed one.
 
 **Unreachable boxes** (reach.stet)
 
@@ -199,9 +200,10 @@ allow only one status for each box (decide.stet).
 - Its reason is true. A rival that's named does come first, in the box's priority or in one around it,
   and can't fail in the case that the reason gives. Tests that are said to contradict each other can't
   all pass.
-- It always finds a box behind a higher priority that wouldn't fail even if every test did, and so did
-  every sequence that has both a cooldown and an action or a wait. It finds all that's inside an
-  unreachable box. That it finds the kinds that depend on tests is only tested.
+- It always finds a box behind a higher priority that wouldn't fail even with every test failing and
+  every possible cooldown under way. It also finds all that's inside a box that it calls unreachable.
+- Finding the kinds that depend on tests is only tested, and some boxes that can't be reached are
+  missed. So "No problems found" doesn't prove that every box can run.
 
 **Crowding** (neglect.stet and readiness.stet)
 
@@ -209,28 +211,31 @@ allow only one status for each box (decide.stet).
   lost each to a rival that's named, and lost at least one to each of those.
 - Ready means that, by the laws, it runs on that tick if all its higher priorities fail.
 - Every branch that was ready and never ran is reported, unless one around it is, or all its actions
-  are called unreachable. The actions that would be untried are just the others that never ran, and that
-  aren't called unreachable.
+  are called unreachable.
+- The untried and cut-off actions are just those that never ran, aren't called unreachable, and aren't
+  in a crowded branch.
 
 **Cut-off actions** (cutoffs.stet)
 
-- Those that are found are exactly the ones that would be untried, and that the rule above describes.
-  Each is found once, on the earliest such tick of its first situation, with a test and a sequence that
-  fit the rule. What would have run is a tick that obeys the laws, with step 1 left out.
+- An action that would be untried is found to be cut off just if the rule under "How a tree runs" says
+  so. What would have run is worked out by the same laws, without the last action's effects.
+- Each is found once, on the earliest such tick of its first situation, with a test and a sequence that
+  fit the rule.
 - The action that's blamed has an effect on the fact that the test checks. So a project with no effects
   has nothing that's cut off.
 
 **Dithering** (turns.stet)
 
-- The spells that are found are exactly those that the rule above describes, each with its pair, its
+- The spells that are found are exactly those that "How a tree runs" describes, each with its pair, its
   first and last ticks, its number of switches and the actions that start in it. No action outside
   the pair starts during one.
-- **A creature that flips quickly between two branches is reported,** however many steps they have.
+- **Three quick switches in a row between two branches of a priority are always reported,** however
+  many steps the branches have.
 
 **The report** (findings.stet)
 
-- Each crowded branch, cut-off action and dithering pair has a card. So does each unreachable box, which
-  may share it with its siblings or its group. There are no other problems.
+- Each crowded branch, cut-off action and dithering pair that's found has a card. So does each box that's
+  called unreachable, which may share it with its siblings or its group. No other card counts as a problem.
 - Show is given a crowded branch's first ready tick. For dithering, it's given the start of a spell, and
   the higher of its two actions, or of its two branches if it has more. For a cut-off action, it's
   given the test and the tick, and committing is offered just if it helps.
@@ -241,10 +246,10 @@ allow only one status for each box (decide.stet).
 
 ## What's checked as it runs
 
-- **That a repair helps is checked before each offer,** by trying it on a copy. That check is proved to
-  pass just if the repair helps, in the analysis that the page makes once it's taken, and no card
-  offers a repair without it (repairs.stet and findings.stet). Some other edit might help where none
-  is offered.
+- **That a repair helps is checked before each offer,** by trying it on a copy. It's proved that no card
+  skips the check, and that the check agrees with what the page works out once the repair is taken
+  (repairs.stet and findings.stet). Helping means only what "How a tree runs" says, so a repair may
+  bring a different problem. Some other edit might help where none is offered.
 - A project's shape, its limits and the rules for its effects and cooldowns are checked on every edit,
   and when a save, a file or a link is read.
 
