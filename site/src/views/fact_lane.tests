@@ -2,7 +2,9 @@ import json
 import random
 import test_tabs { BrowserTab, css, open_blank_tab, open_tab }
 import ../rules/guards { greeter, guard_of, hunger }
-import ./reading { choose_file, go_to_tick, levels, lit_branch }
+import ./reading {
+  across, choose_file, clock, go_to_tick, levels, lit_branch, open_mended, painting,
+}
 
 with test_tabs
 
@@ -88,6 +90,43 @@ test "any way to a level by the arrow keys paints what choosing it would" {
     mouse.type(field, keys.value(field))
     expect levels(keys, fact, 40) == levels(mouse, fact, 40)
   }
+}
+
+// A finger on the ruler leaves the focus in whichever field has it.
+fn touch_ruler(tab: BrowserTab, from: Int, to: Int) {
+  ruler = css(".ruler")
+  tab.finger_down(ruler, across(tab, ruler, from), 12.0)
+  if to != from { tab.finger_move(ruler, across(tab, ruler, to), 12.0) }
+  tab.finger_up()
+  expect clock(tab) == "Tick {to} of 40"
+}
+
+test "a choice at a tick that was tapped keeps the choice before it" {
+  tab = open_mended(820, 1100, has_touch: true)
+  for (tick, choice) in [(10, "yes"), (20, "no")] {
+    touch_ruler(tab, tick, tick)
+    tab.type("Night from this tick", choice)
+  }
+
+  expect painting(tab, 4) == "0000000001111111111000000000000000000000"
+  tab.click("Undo")
+  expect painting(tab, 4) == "0000000001111111111111111111111111111111"
+}
+
+test "choices are all kept when a finger slides along the ruler between them" {
+  tab = open_mended(820, 1100, has_touch: true)
+  for (from, tick, choice) in [(1, 1, "9"), (1, 25, "5"), (25, 35, "8")] {
+    touch_ruler(tab, from, tick)
+    tab.type("Hunger from this tick", choice)
+  }
+
+  expect painting(tab, 2) == "9999999999111111111122225555555333888888"
+}
+
+test "the arrow keys leave the next stretch alone on a touch screen too" {
+  tab = open_mended(820, 1100, has_touch: true)
+  for _ in 0..3 { tab.press_in("Hunger from this tick", "down") }
+  expect painting(tab, 2) == "3333333333111111111122222222222333333333"
 }
 
 test "a gauge has a line at each level that the tree tests" {

@@ -1,5 +1,37 @@
-// Ways for page tests to read the page, and to give it a file.
-import test_tabs { BrowserTab, css }
+// Ways for page tests to open the page, to read it, and to give it a file.
+import json
+import test_tabs { BrowserTab, css, open_blank_tab }
+import ../rules/examples { Example }
+import ../rules/project { Project }
+
+// Opens the mended guard, with nothing to undo.
+pub fn open_mended(
+  width: Int,
+  height: Int,
+  has_touch: Bool = false,
+  browser: Str = "tab",
+) -> BrowserTab {
+  tab = open_blank_tab(browser: browser)
+  if has_touch { tab.add_touch_screen() }
+  tab.resize(width, height)
+  tab.store(:local, "project", json.encode(Example.mended.project()))
+  tab.visit("/")
+  tab
+}
+
+pub fn saved(tab: BrowserTab) -> Project {
+  json.try_decode<Project>(tab.stored(:local, "project") else "") else panic("a project is saved")
+}
+
+// What's saved for a fact in the first situation, with a digit for each tick, and X for 10.
+pub fn painting(tab: BrowserTab, fact: Int) -> Text {
+  saved(tab).situations[0].track(fact).map(level => if level == 10 { "X" } else { "{level}" }).join("")
+}
+
+// How far across a lane or the ruler the middle of a tick is.
+pub fn across(tab: BrowserTab, lane: Str, tick: Int) -> F64 {
+  tab.bounding_box(lane).width * (F64(tick) - 0.5) / 40.0
+}
 
 pub fn lit_branch(tab: BrowserTab) -> List<Text> { tab.texts(css(".box.lit .title")) }
 pub fn clock(tab: BrowserTab) -> Text { tab.texts(css(".clock")).join("") }
