@@ -40,3 +40,23 @@ pub fn held(track: Track, from: Dab) -> Track {
 
   changed
 }
+
+// A level that was chosen in a lane's field, and the track that it was chosen on.
+pub data Choice { found: Track, dab: Dab }
+
+pub fn Choice.track(self) -> Track { held(@found, @dab) }
+
+// The arrow keys choose each level on their way, and one of those may join the next stretch. So
+// every choice starts from the track that the field found, unless something else has changed it.
+pub fn choose(track: Track, dab: Dab, last: Choice?) -> Choice {
+  claim result.track()[dab.tick] == dab.level
+
+  // Whatever was chosen before, only this tick and the rest of its stretch can change.
+  claim every tick, level in track {
+    is_in_stretch = dab.tick <= tick and every earlier in dab.tick..tick { track[earlier] == level }
+    result.track()[tick] == level or (is_in_stretch and result.track()[tick] == dab.level)
+  }
+
+  if last is some(before) and before.track() == track { return Choice { ..before, dab } }
+  Choice { found: track, dab }
+}

@@ -2,8 +2,8 @@
 // changed.
 import ../rules/conditions { Level }
 import ../rules/lanes
-import ../rules/project { Fact, Track, timeline_ticks }
-import ../rules/tracks { Dab }
+import ../rules/project { Fact, timeline_ticks }
+import ../rules/tracks { Choice, Dab }
 import ../rules/words
 import ../state/playback
 import ../state/script
@@ -15,21 +15,12 @@ pub view FactLane(fact: Fact) {
   live current = playback.tick.world.level(fact.id)
   live has_left_painting = @current != @track[playback.now]
 
-  // The track as the field found it, and as the field last left it.
-  var edited: (Track, Track)? = none
+  var last_choice: Choice? = none
 
-  // The arrow keys choose each level on their way, and one of those may join the next stretch. So
-  // every choice starts from the track that the field found, unless something else has changed it.
   fn choose(level: Level) {
-    found = if @edited is some((before, after)) and after == @track {
-      copy before
-    } else {
-      copy @track
-    }
-
-    changed = tracks.held(found, Dab { tick: playback.now, level })
-    script.set_track(fact.id, changed)
-    @edited = (found, changed)
+    choice = tracks.choose(@track, Dab { tick: playback.now, level }, @last_choice)
+    script.set_track(fact.id, choice.track())
+    @last_choice = choice
   }
 
   <div class="fact-name">
@@ -46,7 +37,7 @@ pub view FactLane(fact: Fact) {
       value={@track[playback.now]}
       on.focus={playback.go_to(playback.now)}
       on.change={choose(value)}
-      on.blur={@edited = none}
+      on.blur={@last_choice = none}
     >
       for level in 0..=fact.highest() {
         <option value={level}>{words.level(fact, level)}</option>

@@ -129,6 +129,27 @@ test "the arrow keys leave the next stretch alone on a touch screen too" {
   expect painting(tab, 2) == "3333333333111111111122222222222333333333"
 }
 
+test "choices paint the same whether a finger or the keys pick their ticks" {
+  set_time_limit(2m)
+  var dice = random.new(each(0..3)), now = 1
+  (finger, keys) =
+    (open_mended(820, 1100, has_touch: true), open_mended(820, 1100, browser: "keys"))
+  for _ in 0..8 {
+    // With few ticks and levels, stretches are often joined and come back to.
+    for _ in 0..dice.between(1, 2) {
+      tick = [1, 11, 15][dice.below(3)]
+      if tick == now { continue }
+      touch_ruler(finger, if dice.chance(0.5) { now } else { tick }, tick)
+      go_to_tick(keys, tick)
+      now = tick
+    }
+
+    level = dice.below(3)
+    for tab in [finger, keys] { tab.type("Hunger from this tick", "{level}") }
+    expect painting(finger, 2) == painting(keys, 2)
+  }
+}
+
 test "a gauge has a line at each level that the tree tests" {
   tab = open_tab("/")
   expect tab.attribute(css("#levels-1 .threshold"), "data-level") == "6"
