@@ -34,6 +34,12 @@ Groups, actions and waits that share a name, or have none, are numbered: Snack, 
 oldest keeps the plain title, a number is skipped if that title is taken, and moving a box changes none.
 The saved name stays as it was typed. Capitals tell two names apart, and extra spaces don't.
 
+## Painting
+
+- A choice in a lane's field sets its tick and the rest of that stretch, up to the painting's next
+  change. Choices in a row at one tick all set the same stretch, so the arrow keys can pass through the
+  next stretch's level without joining it.
+
 ## How a tree runs
 
 The brief leaves these open, so they're this page's choices.
@@ -192,6 +198,11 @@ leave only one way for it to go (decide.stet).
   finished.** So an interrupted action changes nothing, and a fact that has no effect on it is always
   as it was painted.
 - A lane is given those same levels, and a mark on just the ticks when an effect changed one.
+
+**A lane's field** (tracks.stet)
+
+- **A choice never changes an earlier tick,** or one beyond its stretch, whatever was chosen before. Its
+  own tick gets the level. That it fills the whole stretch, and is given the tick on show, is only tested.
 
 **Unreachable boxes** (reach.stet)
 

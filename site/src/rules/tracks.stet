@@ -47,7 +47,7 @@ pub data Choice { found: Track, dab: Dab }
 pub fn Choice.track(self) -> Track { held(@found, @dab) }
 
 // The arrow keys choose each level on their way, and one of those may join the next stretch. So
-// every choice starts from the track that the field found, unless something else has changed it.
+// choices in a row at one tick all start from the same track, unless something else has changed it.
 pub fn choose(track: Track, dab: Dab, last: Choice?) -> Choice {
   claim result.track()[dab.tick] == dab.level
 
@@ -57,6 +57,9 @@ pub fn choose(track: Track, dab: Dab, last: Choice?) -> Choice {
     result.track()[tick] == level or (is_in_stretch and result.track()[tick] == dab.level)
   }
 
-  if last is some(before) and before.track() == track { return Choice { ..before, dab } }
+  if last is some(before) and before.dab.tick == dab.tick and before.track() == track {
+    return Choice { ..before, dab }
+  }
+
   Choice { found: track, dab }
 }

@@ -17,6 +17,13 @@ pub view FactLane(fact: Fact) {
 
   var last_choice: Choice? = none
 
+  // A finger can go to another tick and come back, while the field keeps the focus.
+  task forget_choice {
+    restart on playback.now, playback.situation_index
+
+    @last_choice = none
+  }
+
   fn choose(level: Level) {
     choice = tracks.choose(@track, Dab { tick: playback.now, level }, @last_choice)
     script.set_track(fact.id, choice.track())

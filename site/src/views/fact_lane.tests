@@ -129,6 +129,14 @@ test "the arrow keys leave the next stretch alone on a touch screen too" {
   expect painting(tab, 2) == "3333333333111111111122222222222333333333"
 }
 
+test "a finger that comes back to a tick finds its stretch as it is now" {
+  tab = open_mended(820, 1100, has_touch: true)
+  tab.type("Hunger from this tick", "1")
+  for tick in [30, 1] { touch_ruler(tab, tick, tick) }
+  tab.type("Hunger from this tick", "5")
+  expect painting(tab, 2) == "5555555555555555555522222222222333333333"
+}
+
 test "choices paint the same whether a finger or the keys pick their ticks" {
   set_time_limit(2m)
   var dice = random.new(each(0..3)), now = 1
