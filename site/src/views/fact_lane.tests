@@ -3,17 +3,10 @@ import random
 import test_tabs { BrowserTab, css, open_blank_tab, open_tab }
 import ../rules/guards { greeter, guard_of, hunger }
 import ./reading {
-  across, choose_file, clock, go_to_tick, levels, lit_branch, open_mended, painting,
+  across, choose_file, clock, go_to_tick, levels, lit_branch, open_mended, painting, point,
 }
 
 with test_tabs
-
-// Moves the pointer to a tick of a fact's lane, at a share of the lane's height.
-fn point(tab: BrowserTab, fact: Int, tick: Int, share: F64) {
-  lane = css("#levels-{fact}")
-  size = tab.bounding_box(lane)
-  tab.point_at(lane, size.width * (F64(tick) - 0.5) / 40.0, size.height * (1.0 - share))
-}
 
 test "a stroke paints a gauge, changes the run, and is undone in one step" {
   tab = open_tab("/")

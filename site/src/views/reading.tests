@@ -52,3 +52,9 @@ pub fn choose_file(tab: BrowserTab, text: Str) {
   tab.add_file("creature.json", "application/json", text.bytes)
   tab.type(css("input[type=file]"), "creature.json")
 }
+
+// Moves the pointer to a tick of a fact's lane, at a share of the lane's height.
+pub fn point(tab: BrowserTab, fact: Int, tick: Int, share: F64) {
+  lane = css("#levels-{fact}")
+  tab.point_at(lane, across(tab, lane, tick), tab.bounding_box(lane).height * (1.0 - share))
+}

@@ -1,0 +1,1 @@
+// The stroke that a pointer is painting on a lane.
