@@ -1,3 +1,5 @@
+import json
+import random
 import test_tabs { BrowserTab, css, wait }
 import ../rules/examples { Example }
 import ../views/reading { box, open_mended, painting, point, saved, titles }
@@ -44,4 +46,57 @@ test "a double click on Delete box paints nothing in a narrow window, and quick 
   wait(1s)
   for tick in [3, 5] { click_lane(tab, night, tick, 0.5) }
   expect painting(tab, night) == "0010100000000000000000000000000000000000"
+}
+
+// Presses a point of the window, whatever is there by now.
+fn press_at(tab: BrowserTab, x: F64, y: F64, has_touch: Bool) {
+  page = tab.bounding_box(css("html"))
+  if has_touch {
+    tab.finger_down(css("html"), x - page.x, y - page.y)
+    tab.finger_up()
+  } else {
+    tab.point_at(css("html"), x - page.x, y - page.y)
+    tab.pointer_down()
+    tab.pointer_up()
+  }
+}
+
+// Each has the clicks that lead to a button that goes when it's pressed, and then that button.
+fn ways_to_buttons() -> List<List<Text>> {
+  [
+    ["Edit situation", "Delete situation"],
+    ["Edit situation", "Duplicate"],
+    ["Add fact", "A yes or a no"],
+    ["Add fact", "A yes or a no", "Edit Fact 5", "Delete fact"],
+    [box("Patrol"), "Deselect"],
+    ["Help", "Close"],
+  ]
+}
+
+test "quick presses that begin on a button paint nothing, in any window, by mouse or finger" {
+  set_time_limit(5m)
+  (width, height, has_touch) =
+    each((1500, 950, false), (820, 1100, true), (600, 900, false), (390, 800, true))
+  tab = open_mended(width, height, has_touch: has_touch)
+  var dice = random.new(width)
+  for way in ways_to_buttons() {
+    for target in way[..way.size - 1] {
+      tab.click(target)
+      wait(1s)
+    }
+
+    tab.hover(way[way.size - 1])
+    button = tab.bounding_box(way[way.size - 1])
+    x = button.x + button.width * (0.2 + 0.6 * dice.float())
+    y = button.y + button.height * (0.2 + 0.6 * dice.float())
+    for _ in 0..dice.between(2, 4) {
+      // A finger doesn't come down twice on the same spot.
+      press_at(tab, x + if has_touch { 6.0 * dice.float() } else { 0.0 }, y, has_touch)
+      wait(200ms)
+    }
+
+    expect saved(tab).situations.all(it => mended.situations.any(was => was.tracks == it.tracks))
+    tab.store(:local, "project", json.encode(mended))
+    tab.reload()
+  }
 }
