@@ -39,6 +39,9 @@ The saved name stays as it was typed. Capitals tell two names apart, and extra s
 - A choice in a lane's field sets its tick and the rest of that stretch, up to the painting's next
   change. Choices in a row at one tick all set the same stretch, so the arrow keys can pass through the
   next stretch's level without joining it.
+- A double click or a double tap that begins off the facts' lanes paints nothing, however many presses
+  it has. A press is part of one if the browser says so, or if it comes within half a second of the last,
+  and within 4 pixels of it for a mouse, or 30 for a finger or a pen.
 
 ## How a tree runs
 

@@ -50,12 +50,13 @@ test "a double click on Delete box paints nothing in a narrow window, and quick 
 
 // Presses a point of the window, whatever is there by now.
 fn press_at(tab: BrowserTab, x: F64, y: F64, has_touch: Bool) {
-  page = tab.bounding_box(css("html"))
+  top = if tab.count(css("dialog[open]")) > 0 { css("dialog[open]") } else { css("html") }
+  frame = tab.bounding_box(top)
   if has_touch {
-    tab.finger_down(css("html"), x - page.x, y - page.y)
+    tab.finger_down(top, x - frame.x, y - frame.y)
     tab.finger_up()
   } else {
-    tab.point_at(css("html"), x - page.x, y - page.y)
+    tab.point_at(top, x - frame.x, y - frame.y)
     tab.pointer_down()
     tab.pointer_up()
   }
@@ -99,4 +100,14 @@ test "quick presses that begin on a button paint nothing, in any window, by mous
     tab.store(:local, "project", json.encode(mended))
     tab.reload()
   }
+}
+
+test "a double click that begins on a lane paints twice, and a click just after a button's paints" {
+  tab = open_mended(1500, 950)
+  tab.click("Next tick")
+  point(tab, night, 3, 0.5)
+  tab.double_click(css("#levels-{night}"))
+  expect painting(tab, night) == "0".repeat(40)
+  tab.click("Undo")
+  expect painting(tab, night) == "0010000000000000000000000000000000000000"
 }

@@ -1,10 +1,12 @@
 // One fact's level on each tick of the situation that's on show, and its painting, which can be
 // changed.
 import ../rules/conditions { Level }
+import ../rules/gestures { Press }
 import ../rules/lanes
 import ../rules/project { Fact, timeline_ticks }
 import ../rules/tracks { Choice, Dab }
 import ../rules/words
+import ../state/brush
 import ../state/playback
 import ../state/script
 import ../state/workshop
@@ -54,8 +56,12 @@ pub view FactLane(fact: Fact) {
   <Levels fact={fact}/>
 }
 
+// How far a press on a lane has got. A mouse's waits for its mousedown, which counts the clicks.
+type Stroke = idle | awaiting_count | painting(Dab)
+
 view Levels(fact: Fact) {
-  var brush: Dab? = none
+  var stroke = Stroke.idle
+  live last_dab = if @stroke is :painting(dab) { some(dab) } else { none }
   live track = playback.situation.track(fact.id)
   live given = lanes.given(playback.trial.run, fact.id)
 
@@ -65,7 +71,7 @@ view Levels(fact: Fact) {
       (event.x / event.width * F64(timeline_ticks)).floor().to_int_clamped(0, playback.last_tick)
     height = ((1.0 - event.y / event.height) * F64(fact.highest())).round()
     level = match fact.scale {
-      :flag => @brush?.level else (1 - @track[tick])
+      :flag => @last_dab?.level else (1 - @track[tick])
       :gauge => height.to_int_clamped(0, fact.highest())
     }
 
@@ -74,20 +80,33 @@ view Levels(fact: Fact) {
 
   fn paint(event: PointerEvent) {
     dab = dab_under(event)
-    script.set_track(fact.id, tracks.stroked(@track, @brush else dab, dab), gesture: "stroke")
-    @brush = dab
+    script.set_track(fact.id, tracks.stroked(@track, @last_dab else dab, dab), gesture: "stroke")
+    @stroke = :painting(dab)
+  }
+
+  fn press(event: PointerEvent) {
+    if event.button != 0 { return }
+    if event.touch or event.pen { begin(event) } else { @stroke = :awaiting_count }
+  }
+
+  fn begin(event: PointerEvent) {
+    is_mouse = not (event.touch or event.pen)
+    start = Press { x: event.client_x, y: event.client_y, time: event.time_stamp, is_mouse }
+    @stroke = :idle
+    if brush.pick_up(start, event.click_count) { paint(event) }
   }
 
   fn lift() {
-    @brush = none
+    @stroke = :idle
     workshop.end_gesture()
   }
 
   <div
     class="lane levels {fact.scale.name}"
     id="levels-{fact.id}"
-    on.pointerdown={if event.button == 0 { paint(event) }}
-    on.pointermove={if @brush is not none { paint(event) }}
+    on.pointerdown={press(event)}
+    on.mousedown={if @stroke is :awaiting_count { begin(event) }}
+    on.pointermove={if @last_dab is not none { paint(event) }}
     on.pointerup={lift()}
     on.pointercancel={lift()}
   >
@@ -119,7 +138,7 @@ view Levels(fact: Fact) {
         style.grid-column="{shift.tick + 1} / span 1"
       ></div>
     }
-    if @brush is some(dab) {
+    if @last_dab is some(dab) {
       <output>
         "Tick {dab.tick + 1}: {words.level_and_painting(fact, @given[dab.tick], dab.level)}"
       </output>

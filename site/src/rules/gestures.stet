@@ -1,0 +1,15 @@
+// How the things that a pointer does are told apart. Distances are in pixels.
+
+const double_press_milliseconds = 500.0
+const double_click_reach = 4.0
+const double_tap_reach = 30.0
+
+// Where a pointer went down in the window, and when, in milliseconds.
+pub data Press { x: F64, y: F64, time: F64, is_mouse: Bool }
+
+// Whether this is the next press of a double click or a double tap.
+pub fn Press.repeats(self, earlier: Press) -> Bool {
+  reach = if @is_mouse { double_click_reach } else { double_tap_reach }
+  @time - earlier.time <= double_press_milliseconds
+    and max((@x - earlier.x).abs(), (@y - earlier.y).abs()) <= reach
+}
