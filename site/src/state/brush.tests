@@ -2,11 +2,13 @@ import json
 import random
 import test_tabs { BrowserTab, css, wait }
 import ../rules/examples { Example }
-import ../views/reading { box, open_mended, painting, point, saved, titles }
+import ../views/reading { across, box, open_mended, painting, point, saved, titles }
 
 with test_tabs
 
 const mended = Example.mended.project()
+const danger = 1
+const hunger = 2
 const night = 4
 
 fn click_lane(tab: BrowserTab, fact: Int, tick: Int, share: F64) {
@@ -110,4 +112,62 @@ test "a double click that begins on a lane paints twice, and a click just after 
   expect painting(tab, night) == "0".repeat(40)
   tab.click("Undo")
   expect painting(tab, night) == "0010000000000000000000000000000000000000"
+}
+
+fn open_phone() -> BrowserTab {
+  tab = open_mended(390, 800, has_touch: true)
+  tab.scroll_by(css(".village"), 0.0, 450.0)
+  wait(1s)
+  tab
+}
+
+// The lane of a fact, and how far across and down it a tick and a share of its height are.
+fn spot(tab: BrowserTab, fact: Int, tick: Int, share: F64) -> (Text, F64, F64) {
+  lane = css("#levels-{fact}")
+  (lane, across(tab, lane, tick), tab.bounding_box(lane).height * (1.0 - share))
+}
+
+fn touch(tab: BrowserTab, fact: Int, tick: Int, share: F64 = 0.5, finger: Int = 1) {
+  (lane, x, y) = spot(tab, fact, tick, share)
+  tab.finger_down(lane, x, y, finger: finger)
+}
+
+fn slide(tab: BrowserTab, fact: Int, tick: Int, share: F64 = 0.5, finger: Int = 1) {
+  (lane, x, y) = spot(tab, fact, tick, share)
+  tab.finger_move(lane, x, y, finger: finger)
+}
+
+test "a swipe up or down from a lane scrolls the page, and paints nothing" {
+  (tab, distance) = (open_phone(), each(-150.0, 150.0))
+  (lane, x, y) = spot(tab, hunger, 21, 0.5)
+  top = tab.bounding_box(lane).y
+  tab.finger_down(lane, x, y)
+  tab.finger_move(lane, x, y + distance)
+  tab.finger_up()
+  expect saved(tab) == mended and tab.is_disabled("Undo")
+  expect (tab.bounding_box(lane).y - top) / distance > 0.5
+}
+
+test "a pinch on a lane paints nothing" {
+  tab = open_phone()
+  for (finger, tick) in [(1, 18), (2, 23)] { touch(tab, danger, tick, finger: finger) }
+  for (finger, tick) in [(1, 10), (2, 31)] { slide(tab, danger, tick, finger: finger) }
+  for finger in [1, 2] { tab.finger_up(finger: finger) }
+  expect saved(tab) == mended and tab.is_disabled("Undo")
+}
+
+test "a finger paints when it taps, and in any direction once it has set off sideways" {
+  tab = open_phone()
+  touch(tab, night, 10)
+  tab.finger_up()
+  expect painting(tab, night) == "0000000001000000000000000000000000000000"
+  tapped = saved(tab)
+
+  touch(tab, hunger, 11)
+  slide(tab, hunger, 20)
+  slide(tab, hunger, 20, share: 1.0)
+  tab.finger_up()
+  expect painting(tab, hunger) == "0000000000555555555X22222222222333333333"
+  tab.click("Undo")
+  expect saved(tab) == tapped
 }
