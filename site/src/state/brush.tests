@@ -171,3 +171,52 @@ test "a finger paints when it taps, and in any direction once it has set off sid
   tab.click("Undo")
   expect saved(tab) == tapped
 }
+
+// What a finger does after it has landed on a lane.
+type Touch = taps | strokes | scrolls | is_interrupted | is_joined | joins
+
+test "a finger paints just what a mouse would if it taps or sets off sideways, and otherwise nothing" {
+  set_time_limit(5m)
+  var dice = random.new(each(0..3))
+  for kind in Touch.all {
+    tab = open_phone()
+    (fact, tick, share) = (dice.between(1, 4), dice.between(8, 32), 0.2 + 0.6 * dice.float())
+    (lane, x, y) = spot(tab, fact, tick, share)
+    other = [lane, css("#levels-{fact % 4 + 1}"), css(".clock")][dice.below(3)]
+
+    // The finger sets off further one way than the other, and then turns the other way. A gauge's
+    // stroke sets off level, since a slope is painted a little differently in more steps.
+    far = (9.0 + 30.0 * dice.float()) * if dice.chance(0.5) { 1.0 } else { -1.0 }
+    near = if kind == :strokes and fact <= hunger { 0.0 } else { far * (1.6 * dice.float() - 0.8) }
+    path: List<(F64, F64)> = match kind {
+      :taps | :is_interrupted => []
+      :scrolls => [(near, far), (near + 100.0, far)]
+      else => [(far, near), (far, near - 100.0)]
+    }
+
+    // The mouse's stroke is undone, so there's something to redo.
+    tab.point_at(lane, x, y)
+    tab.pointer_down()
+    for (right, down) in path { tab.point_at(lane, x + right, y + down) }
+    tab.pointer_up()
+    by_mouse = saved(tab)
+    if by_mouse == mended { continue }
+    tab.press("ctrl+z")
+
+    if kind == :joins { tab.finger_down(other, 20.0, 10.0, finger: 2) }
+    tab.finger_down(lane, x, y)
+    if kind == :is_joined { tab.finger_down(other, 20.0, 10.0, finger: 2) }
+    if kind is :is_joined | :joins and dice.chance(0.5) { tab.finger_up(finger: 2) }
+    expect saved(tab) == mended
+    for (right, down) in path { tab.finger_move(lane, x + right, y + down) }
+    if kind == :is_interrupted { tab.cancel_touch() } else { tab.finger_up() }
+
+    if kind is :taps | :strokes {
+      expect saved(tab) == by_mouse
+      tab.press("ctrl+z")
+    }
+
+    expect saved(tab) == mended and tab.is_disabled("Undo") and tab.is_enabled("Redo")
+    tab.close()
+  }
+}
