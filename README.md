@@ -39,6 +39,13 @@ The saved name stays as it was typed. Capitals tell two names apart, and extra s
 - A choice in a lane's field sets its tick and the rest of that stretch, up to the painting's next
   change. Choices in a row at one tick all set the same stretch, so the arrow keys can pass through the
   next stretch's level without joining it.
+- A mouse or a pen paints as soon as it's pressed. A finger paints when it taps, or once it has set off
+  sideways, and from then on it may go in any direction.
+  - **A finger sets off when it's first 8 pixels across, up or down from where it landed. That's sideways
+    if it has gone further across than up or down.** Otherwise it's left to scroll, and paints nothing.
+  - A second finger, anywhere on the page, ends a stroke. Neither paints again until both have lifted.
+  - A touch paints nothing if it's interrupted before it taps or sets off, or if it stops a page that's
+    still gliding from a swipe. A touch that paints nothing leaves Undo and Redo as they were.
 - A double click or a double tap that begins off the facts' lanes paints nothing, however many presses
   it has. A press is part of one if the browser says so, or if it comes within half a second of the last,
   and within 4 pixels of it for a mouse, or 30 for a finger or a pen.

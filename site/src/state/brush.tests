@@ -116,7 +116,7 @@ test "a double click that begins on a lane paints twice, and a click just after 
 
 fn open_phone() -> BrowserTab {
   tab = open_mended(390, 800, has_touch: true)
-  tab.scroll_by(css(".village"), 0.0, 450.0)
+  tab.scroll_by(css(".village"), 0.0, 530.0)
   wait(1s)
   tab
 }
@@ -190,7 +190,7 @@ test "a finger paints just what a mouse would if it taps or sets off sideways, a
     near = if kind == :strokes and fact <= hunger { 0.0 } else { far * (1.6 * dice.float() - 0.8) }
     path: List<(F64, F64)> = match kind {
       :taps | :is_interrupted => []
-      :scrolls => [(near, far), (near + 100.0, far)]
+      :scrolls => [(near, far), (near + if tick > 20 { -100.0 } else { 100.0 }, far)]
       else => [(far, near), (far, near - 100.0)]
     }
 
@@ -219,4 +219,31 @@ test "a finger paints just what a mouse would if it taps or sets off sideways, a
     expect saved(tab) == mended and tab.is_disabled("Undo") and tab.is_enabled("Redo")
     tab.close()
   }
+}
+
+test "a stroke goes on if it turns upward straight after setting off, and the page stays put" {
+  tab = open_phone()
+  (lane, x, y) = spot(tab, hunger, 11, 0.5)
+  top = tab.bounding_box(lane).y
+  tab.finger_down(lane, x, y)
+  for (right, up) in [(9.0, 0.0), (9.0, 100.0)] { tab.finger_move(lane, x + right, y - up) }
+  tab.finger_up()
+  expect painting(tab, hunger) == "00000000005X1111111122222222222333333333"
+  expect tab.bounding_box(lane).y == top
+}
+
+test "a second finger ends a stroke, which keeps what it had painted" {
+  tab = open_phone()
+  touch(tab, night, 3)
+  slide(tab, night, 6)
+  touch(tab, each(night, danger), 30, finger: 2)
+  slide(tab, night, 12)
+  tab.finger_up(finger: 2)
+  slide(tab, night, 18)
+  tab.finger_up()
+  touch(tab, night, 20)
+  tab.finger_up()
+  expect painting(tab, night) == "0011110000000000000100000000000000000000"
+  for _ in 0..2 { tab.click("Undo") }
+  expect saved(tab) == mended and tab.is_disabled("Undo")
 }

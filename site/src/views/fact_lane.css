@@ -5,7 +5,7 @@ select { flex: none; width: 68px; height: 28px; min-height: 0; padding-block: 0;
 select.departed { border-color: var(--painting); color: var(--muted-foreground); }
 b { margin-left: auto; padding: 0 5px; border-radius: 4px; background: light-dark(#e6c3dc, #94507f); font-size: 12px; }
 
-.levels { position: relative; align-items: end; height: 28px; border-radius: 4px; background: var(--muted); cursor: crosshair; touch-action: none; user-select: none; }
+.levels { position: relative; align-items: end; height: 28px; border-radius: 4px; background: var(--muted); cursor: crosshair; touch-action: pan-y pinch-zoom; user-select: none; }
 .levels.gauge { height: 44px; }
 .bar { margin-right: 1px; border-radius: 3px 3px 0 0; background: light-dark(#c583b1, #94507f); }
 .flag .bar { border-radius: 3px; }

@@ -56,8 +56,9 @@ pub view FactLane(fact: Fact) {
   <Levels fact={fact}/>
 }
 
-// How far a press on a lane has got. A mouse's waits for its mousedown, which counts the clicks.
-type Stroke = idle | awaiting_count | painting(Dab)
+// How far a press on a lane has got. A mouse waits for its mousedown, which counts the clicks. A
+// finger waits until it lifts or sets off, since it may be about to scroll or pinch.
+type Stroke = idle | awaiting_count(Press, Dab) | landed(Press, Dab) | painting(Dab)
 
 view Levels(fact: Fact) {
   var stroke = Stroke.idle
@@ -78,37 +79,59 @@ view Levels(fact: Fact) {
     Dab { tick, level }
   }
 
-  fn paint(event: PointerEvent) {
-    dab = dab_under(event)
+  fn paint(dab: Dab) {
     script.set_track(fact.id, tracks.stroked(@track, @last_dab else dab, dab), gesture: "stroke")
     @stroke = :painting(dab)
   }
 
   fn press(event: PointerEvent) {
     if event.button != 0 { return }
-    if event.touch or event.pen { begin(event) } else { @stroke = :awaiting_count }
-  }
-
-  fn begin(event: PointerEvent) {
+    lift()
     is_mouse = not (event.touch or event.pen)
     start = Press { x: event.client_x, y: event.client_y, time: event.time_stamp, is_mouse }
-    @stroke = :idle
-    if brush.pick_up(start, event.click_count) { paint(event) }
+    dab = dab_under(event)
+    if is_mouse {
+      @stroke = :awaiting_count(start, dab)
+    } else if brush.pick_up(start) {
+      if event.touch { @stroke = :landed(start, dab) } else { paint(dab) }
+    }
+  }
+
+  fn count_clicks(event: PointerEvent) {
+    :awaiting_count(start, dab) = @stroke else return
+    if brush.pick_up(start, click_count: event.click_count) { paint(dab) } else { lift() }
+  }
+
+  fn follow(event: PointerEvent) {
+    if not brush.is_held_by(event.id) { return }
+    if @stroke is :landed(start, dab) {
+      heading = start.heading(event.client_x, event.client_y) else return
+      if heading == :sideways { paint(dab) } else { lift() }
+    }
+
+    if @stroke is :painting(_) { paint(dab_under(event)) }
+  }
+
+  fn release(event: PointerEvent) {
+    if @stroke is :landed(_, dab) and brush.is_held_by(event.id) { paint(dab) }
+    lift()
   }
 
   fn lift() {
+    if @stroke is :painting(_) { workshop.end_gesture() }
     @stroke = :idle
-    workshop.end_gesture()
   }
 
   <div
     class="lane levels {fact.scale.name}"
     id="levels-{fact.id}"
     on.pointerdown={press(event)}
-    on.mousedown={if @stroke is :awaiting_count { begin(event) }}
-    on.pointermove={if @last_dab is not none { paint(event) }}
-    on.pointerup={lift()}
+    on.mousedown={count_clicks(event)}
+    on.pointermove={follow(event)}
+    on.pointerup={release(event)}
     on.pointercancel={lift()}
+    // The browser has its own idea of which way a finger set off, and would scroll under a stroke.
+    on.touchmove={if @stroke is :painting(_) { event.prevent_default() }}
   >
     for tick, level in @given key tick {
       <div class="bar" data-level={level} style.height="{percent(fact, level)}%"></div>

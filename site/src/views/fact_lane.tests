@@ -40,6 +40,7 @@ test "a touch that's canceled stops painting" {
   tab.add_touch_screen()
   tab.visit("/")
   tab.finger_down(css("#levels-3"), 3.0, 10.0)
+  tab.finger_move(css("#levels-3"), 12.0, 10.0)
   tab.cancel_touch()
   point(tab, 3, 4, 0.5)
   expect levels(tab, 3, 4) == "1 0 0 0"
