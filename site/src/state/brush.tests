@@ -247,3 +247,25 @@ test "a second finger ends a stroke, which keeps what it had painted" {
   for _ in 0..2 { tab.click("Undo") }
   expect saved(tab) == mended and tab.is_disabled("Undo")
 }
+
+fn has_popover(tab: BrowserTab) -> Bool { tab.count(css("[aria-expanded=true]")) > 0 }
+
+test "a click or a drag that closes a popover paints nothing, and the next click does" {
+  tab = open_mended(1500, 950)
+  tab.click("Edit situation")
+  tab.type("Situation's name", "Raid")
+  expect has_popover(tab)
+  click_lane(tab, danger, 3, 0.98)
+  expect not has_popover(tab) and saved(tab).situations[0].name == "Raid"
+  expect painting(tab, danger).starts_with("0001")
+  wait(1s)
+  click_lane(tab, danger, 3, 0.98)
+  expect painting(tab, danger).starts_with("00X1")
+
+  tab.click("Edit Hunger")
+  point(tab, night, 30, 0.5)
+  tab.pointer_down()
+  point(tab, night, 35, 0.5)
+  tab.pointer_up()
+  expect not has_popover(tab) and painting(tab, night) == "0".repeat(40)
+}
