@@ -1,6 +1,6 @@
 import json
 import random
-import test_tabs { BrowserTab, css, wait }
+import test_tabs { BoundingBox, BrowserTab, css, wait }
 import ../rules/examples { Example }
 import ../views/reading { across, box, open_mended, painting, point, saved, titles }
 
@@ -50,16 +50,20 @@ test "a double click on Delete box paints nothing in a narrow window, and quick 
   expect painting(tab, night) == "0010100000000000000000000000000000000000"
 }
 
-// Presses a point of the window, whatever is there by now.
-fn press_at(tab: BrowserTab, x: F64, y: F64, has_touch: Bool) {
+// Presses a point of the window, whatever is there by now, and slides to the right before letting
+// go.
+fn press_at(tab: BrowserTab, x: F64, y: F64, has_touch: Bool, distance: F64 = 0.0) {
   top = if tab.count(css("dialog[open]")) > 0 { css("dialog[open]") } else { css("html") }
   frame = tab.bounding_box(top)
+  (right, down) = (x - frame.x, y - frame.y)
   if has_touch {
-    tab.finger_down(top, x - frame.x, y - frame.y)
+    tab.finger_down(top, right, down)
+    if distance > 0.0 { tab.finger_move(top, right + distance, down) }
     tab.finger_up()
   } else {
-    tab.point_at(top, x - frame.x, y - frame.y)
+    tab.point_at(top, right, down)
     tab.pointer_down()
+    if distance > 0.0 { tab.point_at(top, right + distance, down) }
     tab.pointer_up()
   }
 }
@@ -268,4 +272,37 @@ test "a click or a drag that closes a popover paints nothing, and the next click
   point(tab, night, 35, 0.5)
   tab.pointer_up()
   expect not has_popover(tab) and painting(tab, night) == "0".repeat(40)
+}
+
+test "any press on a lane only closes whichever popover or menu is open, and the next one paints" {
+  set_time_limit(5m)
+  (width, height, has_touch) = each((1500, 950, false), (820, 1100, true), (390, 800, true))
+  tab = open_mended(width, height, has_touch: has_touch)
+  var dice = random.new(width)
+  for opener in ["Edit situation", "Edit Danger", "Edit Night", "Add fact"] {
+    for distance in [0.0, 40.0] {
+      tab.hover(css("#levels-{night}"))
+      tab.click(opener)
+      wait(1s)
+      expect has_popover(tab)
+
+      // A point on a lane that's in the open, at a height that would change it.
+      panel = tab.bounding_box(css(".floating-panel:not(#kit-tip)"))
+      points = tab.bounding_boxes(css(".levels"))
+        .flat_map(lane => [0.05, 0.45, 0.85].map(share => BoundingBox {
+          x: lane.x + share * lane.width,
+          y: lane.y + 1.5,
+          width: 1.0,
+          height: 1.0,
+        }))
+        .filter(it => not it.overlaps(panel))
+      at = points[dice.below(points.size)]
+
+      press_at(tab, at.x, at.y, has_touch, distance: distance)
+      expect not has_popover(tab) and saved(tab) == mended and tab.is_disabled("Undo")
+      press_at(tab, at.x, at.y, has_touch, distance: distance)
+      expect saved(tab) != mended
+      tab.press("ctrl+z")
+    }
+  }
 }
