@@ -49,6 +49,8 @@ The saved name stays as it was typed. Capitals tell two names apart, and extra s
 - A double click or a double tap that begins off the facts' lanes paints nothing, however many presses
   it has. A press is part of one if the browser says so, or if it comes within half a second of the last,
   and within 4 pixels of it for a mouse, or 30 for a finger or a pen.
+- While a popover is open, a press on a lane only closes it, even if the pointer then moves. Nor is
+  anything painted while a menu is open.
 
 ## How a tree runs
 

@@ -1,17 +1,19 @@
 // Which presses on a lane may paint it. That depends on what has happened in the rest of the page.
 import browser
+import page
 import ../rules/gestures { Press }
+
+// The one pointer that may paint, if any.
+var holder: Int? = none
 
 // The latest press, if it was off the lanes, or went on with a double click that began off them.
 var stray: Press? = none
 
-// The one pointer that may paint. After a second finger there's none, until a fresh press.
-var holder: Int? = none
-
 // Whether the browser took over the latest touch, as it does to scroll.
 var was_taken_over = false
 
-// This listens ahead of the page's handlers, since some of them keep a press to themselves.
+// This listens ahead of the page's handlers, since some keep a press to themselves, and a popover
+// has closed by the time that a lane hears of it.
 task watch_presses {
   window.on_pointerdown(event => note_press(event), capture: true)
   window.on_pointercancel(_ => @was_taken_over = true, capture: true)
@@ -19,18 +21,16 @@ task watch_presses {
   await sleep(forever)
 }
 
-// The page glides on after a swipe. A touch that stops it is part of the scroll, which the browser
-// shows by not letting it be canceled.
-fn note_touch(event: Event) {
-  if @was_taken_over and not event.cancelable { @holder = none }
-  @was_taken_over = false
-}
-
 fn note_press(event: browser.PointerEvent) {
-  if not event.is_primary { @holder = none }
-  if event.target_element?.closest(".levels") is not none {
-    if event.is_primary { @holder = event.pointer_id }
-  } else {
+  is_on_lane = event.target_element?.closest(".levels") is not none
+  is_second_finger = not event.is_primary
+  if is_second_finger or page.exists("[aria-haspopup][aria-expanded=true]") {
+    @holder = none
+  } else if is_on_lane {
+    @holder = event.pointer_id
+  }
+
+  if not is_on_lane {
     @stray = Press {
       x: event.client_x,
       y: event.client_y,
@@ -38,6 +38,13 @@ fn note_press(event: browser.PointerEvent) {
       is_mouse: event.pointer_type == "mouse",
     }
   }
+}
+
+// The page glides on after a swipe. A touch that stops it is part of the scroll, which the browser
+// shows by not letting it be canceled.
+fn note_touch(event: Event) {
+  if @was_taken_over and not event.cancelable { @holder = none }
+  @was_taken_over = false
 }
 
 // Takes each press on a lane, and says whether it may paint. The browser's count of clicks follows
