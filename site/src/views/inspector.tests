@@ -1,5 +1,6 @@
 import test_tabs { css, open_tab }
-import ./reading { box, go_to_tick, lit_branch, sequences, titles }
+import ../rules/examples { Example }
+import ./reading { box, go_to_tick, lit_branch, open_mended, saved, sequences, titles }
 
 with test_tabs
 
@@ -47,6 +48,35 @@ test "a box can be wired to any group but one of its own" {
   tab.click(box("Sleep"))
   tab.type("Wired to", "Defend")
   expect titles(tab)[4..7] == ["Ring the bell", "Sleep", "Snack"]
+}
+
+const mended = Example.mended.project()
+
+test "coming back in Wired to puts a box in its old place, until something else is done" {
+  tab = open_mended(1280, 800)
+  tab.click(box("Danger ≥ 6?"))
+  tab.focus("Wired to")
+  for _ in 0..2 { tab.press("down") }
+  expect titles(tab)[4..13] == [
+    "Welcome", "Trader here?", "Greet trader", "Supper", "Hunger ≥ 8?", "Go to the inn", "Eat stew",
+    "Danger ≥ 6?", "Snack",
+  ]
+  for _ in 0..2 { tab.press("up") }
+  expect titles(tab)[1..3] == ["Defend", "Danger ≥ 6?"] and saved(tab) == mended
+
+  tab.press("down")
+  for title in ["Patrol", "Danger ≥ 6?"] { tab.click(box(title)) }
+  tab.type("Wired to", "Defend")
+  expect titles(tab)[1..5] == ["Defend", "Fight the wolf", "Ring the bell", "Danger ≥ 6?"]
+}
+
+test "a group's kind keeps the focus, so Down goes back after Up" {
+  tab = open_mended(1280, 800)
+  tab.click(box("Rounds"))
+  tab.press_in("Its children are", "up")
+  expect not sequences(tab).has("Rounds")
+  tab.press("down")
+  expect tab.is_focused("Its children are") and saved(tab) == mended
 }
 
 test "the root can change its kind, but can't be deleted" {
