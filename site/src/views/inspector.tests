@@ -1,5 +1,7 @@
+import random
 import test_tabs { css, open_tab }
 import ../rules/examples { Example }
+import ../rules/rewire { Place }
 import ./reading { box, go_to_tick, lit_branch, open_mended, saved, sequences, titles }
 
 with test_tabs
@@ -77,6 +79,49 @@ test "a group's kind keeps the focus, so Down goes back after Up" {
   expect not sequences(tab).has("Rounds")
   tab.press("down")
   expect tab.is_focused("Its children are") and saved(tab) == mended
+}
+
+test "any way through Wired to leaves the box last in the group on show, or else where it began" {
+  set_time_limit(2m)
+  var dice = random.new(each(0..3))
+  tab = open_mended(1280, 800)
+  for _ in 0..4 {
+    (before, id) = (saved(tab), dice.between(1, 20))
+    tab.click(css("#box-{id}"))
+    tab.focus("Wired to")
+    home = tab.value("Wired to")
+    for _ in 0..8 {
+      tab.press(if dice.chance(0.5) { "down" } else { "up" })
+      group = tab.value("Wired to")
+      place = Place { group: group.to_int() else panic("an option's value is an id") }
+      expect saved(tab).outline
+        == if group == home { before.outline } else { rewire.move(before.outline, id, place) }
+    }
+  }
+}
+
+test "every list in the inspector keeps the focus through a choice" {
+  set_time_limit(2m)
+  tab = open_mended(1280, 800)
+  tab.click(box(each("Village guard", "Rounds", "Hunger ≥ 8?", "Patrol")))
+  if tab.count(css(".inspector section")) > 0 { tab.click("Add effect") }
+  tab.focus("Deselect")
+  var tried = 0
+  while tab.count(css(".inspector :focus")) == 1 {
+    if tab.count(css("select:focus")) == 1 {
+      name = tab.name_of(css("select:focus"))
+      for key in ["down", "up", "up", "down"] {
+        tab.press(key)
+        expect tab.is_focused(name)
+      }
+
+      tried += 1
+    }
+
+    tab.press("tab")
+  }
+
+  expect tried > 0
 }
 
 test "the root can change its kind, but can't be deleted" {
