@@ -30,6 +30,10 @@ The keys that delete, duplicate or move a box act on the selected one. They do n
 on another box, in the timeline, or in a popover or a menu. A key that duplicates a box puts the focus
 on the copy. Undo and Redo work from any box.
 
+"Wired to" puts a box last in the group that's chosen, but in its old place if that's the group that it
+came from. It forgets that place when you leave the field, press anywhere else, or change the project in
+another way, as with Undo.
+
 Groups, actions and waits that share a name, or have none, are numbered: Snack, Snack 2, Snack 3. The
 oldest keeps the plain title, a number is skipped if that title is taken, and moving a box changes none.
 The saved name stays as it was typed. Capitals tell two names apart, and extra spaces don't.

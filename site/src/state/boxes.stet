@@ -36,6 +36,9 @@ pub fn move(id: NodeId, place: Place) {
   set_outline(rewire.move(workshop.project.outline, id, place) else return)
 }
 
+// Where a box is now, which is before its next sibling, or else last.
+pub fn place_of(id: NodeId) -> Place? { rewire.beside(workshop.tree, id, 1) }
+
 // Where a box would go if it swapped with its previous sibling, or with its next.
 pub fn earlier_place(id: NodeId) -> Place? { rewire.beside(workshop.tree, id, -1) }
 pub fn later_place(id: NodeId) -> Place? { rewire.beside(workshop.tree, id, 2) }

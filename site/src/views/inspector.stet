@@ -1,8 +1,9 @@
 // The selected box's settings, and where it's wired.
 import icons
 import ../rules/explain
+import ../rules/project { Project }
 import ../rules/rewire { Place }
-import ../rules/tree { Node }
+import ../rules/tree { Node, NodeId }
 import ../state/boxes
 import ../state/playback
 import ../state/workshop
@@ -32,21 +33,40 @@ view Details(at: Size, node: Node) {
   </p>
   <Settings node={node}/>
   if node.parent is some(parent) {
-    <label>
-      "Wired to"
-      <select
-        value={workshop.tree.nodes[parent].id}
-        on.change={boxes.move(node.id, Place { group: value })}
-      >
-        for other, group in workshop.tree.nodes key group.id {
-          if group.kind.is_group() and not workshop.tree.is_within(other, at) {
-            <option value={group.id}>{workshop.titles[other]}</option>
-          }
-        }
-      </select>
-    </label>
+    <WiredTo at={at} id={node.id} parent={workshop.tree.nodes[parent].id}/>
     <Buttons node={node} is_ranked={workshop.tree.kind(parent) == :priority}/>
   }
+}
+
+// The arrow keys move the box to each group on their way, so this remembers where it came from.
+view WiredTo(at: Size, id: NodeId, parent: NodeId) {
+  // The box's old place, and the project as this field last left it.
+  var trip: (Place, Project)? = none
+
+  // Anything else ends the trip, including a touch that leaves the focus here.
+  task end_trip {
+    restart on workshop.project
+
+    if @trip?.1 == workshop.project { await Window.wait_for_press_outside("#wired-to") }
+    @trip = none
+  }
+
+  fn choose(group: NodeId) {
+    home = copy (@trip?.0 else boxes.place_of(id) else return)
+    boxes.move(id, if group == home.group { home } else { Place { group } })
+    if boxes.place_of(id)?.group == group { @trip = (home, workshop.project) }
+  }
+
+  <label>
+    "Wired to"
+    <select id="wired-to" value={parent} on.change={choose(value)} on.blur={@trip = none}>
+      for other, group in workshop.tree.nodes key group.id {
+        if group.kind.is_group() and not workshop.tree.is_within(other, at) {
+          <option value={group.id}>{workshop.titles[other]}</option>
+        }
+      }
+    </select>
+  </label>
 }
 
 view Buttons(node: Node, is_ranked: Bool) {

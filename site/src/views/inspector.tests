@@ -1,3 +1,4 @@
+import json
 import random
 import test_tabs { css, open_tab }
 import ../rules/examples { Example }
@@ -69,6 +70,25 @@ test "coming back in Wired to puts a box in its old place, until something else 
   tab.press("down")
   for title in ["Patrol", "Danger ≥ 6?"] { tab.click(box(title)) }
   tab.type("Wired to", "Defend")
+  expect titles(tab)[1..5] == ["Defend", "Fight the wolf", "Ring the bell", "Danger ≥ 6?"]
+}
+
+test "Wired to forgets a box's old place after a key, a touch or an edit elsewhere" {
+  tab = open_mended(820, 1100, has_touch: true)
+  tab.tap(box("Danger ≥ 6?"))
+  tab.press_in("Wired to", "down")
+  match each("focus", "touch", "undo", "other tab") {
+    "focus" => tab.press("tab")
+    "touch" => tab.tap("Current tick")
+    "undo" => for key in ["ctrl+z", "ctrl+shift+z"] { tab.press(key) }
+    else => {
+      var newer = saved(tab)
+      newer.situations[0].name = "Raid"
+      tab.store(:local, "project", json.encode(newer))
+    }
+  }
+
+  tab.press_in("Wired to", "up")
   expect titles(tab)[1..5] == ["Defend", "Fight the wolf", "Ring the bell", "Danger ≥ 6?"]
 }
 

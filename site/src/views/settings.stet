@@ -23,10 +23,12 @@ pub view Settings(node: Node) {
       />
     </label>
   }
+
+  // This is outside the match, so that it keeps the focus when it changes the kind.
+  if node.kind.is_group() { <GroupChoice id={id} sort={node.kind.sort()}/> }
   match node.kind {
-    :priority => <GroupChoice id={id} sort={:priority}/>
+    :priority => {}
     :sequence(commits) => {
-      <GroupChoice id={id} sort={:sequence}/>
       <label data-tip="Once under way, it stops checking the tests that it has passed.">
         <input
           type="checkbox"
