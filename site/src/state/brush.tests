@@ -312,3 +312,15 @@ test "any press on a lane only closes whichever popover or menu is open, and the
     }
   }
 }
+
+test "two renamings that a press on a lane closed are undone one at a time" {
+  tab = open_mended(1500, 950)
+  for name in ["Raid", "Siege"] {
+    tab.click("Edit situation")
+    tab.type("Situation's name", name)
+    click_lane(tab, danger, 3, 0.98)
+  }
+
+  tab.click("Undo")
+  expect saved(tab).situations[0].name == "Raid"
+}

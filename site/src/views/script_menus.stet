@@ -90,7 +90,8 @@ view NameField(label: Str, name: Text, on.type: Text) {
       maxlength={max_name_length}
       value={name}
       on.input={on.type(value)}
-      on.blur={workshop.end_gesture()}
+      // A field that goes with its popover hears no blur, so a burst of typing starts with the focus.
+      on.focus={workshop.end_gesture()}
       on.keydown.enter.prevent={menus.close_popover()}
     />
   </label>
