@@ -47,7 +47,7 @@ The saved name stays as it was typed. Capitals tell two names apart, and extra s
   sideways, and from then on it may go in any direction.
   - **A finger sets off when it's first 8 pixels across, up or down from where it landed. That's sideways
     if it has gone further across than up or down.** Otherwise it's left to scroll, and paints nothing.
-  - A second finger, anywhere on the page, ends a stroke. Neither paints again until both have lifted.
+  - A second finger, anywhere on the page, ends a stroke. No finger paints again until all have lifted.
   - A touch paints nothing if it's interrupted before it taps or sets off, or if it stops a page that's
     still gliding from a swipe. A touch that paints nothing leaves Undo and Redo as they were.
 - A double click or a double tap that begins off the facts' lanes paints nothing, however many presses
@@ -294,6 +294,9 @@ leave only one way for it to go (decide.stet).
 - That a move stays inside its group, and that a test's title says what it checks.
 - Editing, where the keys act and the focus goes, how the pointer and the keys paint, Undo, layout,
   saving and links.
+- That a button, the closing of a popover and a scroll paint nothing, and that going through "Wired to"
+  and back leaves the tree as it was. Touch is tested in Chromium's emulation, and not on a real device.
+  A pen, a slow double click and the touch that stops a gliding page were only tried by hand there.
 - That the page shows what the rules worked out, including the levels in the lanes, the village and the
   explanations, the hatching and the count of problems.
 - That nothing panics.

@@ -5,7 +5,7 @@ import ./rules/effects { Effect, Verb, max_effects }
 import ./rules/project { Fact, Project, Situation, max_facts, max_situations, timeline_ticks }
 import ./rules/sketches { outline_of }
 import ./rules/tree { Cooldown, max_cooldown }
-import ./views/reading { notes, titles }
+import ./views/reading { notes, point, saved, titles }
 
 with test_tabs
 
@@ -57,6 +57,23 @@ test "the largest project can be edited and shared, and says that it's full" {
   expect becomes_true(10s, () => tab.copied() is not none)
   friend = open_tab("/#{(tab.copied() else "").cut('#').1 else ""}", browser: "friend")
   expect becomes_true(10s, () => titles(friend).size == 80)
+}
+
+test "the largest project can be rewired and back, and painted" {
+  set_time_limit(2m)
+  (tab, largest) = (open_tab("/"), largest_project())
+  tab.store(:local, "project", json.encode(largest))
+  tab.press_in(css("#box-2"), "enter")
+  for _ in 0..3 { tab.press_in("Wired to", "down") }
+  expect saved(tab) != largest
+  for _ in 0..3 { tab.press("up") }
+  expect saved(tab) == largest
+
+  point(tab, 0, 1, 0.98)
+  tab.pointer_down()
+  point(tab, 0, 40, 0.98)
+  tab.pointer_up()
+  expect saved(tab).situations[0].track(0).all(level => level == 10)
 }
 
 test "the largest project, with every effect that it can have, can be edited and shared" {

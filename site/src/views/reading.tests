@@ -25,7 +25,10 @@ pub fn saved(tab: BrowserTab) -> Project {
 
 // What's saved for a fact in the first situation, with a digit for each tick, and X for 10.
 pub fn painting(tab: BrowserTab, fact: Int) -> Text {
-  saved(tab).situations[0].track(fact).map(level => if level == 10 { "X" } else { "{level}" }).join("")
+  saved(tab).situations[0]
+    .track(fact)
+    .map(level => if level == 10 { "X" } else { "{level}" })
+    .join("")
 }
 
 // How far across a lane or the ruler the middle of a tick is.

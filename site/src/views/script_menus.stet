@@ -90,7 +90,7 @@ view NameField(label: Str, name: Text, on.type: Text) {
       maxlength={max_name_length}
       value={name}
       on.input={on.type(value)}
-      // A field that goes with its popover hears no blur, so a burst of typing starts with the focus.
+      // The field hears no blur when its popover closes, so the focus starts each burst of typing.
       on.focus={workshop.end_gesture()}
       on.keydown.enter.prevent={menus.close_popover()}
     />
