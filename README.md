@@ -168,6 +168,16 @@ or a link with any other length, or with a cooldown on another kind of box, is r
 - That project is in the browser's ordinary storage, so a browser that's killed can lose a minute of
   work. A save that can't be read is kept as `project.unread` at the next edit, and isn't recovered.
 
+## Quirks that stay
+
+These are known, and are meant to stay as they are.
+
+- Undo keeps 200 steps, which also limits bringing back work that was replaced.
+- A sequence that's turned into a priority forgets that it commits.
+- Changing a test's fact resets its comparison and its level.
+- The click that closes the browser's own drop-down list can paint, if it lands on a lane.
+- Two situations may share a name.
+
 ## What's proved
 
 These hold for every tree and every timeline, whenever the code returns an answer. The files are in
