@@ -3,7 +3,9 @@ import random
 import test_tabs { css, open_tab }
 import ../rules/examples { Example }
 import ../rules/rewire { Place }
-import ./reading { box, go_to_tick, lit_branch, open_mended, saved, sequences, titles }
+import ./reading {
+  box, go_to_tick, lit_branch, open_blank_creature, open_mended, saved, sequences, titles,
+}
 
 with test_tabs
 
@@ -229,4 +231,16 @@ test "following the blank creature's hint makes it act, and its unnamed boxes ar
   tab.type("Danger from this tick", "5")
   go_to_tick(tab, 4)
   expect lit_branch(tab) == ["My creature", "Sequence", "Action 2"]
+}
+
+test "a group with nothing in it is explained, and so is the root above it" {
+  (tab, why) = (open_blank_creature(), css(".why"))
+  tab.click(box("My creature"))
+  expect tab.texts(why) == ["Tick 1: Fails, because it has nothing to try."]
+  for target in ["Add priority", box("My creature")] { tab.click(target) }
+  expect tab.texts(why) == ["Tick 1: Fails, because all of its children failed."]
+  tab.click("Add sequence")
+  expect tab.texts(why) == ["Tick 1: Passes, because it has nothing to do."]
+  tab.click(box("My creature"))
+  expect tab.texts(why) == ["Tick 1: Takes “Sequence”, its first child that doesn't fail."]
 }

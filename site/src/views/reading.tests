@@ -1,6 +1,6 @@
 // Ways for page tests to open the page, to read it, and to give it a file.
 import json
-import test_tabs { BrowserTab, css, open_blank_tab }
+import test_tabs { BrowserTab, css, open_blank_tab, open_tab }
 import ../rules/examples { Example }
 import ../rules/project { Project }
 
@@ -16,6 +16,12 @@ pub fn open_mended(
   tab.resize(width, height)
   tab.store(:local, "project", json.encode(Example.mended.project()))
   tab.visit("/")
+  tab
+}
+
+pub fn open_blank_creature() -> BrowserTab {
+  tab = open_tab("/")
+  tab.store(:local, "project", json.encode(Example.blank.project()))
   tab
 }
 
@@ -49,6 +55,8 @@ pub fn levels(tab: BrowserTab, fact: Int, count: Size) -> Text {
 pub fn titles(tab: BrowserTab) -> List<Text> { tab.texts(css(".box .title")) }
 pub fn sequences(tab: BrowserTab) -> List<Text> { tab.texts(css(".box.sort-sequence .title")) }
 pub fn notes(tab: BrowserTab) -> List<Text> { tab.texts(css(".box .note")) }
+pub fn cards(tab: BrowserTab) -> List<Text> { tab.texts(css(".finding h3")) }
+pub fn card_details(tab: BrowserTab) -> List<Text> { tab.texts(css(".finding p")) }
 pub fn box(title: Str) -> Text { css(".box", showing: title) }
 
 pub fn choose_file(tab: BrowserTab, text: Str) {

@@ -1,7 +1,8 @@
 import json
 import test_tabs { BrowserTab, css, open_tab }
-import ../rules/guards { danger, day_of, defend, guard_of, peace, raid, trader }
-import ./reading { choose_file, clock, sequences, titles }
+import ../rules/guards { danger, day_of, defend, guard_of, peace, raid, trader, turns_of }
+import ../rules/study
+import ./reading { card_details, cards, choose_file, clock, saved, sequences, titles }
 
 with test_tabs
 
@@ -193,4 +194,34 @@ test "a cut-off action is marked, its card shows the test, and committing lets i
   tab.click("Make “Defend” commit")
   expect tab.is_visible("Ring, ticks 8–9, finished") and tab.is_visible("No problems found.")
   expect tab.count(css(".finding, .box.cut-off")) == 0
+}
+
+test "a card names up to four boxes, and counts the rest of a longer list" {
+  tab = open_tab("/")
+  for target in ["Start from", "A blank creature"] { tab.click(target) }
+  for _ in 0..5 { tab.click("Add action") }
+  expect cards(tab) == ["Unreachable: Action 2, Action 3, Action 4 and Action 5"]
+  expect tab.count(css(".repair")) == 0
+  tab.click("Add action")
+  expect cards(tab) == ["Unreachable: Action 2, Action 3, Action 4 and 2 more"]
+}
+
+test "a sequence that's cut off starts no cooldown, until committing lets it finish" {
+  sketch = "? .>:10 ..a>=6 ..Fight:5,a-3 ..Ring:2 .Patrol:6"
+  var guard = guard_of(sketch, [danger(8, 1, 9), danger(10, 10, 40)])
+  guard.outline.rows[1].name = "Defend"
+  guard.situations[0].name = "Day 1"
+  tab = open_tab("/")
+  choose_file(tab, json.encode(guard))
+  expect turns_of(study.of(saved(tab)), "Fight") == [(1, 5), (10, 14)]
+  expect cards(tab) == ["Cut off: Ring"]
+  expect card_details(tab)
+    == ["“Fight” makes “Danger ≥ 6?” fail on tick 6 of “Day 1”, so “Defend” never gets this far."]
+
+  tab.click("Make “Defend” commit")
+  repaired = study.of(saved(tab))
+  expect turns_of(repaired, "Fight") == [(1, 5), (18, 22)]
+  expect turns_of(repaired, "Ring") == [(6, 7), (23, 24)] and cards(tab) == []
+  expect tab.count(css(".turn.interrupted")) == 1
+  expect tab.is_visible("Patrol, ticks 14–17, interrupted")
 }

@@ -1,7 +1,7 @@
 import json
 import test_tabs { BrowserTab, css, open_tab }
 import ../rules/guards { greeter }
-import ./reading { box, choose_file, levels, titles }
+import ./reading { box, choose_file, levels, open_blank_creature, open_mended, titles }
 
 with test_tabs
 
@@ -82,4 +82,25 @@ test "a fact can't be deleted while an effect changes it, though no box tests it
   tab.press("escape")
   for target in [box("Greet"), "Delete box", "Edit Hunger", "Delete fact"] { tab.click(target) }
   expect tab.count(css(".levels")) == 3
+}
+
+test "a situation or a fact with a blank name still has a title" {
+  tab = open_mended(1280, 800)
+  tab.click("Edit situation")
+  tab.type("Situation's name", " ")
+  tab.click("Duplicate")
+  expect situations(tab) == ["Untitled", "Market day", "A long night", "Untitled copy"]
+  tab.click("Edit Night")
+  tab.type("Fact's name", "")
+  expect titles(tab)[15..18] == ["Bedtime", "Unnamed fact?", "Sleep"]
+}
+
+test "the last fact can't be deleted" {
+  tab = open_blank_creature()
+  for name in ["Danger", "Hunger", "Trader here"] {
+    for target in ["Edit {name}", "Delete fact"] { tab.click(target) }
+  }
+
+  tab.click("Edit Night")
+  expect tab.is_visible("A project needs at least one fact.") and not tab.is_visible("Delete fact")
 }

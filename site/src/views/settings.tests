@@ -1,7 +1,9 @@
 import json
 import test_tabs { BrowserTab, becomes_true, css, open_tab }
 import ../rules/guards { guard_of, trader }
-import ./reading { box, choose_file, go_to_tick, lit_branch, notes }
+import ./reading {
+  box, card_details, cards, choose_file, go_to_tick, lit_branch, notes, open_mended,
+}
 
 with test_tabs
 
@@ -14,8 +16,6 @@ fn open_greeter() -> BrowserTab {
   tab.click(box("Welcome"))
   tab
 }
-
-fn cards(tab: BrowserTab) -> List<Text> { tab.texts(css(".finding h3")) }
 
 test "a cooldown gives Patrol a turn, until it's undone or removed" {
   tab = open_greeter()
@@ -89,4 +89,32 @@ test "Help explains cooldowns" {
   tab = open_tab("/")
   tab.click("Help")
   expect tab.has_text(css("dialog"), "A sequence may have a cooldown of 1 to 40 ticks")
+}
+
+test "a sequence that's turned into a priority and back no longer commits, unless that's undone" {
+  tab = open_mended(1280, 800)
+  tab.click(box("Defend"))
+  for choice in ["Tried by priority", "Run in sequence"] { tab.type("Its children are", choice) }
+  expect cards(tab) == ["Dithering: Fight the wolf ⇄ Patrol"]
+  expect card_details(tab) == ["They swap 8 times on ticks 9–16 of “Wolf at the fence”."]
+  expect not tab.is_checked("Commit once started")
+  for _ in 0..2 { tab.click("Undo") }
+  expect tab.is_checked("Commit once started") and cards(tab) == []
+}
+
+test "changing a test's fact resets its comparison and its level, unless that's undone" {
+  tab = open_mended(1280, 800)
+  title = css(".box[aria-pressed=true] .title")
+  tab.click(box("Hunger ≥ 8?"))
+  for (field, choice, shown) in [
+    ("Passes when it's", "Below", "Hunger < 8?"),
+    ("Fact", "Danger", "Danger ≥ 5?"),
+    ("Fact", "Night", "Night?"),
+  ] {
+    tab.type(field, choice)
+    expect tab.texts(title) == [shown]
+  }
+
+  for _ in 0..2 { tab.click("Undo") }
+  expect tab.texts(title) == ["Hunger < 8?"]
 }
