@@ -5,12 +5,15 @@ const double_click_reach = 4.0
 const double_tap_reach = 30.0
 const set_off_distance = 8.0
 
+// These have the names that the browser gives them.
+pub type Device = mouse | pen | touch
+
 // Where a pointer went down in the window, and when, in milliseconds.
-pub data Press { x: F64, y: F64, time: F64, is_mouse: Bool }
+pub data Press { pointer: Int, device: Device, x: F64, y: F64, time: F64 }
 
 // Whether this is the next press of a double click or a double tap.
 pub fn Press.repeats(self, earlier: Press) -> Bool {
-  reach = if @is_mouse { double_click_reach } else { double_tap_reach }
+  reach = if @device == :mouse { double_click_reach } else { double_tap_reach }
   @time - earlier.time <= double_press_milliseconds
     and max((@x - earlier.x).abs(), (@y - earlier.y).abs()) <= reach
 }

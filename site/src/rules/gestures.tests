@@ -1,11 +1,12 @@
-const first = Press { x: 100.0, y: 200.0, time: 1000.0, is_mouse: true }
+const first = Press { pointer: 1, device: :mouse, x: 100.0, y: 200.0, time: 1000.0 }
 
 test "a press repeats one that was just before it, and close by" {
   expect Press { ..first, x: 96.0, y: 204.0, time: 1500.0 }.repeats(first)
   expect not Press { ..first, time: 1501.0 }.repeats(first)
   expect not Press { ..first, x: 95.0 }.repeats(first)
-  expect Press { ..first, y: 170.0, is_mouse: false }.repeats(first)
-  expect not Press { ..first, y: 169.0, is_mouse: false }.repeats(first)
+  device = each(Device.touch, Device.pen)
+  expect Press { ..first, y: 170.0, device }.repeats(first)
+  expect not Press { ..first, y: 169.0, device }.repeats(first)
 }
 
 test "a finger sets off after 8 pixels, and sideways only if it's gone further that way" {

@@ -324,3 +324,14 @@ test "two renamings that a press on a lane closed are undone one at a time" {
   tab.click("Undo")
   expect saved(tab).situations[0].name == "Raid"
 }
+
+test "a stroke ends if a new layout takes its lane away" {
+  tab = open_mended(1500, 950)
+  point(tab, night, 3, 0.5)
+  tab.pointer_down()
+  tab.resize(900, 1400)
+  wait(1s)
+  point(tab, night, 8, 0.5)
+  tab.pointer_up()
+  expect painting(tab, night) == "0010000000000000000000000000000000000000"
+}

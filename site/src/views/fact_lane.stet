@@ -1,9 +1,8 @@
 // One fact's level on each tick of the situation that's on show, and its painting, which can be
 // changed.
 import ../rules/conditions { Level }
-import ../rules/gestures { Press }
 import ../rules/lanes
-import ../rules/project { Fact, timeline_ticks }
+import ../rules/project { Fact }
 import ../rules/tracks { Choice, Dab }
 import ../rules/words
 import ../state/brush
@@ -56,82 +55,22 @@ pub view FactLane(fact: Fact) {
   <Levels fact={fact}/>
 }
 
-// How far a press on a lane has got. A mouse waits for its mousedown, which counts the clicks. A
-// finger waits until it lifts or sets off, since it may be about to scroll or pinch.
-type Stroke = idle | awaiting_count(Press, Dab) | landed(Press, Dab) | painting(Dab)
-
 view Levels(fact: Fact) {
-  var stroke = Stroke.idle
-  live last_dab = if @stroke is :painting(dab) { some(dab) } else { none }
   live track = playback.situation.track(fact.id)
   live given = lanes.given(playback.trial.run, fact.id)
 
-  // On a flag, a stroke flips the tick where it starts, and carries that level along.
-  fn dab_under(event: PointerEvent) -> Dab {
-    tick =
-      (event.x / event.width * F64(timeline_ticks)).floor().to_int_clamped(0, playback.last_tick)
-    height = ((1.0 - event.y / event.height) * F64(fact.highest())).round()
-    level = match fact.scale {
-      :flag => @last_dab?.level else (1 - @track[tick])
-      :gauge => height.to_int_clamped(0, fact.highest())
-    }
-
-    Dab { tick, level }
-  }
-
-  fn paint(dab: Dab) {
-    script.set_track(fact.id, tracks.stroked(@track, @last_dab else dab, dab), gesture: "stroke")
-    @stroke = :painting(dab)
-  }
-
-  fn press(event: PointerEvent) {
-    if event.button != 0 { return }
-    lift()
-    is_mouse = not (event.touch or event.pen)
-    start = Press { x: event.client_x, y: event.client_y, time: event.time_stamp, is_mouse }
-    dab = dab_under(event)
-    if is_mouse {
-      @stroke = :awaiting_count(start, dab)
-    } else if brush.pick_up(start) {
-      if event.touch { @stroke = :landed(start, dab) } else { paint(dab) }
-    }
-  }
-
-  fn count_clicks(event: PointerEvent) {
-    :awaiting_count(start, dab) = @stroke else return
-    if brush.pick_up(start, click_count: event.click_count) { paint(dab) } else { lift() }
-  }
-
-  fn follow(event: PointerEvent) {
-    if not brush.is_held_by(event.id) { return }
-    if @stroke is :landed(start, dab) {
-      heading = start.heading(event.client_x, event.client_y) else return
-      if heading == :sideways { paint(dab) } else { lift() }
-    }
-
-    if @stroke is :painting(_) { paint(dab_under(event)) }
-  }
-
-  fn release(event: PointerEvent) {
-    if @stroke is :landed(_, dab) and brush.is_held_by(event.id) { paint(dab) }
-    lift()
-  }
-
-  fn lift() {
-    if @stroke is :painting(_) { workshop.end_gesture() }
-    @stroke = :idle
-  }
+  // A lane that's taken away in the middle of a stroke, as by a new layout, never hears it lift.
+  task start_clean { brush.lift(fact) }
 
   <div
     class="lane levels {fact.scale.name}"
     id="levels-{fact.id}"
-    on.pointerdown={press(event)}
-    on.mousedown={count_clicks(event)}
-    on.pointermove={follow(event)}
-    on.pointerup={release(event)}
-    on.pointercancel={lift()}
-    // The browser has its own idea of which way a finger set off, and would scroll under a stroke.
-    on.touchmove={if @stroke is :painting(_) { event.prevent_default() }}
+    on.pointerdown={brush.land(fact, event)}
+    on.mousedown={brush.count_clicks(fact, event)}
+    on.pointermove={brush.follow(fact, event)}
+    on.touchmove={brush.hold_page_still(fact, event)}
+    on.pointerup={brush.release(fact, event)}
+    on.pointercancel={brush.lift(fact)}
   >
     for tick, level in @given key tick {
       <div class="bar" data-level={level} style.height="{percent(fact, level)}%"></div>
@@ -161,7 +100,7 @@ view Levels(fact: Fact) {
         style.grid-column="{shift.tick + 1} / span 1"
       ></div>
     }
-    if @last_dab is some(dab) {
+    if brush.last_dab(fact) is some(dab) {
       <output>
         "Tick {dab.tick + 1}: {words.level_and_painting(fact, @given[dab.tick], dab.level)}"
       </output>
