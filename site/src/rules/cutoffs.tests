@@ -20,7 +20,7 @@ const alarm = "? .>Defend ..a>=6 ..Fight:5,a=0 ..Ring:2 .Patrol:6"
 const wolf: List<Span> = [danger(8, 3, 20)]
 
 test "winning the fight cuts off the bell" {
-  expect cuts(guard_of(alarm, wolf)) == ["Ring Fight >Defend at 2 on 1:8"]
+  expect cuts(guard_of(alarm, wolf)) == ["Ring Fight Defend at 2 on 1:8"]
 }
 
 test "nothing is cut off if the test would have failed anyway" {
@@ -37,14 +37,14 @@ test "an action that has run isn't reported, though it's cut off later" {
 test "the earliest tick of the first situation that has one is reported" {
   var guard = guard_of(alarm, [danger(8, 3, 7)])
   guard.situations += [day_of([danger(8, 11, 20), danger(8, 25, 35)]), day_of(wolf)]
-  expect cuts(guard) == ["Ring Fight >Defend at 2 on 2:16"]
+  expect cuts(guard) == ["Ring Fight Defend at 2 on 2:16"]
 }
 
 test "the two actions may be deep inside the sequence, and the outermost test is blamed" {
   expect cuts(guard_of("? .>Defend ..a>=6 ..? ...Fight:5,a=0 ..> ...Ring:2 .Patrol:6", wolf))
-    == ["Ring Fight >Defend at 2 on 1:8"]
+    == ["Ring Fight Defend at 2 on 1:8"]
   expect cuts(guard_of("? .>Outer ..a>=1 ..>Inner ...a>=6 ...Fight:5,a=0 ...Ring:2", wolf))
-    == ["Ring Fight >Outer at 2 on 1:8"]
+    == ["Ring Fight Outer at 2 on 1:8"]
 }
 
 test "only a test that's wired straight to a sequence around both counts, once it has passed" {
@@ -72,7 +72,7 @@ const torch = "..? ...> ....d>=1 ....b<1 ....Light:1 ...c<1"
 
 test "an earlier step is cut off too, but only if the test would still have held" {
   sketch = "? .>Defend {torch} ..a>=6 ..Fight:5,a=0,b=1 ..Ring:2 .Patrol:6"
-  expect cuts(guard_of(sketch, wolf + [night(8, 8)])) == ["Light Fight >Defend at 8 on 1:8"]
+  expect cuts(guard_of(sketch, wolf + [night(8, 8)])) == ["Light Fight Defend at 8 on 1:8"]
   expect cuts(guard_of(sketch, [danger(8, 3, 7), night(8, 8)])) == []
 }
 

@@ -46,8 +46,7 @@ test "a test gives the painted level too, where that differs" {
 
 // What's said of every box on a tick when the trader is there, and the wolf is on ticks 4 to 8.
 fn all_said(sketch: Str, tick: Size) -> List<Text> {
-  var guard = guard_of(sketch, [trader(1, 40), danger(6, 4, 8)])
-  for at, row in copy guard.outline.rows { guard.outline.rows[at].name = row.name.replace(">", "") }
+  guard = guard_of(sketch, [trader(1, 40), danger(6, 4, 8)])
   analysis = study.of(guard)
   List.filled_by(analysis.tree.count(), at => why(guard, analysis, 0, tick - 1, at))
 }

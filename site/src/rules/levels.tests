@@ -67,7 +67,7 @@ test "a yes-or-no fact keeps what an effect set until its painting changes" {
   expect stretches(analysis, 1) == "0 on 1–5, 2 on 6–22, 4 on 23–40"
 }
 
-// One fact's levels, from the ticket's words and the log's finishes, a step of one at a time.
+// One fact's levels, from README.md's two steps and the log's finishes, moving by one at a time.
 fn modeled(guard: Project, day: Situation, played: Run, fact: Fact) -> List<Int> {
   painted = day.track(fact.id)
   var level: Int = painted[0]

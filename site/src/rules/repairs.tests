@@ -14,7 +14,7 @@ fn offers(project: Project) -> List<(Topic, Text, Repair?)> {
 test "a move isn't offered if the box would still be unreachable" {
   sketch = "? .>Low ..a<5 ..Nap:1 .>High ..a>=5 ..Run:1 .Walk:1 .>Top ..a>=9 ..Hide:1"
   expect offers(guard_of(sketch, [danger(9, 1, 5)]))
-    == [(:unreachable, "Walk", none), (:unreachable, ">Top", none)]
+    == [(:unreachable, "Walk", none), (:unreachable, "Top", none)]
 }
 
 test "a move isn't offered if it would hide a box inside the rival's group" {
@@ -25,11 +25,11 @@ test "a move isn't offered if it would hide a box inside the rival's group" {
 test "a move isn't offered if it would only crowd out the rival instead" {
   sketch = "? .>Snack ..b>=4 ..Eat:2 .>Welcome ..c>=1 ..Greet:3 .Patrol:6"
   var guard = guard_of(sketch, [hunger(5, 11, 20), trader(11, 20)])
-  expect offers(guard) == [(:crowded, ">Welcome", none)]
+  expect offers(guard) == [(:crowded, "Welcome", none)]
 
   // One turn in any situation is enough for the rival.
   guard.situations.insert(each(0, 1), day_of([hunger(5, 40, 40)]))
-  expect offers(guard) == [(:crowded, ">Welcome", :raise(4, 1))]
+  expect offers(guard) == [(:crowded, "Welcome", :raise(4, 1))]
 }
 
 // Once it's moved, Welcome passes on the first tick, and the guard is walking when the trader
@@ -38,7 +38,7 @@ test "a move isn't offered if the branch still wouldn't run" {
   choice = "..? ...>Snack ....b>=4 ....Eat:4 ...?Welcome ....> .....c>=1 .....Greet:1 ....d>=1"
   guard =
     guard_of("? .>! {choice} ..Walk:5 .Patrol:6", [hunger(5, 1, 18), night(1, 1), trader(2, 2)])
-  expect offers(guard) == [(:crowded, "?Welcome", none)]
+  expect offers(guard) == [(:crowded, "Welcome", none)]
 }
 
 test "a box is freed even if the situations then leave its rival no turn" {
@@ -66,7 +66,7 @@ test "committing isn't offered if the pair would still dither in another situati
 test "committing is tried on a sequence that's deep inside a branch" {
   sketch = "? .?Alarm ..>Defend ...a>=6 ...Draw:1 ...Fight:5 .Patrol:6"
   expect offers(guard_of(sketch, [danger(6, 3, 4), danger(6, 7, 8)]))
-    == [(:dithering, "?Alarm ⇄ Patrol", :commit(2))]
+    == [(:dithering, "Alarm ⇄ Patrol", :commit(2))]
 }
 
 test "committing isn't offered if the branches would still dither, by other actions" {
@@ -94,8 +94,8 @@ test "committing isn't offered if the cut-off action's own effects would leave a
 
 test "a cooldown lets a branch move up without hiding its rival, and outlasts any repair" {
   guard = guard_of("? .Patrol:6 .>Rest:5 ..Nap:2", [])
-  expect offers(guard) == [(:unreachable, ">Rest", :raise(2, 1))]
-  expect offers(guard_of("? .Patrol:6 .>Rest ..Nap:2", [])) == [(:unreachable, ">Rest", none)]
+  expect offers(guard) == [(:unreachable, "Rest", :raise(2, 1))]
+  expect offers(guard_of("? .Patrol:6 .>Rest ..Nap:2", [])) == [(:unreachable, "Rest", none)]
   expect Repair.raise(2, 1).applied_to(guard.outline).rows[1].cooldown == 5
   expect Repair.commit(2).applied_to(guard.outline).rows[2].cooldown == 5
 }

@@ -1,10 +1,17 @@
 import ./sketches { Few, Seed, grown_outline, outline_of }
+import ./tree { Kind }
 
 const sample = outline_of("? .> ..Eat:1 ..Nap:1 .Walk:1")
 
 fn sketch(edited: Outline?) -> Text {
   outline = edited else return "refused"
-  outline.rows.map(row => ".".repeat(row.depth) + row.name).join(" ")
+  outline.rows.map(row => ".".repeat(row.depth) + sign_of(row.kind) + row.name).join(" ")
+}
+
+table sign_of(kind: Kind) -> Str {
+  :priority    => "?"
+  :sequence(_) => ">"
+  else         => ""
 }
 
 test "a branch moves with all that it holds" {

@@ -20,7 +20,7 @@ pub fn outline_of(sketch: Str) -> Outline {
     rows.push(Row {
       id: rows.size,
       depth: word.size - undotted.size,
-      name: parts[0].cut(':').0,
+      name: name_of(parts[0]),
       kind: kind_of(parts[0]),
       effects: parts[1..].map(effect_of),
       cooldown: cooldown_of(parts[0]),
@@ -31,6 +31,11 @@ pub fn outline_of(sketch: Str) -> Outline {
 }
 
 pub fn tree_of(sketch: Str) -> Tree { outline_of(sketch).tree() }
+
+fn name_of(word: Str) -> Text {
+  if kind_of(word) is :test(_) { return "" }
+  word.cut(':').0.replace("?", "").replace(">", "").replace("!", "")
+}
 
 fn kind_of(word: Str) -> Kind {
   if word.starts_with("?") { return :priority }

@@ -89,20 +89,20 @@ test "an undo doesn't slide another repair under the focus" {
 test "a crowded branch inside a group is marked and shown" {
   tab = open_tab("/")
   choose_file(tab, json.encode(guard_of("? {defend} {peace}", raid)))
-  expect tab.texts(css(".finding h3")) == ["Crowded out: >Welcome"]
+  expect tab.texts(css(".finding h3")) == ["Crowded out: Welcome"]
   expect tab.is_visible("Problems 1") and tab.count(css(".repair")) == 0
-  expect tab.texts(css(".box.crowded text")) == [">Welcome", "crowded out", "failed"]
-  tab.click("Show >Welcome")
+  expect tab.texts(css(".box.crowded text")) == ["Welcome", "crowded out", "failed"]
+  tab.click("Show Welcome")
   expect clock(tab) == "Tick 13 of 40"
 }
 
 test "a crowded branch inside a group is repaired there" {
   tab = open_tab("/")
   choose_file(tab, json.encode(guard_of("? {defend} {peace}", raid + [trader(31, 32)])))
-  tab.click("Show >Welcome")
+  tab.click("Show Welcome")
   expect clock(tab) == "Tick 13 of 40"
-  tab.click("Move “>Welcome” above “>Snack”")
-  expect sequences(tab) == [">Defend", ">Welcome", ">Snack"]
+  tab.click("Move “Welcome” above “Snack”")
+  expect sequences(tab) == ["Defend", "Welcome", "Snack"]
   expect tab.is_visible("No problems found.")
 }
 
@@ -121,7 +121,7 @@ test "dithering with a short action is hatched, and can be repaired" {
       "Patrol, tick 6, finished",
       "Fight, ticks 7–8, interrupted",
     ]
-  tab.click("Make “>Defend” commit")
+  tab.click("Make “Defend” commit")
   expect tab.is_visible("No problems found.") and tab.count(css(".turn.dithering")) == 0
 }
 
@@ -129,14 +129,14 @@ test "a branch of two steps is named, shown, hatched and repaired" {
   tab = open_tab("/")
   alarms = [3, 7, 11, 15].map(first => danger(6, first, first + 1))
   choose_file(tab, json.encode(guard_of("? .>Defend ..a>=6 ..Draw:1 ..Fight:5 .Patrol:6", alarms)))
-  expect tab.texts(css(".finding h3")) == ["Dithering: >Defend ⇄ Patrol"]
+  expect tab.texts(css(".finding h3")) == ["Dithering: Defend ⇄ Patrol"]
 
   // Each alarm has a turn of Draw and one of Fight, and there's a patrol between each two.
   expect tab.count(css(".turn.dithering")) == 11
-  tab.click("Show >Defend ⇄ Patrol")
+  tab.click("Show Defend ⇄ Patrol")
   expect clock(tab) == "Tick 3 of 40"
-  expect tab.texts(css(".box[aria-pressed=true] .title")) == [">Defend"]
-  tab.click("Make “>Defend” commit")
+  expect tab.texts(css(".box[aria-pressed=true] .title")) == ["Defend"]
+  tab.click("Make “Defend” commit")
   expect tab.is_visible("No problems found.") and tab.count(css(".turn.dithering")) == 0
 }
 
@@ -153,7 +153,7 @@ test "committing a sequence changes nothing else in the project, not even one in
   sketch = "? .>Defend ..a>=6 ..>Melee ...b<9 ...Fight:5 .Patrol:6"
   var guard = guard_of(sketch, [danger(6, 3, 4), danger(6, 7, 8)])
   choose_file(tab, json.encode(guard))
-  tab.click("Make “>Defend” commit")
+  tab.click("Make “Defend” commit")
   guard.outline.rows[1].kind = :sequence(true)
   expect tab.stored(:local, "project") == json.encode(guard)
 }
@@ -173,8 +173,7 @@ test "the tables agree with a night that was worked out by hand" {
 }
 
 test "a cut-off action is marked, its card shows the test, and committing lets it run" {
-  var guard = guard_of("? .> ..a>=6 ..Fight:5,a=0 ..Ring:2 .Patrol:6", [danger(8, 3, 20)])
-  guard.outline.rows[1].name = "Defend"
+  var guard = guard_of("? .>Defend ..a>=6 ..Fight:5,a=0 ..Ring:2 .Patrol:6", [danger(8, 3, 20)])
   guard.situations[0].name = "Day 1"
   guard.situations.insert(0, day_of([]))
   tab = open_tab("/")
@@ -207,9 +206,8 @@ test "a card names up to four boxes, and counts the rest of a longer list" {
 }
 
 test "a sequence that's cut off starts no cooldown, until committing lets it finish" {
-  sketch = "? .>:10 ..a>=6 ..Fight:5,a-3 ..Ring:2 .Patrol:6"
+  sketch = "? .>Defend:10 ..a>=6 ..Fight:5,a-3 ..Ring:2 .Patrol:6"
   var guard = guard_of(sketch, [danger(8, 1, 9), danger(10, 10, 40)])
-  guard.outline.rows[1].name = "Defend"
   guard.situations[0].name = "Day 1"
   tab = open_tab("/")
   choose_file(tab, json.encode(guard))

@@ -9,8 +9,7 @@ with test_tabs
 
 // The trader stays all day, and Welcome is selected.
 fn open_greeter() -> BrowserTab {
-  var guard = guard_of("? .> ..c>=1 ..Greet:3 .Patrol:6", [trader(1, 40)])
-  guard.outline.rows[1].name = "Welcome"
+  guard = guard_of("? .>Welcome ..c>=1 ..Greet:3 .Patrol:6", [trader(1, 40)])
   tab = open_tab("/")
   choose_file(tab, json.encode(guard))
   tab.click(box("Welcome"))
