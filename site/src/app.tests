@@ -1,11 +1,12 @@
-import json
 import random
 import test_tabs { becomes_true, css, open_tab }
 import ./rules/effects { Effect, Verb, max_effects }
 import ./rules/project { Fact, Project, Situation, max_facts, max_situations, timeline_ticks }
 import ./rules/sketches { outline_of }
 import ./rules/tree { Cooldown, max_cooldown }
-import ./views/reading { notes, point, saved, titles }
+import ./testing/acting { point }
+import ./testing/opening { copy_link, open_saved }
+import ./testing/reading { notes, saved, titles }
 
 with test_tabs
 
@@ -46,38 +47,9 @@ fn largest_project() -> Project {
   Project { outline: outline_of("{sketch} .Idle:2"), facts, situations }
 }
 
-test "the largest project can be edited and shared, and says that it's full" {
-  set_time_limit(2m)
-  tab = open_tab("/")
-  tab.store(:local, "project", json.encode(largest_project()))
-  for level in 0..=10 { tab.type("Fact 0 from this tick", "{level}") }
-  tab.click("Add wait")
-  expect tab.is_visible("A tree can hold up to 80 boxes.")
-  tab.click("Copy link")
-  expect becomes_true(10s, () => tab.copied() is not none)
-  friend = open_tab("/#{(tab.copied() else "").cut('#').1 else ""}", browser: "friend")
-  expect becomes_true(10s, () => titles(friend).size == 80)
-}
-
-test "the largest project can be rewired and back, and painted" {
-  set_time_limit(2m)
-  (tab, largest) = (open_tab("/"), largest_project())
-  tab.store(:local, "project", json.encode(largest))
-  tab.press_in(css("#box-2"), "enter")
-  for _ in 0..3 { tab.press_in("Wired to", "down") }
-  expect saved(tab) != largest
-  for _ in 0..3 { tab.press("up") }
-  expect saved(tab) == largest
-
-  point(tab, 0, 1, 0.98)
-  tab.pointer_down()
-  point(tab, 0, 40, 0.98)
-  tab.pointer_up()
-  expect saved(tab).situations[0].track(0).all(level => level == 10)
-}
-
-test "the largest project, with every effect that it can have, can be edited and shared" {
-  set_time_limit(2m)
+// Nearly every box is an action with all the effects that it can have, and a long name that packs
+// badly.
+fn largest_with_effects() -> Project {
   var largest = largest_project(), noise = random.new(2)
   largest.outline = outline_of("? .>" + " ..Act:1".repeat(78))
   for at in 2..largest.outline.rows.size {
@@ -91,27 +63,53 @@ test "the largest project, with every effect that it can have, can be edited and
     })
   }
 
-  tab = open_tab("/")
-  tab.store(:local, "project", json.encode(largest))
-  for level in 0..=10 { tab.type("Fact 0 from this tick", "{level}") }
-  tab.click("Copy link")
-  expect becomes_true(10s, () => tab.copied() is not none)
-  friend = open_tab("/#{(tab.copied() else "").cut('#').1 else ""}", browser: "friend")
-  expect becomes_true(10s, () => friend.count(css(".box .note")) == 78 * 3)
+  largest
 }
 
-test "the largest project, with a cooldown on every sequence, can be edited and shared" {
-  set_time_limit(2m)
+fn largest_with_cooldowns() -> Project {
   var largest = largest_project()
   for branch in 0..26 {
     largest.outline.rows[1 + 3 * branch].cooldown = Cooldown(max_cooldown - branch)
   }
 
-  tab = open_tab("/")
-  tab.store(:local, "project", json.encode(largest))
+  largest
+}
+
+test "the largest project of each kind can be edited and shared, and says that it's full" {
+  set_time_limit(2m)
+  kind = each("plain", "effects", "cooldowns")
+  tab = open_saved(match kind {
+    "effects" => largest_with_effects()
+    "cooldowns" => largest_with_cooldowns()
+    else => largest_project()
+  })
+
   for level in 0..=10 { tab.type("Fact 0 from this tick", "{level}") }
-  tab.click("Copy link")
-  expect becomes_true(10s, () => tab.copied() is not none)
-  friend = open_tab("/#{(tab.copied() else "").cut('#').1 else ""}", browser: "friend")
-  expect becomes_true(10s, () => notes(friend) == List.filled_by(26, at => "cooldown {40 - at}"))
+  tab.click("Add wait")
+  expect tab.is_visible("A tree can hold up to 80 boxes.")
+  friend = open_tab(copy_link(tab), browser: "friend")
+  expect becomes_true(10s, () => titles(friend).size == 80)
+  expect saved(friend) == saved(tab)
+  match kind {
+    "effects" => expect notes(friend).size == 78 * 3
+    "cooldowns" => expect notes(friend) == List.filled_by(26, at => "cooldown {40 - at}")
+    else => expect notes(friend) == []
+  }
+}
+
+test "the largest project can be rewired and back, and painted" {
+  set_time_limit(2m)
+  largest = largest_project()
+  tab = open_saved(largest)
+  tab.press_in(css("#box-2"), "enter")
+  for _ in 0..3 { tab.press_in("Wired to", "down") }
+  expect saved(tab) != largest
+  for _ in 0..3 { tab.press("up") }
+  expect saved(tab) == largest
+
+  point(tab, 0, 1, 0.98)
+  tab.pointer_down()
+  point(tab, 0, 40, 0.98)
+  tab.pointer_up()
+  expect saved(tab).situations[0].track(0).all(level => level == 10)
 }

@@ -1,8 +1,9 @@
-import json
 import random
 import test_tabs { BoundingBox, BrowserTab, css, wait }
 import ../rules/examples { Example }
-import ../views/reading { across, box, open_mended, painting, point, saved, titles }
+import ../testing/acting { click_lane, point, spot }
+import ../testing/opening { open_mended, save }
+import ../testing/reading { box, painting, saved, titles }
 
 with test_tabs
 
@@ -10,12 +11,6 @@ const mended = Example.mended.project()
 const danger = 1
 const hunger = 2
 const night = 4
-
-fn click_lane(tab: BrowserTab, fact: Int, tick: Int, share: F64) {
-  point(tab, fact, tick, share)
-  tab.pointer_down()
-  tab.pointer_up()
-}
 
 test "a double click on Delete situation only deletes it" {
   tab = open_mended(1500, 950)
@@ -103,7 +98,7 @@ test "quick presses that begin on a button paint nothing, in any window, by mous
     }
 
     expect saved(tab).situations.all(it => mended.situations.any(was => was.tracks == it.tracks))
-    tab.store(:local, "project", json.encode(mended))
+    save(tab, mended)
     tab.reload()
   }
 }
@@ -123,12 +118,6 @@ fn open_phone() -> BrowserTab {
   tab.scroll_by(css(".village"), 0.0, 530.0)
   wait(1s)
   tab
-}
-
-// The lane of a fact, and how far across and down it a tick and a share of its height are.
-fn spot(tab: BrowserTab, fact: Int, tick: Int, share: F64) -> (Text, F64, F64) {
-  lane = css("#levels-{fact}")
-  (lane, across(tab, lane, tick), tab.bounding_box(lane).height * (1.0 - share))
 }
 
 fn touch(tab: BrowserTab, fact: Int, tick: Int, share: F64 = 0.5, finger: Int = 1) {

@@ -1,8 +1,8 @@
-import json
 import test_tabs { BrowserTab, css, open_tab, wait }
 import ../rules/examples { Example }
 import ../rules/rewire
-import ../views/reading { box, clock, sequences, titles }
+import ../testing/opening { save }
+import ../testing/reading { box, clock, sequences, titles }
 
 with test_tabs
 
@@ -114,7 +114,7 @@ test "a copy that isn't made takes neither the selection nor the focus" {
   tab.click(box("Snack"))
   var newer = Example.guard.project()
   newer.outline = rewire.duplicate(newer.outline, 1) else panic("there's room")
-  tab.store(:local, "project", json.encode(newer), is_heard: false)
+  save(tab, newer, is_heard: false)
   tab.press("d")
   expect titles(tab).size == 25 and tab.is_focused(box("Snack")) and tab.value("Name") == "Snack"
 }

@@ -1,6 +1,7 @@
 import test_tabs { css, open_tab }
 import ../rules/guards { greeter }
-import ../views/reading { choose_file, levels, titles }
+import ../testing/opening { choose_file, open_file, save }
+import ../testing/reading { levels, titles }
 
 with test_tabs
 
@@ -22,7 +23,7 @@ test "two tabs build on each other's changes, and neither can undo the other's" 
 
 test "a tab that was asleep doesn't erase what another has made since" {
   tab = open_tab("/")
-  tab.store(:local, "project", json.encode(Example.blank.project()), is_heard: false)
+  save(tab, Example.blank.project(), is_heard: false)
   tab.click("Add wait")
   tab.reload()
   expect titles(tab)[0] == "My creature"
@@ -97,8 +98,7 @@ test "a download opens in another browser" {
 test "a box can be copied in a file whose ids go as high as they can" {
   var guard = Example.guard.project()
   guard.outline.rows[20].id = each(9_007_199_254_740_991, Int.max_value())
-  tab = open_tab("/")
-  choose_file(tab, json.encode(guard))
+  tab = open_file(guard)
   tab.click(css("#box-5"))
   tab.press("d")
   tab.reload()

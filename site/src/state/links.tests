@@ -1,14 +1,13 @@
-import test_tabs { BrowserTab, becomes_true, open_tab }
-import ../views/reading { titles }
+import test_tabs { becomes_true, open_tab }
+import ../testing/opening { copy_link }
+import ../testing/reading { titles }
 
 with test_tabs
 
 fn link_to_changed_guard() -> Text {
   tab = open_tab("/")
   tab.click("Add wait")
-  tab.click("Copy link")
-  expect becomes_true(10s, () => tab.copied() is not none)
-  "/#{(tab.copied() else "").cut('#').1 else ""}"
+  copy_link(tab)
 }
 
 test "a link carries the project to a friend, just once, and fits in a chat message" {

@@ -1,11 +1,12 @@
 import test_tabs
-import ../views/reading { open_blank_creature }
+import ../rules/examples { Example }
+import ../testing/opening { open_saved }
 
 with test_tabs
 
 test "Undo keeps 200 steps" {
   set_time_limit(3m)
-  tab = open_blank_creature()
+  tab = open_saved(Example.blank.project())
   for choice in 1..=201 { tab.type("Danger from this tick", "{choice % 10}") }
   for _ in 0..200 {
     expect tab.is_enabled("Undo")

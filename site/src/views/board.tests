@@ -1,7 +1,8 @@
-import json
 import test_tabs { BrowserTab, css, open_blank_tab, open_tab, wait }
 import ../rules/guards { guard_of }
-import ./reading { box, choose_file, go_to_tick, sequences, titles }
+import ../testing/acting { go_to_tick }
+import ../testing/opening { open_file }
+import ../testing/reading { box, sequences, titles }
 
 with test_tabs
 
@@ -25,8 +26,7 @@ test "a failed box says so in a word, and only one that succeeded has a round ma
 test "a box shows its effects, and has room for them" {
   var guard = guard_of("? .Work:3,b+2,a-10,c=0 .Nap:1,b=7", [])
   guard.facts[2].name = "Wandering woolmongers"
-  tab = open_tab("/")
-  choose_file(tab, json.encode(guard))
+  tab = open_file(guard)
   expect tab.texts(css(".note"))
     == ["Hunger +2", "Danger −10", "Wandering woolmongers → no", "Hunger → 7"]
   expect tab.attribute(css("#box-2"), "aria-label") == "Nap, action, skipped, Hunger → 7"

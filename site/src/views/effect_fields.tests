@@ -1,7 +1,7 @@
-import json
 import test_tabs { BrowserTab, becomes_true, css, open_tab }
 import ../rules/guards { greeter, guard_of }
-import ./reading { box, choose_file, levels, notes }
+import ../testing/opening { choose_file, copy_link, open_file }
+import ../testing/reading { box, cards, levels, notes }
 
 with test_tabs
 
@@ -13,17 +13,17 @@ fn remove_button(place: Int) -> Text { css("[aria-label='Effect {place}'] button
 
 test "an apple that lowers hunger ends Welcome's problem, until that's undone" {
   tab = open_tab("/")
-  began = tab.texts(css(".finding h3"))
+  began = cards(tab)
   for target in [box("Eat an apple"), "Add effect"] { tab.click(target) }
   expect tab.is_focused("Fact of effect 1")
   tab.type("Fact of effect 1", "Hunger")
   tab.type("Amount of effect 1", "3")
-  expect notes(tab) == ["Hunger −3"] and tab.texts(css(".finding h3")) == began[..3]
+  expect notes(tab) == ["Hunger −3"] and cards(tab) == began[..3]
   tab.click("Market day")
   expect levels(tab, 2, 13) == "1 1 2 2 2 3 3 3 4 4 1 1 2"
   for _ in 0..3 { tab.click("Undo") }
   expect notes(tab) == [] and tab.is_disabled("Undo")
-  expect tab.texts(css(".finding h3")) == began and began[3] == "Crowded out: Welcome"
+  expect cards(tab) == began and began[3] == "Crowded out: Welcome"
 }
 
 test "a wait has up to three effects, on different facts, and each suits its fact's scale" {
@@ -62,15 +62,13 @@ test "a wait has up to three effects, on different facts, and each suits its fac
 test "there's no effect to add once every fact has one" {
   var guard = guard_of("? .Nap:1,a-1", [])
   guard.facts.truncate(1)
-  tab = open_tab("/")
-  choose_file(tab, json.encode(guard))
+  tab = open_file(guard)
   tab.click(box("Nap"))
   expect tab.is_disabled("Add effect") and tab.is_visible("Each effect needs a fact of its own.")
 }
 
 test "Enter or a double click removes one effect, and not the next" {
-  tab = open_tab("/")
-  choose_file(tab, json.encode(guard_of("? .Work:3,a-1,b+2,c=0", [])))
+  tab = open_file(guard_of("? .Work:3,a-1,b+2,c=0", []))
   tab.click(box("Work"))
   tab.focus(remove_button(1))
   for _ in 0..2 { tab.press("enter") }
@@ -82,19 +80,18 @@ test "Enter or a double click removes one effect, and not the next" {
 test "effects are copied with their box, kept through other edits, saved, downloaded and shared" {
   set_time_limit(2m)
   both: List<Text> = ["Trader here → no", "Hunger +2"]
-  tab = open_tab("/")
-  choose_file(tab, json.encode(greeter()))
+  tab = open_file(greeter())
   for target in [box("Greet"), "Duplicate box", "Move earlier"] { tab.click(target) }
   tab.type("Ticks", "5")
   tab.type("Acted out as", "Talking")
   tab.reload()
   expect notes(tab) == both + both
 
-  for target in ["Download", "Copy link"] { tab.click(target) }
-  expect becomes_true(10s, () => tab.copied() is not none)
+  tab.click("Download")
+  link = copy_link(tab)
   opener = open_tab("/", browser: "opener")
   choose_file(opener, tab.downloads()[0].text())
   expect notes(opener) == both + both
-  friend = open_tab("/#{(tab.copied() else "").cut('#').1 else ""}", browser: "friend")
+  friend = open_tab(link, browser: "friend")
   expect becomes_true(10s, () => notes(friend) == both + both)
 }

@@ -1,10 +1,9 @@
-import json
 import random
 import test_tabs { BrowserTab, css, open_blank_tab, open_tab }
 import ../rules/guards { greeter, guard_of, hunger }
-import ./reading {
-  across, choose_file, clock, go_to_tick, levels, lit_branch, open_mended, painting, point,
-}
+import ../testing/acting { across, click_lane, go_to_tick, point }
+import ../testing/opening { open_file, open_mended }
+import ../testing/reading { clock, levels, lit_branch, painting }
 
 with test_tabs
 
@@ -167,10 +166,7 @@ fn outlines(tab: BrowserTab, fact: Int, count: Size) -> Text {
 }
 
 fn open_eater() -> BrowserTab {
-  tab = open_tab("/")
-  eater = guard_of("? .>Snack ..b>=4 ..Eat:2,b-3 .Patrol:6", [hunger(8, 1, 40)])
-  choose_file(tab, json.encode(eater))
-  tab
+  open_file(guard_of("? .>Snack ..b>=4 ..Eat:2,b-3 .Patrol:6", [hunger(8, 1, 40)]))
 }
 
 test "a lane draws the levels, outlines the painting where it differs, and marks each effect" {
@@ -195,12 +191,9 @@ test "a lane's field edits the painting, and has the level beside it where that 
 }
 
 test "the brush flips a flag's painting, whatever an effect has made its level" {
-  tab = open_tab("/")
-  choose_file(tab, json.encode(greeter()))
+  tab = open_file(greeter())
   expect levels(tab, 2, 9) == "0 0 1 1 1 0 0 0 0" and outlines(tab, 2, 9) == "- - - - - 1 1 1 1"
-  point(tab, 2, 8, 0.5)
-  tab.pointer_down()
-  tab.pointer_up()
+  click_lane(tab, 2, 8, 0.5)
   expect levels(tab, 2, 9) == "0 0 1 1 1 0 0 0 1" and outlines(tab, 2, 9) == "- - - - - 1 1 - -"
   point(tab, 1, 7, 0.1)
   tab.pointer_down()

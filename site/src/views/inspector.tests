@@ -1,11 +1,10 @@
-import json
 import random
 import test_tabs { css, open_tab }
 import ../rules/examples { Example }
 import ../rules/rewire { Place }
-import ./reading {
-  box, go_to_tick, lit_branch, open_blank_creature, open_mended, saved, sequences, titles,
-}
+import ../testing/acting { go_to_tick }
+import ../testing/opening { open_mended, open_saved, save }
+import ../testing/reading { box, cards, lit_branch, saved, sequences, titles }
 
 with test_tabs
 
@@ -86,7 +85,7 @@ test "Wired to forgets a box's old place after a key, a touch or an edit elsewhe
     else => {
       var newer = saved(tab)
       newer.situations[0].name = "Raid"
-      tab.store(:local, "project", json.encode(newer))
+      save(tab, newer)
     }
   }
 
@@ -226,7 +225,7 @@ test "following the blank creature's hint makes it act, and its unnamed boxes ar
   tab.click("A blank creature")
   expect tab.is_visible("This creature has nothing to do yet.")
     and tab.is_visible("Has nothing to do")
-  expect tab.is_visible("Problems 0") and tab.texts(css(".finding h3")) == ["Idle: A quiet day"]
+  expect tab.is_visible("Problems 0") and cards(tab) == ["Idle: A quiet day"]
   for sort in ["sequence", "test", "action", "action"] { tab.click("Add {sort}") }
   tab.type("Danger from this tick", "5")
   go_to_tick(tab, 4)
@@ -234,7 +233,7 @@ test "following the blank creature's hint makes it act, and its unnamed boxes ar
 }
 
 test "a group with nothing in it is explained, and so is the root above it" {
-  (tab, why) = (open_blank_creature(), css(".why"))
+  (tab, why) = (open_saved(Example.blank.project()), css(".why"))
   tab.click(box("My creature"))
   expect tab.texts(why) == ["Tick 1: Fails, because it has nothing to try."]
   for target in ["Add priority", box("My creature")] { tab.click(target) }

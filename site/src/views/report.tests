@@ -2,19 +2,20 @@ import json
 import test_tabs { BrowserTab, css, open_tab }
 import ../rules/guards { danger, day_of, defend, guard_of, peace, raid, trader, turns_of }
 import ../rules/study
-import ./reading { card_details, cards, choose_file, clock, saved, sequences, titles }
+import ../testing/opening { open_file }
+import ../testing/reading { card_details, cards, clock, saved, sequences, titles }
 
 with test_tabs
 
 test "the guard's four problems are explained, and marked on the tree" {
   tab = open_tab("/")
-  expect tab.texts(css(".finding h3")) == [
+  expect cards(tab) == [
     "Dithering: Fight the wolf ⇄ Patrol",
     "Unreachable: Go to the inn and Eat stew",
     "Unreachable: Bedtime",
     "Crowded out: Welcome",
   ]
-  expect tab.texts(css(".finding p")) == [
+  expect card_details(tab) == [
     "They swap 8 times on ticks 9–16 of “Wolf at the fence”.",
     "Whenever the tests that open “Supper” would pass, “Snack” comes first and can't fail.",
     "“Rounds” comes first and can't fail, so nothing below it is ever tried.",
@@ -87,9 +88,8 @@ test "an undo doesn't slide another repair under the focus" {
 }
 
 test "a crowded branch inside a group is marked and shown" {
-  tab = open_tab("/")
-  choose_file(tab, json.encode(guard_of("? {defend} {peace}", raid)))
-  expect tab.texts(css(".finding h3")) == ["Crowded out: Welcome"]
+  tab = open_file(guard_of("? {defend} {peace}", raid))
+  expect cards(tab) == ["Crowded out: Welcome"]
   expect tab.is_visible("Problems 1") and tab.count(css(".repair")) == 0
   expect tab.texts(css(".box.crowded text")) == ["Welcome", "crowded out", "failed"]
   tab.click("Show Welcome")
@@ -97,8 +97,7 @@ test "a crowded branch inside a group is marked and shown" {
 }
 
 test "a crowded branch inside a group is repaired there" {
-  tab = open_tab("/")
-  choose_file(tab, json.encode(guard_of("? {defend} {peace}", raid + [trader(31, 32)])))
+  tab = open_file(guard_of("? {defend} {peace}", raid + [trader(31, 32)]))
   tab.click("Show Welcome")
   expect clock(tab) == "Tick 13 of 40"
   tab.click("Move “Welcome” above “Snack”")
@@ -107,10 +106,9 @@ test "a crowded branch inside a group is repaired there" {
 }
 
 test "dithering with a short action is hatched, and can be repaired" {
-  tab = open_tab("/")
   guard = guard_of("? {defend} .Patrol:1", [danger(6, 3, 4), danger(6, 7, 8)])
-  choose_file(tab, json.encode(guard))
-  expect tab.texts(css(".finding p")) == ["They swap 4 times on ticks 3–9 of “Day”."]
+  tab = open_file(guard)
+  expect card_details(tab) == ["They swap 4 times on ticks 3–9 of “Day”."]
   expect tab.count(css(".turn.dithering")) == 4
   expect [3, 4, 5, 6].filter_map(
     at => tab.attribute(css(".turn.dithering:nth-child({at})"), "title")
@@ -126,10 +124,9 @@ test "dithering with a short action is hatched, and can be repaired" {
 }
 
 test "a branch of two steps is named, shown, hatched and repaired" {
-  tab = open_tab("/")
   alarms = [3, 7, 11, 15].map(first => danger(6, first, first + 1))
-  choose_file(tab, json.encode(guard_of("? .>Defend ..a>=6 ..Draw:1 ..Fight:5 .Patrol:6", alarms)))
-  expect tab.texts(css(".finding h3")) == ["Dithering: Defend ⇄ Patrol"]
+  tab = open_file(guard_of("? .>Defend ..a>=6 ..Draw:1 ..Fight:5 .Patrol:6", alarms))
+  expect cards(tab) == ["Dithering: Defend ⇄ Patrol"]
 
   // Each alarm has a turn of Draw and one of Fight, and there's a patrol between each two.
   expect tab.count(css(".turn.dithering")) == 11
@@ -141,18 +138,16 @@ test "a branch of two steps is named, shown, hatched and repaired" {
 }
 
 test "a stumble in a day of chores isn't hatched" {
-  tab = open_tab("/")
   guard = guard_of("? .>Chores ..a<6 ..Chop:2 ..Stack:2", [danger(6, 20, 20), danger(6, 32, 32)])
-  choose_file(tab, json.encode(guard))
-  expect tab.texts(css(".finding h3")) == ["Idle: Day"]
+  tab = open_file(guard)
+  expect cards(tab) == ["Idle: Day"]
   expect tab.count(css(".turn.interrupted")) == 2 and tab.count(css(".turn.dithering")) == 0
 }
 
 test "committing a sequence changes nothing else in the project, not even one inside it" {
-  tab = open_tab("/")
   sketch = "? .>Defend ..a>=6 ..>Melee ...b<9 ...Fight:5 .Patrol:6"
   var guard = guard_of(sketch, [danger(6, 3, 4), danger(6, 7, 8)])
-  choose_file(tab, json.encode(guard))
+  tab = open_file(guard)
   tab.click("Make “Defend” commit")
   guard.outline.rows[1].kind = :sequence(true)
   expect tab.stored(:local, "project") == json.encode(guard)
@@ -176,8 +171,7 @@ test "a cut-off action is marked, its card shows the test, and committing lets i
   var guard = guard_of("? .>Defend ..a>=6 ..Fight:5,a=0 ..Ring:2 .Patrol:6", [danger(8, 3, 20)])
   guard.situations[0].name = "Day 1"
   guard.situations.insert(0, day_of([]))
-  tab = open_tab("/")
-  choose_file(tab, json.encode(guard))
+  tab = open_file(guard)
   expect tab.is_visible("Problems 1")
     and tab.texts(css(".finding :is(h3, p)")) == [
       "Cut off: Ring",
@@ -209,8 +203,7 @@ test "a sequence that's cut off starts no cooldown, until committing lets it fin
   sketch = "? .>Defend:10 ..a>=6 ..Fight:5,a-3 ..Ring:2 .Patrol:6"
   var guard = guard_of(sketch, [danger(8, 1, 9), danger(10, 10, 40)])
   guard.situations[0].name = "Day 1"
-  tab = open_tab("/")
-  choose_file(tab, json.encode(guard))
+  tab = open_file(guard)
   expect turns_of(study.of(saved(tab)), "Fight") == [(1, 5), (10, 14)]
   expect cards(tab) == ["Cut off: Ring"]
   expect card_details(tab)

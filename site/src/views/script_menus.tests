@@ -1,7 +1,8 @@
-import json
 import test_tabs { BrowserTab, css, open_tab }
+import ../rules/examples { Example }
 import ../rules/guards { greeter }
-import ./reading { box, choose_file, levels, open_blank_creature, open_mended, titles }
+import ../testing/opening { open_file, open_mended, open_saved }
+import ../testing/reading { box, levels, titles }
 
 with test_tabs
 
@@ -71,8 +72,7 @@ test "a new fact's lane is scrolled into view, until there are eight" {
 }
 
 test "a fact can't be deleted while an effect changes it, though no box tests it" {
-  tab = open_tab("/")
-  choose_file(tab, json.encode(greeter()))
+  tab = open_file(greeter())
   tab.click("Edit Trader here")
   expect tab.is_visible("It can't be deleted while a box tests it, or while an effect changes it.")
   tab.press("escape")
@@ -96,7 +96,7 @@ test "a situation or a fact with a blank name still has a title" {
 }
 
 test "the last fact can't be deleted" {
-  tab = open_blank_creature()
+  tab = open_saved(Example.blank.project())
   for name in ["Danger", "Hunger", "Trader here"] {
     for target in ["Edit {name}", "Delete fact"] { tab.click(target) }
   }

@@ -1,17 +1,15 @@
-import json
 import test_tabs { BrowserTab, becomes_true, css, open_tab }
 import ../rules/guards { guard_of, trader }
-import ./reading {
-  box, card_details, cards, choose_file, go_to_tick, lit_branch, notes, open_mended,
-}
+import ../testing/acting { go_to_tick }
+import ../testing/opening { choose_file, copy_link, open_file, open_mended }
+import ../testing/reading { box, card_details, cards, lit_branch, notes }
 
 with test_tabs
 
 // The trader stays all day, and Welcome is selected.
 fn open_greeter() -> BrowserTab {
   guard = guard_of("? .>Welcome ..c>=1 ..Greet:3 .Patrol:6", [trader(1, 40)])
-  tab = open_tab("/")
-  choose_file(tab, json.encode(guard))
+  tab = open_file(guard)
   tab.click(box("Welcome"))
   tab
 }
@@ -52,14 +50,14 @@ test "a cooldown is shown with committing, and is copied, saved, downloaded and 
   tab.reload()
   expect notes(tab) == both
 
-  for target in ["Download", "Copy link"] { tab.click(target) }
-  expect becomes_true(10s, () => tab.copied() is not none)
+  tab.click("Download")
+  link = copy_link(tab)
   (opener, file) = (open_tab("/", browser: "opener"), tab.downloads()[0].text())
   choose_file(opener, file.replace(`"cooldown":40`, `"cooldown":41`))
   expect opener.is_visible("That file isn't a creature from this studio.") and notes(opener) == []
   choose_file(opener, file)
   expect notes(opener) == both
-  friend = open_tab("/#{(tab.copied() else "").cut('#').1 else ""}", browser: "friend")
+  friend = open_tab(link, browser: "friend")
   expect becomes_true(10s, () => notes(friend) == both)
 }
 

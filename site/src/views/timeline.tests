@@ -1,5 +1,6 @@
 import test_tabs { css, open_tab, wait }
-import ./reading { clock, go_to_tick, levels, lit_branch }
+import ../testing/acting { go_to_tick }
+import ../testing/reading { clock, levels, lit_branch }
 
 with test_tabs
 

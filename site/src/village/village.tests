@@ -1,7 +1,7 @@
-import json
 import test_tabs { BrowserTab, css, open_blank_tab, open_tab }
 import ../rules/guards { greeter }
-import ../views/reading { choose_file, go_to_tick }
+import ../testing/acting { go_to_tick }
+import ../testing/opening { open_file }
 
 with test_tabs
 
@@ -45,8 +45,7 @@ test "a fact can be shown as other scenery" {
 }
 
 test "the trader is only in the village until he has been greeted" {
-  tab = open_tab("/")
-  choose_file(tab, json.encode(greeter()))
+  tab = open_file(greeter())
   var visits = List<Int>()
   for tick in 1..=40 {
     go_to_tick(tab, tick)
