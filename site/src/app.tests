@@ -1,12 +1,12 @@
 import random
 import test_tabs { becomes_true, css, open_tab }
 import ./rules/effects { Effect, Verb, max_effects }
-import ./rules/project { Fact, Project, Situation, max_facts, max_situations, timeline_ticks }
-import ./rules/sketches { outline_of }
+import ./rules/project { Project, Situation, max_facts, max_situations, timeline_ticks }
+import ./rules/sketches { gauges, outline_of }
 import ./rules/tree { Cooldown, max_cooldown }
 import ./testing/acting { point }
 import ./testing/opening { copy_link, open_saved }
-import ./testing/reading { notes, saved, titles }
+import ./testing/reading { notes, painting, saved, titles }
 
 with test_tabs
 
@@ -35,7 +35,7 @@ fn largest_project() -> Project {
     sketch.add(" .> ..{Char(u8(97 + branch % 8))}>={5 + noise.below(6)} ..Act{branch}:3")
   }
 
-  facts = List.filled_by(max_facts, id => Fact { id, name: "Fact {id}", scale: :gauge })
+  facts = gauges[..max_facts]
   var situations =
     List.filled_by(max_situations, at => Situation { name: "A very long day, no. {at}" })
   for edit situation in situations {
@@ -57,7 +57,7 @@ fn largest_with_effects() -> Project {
     largest.outline.rows[at].name =
       List.filled_by(24, _ => "{Char.of(0x1F300 + noise.below(700)) else 'x'}").join("")
     largest.outline.rows[at].effects = List.filled_by(max_effects, place => Effect {
-      fact: (first + place) % max_facts,
+      fact: gauges[(first + place) % max_facts].id,
       verb: Verb.all[noise.below(3)],
       amount: noise.between(1, 10),
     })
@@ -84,7 +84,7 @@ test "the largest project of each kind can be edited and shared, and says that i
     else => largest_project()
   })
 
-  for level in 0..=10 { tab.type("Fact 0 from this tick", "{level}") }
+  for level in 0..=10 { tab.type("Fact 1 from this tick", "{level}") }
   tab.click("Add wait")
   expect tab.is_visible("A tree can hold up to 80 boxes.")
   friend = open_tab(copy_link(tab), browser: "friend")
@@ -107,9 +107,9 @@ test "the largest project can be rewired and back, and painted" {
   for _ in 0..3 { tab.press("up") }
   expect saved(tab) == largest
 
-  point(tab, 0, 1, 0.98)
+  point(tab, "Fact 1", 1, 0.98)
   tab.pointer_down()
-  point(tab, 0, 40, 0.98)
+  point(tab, "Fact 1", 40, 0.98)
   tab.pointer_up()
-  expect saved(tab).situations[0].track(0).all(level => level == 10)
+  expect painting(tab, "Fact 1") == "X".repeat(40)
 }

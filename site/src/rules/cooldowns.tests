@@ -1,7 +1,6 @@
 import ./examples { Example }
 import ./findings
-import ./guards { Span, danger, day_of, guard_of, hunger, trader, turns_of }
-import ./lanes
+import ./guards { Span, danger, day_of, guard_of, hunger, levels_of, trader, turns_of }
 import ./project { Project }
 import ./study
 
@@ -38,7 +37,7 @@ test "the mended guard greets the trader once, and eats while he's still there" 
   after = study.of(guard)
   expect turns_of(after, "Greet trader", situation: 1) == [(13, 15)]
   expect turns_of(after, "Eat an apple", situation: 1).has((16, 17))
-  expect lanes.given(after.trials[1].run, 3)[15..19] == [1, 1, 1, 0]
+  expect levels_of(after, "Trader here", situation: 1)[15..19] == [1, 1, 1, 0]
   expect after.trials[0] == before.trials[0] and after.trials[2] == before.trials[2]
   expect problems(guard) == []
 }
@@ -77,6 +76,6 @@ test "a short cooldown dithers with the branch below it, by the usual rule" {
 test "effects apply as the cooldown starts" {
   analysis = study.of(guard_of("? .>Snack:6 ..b>=4 ..Eat:2,b-3 .Patrol:6", [hunger(8, 1, 40)]))
   expect turns_of(analysis, "Eat") == [(1, 2), (9, 10)]
-  expect lanes.given(analysis.trials[0].run, 1)
+  expect levels_of(analysis, "Hunger")
     == List.filled_by(40, now => if now < 2 { 8 } else if now < 10 { 5 } else { 2 })
 }

@@ -3,7 +3,6 @@ import ./examples { Example }
 import ./guards {
   danger, drawn_guard, drawn_guard_with_cooldowns, greeter, guard_of, hunger, names_in, trader,
 }
-import ./project { Fact, Situation }
 import ./sketches { Few, Seed, grown_outline }
 
 // What's said of one of the guard's boxes while the wolf is at the fence.
@@ -74,8 +73,7 @@ test "a cooldown is only blamed if its sequence is tried" {
 }
 
 test "every box of any tree has an explanation" (seeds: List<(Seed, Few)>, now: Few) {
-  facts = List.filled_by(2, id => Fact { id, name: "Fact", scale: :gauge })
-  grown = Project { outline: grown_outline(seeds), facts, situations: [Situation { name: "Day" }] }
+  grown = Project { ..guard_of("?", []), outline: grown_outline(seeds) }
   analysis = study.of(grown)
   for at in 0..analysis.tree.count() { expect why(grown, analysis, 0, now, at).ends_with(".") }
 }

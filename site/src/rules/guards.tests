@@ -2,32 +2,38 @@
 import random { Rng }
 import ./conditions { FactId, Level }
 import ./effects { Effect, Verb }
+import ./examples { Example }
+import ./lanes
 import ./project { Fact, Project, Situation }
 import ./rewire
-import ./sketches { drawn_outline, outline_of, with_cooldowns }
+import ./sketches { drawn_outline, gauges, outline_of, with_cooldowns }
 import ./study { Study }
 
-// A sketch calls these a, b, c and d.
-const facts: List<Fact> = [
-  Fact { id: 0, name: "Danger", scale: :gauge },
-  Fact { id: 1, name: "Hunger", scale: :gauge },
-  Fact { id: 2, name: "Trader here", scale: :flag },
-  Fact { id: 3, name: "Night", scale: :flag },
-]
+// Every test's guard has the same facts as the page's examples.
+const facts = Example.blank.project().facts
+
+pub fn fact_named(name: Str) -> Fact {
+  facts.first_where(fact => fact.name == name) else panic("the guard has no such fact")
+}
 
 // A fact's level from one tick to another, both included, and counted from 1 as on the page.
 pub data Span { fact: FactId, level: Level, first: Size, last: Size }
 
 pub fn danger(level: Level, first: Size, last: Size) -> Span {
-  Span { fact: 0, level, first, last }
+  Span { fact: fact_named("Danger").id, level, first, last }
 }
 
 pub fn hunger(level: Level, first: Size, last: Size) -> Span {
-  Span { fact: 1, level, first, last }
+  Span { fact: fact_named("Hunger").id, level, first, last }
 }
 
-pub fn trader(first: Size, last: Size) -> Span { Span { fact: 2, level: 1, first, last } }
-pub fn night(first: Size, last: Size) -> Span { Span { fact: 3, level: 1, first, last } }
+pub fn trader(first: Size, last: Size) -> Span {
+  Span { fact: fact_named("Trader here").id, level: 1, first, last }
+}
+
+pub fn night(first: Size, last: Size) -> Span {
+  Span { fact: fact_named("Night").id, level: 1, first, last }
+}
 
 pub const defend = ".>Defend ..a>=6 ..Fight:5"
 pub const peace = ".?Peace ..>Snack ...b>=4 ...Eat:2 ..>Welcome ...c>=1 ...Greet:3 ..Patrol:6"
@@ -35,10 +41,7 @@ pub const raid: List<Span> = [danger(8, 11, 20), trader(13, 18), hunger(5, 31, 3
 
 // A greeting sends the trader away, and is hungry work.
 pub fn greeter() -> Project {
-  var guard =
-    guard_of("? .>Welcome ..c>=1 ..Greet:3,c=0,b+2 .Patrol:6", [trader(3, 12), trader(20, 40)])
-  guard.facts[2].scenery = :visitor
-  guard
+  guard_of("? .>Welcome ..c>=1 ..Greet:3,c=0,b+2 .Patrol:6", [trader(3, 12), trader(20, 40)])
 }
 
 pub fn guard_of(sketch: Str, spans: [Span]) -> Project {
@@ -64,7 +67,7 @@ pub fn drawn_guard(edit dice: Rng) -> Project {
     for _ in 0..dice.between(1, 6) {
       first = dice.between(1, 12)
       spans.push(Span {
-        fact: dice.below(3),
+        fact: gauges[dice.below(3)].id,
         level: dice.between(1, 2),
         first,
         last: first + dice.below(4),
@@ -74,18 +77,17 @@ pub fn drawn_guard(edit dice: Rng) -> Project {
     situations.push(day_of(spans))
   }
 
-  gauges = List.filled_by(3, id => Fact { id, name: "Fact {id}", scale: :gauge })
   var outline = drawn_outline(edit dice)
   for at in 0..outline.rows.size { outline.rows[at].name = "Box {at}" }
 
-  Project { outline, facts: gauges, situations }
+  Project { outline, facts: gauges[..3], situations }
 }
 
 // The same with effects, which are mostly small, as the levels that it tests are. It has a flag
 // too, and longer days.
 pub fn drawn_guard_with_effects(edit dice: Rng) -> Project {
   var guard = drawn_guard(edit dice)
-  guard.facts.push(Fact { id: 3, name: "Flag", scale: :flag })
+  guard.facts.push(fact_named("Night"))
   for day in 0..guard.situations.size {
     for fact in copy guard.facts {
       var track = guard.situations[day].track(fact.id)
@@ -106,9 +108,9 @@ pub fn drawn_guard_with_effects(edit dice: Rng) -> Project {
 
   for at, row in copy guard.outline.rows {
     if not row.kind.takes_time() { continue }
-    var ids: List<FactId> = [0, 1, 2, 3]
-    dice.shuffle(edit ids)
-    guard.outline.rows[at].effects = ids[..dice.below(4)].map(id => drawn_effect(edit dice, id))
+    var changed = copy guard.facts
+    dice.shuffle(edit changed)
+    guard.outline.rows[at].effects = changed[..dice.below(4)].map(it => drawn_effect(edit dice, it))
   }
 
   guard
@@ -119,11 +121,19 @@ pub fn drawn_guard_with_cooldowns(edit dice: Rng) -> Project {
   Project { ..guard, outline: with_cooldowns(edit dice, guard.outline) }
 }
 
-fn drawn_effect(edit dice: Rng, fact: FactId) -> Effect {
-  if fact == 3 { return Effect { fact, verb: :set, amount: dice.below(2) } }
+fn drawn_effect(edit dice: Rng, fact: Fact) -> Effect {
+  if fact.scale == :flag {
+    return Effect { fact: fact.id, verb: :set, amount: dice.below(2) }
+  }
+
   verb = Verb.all[dice.below(3)]
   most = if dice.chance(0.2) { 10 } else { 2 }
-  Effect { fact, verb, amount: dice.between(if verb == :set { 0 } else { 1 }, most) }
+  Effect { fact: fact.id, verb, amount: dice.between(if verb == :set { 0 } else { 1 }, most) }
+}
+
+// The level that the tree was given on each tick.
+pub fn levels_of(analysis: Study, fact: Str, situation: Size = 0) -> List<Level> {
+  lanes.given(analysis.trials[situation].run, fact_named(fact).id)
 }
 
 // The first and last ticks of each of an action's turns.

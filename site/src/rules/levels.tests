@@ -1,15 +1,16 @@
 import random
-import ./conditions { FactId }
 import ./examples { Example }
-import ./guards { danger, drawn_guard_with_effects, greeter, guard_of, hunger, turns_of }
+import ./guards {
+  danger, drawn_guard_with_effects, fact_named, greeter, guard_of, hunger, levels_of, turns_of,
+}
 import ./lanes
 import ./project { Project, Situation }
 import ./run { Run }
 import ./study { Study }
 
-// A fact's level on each stretch of a situation, as in "8 on 1–2, 5 on 3–40".
-fn stretches(analysis: Study, fact: FactId, situation: Size = 0) -> Text {
-  track = lanes.given(analysis.trials[situation].run, fact)
+// A fact's level on each stretch of the first situation, as in "8 on 1–2, 5 on 3–40".
+fn stretches(analysis: Study, fact: Str) -> Text {
+  track = levels_of(analysis, fact)
   var found = List<Text>(), first = 1
   for now, level in track {
     if track.get(now + 1) == level { continue }
@@ -24,19 +25,20 @@ test "he eats until he's no longer hungry, and then patrols" {
   analysis = study.of(guard_of("? .>Snack ..b>=4 ..Eat:2,b-3 .Patrol:6", [hunger(8, 1, 40)]))
   expect turns_of(analysis, "Eat") == [(1, 2), (3, 4)]
     and turns_of(analysis, "Patrol")[0] == (5, 10)
-  expect stretches(analysis, 1) == "8 on 1–2, 5 on 3–4, 2 on 5–40"
+  expect stretches(analysis, "Hunger") == "8 on 1–2, 5 on 3–4, 2 on 5–40"
 }
 
 test "on Market day, two apples leave time to greet the trader, and the other days start afresh" {
   var guard = Example.guard.project()
-  guard.outline.rows[7].effects = [Effect { fact: 2, verb: :lower, amount: 3 }]
+  eaten = fact_named("Hunger").id
+  guard.outline.rows[7].effects = [Effect { fact: eaten, verb: :lower, amount: 3 }]
   analysis = study.of(guard)
   expect turns_of(analysis, "Eat an apple", situation: 1) == [(9, 10), (21, 22)]
   expect turns_of(analysis, "Greet trader", situation: 1) == [(13, 15), (16, 18)]
-  market = lanes.given(analysis.trials[1].run, 2)
+  market = levels_of(analysis, "Hunger", situation: 1)
   expect [10, 11, 30, 31, 40].map(tick => market[tick - 1]) == [4, 1, 3, 0, 1]
   for day in [0, 2] {
-    expect lanes.given(analysis.trials[day].run, 2) == guard.situations[day].track(2)
+    expect levels_of(analysis, "Hunger", situation: day) == guard.situations[day].track(eaten)
   }
 }
 
@@ -44,27 +46,28 @@ test "an interrupted action changes nothing" {
   sketch = "? .>Defend ..a>=6 ..Fight:1 .>Snack ..b>=4 ..Eat:3,b=0 .Patrol:6"
   analysis = study.of(guard_of(sketch, [hunger(5, 1, 40), danger(6, 3, 3)]))
   expect turns_of(analysis, "Eat") == [(1, 2), (4, 6)]
-  expect stretches(analysis, 1) == "5 on 1–6, 0 on 7–40"
+  expect stretches(analysis, "Hunger") == "5 on 1–6, 0 on 7–40"
 }
 
 test "an effect stops at the bottom of the scale before the painting moves the fact" {
   spans = [hunger(4, 1, 2), hunger(7, 3, 9), hunger(8, 10, 40)]
   analysis = study.of(guard_of("? .>Snack ..b>=4 ..Eat:2,b-10 .Patrol:6", spans))
-  expect stretches(analysis, 1) == "4 on 1–2, 3 on 3–9, 4 on 10–11, 0 on 12–40"
+  expect stretches(analysis, "Hunger") == "4 on 1–2, 3 on 3–9, 4 on 10–11, 0 on 12–40"
   expect turns_of(analysis, "Eat") == [(1, 2), (10, 11)]
 }
 
 test "a wait's effect stops at the top of the scale before the painting moves the fact" {
   var guard = guard_of("? .Wait:4,b+4", [hunger(5, 1, 8), hunger(2, 9, 40)])
   guard.outline.rows[1].kind = :wait(4)
-  expect stretches(study.of(guard), 1) == "5 on 1–4, 9 on 5–8, 7 on 9–12, 10 on 13–40"
+  expect stretches(study.of(guard), "Hunger") == "5 on 1–4, 9 on 5–8, 7 on 9–12, 10 on 13–40"
 }
 
 test "a yes-or-no fact keeps what an effect set until its painting changes" {
   analysis = study.of(greeter())
   expect turns_of(analysis, "Greet") == [(3, 5), (20, 22)]
-  expect stretches(analysis, 2) == "0 on 1–2, 1 on 3–5, 0 on 6–19, 1 on 20–22, 0 on 23–40"
-  expect stretches(analysis, 1) == "0 on 1–5, 2 on 6–22, 4 on 23–40"
+  expect stretches(analysis, "Trader here")
+    == "0 on 1–2, 1 on 3–5, 0 on 6–19, 1 on 20–22, 0 on 23–40"
+  expect stretches(analysis, "Hunger") == "0 on 1–5, 2 on 6–22, 4 on 23–40"
 }
 
 // One fact's levels, from README.md's two steps and the log's finishes, moving by one at a time.

@@ -3,7 +3,8 @@ import ./conditions { Condition, World }
 import ./outline { Outline, Row }
 import ./rewire { Place }
 import ./sketches {
-  drawn_outline, drawn_worlds, gauges, grouped, neighbors, tree_of, with_cooldowns, worlds_of,
+  drawn_outline, drawn_worlds, fact_of, gauges, grouped, neighbors, tree_of, with_cooldowns,
+  worlds_of,
 }
 import ./tree { Kind, NodeId }
 
@@ -59,7 +60,7 @@ test "what's proved unreachable isn't reported here" {
 }
 
 // A fact that no drawn tree tests.
-const veto = 9
+const veto = fact_of('j')
 
 // Makes a branch fail on any tick that has a veto, and act as it did on the others.
 fn with_veto(outline: Outline, branch: NodeId) -> Outline? {

@@ -1,24 +1,25 @@
 import ./guards { greeter, guard_of }
 
+// In a file, Danger and Hunger are the gauges 1 and 2, and Trader here and Night the flags 3 and 4.
 test "a project whose effects break a rule can't be read" {
   good = json.encode(greeter())
-  meal = `{"fact":1,"verb":"raise","amount":2}`
+  meal = `{"fact":2,"verb":"raise","amount":2}`
   (from, to) = each(
     (meal, `{"fact":9,"verb":"raise","amount":2}`),
-    (meal, `{"fact":2,"verb":"set","amount":1}`),
-    (meal, `{"fact":1,"verb":"raise","amount":0}`),
-    (meal, `{"fact":1,"verb":"lower","amount":11}`),
-    (meal, `{"fact":1,"verb":"set","amount":-1}`),
-    (meal, `{"fact":1,"verb":"double","amount":2}`),
-    (meal, `{"fact":3,"verb":"raise","amount":1}`),
-    (meal, `{"fact":3,"verb":"lower","amount":1}`),
+    (meal, `{"fact":3,"verb":"set","amount":1}`),
+    (meal, `{"fact":2,"verb":"raise","amount":0}`),
+    (meal, `{"fact":2,"verb":"lower","amount":11}`),
+    (meal, `{"fact":2,"verb":"set","amount":-1}`),
+    (meal, `{"fact":2,"verb":"double","amount":2}`),
+    (meal, `{"fact":4,"verb":"raise","amount":1}`),
+    (meal, `{"fact":4,"verb":"lower","amount":1}`),
     (`"verb":"set","amount":0}`, `"verb":"set","amount":2}`),
     (
       `"amount":2}`,
-      `"amount":2},{"fact":0,"verb":"set","amount":0},{"fact":3,"verb":"set","amount":0}`,
+      `"amount":2},{"fact":1,"verb":"set","amount":0},{"fact":4,"verb":"set","amount":0}`,
     ),
     (`{"action":[3,"stand"]}`, `"priority"`),
-    (`{"action":[3,"stand"]}`, `{"test":{"fact":0,"comparison":"below","threshold":1}}`),
+    (`{"action":[3,"stand"]}`, `{"test":{"fact":1,"comparison":"below","threshold":1}}`),
   )
   expect good.contains(from)
   expect json.try_decode<Project>(good.replace(from, to)) is none

@@ -1,6 +1,6 @@
 // Short ways for tests to write a tree and a timeline.
 import random { Rng }
-import ./conditions { Comparison, Condition, Level, World }
+import ./conditions { Comparison, Condition, FactId, Level, World }
 import ./effects { Effect, Verb }
 import ./outline { Outline, Row, max_rows }
 import ./project { Fact }
@@ -10,8 +10,8 @@ import ./tree { Cooldown, Kind, NodeId, Tree, max_cooldown }
 // Reads a tree such as "? .> ..a>=5 ..Eat:2 .Walk:3". Each word is a row, with a dot for each
 // level of depth. "?" is a priority, ">" a sequence and ">!" one that commits, and any of them may
 // have a name after it. "Eat:2" takes two ticks, and "Eat:2,b-3,a+1,c=0" has three effects too.
-// ">Snack:6" has a cooldown of six ticks. The facts a, b and c have the ids 0, 1 and 2, and a row's
-// id is its position.
+// ">Snack:6" has a cooldown of six ticks. The facts a, b, c and d are the guard's Danger,
+// Hunger, Trader here and Night. A row's id is its position.
 pub fn outline_of(sketch: Str) -> Outline {
   var rows = List<Row>()
   for word in sketch.words() {
@@ -41,7 +41,7 @@ fn kind_of(word: Str) -> Kind {
   if word.starts_with("?") { return :priority }
   if word.starts_with(">") { return :sequence(word.starts_with(">!")) }
   if word.cut(':').1 is some(ticks) { return :action(number(ticks), :stand) }
-  fact = Int(word[0] - 'a')
+  fact = fact_of(word[0])
   if word[1] == '<' {
     return :test(Condition { fact, comparison: :below, threshold: number(word[2..]) })
   }
@@ -60,19 +60,23 @@ fn effect_of(word: Str) -> Effect {
     else => :set
   }
 
-  Effect { fact: Int(word[0] - 'a'), verb, amount: number(word[2..]) }
+  Effect { fact: fact_of(word[0]), verb, amount: number(word[2..]) }
 }
+
+// Facts are numbered from 1, as on the page.
+pub fn fact_of(letter: u8) -> FactId { Int(letter - 'a') + 1 }
 
 fn number(text: Str) -> Int { text.to_int() else panic("the sketch has a bad number") }
 
 // Facts enough for any sketch.
-pub const gauges = List.filled_by(10, id => Fact { id, name: "", scale: :gauge })
+pub const gauges =
+  List.filled_by(10, at => Fact { id: at + 1, name: "Fact {at + 1}", scale: :gauge })
 
 // Reads tracks such as "0055 1100", with a word for each fact and a digit for each tick.
 pub fn worlds_of(tracks: Str) -> List<World> {
   var worlds = List.filled(tracks.cut(' ').0.size, World {})
-  for fact, track in tracks.words().list() {
-    for tick, digit in track.bytes { worlds[tick].levels[fact] = Int(digit - '0') }
+  for at, track in tracks.words().list() {
+    for tick, digit in track.bytes { worlds[tick].levels[gauges[at].id] = Int(digit - '0') }
   }
 
   worlds
@@ -99,7 +103,7 @@ fn grown_kind(seed: Seed) -> Kind {
     :priority => :priority
     :sequence(commits) => :sequence(commits)
     :test(is_second, comparison, is_high) => :test(Condition {
-      fact: if is_second { 1 } else { 0 },
+      fact: fact_of(if is_second { 'b' } else { 'a' }),
       comparison,
       threshold: if is_high { 2 } else { 1 },
     })
@@ -111,8 +115,8 @@ fn grown_kind(seed: Seed) -> Kind {
 pub fn grown_worlds(levels: [(Few, Few)]) -> List<World> {
   levels.map(((first, second)) => {
     var world = World {}
-    world.levels[0] = first
-    world.levels[1] = second
+    world.levels[fact_of('a')] = first
+    world.levels[fact_of('b')] = second
     world
   })
 }
@@ -159,8 +163,8 @@ pub fn with_cooldowns(edit dice: Rng, outline: Outline) -> Outline {
 pub fn drawn_worlds(edit dice: Rng, length: Size) -> List<World> {
   var worlds = List<World>(), world = World {}
   for now in 0..length {
-    for fact in 0..3 {
-      if now == 0 or dice.chance(0.4) { world.levels[fact] = dice.below(3) }
+    for fact in gauges[..3] {
+      if now == 0 or dice.chance(0.4) { world.levels[fact.id] = dice.below(3) }
     }
 
     worlds.push(world)

@@ -3,14 +3,11 @@ import test_tabs { BoundingBox, BrowserTab, css, wait }
 import ../rules/examples { Example }
 import ../testing/acting { click_lane, point, spot }
 import ../testing/opening { open_mended, save }
-import ../testing/reading { box, painting, saved, titles }
+import ../testing/reading { box, lane_of, painting, saved, titles }
 
 with test_tabs
 
 const mended = Example.mended.project()
-const danger = 1
-const hunger = 2
-const night = 4
 
 test "a double click on Delete situation only deletes it" {
   tab = open_mended(1500, 950)
@@ -41,8 +38,8 @@ test "a double click on Delete box paints nothing in a narrow window, and quick 
   expect saved(tab).situations == mended.situations
 
   wait(1s)
-  for tick in [3, 5] { click_lane(tab, night, tick, 0.5) }
-  expect painting(tab, night) == "0010100000000000000000000000000000000000"
+  for tick in [3, 5] { click_lane(tab, "Night", tick, 0.5) }
+  expect painting(tab, "Night") == "0010100000000000000000000000000000000000"
 }
 
 // Presses a point of the window, whatever is there by now, and slides to the right before letting
@@ -106,11 +103,11 @@ test "quick presses that begin on a button paint nothing, in any window, by mous
 test "a double click that begins on a lane paints twice, and a click just after a button's paints" {
   tab = open_mended(1500, 950)
   tab.click("Next tick")
-  point(tab, night, 3, 0.5)
-  tab.double_click(css("#levels-{night}"))
-  expect painting(tab, night) == "0".repeat(40)
+  point(tab, "Night", 3, 0.5)
+  tab.double_click(lane_of("Night"))
+  expect painting(tab, "Night") == "0".repeat(40)
   tab.click("Undo")
-  expect painting(tab, night) == "0010000000000000000000000000000000000000"
+  expect painting(tab, "Night") == "0010000000000000000000000000000000000000"
 }
 
 fn open_phone() -> BrowserTab {
@@ -120,19 +117,19 @@ fn open_phone() -> BrowserTab {
   tab
 }
 
-fn touch(tab: BrowserTab, fact: Int, tick: Int, share: F64 = 0.5, finger: Int = 1) {
+fn touch(tab: BrowserTab, fact: Str, tick: Int, share: F64 = 0.5, finger: Int = 1) {
   (lane, x, y) = spot(tab, fact, tick, share)
   tab.finger_down(lane, x, y, finger: finger)
 }
 
-fn slide(tab: BrowserTab, fact: Int, tick: Int, share: F64 = 0.5, finger: Int = 1) {
+fn slide(tab: BrowserTab, fact: Str, tick: Int, share: F64 = 0.5, finger: Int = 1) {
   (lane, x, y) = spot(tab, fact, tick, share)
   tab.finger_move(lane, x, y, finger: finger)
 }
 
 test "a swipe up or down from a lane scrolls the page, and paints nothing" {
   (tab, distance) = (open_phone(), each(-150.0, 150.0))
-  (lane, x, y) = spot(tab, hunger, 21, 0.5)
+  (lane, x, y) = spot(tab, "Hunger", 21, 0.5)
   top = tab.bounding_box(lane).y
   tab.finger_down(lane, x, y)
   tab.finger_move(lane, x, y + distance)
@@ -143,24 +140,24 @@ test "a swipe up or down from a lane scrolls the page, and paints nothing" {
 
 test "a pinch on a lane paints nothing" {
   tab = open_phone()
-  for (finger, tick) in [(1, 18), (2, 23)] { touch(tab, danger, tick, finger: finger) }
-  for (finger, tick) in [(1, 10), (2, 31)] { slide(tab, danger, tick, finger: finger) }
+  for (finger, tick) in [(1, 18), (2, 23)] { touch(tab, "Danger", tick, finger: finger) }
+  for (finger, tick) in [(1, 10), (2, 31)] { slide(tab, "Danger", tick, finger: finger) }
   for finger in [1, 2] { tab.finger_up(finger: finger) }
   expect saved(tab) == mended and tab.is_disabled("Undo")
 }
 
 test "a finger paints when it taps, and in any direction once it has set off sideways" {
   tab = open_phone()
-  touch(tab, night, 10)
+  touch(tab, "Night", 10)
   tab.finger_up()
-  expect painting(tab, night) == "0000000001000000000000000000000000000000"
+  expect painting(tab, "Night") == "0000000001000000000000000000000000000000"
   tapped = saved(tab)
 
-  touch(tab, hunger, 11)
-  slide(tab, hunger, 20)
-  slide(tab, hunger, 20, share: 1.0)
+  touch(tab, "Hunger", 11)
+  slide(tab, "Hunger", 20)
+  slide(tab, "Hunger", 20, share: 1.0)
   tab.finger_up()
-  expect painting(tab, hunger) == "0000000000555555555X22222222222333333333"
+  expect painting(tab, "Hunger") == "0000000000555555555X22222222222333333333"
   tab.click("Undo")
   expect saved(tab) == tapped
 }
@@ -173,14 +170,20 @@ test "a finger paints just what a mouse would if it taps or sets off sideways, a
   var dice = random.new(each(0..3))
   for kind in Touch.all {
     tab = open_phone()
-    (fact, tick, share) = (dice.between(1, 4), dice.between(8, 32), 0.2 + 0.6 * dice.float())
-    (lane, x, y) = spot(tab, fact, tick, share)
-    other = [lane, css("#levels-{fact % 4 + 1}"), css(".clock")][dice.below(3)]
+    (at, tick, share) = (dice.below(4), dice.between(8, 32), 0.2 + 0.6 * dice.float())
+    (fact, next) = (mended.facts[at], mended.facts[(at + 1) % 4])
+    (lane, x, y) = spot(tab, fact.name, tick, share)
+    other = [lane, lane_of(next.name), css(".clock")][dice.below(3)]
 
     // The finger sets off further one way than the other, and then turns the other way. A gauge's
     // stroke sets off level, since a slope is painted a little differently in more steps.
     far = (9.0 + 30.0 * dice.float()) * if dice.chance(0.5) { 1.0 } else { -1.0 }
-    near = if kind == :strokes and fact <= hunger { 0.0 } else { far * (1.6 * dice.float() - 0.8) }
+    near = if kind == :strokes and fact.scale == :gauge {
+      0.0
+    } else {
+      far * (1.6 * dice.float() - 0.8)
+    }
+
     path: List<(F64, F64)> = match kind {
       :taps | :is_interrupted => []
       :scrolls => [(near, far), (near + if tick > 20 { -100.0 } else { 100.0 }, far)]
@@ -216,27 +219,27 @@ test "a finger paints just what a mouse would if it taps or sets off sideways, a
 
 test "a stroke goes on if it turns upward straight after setting off, and the page stays put" {
   tab = open_phone()
-  (lane, x, y) = spot(tab, hunger, 11, 0.5)
+  (lane, x, y) = spot(tab, "Hunger", 11, 0.5)
   top = tab.bounding_box(lane).y
   tab.finger_down(lane, x, y)
   for (right, up) in [(9.0, 0.0), (9.0, 100.0)] { tab.finger_move(lane, x + right, y - up) }
   tab.finger_up()
-  expect painting(tab, hunger) == "00000000005X1111111122222222222333333333"
+  expect painting(tab, "Hunger") == "00000000005X1111111122222222222333333333"
   expect tab.bounding_box(lane).y == top
 }
 
 test "a second finger ends a stroke, which keeps what it had painted" {
   tab = open_phone()
-  touch(tab, night, 3)
-  slide(tab, night, 6)
-  touch(tab, each(night, danger), 30, finger: 2)
-  slide(tab, night, 12)
+  touch(tab, "Night", 3)
+  slide(tab, "Night", 6)
+  touch(tab, each("Night", "Danger"), 30, finger: 2)
+  slide(tab, "Night", 12)
   tab.finger_up(finger: 2)
-  slide(tab, night, 18)
+  slide(tab, "Night", 18)
   tab.finger_up()
-  touch(tab, night, 20)
+  touch(tab, "Night", 20)
   tab.finger_up()
-  expect painting(tab, night) == "0011110000000000000100000000000000000000"
+  expect painting(tab, "Night") == "0011110000000000000100000000000000000000"
   for _ in 0..2 { tab.click("Undo") }
   expect saved(tab) == mended and tab.is_disabled("Undo")
 }
@@ -248,19 +251,19 @@ test "a click or a drag that closes a popover paints nothing, and the next click
   tab.click("Edit situation")
   tab.type("Situation's name", "Raid")
   expect has_popover(tab)
-  click_lane(tab, danger, 3, 0.98)
+  click_lane(tab, "Danger", 3, 0.98)
   expect not has_popover(tab) and saved(tab).situations[0].name == "Raid"
-  expect painting(tab, danger).starts_with("0001")
+  expect painting(tab, "Danger").starts_with("0001")
   wait(1s)
-  click_lane(tab, danger, 3, 0.98)
-  expect painting(tab, danger).starts_with("00X1")
+  click_lane(tab, "Danger", 3, 0.98)
+  expect painting(tab, "Danger").starts_with("00X1")
 
   tab.click("Edit Hunger")
-  point(tab, night, 30, 0.5)
+  point(tab, "Night", 30, 0.5)
   tab.pointer_down()
-  point(tab, night, 35, 0.5)
+  point(tab, "Night", 35, 0.5)
   tab.pointer_up()
-  expect not has_popover(tab) and painting(tab, night) == "0".repeat(40)
+  expect not has_popover(tab) and painting(tab, "Night") == "0".repeat(40)
 }
 
 test "any press on a lane only closes whichever popover or menu is open, and the next one paints" {
@@ -270,7 +273,7 @@ test "any press on a lane only closes whichever popover or menu is open, and the
   var dice = random.new(width)
   for opener in ["Edit situation", "Edit Danger", "Edit Night", "Add fact"] {
     for distance in [0.0, 40.0] {
-      tab.hover(css("#levels-{night}"))
+      tab.hover(lane_of("Night"))
       tab.click(opener)
       wait(1s)
       expect has_popover(tab)
@@ -307,7 +310,7 @@ test "two renamings that a press on a lane closed are undone one at a time" {
   for name in ["Raid", "Siege"] {
     tab.click("Edit situation")
     tab.type("Situation's name", name)
-    click_lane(tab, danger, 3, 0.98)
+    click_lane(tab, "Danger", 3, 0.98)
   }
 
   tab.click("Undo")
@@ -316,11 +319,11 @@ test "two renamings that a press on a lane closed are undone one at a time" {
 
 test "a stroke ends if a new layout takes its lane away" {
   tab = open_mended(1500, 950)
-  point(tab, night, 3, 0.5)
+  point(tab, "Night", 3, 0.5)
   tab.pointer_down()
   tab.resize(900, 1400)
   wait(1s)
-  point(tab, night, 8, 0.5)
+  point(tab, "Night", 8, 0.5)
   tab.pointer_up()
-  expect painting(tab, night) == "0010000000000000000000000000000000000000"
+  expect painting(tab, "Night") == "0010000000000000000000000000000000000000"
 }

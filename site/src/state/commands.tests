@@ -2,7 +2,7 @@ import test_tabs { BrowserTab, css, open_tab, wait }
 import ../rules/examples { Example }
 import ../rules/rewire
 import ../testing/opening { save }
-import ../testing/reading { box, clock, sequences, titles }
+import ../testing/reading { box, clock, lane_of, sequences, titles }
 
 with test_tabs
 
@@ -77,7 +77,7 @@ test "no key changes a box after a click in the timeline or a menu, even on what
   tab.click(box("Snack"))
   for target in each(
     css(".clock"),
-    css("#levels-2"),
+    lane_of("Hunger"),
     "Wait, ticks 7–8, finished",
     "Next tick/Previous tick",
     "Add situation/Add situation/Add situation",

@@ -1,5 +1,7 @@
 import test_tabs { css, open_tab }
-import ../rules/guards { greeter }
+import ../rules/guards { greeter, guard_of }
+import ../rules/project { Fact }
+import ../testing/acting { click_lane }
 import ../testing/opening { choose_file, open_file, save }
 import ../testing/reading { levels, titles }
 
@@ -10,7 +12,7 @@ test "work outlasts a reload" {
   tab.click("Add wait")
   tab.type("Hunger from this tick", "7")
   tab.reload()
-  expect titles(tab).size == 22 and levels(tab, 2, 2) == "7 7"
+  expect titles(tab).size == 22 and levels(tab, "Hunger", 2) == "7 7"
 }
 
 test "two tabs build on each other's changes, and neither can undo the other's" {
@@ -105,6 +107,16 @@ test "a box can be copied in a file whose ids go as high as they can" {
   expect titles(tab)[5..11].filter(title => title.starts_with("Snack")) == ["Snack", "Snack 2"]
 }
 
+test "a fact that a file gives the id 0 is painted and tested like any other" {
+  var guard = guard_of("? .Nap:1", [])
+  guard.facts.insert(0, Fact { id: 0, name: "Thirst", scale: :gauge })
+  tab = open_file(guard)
+  for target in ["Add test", "Move earlier"] { tab.click(target) }
+  click_lane(tab, "Thirst", 1, 0.7)
+  expect levels(tab, "Thirst", 2) == "7 0"
+  expect tab.texts(css(".why")) == ["Tick 1: Passes, because Thirst is 7."]
+}
+
 test "a file that breaks a rule is refused" {
   good = json.encode(Example.mended.project())
   (from, to) = each(
@@ -124,7 +136,8 @@ test "a file that breaks a rule is refused" {
 test "a file is refused if an effect is on no fact, or is off its fact's scale" {
   good = json.encode(greeter())
   (from, to) =
-    each((`"fact":1,"verb"`, `"fact":9,"verb"`), (`"set","amount":0`, `"set","amount":2`))
+    each((`"fact":2,"verb"`, `"fact":9,"verb"`), (`"set","amount":0`, `"set","amount":2`))
+  expect good.contains(from)
   tab = open_tab("/")
   choose_file(tab, good.replace(from, to))
   expect tab.is_visible("That file isn't a creature from this studio.") and tab.is_disabled("Undo")

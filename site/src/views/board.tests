@@ -25,7 +25,10 @@ test "a failed box says so in a word, and only one that succeeded has a round ma
 
 test "a box shows its effects, and has room for them" {
   var guard = guard_of("? .Work:3,b+2,a-10,c=0 .Nap:1,b=7", [])
-  guard.facts[2].name = "Wandering woolmongers"
+  for at, fact in copy guard.facts {
+    if fact.name == "Trader here" { guard.facts[at].name = "Wandering woolmongers" }
+  }
+
   tab = open_file(guard)
   expect tab.texts(css(".note"))
     == ["Hunger +2", "Danger −10", "Wandering woolmongers → no", "Hunger → 7"]

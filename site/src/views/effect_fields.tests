@@ -9,6 +9,11 @@ fn options(tab: BrowserTab, field: Str) -> List<Text> {
   tab.texts(css("select[aria-label='{field}'] option"))
 }
 
+fn chosen_fact(tab: BrowserTab) -> Text {
+  id = tab.value("Fact of effect 1")
+  tab.texts(css("select[aria-label='Fact of effect 1'] option[value='{id}']")).join("")
+}
+
 fn remove_button(place: Int) -> Text { css("[aria-label='Effect {place}'] button") }
 
 test "an apple that lowers hunger ends Welcome's problem, until that's undone" {
@@ -20,7 +25,7 @@ test "an apple that lowers hunger ends Welcome's problem, until that's undone" {
   tab.type("Amount of effect 1", "3")
   expect notes(tab) == ["Hunger −3"] and cards(tab) == began[..3]
   tab.click("Market day")
-  expect levels(tab, 2, 13) == "1 1 2 2 2 3 3 3 4 4 1 1 2"
+  expect levels(tab, "Hunger", 13) == "1 1 2 2 2 3 3 3 4 4 1 1 2"
   for _ in 0..3 { tab.click("Undo") }
   expect notes(tab) == [] and tab.is_disabled("Undo")
   expect cards(tab) == began and began[3] == "Crowded out: Welcome"
@@ -45,17 +50,18 @@ test "a wait has up to three effects, on different facts, and each suits its fac
   expect options(tab, "Amount of effect 1").join(" ") == "1 2 3 4 5 6 7 8 9 10"
 
   for (field, choice, first, values) in [
-    ("Change", "Set to", "Danger → 1", "1 set 1"),
-    ("Amount", "0", "Danger → 0", "1 set 0"),
-    ("Change", "Raise by", "Danger +1", "1 raise 1"),
-    ("Amount", "10", "Danger +10", "1 raise 10"),
-    ("Fact", "Night", "Night → no", "4 set 0"),
-    ("Amount", "yes", "Night → yes", "4 set 1"),
-    ("Fact", "Danger", "Danger → 1", "1 set 1"),
+    ("Change", "Set to", "Danger → 1", "Danger set 1"),
+    ("Amount", "0", "Danger → 0", "Danger set 0"),
+    ("Change", "Raise by", "Danger +1", "Danger raise 1"),
+    ("Amount", "10", "Danger +10", "Danger raise 10"),
+    ("Fact", "Night", "Night → no", "Night set 0"),
+    ("Amount", "yes", "Night → yes", "Night set 1"),
+    ("Fact", "Danger", "Danger → 1", "Danger set 1"),
   ] {
     tab.type("{field} of effect 1", choice)
     expect notes(tab) == [first, "Hunger −1", "Trader here → no"]
-    expect ["Fact", "Change", "Amount"].map(it => tab.value("{it} of effect 1")).join(" ") == values
+    (verb, amount) = (tab.value("Change of effect 1"), tab.value("Amount of effect 1"))
+    expect "{chosen_fact(tab)} {verb} {amount}" == values
   }
 }
 
@@ -74,7 +80,7 @@ test "Enter or a double click removes one effect, and not the next" {
   for _ in 0..2 { tab.press("enter") }
   expect notes(tab) == ["Hunger +2", "Trader here → no"]
   tab.double_click(remove_button(1))
-  expect notes(tab) == ["Trader here → no"] and tab.value("Fact of effect 1") == "2"
+  expect notes(tab) == ["Trader here → no"] and chosen_fact(tab) == "Trader here"
 }
 
 test "effects are copied with their box, kept through other edits, saved, downloaded and shared" {

@@ -2,7 +2,7 @@ import test_tabs { BrowserTab, css, open_tab }
 import ../rules/examples { Example }
 import ../rules/guards { greeter }
 import ../testing/opening { open_file, open_mended, open_saved }
-import ../testing/reading { box, levels, titles }
+import ../testing/reading { box, lane_of, levels, titles }
 
 with test_tabs
 
@@ -13,7 +13,7 @@ test "a situation is copied with its facts, and renamed" {
   tab.click("Market day")
   tab.click("Edit situation")
   tab.click("Duplicate")
-  expect situations(tab).last() == "Market day copy" and levels(tab, 2, 3) == "1 1 2"
+  expect situations(tab).last() == "Market day copy" and levels(tab, "Hunger", 3) == "1 1 2"
   tab.click("Edit situation")
   tab.type("Situation's name", "Famine")
   expect situations(tab) == ["Wolf at the fence", "Market day", "A long night", "Famine"]
@@ -67,7 +67,7 @@ test "a new fact's lane is scrolled into view, until there are eight" {
     tab.click("A level from 0 to 10")
   }
 
-  expect tab.bounding_box(css("#levels-8")).overlaps(tab.bounding_box(css(".timeline")))
+  expect tab.bounding_box(lane_of("Fact 8")).overlaps(tab.bounding_box(css(".timeline")))
   expect tab.is_disabled("Add fact")
 }
 

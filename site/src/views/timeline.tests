@@ -1,6 +1,6 @@
 import test_tabs { css, open_tab, wait }
 import ../testing/acting { go_to_tick }
-import ../testing/reading { clock, levels, lit_branch }
+import ../testing/reading { clock, lane_of, levels, lit_branch }
 
 with test_tabs
 
@@ -42,22 +42,22 @@ test "scrubbing pauses" {
 
 test "the lanes show the chosen situation's facts and turns" {
   tab = open_tab("/")
-  expect levels(tab, 1, 10) == "0 0 0 1 2 3 4 5 6 5"
+  expect levels(tab, "Danger", 10) == "0 0 0 1 2 3 4 5 6 5"
 
   // The switches between Defend and Rounds are on ticks 9 to 16, with seven turns among them.
   expect tab.count(css(".turn.dithering")) == 7 and tab.count(css(".turn.interrupted")) == 9
   tab.click("Fight the wolf, tick 11, interrupted")
   expect clock(tab) == "Tick 11 of 40"
   tab.click("Market day")
-  expect levels(tab, 2, 10) == "1 1 2 2 2 3 3 3 4 4" and clock(tab) == "Tick 1 of 40"
+  expect levels(tab, "Hunger", 10) == "1 1 2 2 2 3 3 3 4 4" and clock(tab) == "Tick 1 of 40"
   expect tab.is_visible("Eat an apple, ticks 9–10, finished")
 }
 
 test "turns, levels and the playhead line up with their ticks" {
   tab = open_tab("/")
   go_to_tick(tab, 29)
-  bar = tab.bounding_box(css("#levels-1 .bar:nth-child(29)"))
-  lane = tab.bounding_box(css("#levels-1"))
+  bar = tab.bounding_box(lane_of("Danger", inside: ".bar:nth-child(29)"))
+  lane = tab.bounding_box(lane_of("Danger"))
   fight = tab.bounding_box("Fight the wolf, ticks 29–33, finished")
   expect (tab.bounding_box(css(".playhead")).x - bar.x).abs() < 1.0
   expect (fight.x - bar.x).abs() < 1.0 and (fight.width - lane.width / 8.0).abs() < 2.0
