@@ -2,9 +2,10 @@
 import ./conditions { World }
 import ./laws { Start }
 import ./project { Fact }
-import ./run { Tick, follows_the_laws, is_lawful_tick, start_of }
+import ./run
 import ./status { Status }
-import ./tree { Tree, nests }
+import ./tick { Tick, follows_the_laws, is_lawful_tick, start_of, status_on }
+import ./tree { Tree }
 
 part proofs/cooldowns
 

@@ -2,7 +2,8 @@
 import ./conditions { World }
 import ./levels
 import ./project { Fact, Project, facts_have_their_own_ids }
-import ./run { Run, Tick }
+import ./run { Run }
+import ./tick { Tick, is_lawful_tick, is_possible, start_of }
 import ./tree { Tree }
 
 // `action` would have run on `tick` of the run `situation`. But `culprit` had just finished, and
@@ -85,7 +86,7 @@ fn has_turned(last: Tick, tick: Tick, at: Size) -> Bool {
 
 // `spared` is how `tick` would have gone without the effects of the action that finished on `last`.
 fn cut_on(tree: Tree, last: Tick, tick: Tick, spared: Tick, situation: Size, now: Size) -> CutOff? {
-  proved require run.is_possible(tree, tick)
+  proved require is_possible(tree, tick)
   claim if result is some(cut) {
     cut.situation == situation and cut.tick == now and is_cut_off(tree, last, tick, spared, cut)
   }
@@ -177,11 +178,7 @@ pub proof fn the_culprit_changes_what_is_tested(
 
   facts_have_their_own_ids(made)
   if run.play(tree, made.facts, painting) returns played {
-    prove run.has_its_levels(tree, made.facts, painting, played.ticks, cut.tick)
-    prove run.is_lawful_tick(
-      tree,
-      run.start_of(tree, played.ticks, cut.tick),
-      played.ticks[cut.tick],
-    )
+    prove levels.has_its_levels(tree, made.facts, painting, played.ticks, cut.tick)
+    prove is_lawful_tick(tree, start_of(tree, played.ticks, cut.tick), played.ticks[cut.tick])
   }
 }

@@ -1,8 +1,8 @@
 // Says why a box did what it did on one tick.
 import ./conditions { Condition }
 import ./project { Project }
-import ./run { Tick }
 import ./study { Study }
+import ./tick { Tick }
 import ./words { names }
 
 pub fn why(project: Project, study: Study, situation: Size, now: Size, at: Size) -> Text {

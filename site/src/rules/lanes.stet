@@ -3,6 +3,7 @@ import ./conditions { FactId, Level }
 import ./levels
 import ./project { Fact }
 import ./run { Run }
+import ./tick { effects_due }
 import ./tree { Tree }
 
 // An effect of `action` took a fact from one level to another, on the way to this tick.
@@ -45,5 +46,5 @@ spec fn is_shifted(tree: Tree, played: Run, fact: Fact, tick: Size) -> Bool {
 
   last = played.ticks[tick - 1]
   level = last.world.level(fact.id)
-  levels.after_effects(fact, level, run.effects_due(tree, last)) != level
+  levels.after_effects(fact, level, effects_due(tree, last)) != level
 }

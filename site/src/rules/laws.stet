@@ -2,7 +2,7 @@
 // decide.stet is proved to obey these laws, and only one tick can. The other proofs rest on them.
 import ./conditions { World }
 import ./status { Status }
-import ./tree { Tree }
+import ./tree { Tree, nests }
 
 // All that a tick depends on. `before` has each node's status on the last tick, `progress` is how
 // long that tick's action had been running, and `cooled` is how long each node had been cooling
@@ -194,5 +194,28 @@ pub proof fn groups_share_in_being_busy(
 
   if at != top and tree.parent(at) is some(parent) {
     groups_share_in_being_busy(tree, start, now, top, parent)
+  }
+}
+
+pub proof fn busy_nodes_hold_an_action(tree: Tree, start: Start, now: [Status], at: Size) {
+  require is_lawful(tree, start, now) and at < tree.count()
+  claim if now[at].is_busy() { holds_a_busy_action(tree, now, at) }
+  decreases tree.count() - at
+
+  prove every child in 0..tree.count() {
+    if tree.parent(child) == at and now[child].is_busy() { holds_a_busy_action(tree, now, at) }
+  } by {
+    busy_nodes_hold_an_action(tree, start, now, child)
+    prove every inner in 0..tree.count() {
+      if tree.encloses(child, inner) { tree.encloses(at, inner) }
+    } by {
+      nests(tree, at, child, inner)
+    }
+  }
+}
+
+pub spec fn holds_a_busy_action(tree: Tree, now: [Status], top: Size) -> Bool {
+  any at, status in now {
+    at < tree.count() and tree.kind(at).takes_time() and status.is_busy() and tree.encloses(top, at)
   }
 }

@@ -3,6 +3,7 @@ import ./conditions { FactId, Level, World }
 import ./effects { Effect }
 import ./project { Fact, Project, Situation, have_their_own_ids, timeline_ticks }
 import ./run { Run }
+import ./tick { Tick, effects_due }
 import ./tree { Tree }
 
 part proofs/levels
@@ -33,6 +34,21 @@ pub fn affected(fact: Fact, level: Level, effects: [Effect]) -> Level {
     :lower => (level - effect.amount).clamp(0, fact.highest())
     :set => effect.amount
   }
+}
+
+// A run starts as it's painted, and goes on by the effects that are due and by its painting.
+pub spec fn has_its_levels(
+  tree: Tree,
+  facts: [Fact],
+  painting: [World],
+  ticks: [Tick],
+  now: Size,
+) -> Bool {
+  require now < ticks.size and now < painting.size
+
+  if now == 0 { return identical(ticks[0].world, painting[0]) }
+  last = ticks[now - 1]
+  take_two_steps(facts, painting, now, last.world, effects_due(tree, last), ticks[now].world)
 }
 
 // Each fact takes the effects first, and then moves by as much as its painting does.

@@ -2,7 +2,8 @@
 // are observations and not proofs, since another situation might go differently.
 import ./reach { Reason }
 import ./readiness { is_ready, is_way_open, wins_over }
-import ./run { Run, Tick }
+import ./run { Run }
+import ./tick { Tick, is_possible }
 import ./tree { Tree }
 import ./wishing { gets_to, goes_past, stops_at }
 
@@ -114,7 +115,7 @@ fn crowding(tree: Tree, winners: [List<List<Size?>>], branch: Size) -> Crowded? 
 // For each node that was ready on this tick and didn't run, the higher priority that won instead.
 // A node is ready if it would have run an action had every higher priority failed, at any level.
 fn winners_over(tree: Tree, tick: Tick) -> List<Size?> {
-  proved require run.is_possible(tree, tick)
+  proved require is_possible(tree, tick)
   claim are_the_winners(tree, tick, result)
 
   // The child at which each group stops, or would if it were asked, once the loop has come to it.

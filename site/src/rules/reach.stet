@@ -5,8 +5,9 @@ import ./cooldowns { cools_only_what_can, only_what_can_act_cools_down }
 import ./laws { Start }
 import ./project { Fact }
 import ./readiness { outranks }
-import ./run { Tick, is_lawful_tick }
+import ./run
 import ./status { Status }
+import ./tick { Tick, follows_the_laws, is_lawful_tick, start_of }
 import ./tree { Tree }
 
 pub type Reason =
@@ -287,7 +288,7 @@ spec fn is_never_reached(tree: Tree, at: Size) -> Bool {
   require at < tree.count()
 
   every ticks: List<Tick> {
-    if run.follows_the_laws(tree, ticks) {
+    if follows_the_laws(tree, ticks) {
       every tick in ticks { tick.statuses[at] == :skipped }
     }
   }
@@ -303,7 +304,7 @@ proof fn sequence_never_opens(tree: Tree, sequence: Size, body: Size, at: Size) 
   claim is_never_reached(tree, at)
 
   prove every ticks: List<Tick> {
-    if run.follows_the_laws(tree, ticks) {
+    if follows_the_laws(tree, ticks) {
       every now in 0..ticks.size { stays_shut(tree, sequence, body, ticks[now].statuses) }
     }
   } by {
@@ -314,14 +315,14 @@ proof fn sequence_never_opens(tree: Tree, sequence: Size, body: Size, at: Size) 
 proof fn stays_shut_until(tree: Tree, sequence: Size, body: Size, ticks: [Tick], end: Size) {
   require sequence < tree.count() and body <= tree.count() and tree.kind(sequence) is :sequence(_)
   require has_only_tests(tree, sequence, body) and is_skipped_when_open(tree, sequence, body)
-  require run.follows_the_laws(tree, ticks) and end <= ticks.size
+  require follows_the_laws(tree, ticks) and end <= ticks.size
   claim every now in 0..end { stays_shut(tree, sequence, body, ticks[now].statuses) }
   decreases end
 
   if end == 0 { return }
   stays_shut_until(tree, sequence, body, ticks, end - 1)
   only_what_can_act_cools_down(tree)
-  prove could_happen(tree, run.start_of(tree, ticks, end - 1), ticks[end - 1])
+  prove could_happen(tree, start_of(tree, ticks, end - 1), ticks[end - 1])
   prove stays_shut(tree, sequence, body, ticks[end - 1].statuses)
 }
 

@@ -1,7 +1,7 @@
 // What it means for a branch to be ready on a tick, and to lose that tick to a rival.
 import ./laws { Start }
-import ./run { Tick, is_lawful_tick }
 import ./status { Status }
+import ./tick { Tick, is_lawful_tick, is_possible }
 import ./tree { Tree, nests, siblings_share_nothing }
 import ./wishing { gets_to, stops_at, wishes_come_true }
 
@@ -71,7 +71,7 @@ pub proof fn a_group_gets_as_far_as_its_stop(
   at: Size,
   stop: Size?,
 ) {
-  require run.is_possible(tree, tick) and at < tree.count() and tree.parent(at) == group
+  require is_possible(tree, tick) and at < tree.count() and tree.parent(at) == group
   require if stop is some(child) {
     child < at and stops_at(tree, tick.wishes, group, child)
   } else {

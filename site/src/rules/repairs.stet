@@ -1,4 +1,5 @@
 // Edits that mend a problem. Each is tried on a copy first, and is only offered if it helps.
+import ./events { has_a_true_log }
 import ./outline { Outline, Row }
 import ./project { Project }
 import ./reach { Reason }
@@ -154,7 +155,7 @@ fn committing_helps(
 }
 
 fn calms_all(study: Study, after: Tree, replays: [Run], dither: Dither) -> Bool {
-  proved require every replay in replays { run.has_a_true_log(replay) }
+  proved require every replay in replays { has_a_true_log(replay) }
   claim every next: Study {
     if is_study_of(next, after, replays) { result == calms(study, next, dither) }
   }
@@ -164,7 +165,7 @@ fn calms_all(study: Study, after: Tree, replays: [Run], dither: Dither) -> Bool 
 }
 
 fn still_dithers(after: Tree, replay: Run, dither: Dither) -> Bool {
-  proved require run.has_a_true_log(replay)
+  proved require has_a_true_log(replay)
   claim result != spares(turns.dithers(after, turns.of(replay)), dither)
 
   turns.dithers(after, turns.of(replay)).any(other => other.pair() == dither.pair())
@@ -226,7 +227,7 @@ spec fn is_study_of(study: Study, tree: Tree, runs: [Run]) -> Bool {
   study.tree == tree
     and identical(study.trials.map(trial => trial.run), runs)
     and every it in study.trials {
-      run.has_a_true_log(it.run) and it.dithers == turns.dithers(tree, turns.of(it.run))
+      has_a_true_log(it.run) and it.dithers == turns.dithers(tree, turns.of(it.run))
     }
 }
 

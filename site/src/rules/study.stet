@@ -1,6 +1,7 @@
 // Everything that the page works out from a project.
 import ./conditions { Condition }
 import ./cutoffs { CutOff }
+import ./events { has_a_true_log }
 import ./neglect { Neglect }
 import ./outline
 import ./project { Fact, Project }
@@ -34,7 +35,7 @@ pub fn of(project: Project) -> Study {
   // All the rest is worked out from those, so what's proved of each part holds of the project.
   claim result.tree == project.outline.tree() and result.reasons == reach.unreachable(result.tree)
   claim every it in result.trials {
-    run.has_a_true_log(it.run)
+    has_a_true_log(it.run)
       and it.turns == turns.of(it.run)
       and it.dithers == turns.dithers(result.tree, it.turns)
   }
@@ -64,7 +65,7 @@ pub fn play_all(project: Project, tree: Tree) -> List<Run> {
 }
 
 fn trial(tree: Tree, played: Run) -> Trial {
-  proved require run.has_a_true_log(played)
+  proved require has_a_true_log(played)
 
   taken = turns.of(played)
   Trial { run: played, dithers: turns.dithers(tree, taken), turns: taken }

@@ -1,5 +1,7 @@
 // Reads a run as the turns that its actions took, and finds where the creature dithers.
-import ./run { Event, Run, Tick, carries_on, has_a_true_log }
+import ./events { Event, has_a_true_log }
+import ./run { Run }
+import ./tick { Tick, carries_on }
 import ./tree { Tree, holders_nest, nests, siblings_share_nothing }
 
 part proofs/turns

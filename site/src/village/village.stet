@@ -1,7 +1,7 @@
 // A little village in which the creature acts out the current tick.
 import ../rules/conditions { max_level }
+import ../rules/events { Change }
 import ../rules/project { Scenery }
-import ../rules/run { Change }
 import ../rules/tree { Pose }
 import ../state/playback
 import ../state/workshop

@@ -107,10 +107,10 @@ spec fn rests_after(tree: Tree, ticks: [Tick], then: Size, now: Size, at: Size) 
 spec fn succeeds_by_acting(ticks: [Tick], now: Size, at: Size) -> Bool {
   require now < ticks.size
 
-  status = run.status_on(ticks, now, at)
+  status = status_on(ticks, now, at)
   status.was_asked() and status.is_success() and any acted in 0..=now {
-    run.status_on(ticks, acted, at).is_busy()
-      and every between in acted..now { run.status_on(ticks, between, at) == :running }
+    status_on(ticks, acted, at).is_busy()
+      and every between in acted..now { status_on(ticks, between, at) == :running }
   }
 }
 
@@ -178,27 +178,15 @@ proof fn what_took_time_holds_an_action(tree: Tree, ticks: [Tick], now: Size, at
   require follows_the_laws(tree, ticks) and now < ticks.size and at < tree.count()
   claim if ticks[now].statuses[at] is :finished | :concluded { holds_an_action(tree, at) }
 
-  busy_nodes_hold_an_action(tree, start_of(tree, ticks, now), ticks[now].statuses, at)
+  laws.busy_nodes_hold_an_action(tree, start_of(tree, ticks, now), ticks[now].statuses, at)
 
   // A group that has concluded was busy on the tick before.
   if now > 0 {
-    busy_nodes_hold_an_action(tree, start_of(tree, ticks, now - 1), ticks[now - 1].statuses, at)
-  }
-}
-
-proof fn busy_nodes_hold_an_action(tree: Tree, start: Start, now: [Status], at: Size) {
-  require laws.is_lawful(tree, start, now) and at < tree.count()
-  claim if now[at].is_busy() { holds_an_action(tree, at) }
-  decreases tree.count() - at
-
-  prove every child in 0..tree.count() {
-    if tree.parent(child) == at and now[child].is_busy() { holds_an_action(tree, at) }
-  } by {
-    busy_nodes_hold_an_action(tree, start, now, child)
-    prove every inner in 0..tree.count() {
-      if tree.encloses(child, inner) { tree.encloses(at, inner) }
-    } by {
-      nests(tree, at, child, inner)
-    }
+    laws.busy_nodes_hold_an_action(
+      tree,
+      start_of(tree, ticks, now - 1),
+      ticks[now - 1].statuses,
+      at,
+    )
   }
 }
