@@ -1,4 +1,4 @@
-// How a sequence's cooldown starts and counts, from one tick to the next.
+// How a sequence's cooldown starts and counts, and what that promises of a whole run.
 import ./conditions { World }
 import ./laws { Start }
 import ./project { Fact }
@@ -35,6 +35,119 @@ pub fn can_start(tree: Tree, sequence: Size) -> Bool {
   }
 
   false
+}
+
+// A cooldown lasts exactly its number of ticks, and only a success starts one. So a run starts with
+// none, and a box that has no cooldown never cools down.
+pub proof fn a_cooldown_follows_a_success(
+  tree: Tree,
+  facts: List<Fact>,
+  painting: List<World>,
+  now: Size,
+  at: Size,
+) {
+  require now < painting.size and at < tree.count()
+  claim if run.play(tree, facts, painting) returns played {
+    counts_from_its_success(tree, played.ticks, now, at)
+  }
+
+  if run.play(tree, facts, painting) returns played {
+    the_count_is_true(tree, played.ticks, now, at)
+  }
+}
+
+// Nothing inside a sequence is tried or runs while it's cooling down.
+pub proof fn nothing_runs_in_a_cooldown(
+  tree: Tree,
+  facts: List<Fact>,
+  painting: List<World>,
+  now: Size,
+  sequence: Size,
+  at: Size,
+) {
+  require now < painting.size and sequence < at < tree.count() and tree.encloses(sequence, at)
+  claim if run.play(tree, facts, painting) returns played {
+    tick = played.ticks[now]
+    if is_resting(tree, played.ticks, now, sequence) {
+      tick.statuses[at] == :skipped and tick.action != at
+    }
+  }
+
+  if run.play(tree, facts, painting) returns played {
+    the_count_is_true(tree, played.ticks, now, sequence)
+    all_inside_is_skipped(
+      tree,
+      start_of(tree, played.ticks, now),
+      played.ticks[now].statuses,
+      sequence,
+      at,
+    )
+  }
+}
+
+// A sequence that's tried fails with no child to blame on just the ticks of its cooldown.
+pub proof fn only_a_cooldown_fails_at_once(
+  tree: Tree,
+  facts: List<Fact>,
+  painting: List<World>,
+  now: Size,
+  sequence: Size,
+) {
+  require now < painting.size and sequence < tree.count() and tree.kind(sequence) is :sequence(_)
+  claim if run.play(tree, facts, painting) returns played {
+    statuses = played.ticks[now].statuses
+    if statuses[sequence].was_asked() {
+      fails_at_once(tree, statuses, sequence) == is_resting(tree, played.ticks, now, sequence)
+    }
+  }
+
+  if run.play(tree, facts, painting) returns played {
+    the_count_is_true(tree, played.ticks, now, sequence)
+    prove is_lawful_tick(tree, start_of(tree, played.ticks, now), played.ticks[now])
+    count = played.ticks[now].cooling[sequence]
+    prove count == 0 or rests_after(tree, played.ticks, now - count, now, sequence)
+  }
+}
+
+spec fn fails_at_once(tree: Tree, statuses: [Status], sequence: Size) -> Bool {
+  statuses.get(sequence) == :failed
+    and every at in 0..tree.count() { tree.parent(at) != sequence or statuses.get(at) == :skipped }
+}
+
+// The count that an explanation gives is the number of ticks since the success.
+spec fn counts_from_its_success(tree: Tree, ticks: [Tick], now: Size, at: Size) -> Bool {
+  require now < ticks.size and at < tree.count()
+
+  count = ticks[now].cooling.get(at) else return false
+  0 <= count <= now and every then in 0..now {
+    (count == now - then) == rests_after(tree, ticks, then, now, at)
+  }
+}
+
+spec fn is_resting(tree: Tree, ticks: [Tick], now: Size, at: Size) -> Bool {
+  require now < ticks.size and at < tree.count()
+
+  any then in 0..now { rests_after(tree, ticks, then, now, at) }
+}
+
+// Whether the tick `now` is within the cooldown that a success on the tick `then` calls for.
+spec fn rests_after(tree: Tree, ticks: [Tick], then: Size, now: Size, at: Size) -> Bool {
+  require then < now < ticks.size and at < tree.count()
+
+  tree.nodes[at].cooldown is some(length)
+    and now - then <= length
+    and succeeds_by_acting(ticks, then, at)
+}
+
+// The node is tried and succeeds, and an action in it has run since it last began.
+spec fn succeeds_by_acting(ticks: [Tick], now: Size, at: Size) -> Bool {
+  require now < ticks.size
+
+  status = status_on(ticks, now, at)
+  status.was_asked() and status.is_success() and any acted in 0..=now {
+    status_on(ticks, acted, at).is_busy()
+      and every between in acted..now { status_on(ticks, between, at) == :running }
+  }
 }
 
 pub spec fn can_cool_down(tree: Tree, at: Size) -> Bool {

@@ -10,12 +10,28 @@ import ./status { Status }
 import ./tick { Tick, follows_the_laws, is_lawful_tick, start_of }
 import ./tree { Tree }
 
+part proofs/reach
+
 pub type Reason =
   | behind(Size)  // This higher priority can't fail.
   | covered(Size, Size)  // These two higher priorities can't both fail.
   | shadowed(Size)  // This outranks the node's sequence, and can't fail if that one's tests pass.
   | contradicted  // The tests that open the node's sequence can't all pass.
   | inside  // The node's group is unreachable.
+
+// SPEC.md: A branch is called unreachable only when the tree's structure proves it. So whatever the
+// timeline and the effects, no tick reaches it.
+pub proof fn unreachable_nodes_never_run(
+  tree: Tree,
+  facts: List<Fact>,
+  painting: List<World>,
+  at: Size,
+) {
+  require at < tree.count() and unreachable(tree)[at] is not none
+  claim if run.play(tree, facts, painting) returns played {
+    every tick in played.ticks { tick.statuses[at] == :skipped }
+  }
+}
 
 // For each node, why it's unreachable, or none if it isn't known to be.
 pub fn unreachable(tree: Tree) -> List<Reason?> {
@@ -48,20 +64,6 @@ pub fn unreachable(tree: Tree) -> List<Reason?> {
   }
 
   reasons
-}
-
-// The brief's rule: whatever the timeline and the effects, no tick reaches a node that's called
-// unreachable.
-pub proof fn unreachable_nodes_never_run(
-  tree: Tree,
-  facts: List<Fact>,
-  painting: List<World>,
-  at: Size,
-) {
-  require at < tree.count() and unreachable(tree)[at] is not none
-  claim if run.play(tree, facts, painting) returns played {
-    every tick in played.ticks { tick.statuses[at] == :skipped }
-  }
 }
 
 // Why a priority never gets as far as this child.
@@ -292,53 +294,4 @@ spec fn is_never_reached(tree: Tree, at: Size) -> Bool {
       every tick in ticks { tick.statuses[at] == :skipped }
     }
   }
-}
-
-// A sequence that commits can skip its tests once it's under way. But if it's never asked while
-// they hold, it never gets under way. `body` is its first child that isn't a test.
-proof fn sequence_never_opens(tree: Tree, sequence: Size, body: Size, at: Size) {
-  require body <= at < tree.count()
-    and tree.parent(at) == sequence
-    and tree.kind(sequence) != :priority
-  require has_only_tests(tree, sequence, body) and is_skipped_when_open(tree, sequence, body)
-  claim is_never_reached(tree, at)
-
-  prove every ticks: List<Tick> {
-    if follows_the_laws(tree, ticks) {
-      every now in 0..ticks.size { stays_shut(tree, sequence, body, ticks[now].statuses) }
-    }
-  } by {
-    stays_shut_until(tree, sequence, body, ticks, ticks.size)
-  }
-}
-
-proof fn stays_shut_until(tree: Tree, sequence: Size, body: Size, ticks: [Tick], end: Size) {
-  require sequence < tree.count() and body <= tree.count() and tree.kind(sequence) is :sequence(_)
-  require has_only_tests(tree, sequence, body) and is_skipped_when_open(tree, sequence, body)
-  require follows_the_laws(tree, ticks) and end <= ticks.size
-  claim every now in 0..end { stays_shut(tree, sequence, body, ticks[now].statuses) }
-  decreases end
-
-  if end == 0 { return }
-  stays_shut_until(tree, sequence, body, ticks, end - 1)
-  only_what_can_act_cools_down(tree)
-  prove could_happen(tree, start_of(tree, ticks, end - 1), ticks[end - 1])
-  prove stays_shut(tree, sequence, body, ticks[end - 1].statuses)
-}
-
-spec fn is_skipped_when_open(tree: Tree, sequence: Size, body: Size) -> Bool {
-  require sequence < tree.count() and body <= tree.count()
-
-  every start: Start, tick: Tick {
-    if could_happen(tree, start, tick) and passes_tests(tree, sequence, body, start.world) {
-      tick.statuses[sequence] == :skipped
-    }
-  }
-}
-
-spec fn stays_shut(tree: Tree, sequence: Size, body: Size, now: [Status]) -> Bool {
-  require sequence < tree.count() == now.size
-
-  now[sequence] != :running
-    and every at in body..tree.count() { tree.parent(at) != sequence or now[at] == :skipped }
 }
