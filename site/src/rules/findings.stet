@@ -104,7 +104,7 @@ fn dithering_pair(project: Project, study: Study, all: [(Size, Dither)]) -> Find
     detail: "They swap {dither.switches} times on {when}.{again}",
     node: higher,
     sighting: Sighting { situation, tick: dither.start },
-    repair: repairs.steady(project, study, situation, dither),
+    repair: repairs.for_dithering(project, study, situation, dither),
   }
 }
 
@@ -143,7 +143,7 @@ fn unreachable(project: Project, study: Study) -> List<Finding> {
 }
 
 fn way_out(project: Project, study: Study, hidden: Size, branch: Size, rivals: [Size]) -> Repair? {
-  repairs.free(project, study, hidden, branch, try rival_to_pass(study, branch, rivals))
+  repairs.for_unreachable(project, study, hidden, branch, try rival_to_pass(study, branch, rivals))
 }
 
 // A repair never takes a branch out of its group, so it can only pass a rival that's in there.
@@ -157,9 +157,9 @@ fn crowded(project: Project, study: Study, found: Crowded) -> Finding {
   // The move past the highest rival in the branch's own priority is offered whenever it helps.
   claim every place, rival in found.rivals {
     if is_first_sibling(study, found, place)
-        and outcome(project, :raise(found.branch, rival)) returns next {
-      (result.repair == Repair.raise(found.branch, rival))
-        == repairs.gives_a_turn(study, next, found.branch)
+        and outcome(project, :move(found.branch, rival)) returns next {
+      (result.repair == Repair.move(found.branch, rival))
+        == repairs.mends_crowded(study, next, found.branch)
     }
   }
 
@@ -171,7 +171,7 @@ fn crowded(project: Project, study: Study, found: Crowded) -> Finding {
     node: found.branch,
     sighting: Sighting { situation: found.situation, tick: found.tick },
     repair: if rival_to_pass(study, found.branch, found.rivals) is some(above) {
-      repairs.make_room(project, study, found.branch, above)
+      repairs.for_crowded(project, study, found.branch, above)
     } else {
       none
     },
@@ -189,7 +189,7 @@ fn cut_off(project: Project, study: Study, cut: CutOff) -> Finding {
     detail: "{cause}, so {names(study, [cut.sequence])} never gets this far.",
     node: cut.test,
     sighting: Sighting { situation: cut.situation, tick: cut.tick },
-    repair: repairs.see_through(project, study, cut.sequence, cut.action),
+    repair: repairs.for_cut_off(project, study, cut.sequence, cut.action),
   }
 }
 
@@ -227,14 +227,18 @@ spec fn is_backed(project: Project, study: Study, card: Finding) -> Bool {
       any dither in trial.dithers {
         shows_spell(card, situation, dither)
           and if card.repair is some(repair) {
-            if outcome(project, repair) returns next { repairs.calms(study, next, dither) }
+            if outcome(project, repair) returns next {
+              repairs.mends_dithering(study, next, dither)
+            }
           }
       }
     }
     :unreachable => card.node < study.reasons.size
       and study.reasons[card.node] is not none
       and if card.repair is some(repair) {
-        if outcome(project, repair) returns next { repairs.frees(study, next, card.node) }
+        if outcome(project, repair) returns next {
+          repairs.mends_unreachable(study, next, card.node)
+        }
       }
     :crowded => any found in study.neglect.crowded { reports_crowding(project, study, card, found) }
     :cut_off => any cut in study.cut_off { reports_cut(project, study, card, cut) }
@@ -246,7 +250,7 @@ spec fn reports_crowding(project: Project, study: Study, card: Finding, found: C
   card.node == found.branch
     and card.sighting == Sighting { situation: found.situation, tick: found.tick }
     and if card.repair is some(repair) {
-      if outcome(project, repair) returns next { repairs.gives_a_turn(study, next, card.node) }
+      if outcome(project, repair) returns next { repairs.mends_crowded(study, next, card.node) }
     }
 }
 
@@ -256,7 +260,7 @@ spec fn reports_cut(project: Project, study: Study, card: Finding, cut: CutOff) 
     and card.sighting == Sighting { situation: cut.situation, tick: cut.tick }
     and (card.repair is none or card.repair == Repair.commit(cut.sequence))
     and if outcome(project, :commit(cut.sequence)) returns next {
-      (card.repair is not none) == repairs.lets_it_run(study, next, cut.action)
+      (card.repair is not none) == repairs.mends_cut_off(study, next, cut.action)
     }
 }
 

@@ -204,7 +204,7 @@ test "a move is judged with the effects that the moved branch would cause" {
   expect study.of(guard).trials == study.of(before).trials
   expect report(guard) == [welcome_loses(6, "“Snack”") + " [Move “Welcome” above “Snack”]"]
 
-  guard.outline = Repair.raise(4, 1).applied_to(guard.outline)
+  guard.outline = Repair.move(4, 1).applied_to(guard.outline)
   analysis = study.of(guard)
   expect analysis.trials[0].turns[1..3].map(turn => words.turn(analysis.titles[turn.action], turn))
     == ["Greet, ticks 5–7, finished", "Eat, ticks 8–9, finished"]

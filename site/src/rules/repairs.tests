@@ -29,7 +29,7 @@ test "a move isn't offered if it would only crowd out the rival instead" {
 
   // One turn in any situation is enough for the rival.
   guard.situations.insert(each(0, 1), day_of([hunger(5, 40, 40)]))
-  expect offers(guard) == [(:crowded, "Welcome", :raise(4, 1))]
+  expect offers(guard) == [(:crowded, "Welcome", :move(4, 1))]
 }
 
 // Once it's moved, Welcome passes on the first tick, and the guard is walking when the trader
@@ -43,7 +43,7 @@ test "a move isn't offered if the branch still wouldn't run" {
 
 test "a box is freed even if the situations then leave its rival no turn" {
   sketch = "? .>Snack ..b>=4 ..Eat:2 .>Supper ..b>=8 ..Dine:4 .Patrol:6"
-  expect offers(guard_of(sketch, [hunger(9, 11, 20)])) == [(:unreachable, "Dine", :raise(4, 1))]
+  expect offers(guard_of(sketch, [hunger(9, 11, 20)])) == [(:unreachable, "Dine", :move(4, 1))]
 }
 
 test "committing isn't offered if the other action would then never run" {
@@ -94,9 +94,9 @@ test "committing isn't offered if the cut-off action's own effects would leave a
 
 test "a cooldown lets a branch move up without hiding its rival, and outlasts any repair" {
   guard = guard_of("? .Patrol:6 .>Rest:5 ..Nap:2", [])
-  expect offers(guard) == [(:unreachable, "Rest", :raise(2, 1))]
+  expect offers(guard) == [(:unreachable, "Rest", :move(2, 1))]
   expect offers(guard_of("? .Patrol:6 .>Rest ..Nap:2", [])) == [(:unreachable, "Rest", none)]
-  expect Repair.raise(2, 1).applied_to(guard.outline).rows[1].cooldown == 5
+  expect Repair.move(2, 1).applied_to(guard.outline).rows[1].cooldown == 5
   expect Repair.commit(2).applied_to(guard.outline).rows[2].cooldown == 5
 }
 
@@ -125,7 +125,7 @@ fn expect_its_repairs_help(guard: Project) {
   before = study.of(guard)
   for finding in findings.of(guard, before) {
     repair = finding.repair else continue
-    if repair is :raise(branch, above) {
+    if repair is :move(branch, above) {
       expect before.tree.parent(branch) == before.tree.parent(above)
     }
 
@@ -159,7 +159,7 @@ test "a move puts the branch just above its rival, and changes nothing else" (se
   siblings = before.children(before.parent(branch) else panic("only the root has no group"))
   above = siblings[dice.below(siblings.size)]
   if above >= branch { return }
-  after = Repair.raise(branch, above).applied_to(outline).tree()
+  after = Repair.move(branch, above).applied_to(outline).tree()
   expect after.count() == before.count()
   for at, node in after.nodes {
     var expected = child_ids(before, node.id).filter(id => id != branch)

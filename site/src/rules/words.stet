@@ -82,7 +82,7 @@ pub fn why_unreachable(study: Study, group: Size, reason: Reason) -> Text {
 
 pub fn repair(study: Study, offered: Repair) -> Text {
   match offered {
-    :raise(branch, above) => "Move {names(study, [branch])} above {names(study, [above])}"
+    :move(branch, above) => "Move {names(study, [branch])} above {names(study, [above])}"
     :commit(sequence) => "Make {names(study, [sequence])} commit"
   }
 }
