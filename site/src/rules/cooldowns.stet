@@ -9,17 +9,14 @@ import ./tree { Tree }
 
 part proofs/cooldowns
 
-// Which tick of its cooldown each node is on, or else 0. `cooled` has the same for the last tick,
-// and `before` has that tick's statuses.
-pub fn next(tree: Tree, before: [Status], cooled: [Int]) -> List<Int> {
-  require before.size == tree.count() and cooled.size == tree.count()
-  claim every world: World, progress: Int {
-    are_counted(tree, Start { world, before, progress, cooled }, result)
-  }
+// Which tick of its cooldown each node is on, or else 0, on the tick after `last`.
+pub fn next(tree: Tree, last: Tick) -> List<Int> {
+  require last.statuses.size == tree.count() and last.cooling.size == tree.count()
+  claim every world: World { are_counted(tree, Start { world, last }, result) }
 
   List.filled_by(tree.count(), at => match tree.nodes[at].cooldown {
-    some(_) if before[at] is :finished | :concluded => 1
-    some(length) if 0 < cooled[at] < length => cooled[at] + 1
+    some(_) if last.statuses[at] is :finished | :concluded => 1
+    some(length) if 0 < last.cooling[at] < length => last.cooling[at] + 1
     else => 0
   })
 }
@@ -68,7 +65,7 @@ pub proof fn nothing_runs_in_a_cooldown(
   require now < painting.size and sequence < at < tree.count() and tree.encloses(sequence, at)
   claim if run.play(tree, facts, painting) returns played {
     tick = played.ticks[now]
-    if is_resting(tree, played.ticks, now, sequence) {
+    if should_be_cooling(tree, played.ticks, now, sequence) {
       tick.statuses[at] == :skipped and tick.action != at
     }
   }
@@ -97,7 +94,8 @@ pub proof fn only_a_cooldown_fails_at_once(
   claim if run.play(tree, facts, painting) returns played {
     statuses = played.ticks[now].statuses
     if statuses[sequence].was_asked() {
-      fails_at_once(tree, statuses, sequence) == is_resting(tree, played.ticks, now, sequence)
+      fails_at_once(tree, statuses, sequence)
+        == should_be_cooling(tree, played.ticks, now, sequence)
     }
   }
 
@@ -105,7 +103,7 @@ pub proof fn only_a_cooldown_fails_at_once(
     the_count_is_true(tree, played.ticks, now, sequence)
     prove is_lawful_tick(tree, start_of(tree, played.ticks, now), played.ticks[now])
     count = played.ticks[now].cooling[sequence]
-    prove count == 0 or rests_after(tree, played.ticks, now - count, now, sequence)
+    prove count == 0 or cools_after(tree, played.ticks, now - count, now, sequence)
   }
 }
 
@@ -120,18 +118,18 @@ spec fn counts_from_its_success(tree: Tree, ticks: [Tick], now: Size, at: Size) 
 
   count = ticks[now].cooling.get(at) else return false
   0 <= count <= now and every then in 0..now {
-    (count == now - then) == rests_after(tree, ticks, then, now, at)
+    (count == now - then) == cools_after(tree, ticks, then, now, at)
   }
 }
 
-spec fn is_resting(tree: Tree, ticks: [Tick], now: Size, at: Size) -> Bool {
+spec fn should_be_cooling(tree: Tree, ticks: [Tick], now: Size, at: Size) -> Bool {
   require now < ticks.size and at < tree.count()
 
-  any then in 0..now { rests_after(tree, ticks, then, now, at) }
+  any then in 0..now { cools_after(tree, ticks, then, now, at) }
 }
 
 // Whether the tick `now` is within the cooldown that a success on the tick `then` calls for.
-spec fn rests_after(tree: Tree, ticks: [Tick], then: Size, now: Size, at: Size) -> Bool {
+spec fn cools_after(tree: Tree, ticks: [Tick], then: Size, now: Size, at: Size) -> Bool {
   require then < now < ticks.size and at < tree.count()
 
   tree.nodes[at].cooldown is some(length)

@@ -5,69 +5,49 @@ import ./conditions { World }
 import ./cooldowns { are_counted }
 import ./laws { Start }
 import ./status { Status }
+import ./tick { Tick, ends_on_time, is_lawful_tick, runs_one_action, stops_at_failures }
 import ./tree { Tree }
 import ./wishing { are_sound, gets_to, goes_past, is_sound_wish, stops_at, sums_up }
 
-// `wishes` has what each node would have answered, and `statuses` has what happened. `cooling` has
-// which tick of its cooldown each is on, or else 0.
-pub data Decision { wishes: List<Status>, statuses: List<Status>, cooling: List<Int> }
+// The tick that follows `last`, with the levels in `world`.
+pub fn decide(tree: Tree, world: World, last: Tick) -> Tick {
+  require last.statuses.size == tree.count()
+  spec start = Start { world, last }
+  claim identical(result.world, world) and is_lawful_tick(tree, start, result)
+  claim runs_one_action(tree, result) and stops_at_failures(tree, result.statuses)
+  claim if ends_on_time(tree, last) and runs_one_action(tree, last) { ends_on_time(tree, result) }
 
-// `before` has the last tick's statuses, `progress` is how long its action had been running, and
-// `cooled` is how long each node had been cooling down.
-pub fn decide(
-  tree: Tree,
-  world: World,
-  before: [Status],
-  progress: Int,
-  cooled: [Int],
-) -> Decision {
-  require before.size == tree.count()
-  spec start = Start { world, before, progress, cooled }
-  claim laws.is_lawful(tree, start, result.statuses)
-  claim are_sound(tree, start, result.wishes) and are_counted(tree, start, result.cooling)
-  claim every at, status in result.statuses { status == :skipped or status == result.wishes[at] }
+  cooling = cooldowns.next(tree, last)
+  wishes = gather_wishes(tree, world, last, cooling)
+  statuses = grant_wishes(tree, wishes, cooling)
+  prove laws.is_lawful(tree, start, statuses)
+  action = busy_action(tree, statuses)
+  prove every at, status in statuses {
+    if action is some(first) and first < at { not status.is_busy() }
+  } by {
+    laws.only_one_action_runs(tree, start, statuses, action else 0, at)
+  }
 
-  cooling = cooldowns.next(tree, before, cooled)
-  wishes = gather_wishes(tree, world, before, progress, cooled, cooling)
-  Decision { wishes, statuses: grant_wishes(tree, wishes, cooling), cooling }
+  progress = if action == last.unfinished() { last.progress + 1 } else { 1 }
+  Tick { world, wishes, statuses, action, progress, cooling }
 }
 
 // The laws leave nothing open: no other statuses obey them, so they settle every box's light.
-pub proof fn the_laws_leave_no_choice(
-  tree: Tree,
-  world: World,
-  before: List<Status>,
-  progress: Int,
-  cooled: List<Int>,
-  other: List<Status>,
-) {
-  require laws.is_lawful(tree, Start { world, before, progress, cooled }, other)
-  claim if decide(tree, world, before, progress, cooled) returns decision {
-    decision.statuses == other
-  }
+pub proof fn the_laws_leave_no_choice(tree: Tree, world: World, last: Tick, other: List<Status>) {
+  spec start = Start { world, last }
 
-  if decide(tree, world, before, progress, cooled) returns decision {
-    wishing.lawful_ticks_agree(
-      tree,
-      Start { world, before, progress, cooled },
-      decision.wishes,
-      decision.statuses,
-      other,
-      tree.count(),
-    )
+  require laws.is_lawful(tree, start, other)
+
+  claim if decide(tree, world, last) returns tick { tick.statuses == other }
+
+  if decide(tree, world, last) returns tick {
+    wishing.lawful_ticks_agree(tree, start, tick.wishes, tick.statuses, other, tree.count())
   }
 }
 
-fn gather_wishes(
-  tree: Tree,
-  world: World,
-  before: [Status],
-  progress: Int,
-  cooled: [Int],
-  cooling: [Int],
-) -> List<Status> {
-  require before.size == tree.count()
-  spec start = Start { world, before, progress, cooled }
+fn gather_wishes(tree: Tree, world: World, last: Tick, cooling: [Int]) -> List<Status> {
+  require last.statuses.size == tree.count()
+  spec start = Start { world, last }
   proved require are_counted(tree, start, cooling)
   claim are_sound(tree, start, result)
 
@@ -75,14 +55,15 @@ fn gather_wishes(
   for at in reverse 0..tree.count() {
     invariant every done in at + 1..tree.count() { is_sound_wish(tree, start, wishes, done) }
 
-    ticks_done = if before[at] == :running { progress } else { 0 }
+    was_running = last.statuses[at] == :running
+    ticks_done = if was_running { last.progress } else { 0 }
     wishes[at] = match tree.kind(at) {
-      _ if is_remembered(tree, before, at) => :remembered
+      _ if is_remembered(tree, last, at) => :remembered
       _ if cooling[at] > 0 => :failed
       :test(condition) => if condition.holds(world) { :passed } else { :failed }
       :action(ticks, _) | :wait(ticks) => if ticks_done < ticks - 1 { :running } else { :finished }
       :priority | :sequence(_) => match group_wish(tree, wishes, at) {
-        :passed | :concluded => if before[at] == :running { :concluded } else { :passed }
+        :passed | :concluded => if was_running { :concluded } else { :passed }
         wish => wish
       }
     }
@@ -93,10 +74,11 @@ fn gather_wishes(
 
 // A sequence that's under way doesn't repeat a child that took time. One that passed in no time is
 // asked again, unless the sequence commits.
-fn is_remembered(tree: Tree, before: [Status], at: Size) -> Bool {
+fn is_remembered(tree: Tree, last: Tick, at: Size) -> Bool {
   group = tree.parent(at) else return false
   :sequence(commits) = tree.kind(group) else return false
-  before[group] == :running and before[at].is_success() and (commits or before[at] != :passed)
+  status = last.statuses[at]
+  last.statuses[group] == :running and status.is_success() and (commits or status != :passed)
 }
 
 fn group_wish(tree: Tree, wishes: [Status], group: Size) -> Status {
@@ -164,6 +146,14 @@ fn grant_wishes(tree: Tree, wishes: [Status], cooling: [Int]) -> List<Status> {
   }
 
   statuses
+}
+
+fn busy_action(tree: Tree, statuses: [Status]) -> Size? {
+  for at, status in statuses {
+    if status.is_busy() and tree.kind(at).takes_time() { return at }
+  }
+
+  none
 }
 
 // What the second pass promises about a node.

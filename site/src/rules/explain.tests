@@ -50,13 +50,17 @@ fn all_said(sketch: Str, tick: Size) -> List<Text> {
   List.filled_by(analysis.tree.count(), at => why(guard, analysis, 0, tick - 1, at))
 }
 
-const is_cooling = "Not tried, because “Welcome” is cooling down."
+const blames_welcome = "Not tried, because “Welcome” is cooling down."
 
 test "a sequence that's cooling down says how far it has got, and the boxes inside it blame it" {
   expect all_said("? .>Welcome:10 ..c>=1 ..Greet:3 .Patrol:6", 5)[1..4]
-    == ["Fails, because it's cooling down (tick 2 of 10).", is_cooling, is_cooling]
-  expect all_said(">Welcome:1 .>Inner:5 ..? ...Greet:3", 4)
-    == ["Fails, because it's cooling down (tick 1 of 1).", is_cooling, is_cooling, is_cooling]
+    == ["Fails, because it's cooling down (tick 2 of 10).", blames_welcome, blames_welcome]
+  expect all_said(">Welcome:1 .>Inner:5 ..? ...Greet:3", 4) == [
+    "Fails, because it's cooling down (tick 1 of 1).",
+    blames_welcome,
+    blames_welcome,
+    blames_welcome,
+  ]
 }
 
 test "a cooldown is only blamed if its sequence is tried" {
@@ -64,7 +68,7 @@ test "a cooldown is only blamed if its sequence is tried" {
   expect all_said(sketch, 5)[4..7]
     .all(it => it == "Not tried, because “Defend” has a higher priority.")
   expect all_said(sketch, 9)[4..7]
-    == ["Fails, because it's cooling down (tick 6 of 6).", is_cooling, is_cooling]
+    == ["Fails, because it's cooling down (tick 6 of 6).", blames_welcome, blames_welcome]
   expect all_said(sketch, 10)[4] == "Running, and has got to “Greet”."
   expect all_said("> .>Welcome:6 ..Greet:3 .Patrol:6", 5)[1..3] == [
     "It's already done, and its sequence has moved on.",

@@ -2,31 +2,34 @@
 // decide.stet is proved to obey these laws, and only one tick can. The other proofs rest on them.
 import ./conditions { World }
 import ./status { Status }
+import ./tick { Tick }
 import ./tree { Tree, nests }
 
 part proofs/laws
 
-// All that a tick depends on. `before` has each node's status on the last tick, `progress` is how
-// long that tick's action had been running, and `cooled` is how long each node had been cooling
-// down.
-pub spec data Start { world: World, before: List<Status>, progress: Int, cooled: List<Int> }
+// All that a tick depends on: its levels, and the tick before.
+pub spec data Start { world: World, last: Tick }
 
 // `now` has each node's status on this tick.
 pub spec fn is_lawful(tree: Tree, start: Start, now: [Status]) -> Bool {
-  start.before.size == tree.count() and now.size == tree.count() and every at in 0..tree.count() {
-    is_reached_lawfully(tree, start, now, at)
-      and is_remembered_lawfully(tree, start, now, at)
-      and answers_lawfully(tree, start, now, at)
-  }
+  start.last.statuses.size == tree.count()
+    and now.size == tree.count()
+    and every at in 0..tree.count() {
+      is_reached_lawfully(tree, start, now, at)
+        and is_remembered_lawfully(tree, start, now, at)
+        and answers_lawfully(tree, start, now, at)
+    }
 }
 
 // The same, but only the nodes in one branch have to answer lawfully.
 pub spec fn is_lawful_within(tree: Tree, start: Start, now: [Status], branch: Size) -> Bool {
-  start.before.size == tree.count() and now.size == tree.count() and every at in 0..tree.count() {
-    is_reached_lawfully(tree, start, now, at)
-      and is_remembered_lawfully(tree, start, now, at)
-      and (not tree.encloses(branch, at) or answers_lawfully(tree, start, now, at))
-  }
+  start.last.statuses.size == tree.count()
+    and now.size == tree.count()
+    and every at in 0..tree.count() {
+      is_reached_lawfully(tree, start, now, at)
+        and is_remembered_lawfully(tree, start, now, at)
+        and (not tree.encloses(branch, at) or answers_lawfully(tree, start, now, at))
+    }
 }
 
 // A node is reached just when its group was asked and isn't cooling down, and every earlier child
@@ -51,7 +54,7 @@ pub spec fn is_reached_lawfully(tree: Tree, start: Start, now: [Status], at: Siz
 }
 
 pub spec fn is_remembered_lawfully(tree: Tree, start: Start, now: [Status], at: Size) -> Bool {
-  require at < tree.count() == now.size and now.size == start.before.size
+  require at < tree.count() == now.size and now.size == start.last.statuses.size
 
   now[at] == :skipped or (now[at] == :remembered) == is_done(tree, start, at)
 }
@@ -59,14 +62,16 @@ pub spec fn is_remembered_lawfully(tree: Tree, start: Start, now: [Status], at: 
 // Only a sequence that's under way remembers its children. It has to remember one that took time,
 // and it remembers one that passed in no time just if it commits. The rest are asked again.
 pub spec fn is_done(tree: Tree, start: Start, at: Size) -> Bool {
-  require at < tree.count() == start.before.size
+  require at < tree.count() == start.last.statuses.size
 
   group = tree.parent(at) else return false
-  tree.kind(group) is :sequence(_) and start.before[group] == :running and match start.before[at] {
-    :finished | :concluded | :remembered => true
-    :passed => tree.kind(group) == :sequence(true)
-    :skipped | :failed | :running => false
-  }
+  tree.kind(group) is :sequence(_)
+    and start.last.statuses[group] == :running
+    and match start.last.statuses[at] {
+      :finished | :concluded | :remembered => true
+      :passed => tree.kind(group) == :sequence(true)
+      :skipped | :failed | :running => false
+    }
 }
 
 pub spec fn is_cooling(tree: Tree, start: Start, at: Size) -> Bool {
@@ -81,14 +86,14 @@ pub spec fn cooldown_tick(tree: Tree, start: Start, at: Size) -> Int {
   require at < tree.count()
 
   length = tree.nodes[at].cooldown else return 0
-  if start.before.get(at) is some(:finished | :concluded) { return 1 }
-  if start.cooled.get(at) is some(done) and 0 < done < length { done + 1 } else { 0 }
+  if start.last.statuses.get(at) is some(:finished | :concluded) { return 1 }
+  if start.last.cooling.get(at) is some(done) and 0 < done < length { done + 1 } else { 0 }
 }
 
 // A test says whether its condition holds. An action takes the tick, and finishes on its last one.
 // A sequence that's cooling down fails.
 pub spec fn answers_lawfully(tree: Tree, start: Start, now: [Status], at: Size) -> Bool {
-  require at < tree.count() == now.size and now.size == start.before.size
+  require at < tree.count() == now.size and now.size == start.last.statuses.size
 
   if not now[at].was_asked() { return true }
   if is_cooling(tree, start, at) { return now[at] == :failed }
@@ -97,7 +102,7 @@ pub spec fn answers_lawfully(tree: Tree, start: Start, now: [Status], at: Size) 
     :action(length, _) | :wait(length) => now[at]
       == if ticks_used(start, at) >= length { :finished } else { :running }
     :priority | :sequence(_) =>
-      follows_its_children(tree, now, at) and owns_up_to_its_time(start.before[at], now[at])
+      follows_its_children(tree, now, at) and owns_up_to_its_time(start.last.statuses[at], now[at])
   }
 }
 
@@ -109,7 +114,7 @@ pub spec fn owns_up_to_its_time(before: Status, now: Status) -> Bool {
 // How long an action has run for, if it runs on this tick. It starts over unless the last tick left
 // it running.
 pub spec fn ticks_used(start: Start, action: Size) -> Int {
-  if start.before.get(action) == :running { start.progress + 1 } else { 1 }
+  if start.last.statuses.get(action) == :running { start.last.progress + 1 } else { 1 }
 }
 
 // A group is busy just when a child is. A priority fails just when all of its children do, and a

@@ -69,13 +69,15 @@ pub proof fn a_ready_branch_would_have_run(
 spec fn is_rigged_for(tree: Tree, start: Start, now: [Status], branch: Size) -> Bool {
   require branch < tree.count()
 
-  start.before.size == tree.count() and now.size == tree.count() and every at in 0..tree.count() {
-    laws.is_reached_lawfully(tree, start, now, at)
-      and laws.is_remembered_lawfully(tree, start, now, at)
-      and if outranks(tree, at, branch) {
-        now[at] is :skipped | :failed
-      } else {
-        laws.answers_lawfully(tree, start, now, at)
-      }
-  }
+  start.last.statuses.size == tree.count()
+    and now.size == tree.count()
+    and every at in 0..tree.count() {
+      laws.is_reached_lawfully(tree, start, now, at)
+        and laws.is_remembered_lawfully(tree, start, now, at)
+        and if outranks(tree, at, branch) {
+          now[at] is :skipped | :failed
+        } else {
+          laws.answers_lawfully(tree, start, now, at)
+        }
+    }
 }

@@ -3,13 +3,12 @@
 import ./conditions { World }
 import ./decide { decide }
 import ./events { Event, has_a_true_log }
-import ./laws
+import ./laws { Start }
 import ./levels { has_its_levels }
 import ./project { Fact, have_their_own_ids }
-import ./status { Status }
 import ./tick {
   Tick, carries_on, ends_on_time, follows_the_laws, heeds_its_tests, is_lawful_tick, is_possible,
-  runs_one_action, start_after, start_of, status_on, stops_at_failures, tick_before_the_first,
+  runs_one_action, start_of, status_on, stops_at_failures, tick_before_the_first,
 }
 import ./tree { Tree }
 
@@ -62,7 +61,7 @@ pub fn play(tree: Tree, facts: [Fact], painting: [World]) -> Run {
       levels.next(facts, painting, now, last.world, last.effects(tree))
     }
 
-    tick = next_tick(tree, world, last)
+    tick = decide(tree, world, last)
     events.record(edit log, now, last.unfinished(), tick)
     ticks.push(tick)
     last = tick
@@ -79,13 +78,13 @@ pub fn without_effects(
   now: Size,
   last: Tick,
 ) -> Tick {
-  claim is_lawful_tick(tree, start_after(last, result.world), result)
+  claim is_lawful_tick(tree, Start { world: result.world, last }, result)
   claim runs_one_action(tree, result)
   claim if have_their_own_ids(facts) {
     levels.take_two_steps(facts, painting, now, last.world, [], result.world)
   }
 
-  next_tick(tree, levels.next(facts, painting, now, last.world, []), last)
+  decide(tree, levels.next(facts, painting, now, last.world, []), last)
 }
 
 // The boxes that are lit are just the tick's action and the groups around it.
@@ -136,38 +135,6 @@ pub fn Run.lights(self, at: Size) -> Bool {
   claim result == is_ever_lit(self, at)
 
   @ticks.any(tick => tick.statuses[at].is_busy())
-}
-
-fn next_tick(tree: Tree, world: World, last: Tick) -> Tick {
-  claim identical(result.world, world) and is_lawful_tick(tree, start_after(last, world), result)
-  claim runs_one_action(tree, result) and stops_at_failures(tree, result.statuses)
-  claim if ends_on_time(tree, last) and runs_one_action(tree, last) { ends_on_time(tree, result) }
-
-  decision = decide(tree, world, last.statuses, last.progress, last.cooling)
-  action = busy_action(tree, decision.statuses)
-  prove every at, status in decision.statuses {
-    if action is some(first) and first < at { not status.is_busy() }
-  } by {
-    laws.only_one_action_runs(tree, start_after(last, world), decision.statuses, action else 0, at)
-  }
-
-  progress = if action == last.unfinished() { last.progress + 1 } else { 1 }
-  Tick {
-    world,
-    wishes: decision.wishes,
-    statuses: decision.statuses,
-    action,
-    progress,
-    cooling: decision.cooling,
-  }
-}
-
-fn busy_action(tree: Tree, statuses: [Status]) -> Size? {
-  for at, status in statuses {
-    if status.is_busy() and tree.kind(at).takes_time() { return at }
-  }
-
-  none
 }
 
 pub spec fn is_ever_lit(run: Run, at: Size) -> Bool {

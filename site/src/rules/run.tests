@@ -3,6 +3,7 @@ import ./sketches {
   Few, Seed, drawn_outline, drawn_worlds, gauges, grown_outline, grown_worlds, tree_of,
   with_cooldowns, worlds_of,
 }
+import ./status { Status }
 
 // The first letter of each tick's action, or a dash where there's none.
 fn actions(sketch: Str, tracks: Str) -> Text {
@@ -57,27 +58,28 @@ test "an action is stopped even if nothing takes its place" {
 // The usual recursive interpreter, which shares no code with the real one. An action's memory is
 // its ticks so far, and a sequence remembers the children that it needn't ask again.
 // `lights` has how each node that the tick came to fared. `has_acted` has the nodes that are under
-// way and have run an action since they began, and `rest` has the ticks left of each cooldown.
+// way and have run an action since they began, and `cooldown_left` has the ticks left of each
+// cooldown.
 type Memory {
   progress: Map<Size, Int> = Map(),
   done: Set<Size> = Set(),
   lights: Map<Size, Status> = Map(),
   has_acted: Set<Size> = Set(),
-  rest: Map<Size, Int> = Map(),
+  cooldown_left: Map<Size, Int> = Map(),
 }
 
 type Answer = no | yes | more(Size) | last(Size)
 
 fn ask(tree: Tree, at: Size, world: World, before: Memory, edit after: Memory) -> Answer {
-  answer = if before.rest.has(at) {
+  answer = if before.cooldown_left.has(at) {
     Answer.no
   } else {
     answer_of(tree, at, world, before, edit after)
   }
 
   if answer is :more(_) { after.has_acted.add(at) }
-  has_earned_a_rest = answer is :last(_) or (answer == :yes and before.has_acted.has(at))
-  if has_earned_a_rest and tree.nodes[at].cooldown is some(length) { after.rest[at] = length }
+  starts_cooling = answer is :last(_) or (answer == :yes and before.has_acted.has(at))
+  if starts_cooling and tree.nodes[at].cooldown is some(length) { after.cooldown_left[at] = length }
   after.lights[at] = match answer {
     :no => :failed
     :yes => if before.lights.get(at) == :running { :concluded } else { :passed }
@@ -134,8 +136,8 @@ fn expect_the_interpreter_agrees(tree: Tree, worlds: [World]) {
   var memory = Memory {}
   for now, tick in play(tree, gauges, worlds).ticks {
     before = replace(edit memory, Memory {})
-    for at, left in before.rest {
-      if left > 1 { memory.rest[at] = left - 1 }
+    for at, left in before.cooldown_left {
+      if left > 1 { memory.cooldown_left[at] = left - 1 }
     }
 
     action: Size? = match ask(tree, 0, worlds[now], before, edit memory) {
@@ -147,7 +149,7 @@ fn expect_the_interpreter_agrees(tree: Tree, worlds: [World]) {
     expect tick.statuses == List.filled_by(tree.count(), at => memory.lights.get(at) else :skipped)
     if action is some(at) { expect tick.progress == (before.progress.get(at) else 0) + 1 }
     for at, node in tree.nodes {
-      expect tick.cooling[at] == match (node.cooldown, before.rest.get(at)) {
+      expect tick.cooling[at] == match (node.cooldown, before.cooldown_left.get(at)) {
         (some(length), some(left)) => length - left + 1
         else => 0
       }

@@ -7,8 +7,9 @@ import ./status { Status }
 import ./tree { Tree }
 import ./wishing
 
-// `world` has the levels that the tree was given. `progress` counts the ticks that `action` has run
-// for, including this one. `cooling` has which tick of its cooldown each node is on, or else 0.
+// `world` has the levels that the tree was given. `wishes` has what each node would have answered,
+// and `statuses` has what happened. `progress` counts the ticks that `action` has run for,
+// including this one. `cooling` has which tick of its cooldown each node is on, or else 0.
 pub data Tick {
   world: World,
   wishes: List<Status>,
@@ -113,11 +114,8 @@ pub spec fn is_lawful_tick(tree: Tree, start: Start, tick: Tick) -> Bool {
 pub spec fn start_of(tree: Tree, ticks: [Tick], now: Size) -> Start {
   require now < ticks.size
 
-  start_after(if now == 0 { tick_before_the_first(tree) } else { ticks[now - 1] }, ticks[now].world)
-}
-
-pub spec fn start_after(last: Tick, world: World) -> Start {
-  Start { world, before: last.statuses, progress: last.progress, cooled: last.cooling }
+  last = if now == 0 { tick_before_the_first(tree) } else { ticks[now - 1] }
+  Start { world: ticks[now].world, last }
 }
 
 // Whether this tick's action is the one that the last tick left unfinished.

@@ -9,19 +9,20 @@ pub fn goes_past(group: Kind, child: Status) -> Bool {
 }
 
 pub spec fn are_sound(tree: Tree, start: Start, wishes: [Status]) -> Bool {
-  start.before.size == tree.count()
+  start.last.statuses.size == tree.count()
     and wishes.size == tree.count()
     and every at in 0..tree.count() { is_sound_wish(tree, start, wishes, at) }
 }
 
 pub spec fn is_sound_wish(tree: Tree, start: Start, wishes: [Status], at: Size) -> Bool {
-  require at < tree.count() == wishes.size and wishes.size == start.before.size
+  require at < tree.count() == wishes.size and wishes.size == start.last.statuses.size
 
   if laws.is_done(tree, start, at) { return wishes[at] == :remembered }
   if not wishes[at].was_asked() { return false }
   if laws.is_cooling(tree, start, at) { return wishes[at] == :failed }
   if not tree.kind(at).is_group() { return laws.answers_lawfully(tree, start, wishes, at) }
-  sums_up(tree, wishes, at, wishes[at]) and laws.owns_up_to_its_time(start.before[at], wishes[at])
+  sums_up(tree, wishes, at, wishes[at])
+    and laws.owns_up_to_its_time(start.last.statuses[at], wishes[at])
 }
 
 // Whether a group's wish agrees with that of the child where it stops.
