@@ -3,19 +3,13 @@ import ./conditions { World }
 import ./levels
 import ./project { Fact, Project, facts_have_their_own_ids }
 import ./run { Run }
+import ./sightings { Sighting }
 import ./tick { Tick, is_lawful_tick, is_possible, start_of }
 import ./tree { Tree }
 
-// `action` would have run on `tick` of the run `situation`. But `culprit` had just finished, and
-// its effects made `sequence` fail at `test`.
-pub data CutOff {
-  action: Size,
-  culprit: Size,
-  sequence: Size,
-  test: Size,
-  situation: Size,
-  tick: Size,
-}
+// `action` would have run at `sighting`. But `culprit` had just finished, and its effects made
+// `sequence` fail at `test`.
+pub data CutOff { action: Size, culprit: Size, sequence: Size, test: Size, sighting: Sighting }
 
 // The first time that each of the untried actions is cut off, if it ever is.
 pub fn find(project: Project, tree: Tree, runs: [Run], untried: [Size]) -> List<CutOff> {
@@ -23,13 +17,13 @@ pub fn find(project: Project, tree: Tree, runs: [Run], untried: [Size]) -> List<
 
   // What's reported is true, and is about an action that would be untried.
   claim every cut in result {
-    untried.has(cut.action) and has_happened(project, tree, runs, cut)
+    untried.has(cut.action) and is_true_cut(project, tree, runs, cut)
   }
 
   // None is missed, and each is reported once, on the earliest tick of its first situation.
   claim every cut: CutOff {
-    if untried.has(cut.action) and has_happened(project, tree, runs, cut) {
-      is_covered(result, cut)
+    if untried.has(cut.action) and is_true_cut(project, tree, runs, cut) {
+      is_reported_by_then(result, cut)
     }
   }
 
@@ -37,30 +31,32 @@ pub fn find(project: Project, tree: Tree, runs: [Run], untried: [Size]) -> List<
 
   var found = List<CutOff>()
   for situation, played in runs {
-    invariant every cut in found { cut.situation < situation }
+    invariant every cut in found { cut.sighting.situation < situation }
     invariant every cut: CutOff {
-      if cut.situation < situation
+      if cut.sighting.situation < situation
           and untried.has(cut.action)
-          and has_happened(project, tree, runs, cut) {
-        is_covered(found, cut)
+          and is_true_cut(project, tree, runs, cut) {
+        is_reported_by_then(found, cut)
       }
     }
 
     painting = project.situations[situation].worlds()
     for now in 1..played.ticks.size {
-      invariant every cut in found { is_before(cut, situation, now) }
+      spec here = Sighting { situation, tick: now }
+
+      invariant every cut in found { cut.sighting.is_before(here) }
       invariant every cut: CutOff {
-        if is_before(cut, situation, now)
+        if cut.sighting.is_before(here)
             and untried.has(cut.action)
-            and has_happened(project, tree, runs, cut) {
-          is_covered(found, cut)
+            and is_true_cut(project, tree, runs, cut) {
+          is_reported_by_then(found, cut)
         }
       }
 
       (last, tick) = (played.ticks[now - 1], played.ticks[now])
       if last.finished() is none or not has_a_test_turned(tree, last, tick) { continue }
       spared = run.without_effects(tree, project.facts, painting, now, last)
-      cut = cut_on(tree, last, tick, spared, situation, now) else continue
+      cut = cut_on(tree, last, tick, spared, Sighting { situation, tick: now }) else continue
       is_first = found.all(earlier => earlier.action != cut.action)
       if is_first and untried.has(cut.action) { found.push(cut) }
     }
@@ -85,10 +81,10 @@ fn has_turned(last: Tick, tick: Tick, at: Size) -> Bool {
 }
 
 // `spared` is how `tick` would have gone without the effects of the action that finished on `last`.
-fn cut_on(tree: Tree, last: Tick, tick: Tick, spared: Tick, situation: Size, now: Size) -> CutOff? {
+fn cut_on(tree: Tree, last: Tick, tick: Tick, spared: Tick, sighting: Sighting) -> CutOff? {
   proved require is_possible(tree, tick)
   claim if result is some(cut) {
-    cut.situation == situation and cut.tick == now and is_cut_off(tree, last, tick, spared, cut)
+    cut.sighting == sighting and is_cut_off(tree, last, tick, spared, cut)
   }
 
   claim every cut: CutOff {
@@ -101,25 +97,26 @@ fn cut_on(tree: Tree, last: Tick, tick: Tick, spared: Tick, situation: Size, now
     if not has_turned(last, tick, test) or not condition.holds(spared.world) { continue }
     is_under_way = tree.kind(sequence) is :sequence(_) and last.statuses[sequence] == :running
     if is_under_way and tree.is_within(culprit, sequence) and tree.is_within(action, sequence) {
-      return CutOff { action, culprit, sequence, test, situation, tick: now }
+      return CutOff { action, culprit, sequence, test, sighting }
     }
   }
 
   none
 }
 
-spec fn has_happened(project: Project, tree: Tree, runs: [Run], cut: CutOff) -> Bool {
-  if not cut.situation < runs.size == project.situations.size { return false }
-  ticks = runs[cut.situation].ticks
-  if not 0 < cut.tick < ticks.size { return false }
-  (last, tick) = (ticks[cut.tick - 1], ticks[cut.tick])
-  painting = project.situations[cut.situation].worlds()
+spec fn is_true_cut(project: Project, tree: Tree, runs: [Run], cut: CutOff) -> Bool {
+  (situation, now) = (cut.sighting.situation, cut.sighting.tick)
+  if not situation < runs.size == project.situations.size { return false }
+  ticks = runs[situation].ticks
+  if not 0 < now < ticks.size { return false }
+  (last, tick) = (ticks[now - 1], ticks[now])
+  painting = project.situations[situation].worlds()
   fails_under_way(tree, last, tick, cut)
     and is_cut_off(
       tree,
       last,
       tick,
-      run.without_effects(tree, project.facts, painting, cut.tick, last),
+      run.without_effects(tree, project.facts, painting, now, last),
       cut,
     )
 }
@@ -148,14 +145,11 @@ spec fn fails_under_way(tree: Tree, last: Tick, tick: Tick, cut: CutOff) -> Bool
     and tick.statuses.get(cut.test) == :failed
 }
 
-spec fn is_covered(found: [CutOff], cut: CutOff) -> Bool {
+// Whether its action is reported as cut off, on this tick or an earlier one.
+spec fn is_reported_by_then(found: [CutOff], cut: CutOff) -> Bool {
   any first in found {
-    first.action == cut.action and not is_before(cut, first.situation, first.tick)
+    first.action == cut.action and not cut.sighting.is_before(first.sighting)
   }
-}
-
-spec fn is_before(cut: CutOff, situation: Int, tick: Int) -> Bool {
-  cut.situation < situation or (cut.situation == situation and cut.tick < tick)
 }
 
 // No action is blamed unless it has an effect on the very fact that the test checks. So a project
@@ -167,18 +161,21 @@ pub proof fn the_culprit_changes_what_is_tested(
   cut: CutOff,
   fact: Fact,
 ) {
-  require 0 < cut.tick < painting.size and cut.test < tree.count()
+  spec now = cut.sighting.tick
+
+  require 0 < now < painting.size and cut.test < tree.count()
   require made.facts.has(fact) and tree.kind(cut.test).condition()?.fact == fact.id
+
   claim if run.play(tree, made.facts, painting) returns played {
-    (last, tick) = (played.ticks[cut.tick - 1], played.ticks[cut.tick])
-    if run.without_effects(tree, made.facts, painting, cut.tick, last) returns spared {
+    (last, tick) = (played.ticks[now - 1], played.ticks[now])
+    if run.without_effects(tree, made.facts, painting, now, last) returns spared {
       if is_cut_off(tree, last, tick, spared, cut) { levels.changes(tree, cut.culprit, fact.id) }
     }
   }
 
   facts_have_their_own_ids(made)
   if run.play(tree, made.facts, painting) returns played {
-    prove levels.has_its_levels(tree, made.facts, painting, played.ticks, cut.tick)
-    prove is_lawful_tick(tree, start_of(tree, played.ticks, cut.tick), played.ticks[cut.tick])
+    prove levels.has_its_levels(tree, made.facts, painting, played.ticks, now)
+    prove is_lawful_tick(tree, start_of(tree, played.ticks, now), played.ticks[now])
   }
 }

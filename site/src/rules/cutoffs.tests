@@ -12,7 +12,7 @@ fn cuts(guard: Project) -> List<Text> {
   analysis = study.of(guard)
   analysis.cut_off.map(cut => {
     titles = [cut.action, cut.culprit, cut.sequence].map(at => analysis.titles[at]).join(" ")
-    "{titles} at {cut.test} on {cut.situation + 1}:{cut.tick + 1}"
+    "{titles} at {cut.test} on {cut.sighting.situation + 1}:{cut.sighting.tick + 1}"
   })
 }
 
@@ -124,8 +124,7 @@ fn cuts_by_experiment(guard: Project, analysis: Study) -> List<CutOff> {
           culprit: turn.action,
           sequence,
           test,
-          situation: day,
-          tick: turn.end,
+          sighting: Sighting { situation: day, tick: turn.end },
         })
       }
     }

@@ -7,7 +7,7 @@ import ./laws { Start }
 import ./status { Status }
 import ./tick { Tick, ends_on_time, is_lawful_tick, runs_one_action, stops_at_failures }
 import ./tree { Tree }
-import ./wishing { are_sound, gets_to, goes_past, is_sound_wish, stops_at, sums_up }
+import ./wishing { are_sound, gets_to, goes_past, is_sound_wish, stops_at, agrees_with_its_stop }
 
 // The tick that follows `last`, with the levels in `world`.
 pub fn decide(tree: Tree, world: World, last: Tick) -> Tick {
@@ -87,7 +87,7 @@ fn group_wish(tree: Tree, wishes: [Status], group: Size) -> Status {
     tree.parent(at) != group or wish.was_asked() or goes_past(tree.kind(group), wish)
   }
 
-  claim result.was_asked() and sums_up(tree, wishes, group, result)
+  claim result.was_asked() and agrees_with_its_stop(tree, wishes, group, result)
 
   is_priority = tree.kind(group) == :priority
   child = deciding_child(tree, wishes, group)

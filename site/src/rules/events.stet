@@ -21,7 +21,7 @@ pub fn record(edit log: List<Event>, now: Size, open: Size?, tick: Tick) {
 pub spec fn has_a_true_log(run: Run) -> Bool {
   takes_turns(run.log)
     and is_in_order(run.log)
-    and (every event in run.log { has_happened(run.ticks, event) })
+    and (every event in run.log { is_true_event(run.ticks, event) })
     and every now in 0..run.ticks.size { is_logged(run.ticks, run.log, now) }
 }
 
@@ -42,7 +42,7 @@ pub spec fn is_in_order(log: [Event]) -> Bool {
   }
 }
 
-pub spec fn has_happened(ticks: [Tick], event: Event) -> Bool {
+pub spec fn is_true_event(ticks: [Tick], event: Event) -> Bool {
   event.tick < ticks.size and match event.change {
     :stopped => is_interruption(ticks, event)
     :started => ticks[event.tick].action == event.action and not carries_on(ticks, event.tick)

@@ -4,6 +4,7 @@ import ./neglect { Crowded }
 import ./project { Project }
 import ./reach { Reason }
 import ./repairs { Repair, outcome }
+import ./sightings { Sighting }
 import ./study { Study }
 import ./turns { Dither }
 import ./words { names, quoted }
@@ -21,8 +22,6 @@ pub table Topic | label: Str    | is_problem: Bool {
 claim every topic: Topic {
   topic.is_problem == (topic is :dithering | :unreachable | :crowded | :cut_off)
 }
-
-pub data Sighting { situation: Size, tick: Size }
 
 // `node` is the box to look at, and `sighting` is when to look, if that matters.
 pub data Finding {
@@ -169,7 +168,7 @@ fn crowded(project: Project, study: Study, found: Crowded) -> Finding {
     subject: study.titles[found.branch],
     detail: "It's ready on {ready}, and always loses to {names(study, found.rivals)}. Another situation might let it run.",
     node: found.branch,
-    sighting: Sighting { situation: found.situation, tick: found.tick },
+    sighting: found.sighting,
     repair: if rival_to_pass(study, found.branch, found.rivals) is some(above) {
       repairs.for_crowded(project, study, found.branch, above)
     } else {
@@ -181,14 +180,15 @@ fn crowded(project: Project, study: Study, found: Crowded) -> Finding {
 fn cut_off(project: Project, study: Study, cut: CutOff) -> Finding {
   claim result.topic == :cut_off and reports_cut(project, study, result, cut)
 
-  when = "{words.ticks(cut.tick, cut.tick)} of {quoted(project.situations[cut.situation].title())}"
+  Sighting { situation, tick } = cut.sighting
+  when = "{words.ticks(tick, tick)} of {quoted(project.situations[situation].title())}"
   cause = "{names(study, [cut.culprit])} makes {names(study, [cut.test])} fail on {when}"
   Finding {
     topic: :cut_off,
     subject: study.titles[cut.action],
     detail: "{cause}, so {names(study, [cut.sequence])} never gets this far.",
     node: cut.test,
-    sighting: Sighting { situation: cut.situation, tick: cut.tick },
+    sighting: cut.sighting,
     repair: repairs.for_cut_off(project, study, cut.sequence, cut.action),
   }
 }
@@ -248,7 +248,7 @@ spec fn is_backed(project: Project, study: Study, card: Finding) -> Bool {
 
 spec fn reports_crowding(project: Project, study: Study, card: Finding, found: Crowded) -> Bool {
   card.node == found.branch
-    and card.sighting == Sighting { situation: found.situation, tick: found.tick }
+    and card.sighting == found.sighting
     and if card.repair is some(repair) {
       if outcome(project, repair) returns next { repairs.mends_crowded(study, next, card.node) }
     }
@@ -257,7 +257,7 @@ spec fn reports_crowding(project: Project, study: Study, card: Finding, found: C
 // Show goes to the test, and committing is offered just if it helps.
 spec fn reports_cut(project: Project, study: Study, card: Finding, cut: CutOff) -> Bool {
   card.node == cut.test
-    and card.sighting == Sighting { situation: cut.situation, tick: cut.tick }
+    and card.sighting == cut.sighting
     and (card.repair is none or card.repair == Repair.commit(cut.sequence))
     and if outcome(project, :commit(cut.sequence)) returns next {
       (card.repair is not none) == repairs.mends_cut_off(study, next, cut.action)

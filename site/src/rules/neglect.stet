@@ -3,6 +3,7 @@
 import ./reach { Reason }
 import ./readiness { is_ready, is_way_open, wins_over }
 import ./run { Run }
+import ./sightings { Sighting }
 import ./tick { Tick, is_possible }
 import ./tree { Tree }
 import ./wishing { gets_to, goes_past, stops_at }
@@ -10,9 +11,9 @@ import ./wishing { gets_to, goes_past, stops_at }
 part proofs/neglect
 
 // A child of a priority that never ran, though it would have on `ticks_ready` ticks but for its
-// `rivals`. The first of those ticks is `tick` in the run `situation`. The rivals are in the tree's
-// order, and may be in the branch's own priority or in any around it.
-pub data Crowded { branch: Size, rivals: List<Size>, ticks_ready: Int, situation: Size, tick: Size }
+// `rivals`. `sighting` is the first of those ticks. The rivals are in the tree's order, and may be
+// in the branch's own priority or in any around it.
+pub data Crowded { branch: Size, rivals: List<Size>, ticks_ready: Int, sighting: Sighting }
 
 // `untried` has the other actions that never ran.
 pub data Neglect { crowded: List<Crowded>, untried: List<Size> }
@@ -89,27 +90,32 @@ fn crowding(tree: Tree, winners: [List<List<Size?>>], branch: Size) -> Crowded? 
       any winner_over in ticks { winner_over[branch] is not none }
     })
 
-  claim if result is some(found) { found.branch == branch and sums_up(winners, found) }
+  claim if result is some(found) {
+    found.branch == branch and tallies_the_winners(winners, found)
+  }
 
   if tree.kind(try tree.parent(branch)) != :priority { return none }
-  var losses = List<(Size, Size)>(), rivals = List<Size>()
+  var losses = List<Sighting>(), rivals = List<Size>()
   for situation, ticks in winners {
     invariant losses.size == winners[..situation].sum(it => losses_in(it, branch))
-    invariant is_gathered(winners, branch, losses.first(), rivals, situation, 0)
+    invariant is_gathered(winners, branch, losses.first(), rivals, Sighting { situation, tick: 0 })
 
     for now, winner_over in ticks {
       invariant losses.size
         == winners[..situation].sum(it => losses_in(it, branch)) + losses_in(ticks[..now], branch)
-      invariant is_gathered(winners, branch, losses.first(), rivals, situation, now)
+      invariant is_gathered(winners, branch, losses.first(), rivals, Sighting {
+        situation,
+        tick: now,
+      })
 
       rival = winner_over[branch] else continue
-      losses.push((situation, now))
+      losses.push(Sighting { situation, tick: now })
       if not rivals.has(rival) { rivals.push(rival) }
     }
   }
 
-  (situation, tick) = try losses.first()
-  Crowded { branch, rivals: rivals.sorted(), ticks_ready: losses.size, situation, tick }
+  sighting = try losses.first()
+  Crowded { branch, rivals: rivals.sorted(), ticks_ready: losses.size, sighting }
 }
 
 // For each node that was ready on this tick and didn't run, the higher priority that won instead.
@@ -184,20 +190,17 @@ spec fn ready_count(tree: Tree, played: Run, branch: Size) -> Int {
 }
 
 spec fn is_first_ready(tree: Tree, runs: [Run], found: Crowded) -> Bool {
-  found.situation < runs.size
-    and found.tick < runs[found.situation].ticks.size
-    and is_ready(tree, runs[found.situation].ticks[found.tick], found.branch)
+  first = found.sighting
+  first.situation < runs.size
+    and first.tick < runs[first.situation].ticks.size
+    and is_ready(tree, runs[first.situation].ticks[first.tick], found.branch)
     and every situation, played in runs {
       every now, tick in played.ticks {
-        if is_earlier(situation, now, found.situation, found.tick) {
+        if (Sighting { situation, tick: now }).is_before(first) {
           not is_ready(tree, tick, found.branch)
         }
       }
     }
-}
-
-spec fn is_earlier(situation: Int, tick: Int, other_situation: Int, other_tick: Int) -> Bool {
-  situation < other_situation or (situation == other_situation and tick < other_tick)
 }
 
 spec fn always_loses(tree: Tree, runs: [Run], found: Crowded) -> Bool {
@@ -227,7 +230,9 @@ pub spec fn is_accounted_for(
 ) -> Bool {
   require reasons.size == tree.count()
 
-  if is_crowded(tree, runs, at) and might_act(tree, reasons, at) { is_covered(tree, crowded, at) }
+  if is_crowded(tree, runs, at) and might_act(tree, reasons, at) {
+    is_in_a_crowded_branch(tree, crowded, at)
+  }
 }
 
 pub spec fn is_untried(
@@ -241,10 +246,10 @@ pub spec fn is_untried(
     and tree.kind(at).takes_time()
     and never_ran(runs, at)
     and reasons[at] is none
-    and not is_covered(tree, crowded, at)
+    and not is_in_a_crowded_branch(tree, crowded, at)
 }
 
-spec fn is_covered(tree: Tree, crowded: [Crowded], at: Size) -> Bool {
+spec fn is_in_a_crowded_branch(tree: Tree, crowded: [Crowded], at: Size) -> Bool {
   any found in crowded { tree.encloses(found.branch, at) }
 }
 

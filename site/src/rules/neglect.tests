@@ -21,8 +21,14 @@ fn neglect_in(sketch: Str, situations: [Str]) -> Neglect {
 
 test "a branch that's ready but always outranked is crowded out" {
   found = neglect_in(villager, ["0000 0000", "0111 0011"])
-  expect found.crowded
-    == [Crowded { branch: 4, rivals: [1], ticks_ready: 2, situation: 1, tick: 2 }]
+  expect found.crowded == [
+    Crowded {
+      branch: 4,
+      rivals: [1],
+      ticks_ready: 2,
+      sighting: Sighting { situation: 1, tick: 2 },
+    },
+  ]
   expect found.untried == []
 }
 
@@ -42,8 +48,14 @@ test "what's inside a crowded branch isn't reported again" {
 test "a branch isn't ready before its sequence gets to it, or after it has moved on" {
   before = "? .> ..a>=1 ..Fight:1 .> ..Walk:2 ..? ...Greet:1"
   expect neglect_in(before, ["011"]) == Neglect { crowded: [], untried: [7] }
-  expect neglect_in(before, ["0011"]).crowded
-    == [Crowded { branch: 7, rivals: [1], ticks_ready: 1, situation: 0, tick: 2 }]
+  expect neglect_in(before, ["0011"]).crowded == [
+    Crowded {
+      branch: 7,
+      rivals: [1],
+      ticks_ready: 1,
+      sighting: Sighting { situation: 0, tick: 2 },
+    },
+  ]
   after = "? .> ..a>=1 ..Fight:1 .> ..? ...> ....b>=1 ....Greet:1 ...Nod:1 ..Walk:2"
   expect neglect_in(after, ["01 01"]) == Neglect { crowded: [], untried: [8, 10] }
 }
@@ -51,8 +63,14 @@ test "a branch isn't ready before its sequence gets to it, or after it has moved
 test "nothing inside a sequence is ready while that's cooling down" {
   sketch = "? .> ..a>=1 ..Fight:1 .>:2 ..? ...> ....b>=1 ....Greet:1 ...Nod:1 .Walk:1"
   expect neglect_in(sketch, ["0010 0110"]) == Neglect { crowded: [], untried: [8] }
-  expect neglect_in(sketch, ["0011 0111"]).crowded
-    == [Crowded { branch: 6, rivals: [1], ticks_ready: 1, situation: 0, tick: 3 }]
+  expect neglect_in(sketch, ["0011 0111"]).crowded == [
+    Crowded {
+      branch: 6,
+      rivals: [1],
+      ticks_ready: 1,
+      sighting: Sighting { situation: 0, tick: 3 },
+    },
+  ]
 }
 
 test "what's proved unreachable isn't reported here" {
@@ -124,7 +142,12 @@ fn crowding_by_experiment(outline: Outline, days: [List<World>]) -> List<Crowded
           | :concluded
       )
     )
-    found.push(Crowded { branch, rivals, ticks_ready: ready.size, situation, tick })
+    found.push(Crowded {
+      branch,
+      rivals,
+      ticks_ready: ready.size,
+      sighting: Sighting { situation, tick },
+    })
   }
 
   found

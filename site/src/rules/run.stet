@@ -47,7 +47,7 @@ pub fn play(tree: Tree, facts: [Fact], painting: [World]) -> Run {
     invariant events.takes_turns(log) and events.open_action(log) == last.unfinished()
     invariant every done in 0..now { events.is_logged(ticks, log, done) }
     invariant every event in log { event.tick < now }
-    invariant every event in log { events.has_happened(ticks, event) }
+    invariant every event in log { events.is_true_event(ticks, event) }
     invariant events.is_in_order(log)
     invariant ends_on_time(tree, last) and runs_one_action(tree, last)
     invariant every done in 0..now { keeps_time(tree, ticks, done) }

@@ -221,7 +221,7 @@ fn actions_in(tree: Tree, turns: [Turn]) -> List<Size> {
 pub spec fn are_the_turns(ticks: [Tick], turns: [Turn]) -> Bool {
   are_in_order(turns)
     and (every turn in turns { is_turn(ticks, turn) })
-    and every now, tick in ticks { tick.action is none or is_covered(turns, now) }
+    and every now, tick in ticks { tick.action is none or is_in_a_turn(turns, now) }
 }
 
 spec fn are_in_order(turns: [Turn]) -> Bool {
@@ -250,7 +250,7 @@ spec fn runs_until(ticks: [Tick], turn: Turn, end: Size) -> Bool {
   }
 }
 
-spec fn is_covered(turns: [Turn], now: Size) -> Bool {
+spec fn is_in_a_turn(turns: [Turn], now: Size) -> Bool {
   any turn in turns { turn.start <= now < turn.end }
 }
 

@@ -21,12 +21,12 @@ pub spec fn is_sound_wish(tree: Tree, start: Start, wishes: [Status], at: Size) 
   if not wishes[at].was_asked() { return false }
   if laws.is_cooling(tree, start, at) { return wishes[at] == :failed }
   if not tree.kind(at).is_group() { return laws.answers_lawfully(tree, start, wishes, at) }
-  sums_up(tree, wishes, at, wishes[at])
+  agrees_with_its_stop(tree, wishes, at, wishes[at])
     and laws.owns_up_to_its_time(start.last.statuses[at], wishes[at])
 }
 
 // Whether a group's wish agrees with that of the child where it stops.
-pub spec fn sums_up(tree: Tree, wishes: [Status], group: Size, wish: Status) -> Bool {
+pub spec fn agrees_with_its_stop(tree: Tree, wishes: [Status], group: Size, wish: Status) -> Bool {
   require group < tree.count() == wishes.size
 
   if gets_to(tree, wishes, group, tree.count()) {

@@ -29,37 +29,38 @@ spec fn losses_in(ticks: [List<Size?>], branch: Size) -> Int {
   ticks.count(winner_over => branch < winner_over.size and winner_over[branch] is not none)
 }
 
-spec fn winner_at(winners: [List<List<Size?>>], situation: Size, now: Size, branch: Size) -> Size? {
-  if situation < winners.size
-      and now < winners[situation].size
-      and branch < winners[situation][now].size {
-    winners[situation][now][branch]
+spec fn winner_at(winners: [List<List<Size?>>], when: Sighting, branch: Size) -> Size? {
+  if when.situation < winners.size
+      and when.tick < winners[when.situation].size
+      and branch < winners[when.situation][when.tick].size {
+    winners[when.situation][when.tick][branch]
   } else {
     none
   }
 }
 
-// What `crowding` knows when it has come to the tick `end_tick` of the situation `end`.
+// What `crowding` knows when it has come to `end`.
 spec fn is_gathered(
   winners: [List<List<Size?>>],
   branch: Size,
-  first: (Size, Size)?,
+  first: Sighting?,
   rivals: [Size],
-  end: Size,
-  end_tick: Size,
+  end: Sighting,
 ) -> Bool {
   has_every_loss = every situation, ticks in winners {
-    every now in 0..ticks.size {
-      if is_earlier(situation, now, end, end_tick)
-          and winner_at(winners, situation, now, branch) is some(rival) {
-        rivals.has(rival) and first is some(loss) and not is_earlier(situation, now, loss.0, loss.1)
+    every tick in 0..ticks.size {
+      when = Sighting { situation, tick }
+      if when.is_before(end) and winner_at(winners, when, branch) is some(rival) {
+        rivals.has(rival) and first is some(loss) and not when.is_before(loss)
       }
     }
   }
 
   has_only_winners = every rival in rivals {
     any situation, ticks in winners {
-      any now in 0..ticks.size { winner_at(winners, situation, now, branch) == rival }
+      any tick in 0..ticks.size {
+        winner_at(winners, Sighting { situation, tick }, branch) == rival
+      }
     }
   }
 
@@ -71,26 +72,19 @@ spec fn is_gathered(
     and has_only_winners
     and has_no_repeats
     and if first is some(loss) {
-      is_earlier(loss.0, loss.1, end, end_tick)
-        and winner_at(winners, loss.0, loss.1, branch) is not none
+      loss.is_before(end) and winner_at(winners, loss, branch) is not none
     }
 }
 
-spec fn sums_up(winners: [List<List<Size?>>], found: Crowded) -> Bool {
+spec fn tallies_the_winners(winners: [List<List<Size?>>], found: Crowded) -> Bool {
+  end = Sighting { situation: winners.size, tick: 0 }
   found.ticks_ready == winners.sum(it => losses_in(it, found.branch))
-    and is_gathered(
-      winners,
-      found.branch,
-      (found.situation, found.tick),
-      found.rivals,
-      winners.size,
-      0,
-    )
+    and is_gathered(winners, found.branch, found.sighting, found.rivals, end)
     and every place in 1..found.rivals.size { found.rivals[place - 1] <= found.rivals[place] }
 }
 
 proof fn a_summary_is_true(tree: Tree, runs: [Run], winners: [List<List<Size?>>], found: Crowded) {
-  require are_all_the_winners(tree, runs, winners) and sums_up(winners, found)
+  require are_all_the_winners(tree, runs, winners) and tallies_the_winners(winners, found)
   require found.branch < tree.count() and never_ran(runs, found.branch)
   claim tells_its_losses(tree, runs, found)
 
