@@ -11,18 +11,18 @@ import ./tree { Tree }
 // `sequence` fail at `test`.
 pub data CutOff { action: Size, culprit: Size, sequence: Size, test: Size, sighting: Sighting }
 
-// The first time that each of the untried actions is cut off, if it ever is.
-pub fn find(project: Project, tree: Tree, runs: [Run], untried: [Size]) -> List<CutOff> {
+// The first time that each of the unexplained actions is cut off, if it ever is.
+pub fn find(project: Project, tree: Tree, runs: [Run], unexplained: [Size]) -> List<CutOff> {
   proved require runs.size == project.situations.size and run.are_lawful(tree, runs)
 
   // What's reported is true, and is about an action that would be untried.
   claim every cut in result {
-    untried.has(cut.action) and is_true_cut(project, tree, runs, cut)
+    unexplained.has(cut.action) and is_true_cut(project, tree, runs, cut)
   }
 
   // None is missed, and each is reported once, on the earliest tick of its first situation.
   claim every cut: CutOff {
-    if untried.has(cut.action) and is_true_cut(project, tree, runs, cut) {
+    if unexplained.has(cut.action) and is_true_cut(project, tree, runs, cut) {
       is_reported_by_then(result, cut)
     }
   }
@@ -34,7 +34,7 @@ pub fn find(project: Project, tree: Tree, runs: [Run], untried: [Size]) -> List<
     invariant every cut in found { cut.sighting.situation < situation }
     invariant every cut: CutOff {
       if cut.sighting.situation < situation
-          and untried.has(cut.action)
+          and unexplained.has(cut.action)
           and is_true_cut(project, tree, runs, cut) {
         is_reported_by_then(found, cut)
       }
@@ -47,7 +47,7 @@ pub fn find(project: Project, tree: Tree, runs: [Run], untried: [Size]) -> List<
       invariant every cut in found { cut.sighting.is_before(here) }
       invariant every cut: CutOff {
         if cut.sighting.is_before(here)
-            and untried.has(cut.action)
+            and unexplained.has(cut.action)
             and is_true_cut(project, tree, runs, cut) {
           is_reported_by_then(found, cut)
         }
@@ -58,7 +58,7 @@ pub fn find(project: Project, tree: Tree, runs: [Run], untried: [Size]) -> List<
       spared = run.without_effects(tree, project.facts, painting, now, last)
       cut = cut_on(tree, last, tick, spared, Sighting { situation, tick: now }) else continue
       is_first = found.all(earlier => earlier.action != cut.action)
-      if is_first and untried.has(cut.action) { found.push(cut) }
+      if is_first and unexplained.has(cut.action) { found.push(cut) }
     }
   }
 

@@ -55,7 +55,7 @@ test "only a test that's wired straight to a sequence around both counts, once i
     "? .>Defend ..a>=6 ..Fight:5,a=6 ..a>=7 ..Ring:2 .Patrol:6",
   )
   analysis = study.of(guard_of(sketch, wolf))
-  expect analysis.neglect.untried.map(at => analysis.titles[at]) == ["Ring"]
+  expect analysis.untried.map(at => analysis.titles[at]) == ["Ring"]
   expect analysis.cut_off == []
 }
 
@@ -79,7 +79,7 @@ test "an earlier step is cut off too, but only if the test would still have held
 test "a sequence that has just finished isn't under way" {
   sketch = "? .>Defend {torch} ..a>=6 ..Fight:5,a=0,b=1 .Patrol:6"
   analysis = study.of(guard_of(sketch, wolf + [night(8, 8)]))
-  expect analysis.neglect.untried == [6] and analysis.cut_off == []
+  expect analysis.untried == [6] and analysis.cut_off == []
 }
 
 // Paints a day's levels by hand up to the tick `now`, but leaves the last effects out of that one.
@@ -145,9 +145,9 @@ test "the cut-off actions are those that run once the last effects are really le
 
     analysis = study.of(guard)
     expected = cuts_by_experiment(guard, analysis)
-    expect analysis.cut_off == expected.filter(cut => analysis.neglect.untried.has(cut.action))
+    expect analysis.cut_off == expected.filter(cut => analysis.neglect.unexplained.has(cut.action))
 
-    // Few of them are untried, so the rest are compared too.
+    // Few of them would be untried, so the rest are compared too.
     runs = analysis.trials.map(trial => trial.run)
     all: List<Size> = List.filled_by(analysis.tree.count(), at => at)
     expect find(guard, analysis.tree, runs, all) == expected

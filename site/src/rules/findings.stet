@@ -215,9 +215,8 @@ fn idle(project: Project, study: Study) -> List<Finding> {
 fn untried(study: Study) -> List<Finding> {
   claim every card in result { card.topic == :untried and card.repair is none }
 
-  actions = study.neglect.untried.filter(at => not study.is_cut_off(at))
-  node = actions.first() else return []
-  subject = words.listed(actions.map(at => study.titles[at]))
+  node = study.untried.first() else return []
+  subject = words.listed(study.untried.map(at => study.titles[at]))
   [Finding { topic: :untried, subject, detail: "None of your situations gets this far.", node }]
 }
 

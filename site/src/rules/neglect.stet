@@ -15,8 +15,9 @@ part proofs/neglect
 // in the branch's own priority or in any around it.
 pub data Crowded { branch: Size, rivals: List<Size>, ticks_ready: Int, sighting: Sighting }
 
-// `untried` has the other actions that never ran.
-pub data Neglect { crowded: List<Crowded>, untried: List<Size> }
+// `unexplained` has the other actions that never ran. The study finds each of those to be either
+// cut off or untried.
+pub data Neglect { crowded: List<Crowded>, unexplained: List<Size> }
 
 pub fn find(tree: Tree, reasons: [Reason?], runs: [Run]) -> Neglect {
   proved require reasons.size == tree.count() and run.are_lawful(tree, runs)
@@ -36,19 +37,19 @@ pub fn find(tree: Tree, reasons: [Reason?], runs: [Run]) -> Neglect {
     }
   }
 
-  // The untried actions are just those that never ran, and that nothing else accounts for.
+  // The unexplained actions are just those that never ran, and that nothing else accounts for.
   claim every at: Size {
-    result.untried.has(at) == is_untried(tree, reasons, runs, result.crowded, at)
+    result.unexplained.has(at) == is_unexplained(tree, reasons, runs, result.crowded, at)
   }
 
   winners = runs.map(played => played.ticks.map(tick => winners_over(tree, tick)))
   prove are_all_the_winners(tree, runs, winners)
-  var crowded = List<Crowded>(), untried = List<Size>()
+  var crowded = List<Crowded>(), unexplained = List<Size>()
   for at in 0..tree.count() {
     invariant every found in crowded { found.branch < at }
     invariant every done in 0..at { is_accounted_for(tree, reasons, runs, crowded, done) }
     invariant every node: Size {
-      untried.has(node) == (node < at and is_untried(tree, reasons, runs, crowded, node))
+      unexplained.has(node) == (node < at and is_unexplained(tree, reasons, runs, crowded, node))
     }
 
     has_run = runs.any(played => played.lights(at))
@@ -59,11 +60,11 @@ pub fn find(tree: Tree, reasons: [Reason?], runs: [Run]) -> Neglect {
       proof a_summary_is_true(tree, runs, winners, found)
       crowded.push(found)
     } else if tree.kind(at).takes_time() {
-      untried.push(at)
+      unexplained.push(at)
     }
   }
 
-  Neglect { crowded, untried }
+  Neglect { crowded, unexplained }
 }
 
 fn has_reachable_action(tree: Tree, reasons: [Reason?], branch: Size) -> Bool {
@@ -235,7 +236,7 @@ pub spec fn is_accounted_for(
   }
 }
 
-pub spec fn is_untried(
+pub spec fn is_unexplained(
   tree: Tree,
   reasons: [Reason?],
   runs: [Run],

@@ -29,25 +29,25 @@ test "a branch that's ready but always outranked is crowded out" {
       sighting: Sighting { situation: 1, tick: 2 },
     },
   ]
-  expect found.untried == []
+  expect found.unexplained == []
 }
 
 test "one run in any situation clears it" {
-  expect neglect_in(villager, ["0111 0011", "00 01"]) == Neglect { crowded: [], untried: [] }
+  expect neglect_in(villager, ["0111 0011", "00 01"]) == Neglect { crowded: [], unexplained: [] }
 }
 
-test "a branch that was never ready is only untried" {
-  expect neglect_in(villager, ["01 00"]) == Neglect { crowded: [], untried: [6] }
+test "a branch that was never ready is left unexplained" {
+  expect neglect_in(villager, ["01 00"]) == Neglect { crowded: [], unexplained: [6] }
 }
 
 test "what's inside a crowded branch isn't reported again" {
   found = neglect_in("? .> ..a>=1 ..Eat:1 .? ..> ...b>=1 ...Greet:1 ..Walk:1", ["11 01"])
-  expect found.crowded.map(it => it.branch) == [4] and found.untried == []
+  expect found.crowded.map(it => it.branch) == [4] and found.unexplained == []
 }
 
 test "a branch isn't ready before its sequence gets to it, or after it has moved on" {
   before = "? .> ..a>=1 ..Fight:1 .> ..Walk:2 ..? ...Greet:1"
-  expect neglect_in(before, ["011"]) == Neglect { crowded: [], untried: [7] }
+  expect neglect_in(before, ["011"]) == Neglect { crowded: [], unexplained: [7] }
   expect neglect_in(before, ["0011"]).crowded == [
     Crowded {
       branch: 7,
@@ -57,12 +57,12 @@ test "a branch isn't ready before its sequence gets to it, or after it has moved
     },
   ]
   after = "? .> ..a>=1 ..Fight:1 .> ..? ...> ....b>=1 ....Greet:1 ...Nod:1 ..Walk:2"
-  expect neglect_in(after, ["01 01"]) == Neglect { crowded: [], untried: [8, 10] }
+  expect neglect_in(after, ["01 01"]) == Neglect { crowded: [], unexplained: [8, 10] }
 }
 
 test "nothing inside a sequence is ready while that's cooling down" {
   sketch = "? .> ..a>=1 ..Fight:1 .>:2 ..? ...> ....b>=1 ....Greet:1 ...Nod:1 .Walk:1"
-  expect neglect_in(sketch, ["0010 0110"]) == Neglect { crowded: [], untried: [8] }
+  expect neglect_in(sketch, ["0010 0110"]) == Neglect { crowded: [], unexplained: [8] }
   expect neglect_in(sketch, ["0011 0111"]).crowded == [
     Crowded {
       branch: 6,
@@ -74,7 +74,7 @@ test "nothing inside a sequence is ready while that's cooling down" {
 }
 
 test "what's proved unreachable isn't reported here" {
-  expect neglect_in("? .Walk:1 .Eat:1", ["00"]) == Neglect { crowded: [], untried: [] }
+  expect neglect_in("? .Walk:1 .Eat:1", ["00"]) == Neglect { crowded: [], unexplained: [] }
 }
 
 // A fact that no drawn tree tests.

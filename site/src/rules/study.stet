@@ -14,6 +14,7 @@ import ./turns { Dither, Turn }
 pub data Trial { run: Run, turns: List<Turn>, dithers: List<Dither> }
 
 // `titles` and `reasons` have an item for each node, and `trials` has one for each situation.
+// The actions that `neglect` leaves unexplained are split between `cut_off` and `untried`.
 pub data Study {
   tree: Tree,
   titles: List<Text>,
@@ -21,6 +22,14 @@ pub data Study {
   trials: List<Trial>,
   neglect: Neglect,
   cut_off: List<CutOff>,
+  untried: List<Size>,
+}
+
+// What the study holds against a box, in the words that the box shows.
+pub table Verdict | caption: Str {
+  unreachable     | "unreachable"
+  crowded         | "crowded out"
+  cut_off         | "cut off"
 }
 
 pub fn of(project: Project) -> Study {
@@ -41,19 +50,31 @@ pub fn of(project: Project) -> Study {
   }
 
   claim result.neglect == neglect.find(result.tree, result.reasons, result.trials.map(it => it.run))
-  claim result.cut_off
-    == cutoffs.find(project, result.tree, result.trials.map(it => it.run), result.neglect.untried)
+  claim result.cut_off == cutoffs.find(
+    project,
+    result.tree,
+    result.trials.map(it => it.run),
+    result.neglect.unexplained,
+  )
   claim tell_apart(result.tree, result.titles)
+
+  // An action that's cut off is a problem, and so isn't called untried too.
+  claim every at: Size {
+    is_cut_off = any cut in result.cut_off { cut.action == at }
+    result.untried.has(at) == (result.neglect.unexplained.has(at) and not is_cut_off)
+  }
 
   tree = project.outline.tree()
   reasons = reach.unreachable(tree)
   runs = play_all(project, tree)
   neglected = neglect.find(tree, reasons, runs)
+  cut_off = cutoffs.find(project, tree, runs, neglected.unexplained)
   Study {
     titles: titles(project, tree),
     trials: runs.map(played => trial(tree, played)),
-    cut_off: cutoffs.find(project, tree, runs, neglected.untried),
+    untried: neglected.unexplained.filter(at => cut_off.all(cut => cut.action != at)),
     neglect: neglected,
+    cut_off,
     tree,
     reasons,
   }
@@ -74,7 +95,12 @@ fn trial(tree: Tree, played: Run) -> Trial {
 // Whether an action in this node ran in any situation.
 pub fn Study.has_run(self, at: Size) -> Bool { @trials.any(it => it.run.lights(at)) }
 
-pub fn Study.is_cut_off(self, at: Size) -> Bool { @cut_off.any(cut => cut.action == at) }
+// A box has at most one, since each search leaves out what the ones before it have found.
+pub fn Study.verdict(self, at: Size) -> Verdict? {
+  if @reasons[at] is not none { return :unreachable }
+  if @neglect.crowded.any(found => found.branch == at) { return :crowded }
+  if @cut_off.any(cut => cut.action == at) { :cut_off } else { none }
+}
 
 pub fn Trial.interruptions(self) -> List<Turn> {
   @turns.filter(turn => turn.ending == :interrupted)

@@ -1,6 +1,6 @@
 import random
 import ./examples { Example }
-import ./guards { guard_of }
+import ./guards { drawn_guard_with_cooldowns, guard_of }
 import ./outline { Row }
 import ./rewire { Place }
 
@@ -18,14 +18,26 @@ test "the guard has the four bugs that the page promises" {
   expect unreachable_titles(study) == ["Go to the inn", "Eat stew", "Bedtime", "Night?", "Sleep"]
   expect study.neglect.crowded.map(it => study.titles[it.branch]) == ["Welcome"]
   expect study.trials.map(it => it.dithers.size) == [1, 0, 0]
-  expect study.neglect.untried == []
+  expect study.neglect.unexplained == []
 }
 
 test "the mended guard has none of them" {
   study = of(Example.mended.project())
   expect unreachable_titles(study) == []
-  expect study.neglect == Neglect { crowded: [], untried: [] }
+  expect study.neglect == Neglect { crowded: [], unexplained: [] }
   expect study.trials.all(it => it.dithers.is_empty())
+}
+
+test "a box's verdict is the only thing that the study holds against it" (seed: u32) {
+  var dice = random.new(seed)
+  study = of(drawn_guard_with_cooldowns(edit dice))
+  for at, reason in study.reasons {
+    verdict = study.verdict(at)
+    expect (verdict == :unreachable) == (reason is not none)
+    expect (verdict == :crowded) == study.neglect.crowded.any(found => found.branch == at)
+    expect (verdict == :cut_off) == study.cut_off.any(cut => cut.action == at)
+    expect verdict is none or not study.untried.has(at)
+  }
 }
 
 test "a blank creature does nothing" {

@@ -5,29 +5,38 @@ import ./lanes { Shift }
 import ./project { Fact, Project }
 import ./reach { Reason }
 import ./repairs { Repair }
-import ./study { Study }
+import ./study { Study, Verdict }
 import ./tree { Node }
 import ./turns { Turn }
 
-// The small print on a box. `progress` is how long it has run for, if it's the running action.
-pub fn caption(node: Node, progress: Int?) -> Text {
-  match node.kind {
-    :sequence(true) if node.cooldown is none => "commits"
-    :action(length, _) | :wait(length) => match progress {
-      some(done) => "tick {done} of {length}"
-      none => length.with_noun("tick", "ticks")
+// What a box says under its title. `notes` are the lines under its caption.
+pub data SmallPrint { caption: Text, notes: List<Text> = [] }
+
+// A verdict may take the caption's place, so a sequence with a cooldown says in its note whether it
+// commits.
+pub fn small_print(project: Project, node: Node) -> SmallPrint {
+  sort = node.kind.sort().name
+  match (node.kind, node.cooldown) {
+    (:sequence(true), none) => SmallPrint { caption: "commits" }
+    (:sequence(true), some(length)) => SmallPrint {
+      caption: sort,
+      notes: ["commits, cooldown {length}"],
     }
-    else => node.kind.sort().name
+    (_, some(length)) => SmallPrint { caption: sort, notes: ["cooldown {length}"] }
+    (:action(length, _) | :wait(length), _) => SmallPrint {
+      caption: length.with_noun("tick", "ticks"),
+      notes: node.effects.map(it => effect(project.fact(it.fact), it)),
+    }
+    else => SmallPrint { caption: sort }
   }
 }
 
-// The lines under a box's caption. A finding may take the caption's place, so a sequence with a
-// cooldown says here whether it commits.
-pub fn notes(project: Project, node: Node) -> List<Text> {
-  match (node.kind, node.cooldown) {
-    (:sequence(true), some(length)) => ["commits, cooldown {length}"]
-    (_, some(length)) => ["cooldown {length}"]
-    (_, none) => node.effects.map(it => effect(project.fact(it.fact), it))
+// A box's caption gives way to its verdict, or to its progress while it's the running action.
+pub fn caption(node: Node, usual: Str, verdict: Verdict?, progress: Int?) -> Text {
+  match (verdict, progress, node.kind) {
+    (some(found), _, _) => found.caption
+    (_, some(done), :action(length, _) | :wait(length)) => "tick {done} of {length}"
+    else => usual
   }
 }
 

@@ -22,7 +22,8 @@ pub live is_save_unreadable = @saved.is_unreadable
 pub live analysis = study.of(@project)
 pub live tree = @analysis.tree
 pub live titles = @analysis.titles
-pub live notes = @tree.nodes.map(node => words.notes(@project, node))
+pub live small_print = @tree.nodes.map(node => words.small_print(@project, node))
+live notes = @small_print.map(it => it.notes)
 pub live placement = layout.of(@tree, @titles, @notes)
 pub live report = findings.of(@project, @analysis)
 pub live problem_count = @report.count(finding => finding.topic.is_problem)

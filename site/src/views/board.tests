@@ -134,3 +134,12 @@ fn comes_into_view(tab: BrowserTab, target: Str) -> Bool {
   outer.x < inner.x + inner.width / 2.0 < outer.x + outer.width
     and outer.y < inner.y + inner.height / 2.0 < outer.y + outer.height
 }
+
+test "a box's small print says just once that it commits, and gives way to a verdict or progress" {
+  sketch = "> .>Plain ..Nap:2 .>!Firm ..Eat:1,b-1 .>Rested:3 .>!Both:4 .? ..Walk:3 ..Hide:1,a=0"
+  tab = open_file(guard_of(sketch, []))
+  expect List.filled_by(10, id => tab.texts(css("#box-{id} :is(.caption, .note)")).join(" / ")) == [
+    "sequence", "sequence", "tick 1 of 2", "commits", "1 tick / Hunger −1", "sequence / cooldown 3",
+    "sequence / commits, cooldown 4", "priority", "3 ticks", "unreachable / Danger → 0",
+  ]
+}

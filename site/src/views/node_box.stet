@@ -1,7 +1,7 @@
 // One box of the tree, showing how it fared on the current tick.
 import icons { Icon }
 import ../rules/layout { note_height }
-import ../rules/words
+import ../rules/words { SmallPrint }
 import ../state/boxes
 import ../state/hand
 import ../state/playback
@@ -12,21 +12,19 @@ import ./symbols
 pub view NodeBox(at: Size) {
   frame = workshop.placement.boxes[at]
   node = workshop.tree.nodes[at]
-  notes = workshop.notes[at]
+  SmallPrint { caption, notes } = workshop.small_print[at]
   corner = if node.kind is :test(_) { 22 } else { 9 }
   status = playback.tick.statuses[at]
-  is_unreachable = workshop.analysis.reasons[at] is not none
-  is_crowded = workshop.analysis.neglect.crowded.any(found => found.branch == at)
-  is_cut_off = workshop.analysis.is_cut_off(at)
+  verdict = workshop.analysis.verdict(at)
   progress = if playback.tick.action == at { some(playback.tick.progress) } else { none }
 
   <g
     id="box-{node.id}"
     class="box sort-{node.kind.sort().name} {status.name}"
     class.lit={status.is_busy()}
-    class.unreachable={is_unreachable}
-    class.crowded={is_crowded}
-    class.cut-off={is_cut_off}
+    class.unreachable={verdict == :unreachable}
+    class.crowded={verdict == :crowded}
+    class.cut-off={verdict == :cut_off}
     class.lifted={hand.held_branch is some(branch) and workshop.tree.is_within(at, branch)}
     role="button"
     tabindex="0"
@@ -57,17 +55,7 @@ pub view NodeBox(at: Size) {
       <Icon name={symbols.of_sort(node.kind.sort())}/>
     </g>
     <text class="title" x="43" y="20">{workshop.titles[at]}</text>
-    <text class="caption" x="43" y="35">
-      if is_unreachable {
-        "unreachable"
-      } else if is_crowded {
-        "crowded out"
-      } else if is_cut_off {
-        "cut off"
-      } else {
-        {words.caption(node, progress)}
-      }
-    </text>
+    <text class="caption" x="43" y="35">{words.caption(node, caption, verdict, progress)}</text>
     for line, note in notes key line {
       <text class="note" x="43" y={35 + (line + 1) * note_height}>{note}</text>
     }
