@@ -6,9 +6,30 @@ import ./rules/sketches { gauges, outline_of }
 import ./rules/tree { Cooldown, max_cooldown }
 import ./testing/acting { point }
 import ./testing/opening { copy_link, open_saved }
-import ./testing/reading { notes, painting, saved, titles }
+import ./testing/reading { card_details, cards, clock, lit_branch, notes, painting, saved, titles }
 
 with test_tabs
+
+test "README.md's example runs as it's written" {
+  (tab, why) = (open_tab("/"), css(".why"))
+  expect tab.is_visible("Problems 4") and cards(tab)[0] == "Dithering: Fight the wolf ⇄ Patrol"
+  expect card_details(tab)[0] == "They swap 8 times on ticks 9–16 of “Wolf at the fence”."
+
+  tab.click("Show Fight the wolf ⇄ Patrol")
+  expect clock(tab) == "Tick 9 of 40" and tab.count(css(".turn.dithering")) > 0
+  expect tab.texts(css(".box.lit[aria-pressed=true] .title")) == ["Fight the wolf"]
+
+  tab.click("Next tick")
+  expect lit_branch(tab).last() == "Patrol"
+  expect tab.texts(why) == ["Tick 10: Interrupted, because “Danger ≥ 6?” failed before it."]
+
+  tab.click("Make “Defend” commit")
+  expect tab.is_visible("Problems 3") and not cards(tab).any(it => it.starts_with("Dithering"))
+  expect tab.count(css(".turn.dithering")) == 0
+  expect tab.is_visible("Fight the wolf, ticks 9–13, finished")
+  expect tab.is_visible("Ring the bell, ticks 14–15, finished")
+  expect tab.texts(why) == ["Tick 10: Running, with 3 more ticks to go."]
+}
 
 test "the page and its tables fit a phone, a tablet and a laptop" {
   set_time_limit(2m)
