@@ -24,7 +24,7 @@ choose "The village guard, with four bugs".
 
 2. **Press Show** on that card. The timeline goes to tick 9, where the hatched turns begin, and the box
    "Fight the wolf" is selected and lit.
-3. **Press Next tick,** the arrow after Play. The guard is back on patrol, and the panel for the selected
+3. **Press Next tick,** the second arrow after Play. The guard is back on patrol, and the panel for the selected
    box says why:
 
    > Tick 10: Interrupted, because “Danger ≥ 6?” failed before it.
