@@ -101,7 +101,6 @@ pub proof fn only_a_cooldown_fails_at_once(
 
   if run.play(tree, facts, painting) returns played {
     the_count_is_true(tree, played.ticks, now, sequence)
-    prove is_lawful_tick(tree, start_of(tree, played.ticks, now), played.ticks[now])
     count = played.ticks[now].cooling[sequence]
     prove count == 0 or cools_after(tree, played.ticks, now - count, now, sequence)
   }

@@ -7,7 +7,7 @@ import ./laws { Start }
 import ./status { Status }
 import ./tick { Tick, ends_on_time, is_lawful_tick, runs_one_action, stops_at_failures }
 import ./tree { Tree }
-import ./wishing { are_sound, gets_to, goes_past, is_sound_wish, stops_at, agrees_with_its_stop }
+import ./wishing { agrees_with_its_stop, are_sound, gets_to, goes_past, is_sound_wish, stops_at }
 
 // The tick that follows `last`, with the levels in `world`.
 pub fn decide(tree: Tree, world: World, last: Tick) -> Tick {

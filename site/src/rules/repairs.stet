@@ -121,7 +121,6 @@ fn committing_helps(
   }
 
   replays = play_all(project, after)
-  prove if outcome(project, :commit(sequence)) returns next { is_study_of(next, after, replays) }
   ends_the_dithering(study, after, replays, dither)
 }
 
@@ -205,9 +204,12 @@ pub proof fn a_rival_has_run(project: Project, situation: Size, dither: Dither) 
   if study.of(project) returns before and before.trials[situation].dithers.has(dither) {
     trial = before.trials[situation]
     painting = project.situations[situation].worlds()
+    ticks = trial.run.ticks
+
+    // The first switch leaves a turn of that rival's, which was lit when it started.
     prove any turn in trial.turns { before.tree.encloses(dither.first, turn.action) }
-    prove any tick in trial.run.ticks {
-      tick.action is some(action) and before.tree.encloses(dither.first, action)
+    prove every turn in trial.turns {
+      turn.start < ticks.size and ticks[turn.start].action == turn.action
     }
 
     run.the_running_branch_is_lit(before.tree, project.facts, painting, dither.first)

@@ -87,8 +87,6 @@ pub proof fn wishes_come_true(
     wishes_come_true(tree, start, wishes, now, child)
   }
 
-  prove tree.encloses(branch, branch)
-
   if now[branch].was_asked()
       and tree.kind(branch).is_group()
       and not laws.is_cooling(tree, start, branch) {

@@ -29,7 +29,6 @@ proof fn stays_shut_until(tree: Tree, sequence: Size, body: Size, ticks: [Tick],
   if end == 0 { return }
   stays_shut_until(tree, sequence, body, ticks, end - 1)
   only_what_can_act_cools_down(tree)
-  prove could_happen(tree, start_of(tree, ticks, end - 1), ticks[end - 1])
   prove stays_shut(tree, sequence, body, ticks[end - 1].statuses)
 }
 

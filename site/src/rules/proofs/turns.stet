@@ -29,8 +29,6 @@ proof fn the_log_gives_the_turns(run: Run, turns: [Turn]) {
   prove every now, tick in run.ticks {
     if tick.action is not none and not carries_on(run.ticks, now) { is_in_a_turn(turns, now) }
   }
-
-  prove every now, tick in run.ticks { tick.action is none or is_in_a_turn(turns, now) }
 }
 
 proof fn two_events_make_a_turn(run: Run, at: Int, turn: Turn) {
